@@ -1,0 +1,39 @@
+test "columns are found by name, as a spreadsheet writes them" {
+  ledger =
+    parse("\u{feff}Date, Amount ,INVOICE\r\nMay 1,10.5,A-1\r\n\r\n,,\r\nMay 2, 3 ,\"B,2\"\r\n")
+  expect ledger.amounts == [1050, 300]
+  expect ledger.labels == [Label { id: "A-1", line: 2 }, Label { id: "B,2", line: 5 }]
+  expect ledger.total == 1350
+}
+
+test "credits and zero amounts are counted and left out" {
+  ledger = parse("invoice,amount\na,5\na,-2\nb,0\n")
+  expect ledger.amounts == [500]
+  expect (ledger.total, ledger.left_out, ledger.credits) == (500, 2, 200)
+}
+
+fn refusal(text: Str) -> Text {
+  _ = parse(text) catch e { return "{e.line}: {e.message}" }
+  "accepted"
+}
+
+test "a mistake is reported with its line" {
+  expect refusal("") == "1: there's no column named invoice"
+  expect refusal("invoice,total\n") == "1: there's no column named amount"
+  expect refusal("invoice,amount\na,1\n,1\n") == "3: the invoice has no number"
+  expect refusal("invoice,amount\na,1\nb,1\n a,2\n") == "4: invoice a is also on line 2"
+  expect refusal("invoice,amount\na,1.005\n") == "2: expected an amount like 1234.50, not \"1.005\""
+  expect refusal("invoice,amount\na,1,000\n").starts_with("2: ")
+}
+
+test "a total that's out of range is refused" {
+  sign = each("", "-")
+  expect refusal("invoice,amount\na,{sign}10000000000000000\nb,{sign}0.01\n")
+    == "3: the ledger's total is too large"
+}
+
+test "a damaged file is read or refused, without a panic" (position: u16, byte: u8) {
+  var bytes = copy "invoice,amount\r\n\"a\",1.50\nb,-2\nc,30\n".bytes
+  bytes[Int(position) % bytes.size] = byte
+  _ = refusal(bytes.utf8_lossy())
+}

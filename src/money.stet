@@ -1,0 +1,26 @@
+// Amounts of money. They're read and printed as decimals, and worked on as whole cents.
+
+// This leaves room in a 64-bit lane for a running total plus a few intervals.
+pub const max_cents = 1_000_000_000_000_000_000
+
+pub type Cents = Int where 0 <= it <= max_cents
+pub type Amount = Int where 1 <= it <= max_cents
+pub type Dollars = Decimal(2)
+
+// Returns the cents in a text such as "-1234.5", or none if it isn't an amount that's in range.
+pub fn parse(text: Str) -> Int? {
+  claim if result is some(cents) { -max_cents <= cents <= max_cents }
+
+  dollars = try Dollars.read(text.trim())
+  if -max_cents <= dollars.units <= max_cents { dollars.units } else { none }
+}
+
+pub fn plain(cents: Int) -> Text { Dollars.units(cents).text() }
+
+pub fn with_commas(cents: Int) -> Text { plain(cents).with_commas() }
+
+expect parse(" 1234.5 ") == 123_450
+expect parse("-7") == -700
+expect parse("10000000000000000") == max_cents
+expect parse(each("", "1.005", "1,000", "$5", "ten", "10000000000000000.01")) is none
+expect with_commas(123_456_700) == "1,234,567.00"
