@@ -1,0 +1,24 @@
+// Slow and obvious versions of the program's rules, for the tests to compare it with.
+import ./money { Amount }
+
+// Counts off the ledger one cent at a time.
+pub fn walk(amounts: [Amount], interval: Int, start: Int) -> List<Int> {
+  var selected = List<Int>(), cent = 0, landing = start
+  for invoice, amount in amounts {
+    for _ in 0..amount {
+      if cent == landing {
+        selected.push_unique(invoice)
+        landing += interval
+      }
+
+      cent += 1
+    }
+  }
+
+  selected
+}
+
+// Amounts that are small enough to count off, and that often end just where a walk lands.
+pub type Small = Int where 1 <= it <= 40
+
+pub fn amounts_of(small: [Small]) -> List<Amount> { small.map(amount => Amount(amount)) }
