@@ -15,6 +15,10 @@ pub fn parse(text: Str) -> Int? {
   if -max_cents <= dollars.units <= max_cents { dollars.units } else { none }
 }
 
+pub fn parse_cents(text: Str) -> Cents? { Cents.of(try parse(text)) }
+
+pub fn parse_amount(text: Str) -> Amount? { Amount.of(try parse(text)) }
+
 pub fn plain(cents: Int) -> Text { Dollars.units(cents).text() }
 
 pub fn with_commas(cents: Int) -> Text { plain(cents).with_commas() }
