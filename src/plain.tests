@@ -1,4 +1,5 @@
 // Slow and obvious versions of the program's rules, for the tests to compare it with.
+import ./ledger { Ledger }
 import ./money { Amount }
 
 // Counts off the ledger one cent at a time.
@@ -22,3 +23,9 @@ pub fn walk(amounts: [Amount], interval: Int, start: Int) -> List<Int> {
 pub type Small = Int where 1 <= it <= 40
 
 pub fn amounts_of(small: [Small]) -> List<Amount> { small.map(amount => Amount(amount)) }
+
+pub fn ledger_of(amounts: [Amount]) -> Ledger {
+  var text = "invoice,amount\n"
+  for invoice, amount in amounts { text.add("n{invoice},{money.plain(amount)}\n") }
+  ledger.parse(text) catch e { panic("line {e.line}: {e.message}") }
+}

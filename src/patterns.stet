@@ -1,0 +1,65 @@
+// The ways that a misstatement can be spread over a ledger. A pattern says which invoices can be
+// wrong, and by how much. Each trial then picks among those at random.
+import ./ledger { Ledger }
+import ./money { Amount, Cents }
+
+pub table Pattern | title: Str    | description: Str {
+  few_large       | "few-large"   | "some of the largest invoices are wholly false"
+  scattered       | "scattered"   | "invoices of any size are wholly false"
+  cut_off         | "cut-off"     | "some of the last invoices are wholly false"
+  padded          | "padded"      | "invoices of any size are false by a quarter or more"
+  under_radar     | "under-radar" | "some of the smallest invoices are wholly false"
+  many_small      | "many-small"  | "about half of all invoices are slightly false"
+}
+
+// An invoice that can be overstated by up to `room`. The sites after it have `rest` in all.
+pub data Site { invoice: Size, room: Amount, rest: Cents }
+
+// Returns the pattern's sites in the ledger's order. They have room for twice the misstatement, if
+// the ledger has, so that trials differ in which of them are wrong.
+pub fn sites(pattern: Pattern, book: Ledger, misstatement: Cents) -> List<Site> {
+  require misstatement <= book.total
+
+  amounts = book.amounts
+  wanted = min(2 * misstatement, book.total)
+  rooms = match pattern {
+    :few_large => whole_invoices(amounts, wanted, invoice => -amounts[invoice])
+    :scattered => amounts.map(amount => Cents(amount))
+    :cut_off => whole_invoices(amounts, wanted, invoice => -invoice)
+    :padded => shares(book, max(wanted, book.total / 4))
+    :under_radar => whole_invoices(amounts, wanted, invoice => amounts[invoice])
+    :many_small => shares(book, wanted)
+  }
+
+  var found = List<Site>(), rest: Int = rooms.sum()
+  for invoice, room in rooms {
+    rest -= room
+    if room > 0 { found.push(Site { invoice, room, rest }) }
+  }
+
+  found
+}
+
+// Gives room to whole invoices, from the lowest rank up, until there's as much as is wanted.
+// Invoices of one rank go in together, since the pattern has no reason to prefer the earlier ones.
+fn whole_invoices(amounts: [Amount], wanted: Int, rank: fn(Int) -> Int) -> List<Cents> {
+  var order = List.filled_by(amounts.size, invoice => invoice)
+  order.sort_by_int(invoice => rank(invoice))
+
+  var rooms = List.filled(amounts.size, Cents(0)), total = 0, last_rank: Int? = none
+  for invoice in order {
+    if total >= wanted and last_rank != rank(invoice) { break }
+    rooms[invoice] = amounts[invoice]
+    total += amounts[invoice]
+    last_rank = rank(invoice)
+  }
+
+  rooms
+}
+
+// Gives every invoice room in proportion to its amount, rounded up to a cent.
+fn shares(book: Ledger, wanted: Int) -> List<Cents> {
+  book.amounts.map(amount => {
+    Cents(amount.mul_div(wanted, book.total, :ceiling) else panic("a share of an amount fits"))
+  })
+}
