@@ -1,0 +1,99 @@
+// Plants a different set of errors in each lane, in one pass and with nothing stored. The errors of
+// a lane add up to exactly the misstatement, and each cent of room is as likely as any other to be
+// wrong. This is the pivotal method of Deville and Tillé.
+import arrays
+import cpu/simd512
+import ./lanes { Row }
+import ./money { Amount, Cents }
+import ./patterns { Site }
+
+// The state of one lane's xorshift128+ generator, which needs no multiplication.
+pub data Seed { older: u64, newer: u64 }
+
+pub type Planter {
+  sites: [Site],  // the ones that haven't been reached
+  left: [Cents; lanes.width],
+  older: [u64; lanes.width],
+  newer: [u64; lanes.width],
+  // The last site's invoice and its errors, which more than one plan may ask for.
+  last_invoice: Int = -1,
+  last_errors: [Cents; lanes.width] = [0; lanes.width],
+  error_counts: Row = [0; lanes.width],
+}
+
+pub fn Planter.new(sites: [Site], misstatement: Cents, seeds: [Seed; lanes.width]) -> Planter {
+  Planter {
+    sites,
+    left: [misstatement; lanes.width],
+    older: arrays.map(seeds, seed => seed.older),
+    newer: arrays.map(seeds, seed => seed.newer),
+  }
+}
+
+// Returns a site's error, when `left` is still to be planted and `draw` is a random number below
+// `room + rest`. It's either the most or the least that still lets the total come out exactly, with
+// odds that make its average the site's fair share, `left * room / (room + rest)`.
+inline fn choose_error(left: Cents, room: Amount, rest: Cents, draw: Int) -> Cents {
+  claim result <= left
+
+  // If what's left fits in the ledger, the error fits in its site, and the remainder in the later
+  // sites. So nothing is left after the last one.
+  claim if left <= room + rest { result <= room and left - result <= rest }
+
+  odds = min(max(left, room), max(rest, room + rest - left))
+  if draw < odds { min(room, left) } else { max(left - rest, 0) }
+}
+
+// Scales 32 random bits to a number below `limit`. Only the top 32 bits of the limit are used,
+// since vectors are quick to multiply those.
+inline fn scale(bits: u32, limit: Int) -> Int {
+  require 0 <= limit <= 2 * money.max_cents
+
+  dropped = max(u64(limit).bit_width() - 32, 0)
+  Int.wrap((u64(bits) *% u64(u32.wrap(limit >> dropped))) >> (32 - dropped))
+}
+
+inline fn next_bits(edit older: u64, edit newer: u64) -> u32 {
+  bits = u32((older +% newer) >> 32)
+  mixed = older ^ (older <<% 23)
+  (older, newer) = (newer, mixed ^ newer ^ (mixed >> 18) ^ (newer >> 5))
+  bits
+}
+
+// Plants errors in each site up to and including this invoice.
+simd fn Planter.plant_through(edit self, invoice: Int) {
+  simd512.enable()
+  var left = @left, older = @older, newer = @newer, errors = @last_errors, counts = @error_counts
+  var done = 0
+  for site in @sites {
+    if site.invoice > invoice { break }
+    for lane in 0..lanes.width {
+      draw = scale(next_bits(edit older[lane], edit newer[lane]), site.room + site.rest)
+      error = choose_error(left[lane], site.room, site.rest, draw)
+      errors[lane] = error
+      left[lane] -= error
+      counts[lane] += Int(error > 0)
+    }
+
+    @last_invoice = site.invoice
+    done += 1
+  }
+
+  (@left, @older, @newer, @last_errors, @error_counts) = (left, older, newer, errors, counts)
+  @sites = @sites[done..]
+}
+
+// Returns each lane's error in an invoice. Invoices have to be asked for in the ledger's order.
+pub fn Planter.errors_in(edit self, invoice: Size) -> [Cents; lanes.width] {
+  require invoice >= @last_invoice
+
+  @plant_through(invoice)
+  if @last_invoice == invoice { @last_errors } else { [0; lanes.width] }
+}
+
+// Plants the remaining errors, and returns how many invoices are wrong in each lane.
+pub fn Planter.finish(edit self) -> Row {
+  @plant_through(Int.max_value())
+  if @left.any(cents => cents != 0) { panic("the sites have room for the whole misstatement") }
+  @error_counts
+}

@@ -1,0 +1,60 @@
+import arrays
+import random
+import ./ledger { Ledger }
+import ./patterns { Pattern }
+import ./plain { Small }
+
+fn seeds_from(seed: Int) -> [Seed; lanes.width] {
+  var rng = random.new(seed)
+  arrays.map([0; lanes.width], _ => Seed { older: rng.next(), newer: rng.next() })
+}
+
+// Asks for every `step`th invoice twice, as two plans would, and compares it with the plain errors.
+fn check_lanes(book: Ledger, pattern: Pattern, misstatement: Cents, seed: Int, step: Int) {
+  sites = patterns.sites(pattern, book, misstatement)
+  seeds = seeds_from(seed)
+  expected = seeds.map(one => plain.plant(book.amounts.size, sites, misstatement, one))
+
+  var planter = Planter.new(sites, misstatement, seeds)
+  for invoice in 0..book.amounts.size by step {
+    for _ in 0..2 {
+      found = planter.errors_in(invoice)
+      for lane, errors in expected { expect found[lane] == errors[invoice] }
+    }
+  }
+
+  counts = planter.finish()
+  for lane, errors in expected {
+    expect counts[lane] == errors.count(error => error > 0)
+    expect errors.sum() == misstatement
+    for invoice, error in errors { expect 0 <= error <= book.amounts[invoice] }
+  }
+}
+
+test "each lane plants the exact total" (small: List<Small>, pattern: Pattern, n: u16, seed: u32) {
+  book = plain.ledger_of(plain.amounts_of(small))
+  check_lanes(book, pattern, Int(n) % (book.total + 1), seed, 1)
+}
+
+test "each lane matches plain planting in a long ledger, for amounts of any size" {
+  book = plain.ledger_of(plain.skewed_amounts(400, each(1000, 1 << 30, money.max_cents / 400), 1))
+  check_lanes(book, each(Pattern.all), book.total / each(1, 3, 40), 2, each(1, 37))
+}
+
+test "an invoice's average error is its fair share, wherever it is in the ledger" {
+  book = plain.ledger_of([400, 30, 70, 200, 50, 250])
+  misstatement = each(100, 700)
+  sites = patterns.sites(:scattered, book, misstatement)
+  var totals = [0; 6]
+  for batch in 0..500 {
+    var planter = Planter.new(sites, misstatement, seeds_from(batch))
+    for invoice in 0..6 { totals[invoice] += planter.errors_in(invoice).sum() }
+  }
+
+  // An error's standard deviation is at most half its range, so this allows four standard errors.
+  for invoice, amount in book.amounts {
+    average = F64(totals[invoice]) / 8000.0
+    share = F64(amount * misstatement) / 1000.0
+    expect (average - share).abs() < 2.0 * F64(min(amount, misstatement)) / 8000.0.sqrt()
+  }
+}
