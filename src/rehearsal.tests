@@ -1,0 +1,97 @@
+import ./plain { Small }
+import ./sample
+
+fn plain_accepts(book: Ledger, plan: Plan, selected: [Int], errors: [Int]) -> Bool {
+  projected = selected.sum(invoice => {
+    amount = book.amounts[invoice]
+    (errors[invoice] * max(plan.interval, amount)).ceil_div(amount)
+  })
+
+  projected <= plan.accept_up_to
+}
+
+// Runs one trial at a time, with no lanes and nothing shared between plans.
+fn plain_run(book: Ledger, candidates: [Plan], setup: Setup) -> Results {
+  var results = Results { scores: candidates.map(plan => Score { plan }) }
+  for at, pattern in Pattern.all {
+    bad_sites = patterns.sites(pattern, book, setup.tolerable)
+    sound_sites = patterns.sites(pattern, book, setup.harmless)
+    for trial in 0..setup.trials {
+      seed = trial_seed(setup.seed, trial)
+      bad = plain.plant(book.amounts.size, bad_sites, setup.tolerable, seed)
+      sound = plain.plant(book.amounts.size, sound_sites, setup.harmless, seed)
+      results.wrong_invoices[at] += bad.count(error => error > 0)
+
+      for edit score in results.scores {
+        interval = score.plan.interval
+        selected = sample.draw(book.amounts, interval, trial_start(setup.seed, trial, interval))
+        if plain_accepts(book, score.plan, selected, bad) { score.misses[at] += 1 }
+        if not plain_accepts(book, score.plan, selected, sound) { score.false_alarms[at] += 1 }
+        if at == 0 { score.invoices_checked += selected.size }
+        score.largest_sample = max(score.largest_sample, selected.size)
+      }
+    }
+  }
+
+  results
+}
+
+fn plan_of(interval: Amount, accept_up_to: Cents) -> Plan {
+  Plan { name: "every {interval}", interval, accept_up_to }
+}
+
+test "a rehearsal matches running each trial by itself" (
+  first: Small,
+  others: List<Small>,
+  rules: [(Small, Small); 2],
+  sizes: (u16, u16),
+  trials: Small,
+  seed: u64,
+) {
+  book = plain.ledger_of(plain.amounts_of([first] + others))
+  candidates = rules.map(((interval, limit)) => plan_of(interval, limit - 1))
+  tolerable = 1 + Int(sizes.0) % book.total
+  setup = Setup { tolerable, harmless: Int(sizes.1) % tolerable, trials, seed }
+  expect run(book, candidates, setup) == plain_run(book, candidates, setup)
+}
+
+test "it also matches on a longer ledger, where most invoices are passed over" {
+  book = plain.ledger_of(plain.skewed_amounts(600, 1_000_000, 3))
+  tolerable = book.total / 10
+  candidates = [plan_of(tolerable, 0), plan_of(tolerable / 2, tolerable / 2), plan_of(700_000, 0)]
+  setup = Setup { tolerable, harmless: tolerable / 5, trials: 35, seed: 4 }
+  expect run(book, candidates, setup) == plain_run(book, candidates, setup)
+}
+
+test "a plan that checks every invoice is never wrong" {
+  book = plain.ledger_of(plain.skewed_amounts(20, 5000, 5))
+  setup = Setup { tolerable: 900, harmless: 899, trials: 20, seed: 6 }
+  plan = plan_of(1, 899)
+  expect run(book, [plan], setup).scores
+    == [Score { plan, invoices_checked: 20 * 20, largest_sample: 20 }]
+}
+
+fn is_near(count: Int, trials: Int, chance: F64) -> Bool {
+  standard_error = (chance * (1.0 - chance) / F64(trials)).sqrt()
+  (F64(count) / F64(trials) - chance).abs() <= 4.0 * standard_error
+}
+
+// With equal invoices, the chances can be worked out on paper. The plan checks 10 of the 50.
+test "the rates are those that probability gives" {
+  set_time_limit(120s)
+  book = plain.ledger_of(List.filled(50, Amount(100)))
+  setup = Setup { tolerable: 500, harmless: 100, trials: 4000, seed: 7 }
+  results = run(book, [plan_of(500, 0)], setup)
+  score = results.scores[0]
+  expect score.invoices_checked == 10 * 4000
+
+  // All 5 false invoices are among the 40 that aren't checked.
+  scattered = Int(Pattern.scattered)
+  expect results.wrong_invoices[scattered] == 5 * 4000
+  all_missed = F64(40 * 39 * 38 * 37 * 36) / F64(50 * 49 * 48 * 47 * 46)
+  expect is_near(score.misses[scattered], 4000, all_missed)
+  expect is_near(score.false_alarms[scattered], 4000, 10.0 / 50.0)
+
+  // Of the last 10 invoices, 5 are false, and the 2 that are checked are both correct.
+  expect is_near(score.misses[Int(Pattern.cut_off)], 4000, (5.0 * 4.0) / (10.0 * 9.0))
+}
