@@ -19,6 +19,8 @@ pub data Setup { tolerable: Amount, harmless: Cents, trials: Trials, seed: u64 }
 // A count for each pattern, in the order of `Pattern.all`.
 pub type ByPattern = [Int; Pattern.all.size]
 
+pub fn worst(counts: ByPattern) -> Int { counts.max() else panic("there are patterns") }
+
 // How one plan did, over all the trials.
 pub data Score {
   plan: Plan,
