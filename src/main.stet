@@ -2,16 +2,36 @@
 import cli
 import io
 import system
-import ./ledger
-import ./money
+import ./ledger { Ledger }
+import ./money { Dollars }
+import ./plans
+import ./rehearsal { Setup }
+import ./report
 import ./sheet
+import ./verdict
+
+type Tolerable = Dollars where 0 < it, "has to be above 0"
+type Harmless = Dollars where 0 <= it, "can't be negative"
+type MaxMiss = report.Percent where 0 < it < 100, "has to be above 0 and below 100"
 
 // Tests invoice sampling plans against planted errors, and then draws the real sample.
 data Options {
-  ledger: cli.File,  // a CSV file with the columns invoice and amount
+  ledger: cli.File,                   // a CSV file with the columns invoice and amount
+  plans: cli.File,                    // a CSV file with the columns plan, interval and accept_up_to
+  tolerable: Tolerable,               // an overstatement that a plan must not accept
+  harmless: Harmless?,                // one that it should accept (default: a tenth of --tolerable)
+  max_miss: MaxMiss = 5,              // the miss-rate limit
+  trials: rehearsal.Trials = 10_000,  // how many ledgers to try for each pattern
+  seed: u64?,                         // repeat an earlier run (default: a fresh seed)
 }
 
-Options is cli.Cli { ledger as "LEDGER" }
+Options is cli.Cli {
+  ledger as "LEDGER",
+  plans as "PLANS",
+  tolerable as "--tolerable AMOUNT",
+  harmless as "--harmless AMOUNT",
+  max_miss as "--max-miss PERCENT"
+}
 
 type Failure = bad_input(Text) | write_failed(Text)
 
@@ -26,11 +46,38 @@ fn print(text: Str) {
   io.write_stdout(text) catch e { fail Failure.write_failed("the report is incomplete: {e}") }
 }
 
+fn setup_for(options: Options, book: Ledger) -> Setup {
+  tolerable = options.tolerable.units
+  if tolerable > book.total {
+    total = money.with_commas(book.total)
+    fail Failure.bad_input("--tolerable is more than the ledger's total of {total}")
+  }
+
+  harmless = options.harmless?.units else (tolerable / 10)
+  if harmless >= tolerable {
+    fail Failure.bad_input("--harmless has to be below --tolerable")
+  }
+
+  // The seed is fresh by default, so that whoever keeps the ledger can't foresee the sample.
+  seed = options.seed else Random.bytes(8).load_le64(0)
+  Setup { tolerable, harmless, trials: options.trials, seed }
+}
+
 fn run(options: Options) -> u8 {
   book = load(options.ledger, ledger.parse)
-  print(
-    "Ledger: {book.amounts.size.with_noun("invoice", "invoices")}, {money.with_commas(book.total)} in all\n"
-  )
+  candidates = load(options.plans, plans.parse)
+  setup = setup_for(options, book)
+  limit = verdict.Limit(options.max_miss.units)
+  print(report.heading(book, setup))
+
+  results = rehearsal.run(book, candidates, setup)
+  print(report.findings(results, setup, limit))
+  best = verdict.recommend(results.scores, setup.trials, limit) else {
+    print(report.no_recommendation(results.scores, setup.trials, limit))
+    return 1
+  }
+
+  print(report.recommendation(results.scores[best], setup.trials))
   0
 }
 

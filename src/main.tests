@@ -1,20 +1,112 @@
 // These tests run the real main on a simulated machine.
 import server/scenarios { CommandResult, run_command, write_file }
 
+const ledger_text = "invoice,amount\nA-1,100\nA-2,100\nC-1,-30\nA-3,1000\nA-4,100\nA-5,100\n"
+const plans_text = "plan,interval,accept_up_to\nall,100,20\nhalf,200,0\nblind,1400,1400\n"
+
 fn with_tool(scene: fn()) {
-  scenarios.run(main, autostart: false, files: [("ledger", "invoice,amount\na,1200\nb,5\n")], scene)
+  files = [("ledger", ledger_text.bytes), ("plans", plans_text.bytes)]
+  scenarios.run(main, autostart: false, files: files, scene)
 }
 
 fn refused(message: Str) -> CommandResult {
   CommandResult { exit_code: 2, stderr: "rehearse: {message}\n" }
 }
 
-test "a ledger is added up, or refused with the reason" with scenarios {
+// With the whole ledger false and nothing harmless, no figure depends on the random numbers.
+const certain = "ledger plans --tolerable 1400 --harmless 0 --trials 80 --seed 1"
+
+const certain_report = """
+  Ledger: 5 invoices, 1,400.00 in all
+  Left out, to test separately: 1 credit or zero row, -30.00 in all
+  Rehearsal: 80 trials of each pattern, seed 1
+
+  Error patterns
+  pattern      errors  where they're planted
+  few-large       5.0  some of the largest invoices are wholly false
+  scattered       5.0  invoices of any size are wholly false
+  cut-off         5.0  some of the last invoices are wholly false
+  padded          5.0  invoices of any size are false by a quarter or more
+  under-radar     5.0  some of the smallest invoices are wholly false
+  many-small      5.0  about half of all invoices are slightly false
+
+  Missed misstatements: a ledger overstated by 1,400.00 was accepted
+  plan   few-large  scattered  cut-off   padded  under-radar  many-small
+  all        0.00%      0.00%    0.00%    0.00%        0.00%       0.00%
+  half       0.00%      0.00%    0.00%    0.00%        0.00%       0.00%
+  blind    100.00%    100.00%  100.00%  100.00%      100.00%     100.00%
+
+  False alarms: a ledger overstated by only 0.00 was rejected
+  plan   few-large  scattered  cut-off  padded  under-radar  many-small
+  all        0.00%      0.00%    0.00%   0.00%        0.00%       0.00%
+  half       0.00%      0.00%    0.00%   0.00%        0.00%       0.00%
+  blind      0.00%      0.00%    0.00%   0.00%        0.00%       0.00%
+
+  Workload in invoices, and standing against a miss-rate limit of 5%
+  plan   interval  accept up to  average  most  standing
+  all      100.00         20.00      5.0     5  meets the limit
+  half     200.00          0.00      3.0     3  meets the limit
+  blind  1,400.00      1,400.00      1.0     1  misses too often
+
+  Recommended: half, with at worst 0.00% misses and 0.00% false alarms
+
+  """
+
+test "the report covers every plan, and recommends the cheapest safe one" with scenarios {
   with_tool(() => {
-    expect run_command("ledger")
-      == CommandResult { stdout: "Ledger: 2 invoices, 1,205.00 in all\n" }
-    expect run_command("x") == refused("x: no such file or folder")
-    write_file("twice", "invoice,amount\na,1\na,2\n")
-    expect run_command("twice") == refused("twice: line 3: invoice a is also on line 2")
+    expect run_command(certain) == CommandResult { stdout: certain_report }
+  })
+}
+
+test "a plan that fails under a single pattern isn't recommended" with scenarios {
+  with_tool(() => {
+    // Of the three invoices of 1.00, two are false under the radar, and only one is checked.
+    write_file("ledger", "invoice,amount\na,1\nb,1\nc,1\nd,297\n")
+    write_file("plans", "plan,interval,accept_up_to\nthird,3,0\n")
+    run = run_command("ledger plans --tolerable 1.50 --trials 200 --seed 1")
+    expect run.exit_code == 1
+    expect run.stdout.contains("misses too often\n\nNo plan is shown to meet the limit")
+    expect run.stdout.ends_with("Try a shorter interval, or a lower accept_up_to.\n")
+    expect run_command(
+      "ledger plans --tolerable 1.50 --trials 200 --seed 1 --max-miss 50"
+    ).exit_code == 0
+  })
+}
+
+test "too few trials recommend nothing, and ask for more" with scenarios {
+  with_tool(() => {
+    run = run_command("ledger plans --tolerable 1400 --trials 16")
+    expect run.exit_code == 1
+    expect run.stdout.ends_with("More --trials may settle one that's too close to call.\n")
+  })
+}
+
+test "a run can be repeated from the fresh seed that it prints" with scenarios {
+  with_tool(() => {
+    command = "ledger plans --tolerable 150 --trials 80"
+    first = run_command(command)
+    (_, some(seed)) = first.stdout.lines()[2].cut_last(' ') else panic("the seed ends its line")
+    expect first.stdout.contains("overstated by only 15.00 was")
+    expect run_command("{command} --seed {seed}") == first
+    expect run_command(command) != first
+  })
+}
+
+test "wrong input is refused with the reason" with scenarios {
+  with_tool(() => {
+    expect run_command("x plans --tolerable 1") == refused("x: no such file or folder")
+    expect run_command("ledger ledger --tolerable 1")
+      == refused("ledger: line 1: there's no column named plan")
+    expect run_command("ledger plans --tolerable 1400.01")
+      == refused("--tolerable is more than the ledger's total of 1,400.00")
+    expect run_command("ledger plans --tolerable 5 --harmless 5")
+      == refused("--harmless has to be below --tolerable")
+    for option in ["--max-miss 0", "--max-miss 100", "--trials 0", "--harmless -1", "--seed -1"] {
+      expect run_command("ledger plans --tolerable 5 {option}").exit_code == 2
+    }
+
+    write_file("empty", "invoice,amount\n")
+    expect run_command("empty plans --tolerable 1")
+      == refused("--tolerable is more than the ledger's total of 0.00")
   })
 }

@@ -18,11 +18,12 @@ expect_text() {
   grep -qF -- "$2" "$1" || { echo "expected '$2' in $1, but got: $(cat "$1")"; exit 1; }
 }
 
-printf 'invoice,amount\na,1200\n' > in
-expect_exit 0 "$PROGRAM" in
-expect_text out '1,200.00 in all'
+printf 'invoice,amount\na,1200\n' > ledger
+printf 'plan,interval,accept_up_to\nall,1000,0\n' > plans
+expect_exit 0 "$PROGRAM" ledger plans --tolerable 100
+expect_text out 'Recommended: all'
 
-expect_exit 2 "$PROGRAM" missing
+expect_exit 2 "$PROGRAM" missing plans --tolerable 100
 expect_text err 'no such file or folder'
 
 expect_exit 0 "$PROGRAM" --help

@@ -1,0 +1,115 @@
+// The text that the auditor reads.
+import printf
+import unicode
+import ./ledger { Ledger }
+import ./money
+import ./patterns { Pattern }
+import ./rehearsal { ByPattern, Results, Score, Setup, Trials }
+import ./verdict { Limit }
+
+pub type Percent = Decimal(2)
+type Average = Decimal(1)
+
+pub fn heading(book: Ledger, setup: Setup) -> Text {
+  invoices = counted(book.amounts.size, "invoice", "invoices")
+  var text = "Ledger: {invoices}, {money.with_commas(book.total)} in all\n"
+  if book.left_out > 0 {
+    rows = counted(book.left_out, "credit or zero row", "credit or zero rows")
+    text.add("Left out, to test separately: {rows}, {money.with_commas(-book.credits)} in all\n")
+  }
+
+  text.add(
+    "Rehearsal: {counted(setup.trials, "trial", "trials")} of each pattern, seed {setup.seed}\n"
+  )
+  text
+}
+
+pub fn findings(results: Results, setup: Setup, limit: Limit) -> Text {
+  [
+    "\nError patterns",
+    pattern_table(results, setup.trials),
+    "Missed misstatements: a ledger overstated by {money.with_commas(setup.tolerable)} was accepted",
+    rate_table(results.scores, setup.trials, score => score.misses),
+    "False alarms: a ledger overstated by only {money.with_commas(setup.harmless)} was rejected",
+    rate_table(results.scores, setup.trials, score => score.false_alarms),
+    "Workload in invoices, and standing against a miss-rate limit of {limit_text(limit)}",
+    plan_table(results.scores, setup.trials, limit),
+    "",
+  ].join("\n")
+}
+
+pub fn recommendation(score: Score, trials: Trials) -> Text {
+  misses = rate(rehearsal.worst(score.misses), trials)
+  false_alarms = rate(rehearsal.worst(score.false_alarms), trials)
+  name = printf.replace_control_chars(score.plan.name)
+  "Recommended: {name}, with at worst {misses} misses and {false_alarms} false alarms\n"
+}
+
+pub fn no_recommendation(scores: [Score], trials: Trials, limit: Limit) -> Text {
+  advice = if scores.any(score => verdict.standing(score, trials, limit) == :unsure) {
+    "More --trials may settle one that's too close to call."
+  } else {
+    "Try a shorter interval, or a lower accept_up_to."
+  }
+
+  "No plan is shown to meet the limit under every pattern, so no sample was drawn.\n{advice}\n"
+}
+
+fn pattern_table(results: Results, trials: Trials) -> Text {
+  var rows: List<List<Text>> = [["pattern", "errors", "where they're planted"]]
+  for at, pattern in Pattern.all {
+    rows.push([pattern.title, average(results.wrong_invoices[at], trials), pattern.description])
+  }
+
+  unicode.format_table(rows, [:left, :right])
+}
+
+fn rate_table(scores: [Score], trials: Trials, counts: fn(Score) -> ByPattern) -> Text {
+  var rows: List<List<Text>> = [["plan"]]
+  for pattern in Pattern.all { rows[0].push(pattern.title) }
+  for score in scores {
+    rows.push([score.plan.name] + counts(score).map(n => rate(n, trials)))
+  }
+
+  var alignments = List.filled(rows[0].size, unicode.Align.right)
+  alignments[0] = :left
+  unicode.format_table(rows, alignments)
+}
+
+fn plan_table(scores: [Score], trials: Trials, limit: Limit) -> Text {
+  var rows: List<List<Text>> = [["plan", "interval", "accept up to", "average", "most", "standing"]]
+  for score in scores {
+    rows.push([
+      score.plan.name,
+      money.with_commas(score.plan.interval),
+      money.with_commas(score.plan.accept_up_to),
+      average(score.invoices_checked, trials),
+      score.largest_sample.with_commas(),
+      verdict.standing(score, trials, limit).label,
+    ])
+  }
+
+  unicode.format_table(rows, [:left, :right, :right, :right, :right])
+}
+
+// Rounds up, so that a rate above the limit never looks equal to it, and only none shows as 0.
+fn rate(count: Int, trials: Trials) -> Text {
+  percent = Percent.from_ratio(100 * count, trials, :ceiling) else panic("a rate is at most 100%")
+  "{percent}%"
+}
+
+fn limit_text(limit: Limit) -> Text { "{Percent.units(limit).text().without_trailing_zeros()}%" }
+
+fn average(total: Int, trials: Trials) -> Text {
+  mean = Average.from_ratio(total, trials, :half_up) else panic("an average count fits")
+  mean.text().with_commas()
+}
+
+fn counted(count: Int, one: Str, many: Str) -> Text {
+  "{count.with_commas()} {if count == 1 { one } else { many }}"
+}
+
+expect rate(0, 7) == "0.00%"
+expect rate(1, 1_000_000) == "0.01%"
+expect rate(7, 7) == "100.00%"
+expect average(12_345, 10) == "1,234.5"
