@@ -58,18 +58,17 @@ test "the report covers every plan, and recommends the cheapest safe one" with s
   })
 }
 
-test "a plan that fails under a single pattern isn't recommended" with scenarios {
+test "a plan that only catches errors in a huge invoice isn't recommended" with scenarios {
   with_tool(() => {
-    // Of the three invoices of 1.00, two are false under the radar, and only one is checked.
+    // The errors can hide in the three invoices of 1.00, of which only one is checked.
     write_file("ledger", "invoice,amount\na,1\nb,1\nc,1\nd,297\n")
     write_file("plans", "plan,interval,accept_up_to\nthird,3,0\n")
-    run = run_command("ledger plans --tolerable 1.50 --trials 200 --seed 1")
+    run = run_command("ledger plans --tolerable 2 --trials 200 --seed 1")
     expect run.exit_code == 1
     expect run.stdout.contains("misses too often\n\nNo plan is shown to meet the limit")
     expect run.stdout.ends_with("Try a shorter interval, or a lower accept_up_to.\n")
-    expect run_command(
-      "ledger plans --tolerable 1.50 --trials 200 --seed 1 --max-miss 50"
-    ).exit_code == 0
+    expect run_command("ledger plans --tolerable 2 --trials 200 --seed 1 --max-miss 50").exit_code
+      == 0
   })
 }
 

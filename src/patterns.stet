@@ -20,15 +20,17 @@ pub data Site { invoice: Size, room: Amount, rest: Cents }
 pub fn sites(pattern: Pattern, book: Ledger, misstatement: Cents) -> List<Site> {
   require misstatement <= book.total
 
-  amounts = book.amounts
-  wanted = min(2 * misstatement, book.total)
+  // No invoice can be wrong by more than the whole misstatement. With more room than that, a huge
+  // invoice would draw most of the errors to itself, where every plan finds them.
+  whole = book.amounts.map(amount => Cents(min(amount, misstatement)))
+  wanted = min(2 * misstatement, whole.sum())
   rooms = match pattern {
-    :few_large => whole_invoices(amounts, wanted, invoice => -amounts[invoice])
-    :scattered => amounts.map(amount => Cents(amount))
-    :cut_off => whole_invoices(amounts, wanted, invoice => -invoice)
-    :padded => shares(book, max(wanted, book.total / 4))
-    :under_radar => whole_invoices(amounts, wanted, invoice => amounts[invoice])
-    :many_small => shares(book, wanted)
+    :few_large => first_by_rank(whole, wanted, invoice => -book.amounts[invoice])
+    :scattered => whole
+    :cut_off => first_by_rank(whole, wanted, invoice => -invoice)
+    :padded => shares(whole, max(wanted, whole.sum() / 4))
+    :under_radar => first_by_rank(whole, wanted, invoice => book.amounts[invoice])
+    :many_small => shares(whole, wanted)
   }
 
   var found = List<Site>(), rest: Int = rooms.sum()
@@ -40,26 +42,27 @@ pub fn sites(pattern: Pattern, book: Ledger, misstatement: Cents) -> List<Site> 
   found
 }
 
-// Gives room to whole invoices, from the lowest rank up, until there's as much as is wanted.
-// Invoices of one rank go in together, since the pattern has no reason to prefer the earlier ones.
-fn whole_invoices(amounts: [Amount], wanted: Int, rank: fn(Int) -> Int) -> List<Cents> {
-  var order = List.filled_by(amounts.size, invoice => invoice)
+// Keeps the room of invoices from the lowest rank up, until there's as much as is wanted. Invoices
+// of one rank go in together, since the pattern has no reason to prefer the earlier ones.
+fn first_by_rank(whole: [Cents], wanted: Int, rank: fn(Int) -> Int) -> List<Cents> {
+  var order = List.filled_by(whole.size, invoice => invoice)
   order.sort_by_int(invoice => rank(invoice))
 
-  var rooms = List.filled(amounts.size, Cents(0)), total = 0, last_rank: Int? = none
+  var rooms = List.filled(whole.size, Cents(0)), total = 0, last_rank: Int? = none
   for invoice in order {
     if total >= wanted and last_rank != rank(invoice) { break }
-    rooms[invoice] = amounts[invoice]
-    total += amounts[invoice]
+    rooms[invoice] = whole[invoice]
+    total += whole[invoice]
     last_rank = rank(invoice)
   }
 
   rooms
 }
 
-// Gives every invoice room in proportion to its amount, rounded up to a cent.
-fn shares(book: Ledger, wanted: Int) -> List<Cents> {
-  book.amounts.map(amount => {
-    Cents(amount.mul_div(wanted, book.total, :ceiling) else panic("a share of an amount fits"))
-  })
+// Keeps the same share of every invoice's room, rounded up to a cent.
+fn shares(whole: [Cents], wanted: Int) -> List<Cents> {
+  if wanted == 0 { return List.filled(whole.size, Cents(0)) }
+
+  total: Int = whole.sum()
+  whole.map(room => Cents(room.mul_div(wanted, total, :ceiling) else panic("a share fits")))
 }

@@ -10,25 +10,32 @@ fn rooms(pattern: Pattern, amounts: [Amount], misstatement: Cents) -> List<Int> 
 }
 
 test "each pattern puts its errors where it says" {
-  amounts: List<Amount> = [100, 500, 20, 60, 280, 40]
-  expect rooms(:few_large, amounts, 50) == [0, 500, 0, 0, 0, 0]
-  expect rooms(:scattered, amounts, 50) == [100, 500, 20, 60, 280, 40]
-  expect rooms(:cut_off, amounts, 50) == [0, 0, 0, 0, 280, 40]
-  expect rooms(:padded, amounts, 50) == [25, 125, 5, 15, 70, 10]
-  expect rooms(:under_radar, amounts, 50) == [0, 0, 20, 60, 0, 40]
-  expect rooms(:many_small, amounts, 50) == [10, 50, 2, 6, 28, 4]
+  amounts: List<Amount> = [100, 80, 20, 60, 100, 100, 100, 100, 100, 100, 100, 40]
+  expect rooms(:few_large, amounts, 100) == [100, 0, 0, 0, 100, 100, 100, 100, 100, 100, 100, 0]
+  expect rooms(:scattered, amounts, 100) == [100, 80, 20, 60, 100, 100, 100, 100, 100, 100, 100, 40]
+  expect rooms(:cut_off, amounts, 100) == [0, 0, 0, 0, 0, 0, 0, 0, 0, 100, 100, 40]
+  expect rooms(:padded, amounts, 100) == [25, 20, 5, 15, 25, 25, 25, 25, 25, 25, 25, 10]
+  expect rooms(:under_radar, amounts, 100) == [0, 80, 20, 60, 0, 0, 0, 0, 0, 0, 0, 40]
+  expect rooms(:many_small, amounts, 100) == [20, 16, 4, 12, 20, 20, 20, 20, 20, 20, 20, 8]
 }
 
 test "invoices of the same size are treated alike" {
-  expect rooms(:few_large, [9, 1, 9, 9], 2) == [9, 0, 9, 9]
-  expect rooms(:under_radar, [2, 9, 2, 2], 1) == [2, 0, 2, 2]
+  expect rooms(:few_large, [9, 1, 9, 9], 9) == [9, 0, 9, 9]
+  expect rooms(:under_radar, [2, 9, 2, 2], 2) == [2, 0, 2, 2]
+}
+
+test "a huge invoice doesn't crowd out the others" {
+  expect rooms(each(:under_radar, :scattered), [100, 100, 100, 29_700], 200) == [100, 100, 100, 200]
+  expect rooms(:few_large, [100, 500, 300, 29_700], 200) == [0, 200, 0, 200]
 }
 
 test "every pattern has room for any misstatement" (small: List<Small>, pattern: Pattern, n: u16) {
   book = plain.ledger_of(plain.amounts_of(small))
   misstatement = Int(n) % (book.total + 1)
   found = sites(pattern, book, misstatement)
-  expect found.sum(site => site.room) >= min(2 * misstatement, book.total)
+  room = found.sum(site => site.room)
+  expect room >= misstatement
+  expect room >= min(2 * misstatement, book.amounts.sum(amount => min(amount, misstatement)))
   for at, site in found {
     expect site.room <= book.amounts[site.invoice]
     expect site.rest == found[at + 1..].sum(later => later.room)

@@ -44,7 +44,7 @@ test "each lane matches plain planting in a long ledger, for amounts of any size
 test "an invoice's average error is its fair share, wherever it is in the ledger" {
   book = plain.ledger_of([400, 30, 70, 200, 50, 250])
   misstatement = each(100, 700)
-  sites = patterns.sites(:scattered, book, misstatement)
+  sites = patterns.sites(:scattered, book, book.total)  // Every invoice has all its room.
   var totals = [0; 6]
   for batch in 0..500 {
     var planter = Planter.new(sites, misstatement, seeds_from(batch))
