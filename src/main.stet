@@ -4,9 +4,10 @@ import io
 import system
 import ./ledger { Ledger }
 import ./money { Dollars }
-import ./plans
+import ./plans { Plan }
 import ./rehearsal { Setup }
 import ./report
+import ./sample
 import ./sheet
 import ./verdict
 
@@ -16,13 +17,14 @@ type MaxMiss = report.Percent where 0 < it < 100, "has to be above 0 and below 1
 
 // Tests invoice sampling plans against planted errors, and then draws the real sample.
 data Options {
-  ledger: cli.File,                   // a CSV file with the columns invoice and amount
-  plans: cli.File,                    // a CSV file with the columns plan, interval and accept_up_to
-  tolerable: Tolerable,               // an overstatement that a plan must not accept
-  harmless: Harmless?,                // one that it should accept (default: a tenth of --tolerable)
-  max_miss: MaxMiss = 5,              // the miss-rate limit
+  ledger: cli.File,  // a CSV file with the columns invoice and amount
+  plans: cli.File,  // a CSV file with the columns plan, interval and accept_up_to
+  tolerable: Tolerable,  // an overstatement that a plan must not accept
+  harmless: Harmless?,  // one that it should accept (default: a tenth of --tolerable)
+  max_miss: MaxMiss = 5,  // the miss-rate limit
   trials: rehearsal.Trials = 10_000,  // how many ledgers to try for each pattern
-  seed: u64?,                         // repeat an earlier run (default: a fresh seed)
+  seed: u64?,  // repeat an earlier run (default: a fresh seed)
+  out: cli.File?,  // save the sample in this new CSV file, instead of printing it
 }
 
 Options is cli.Cli {
@@ -63,7 +65,31 @@ fn setup_for(options: Options, book: Ledger) -> Setup {
   Setup { tolerable, harmless, trials: options.trials, seed }
 }
 
+// The save would refuse this too, but only after the whole rehearsal.
+fn check_is_new(out: cli.File) {
+  is_taken = io.exists(out.path()) catch e { fail Failure.bad_input(e.unquoted()) }
+  if is_taken {
+    fail Failure.bad_input("{out.text()} already exists, and won't be replaced")
+  }
+}
+
+fn draw_sample(book: Ledger, plan: Plan, seed: u64, out: cli.File?) {
+  start = rehearsal.real_start(seed, plan.interval)
+  selected = sample.draw(book.amounts, plan.interval, start)
+  print(report.sample_heading(book, plan, start, selected))
+  file = out else return print(report.sample_table(book, plan, selected))
+
+  io.save_new(file.path(), report.sample_csv(book, plan, selected)) catch e {
+    fail Failure.write_failed("the sample wasn't saved: {e.unquoted()}")
+  }
+}
+
 fn run(options: Options) -> u8 {
+  // A sample is only drawn once a plan has been recommended, and no file is ever replaced.
+  claim before sample.draw(_, _, _) { verdict.recommend returned some(_) }
+  claim never uses files except [files.read, io.save_new]
+
+  if options.out is some(out) { check_is_new(out) }
   book = load(options.ledger, ledger.parse)
   candidates = load(options.plans, plans.parse)
   setup = setup_for(options, book)
@@ -78,6 +104,7 @@ fn run(options: Options) -> u8 {
   }
 
   print(report.recommendation(results.scores[best], setup.trials))
+  draw_sample(book, results.scores[best].plan, setup.seed, options.out)
   0
 }
 

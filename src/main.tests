@@ -1,5 +1,5 @@
 // These tests run the real main on a simulated machine.
-import server/scenarios { CommandResult, run_command, write_file }
+import server/scenarios { CommandResult, check_concurrent, read_file, run_command, write_file }
 
 const ledger_text = "invoice,amount\nA-1,100\nA-2,100\nC-1,-30\nA-3,1000\nA-4,100\nA-5,100\n"
 const plans_text = "plan,interval,accept_up_to\nall,100,20\nhalf,200,0\nblind,1400,1400\n"
@@ -13,7 +13,8 @@ fn refused(message: Str) -> CommandResult {
   CommandResult { exit_code: 2, stderr: "rehearse: {message}\n" }
 }
 
-// With the whole ledger false and nothing harmless, no figure depends on the random numbers.
+// With the whole ledger false and nothing harmless, only the real start depends on the random
+// numbers.
 const certain = "ledger plans --tolerable 1400 --harmless 0 --trials 80 --seed 1"
 
 const certain_report = """
@@ -50,11 +51,66 @@ const certain_report = """
 
   Recommended: half, with at worst 0.00% misses and 0.00% false alarms
 
+  Sample: 3 invoices worth 1,200.00, at 140.59 in the running total and then every 200.00
+
+  """
+
+const certain_table = """
+  invoice   amount  line  selected
+  A-2       100.00     3  by chance
+  A-3      1000.00     5  always
+  A-5       100.00     7  by chance
+
+  """
+
+const certain_csv = """
+  invoice,amount,line,selected
+  A-2,100.00,3,by chance
+  A-3,1000.00,5,always
+  A-5,100.00,7,by chance
+
   """
 
 test "the report covers every plan, and recommends the cheapest safe one" with scenarios {
   with_tool(() => {
-    expect run_command(certain) == CommandResult { stdout: certain_report }
+    expect run_command(certain) == CommandResult { stdout: "{certain_report}{certain_table}" }
+  })
+}
+
+test "a sample is saved once, and replaces nothing" with scenarios {
+  with_tool(() => {
+    expect run_command("{certain} --out sample") == CommandResult { stdout: certain_report }
+    for name in ["sample", "ledger"] {
+      expect run_command("ledger plans --tolerable 1400 --out {name}")
+        == refused("{name} already exists, and won't be replaced")
+    }
+
+    expect read_file("sample") == certain_csv
+    expect read_file("ledger") == ledger_text
+  })
+}
+
+test "of two runs that save under one name at once, only one does" with scenarios {
+  with_tool(() => {
+    command = "ledger plans --tolerable 1400 --trials 4 --max-miss 60 --out sample"
+    check_concurrent("{command} --seed 1", "{command} --seed 2", busy: ["the sample wasn't saved"])
+  })
+}
+
+test "a sample that can't be saved is reported" with scenarios {
+  with_tool(() => {
+    run = run_command("{certain} --out nowhere/sample")
+    expect run.exit_code == 3
+    expect run.stderr.starts_with("rehearse: the sample wasn't saved: ")
+  })
+}
+
+test "an invoice number can't run as a formula or control the terminal" with scenarios {
+  with_tool(() => {
+    write_file("ledger", "invoice,amount\n=1+1,1400\n\u{1b}[2J,1400\n")
+    expect run_command("{certain} --out sample").exit_code == 0
+    expect (read_file("sample") else "").contains("'=1+1")
+    expect not run_command(certain).stdout.contains("\u{1b}")
   })
 }
 
@@ -63,8 +119,9 @@ test "a plan that only catches errors in a huge invoice isn't recommended" with 
     // The errors can hide in the three invoices of 1.00, of which only one is checked.
     write_file("ledger", "invoice,amount\na,1\nb,1\nc,1\nd,297\n")
     write_file("plans", "plan,interval,accept_up_to\nthird,3,0\n")
-    run = run_command("ledger plans --tolerable 2 --trials 200 --seed 1")
+    run = run_command("ledger plans --tolerable 2 --trials 200 --seed 1 --out sample")
     expect run.exit_code == 1
+    expect read_file("sample") is none
     expect run.stdout.contains("misses too often\n\nNo plan is shown to meet the limit")
     expect run.stdout.ends_with("Try a shorter interval, or a lower accept_up_to.\n")
     expect run_command("ledger plans --tolerable 2 --trials 200 --seed 1 --max-miss 50").exit_code

@@ -1,9 +1,11 @@
 // The text that the auditor reads.
+import csv
 import printf
 import unicode
 import ./ledger { Ledger }
 import ./money
 import ./patterns { Pattern }
+import ./plans { Plan }
 import ./rehearsal { ByPattern, Results, Score, Setup, Trials }
 import ./verdict { Limit }
 
@@ -53,6 +55,37 @@ pub fn no_recommendation(scores: [Score], trials: Trials, limit: Limit) -> Text 
   }
 
   "No plan is shown to meet the limit under every pattern, so no sample was drawn.\n{advice}\n"
+}
+
+// Gives what a reviewer needs to repeat the walk by hand, where the first cent is at 0.01.
+pub fn sample_heading(book: Ledger, plan: Plan, start: Int, selected: [Int]) -> Text {
+  invoices = counted(selected.size, "invoice", "invoices")
+  value = money.with_commas(selected.sum(invoice => book.amounts[invoice]))
+  first = money.with_commas(start + 1)
+  step = money.with_commas(plan.interval)
+  "\nSample: {invoices} worth {value}, at {first} in the running total and then every {step}\n"
+}
+
+pub fn sample_table(book: Ledger, plan: Plan, selected: [Int]) -> Text {
+  unicode.format_table(sample_rows(book, plan, selected), [:left, :right, :right])
+}
+
+pub fn sample_csv(book: Ledger, plan: Plan, selected: [Int]) -> Text {
+  var writer = csv.Writer.for_people(',', line_ending: :lf)
+  for row in sample_rows(book, plan, selected) { writer.write_row(row) }
+  writer.take_text()
+}
+
+fn sample_rows(book: Ledger, plan: Plan, selected: [Int]) -> List<List<Text>> {
+  var rows: List<List<Text>> = [["invoice", "amount", "line", "selected"]]
+  for invoice in selected {
+    label = book.labels[invoice]
+    amount = book.amounts[invoice]
+    reason = if amount >= plan.interval { "always" } else { "by chance" }
+    rows.push([label.id, money.plain(amount), "{label.line}", reason])
+  }
+
+  rows
 }
 
 fn pattern_table(results: Results, trials: Trials) -> Text {
