@@ -12,19 +12,20 @@ pub data Seed { older: u64, newer: u64 }
 
 pub type Planter {
   sites: [Site],  // the ones that haven't been reached
-  left: [Cents; lanes.width],
+  left: Row,      // the cents that are still to be planted
   older: [u64; lanes.width],
   newer: [u64; lanes.width],
   // The last site's invoice and its errors, which more than one plan may ask for.
   last_invoice: Int = -1,
   last_errors: [Cents; lanes.width] = [0; lanes.width],
   error_counts: Row = [0; lanes.width],
+  open_down_to: Int = Int.max_value(),
 }
 
 pub fn Planter.new(sites: [Site], misstatement: Cents, seeds: [Seed; lanes.width]) -> Planter {
   Planter {
     sites,
-    left: [misstatement; lanes.width],
+    left: [Int(misstatement); lanes.width],
     older: arrays.map(seeds, seed => seed.older),
     newer: arrays.map(seeds, seed => seed.newer),
   }
@@ -61,26 +62,69 @@ inline fn next_bits(edit older: u64, edit newer: u64) -> u32 {
 }
 
 // Plants errors in each site up to and including this invoice.
-simd fn Planter.plant_through(edit self, invoice: Int) {
+fn Planter.plant_through(edit self, invoice: Int) {
+  while @sites.first() is some(site) and site.invoice <= invoice {
+    if site.rest < @open_down_to { @open_down_to = open_down_to(@left, site.room + site.rest) }
+    if site.rest < @open_down_to { @plant_next() } else { @plant_open(invoice) }
+  }
+}
+
+// A site is open if every lane could afford either to fill it or to pass it over, or has finished.
+// `whole` is the room in the sites to come. Whatever is planted meanwhile, each of them is open if
+// its `rest` is at least the result.
+simd fn open_down_to(left: Row, whole: Int) -> Int {
+  require 0 <= whole <= 2 * money.max_cents
+
+  simd512.enable()
+  var needed = 0
+  for cents in left {
+    needed = max(needed, if cents == 0 { 0 } else { max(cents, whole - cents) })
+  }
+
+  needed
+}
+
+// Plants one site, whether or not it's open.
+simd fn Planter.plant_next(edit self) {
+  simd512.enable()
+  site = @sites[0]
+  for lane in 0..lanes.width {
+    draw = scale(next_bits(edit @older[lane], edit @newer[lane]), site.room + site.rest)
+    error = choose_error(@left[lane], site.room, site.rest, draw)
+    @last_errors[lane] = error
+    @left[lane] -= error
+    @error_counts[lane] += Int(error > 0)
+  }
+
+  @last_invoice = site.invoice
+  @sites = @sites[1..]
+}
+
+// Plants a run of open sites, where nearly all of a rehearsal's time goes. At an open site,
+// `choose_error` comes down to one comparison.
+simd fn Planter.plant_open(edit self, invoice: Int) {
   simd512.enable()
   var left = @left, older = @older, newer = @newer, errors = @last_errors, counts = @error_counts
   var done = 0
-  for site in @sites {
-    if site.invoice > invoice { break }
+  (sites, lowest_rest) = (@sites, @open_down_to)
+  for site in sites {
+    if site.invoice > invoice or site.rest < lowest_rest { break }
     for lane in 0..lanes.width {
       draw = scale(next_bits(edit older[lane], edit newer[lane]), site.room + site.rest)
-      error = choose_error(left[lane], site.room, site.rest, draw)
-      errors[lane] = error
-      left[lane] -= error
-      counts[lane] += Int(error > 0)
+      is_wrong = draw < left[lane]
+      errors[lane] = if is_wrong { site.room } else { 0 }
+
+      // Neither can wrap: a lane can afford an open site, and counts each site at most once.
+      left[lane] = left[lane] -% errors[lane]
+      counts[lane] = counts[lane] +% Int(is_wrong)
     }
 
-    @last_invoice = site.invoice
     done += 1
   }
 
   (@left, @older, @newer, @last_errors, @error_counts) = (left, older, newer, errors, counts)
-  @sites = @sites[done..]
+  @last_invoice = sites[done - 1].invoice
+  @sites = sites[done..]
 }
 
 // Returns each lane's error in an invoice. Invoices have to be asked for in the ledger's order.
