@@ -14,6 +14,7 @@ import ./verdict
 type Tolerable = Dollars where 0 < it, "has to be above 0"
 type Harmless = Dollars where 0 <= it, "can't be negative"
 type MaxMiss = report.Percent where 0 < it < 100, "has to be above 0 and below 100"
+type MaxFalseAlarms = report.Percent where 0 <= it <= 100, "has to be from 0 to 100"
 
 // Tests invoice sampling plans against planted errors, and then draws the real sample.
 data Options {
@@ -22,6 +23,7 @@ data Options {
   tolerable: Tolerable,  // an overstatement that a plan must not accept
   harmless: Harmless?,  // one that it should accept (default: a tenth of --tolerable)
   max_miss: MaxMiss = 5,  // the miss-rate limit
+  max_false_alarms: MaxFalseAlarms = 100,  // pass over a plan that has more false alarms
   trials: rehearsal.Trials = 10_000,  // how many ledgers to try for each pattern
   seed: u64?,  // repeat an earlier run (default: a fresh seed)
   out: cli.File?,  // save the sample in this new CSV file, instead of printing it
@@ -32,7 +34,8 @@ Options is cli.Cli {
   plans as "PLANS",
   tolerable as "--tolerable AMOUNT",
   harmless as "--harmless AMOUNT",
-  max_miss as "--max-miss PERCENT"
+  max_miss as "--max-miss PERCENT",
+  max_false_alarms as "--max-false-alarms PERCENT"
 }
 
 type Failure = bad_input(Text) | write_failed(Text)
@@ -93,13 +96,17 @@ fn run(options: Options) -> u8 {
   book = load(options.ledger, ledger.parse)
   candidates = load(options.plans, plans.parse)
   setup = setup_for(options, book)
-  limit = verdict.Limit(options.max_miss.units)
+  limits = verdict.Limits {
+    misses: options.max_miss.units,
+    false_alarms: options.max_false_alarms.units,
+  }
+
   print(report.heading(book, setup))
 
   results = rehearsal.run(book, candidates, setup)
-  print(report.findings(results, setup, limit))
-  best = verdict.recommend(results.scores, setup.trials, limit) else {
-    print(report.no_recommendation(results.scores, setup.trials, limit))
+  print(report.findings(results, setup, limits))
+  best = verdict.recommend(results.scores, setup.trials, limits) else {
+    print(report.no_recommendation(results.scores, setup.trials, limits))
     return 1
   }
 

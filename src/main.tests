@@ -129,6 +129,20 @@ test "a plan that only catches errors in a huge invoice isn't recommended" with 
   })
 }
 
+test "a limit on false alarms is optional, and is shown when it's set" with scenarios {
+  with_tool(() => {
+    write_file("plans", "plan,interval,accept_up_to\njumpy,100,0\n")
+    command = "ledger plans --tolerable 150 --trials 80"
+    expect run_command(command).stdout.contains("0.00% misses and 100.00% false alarms")
+
+    run = run_command("{command} --max-false-alarms 12.5")
+    expect run.exit_code == 1
+    expect run.stdout.contains("a miss-rate limit of 5%, and 12.5% for false alarms\n")
+    expect run.stdout.contains("too many false alarms\n")
+    expect run.stdout.ends_with("try a higher accept_up_to with a shorter interval.\n")
+  })
+}
+
 test "too few trials recommend nothing, and ask for more" with scenarios {
   with_tool(() => {
     run = run_command("ledger plans --tolerable 1400 --trials 16")

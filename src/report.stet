@@ -7,7 +7,7 @@ import ./money
 import ./patterns { Pattern }
 import ./plans { Plan }
 import ./rehearsal { ByPattern, Results, Score, Setup, Trials }
-import ./verdict { Limit }
+import ./verdict { Limits, Rate }
 
 pub type Percent = Decimal(2)
 type Average = Decimal(1)
@@ -26,7 +26,7 @@ pub fn heading(book: Ledger, setup: Setup) -> Text {
   text
 }
 
-pub fn findings(results: Results, setup: Setup, limit: Limit) -> Text {
+pub fn findings(results: Results, setup: Setup, limits: Limits) -> Text {
   [
     "\nError patterns",
     pattern_table(results, setup.trials),
@@ -34,8 +34,8 @@ pub fn findings(results: Results, setup: Setup, limit: Limit) -> Text {
     rate_table(results.scores, setup.trials, score => score.misses),
     "False alarms: a ledger overstated by only {money.with_commas(setup.harmless)} was rejected",
     rate_table(results.scores, setup.trials, score => score.false_alarms),
-    "Workload in invoices, and standing against a miss-rate limit of {limit_text(limit)}",
-    plan_table(results.scores, setup.trials, limit),
+    "Workload in invoices, and standing against {limits_text(limits)}",
+    plan_table(results.scores, setup.trials, limits),
     "",
   ].join("\n")
 }
@@ -47,9 +47,12 @@ pub fn recommendation(score: Score, trials: Trials) -> Text {
   "Recommended: {name}, with at worst {misses} misses and {false_alarms} false alarms\n"
 }
 
-pub fn no_recommendation(scores: [Score], trials: Trials, limit: Limit) -> Text {
-  advice = if scores.any(score => verdict.standing(score, trials, limit) == :unsure) {
+pub fn no_recommendation(scores: [Score], trials: Trials, limits: Limits) -> Text {
+  standings = scores.map(score => verdict.standing(score, trials, limits))
+  advice = if standings.has(:unsure) {
     "More --trials may settle one that's too close to call."
+  } else if standings.has(:alarming) {
+    "For fewer false alarms, try a higher accept_up_to with a shorter interval."
   } else {
     "Try a shorter interval, or a lower accept_up_to."
   }
@@ -109,7 +112,7 @@ fn rate_table(scores: [Score], trials: Trials, counts: fn(Score) -> ByPattern) -
   unicode.format_table(rows, alignments)
 }
 
-fn plan_table(scores: [Score], trials: Trials, limit: Limit) -> Text {
+fn plan_table(scores: [Score], trials: Trials, limits: Limits) -> Text {
   var rows: List<List<Text>> = [["plan", "interval", "accept up to", "average", "most", "standing"]]
   for score in scores {
     rows.push([
@@ -118,7 +121,7 @@ fn plan_table(scores: [Score], trials: Trials, limit: Limit) -> Text {
       money.with_commas(score.plan.accept_up_to),
       average(score.invoices_checked, trials),
       score.largest_sample.with_commas(),
-      verdict.standing(score, trials, limit).label,
+      verdict.standing(score, trials, limits).label,
     ])
   }
 
@@ -131,7 +134,16 @@ fn rate(count: Int, trials: Trials) -> Text {
   "{percent}%"
 }
 
-fn limit_text(limit: Limit) -> Text { "{Percent.units(limit).text().without_trailing_zeros()}%" }
+fn limits_text(limits: Limits) -> Text {
+  var text = "a miss-rate limit of {percent_text(limits.misses)}"
+  if limits.false_alarms < 10_000 {
+    text.add(", and {percent_text(limits.false_alarms)} for false alarms")
+  }
+
+  text
+}
+
+fn percent_text(limit: Rate) -> Text { "{Percent.units(limit).text().without_trailing_zeros()}%" }
 
 fn average(total: Int, trials: Trials) -> Text {
   mean = Average.from_ratio(total, trials, :half_up) else panic("an average count fits")
