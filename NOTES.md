@@ -6,8 +6,9 @@
   Upper limits such as the Stringer bound aren't offered.
 - **Are understatements wanted?** Only overstatements are planted, since sampling by dollar can't be
   relied on to find an amount that's missing from the ledger.
-- **Should false alarms rule a plan out?** They're reported, but only break ties. The recommended
-  plan is the one with the least work among those that meet the miss-rate limit.
+- **Should false alarms rule a plan out?** The spec only limits misses, so by default they just break
+  ties, and the recommended plan can be one that rejects most sound ledgers. `--max-false-alarms`
+  sets a limit. Should it have a default?
 
 ## Rules that must always hold
 1. An invoice that's at least as large as the sampling interval is always selected.
@@ -19,3 +20,20 @@
    overstated by more than its own amount.
 6. The same files, options and seed give me the same report and sample, on any machine.
 7. A sample that I've already drawn is never overwritten.
+
+## Other rules
+- Headings match in any case, cells are trimmed, and blank rows and other columns are ignored.
+- An invoice with no number, or with the number of an earlier one, stops the run. A credit may repeat
+  its invoice's number. Plans need different names too.
+- An amount, and the total of the invoices or of the credits, can be up to 10,000,000,000,000,000.00.
+- `--tolerable` can't exceed the ledger's total, and `--harmless` has to be below it.
+- An invoice's error is never more than the misstatement. Errors are planted from the largest invoice
+  down. A "wholly false" invoice is only partly false if it's larger than what's left to plant, or if
+  it's needed to make the total exact.
+- The patterns that use the largest, smallest or last invoices choose among as many of those as hold
+  twice the misstatement. Invoices of equal amounts go in together.
+- Each projected error is rounded up to a cent, and each printed rate up to 0.01%.
+- Of plans with equal workloads, the one with the lower worst false-alarm rate is recommended, and
+  then the earlier one. The limit on false alarms has no margin for chance.
+- Adding or removing a plan doesn't change another plan's figures or sample.
+- In a saved sample, an invoice number that a spreadsheet would run as a formula gets a leading `'`.

@@ -13,11 +13,25 @@ pub table Pattern | title: Str    | description: Str {
 }
 
 // An invoice that can be overstated by up to `room`. The sites after it have `rest` in all.
-pub data Site { invoice: Size, room: Amount, rest: Cents }
+pub data Site { turn: Size, room: Amount, rest: Cents }
 
-// Returns the pattern's sites in the ledger's order. They have room for twice the misstatement, if
-// the ledger has, so that trials differ in which of them are wrong.
-pub fn sites(pattern: Pattern, book: Ledger, misstatement: Cents) -> List<Site> {
+// The order in which errors are planted. Each list is the inverse of the other.
+pub data Order { invoice_at: List<Int>, turn_of: List<Int> }
+
+// The largest invoices go first, because the last sites have to take whatever makes the total
+// exact. A large one there would nearly always be slightly wrong, which would flatter every plan.
+pub fn planting_order(book: Ledger) -> Order {
+  var invoice_at = List.filled_by(book.amounts.size, invoice => invoice)
+  invoice_at.sort_by_int(invoice => -book.amounts[invoice])
+
+  var turn_of = List.filled(invoice_at.size, 0)
+  for turn, invoice in invoice_at { turn_of[invoice] = turn }
+  Order { invoice_at, turn_of }
+}
+
+// Returns the pattern's sites in their turns. They have room for twice the misstatement, if the
+// ledger has, so that trials differ in which of them are wrong.
+pub fn sites(pattern: Pattern, book: Ledger, order: Order, misstatement: Cents) -> List<Site> {
   require misstatement <= book.total
 
   // No invoice can be wrong by more than the whole misstatement. With more room than that, a huge
@@ -34,9 +48,10 @@ pub fn sites(pattern: Pattern, book: Ledger, misstatement: Cents) -> List<Site> 
   }
 
   var found = List<Site>(), rest: Int = rooms.sum()
-  for invoice, room in rooms {
+  for turn, invoice in order.invoice_at {
+    room = rooms[invoice]
     rest -= room
-    if room > 0 { found.push(Site { invoice, room, rest }) }
+    if room > 0 { found.push(Site { turn, room, rest }) }
   }
 
   found

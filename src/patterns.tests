@@ -2,8 +2,10 @@ import ./plain { Small }
 
 fn rooms(pattern: Pattern, amounts: [Amount], misstatement: Cents) -> List<Int> {
   var all = List.filled(amounts.size, 0)
-  for site in sites(pattern, plain.ledger_of(amounts), misstatement) {
-    all[site.invoice] = site.room
+  book = plain.ledger_of(amounts)
+  order = planting_order(book)
+  for site in sites(pattern, book, order, misstatement) {
+    all[order.invoice_at[site.turn]] = site.room
   }
 
   all
@@ -32,12 +34,13 @@ test "a huge invoice doesn't crowd out the others" {
 test "every pattern has room for any misstatement" (small: List<Small>, pattern: Pattern, n: u16) {
   book = plain.ledger_of(plain.amounts_of(small))
   misstatement = Int(n) % (book.total + 1)
-  found = sites(pattern, book, misstatement)
+  order = planting_order(book)
+  found = sites(pattern, book, order, misstatement)
   room = found.sum(site => site.room)
   expect room >= misstatement
   expect room >= min(2 * misstatement, book.amounts.sum(amount => min(amount, misstatement)))
   for at, site in found {
-    expect site.room <= book.amounts[site.invoice]
+    expect site.room <= book.amounts[order.invoice_at[site.turn]]
     expect site.rest == found[at + 1..].sum(later => later.room)
   }
 }

@@ -2,7 +2,7 @@
 import random
 import ./ledger { Ledger }
 import ./money { Amount }
-import ./patterns { Site }
+import ./patterns { Order, Site }
 import ./planter { Seed }
 
 // Counts off the ledger one cent at a time.
@@ -34,8 +34,8 @@ pub fn ledger_of(amounts: [Amount]) -> Ledger {
 }
 
 // Returns one trial's error in each invoice.
-pub fn plant(invoice_count: Size, sites: [Site], misstatement: Int, seed: Seed) -> List<Int> {
-  var errors = List.filled(invoice_count, 0), left = misstatement, state = seed
+pub fn plant(order: Order, sites: [Site], misstatement: Int, seed: Seed) -> List<Int> {
+  var errors = List.filled(order.invoice_at.size, 0), left = misstatement, state = seed
   for site in sites {
     whole = site.room + site.rest
     var unit = 1
@@ -46,8 +46,9 @@ pub fn plant(invoice_count: Size, sites: [Site], misstatement: Int, seed: Seed) 
     most = min(site.room, left)
     least = max(left - site.rest, 0)
     is_most = draw * (most - least) < i128(left) * site.room - i128(least) * whole
-    errors[site.invoice] = if is_most { most } else { least }
-    left -= errors[site.invoice]
+    invoice = order.invoice_at[site.turn]
+    errors[invoice] = if is_most { most } else { least }
+    left -= errors[invoice]
   }
 
   errors

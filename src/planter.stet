@@ -15,8 +15,8 @@ pub type Planter {
   left: Row,      // the cents that are still to be planted
   older: [u64; lanes.width],
   newer: [u64; lanes.width],
-  // The last site's invoice and its errors, which more than one plan may ask for.
-  last_invoice: Int = -1,
+  // The last site's turn and its errors, which more than one plan may ask for.
+  last_turn: Int = -1,
   last_errors: [Cents; lanes.width] = [0; lanes.width],
   error_counts: Row = [0; lanes.width],
   open_down_to: Int = Int.max_value(),
@@ -61,11 +61,11 @@ inline fn next_bits(edit older: u64, edit newer: u64) -> u32 {
   bits
 }
 
-// Plants errors in each site up to and including this invoice.
-fn Planter.plant_through(edit self, invoice: Int) {
-  while @sites.first() is some(site) and site.invoice <= invoice {
+// Plants errors in each site up to and including this turn.
+fn Planter.plant_through(edit self, turn: Int) {
+  while @sites.first() is some(site) and site.turn <= turn {
     if site.rest < @open_down_to { @open_down_to = open_down_to(@left, site.room + site.rest) }
-    if site.rest < @open_down_to { @plant_next() } else { @plant_open(invoice) }
+    if site.rest < @open_down_to { @plant_next() } else { @plant_open(turn) }
   }
 }
 
@@ -96,19 +96,19 @@ simd fn Planter.plant_next(edit self) {
     @error_counts[lane] += Int(error > 0)
   }
 
-  @last_invoice = site.invoice
+  @last_turn = site.turn
   @sites = @sites[1..]
 }
 
 // Plants a run of open sites, where nearly all of a rehearsal's time goes. At an open site,
 // `choose_error` comes down to one comparison.
-simd fn Planter.plant_open(edit self, invoice: Int) {
+simd fn Planter.plant_open(edit self, turn: Int) {
   simd512.enable()
   var left = @left, older = @older, newer = @newer, errors = @last_errors, counts = @error_counts
   var done = 0
   (sites, lowest_rest) = (@sites, @open_down_to)
   for site in sites {
-    if site.invoice > invoice or site.rest < lowest_rest { break }
+    if site.turn > turn or site.rest < lowest_rest { break }
     for lane in 0..lanes.width {
       draw = scale(next_bits(edit older[lane], edit newer[lane]), site.room + site.rest)
       is_wrong = draw < left[lane]
@@ -123,16 +123,16 @@ simd fn Planter.plant_open(edit self, invoice: Int) {
   }
 
   (@left, @older, @newer, @last_errors, @error_counts) = (left, older, newer, errors, counts)
-  @last_invoice = sites[done - 1].invoice
+  @last_turn = sites[done - 1].turn
   @sites = sites[done..]
 }
 
-// Returns each lane's error in an invoice. Invoices have to be asked for in the ledger's order.
-pub fn Planter.errors_in(edit self, invoice: Size) -> [Cents; lanes.width] {
-  require invoice >= @last_invoice
+// Returns each lane's error in the invoice that has this turn. Turns have to be asked for in order.
+pub fn Planter.errors_at(edit self, turn: Size) -> [Cents; lanes.width] {
+  require turn >= @last_turn
 
-  @plant_through(invoice)
-  if @last_invoice == invoice { @last_errors } else { [0; lanes.width] }
+  @plant_through(turn)
+  if @last_turn == turn { @last_errors } else { [0; lanes.width] }
 }
 
 // Plants the remaining errors, and returns how many invoices are wrong in each lane.

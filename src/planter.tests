@@ -11,15 +11,16 @@ fn seeds_from(seed: Int) -> [Seed; lanes.width] {
 
 // Asks for every `step`th invoice twice, as two plans would, and compares it with the plain errors.
 fn check_lanes(book: Ledger, pattern: Pattern, misstatement: Cents, seed: Int, step: Int) {
-  sites = patterns.sites(pattern, book, misstatement)
+  order = patterns.planting_order(book)
+  sites = patterns.sites(pattern, book, order, misstatement)
   seeds = seeds_from(seed)
-  expected = seeds.map(one => plain.plant(book.amounts.size, sites, misstatement, one))
+  expected = seeds.map(one => plain.plant(order, sites, misstatement, one))
 
   var planter = Planter.new(sites, misstatement, seeds)
-  for invoice in 0..book.amounts.size by step {
+  for turn in 0..book.amounts.size by step {
     for _ in 0..2 {
-      found = planter.errors_in(invoice)
-      for lane, errors in expected { expect found[lane] == errors[invoice] }
+      found = planter.errors_at(turn)
+      for lane, errors in expected { expect found[lane] == errors[order.invoice_at[turn]] }
     }
   }
 
@@ -44,11 +45,12 @@ test "each lane matches plain planting in a long ledger, for amounts of any size
 test "an invoice's average error is its fair share, wherever it is in the ledger" {
   book = plain.ledger_of([400, 30, 70, 200, 50, 250])
   misstatement = each(100, 700)
-  sites = patterns.sites(:scattered, book, book.total)  // Every invoice has all its room.
+  order = patterns.planting_order(book)
+  sites = patterns.sites(:scattered, book, order, book.total)  // Every invoice has all its room.
   var totals = [0; 6]
   for batch in 0..500 {
     var planter = Planter.new(sites, misstatement, seeds_from(batch))
-    for invoice in 0..6 { totals[invoice] += planter.errors_in(invoice).sum() }
+    for turn, invoice in order.invoice_at { totals[invoice] += planter.errors_at(turn).sum() }
   }
 
   // An error's standard deviation is at most half its range, so this allows four standard errors.

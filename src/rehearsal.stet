@@ -6,7 +6,7 @@ import random
 import ./lanes { Row }
 import ./ledger { Ledger }
 import ./money { Amount, Cents }
-import ./patterns { Pattern, Site }
+import ./patterns { Order, Pattern, Site }
 import ./plans { Plan }
 import ./planter { Planter, Seed }
 import ./walk
@@ -37,7 +37,7 @@ pub data Results { scores: List<Score>, wrong_invoices: ByPattern = [0; Pattern.
 data Layout { tolerable: List<Site>, harmless: List<Site> }
 
 // An invoice that some lanes selected under one plan.
-data Visit { invoice: Size, plan: Size, lanes: u16 }
+data Visit { turn: Size, amount: Amount, plan: Size, lanes: u16 }
 
 // The real sample and each trial have their own random numbers. So a plan's results don't depend on
 // which other plans are tried, or on how the trials are shared among lanes and cores.
@@ -60,16 +60,17 @@ fn start_from(seed: u64, stream: Int, interval: Amount) -> Cents {
 pub fn run(book: Ledger, candidates: [Plan], setup: Setup) -> Results {
   require setup.harmless < setup.tolerable <= book.total
 
+  order = patterns.planting_order(book)
   layouts = parallel.map(Pattern.all, pattern => Layout {
-    tolerable: patterns.sites(pattern, book, setup.tolerable),
-    harmless: patterns.sites(pattern, book, setup.harmless),
+    tolerable: patterns.sites(pattern, book, order, setup.tolerable),
+    harmless: patterns.sites(pattern, book, order, setup.harmless),
   })
 
   parallel.fold(
     setup.trials.ceil_div(lanes.width),
     64,
     Results { scores: candidates.map(plan => Score { plan }) },
-    (edit results, batch) => results.add_batch(book, candidates, layouts, setup, batch),
+    (edit results, batch) => results.add_batch(book, order, candidates, layouts, setup, batch),
     (edit results, take part) => results.merge(part),
   )
 }
@@ -78,6 +79,7 @@ pub fn run(book: Ledger, candidates: [Plan], setup: Setup) -> Results {
 fn Results.add_batch(
   edit self,
   book: Ledger,
+  order: Order,
   candidates: [Plan],
   layouts: [Layout],
   setup: Setup,
@@ -93,25 +95,26 @@ fn Results.add_batch(
     starts = arrays.map(trials, trial => Int(trial_start(setup.seed, trial, plan.interval)))
     stops = walk.stops(book.amounts, plan.interval, starts)
     for stop in stops {
-      visits.push(Visit { invoice: stop.invoice, plan: at, lanes: stop.lanes })
+      (turn, amount) = (order.turn_of[stop.invoice], book.amounts[stop.invoice])
+      visits.push(Visit { turn, amount, plan: at, lanes: stop.lanes })
     }
 
     @scores[at].add_samples(sample_sizes(stops)[..used])
   }
 
-  visits.sort_by_int(visit => visit.invoice)
+  visits.sort_by_int(visit => visit.turn)
 
   seeds = arrays.map(trials, trial => trial_seed(setup.seed, trial))
   for pattern, layout in layouts {
     var misstated = Planter.new(layout.tolerable, setup.tolerable, seeds)
-    for at, projected in audit(book, candidates, visits, edit misstated) {
+    for at, projected in audit(candidates, visits, edit misstated) {
       @scores[at].misses[pattern] += projected[..used].count(sum => candidates[at].accepts(sum))
     }
 
     @wrong_invoices[pattern] += misstated.finish()[..used].sum()
 
     var sound = Planter.new(layout.harmless, setup.harmless, seeds)
-    for at, projected in audit(book, candidates, visits, edit sound) {
+    for at, projected in audit(candidates, visits, edit sound) {
       accepted = projected[..used].count(sum => candidates[at].accepts(sum))
       @scores[at].false_alarms[pattern] += used - accepted
     }
@@ -128,15 +131,14 @@ fn sample_sizes(stops: [walk.Stop]) -> Row {
 }
 
 // Checks the selected invoices, and returns each plan's projected misstatement in each lane.
-fn audit(book: Ledger, candidates: [Plan], visits: [Visit], edit errors: Planter) -> List<Row> {
+fn audit(candidates: [Plan], visits: [Visit], edit errors: Planter) -> List<Row> {
   var projected = List.filled(candidates.size, [0; lanes.width])
   for visit in visits {
-    row = errors.errors_in(visit.invoice)
+    row = errors.errors_at(visit.turn)
     var found = u64(visit.lanes & masks.bitmask_x16(lane => row[lane] > 0))
     while found != 0 {
       lane = masks.first_set_bit(found)
-      amount = book.amounts[visit.invoice]
-      projected[visit.plan][lane] += candidates[visit.plan].project(amount, row[lane])
+      projected[visit.plan][lane] += candidates[visit.plan].project(visit.amount, row[lane])
       found = masks.clear_first_set_bit(found)
     }
   }

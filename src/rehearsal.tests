@@ -13,13 +13,14 @@ fn plain_accepts(book: Ledger, plan: Plan, selected: [Int], errors: [Int]) -> Bo
 // Runs one trial at a time, with no lanes and nothing shared between plans.
 fn plain_run(book: Ledger, candidates: [Plan], setup: Setup) -> Results {
   var results = Results { scores: candidates.map(plan => Score { plan }) }
+  order = patterns.planting_order(book)
   for at, pattern in Pattern.all {
-    bad_sites = patterns.sites(pattern, book, setup.tolerable)
-    sound_sites = patterns.sites(pattern, book, setup.harmless)
+    bad_sites = patterns.sites(pattern, book, order, setup.tolerable)
+    sound_sites = patterns.sites(pattern, book, order, setup.harmless)
     for trial in 0..setup.trials {
       seed = trial_seed(setup.seed, trial)
-      bad = plain.plant(book.amounts.size, bad_sites, setup.tolerable, seed)
-      sound = plain.plant(book.amounts.size, sound_sites, setup.harmless, seed)
+      bad = plain.plant(order, bad_sites, setup.tolerable, seed)
+      sound = plain.plant(order, sound_sites, setup.harmless, seed)
       results.wrong_invoices[at] += bad.count(error => error > 0)
 
       for edit score in results.scores {
@@ -94,4 +95,14 @@ test "the rates are those that probability gives" {
 
   // Of the last 10 invoices, 5 are false, and the 2 that are checked are both correct.
   expect is_near(score.misses[Int(Pattern.cut_off)], 4000, (5.0 * 4.0) / (10.0 * 9.0))
+}
+
+// The last invoice is always checked, and holds a sixth of the ledger. The other invoices can hide
+// the errors if it's correct, which it should be five times in six.
+test "a large invoice at the end doesn't make a plan look safer than it is" {
+  book = plain.ledger_of(List.filled(20, Amount(100)) + [400])
+  setup = Setup { tolerable: 400, harmless: 0, trials: 1600, seed: 8 }
+  misses = run(book, [plan_of(400, 0)], setup).scores[0].misses[Int(Pattern.scattered)]
+  all_missed = F64(15 * 14 * 13 * 12) / F64(20 * 19 * 18 * 17)
+  expect is_near(misses, 1600, all_missed * 5.0 / 6.0)
 }

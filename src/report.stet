@@ -27,12 +27,13 @@ pub fn heading(book: Ledger, setup: Setup) -> Text {
 }
 
 pub fn findings(results: Results, setup: Setup, limits: Limits) -> Text {
+  (tolerable, harmless) = (money.with_commas(setup.tolerable), money.with_commas(setup.harmless))
   [
     "\nError patterns",
     pattern_table(results, setup.trials),
-    "Missed misstatements: a ledger overstated by {money.with_commas(setup.tolerable)} was accepted",
+    "Missed misstatements: a ledger overstated by {tolerable} was accepted",
     rate_table(results.scores, setup.trials, score => score.misses),
-    "False alarms: a ledger overstated by only {money.with_commas(setup.harmless)} was rejected",
+    "False alarms: a ledger overstated by only {harmless} was rejected",
     rate_table(results.scores, setup.trials, score => score.false_alarms),
     "Workload in invoices, and standing against {limits_text(limits)}",
     plan_table(results.scores, setup.trials, limits),

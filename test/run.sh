@@ -18,10 +18,22 @@ expect_text() {
   grep -qF -- "$2" "$1" || { echo "expected '$2' in $1, but got: $(cat "$1")"; exit 1; }
 }
 
-printf 'invoice,amount\na,1200\n' > ledger
-printf 'plan,interval,accept_up_to\nall,1000,0\n' > plans
-expect_exit 0 "$PROGRAM" ledger plans --tolerable 100
-expect_text out 'Recommended: all'
+demo=$(dirname "$0")/../demo
+cp "$demo/ledger.csv" ledger
+cp "$demo/plans.csv" plans
+
+# Whichever vector instructions and however many cores this machine has, the figures are the same.
+expect_exit 0 "$PROGRAM" ledger plans --tolerable 75000 --max-false-alarms 20 --seed 2027
+diff "$demo/report.txt" out
+
+expect_exit 0 "$PROGRAM" ledger plans --tolerable 75000 --out sample
+cp sample drawn
+expect_exit 2 "$PROGRAM" ledger plans --tolerable 75000 --out sample
+expect_text err 'already exists'
+diff drawn sample
+
+expect_exit 1 "$PROGRAM" ledger plans --tolerable 5000
+expect_text out 'no sample was drawn'
 
 expect_exit 2 "$PROGRAM" missing plans --tolerable 100
 expect_text err 'no such file or folder'

@@ -1,0 +1,31 @@
+#!/bin/sh
+# Rehearses a ledger of a million invoices, and repeats the real sample's walk in awk.
+set -eu
+
+awk 'BEGIN {
+  print "invoice,amount"
+  state = 1
+  for (i = 1; i <= 1000000; i++) {
+    state = (state * 48271) % 2147483647
+    dollars = i % 100000 == 0 ? 400000 * (i / 100000) : 1 + state % 2000
+    printf "N%d,%d.%02d\n", i, dollars, state % 97
+  }
+}' > ledger
+printf 'plan,interval,accept_up_to\nquick,10000000,0\ncareful,2000000,0\n' > plans
+
+"$PROGRAM" ledger plans --tolerable 10000000 --trials 2000 --seed 1 --out sample > report
+grep -q '^Recommended: careful,' report
+
+# The quick plan lands on one error on average, so it finds none with a chance of 1/e, or 36.8%.
+# This allows four standard errors.
+awk '$1 == "quick" { rate = $3 + 0; exit } END { exit !(32.5 < rate && rate < 41.1) }' report
+
+first=$(sed -n 's/^Sample: .*, at \([0-9,.]*\) in the running total.*/\1/p' report | tr -d ,.)
+awk -F, -v landing="$first" 'NR > 1 {
+  sub(/\./, "", $2)
+  total += $2
+  if (total >= landing + 0) print $1
+  while (total >= landing + 0) landing += 200000000
+}' ledger > expected
+tail -n +2 sample | cut -d, -f1 | diff expected -
+test "$(grep -c ',always$' sample)" = 6
