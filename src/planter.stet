@@ -1,7 +1,6 @@
 // Plants a different set of errors in each lane, in one pass and with nothing stored. The errors of
 // a lane add up to exactly the misstatement, and each cent of room is as likely as any other to be
 // wrong. This is the pivotal method of Deville and Tillé.
-import arrays
 import cpu/simd512
 import ./lanes { Row }
 import ./money { Amount, Cents }
@@ -23,12 +22,9 @@ pub type Planter {
 }
 
 pub fn Planter.new(sites: [Site], misstatement: Cents, seeds: [Seed; lanes.width]) -> Planter {
-  Planter {
-    sites,
-    left: [Int(misstatement); lanes.width],
-    older: arrays.map(seeds, seed => seed.older),
-    newer: arrays.map(seeds, seed => seed.newer),
-  }
+  var older = [u64(0); lanes.width], newer = [u64(0); lanes.width]
+  for lane, seed in seeds { (older[lane], newer[lane]) = (seed.older, seed.newer) }
+  Planter { sites, left: [Int(misstatement); lanes.width], older, newer }
 }
 
 // Returns a site's error, when `left` is still to be planted and `draw` is a random number below

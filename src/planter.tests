@@ -1,4 +1,3 @@
-import arrays
 import random
 import ./ledger { Ledger }
 import ./patterns { Pattern }
@@ -6,7 +5,9 @@ import ./plain { Small }
 
 fn seeds_from(seed: Int) -> [Seed; lanes.width] {
   var rng = random.new(seed)
-  arrays.map([0; lanes.width], _ => Seed { older: rng.next(), newer: rng.next() })
+  var seeds = [Seed { older: 0, newer: 0 }; lanes.width]
+  for edit one in seeds { one = Seed { older: rng.next(), newer: rng.next() } }
+  seeds
 }
 
 // Asks for every `step`th invoice twice, as two plans would, and compares it with the plain errors.

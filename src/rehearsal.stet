@@ -1,5 +1,4 @@
 // Tries every plan on many ledgers with planted errors, and counts how often each is wrong.
-import arrays
 import masks
 import parallel
 import random
@@ -92,7 +91,8 @@ fn Results.add_batch(
   // What a plan selects doesn't depend on the errors, so its walk serves for every pattern.
   var visits = List<Visit>()
   for at, plan in candidates {
-    starts = arrays.map(trials, trial => Int(trial_start(setup.seed, trial, plan.interval)))
+    var starts = [0; lanes.width]
+    for lane, trial in trials { starts[lane] = trial_start(setup.seed, trial, plan.interval) }
     stops = walk.stops(book.amounts, plan.interval, starts)
     for stop in stops {
       (turn, amount) = (order.turn_of[stop.invoice], book.amounts[stop.invoice])
@@ -104,7 +104,8 @@ fn Results.add_batch(
 
   visits.sort_by_int(visit => visit.turn)
 
-  seeds = arrays.map(trials, trial => trial_seed(setup.seed, trial))
+  var seeds = [Seed { older: 0, newer: 0 }; lanes.width]
+  for lane, trial in trials { seeds[lane] = trial_seed(setup.seed, trial) }
   for pattern, layout in layouts {
     var misstated = Planter.new(layout.tolerable, setup.tolerable, seeds)
     for at, projected in audit(candidates, visits, edit misstated) {
