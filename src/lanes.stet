@@ -1,12 +1,61 @@
-// Trials run side by side, one in each lane of a vector.
+// Trials run side by side, one in each lane of a few vectors.
+import masks
 
-pub const width = 16
+pub const width = 128
 
 // One number for each lane.
 pub type Row = [Int; width]
 
-pub inline fn least(row: Row) -> Int {
-  var low = Int.max_value()
-  for lane in 0..width { low = min(low, row[lane]) }
-  low
+// A set of lanes, with a bit for each.
+pub data Mask { low: u64 = 0, high: u64 = 0 }
+
+pub inline fn Mask.of(has: fn(Int) -> Bool) -> Mask {
+  Mask {
+    low: masks.bitmask_x64(lane => has(lane)),
+    high: masks.bitmask_x64(lane => has(64 + lane)),
+  }
+}
+
+pub inline fn Mask.is_empty(self) -> Bool { @low | @high == 0 }
+
+pub fn Mask.count(self) -> Int { @low.count_ones() + @high.count_ones() }
+
+pub inline fn Mask.has(self, lane: Int) -> Bool {
+  ((if lane < 64 { @low } else { @high }) >> (lane & 63)) & 1 == 1
+}
+
+// Adds the lane, or removes it if it's there already.
+pub inline fn Mask.flip(edit self, lane: Int) {
+  bit = u64(1) << (lane & 63)
+  if lane < 64 { @low ^= bit } else { @high ^= bit }
+}
+
+pub inline fn Mask.in_both(self, other: Mask) -> Mask {
+  Mask { low: @low & other.low, high: @high & other.high }
+}
+
+pub inline fn Mask.in_just_one(self, other: Mask) -> Mask {
+  Mask { low: @low ^ other.low, high: @high ^ other.high }
+}
+
+// Removes the lowest lane, and returns it.
+pub inline fn Mask.pop(edit self) -> Int? {
+  if @is_empty() { return none }
+
+  is_high = @low == 0
+  lane = 64 * Int(is_high) + masks.first_set_bit(if is_high { @high } else { @low })
+  @high = if is_high { masks.clear_first_set_bit(@high) } else { @high }
+  @low = masks.clear_first_set_bit(@low)
+  lane
+}
+
+test "a mask gives back its lanes in order" (chosen: [Bool; width]) {
+  var mask = Mask.of(lane => chosen[lane])
+  expect mask.count() == chosen.count(is_chosen => is_chosen)
+  for lane, is_chosen in chosen {
+    expect mask.has(lane) == is_chosen
+    if is_chosen { expect mask.pop() == lane }
+  }
+
+  expect mask.pop() is none
 }

@@ -15,8 +15,8 @@ pub table Pattern | title: Str    | description: Str {
 // An invoice that can be overstated by up to `room`. The sites after it have `rest` in all.
 pub data Site { turn: Size, room: Amount, rest: Cents }
 
-// The order in which errors are planted. Each list is the inverse of the other.
-pub data Order { invoice_at: List<Int>, turn_of: List<Int> }
+// The order in which errors are planted. The first two lists are each other's inverse.
+pub data Order { invoice_at: List<Int>, turn_of: List<Int>, amount_at: List<Amount> }
 
 // The largest invoices go first, because the last sites have to take whatever makes the total
 // exact. A large one there would nearly always be slightly wrong, which would flatter every plan.
@@ -26,7 +26,7 @@ pub fn planting_order(book: Ledger) -> Order {
 
   var turn_of = List.filled(invoice_at.size, 0)
   for turn, invoice in invoice_at { turn_of[invoice] = turn }
-  Order { invoice_at, turn_of }
+  Order { invoice_at, turn_of, amount_at: invoice_at.map(invoice => book.amounts[invoice]) }
 }
 
 // Returns the pattern's sites in their turns. They have room for twice the misstatement, if the

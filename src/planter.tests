@@ -49,15 +49,17 @@ test "an invoice's average error is its fair share, wherever it is in the ledger
   order = patterns.planting_order(book)
   sites = patterns.sites(:scattered, book, order, book.total)  // Every invoice has all its room.
   var totals = [0; 6]
-  for batch in 0..500 {
+  batches = 8000.ceil_div(lanes.width)
+  trials = F64(batches * lanes.width)
+  for batch in 0..batches {
     var planter = Planter.new(sites, misstatement, seeds_from(batch))
     for turn, invoice in order.invoice_at { totals[invoice] += planter.errors_at(turn).sum() }
   }
 
   // An error's standard deviation is at most half its range, so this allows four standard errors.
   for invoice, amount in book.amounts {
-    average = F64(totals[invoice]) / 8000.0
+    average = F64(totals[invoice]) / trials
     share = F64(amount * misstatement) / 1000.0
-    expect (average - share).abs() < 2.0 * F64(min(amount, misstatement)) / 8000.0.sqrt()
+    expect (average - share).abs() < 2.0 * F64(min(amount, misstatement)) / trials.sqrt()
   }
 }

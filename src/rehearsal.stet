@@ -1,14 +1,14 @@
 // Tries every plan on many ledgers with planted errors, and counts how often each is wrong.
-import masks
 import parallel
 import random
+import ./audit { Audit, Samples }
 import ./lanes { Row }
 import ./ledger { Ledger }
 import ./money { Amount, Cents }
 import ./patterns { Order, Pattern, Site }
 import ./plans { Plan }
 import ./planter { Planter, Seed }
-import ./walk
+import ./walk { Route }
 
 pub type Trials = Int where 1 <= it <= 1_000_000_000_000
 
@@ -35,8 +35,11 @@ pub data Results { scores: List<Score>, wrong_invoices: ByPattern = [0; Pattern.
 // A pattern's sites for each of the two misstatements.
 data Layout { tolerable: List<Site>, harmless: List<Site> }
 
-// An invoice that some lanes selected under one plan.
-data Visit { turn: Size, amount: Amount, plan: Size, lanes: u16 }
+// What all the batches of trials read.
+data Stage { route: Route, order: Order, layouts: List<Layout>, candidates: [Plan], setup: Setup }
+
+// How many trials are sorted into batches at a time.
+const wave_size = 256 * lanes.width
 
 // The real sample and each trial have their own random numbers. So a plan's results don't depend on
 // which other plans are tried, or on how the trials are shared among lanes and cores.
@@ -65,86 +68,67 @@ pub fn run(book: Ledger, candidates: [Plan], setup: Setup) -> Results {
     harmless: patterns.sites(pattern, book, order, setup.harmless),
   })
 
-  parallel.fold(
-    setup.trials.ceil_div(lanes.width),
-    64,
-    Results { scores: candidates.map(plan => Score { plan }) },
-    (edit results, batch) => results.add_batch(book, order, candidates, layouts, setup, batch),
-    (edit results, take part) => results.merge(part),
-  )
-}
-
-// Runs one trial in each lane. The last batch may have spare lanes, which aren't counted.
-fn Results.add_batch(
-  edit self,
-  book: Ledger,
-  order: Order,
-  candidates: [Plan],
-  layouts: [Layout],
-  setup: Setup,
-  batch: Int,
-) {
-  var trials = [0; lanes.width]
-  for lane in 0..lanes.width { trials[lane] = batch * lanes.width + lane }
-  used = trials.count(trial => trial < setup.trials)
-
-  // What a plan selects doesn't depend on the errors, so its walk serves for every pattern.
-  var visits = List<Visit>()
-  for at, plan in candidates {
-    var starts = [0; lanes.width]
-    for lane, trial in trials { starts[lane] = trial_start(setup.seed, trial, plan.interval) }
-    stops = walk.stops(book.amounts, plan.interval, starts)
-    for stop in stops {
-      (turn, amount) = (order.turn_of[stop.invoice], book.amounts[stop.invoice])
-      visits.push(Visit { turn, amount, plan: at, lanes: stop.lanes })
-    }
-
-    @scores[at].add_samples(sample_sizes(stops)[..used])
+  stage = Stage { route: Route(book.amounts), order, layouts, candidates, setup }
+  nothing = Results { scores: candidates.map(plan => Score { plan }) }
+  var results = nothing
+  for first in 0..setup.trials by wave_size {
+    trials = in_order_of_start(setup.seed, first, min(wave_size, setup.trials - first))
+    batches = trials.chunks(lanes.width).list()
+    results.merge(
+      parallel.fold(
+        batches.size,
+        batches.size,
+        nothing,
+        (edit part, batch) => part.add_batch(stage, batches[batch]),
+        (edit part, take later) => part.merge(later),
+      )
+    )
   }
 
-  visits.sort_by_int(visit => visit.turn)
+  results
+}
 
+// A trial starts at about the same fraction of any interval. Trials that start close together
+// select many of the same invoices, so a batch of them has far fewer to check.
+fn in_order_of_start(seed: u64, first: Int, count: Size) -> List<Int> {
+  fractions = List.filled_by(count, at => trial_start(seed, first + at, 1 << 20))
+  var trials = List.filled_by(count, at => first + at)
+  trials.sort_by_int(trial => fractions[trial - first])
+  trials
+}
+
+// Runs one trial in each lane. Any spare lanes repeat the last trial, and aren't counted.
+fn Results.add_batch(edit self, stage: Stage, trials: [Int]) {
+  (setup, used) = (stage.setup, trials.size)
   var seeds = [Seed { older: 0, newer: 0 }; lanes.width]
-  for lane, trial in trials { seeds[lane] = trial_seed(setup.seed, trial) }
-  for pattern, layout in layouts {
-    var misstated = Planter.new(layout.tolerable, setup.tolerable, seeds)
-    for at, projected in audit(candidates, visits, edit misstated) {
-      @scores[at].misses[pattern] += projected[..used].count(sum => candidates[at].accepts(sum))
+  for lane, edit seed in seeds { seed = trial_seed(setup.seed, trials[min(lane, used - 1)]) }
+
+  // What a plan selects doesn't depend on the errors, so its walk serves for every pattern.
+  samples = Samples(stage.route, stage.order, stage.candidates, plan => {
+    var starts = [0; lanes.width]
+    for lane, edit start in starts {
+      start = trial_start(setup.seed, trials[min(lane, used - 1)], plan.interval)
     }
 
+    starts
+  })
+
+  for at, sizes in samples.sizes { @scores[at].add_samples(sizes[..used]) }
+
+  for pattern, layout in stage.layouts {
+    var misstated = Planter.new(layout.tolerable, setup.tolerable, seeds)
+    var of_misstated = Audit(samples, used)
+    of_misstated.check(edit misstated)
     @wrong_invoices[pattern] += misstated.finish()[..used].sum()
 
     var sound = Planter.new(layout.harmless, setup.harmless, seeds)
-    for at, projected in audit(candidates, visits, edit sound) {
-      accepted = projected[..used].count(sum => candidates[at].accepts(sum))
-      @scores[at].false_alarms[pattern] += used - accepted
+    var of_sound = Audit(samples, used)
+    of_sound.check(edit sound)
+    for at, edit score in @scores {
+      score.misses[pattern] += of_misstated.accepted(at)
+      score.false_alarms[pattern] += used - of_sound.accepted(at)
     }
   }
-}
-
-fn sample_sizes(stops: [walk.Stop]) -> Row {
-  var sizes = [0; lanes.width]
-  for stop in stops {
-    for lane in 0..lanes.width { sizes[lane] += (stop.lanes >> lane) & 1 }
-  }
-
-  sizes
-}
-
-// Checks the selected invoices, and returns each plan's projected misstatement in each lane.
-fn audit(candidates: [Plan], visits: [Visit], edit errors: Planter) -> List<Row> {
-  var projected = List.filled(candidates.size, [0; lanes.width])
-  for visit in visits {
-    row = errors.errors_at(visit.turn)
-    var found = u64(visit.lanes & masks.bitmask_x16(lane => row[lane] > 0))
-    while found != 0 {
-      lane = masks.first_set_bit(found)
-      projected[visit.plan][lane] += candidates[visit.plan].project(visit.amount, row[lane])
-      found = masks.clear_first_set_bit(found)
-    }
-  }
-
-  projected
 }
 
 fn Score.add_samples(edit self, sizes: [Int]) {

@@ -1,34 +1,127 @@
 // Walks the ledger from a different starting point in each lane.
-import masks
+//
+// The lanes land in the order of their starts, and then again in that order, an interval later. So
+// the lanes that land in an invoice are always a run of that queue.
 import cpu/simd512
-import ./lanes { Row }
+import ./lanes { Mask, Row }
 import ./money { Amount }
 
-// An invoice that was selected, with a bit for each lane that selected it.
-pub data Stop { invoice: Size, lanes: u16 }
+const milestone_gap = 16
 
-// Each lane selects what `sample.draw` would from its start. The lanes share the running total, so
-// an invoice that none of them lands in costs one comparison.
-pub simd fn stops(amounts: [Amount], interval: Amount, starts: Row) -> List<Stop> {
-  require every start in starts { 0 <= start < interval }
+// The ledger's amounts, and the running total before every 16th, so that a walk can skip ahead.
+pub type Route { amounts: [Amount], milestones: List<Int>, total: Int }
 
-  simd512.enable()
-  var found = List<Stop>(), landings = starts, soonest = lanes.least(starts), total = 0
-  for invoice, amount in amounts {
-    total += amount
-    if total <= soonest { continue }
-
-    found.push(Stop { invoice, lanes: masks.bitmask_x16(lane => landings[lane] < total) })
-
-    // Every lane lands in an invoice once for each whole interval in it, and some land once more.
-    whole_intervals = if amount < interval { 0 } else { amount - amount % interval }
-    for lane in 0..lanes.width {
-      landing = landings[lane] + whole_intervals
-      landings[lane] = if landing < total { landing + interval } else { landing }
-    }
-
-    soonest = lanes.least(landings)
+pub fn Route.new(amounts: [Amount]) -> Route {
+  var milestones = List<Int>(), total = 0
+  for group in amounts.chunks(milestone_gap) {
+    milestones.push(total)
+    total += group.sum()
   }
 
-  found
+  Route { amounts, milestones, total }
+}
+
+// Some lanes that are next to each other in a walk's queue.
+pub data Run { first: u8, count: u8 }
+
+// The queue is held twice over, so that a run never has to wrap around.
+pub type Walk {
+  interval: Amount,
+  landings: [Int; 2 * lanes.width],  // on the first two laps
+  ahead: [Mask; 2 * lanes.width],    // the lanes that have landed an odd number of times before
+  places: [u8; lanes.width],         // where each lane is in the queue
+}
+
+pub fn Walk.new(interval: Amount, starts: Row) -> Walk {
+  require every start in starts { 0 <= start < interval }
+
+  var queue = List.filled_by(lanes.width, lane => lane)
+  queue.sort_by(lane => starts[lane])
+
+  var landings = [0; 2 * lanes.width], ahead = [Mask {}; 2 * lanes.width], landed = Mask {}
+  for place in 0..2 * lanes.width {
+    lane = queue[place % lanes.width]
+    landings[place] = starts[lane] + place / lanes.width * interval
+    ahead[place] = landed
+    landed.flip(lane)
+  }
+
+  var places = [u8(0); lanes.width]
+  for place, lane in queue { places[lane] = u8(place) }
+  Walk { interval, landings, ahead, places }
+}
+
+pub inline fn Walk.lanes_in(self, run: Run) -> Mask {
+  @ahead[Int(run.first)].in_just_one(@ahead[Int(run.first) + run.count])
+}
+
+// Counts the lanes that land before `end`, from this place in the queue on.
+inline fn Walk.count_before(self, first: Int, end: Int) -> Int {
+  require 0 <= first < lanes.width
+
+  var count = 0
+  while count < lanes.width {
+    next = @landings[first + count..first + count + 8]
+    var more = 0
+    for k in 0..8 { more += Int(next[k] < end) }
+    count += more
+    if more < 8 { break }
+  }
+
+  count
+}
+
+// Calls `stop` with each invoice that some lanes land in, in the ledger's order. Each lane selects
+// what `sample.draw` would from its start.
+pub simd fn Walk.each_stop(self, route: Route, stop: fn(Int, Run)) {
+  simd512.enable()
+  var invoice = 0, total = 0, lap = 0, first = 0
+  while lap + @landings[first] < route.total {
+    landing = lap + @landings[first]
+    next = invoice / milestone_gap + 1
+    if next < route.milestones.size and route.milestones[next] <= landing {
+      passed = route.milestones.partition_point(milestone => milestone <= landing) - 1
+      (invoice, total) = (passed * milestone_gap, route.milestones[passed])
+    }
+
+    while total <= landing {
+      total += route.amounts[invoice]
+      invoice += 1
+    }
+
+    var count = @count_before(first, total - lap)
+    stop(invoice - 1, Run { first: u8(first), count: u8(count) })
+
+    // Every lane lands in an invoice once for each whole interval in it, and some land once more.
+    if count == lanes.width {
+      lap += (total - landing - 1) / @interval * @interval
+      count = @count_before(first, total - lap)
+    }
+
+    first += count
+    if first >= lanes.width { (first, lap) = (first - lanes.width, lap + @interval) }
+  }
+}
+
+// Adds numbers to runs of lanes, in a time that doesn't depend on their length.
+pub type Tally { changes: [Int; 2 * lanes.width] }
+
+pub fn Tally.new() -> Tally { Tally { changes: [0; 2 * lanes.width] } }
+
+pub inline fn Tally.add(edit self, run: Run, number: Int) {
+  @changes[Int(run.first)] += number
+  @changes[Int(run.first) + run.count] -= number
+}
+
+// Returns each lane's total, for runs that came from this walk.
+pub fn Tally.totals(self, walk: Walk) -> Row {
+  var by_place = [0; lanes.width], sum = 0
+  for place, change in @changes {
+    sum += change
+    by_place[place % lanes.width] += sum
+  }
+
+  var totals = [0; lanes.width]
+  for lane, place in walk.places { totals[lane] = by_place[Int(place)] }
+  totals
 }

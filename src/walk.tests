@@ -3,8 +3,18 @@ import ./money
 import ./plain { Small }
 import ./sample
 
-fn selected_by(lane: Int, found: [Stop]) -> List<Int> {
-  found.filter(stop => (stop.lanes >> lane) & 1 == 1).map(stop => Int(stop.invoice))
+// Returns the invoices that each lane selects, and checks that a tally counts them.
+fn selections(amounts: [Amount], interval: Amount, starts: Row) -> List<List<Int>> {
+  var selected = List.filled(lanes.width, List<Int>()), sizes = Tally.new()
+  walk = Walk(interval, starts)
+  walk.each_stop(Route(amounts), (invoice, run) => {
+    sizes.add(run, 1)
+    var landed = walk.lanes_in(run)
+    while landed.pop() is some(lane) { selected[lane].push(invoice) }
+  })
+
+  for lane, size in sizes.totals(walk) { expect size == selected[lane].size }
+  selected
 }
 
 fn random_starts(edit rng: random.Rng, interval: Int) -> Row {
@@ -17,10 +27,8 @@ test "each lane matches counting off every cent" (small: List<Small>, interval: 
   amounts = plain.amounts_of(small)
   var rng = random.new(seed)
   starts = random_starts(edit rng, interval)
-  found = stops(amounts, interval, starts)
-  for lane, start in starts {
-    expect selected_by(lane, found) == plain.walk(amounts, interval, start)
-  }
+  found = selections(amounts, interval, starts)
+  for lane, start in starts { expect found[lane] == plain.walk(amounts, interval, start) }
 }
 
 test "each lane matches the real draw, for amounts of any size" {
@@ -29,8 +37,16 @@ test "each lane matches the real draw, for amounts of any size" {
   var rng = random.new(largest)
   amounts = List.filled_by(300, _ => Amount(rng.between(1, largest)))
   starts = random_starts(edit rng, interval)
-  found = stops(amounts, interval, starts)
-  for lane, start in starts {
-    expect selected_by(lane, found) == sample.draw(amounts, interval, start)
-  }
+  found = selections(amounts, interval, starts)
+  for lane, start in starts { expect found[lane] == sample.draw(amounts, interval, start) }
+}
+
+test "lanes that start close together skip the invoices between their landings" {
+  amounts = plain.skewed_amounts(700, 1000, 1)
+  (interval, lowest) = (20_000, each(0, 9000, 19_500))
+  var rng = random.new(lowest)
+  var starts = random_starts(edit rng, 500)
+  for edit start in starts { start += lowest }
+  found = selections(amounts, interval, starts)
+  for lane, start in starts { expect found[lane] == sample.draw(amounts, interval, start) }
 }
