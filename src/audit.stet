@@ -1,5 +1,6 @@
 // Checks the invoices that each lane selects under each plan, and says which lanes accept.
 import sorted/numbers
+import ./draws { Draws }
 import ./lanes { Mask, Row }
 import ./patterns { Order }
 import ./plans { Plan }
@@ -56,6 +57,7 @@ inline fn Samples.visit(self, at: Int) -> Visit {
 // How the samples judge one set of planted errors.
 pub type Audit {
   samples: read Samples,
+  visited: Int = 0,
   // For each plan, the lanes that would accept so far, and what they've projected. More errors
   // can't change the mind of a lane that rejects.
   accepting: List<Mask>,
@@ -71,25 +73,35 @@ pub fn Audit.new(samples: Samples, used: Int) -> Audit {
   }
 }
 
-pub fn Audit.check(edit self, edit errors: Planter) {
+// Plants the block that has been drawn, and checks the invoices in it that were selected.
+pub fn Audit.check_block(edit self, edit errors: Planter, draws: Draws) {
   samples = @samples
-  for at in 0..samples.visits.size {
-    visit = samples.visit(at)
-    var selected = samples.walks[visit.plan].lanes_in(visit.run).in_both(@accepting[visit.plan])
+  last_turn = errors.last_turn(draws)
+  while not @is_done() {
+    visit = samples.visit(@visited)
+    if visit.turn > last_turn { break }
+
+    @visited += 1
+    selected = samples.walks[visit.plan].lanes_in(visit.run).in_both(@accepting[visit.plan])
     if selected.is_empty() { continue }
 
-    row = errors.errors_at(visit.turn)
-    while selected.pop() is some(lane) {
-      if row[lane] > 0 { @add_error(visit, lane, row[lane]) }
-    }
+    errors.each_error(draws, visit.turn, selected, (lane, error) => @add_error(visit, lane, error))
   }
+
+  errors.finish_block(draws)
 }
+
+// Whether the rest of the errors can make no difference to any lane's answer.
+pub fn Audit.is_done(self) -> Bool { @visited == @samples.visits.size }
 
 fn Audit.add_error(edit self, visit: Visit, lane: Int, error: Int) {
   plan = @samples.candidates[visit.plan]
   edit projected = @projected[visit.plan][lane]
   projected += plan.project(@samples.order.amount_at[visit.turn], error)
-  if not plan.accepts(projected) { @accepting[visit.plan].flip(lane) }
+  if plan.accepts(projected) { return }
+
+  @accepting[visit.plan].flip(lane)
+  if @accepting.all(mask => mask.is_empty()) { @visited = @samples.visits.size }
 }
 
 // Returns how many lanes accept the ledger under this plan.

@@ -1,9 +1,9 @@
 // Slow and obvious versions of the program's rules, for the tests to compare it with.
 import random
+import ./draws { Seed }
 import ./ledger { Ledger }
 import ./money { Amount }
 import ./patterns { Order, Site }
-import ./planter { Seed }
 
 // Counts off the ledger one cent at a time.
 pub fn walk(amounts: [Amount], interval: Int, start: Int) -> List<Int> {

@@ -2,29 +2,23 @@
 // a lane add up to exactly the misstatement, and each cent of room is as likely as any other to be
 // wrong. This is the pivotal method of Deville and Tillé.
 import cpu/simd512
-import ./lanes { Row }
+import ./draws { Draws, block_size, group_size }
+import ./lanes { Mask, Row }
 import ./money { Amount, Cents }
 import ./patterns { Site }
 
-// The state of one lane's xorshift128+ generator, which needs no multiplication.
-pub data Seed { older: u64, newer: u64 }
-
 pub type Planter {
-  sites: [Site],  // the ones that haven't been reached
+  sites: [Site],
+  done: Int = 0,  // how many of them have been planted
   left: Row,      // the cents that are still to be planted
-  older: [u64; lanes.width],
-  newer: [u64; lanes.width],
-  // The last site's turn and its errors, which more than one plan may ask for.
-  last_turn: Int = -1,
-  last_errors: [Cents; lanes.width] = [0; lanes.width],
+  // What was left before the last site that an audit asked about.
+  left_before: Row = [0; lanes.width],
   error_counts: Row = [0; lanes.width],
   open_down_to: Int = Int.max_value(),
 }
 
-pub fn Planter.new(sites: [Site], misstatement: Cents, seeds: [Seed; lanes.width]) -> Planter {
-  var older = [u64(0); lanes.width], newer = [u64(0); lanes.width]
-  for lane, seed in seeds { (older[lane], newer[lane]) = (seed.older, seed.newer) }
-  Planter { sites, left: [Int(misstatement); lanes.width], older, newer }
+pub fn Planter.new(sites: [Site], misstatement: Cents) -> Planter {
+  Planter { sites, left: [Int(misstatement); lanes.width] }
 }
 
 // Returns a site's error, when `left` is still to be planted and `draw` is a random number below
@@ -50,18 +44,13 @@ inline fn scale(bits: u32, limit: Int) -> Int {
   Int.wrap((u64(bits) *% u64(u32.wrap(limit >> dropped))) >> (32 - dropped))
 }
 
-inline fn next_bits(edit older: u64, edit newer: u64) -> u32 {
-  bits = u32((older +% newer) >> 32)
-  mixed = older ^ (older <<% 23)
-  (older, newer) = (newer, mixed ^ newer ^ (mixed >> 18) ^ (newer >> 5))
-  bits
-}
-
-// Plants errors in each site up to and including this turn.
-fn Planter.plant_through(edit self, turn: Int) {
-  while @sites.first() is some(site) and site.turn <= turn {
+// Plants the sites before `end`, which are in the block that has been drawn.
+fn Planter.plant_until(edit self, draws: Draws, end: Int) {
+  while @done < end {
+    site = @sites[@done]
     if site.rest < @open_down_to { @open_down_to = open_down_to(@left, site.room + site.rest) }
-    if site.rest < @open_down_to { @plant_next() } else { @plant_open(turn) }
+    open = @sites[@done..end].partition_point(later => later.rest >= @open_down_to)
+    if open == 0 { @plant_next(draws) } else { @plant_open(draws, open) }
   }
 }
 
@@ -81,59 +70,81 @@ simd fn open_down_to(left: Row, whole: Int) -> Int {
 }
 
 // Plants one site, whether or not it's open.
-simd fn Planter.plant_next(edit self) {
+simd fn Planter.plant_next(edit self, draws: Draws) {
   simd512.enable()
-  site = @sites[0]
+  (site, bits) = (@sites[@done], draws.bits[@done - draws.first])
   for lane in 0..lanes.width {
-    draw = scale(next_bits(edit @older[lane], edit @newer[lane]), site.room + site.rest)
+    draw = scale(bits[lane], site.room + site.rest)
     error = choose_error(@left[lane], site.room, site.rest, draw)
-    @last_errors[lane] = error
     @left[lane] -= error
     @error_counts[lane] += Int(error > 0)
   }
 
-  @last_turn = site.turn
-  @sites = @sites[1..]
+  @done += 1
 }
 
-// Plants a run of open sites, where nearly all of a rehearsal's time goes. At an open site,
-// `choose_error` comes down to one comparison.
-simd fn Planter.plant_open(edit self, turn: Int) {
+// Plants a run of open sites. At an open site, `choose_error` comes down to one comparison.
+simd fn Planter.plant_open(edit self, draws: Draws, count: Int) {
   simd512.enable()
-  var left = @left, older = @older, newer = @newer, errors = @last_errors, counts = @error_counts
-  var done = 0
-  (sites, lowest_rest) = (@sites, @open_down_to)
-  for site in sites {
-    if site.turn > turn or site.rest < lowest_rest { break }
-    for lane in 0..lanes.width {
-      draw = scale(next_bits(edit older[lane], edit newer[lane]), site.room + site.rest)
-      is_wrong = draw < left[lane]
-      errors[lane] = if is_wrong { site.room } else { 0 }
-
-      // Neither can wrap: a lane can afford an open site, and counts each site at most once.
-      left[lane] = left[lane] -% errors[lane]
-      counts[lane] = counts[lane] +% Int(is_wrong)
+  sites = @sites[@done..@done + count]
+  rows = draws.bits[@done - draws.first..][..count]
+  for group in 0..lanes.width by group_size {
+    var left = [0; group_size], counts = [0; group_size]
+    for k in 0..group_size {
+      (left[k], counts[k]) = (@left[group + k], @error_counts[group + k])
     }
 
-    done += 1
+    for step, site in sites {
+      bits = rows[step]
+      for k in 0..group_size {
+        is_wrong = scale(bits[group + k], site.room + site.rest) < left[k]
+
+        // Neither can wrap: a lane can afford an open site, and counts each site at most once.
+        left[k] = if is_wrong { left[k] -% site.room } else { left[k] }
+        counts[k] = if is_wrong { counts[k] +% 1 } else { counts[k] }
+      }
+    }
+
+    for k in 0..group_size {
+      (@left[group + k], @error_counts[group + k]) = (left[k], counts[k])
+    }
   }
 
-  (@left, @older, @newer, @last_errors, @error_counts) = (left, older, newer, errors, counts)
-  @last_turn = sites[done - 1].turn
-  @sites = sites[done..]
+  @done += count
 }
 
-// Returns each lane's error in the invoice that has this turn. Turns have to be asked for in order.
-pub fn Planter.errors_at(edit self, turn: Size) -> [Cents; lanes.width] {
-  require turn >= @last_turn
+pub fn Planter.is_done(self) -> Bool { @done == @sites.size }
 
-  @plant_through(turn)
-  if @last_turn == turn { @last_errors } else { [0; lanes.width] }
+fn Planter.block_end(self, draws: Draws) -> Int { min(draws.first + block_size, @sites.size) }
+
+// Returns the turn of the last site in the block that has been drawn.
+pub fn Planter.last_turn(self, draws: Draws) -> Int { @sites[@block_end(draws) - 1].turn }
+
+// Calls `found` with each of these lanes that has an error in the invoice at this turn, and the
+// error. Turns have to be asked for in order, and each while its block is the one that's drawn.
+pub fn Planter.each_error(edit self, draws: Draws, turn: Int, among: Mask, found: fn(Int, Int)) {
+  block = @sites[draws.first..@block_end(draws)]
+  site = draws.first + block.partition_point(earlier => earlier.turn < turn)
+  if @sites[site].turn != turn { return }
+
+  if @done <= site {
+    @plant_until(draws, site)
+    @left_before = @left
+    @plant_until(draws, site + 1)
+  }
+
+  var asked = among
+  while asked.pop() is some(lane) {
+    error = @left_before[lane] - @left[lane]
+    if error > 0 { found(lane, error) }
+  }
 }
 
-// Plants the remaining errors, and returns how many invoices are wrong in each lane.
-pub fn Planter.finish(edit self) -> Row {
-  @plant_through(Int.max_value())
+// Plants what remains of the block that has been drawn.
+pub fn Planter.finish_block(edit self, draws: Draws) { @plant_until(draws, @block_end(draws)) }
+
+// Returns how many invoices are wrong in each lane, once every site has been planted.
+pub fn Planter.wrong_invoices(self) -> Row {
   if @left.any(cents => cents != 0) { panic("the sites have room for the whole misstatement") }
   @error_counts
 }

@@ -1,4 +1,5 @@
 import random
+import ./draws { Seed }
 import ./ledger { Ledger }
 import ./patterns { Pattern }
 import ./plain { Small }
@@ -10,6 +11,37 @@ fn seeds_from(seed: Int) -> [Seed; lanes.width] {
   seeds
 }
 
+// Asks some number of times for the errors at every `step`th turn, and returns the error counts.
+fn plant(
+  sites: [Site],
+  misstatement: Cents,
+  seeds: [Seed; lanes.width],
+  step: Int,
+  times: Int,
+  check: fn(Int, Row),
+) -> Row {
+  var planter = Planter(sites, misstatement), draws = Draws(seeds), turn = 0
+  while not planter.is_done() {
+    draws.advance()
+    while turn <= planter.last_turn(draws) {
+      for _ in 0..times {
+        var found = [0; lanes.width]
+        planter.each_error(draws, turn, Mask.of(_ => true), (lane, error) => {
+          found[lane] += error
+        })
+
+        check(turn, found)
+      }
+
+      turn += step
+    }
+
+    planter.finish_block(draws)
+  }
+
+  planter.wrong_invoices()
+}
+
 // Asks for every `step`th invoice twice, as two plans would, and compares it with the plain errors.
 fn check_lanes(book: Ledger, pattern: Pattern, misstatement: Cents, seed: Int, step: Int) {
   order = patterns.planting_order(book)
@@ -17,15 +49,10 @@ fn check_lanes(book: Ledger, pattern: Pattern, misstatement: Cents, seed: Int, s
   seeds = seeds_from(seed)
   expected = seeds.map(one => plain.plant(order, sites, misstatement, one))
 
-  var planter = Planter.new(sites, misstatement, seeds)
-  for turn in 0..book.amounts.size by step {
-    for _ in 0..2 {
-      found = planter.errors_at(turn)
-      for lane, errors in expected { expect found[lane] == errors[order.invoice_at[turn]] }
-    }
-  }
+  counts = plant(sites, misstatement, seeds, step, 2, (turn, found) => {
+    for lane, errors in expected { expect found[lane] == errors[order.invoice_at[turn]] }
+  })
 
-  counts = planter.finish()
   for lane, errors in expected {
     expect counts[lane] == errors.count(error => error > 0)
     expect errors.sum() == misstatement
@@ -52,8 +79,9 @@ test "an invoice's average error is its fair share, wherever it is in the ledger
   batches = 8000.ceil_div(lanes.width)
   trials = F64(batches * lanes.width)
   for batch in 0..batches {
-    var planter = Planter.new(sites, misstatement, seeds_from(batch))
-    for turn, invoice in order.invoice_at { totals[invoice] += planter.errors_at(turn).sum() }
+    _ = plant(sites, misstatement, seeds_from(batch), 1, 1, (turn, found) => {
+      totals[order.invoice_at[turn]] += found.sum()
+    })
   }
 
   // An error's standard deviation is at most half its range, so this allows four standard errors.

@@ -2,12 +2,13 @@
 import parallel
 import random
 import ./audit { Audit, Samples }
+import ./draws { Draws, Seed }
 import ./lanes { Row }
 import ./ledger { Ledger }
 import ./money { Amount, Cents }
 import ./patterns { Order, Pattern, Site }
 import ./plans { Plan }
-import ./planter { Planter, Seed }
+import ./planter { Planter }
 import ./walk { Route }
 
 pub type Trials = Int where 1 <= it <= 1_000_000_000_000
@@ -37,6 +38,9 @@ data Layout { tolerable: List<Site>, harmless: List<Site> }
 
 // What all the batches of trials read.
 data Stage { route: Route, order: Order, layouts: List<Layout>, candidates: [Plan], setup: Setup }
+
+// A batch's ledgers for one pattern and misstatement.
+data Act { errors: Planter, audit: Audit }
 
 // How many trials are sorted into batches at a time.
 const wave_size = 256 * lanes.width
@@ -115,21 +119,47 @@ fn Results.add_batch(edit self, stage: Stage, trials: [Int]) {
 
   for at, sizes in samples.sizes { @scores[at].add_samples(sizes[..used]) }
 
-  for pattern, layout in stage.layouts {
-    var misstated = Planter.new(layout.tolerable, setup.tolerable, seeds)
-    var of_misstated = Audit(samples, used)
-    of_misstated.check(edit misstated)
-    @wrong_invoices[pattern] += misstated.finish()[..used].sum()
+  var misstated = List<Act>(), sound = List<Act>()
+  for layout in stage.layouts {
+    misstated.push(Act {
+      errors: Planter(layout.tolerable, setup.tolerable),
+      audit: Audit(samples, used),
+    })
 
-    var sound = Planter.new(layout.harmless, setup.harmless, seeds)
-    var of_sound = Audit(samples, used)
-    of_sound.check(edit sound)
+    sound.push(Act {
+      errors: Planter(layout.harmless, setup.harmless),
+      audit: Audit(samples, used),
+    })
+  }
+
+  play(edit misstated, edit sound, seeds)
+
+  for pattern in 0..stage.layouts.size {
+    @wrong_invoices[pattern] += misstated[pattern].errors.wrong_invoices()[..used].sum()
     for at, edit score in @scores {
-      score.misses[pattern] += of_misstated.accepted(at)
-      score.false_alarms[pattern] += used - of_sound.accepted(at)
+      score.misses[pattern] += misstated[pattern].audit.accepted(at)
+      score.false_alarms[pattern] += used - sound[pattern].audit.accepted(at)
     }
   }
 }
+
+// Plants and audits every pattern in step. The misstated ledgers are planted to the end, since the
+// report counts their errors. A sound one is dropped as soon as its audit is done.
+fn play(edit misstated: [Act], edit sound: [Act], seeds: [Seed; lanes.width]) {
+  var draws = Draws(seeds)
+  while misstated.any(act => not act.errors.is_done()) or sound.any(act => act.is_undecided()) {
+    draws.advance()
+    for edit act in misstated {
+      if not act.errors.is_done() { act.audit.check_block(edit act.errors, draws) }
+    }
+
+    for edit act in sound {
+      if act.is_undecided() { act.audit.check_block(edit act.errors, draws) }
+    }
+  }
+}
+
+fn Act.is_undecided(self) -> Bool { not @errors.is_done() and not @audit.is_done() }
 
 fn Score.add_samples(edit self, sizes: [Int]) {
   for size in sizes {
