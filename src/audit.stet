@@ -34,7 +34,7 @@ pub fn Samples.new(
     var tally = Tally.new()
     walk.each_stop(route, (invoice, run) => {
       tally.add(run, 1)
-      turn_and_plan = (order.turn_of[invoice] << plan_bits) | plan
+      turn_and_plan = (order.turn_of.get(invoice) << plan_bits) | plan
       visits.push((turn_and_plan << 16) | (Int(run.first) << 8) | run.count)
     })
 
@@ -97,7 +97,7 @@ pub fn Audit.is_done(self) -> Bool { @visited == @samples.visits.size }
 fn Audit.add_error(edit self, visit: Visit, lane: Int, error: Int) {
   plan = @samples.candidates[visit.plan]
   edit projected = @projected[visit.plan][lane]
-  projected += plan.project(@samples.order.amount_at[visit.turn], error)
+  projected += plan.project(@samples.order.amount_at.get(visit.turn), error)
   if plan.accepts(projected) { return }
 
   @accepting[visit.plan].flip(lane)

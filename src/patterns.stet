@@ -1,7 +1,10 @@
 // The ways that a misstatement can be spread over a ledger. A pattern says which invoices can be
 // wrong, and by how much. Each trial then picks among those at random.
+import sorted/numbers
 import ./ledger { Ledger }
 import ./money { Amount, Cents }
+import ./packed { Packed }
+import ./sites { Sites }
 
 pub table Pattern | title: Str    | description: Str {
   few_large       | "few-large"   | "some of the largest invoices are wholly false"
@@ -12,72 +15,108 @@ pub table Pattern | title: Str    | description: Str {
   many_small      | "many-small"  | "about half of all invoices are slightly false"
 }
 
-// An invoice that can be overstated by up to `room`. The sites after it have `rest` in all.
-pub data Site { turn: Size, room: Amount, rest: Cents }
-
-// The order in which errors are planted. The first two lists are each other's inverse.
-pub data Order { invoice_at: List<Int>, turn_of: List<Int>, amount_at: List<Amount> }
+// The order in which errors are planted: each invoice's turn, and the amount at each turn.
+pub data Order { turn_of: Packed, amount_at: Packed }
 
 // The largest invoices go first, because the last sites have to take whatever makes the total
 // exact. A large one there would nearly always be slightly wrong, which would flatter every plan.
 pub fn planting_order(book: Ledger) -> Order {
-  var invoice_at = List.filled_by(book.amounts.size, invoice => invoice)
-  invoice_at.sort_by_int(invoice => -book.amounts[invoice])
+  (size, largest) = (book.amounts.size, book.amounts.max() else 0)
+  var order = Order { turn_of: Packed.zeros(size, size), amount_at: Packed.zeros(size, largest) }
+  each_from_largest(book.amounts, largest, (turn, invoice, amount) => {
+    order.turn_of.set(invoice, turn)
+    order.amount_at.set(turn, amount)
+  })
 
-  var turn_of = List.filled(invoice_at.size, 0)
-  for turn, invoice in invoice_at { turn_of[invoice] = turn }
-  Order { invoice_at, turn_of, amount_at: invoice_at.map(invoice => book.amounts[invoice]) }
+  order
 }
+
+// Passes on each invoice's turn, position and amount. Equal amounts keep the ledger's order.
+fn each_from_largest(amounts: [Amount], largest: Int, visit: fn(Int, Int, Int)) {
+  position_bits = u64(amounts.size).bit_width()
+  if u64(largest).bit_width() + position_bits > 63 {
+    var invoices = List.filled_by(amounts.size, invoice => invoice)
+    invoices.sort_by_int(invoice => -amounts[invoice])
+    for turn, invoice in invoices { visit(turn, invoice, amounts[invoice]) }
+    return
+  }
+
+  // An amount and its position usually fit in one number, and those can be sorted in vectors.
+  var keys = List.filled_by(amounts.size, at => ((largest - amounts[at]) << position_bits) | at)
+  numbers.sort_ints(edit keys)
+  for turn, key in keys {
+    visit(turn, key & ((1 << position_bits) - 1), largest - (key >> position_bits))
+  }
+}
+
+// The most that each invoice can be wrong by, at its turn. That's never more than the whole
+// misstatement. With more room than that, a huge invoice would draw most of the errors to itself,
+// where every plan finds them.
+data Limits { amounts: read Packed, misstatement: Amount }
+
+inline fn Limits.at(self, turn: Int) -> Amount { min(@amounts.get(turn), @misstatement) }
 
 // Returns the pattern's sites in their turns. They have room for twice the misstatement, if the
 // ledger has, so that trials differ in which of them are wrong.
-pub fn sites(pattern: Pattern, book: Ledger, order: Order, misstatement: Cents) -> List<Site> {
+pub fn sites(pattern: Pattern, book: Ledger, order: Order, misstatement: Cents) -> Sites {
   require misstatement <= book.total
 
-  // No invoice can be wrong by more than the whole misstatement. With more room than that, a huge
-  // invoice would draw most of the errors to itself, where every plan finds them.
-  whole = book.amounts.map(amount => Cents(min(amount, misstatement)))
-  wanted = min(2 * misstatement, whole.sum())
-  rooms = match pattern {
-    :few_large => first_by_rank(whole, wanted, invoice => -book.amounts[invoice])
-    :scattered => whole
-    :cut_off => first_by_rank(whole, wanted, invoice => -invoice)
-    :padded => shares(whole, max(wanted, whole.sum() / 4))
-    :under_radar => first_by_rank(whole, wanted, invoice => book.amounts[invoice])
-    :many_small => shares(whole, wanted)
+  if misstatement == 0 { return Sites(0, :from(0), _ => 1) }
+
+  limits = Limits { amounts: order.amount_at, misstatement }
+  size = book.amounts.size
+  var total: Int = book.total
+  for turn in 0..size {
+    if limits.at(turn) < misstatement { break }
+    total -= order.amount_at.get(turn) - misstatement
   }
 
-  var found = List<Site>(), rest: Int = rooms.sum()
-  for turn, invoice in order.invoice_at {
-    room = rooms[invoice]
-    rest -= room
-    if room > 0 { found.push(Site { turn, room, rest }) }
+  wanted = min(2 * misstatement, total)
+  match pattern {
+    :few_large => limits.whole(0, limits.count_for(wanted, rank => rank))
+    :scattered => limits.whole(0, size)
+    :cut_off => limits.last_in_ledger(book, order, wanted)
+    :padded => limits.shares(max(wanted, total / 4), total)
+    :under_radar => limits.whole(size - limits.count_for(wanted, rank => size - 1 - rank), size)
+    :many_small => limits.shares(wanted, total)
   }
-
-  found
 }
 
-// Keeps the room of invoices from the lowest rank up, until there's as much as is wanted. Invoices
-// of one rank go in together, since the pattern has no reason to prefer the earlier ones.
-fn first_by_rank(whole: [Cents], wanted: Int, rank: fn(Int) -> Int) -> List<Cents> {
-  var order = List.filled_by(whole.size, invoice => invoice)
-  order.sort_by_int(invoice => rank(invoice))
-
-  var rooms = List.filled(whole.size, Cents(0)), total = 0, last_rank: Int? = none
-  for invoice in order {
-    if total >= wanted and last_rank != rank(invoice) { break }
-    rooms[invoice] = whole[invoice]
-    total += whole[invoice]
-    last_rank = rank(invoice)
+// Counts invoices from the lowest rank up, until they have as much room as is wanted. Invoices of
+// one amount go in together, since the pattern has no reason to prefer the earlier ones.
+fn Limits.count_for(self, wanted: Int, turn_at: fn(Int) -> Int) -> Int {
+  var total = 0, last_amount = 0
+  for rank in 0..@amounts.size {
+    amount = @amounts.get(turn_at(rank))
+    if total >= wanted and amount != last_amount { return rank }
+    total += @at(turn_at(rank))
+    last_amount = amount
   }
 
-  rooms
+  @amounts.size
+}
+
+// Keeps all the room of the invoices in a range of turns.
+fn Limits.whole(self, first: Int, end: Int) -> Sites {
+  Sites(end - first, :from(first), site => @at(first + site))
+}
+
+// Keeps the room of invoices from the ledger's end back, until there's as much as is wanted.
+fn Limits.last_in_ledger(self, book: Ledger, order: Order, wanted: Int) -> Sites {
+  var turns = List<Int>(), total = 0
+  for invoice, amount in reverse book.amounts {
+    if total >= wanted { break }
+    turns.push(order.turn_of.get(invoice))
+    total += min(amount, @misstatement)
+  }
+
+  numbers.sort_ints(edit turns)
+  Sites(turns.size, :only(turns), site => @at(turns[site]))
 }
 
 // Keeps the same share of every invoice's room, rounded up to a cent.
-fn shares(whole: [Cents], wanted: Int) -> List<Cents> {
-  if wanted == 0 { return List.filled(whole.size, Cents(0)) }
-
-  total: Int = whole.sum()
-  whole.map(room => Cents(room.mul_div(wanted, total, :ceiling) else panic("a share fits")))
+fn Limits.shares(self, wanted: Int, total: Int) -> Sites {
+  Sites(@amounts.size, :from(0), turn => {
+    @at(turn).mul_div(wanted, total, :ceiling) else panic("a share fits")
+  })
 }

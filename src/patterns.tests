@@ -1,10 +1,44 @@
-import ./plain { Small }
+import ./draws { block_size }
+import ./plain { Site, Small }
+
+fn listed(found: Sites) -> List<Site> {
+  var list = List<Site>(), rest: Int = found.total
+  for site in 0..found.size {
+    room = found.block(site - site % block_size).at(site % block_size)
+    rest -= room
+    list.push(Site { turn: found.turn(site), room, rest })
+  }
+
+  list
+}
+
+fn check_against_plain(book: Ledger, pattern: Pattern, misstatement: Cents) {
+  (order, plain_order) = (planting_order(book), plain.planting_order(book))
+  for turn, invoice in plain_order.invoice_at {
+    expect order.turn_of.get(invoice) == turn
+    expect order.amount_at.get(turn) == book.amounts[invoice]
+  }
+
+  expect listed(sites(pattern, book, order, misstatement))
+    == plain.sites(pattern, book, plain_order, misstatement)
+}
+
+test "the sites are the plain ones" (small: List<Small>, pattern: Pattern, n: u16) {
+  book = plain.ledger_of(plain.amounts_of(small))
+  check_against_plain(book, pattern, Int(n) % (book.total + 1))
+}
+
+test "they also are in a long ledger, for amounts of any size" {
+  largest = each(3, 1000, 1 << 30, money.max_cents / 300)
+  book = plain.ledger_of(plain.skewed_amounts(300, largest, 1))
+  check_against_plain(book, each(Pattern.all), book.total / each(1, 3, 200))
+}
 
 fn rooms(pattern: Pattern, amounts: [Amount], misstatement: Cents) -> List<Int> {
   var all = List.filled(amounts.size, 0)
   book = plain.ledger_of(amounts)
-  order = planting_order(book)
-  for site in sites(pattern, book, order, misstatement) {
+  order = plain.planting_order(book)
+  for site in listed(sites(pattern, book, planting_order(book), misstatement)) {
     all[order.invoice_at[site.turn]] = site.room
   }
 
@@ -34,8 +68,8 @@ test "a huge invoice doesn't crowd out the others" {
 test "every pattern has room for any misstatement" (small: List<Small>, pattern: Pattern, n: u16) {
   book = plain.ledger_of(plain.amounts_of(small))
   misstatement = Int(n) % (book.total + 1)
-  order = planting_order(book)
-  found = sites(pattern, book, order, misstatement)
+  order = plain.planting_order(book)
+  found = listed(sites(pattern, book, planting_order(book), misstatement))
   room = found.sum(site => site.room)
   expect room >= misstatement
   expect room >= min(2 * misstatement, book.amounts.sum(amount => min(amount, misstatement)))

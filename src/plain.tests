@@ -2,8 +2,8 @@
 import random
 import ./draws { Seed }
 import ./ledger { Ledger }
-import ./money { Amount }
-import ./patterns { Order, Site }
+import ./money { Amount, Cents }
+import ./patterns { Pattern }
 
 // Counts off the ledger one cent at a time.
 pub fn walk(amounts: [Amount], interval: Int, start: Int) -> List<Int> {
@@ -31,6 +31,69 @@ pub fn ledger_of(amounts: [Amount]) -> Ledger {
   var text = "invoice,amount\n"
   for invoice, amount in amounts { text.add("n{invoice},{money.plain(amount)}\n") }
   ledger.parse(text) catch e { panic("line {e.line}: {e.message}") }
+}
+
+// An invoice that can be overstated by up to `room`. The sites after it have `rest` in all.
+pub data Site { turn: Size, room: Amount, rest: Cents }
+
+// The invoice at each turn.
+pub data Order { invoice_at: List<Int> }
+
+pub fn planting_order(book: Ledger) -> Order {
+  var invoice_at = List.filled_by(book.amounts.size, invoice => invoice)
+  invoice_at.sort_by_int(invoice => -book.amounts[invoice])
+  Order { invoice_at }
+}
+
+// Returns the pattern's sites in their turns. They have room for twice the misstatement, if the
+// ledger has, so that trials differ in which of them are wrong.
+pub fn sites(pattern: Pattern, book: Ledger, order: Order, misstatement: Cents) -> List<Site> {
+  require misstatement <= book.total
+
+  whole = book.amounts.map(amount => Cents(min(amount, misstatement)))
+  wanted = min(2 * misstatement, whole.sum())
+  rooms = match pattern {
+    :few_large => first_by_rank(whole, wanted, invoice => -book.amounts[invoice])
+    :scattered => whole
+    :cut_off => first_by_rank(whole, wanted, invoice => -invoice)
+    :padded => shares(whole, max(wanted, whole.sum() / 4))
+    :under_radar => first_by_rank(whole, wanted, invoice => book.amounts[invoice])
+    :many_small => shares(whole, wanted)
+  }
+
+  var found = List<Site>(), rest: Int = rooms.sum()
+  for turn, invoice in order.invoice_at {
+    room = rooms[invoice]
+    rest -= room
+    if room > 0 { found.push(Site { turn, room, rest }) }
+  }
+
+  found
+}
+
+// Keeps the room of invoices from the lowest rank up, until there's as much as is wanted. Invoices
+// of one rank go in together, since the pattern has no reason to prefer the earlier ones.
+fn first_by_rank(whole: [Cents], wanted: Int, rank: fn(Int) -> Int) -> List<Cents> {
+  var order = List.filled_by(whole.size, invoice => invoice)
+  order.sort_by_int(invoice => rank(invoice))
+
+  var rooms = List.filled(whole.size, Cents(0)), total = 0, last_rank: Int? = none
+  for invoice in order {
+    if total >= wanted and last_rank != rank(invoice) { break }
+    rooms[invoice] = whole[invoice]
+    total += whole[invoice]
+    last_rank = rank(invoice)
+  }
+
+  rooms
+}
+
+// Keeps the same share of every invoice's room, rounded up to a cent.
+fn shares(whole: [Cents], wanted: Int) -> List<Cents> {
+  if wanted == 0 { return List.filled(whole.size, Cents(0)) }
+
+  total: Int = whole.sum()
+  whole.map(room => Cents(room.mul_div(wanted, total, :ceiling) else panic("a share fits")))
 }
 
 // Returns one trial's error in each invoice.

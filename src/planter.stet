@@ -5,11 +5,12 @@ import cpu/simd512
 import ./draws { Draws, block_size, group_size }
 import ./lanes { Mask, Row }
 import ./money { Amount, Cents }
-import ./patterns { Site }
+import ./sites { Rooms, Sites }
 
 pub type Planter {
-  sites: [Site],
+  sites: read Sites,
   done: Int = 0,  // how many of them have been planted
+  whole: Cents,   // the room in the others
   left: Row,      // the cents that are still to be planted
   // What was left before the last site that an audit asked about.
   left_before: Row = [0; lanes.width],
@@ -17,8 +18,8 @@ pub type Planter {
   open_down_to: Int = Int.max_value(),
 }
 
-pub fn Planter.new(sites: [Site], misstatement: Cents) -> Planter {
-  Planter { sites, left: [Int(misstatement); lanes.width] }
+pub fn Planter.new(sites: Sites, misstatement: Cents) -> Planter {
+  Planter { sites, whole: sites.total, left: [Int(misstatement); lanes.width] }
 }
 
 // Returns a site's error, when `left` is still to be planted and `draw` is a random number below
@@ -46,11 +47,11 @@ inline fn scale(bits: u32, limit: Int) -> Int {
 
 // Plants the sites before `end`, which are in the block that has been drawn.
 fn Planter.plant_until(edit self, draws: Draws, end: Int) {
+  rooms = @sites.block(draws.first)
   while @done < end {
-    site = @sites[@done]
-    if site.rest < @open_down_to { @open_down_to = open_down_to(@left, site.room + site.rest) }
-    open = @sites[@done..end].partition_point(later => later.rest >= @open_down_to)
-    if open == 0 { @plant_next(draws) } else { @plant_open(draws, open) }
+    rest = @whole - rooms.at(@done - draws.first)
+    if rest < @open_down_to { @open_down_to = open_down_to(@left, @whole) }
+    if rest < @open_down_to { @plant_next(draws, rooms) } else { @plant_open(draws, rooms, end) }
   }
 }
 
@@ -70,37 +71,45 @@ simd fn open_down_to(left: Row, whole: Int) -> Int {
 }
 
 // Plants one site, whether or not it's open.
-simd fn Planter.plant_next(edit self, draws: Draws) {
+simd fn Planter.plant_next(edit self, draws: Draws, rooms: Rooms) {
   simd512.enable()
-  (site, bits) = (@sites[@done], draws.bits[@done - draws.first])
+  (room, bits) = (rooms.at(@done - draws.first), draws.bits[@done - draws.first])
+  rest = Cents(@whole - room)
   for lane in 0..lanes.width {
-    draw = scale(bits[lane], site.room + site.rest)
-    error = choose_error(@left[lane], site.room, site.rest, draw)
+    draw = scale(bits[lane], room + rest)
+    error = choose_error(@left[lane], room, rest, draw)
     @left[lane] -= error
     @error_counts[lane] += Int(error > 0)
   }
 
-  @done += 1
+  (@done, @whole) = (@done + 1, rest)
 }
 
-// Plants a run of open sites. At an open site, `choose_error` comes down to one comparison.
-simd fn Planter.plant_open(edit self, draws: Draws, count: Int) {
+// Plants sites before `end` for as long as they're open. At an open site, `choose_error` comes down
+// to one comparison.
+simd fn Planter.plant_open(edit self, draws: Draws, rooms: Rooms, end: Int) {
   simd512.enable()
-  sites = @sites[@done..@done + count]
-  rows = draws.bits[@done - draws.first..][..count]
+  first = @done - draws.first
+  var wholes = [Cents(0); block_size + 1], last = first
+  wholes[first] = @whole
+  while last < end - draws.first and wholes[last] - rooms.at(last) >= @open_down_to {
+    wholes[last + 1] = wholes[last] - rooms.at(last)
+    last += 1
+  }
+
   for group in 0..lanes.width by group_size {
     var left = [0; group_size], counts = [0; group_size]
     for k in 0..group_size {
       (left[k], counts[k]) = (@left[group + k], @error_counts[group + k])
     }
 
-    for step, site in sites {
-      bits = rows[step]
+    for step in first..last {
+      (whole, room, bits) = (wholes[step], wholes[step] - wholes[step + 1], draws.bits[step])
       for k in 0..group_size {
-        is_wrong = scale(bits[group + k], site.room + site.rest) < left[k]
+        is_wrong = scale(bits[group + k], whole) < left[k]
 
         // Neither can wrap: a lane can afford an open site, and counts each site at most once.
-        left[k] = if is_wrong { left[k] -% site.room } else { left[k] }
+        left[k] = if is_wrong { left[k] -% room } else { left[k] }
         counts[k] = if is_wrong { counts[k] +% 1 } else { counts[k] }
       }
     }
@@ -110,7 +119,7 @@ simd fn Planter.plant_open(edit self, draws: Draws, count: Int) {
     }
   }
 
-  @done += count
+  (@done, @whole) = (draws.first + last, wholes[last])
 }
 
 pub fn Planter.is_done(self) -> Bool { @done == @sites.size }
@@ -118,15 +127,12 @@ pub fn Planter.is_done(self) -> Bool { @done == @sites.size }
 fn Planter.block_end(self, draws: Draws) -> Int { min(draws.first + block_size, @sites.size) }
 
 // Returns the turn of the last site in the block that has been drawn.
-pub fn Planter.last_turn(self, draws: Draws) -> Int { @sites[@block_end(draws) - 1].turn }
+pub fn Planter.last_turn(self, draws: Draws) -> Int { @sites.turn(@block_end(draws) - 1) }
 
 // Calls `found` with each of these lanes that has an error in the invoice at this turn, and the
 // error. Turns have to be asked for in order, and each while its block is the one that's drawn.
 pub fn Planter.each_error(edit self, draws: Draws, turn: Int, among: Mask, found: fn(Int, Int)) {
-  block = @sites[draws.first..@block_end(draws)]
-  site = draws.first + block.partition_point(earlier => earlier.turn < turn)
-  if @sites[site].turn != turn { return }
-
+  site = @sites.find(turn, draws.first, @block_end(draws)) else return
   if @done <= site {
     @plant_until(draws, site)
     @left_before = @left

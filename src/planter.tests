@@ -13,7 +13,7 @@ fn seeds_from(seed: Int) -> [Seed; lanes.width] {
 
 // Asks some number of times for the errors at every `step`th turn, and returns the error counts.
 fn plant(
-  sites: [Site],
+  sites: Sites,
   misstatement: Cents,
   seeds: [Seed; lanes.width],
   step: Int,
@@ -44,10 +44,11 @@ fn plant(
 
 // Asks for every `step`th invoice twice, as two plans would, and compares it with the plain errors.
 fn check_lanes(book: Ledger, pattern: Pattern, misstatement: Cents, seed: Int, step: Int) {
-  order = patterns.planting_order(book)
-  sites = patterns.sites(pattern, book, order, misstatement)
+  order = plain.planting_order(book)
+  plain_sites = plain.sites(pattern, book, order, misstatement)
+  sites = patterns.sites(pattern, book, patterns.planting_order(book), misstatement)
   seeds = seeds_from(seed)
-  expected = seeds.map(one => plain.plant(order, sites, misstatement, one))
+  expected = seeds.map(one => plain.plant(order, plain_sites, misstatement, one))
 
   counts = plant(sites, misstatement, seeds, step, 2, (turn, found) => {
     for lane, errors in expected { expect found[lane] == errors[order.invoice_at[turn]] }
@@ -73,8 +74,10 @@ test "each lane matches plain planting in a long ledger, for amounts of any size
 test "an invoice's average error is its fair share, wherever it is in the ledger" {
   book = plain.ledger_of([400, 30, 70, 200, 50, 250])
   misstatement = each(100, 700)
-  order = patterns.planting_order(book)
-  sites = patterns.sites(:scattered, book, order, book.total)  // Every invoice has all its room.
+  order = plain.planting_order(book)
+
+  // Every invoice has all its room.
+  sites = patterns.sites(:scattered, book, patterns.planting_order(book), book.total)
   var totals = [0; 6]
   batches = 8000.ceil_div(lanes.width)
   trials = F64(batches * lanes.width)

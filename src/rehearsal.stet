@@ -6,9 +6,10 @@ import ./draws { Draws, Seed }
 import ./lanes { Row }
 import ./ledger { Ledger }
 import ./money { Amount, Cents }
-import ./patterns { Order, Pattern, Site }
+import ./patterns { Order, Pattern }
 import ./plans { Plan }
 import ./planter { Planter }
+import ./sites { Sites }
 import ./walk { Route }
 
 pub type Trials = Int where 1 <= it <= 1_000_000_000_000
@@ -33,11 +34,16 @@ pub data Score {
 // `wrong_invoices` adds up those in the ledgers that were overstated by the tolerable amount.
 pub data Results { scores: List<Score>, wrong_invoices: ByPattern = [0; Pattern.all.size] }
 
-// A pattern's sites for each of the two misstatements.
-data Layout { tolerable: List<Site>, harmless: List<Site> }
-
 // What all the batches of trials read.
-data Stage { route: Route, order: Order, layouts: List<Layout>, candidates: [Plan], setup: Setup }
+data Stage {
+  route: Route,
+  order: Order,
+  // Each pattern's sites, for each of the two misstatements.
+  tolerable: List<Sites>,
+  harmless: List<Sites>,
+  candidates: [Plan],
+  setup: Setup,
+}
 
 // A batch's ledgers for one pattern and misstatement.
 data Act { errors: Planter, audit: Audit }
@@ -67,12 +73,13 @@ pub fn run(book: Ledger, candidates: [Plan], setup: Setup) -> Results {
   require setup.harmless < setup.tolerable <= book.total
 
   order = patterns.planting_order(book)
-  layouts = parallel.map(Pattern.all, pattern => Layout {
-    tolerable: patterns.sites(pattern, book, order, setup.tolerable),
-    harmless: patterns.sites(pattern, book, order, setup.harmless),
+  var tolerable = parallel.filled_by(2 * Pattern.all.size, at => {
+    misstatement = if at < Pattern.all.size { setup.tolerable } else { setup.harmless }
+    patterns.sites(Pattern.all[at % Pattern.all.size], book, order, misstatement)
   })
 
-  stage = Stage { route: Route(book.amounts), order, layouts, candidates, setup }
+  harmless = tolerable.split_off(Pattern.all.size)
+  stage = Stage { route: Route(book.amounts), order, tolerable, harmless, candidates, setup }
   nothing = Results { scores: candidates.map(plan => Score { plan }) }
   var results = nothing
   for first in 0..setup.trials by wave_size {
@@ -120,21 +127,11 @@ fn Results.add_batch(edit self, stage: Stage, trials: [Int]) {
   for at, sizes in samples.sizes { @scores[at].add_samples(sizes[..used]) }
 
   var misstated = List<Act>(), sound = List<Act>()
-  for layout in stage.layouts {
-    misstated.push(Act {
-      errors: Planter(layout.tolerable, setup.tolerable),
-      audit: Audit(samples, used),
-    })
-
-    sound.push(Act {
-      errors: Planter(layout.harmless, setup.harmless),
-      audit: Audit(samples, used),
-    })
-  }
-
+  for sites in stage.tolerable { misstated.push(Act(sites, setup.tolerable, samples, used)) }
+  for sites in stage.harmless { sound.push(Act(sites, setup.harmless, samples, used)) }
   play(edit misstated, edit sound, seeds)
 
-  for pattern in 0..stage.layouts.size {
+  for pattern in 0..Pattern.all.size {
     @wrong_invoices[pattern] += misstated[pattern].errors.wrong_invoices()[..used].sum()
     for at, edit score in @scores {
       score.misses[pattern] += misstated[pattern].audit.accepted(at)
@@ -157,6 +154,10 @@ fn play(edit misstated: [Act], edit sound: [Act], seeds: [Seed; lanes.width]) {
       if act.is_undecided() { act.audit.check_block(edit act.errors, draws) }
     }
   }
+}
+
+fn Act.new(sites: Sites, misstatement: Cents, samples: Samples, used: Int) -> Act {
+  Act { errors: Planter(sites, misstatement), audit: Audit(samples, used) }
 }
 
 fn Act.is_undecided(self) -> Bool { not @errors.is_done() and not @audit.is_done() }

@@ -13,10 +13,10 @@ fn plain_accepts(book: Ledger, plan: Plan, selected: [Int], errors: [Int]) -> Bo
 // Runs one trial at a time, with no lanes and nothing shared between plans.
 fn plain_run(book: Ledger, candidates: [Plan], setup: Setup) -> Results {
   var results = Results { scores: candidates.map(plan => Score { plan }) }
-  order = patterns.planting_order(book)
+  order = plain.planting_order(book)
   for at, pattern in Pattern.all {
-    bad_sites = patterns.sites(pattern, book, order, setup.tolerable)
-    sound_sites = patterns.sites(pattern, book, order, setup.harmless)
+    bad_sites = plain.sites(pattern, book, order, setup.tolerable)
+    sound_sites = plain.sites(pattern, book, order, setup.harmless)
     for trial in 0..setup.trials {
       seed = trial_seed(setup.seed, trial)
       bad = plain.plant(order, bad_sites, setup.tolerable, seed)

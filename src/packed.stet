@@ -1,0 +1,39 @@
+// A list of whole numbers, each kept in as few bytes as the largest needs.
+
+pub type Width = Int where 0 <= it <= 8
+
+pub fn width_for(largest: Int) -> Width { u64(largest).bit_width().ceil_div(8) }
+
+// A number is read as 8 bytes, so there have to be that many from its start.
+pub inline fn load(bytes: [u8], at: Int, width: Width) -> Int {
+  Int(bytes.load_le64(at) & mask(width))
+}
+
+inline fn mask(width: Width) -> u64 { ((u64(1) << (4 * width)) <<% (4 * width)) -% 1 }
+
+pub type Packed { pub readonly size: Size, width: Width, bytes: List<u8> }
+
+pub fn Packed.zeros(size: Size, largest: Int) -> Packed {
+  width = width_for(largest)
+  Packed { size, width, bytes: List.filled(size * width + 8, u8(0)) }
+}
+
+pub inline fn Packed.get(self, at: Int) -> Int {
+  require 0 <= at < @size
+
+  load(@bytes, at * @width, @width)
+}
+
+pub inline fn Packed.set(edit self, at: Int, number: Int) {
+  require 0 <= at < @size, 0 <= number, u64(number) <= mask(@width)
+
+  others = @bytes.load_le64(at * @width) & ~mask(@width)
+  @bytes.store_le64(at * @width, others | u64(number))
+}
+
+test "numbers of any width come back, in whatever order they were set" (wide: List<u64>, cut: u8) {
+  numbers = wide.map(number => Int((number >> 1) >> (cut % 64)))
+  var list = Packed.zeros(numbers.size, numbers.max() else 0)
+  for at, number in reverse numbers { list.set(at, number) }
+  for at, number in numbers { expect list.get(at) == number }
+}
