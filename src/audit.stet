@@ -74,7 +74,7 @@ pub fn Audit.new(samples: Samples, used: Int) -> Audit {
 }
 
 // Plants the block that has been drawn, and checks the invoices in it that were selected.
-pub fn Audit.check_block(edit self, edit errors: Planter, draws: Draws) {
+pub fn Audit.check_block(edit self, edit errors: Planter, edit draws: Draws) {
   samples = @samples
   last_turn = errors.last_turn(draws)
   while not @is_done() {
@@ -85,10 +85,15 @@ pub fn Audit.check_block(edit self, edit errors: Planter, draws: Draws) {
     selected = samples.walks[visit.plan].lanes_in(visit.run).in_both(@accepting[visit.plan])
     if selected.is_empty() { continue }
 
-    errors.each_error(draws, visit.turn, selected, (lane, error) => @add_error(visit, lane, error))
+    errors.each_error(
+      edit draws,
+      visit.turn,
+      selected,
+      (lane, error) => @add_error(visit, lane, error),
+    )
   }
 
-  errors.finish_block(draws)
+  errors.finish_block(edit draws)
 }
 
 // Whether the rest of the errors can make no difference to any lane's answer.

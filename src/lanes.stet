@@ -5,6 +5,7 @@ pub const width = 128
 
 // One number for each lane.
 pub type Row = [Int; width]
+pub type Shorts = [u16; width]
 
 // A set of lanes, with a bit for each.
 pub data Mask { low: u64 = 0, high: u64 = 0 }

@@ -1,6 +1,7 @@
 // Slow and obvious versions of the program's rules, for the tests to compare it with.
 import random
 import ./draws { Seed }
+import ./lanes
 import ./ledger { Ledger }
 import ./money { Amount, Cents }
 import ./patterns { Pattern }
@@ -117,7 +118,14 @@ pub fn plant(order: Order, sites: [Site], misstatement: Int, seed: Seed) -> List
   errors
 }
 
-fn xorshift(edit state: Seed) -> u64 {
+pub fn seeds_from(seed: Int) -> [Seed; lanes.width] {
+  var rng = random.new(seed)
+  var seeds = [Seed { older: 0, newer: 0 }; lanes.width]
+  for edit one in seeds { one = Seed { older: rng.next(), newer: rng.next() } }
+  seeds
+}
+
+pub fn xorshift(edit state: Seed) -> u64 {
   Seed { older, newer } = state
   mixed = older ^ (older <<% 23)
   state = Seed { older: newer, newer: mixed ^ newer ^ (mixed >> 18) ^ (newer >> 5) }

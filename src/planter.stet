@@ -46,7 +46,8 @@ inline fn scale(bits: u32, limit: Int) -> Int {
 }
 
 // Plants the sites before `end`, which are in the block that has been drawn.
-fn Planter.plant_until(edit self, draws: Draws, end: Int) {
+fn Planter.plant_until(edit self, edit draws: Draws, end: Int) {
+  draws.need_bits()
   rooms = @sites.block(draws.first)
   while @done < end {
     rest = @whole - rooms.at(@done - draws.first)
@@ -131,12 +132,18 @@ pub fn Planter.last_turn(self, draws: Draws) -> Int { @sites.turn(@block_end(dra
 
 // Calls `found` with each of these lanes that has an error in the invoice at this turn, and the
 // error. Turns have to be asked for in order, and each while its block is the one that's drawn.
-pub fn Planter.each_error(edit self, draws: Draws, turn: Int, among: Mask, found: fn(Int, Int)) {
+pub fn Planter.each_error(
+  edit self,
+  edit draws: Draws,
+  turn: Int,
+  among: Mask,
+  found: fn(Int, Int),
+) {
   site = @sites.find(turn, draws.first, @block_end(draws)) else return
   if @done <= site {
-    @plant_until(draws, site)
+    @plant_until(edit draws, site)
     @left_before = @left
-    @plant_until(draws, site + 1)
+    @plant_until(edit draws, site + 1)
   }
 
   var asked = among
@@ -147,7 +154,9 @@ pub fn Planter.each_error(edit self, draws: Draws, turn: Int, among: Mask, found
 }
 
 // Plants what remains of the block that has been drawn.
-pub fn Planter.finish_block(edit self, draws: Draws) { @plant_until(draws, @block_end(draws)) }
+pub fn Planter.finish_block(edit self, edit draws: Draws) {
+  @plant_until(edit draws, @block_end(draws))
+}
 
 // Returns how many invoices are wrong in each lane, once every site has been planted.
 pub fn Planter.wrong_invoices(self) -> Row {

@@ -1,15 +1,7 @@
-import random
 import ./draws { Seed }
 import ./ledger { Ledger }
 import ./patterns { Pattern }
 import ./plain { Small }
-
-fn seeds_from(seed: Int) -> [Seed; lanes.width] {
-  var rng = random.new(seed)
-  var seeds = [Seed { older: 0, newer: 0 }; lanes.width]
-  for edit one in seeds { one = Seed { older: rng.next(), newer: rng.next() } }
-  seeds
-}
 
 // Asks some number of times for the errors at every `step`th turn, and returns the error counts.
 fn plant(
@@ -26,7 +18,7 @@ fn plant(
     while turn <= planter.last_turn(draws) {
       for _ in 0..times {
         var found = [0; lanes.width]
-        planter.each_error(draws, turn, Mask.of(_ => true), (lane, error) => {
+        planter.each_error(edit draws, turn, Mask.of(_ => true), (lane, error) => {
           found[lane] += error
         })
 
@@ -36,7 +28,7 @@ fn plant(
       turn += step
     }
 
-    planter.finish_block(draws)
+    planter.finish_block(edit draws)
   }
 
   planter.wrong_invoices()
@@ -47,7 +39,7 @@ fn check_lanes(book: Ledger, pattern: Pattern, misstatement: Cents, seed: Int, s
   order = plain.planting_order(book)
   plain_sites = plain.sites(pattern, book, order, misstatement)
   sites = patterns.sites(pattern, book, patterns.planting_order(book), misstatement)
-  seeds = seeds_from(seed)
+  seeds = plain.seeds_from(seed)
   expected = seeds.map(one => plain.plant(order, plain_sites, misstatement, one))
 
   counts = plant(sites, misstatement, seeds, step, 2, (turn, found) => {
@@ -82,7 +74,7 @@ test "an invoice's average error is its fair share, wherever it is in the ledger
   batches = 8000.ceil_div(lanes.width)
   trials = F64(batches * lanes.width)
   for batch in 0..batches {
-    _ = plant(sites, misstatement, seeds_from(batch), 1, 1, (turn, found) => {
+    _ = plant(sites, misstatement, plain.seeds_from(batch), 1, 1, (turn, found) => {
       totals[order.invoice_at[turn]] += found.sum()
     })
   }

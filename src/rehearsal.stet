@@ -147,11 +147,11 @@ fn play(edit misstated: [Act], edit sound: [Act], seeds: [Seed; lanes.width]) {
   while misstated.any(act => not act.errors.is_done()) or sound.any(act => act.is_undecided()) {
     draws.advance()
     for edit act in misstated {
-      if not act.errors.is_done() { act.audit.check_block(edit act.errors, draws) }
+      if not act.errors.is_done() { act.audit.check_block(edit act.errors, edit draws) }
     }
 
     for edit act in sound {
-      if act.is_undecided() { act.audit.check_block(edit act.errors, draws) }
+      if act.is_undecided() { act.audit.check_block(edit act.errors, edit draws) }
     }
   }
 }
