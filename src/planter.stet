@@ -1,9 +1,11 @@
 // Plants a different set of errors in each lane, in one pass and with nothing stored. The errors of
 // a lane add up to exactly the misstatement, and each cent of room is as likely as any other to be
 // wrong. This is the pivotal method of Deville and Tillé.
+part stretches
+
 import cpu/simd512
-import ./draws { Draws, block_size, group_size }
-import ./lanes { Mask, Row }
+import ./draws { Draws, block_size, group_size, save_gap }
+import ./lanes { Mask, Row, Shorts }
 import ./money { Amount, Cents }
 import ./sites { Rooms, Sites }
 
@@ -16,10 +18,19 @@ pub type Planter {
   left_before: Row = [0; lanes.width],
   error_counts: Row = [0; lanes.width],
   open_down_to: Int = Int.max_value(),
+  drift: F32,  // how fast a stretch's floor and ceiling part, which only affects speed
+  gauge: Gauge = Gauge {},
+  stretch: Stretch = Stretch {},
+  is_in_stretch: Bool = false,  // whether the last site was planted in a stretch
 }
 
 pub fn Planter.new(sites: Sites, misstatement: Cents) -> Planter {
-  Planter { sites, whole: sites.total, left: [Int(misstatement); lanes.width] }
+  Planter {
+    sites,
+    whole: sites.total,
+    drift: F32(misstatement) / F32(sites.total) + 0.02,
+    left: [Int(misstatement); lanes.width],
+  }
 }
 
 // Returns a site's error, when `left` is still to be planted and `draw` is a random number below
@@ -45,14 +56,25 @@ inline fn scale(bits: u32, limit: Int) -> Int {
   Int.wrap((u64(bits) *% u64(u32.wrap(limit >> dropped))) >> (32 - dropped))
 }
 
-// Plants the sites before `end`, which are in the block that has been drawn.
+// Plants at least the sites before `end`, which are in the block that has been drawn.
 fn Planter.plant_until(edit self, edit draws: Draws, end: Int) {
-  draws.need_bits()
   rooms = @sites.block(draws.first)
   while @done < end {
-    rest = @whole - rooms.at(@done - draws.first)
-    if rest < @open_down_to { @open_down_to = open_down_to(@left, @whole) }
-    if rest < @open_down_to { @plant_next(draws, rooms) } else { @plant_open(draws, rooms, end) }
+    if @try_stretch(draws, rooms) { continue }
+
+    draws.need_bits()
+    @empty_gauge()
+    @is_in_stretch = false
+    next_try = min((@done + 1).round_up(save_gap), end)
+    while @done < next_try {
+      rest = @whole - rooms.at(@done - draws.first)
+      if rest < @open_down_to { @open_down_to = open_down_to(@left, @whole) }
+      if rest < @open_down_to {
+        @plant_next(draws, rooms)
+      } else {
+        @plant_open(draws, rooms, next_try)
+      }
+    }
   }
 }
 
@@ -132,18 +154,24 @@ pub fn Planter.last_turn(self, draws: Draws) -> Int { @sites.turn(@block_end(dra
 
 // Calls `found` with each of these lanes that has an error in the invoice at this turn, and the
 // error. Turns have to be asked for in order, and each while its block is the one that's drawn.
-pub fn Planter.each_error(
+pub simd fn Planter.each_error(
   edit self,
   edit draws: Draws,
   turn: Int,
   among: Mask,
   found: fn(Int, Int),
 ) {
+  simd512.enable()
   site = @sites.find(turn, draws.first, @block_end(draws)) else return
-  if @done <= site {
-    @plant_until(edit draws, site)
+  if @done < site { @plant_until(edit draws, site) }
+  if @done == site and not @try_stretch(draws, @sites.block(draws.first)) {
+    @empty_gauge()
     @left_before = @left
     @plant_until(edit draws, site + 1)
+  }
+
+  if @is_in_stretch {
+    return @each_stretch_error(draws, site - draws.first, among, found)
   }
 
   var asked = among

@@ -1,3 +1,4 @@
+import random
 import ./draws { Seed }
 import ./ledger { Ledger }
 import ./patterns { Pattern }
@@ -5,14 +6,13 @@ import ./plain { Small }
 
 // Asks some number of times for the errors at every `step`th turn, and returns the error counts.
 fn plant(
-  sites: Sites,
-  misstatement: Cents,
+  take planter: Planter,
   seeds: [Seed; lanes.width],
   step: Int,
   times: Int,
   check: fn(Int, Row),
 ) -> Row {
-  var planter = Planter(sites, misstatement), draws = Draws(seeds), turn = 0
+  var draws = Draws(seeds), turn = 0
   while not planter.is_done() {
     draws.advance()
     while turn <= planter.last_turn(draws) {
@@ -35,14 +35,24 @@ fn plant(
 }
 
 // Asks for every `step`th invoice twice, as two plans would, and compares it with the plain errors.
-fn check_lanes(book: Ledger, pattern: Pattern, misstatement: Cents, seed: Int, step: Int) {
+// With less caution, stretches are tried even where their guesses will often be wrong.
+fn check_lanes(
+  book: Ledger,
+  pattern: Pattern,
+  misstatement: Cents,
+  seed: Int,
+  step: Int,
+  caution: F32 = 1.0,
+) {
   order = plain.planting_order(book)
   plain_sites = plain.sites(pattern, book, order, misstatement)
   sites = patterns.sites(pattern, book, patterns.planting_order(book), misstatement)
   seeds = plain.seeds_from(seed)
   expected = seeds.map(one => plain.plant(order, plain_sites, misstatement, one))
 
-  counts = plant(sites, misstatement, seeds, step, 2, (turn, found) => {
+  var planter = Planter(sites, misstatement)
+  planter.drift *= caution
+  counts = plant(planter, seeds, step, 2, (turn, found) => {
     for lane, errors in expected { expect found[lane] == errors[order.invoice_at[turn]] }
   })
 
@@ -63,6 +73,45 @@ test "each lane matches plain planting in a long ledger, for amounts of any size
   check_lanes(book, each(Pattern.all), book.total / each(1, 3, 40), 2, each(1, 37))
 }
 
+test "stretches of any size plant the same errors, however often they guess wrongly" {
+  set_time_limit(120s)
+  book = plain.ledger_of(plain.skewed_amounts(330, each(3, 2000, 400_000), 1))
+  pattern = each(Pattern.scattered, :many_small)
+  check_lanes(book, pattern, book.total / each(2, 30, 600), 2, 5, each(0.0, 0.0002, 0.005))
+}
+
+test "so do stretches in generated ledgers" (seed: u32, pattern: Pattern, sizes: [u8; 4]) {
+  var rng = random.new(seed)
+  (least, spread) = (1 << (sizes[0] % 34), 1 << (sizes[1] % 22))
+  book = plain.ledger_of(List.filled_by(200, _ => Amount(least + rng.below(spread))))
+  misstatement = rng.between(0, book.total >> (sizes[2] % 12))
+  check_lanes(book, pattern, misstatement, seed, 7, [F32(0), 0.0001, 0.003][sizes[3] % 3])
+}
+
+// In a long ledger the floor and the ceiling are as close as they get.
+test "a first draw that's within a hair of the line falls on the right side" (n: u32, lows: u16) {
+  (size, room) = (1 << 20, 1 + Int(n) % 5000)
+  sites = Sites(size, :from(0), _ => room)
+  misstatement = sites.total / (2 + Int(lows) % 300) + room
+  line = Int(i128(misstatement) * (1 << 32) / sites.total)
+  var seeds = plain.seeds_from(n)
+  for lane, edit seed in seeds {
+    bits = line + (lane % 64 - 32) * (if lane < 64 { 1 } else { 5000 })
+    seed.older = (u64(bits) << 32) -% seed.newer
+  }
+
+  var planter = Planter(sites, misstatement), draws = Draws(seeds)
+  draws.advance()
+  var found = [0; lanes.width]
+  planter.each_error(edit draws, 0, Mask.of(_ => true), (lane, error) => { found[lane] = error })
+  expect planter.is_in_stretch
+
+  first = [plain.Site { turn: 0, room, rest: sites.total - room }]
+  for lane, seed in seeds {
+    expect found[lane] == plain.plant(plain.Order { invoice_at: [0] }, first, misstatement, seed)[0]
+  }
+}
+
 test "an invoice's average error is its fair share, wherever it is in the ledger" {
   book = plain.ledger_of([400, 30, 70, 200, 50, 250])
   misstatement = each(100, 700)
@@ -74,7 +123,7 @@ test "an invoice's average error is its fair share, wherever it is in the ledger
   batches = 8000.ceil_div(lanes.width)
   trials = F64(batches * lanes.width)
   for batch in 0..batches {
-    _ = plant(sites, misstatement, plain.seeds_from(batch), 1, 1, (turn, found) => {
+    _ = plant(Planter(sites, misstatement), plain.seeds_from(batch), 1, 1, (turn, found) => {
       totals[order.invoice_at[turn]] += found.sum()
     })
   }

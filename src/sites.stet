@@ -79,3 +79,17 @@ pub inline fn Sites.block(self, first: Int) -> Rooms {
 pub inline fn Rooms.at(self, step: Int) -> Amount {
   @least + packed.load(@excess, step * @width, @width)
 }
+
+// Gives how far the rooms from this step on are above `least`, in a block that's 1 or 2 bytes wide.
+pub inline fn Rooms.excess_over<size>(self, first: Int, least: Amount, edit excess: [u16; size]) {
+  require 1 <= @width <= 2
+
+  less = u16(least - @least)
+  if @width == 1 {
+    bytes = @excess[first..][..size]
+    for step in 0..size { excess[step] = u16(bytes[step]) -% less }
+  } else {
+    bytes = @excess[2 * first..][..2 * size]
+    for step in 0..size { excess[step] = bytes.load_le16(2 * step) -% less }
+  }
+}
