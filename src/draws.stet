@@ -18,7 +18,7 @@ pub const group_size = 32
 // The state of one lane's xorshift128+ generator, which needs no multiplication.
 pub data Seed { older: u64, newer: u64 }
 
-pub inline fn Seed.next(edit self) -> u32 { next_bits(edit @older, edit @newer) }
+inline fn Seed.next(edit self) -> u32 { next_bits(edit @older, edit @newer) }
 
 inline fn next_bits(edit older: u64, edit newer: u64) -> u32 {
   bits = u32((older +% newer) >> 32)
@@ -141,7 +141,7 @@ fn Draws.add_carries(edit self, lane: Int) {
 }
 
 // Returns a lane's generator as it was before this step of the block.
-pub inline fn Draws.seed_at(self, step: Int, lane: Int) -> Seed {
+inline fn Draws.seed_at(self, step: Int, lane: Int) -> Seed {
   require step % save_gap == 0, 0 <= lane < lanes.width
 
   group = @saved[step / save_gap][lane / group_size]
@@ -149,6 +149,13 @@ pub inline fn Draws.seed_at(self, step: Int, lane: Int) -> Seed {
     older: joined(group.older, lane % group_size),
     newer: joined(group.newer, lane % group_size),
   }
+}
+
+// Returns all 32 bits of one draw.
+pub inline fn Draws.bits_at(self, step: Int, lane: Int) -> u32 {
+  var seed = @seed_at(step - step % save_gap, lane)
+  for _ in 0..step % save_gap { _ = seed.next() }
+  seed.next()
 }
 
 pub simd fn Draws.need_bits(edit self) {

@@ -14,9 +14,9 @@ test "every form of a draw agrees with the plain generator" {
     expect draws.first == block * block_size
     for lane, edit seed in seeds {
       for step in 0..block_size {
-        if step % save_gap == 0 { expect draws.seed_at(step, lane) == seed }
         bits = plain.xorshift(edit seed) >> 32
         expect draws.bits[step][lane] == bits
+        expect draws.bits_at(step, lane) == bits
         expect Int(bits >> 16) - draws.tops[step][lane] is 0 | 1
       }
     }

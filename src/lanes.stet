@@ -7,6 +7,12 @@ pub const width = 128
 pub type Row = [Int; width]
 pub type Shorts = [u16; width]
 
+pub inline fn most(row: Row) -> Int {
+  var high = Int.min_value()
+  for lane in 0..width { high = max(high, row[lane]) }
+  high
+}
+
 // A set of lanes, with a bit for each.
 pub data Mask { low: u64 = 0, high: u64 = 0 }
 

@@ -3,6 +3,7 @@
 // wrong. This is the pivotal method of Deville and Tillé.
 part stretches
 
+import masks
 import cpu/simd512
 import ./draws { Draws, block_size, group_size, save_gap }
 import ./lanes { Mask, Row, Shorts }
@@ -183,6 +184,7 @@ pub simd fn Planter.each_error(
 
 // Plants what remains of the block that has been drawn.
 pub fn Planter.finish_block(edit self, edit draws: Draws) {
+  @sites.prefetch_after(draws.first)
   @plant_until(edit draws, @block_end(draws))
 }
 

@@ -76,6 +76,14 @@ pub inline fn Sites.block(self, first: Int) -> Rooms {
   }
 }
 
+// Starts to load the blocks that follow this one.
+pub inline fn Sites.prefetch_after(self, first: Int) {
+  @headings.prefetch(first / block_size + 16)
+  at = @headings[first / block_size].excess_at
+  @excess.prefetch(at + 512)
+  @excess.prefetch(at + 576)
+}
+
 pub inline fn Rooms.at(self, step: Int) -> Amount {
   @least + packed.load(@excess, step * @width, @width)
 }

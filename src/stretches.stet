@@ -1,38 +1,52 @@
 // Plants a stretch of sites from the top 16 bits of each draw, 32 lanes to a vector.
 //
-// A site is wrong if its draw is below `left / whole`, and in a long ledger that hardly moves from
-// one site to the next. So a lane takes every draw that's below a ceiling on it to be wrong. Then
-// it knows how much it may have planted, which gives a floor. If none of those draws was above the
-// floor, the guess was right. Otherwise that lane is planted again, one site at a time.
+// A site is wrong if its draw is below `left / whole`, and in a long ledger that level hardly moves
+// from one site to the next. So a lane takes every draw that's below a ceiling on it to be wrong.
+// Then it knows the most that it can have planted, which gives a floor. If all of those draws were
+// below the floor too, the guess was right. Otherwise that lane is planted again, exactly.
 part of planter
+
+import hint
 
 // What the stretches have planted since the exact figures were last brought up to date.
 data Gauge {
-  whole: Int = -1,  // the room in the sites to come at that time, or -1 if they've moved on
-  done: Int = 0,
-  most_left: Int = 0,
-  left: [F32; lanes.width] = [0.0; lanes.width],
+  is_set: Bool = false,
+  left: [F32; lanes.width] = [0.0; lanes.width],  // at that time
   spent: [i32; lanes.width] = [0; lanes.width],
   error_counts: Shorts = [0; lanes.width],
+  // Each lane's level, as a top with `terms.fine_bits` more bits. The true one is at least this,
+  // and less than this plus `level_slack`.
+  levels: Shorts = [0; lanes.width],
+  terms: Terms = Terms {},
+}
+
+const level_slack: F32 = 1.125
+
+// What holds for every stretch that ends by `last_site`, and leaves `least_rest` of room to come.
+data Terms {
+  last_site: Int = 0,
+  least_rest: Int = 0,
+  size: Int = save_gap,
+  fine_bits: Int where 0 <= it <= 8 = 0,
+  // If a lane plants nothing, its level rises by at most this many 65,536ths of itself.
+  rise: u16 = 0,
+  // A lane with less left than a site's room is wrong there as often as one with just enough.
+  lowest_ceiling: u16 = 0,
 }
 
 // The stretch that was planted last.
 data Stretch {
   first: Int = 0,  // as a step of its block
   whole: Cents = 0,
+  least: Cents = 0,                             // its least room
+  excess: [u16; block_size] = [0; block_size],  // of each room over that
   ceilings: Shorts = [0; lanes.width],
+  floors: Shorts = [0; lanes.width],
   spent_before: [i32; lanes.width] = [0; lanes.width],
   replanted: Mask = Mask {},
 }
 
-// A top can take this many values.
-const top_range: F32 = 65_536.0
-
-// Several times the most that rounding can move a ceiling or a floor.
-const rounding_margin: F32 = 0.0625
-
-// Plants the next stretch, unless too many of its lanes would have to be planted again, or it
-// doesn't meet the conditions of `plant_stretch`. Returns whether it did.
+// Plants the next stretch if there can be one, and returns whether it did.
 simd fn Planter.try_stretch(edit self, draws: Draws, rooms: Rooms) -> Bool {
   simd512.enable()
   first = @done - draws.first
@@ -41,88 +55,135 @@ simd fn Planter.try_stretch(edit self, draws: Draws, rooms: Rooms) -> Bool {
   }
 
   largest = rooms.at(first)
-  drift = @drift * F32(largest)
-  size = if first == 0 and drift < F32(@whole) * 0.000_000_25 {
-    64
-  } else if first % 32 == 0 and drift < F32(@whole) * 0.000_002_5 {
-    32
-  } else if drift < F32(@whole) * 0.000_1 {
-    16
+  if not @gauge.lasts(@done, @whole, largest) {
+    @set_gauge(largest)
+    if not @gauge.lasts(@done, @whole, largest) { return false }
+  }
+
+  if @gauge.terms.size == 64 and first == 0 {
+    @plant_stretch<64>(draws, rooms, largest)
+  } else if @gauge.terms.size >= 32 and first % 32 == 0 {
+    @plant_stretch<32>(draws, rooms, largest)
   } else {
-    return false
+    @plant_stretch<16>(draws, rooms, largest)
   }
 
-  match size {
-    64 => @plant_stretch<64>(draws, rooms)
-    32 => @plant_stretch<32>(draws, rooms)
-    else => @plant_stretch<16>(draws, rooms)
+  true
+}
+
+// Whether the terms cover a stretch from here, with no room above `largest`.
+inline fn Gauge.lasts(self, done: Int, whole: Cents, largest: Amount) -> Bool {
+  @is_set
+    and done + @terms.size <= @terms.last_site
+    and largest <= i32.max_value()
+    and whole - largest * @terms.size >= @terms.least_rest
+}
+
+// Returns none if too many lanes would have to be planted again, or if some lane may come near to
+// needing all the room that's to come.
+fn Planter.terms(self, largest: Amount) -> Terms? {
+  // A longer stretch is cheaper to set up, but its floor and ceiling are further apart.
+  drift = @drift * F32(largest) / F32(@whole)
+  if drift > 1.0e-4 { return none }
+  size = if drift < 2.5e-7 { 64 } else if drift < 2.5e-6 { 32 } else { 16 }
+
+  least_rest = @whole - min(@whole / 16, i32.max_value())
+  most_left = lanes.most(@left)
+  if most_left >= least_rest - least_rest / 8 or largest > (@whole - least_rest) / size {
+    return none
+  }
+
+  per_cent = 65_536.0 / F32(least_rest)
+  Terms {
+    last_site: @done + u16.max_value(),
+    least_rest,
+    size,
+    fine_bits: (u64(least_rest).bit_width() - u64(most_left).bit_width() - 2).clamp(0, 8),
+    rise: to_short(F32(largest * size) * per_cent + level_slack),
+    lowest_ceiling: to_short(F32(largest) * per_cent + level_slack),
   }
 }
 
-// Whether the gauge can serve until only `rest` is to come. No lane may come near to needing all of
-// that, and what's planted meanwhile has to fit.
-inline fn Gauge.lasts_until(self, done: Int, rest: Int, largest: Int) -> Bool {
-  max(@most_left, largest) < rest - rest / 1024
-    and 0 < @whole - rest <= i32.max_value()
-    and done - @done <= u16.max_value()
+simd fn Planter.set_gauge(edit self, largest: Amount) {
+  simd512.enable()
+  hint.no_inline()
+  @empty_gauge()
+  @gauge.terms = @terms(largest) else return
+  @gauge.is_set = true
+  to_level = @level_per_cent()
+  for lane, left in @left {
+    @gauge.left[lane] = F32(left)
+    @gauge.levels[lane] = level_of(F32(left), 0, to_level)
+  }
 }
 
-inline fn Planter.plant_stretch<size>(edit self, draws: Draws, rooms: Rooms) -> Bool {
+inline fn Planter.level_per_cent(self) -> F32 {
+  F32(65_536 << @gauge.terms.fine_bits) / F32(@whole)
+}
+
+inline fn Planter.plant_stretch<size>(edit self, draws: Draws, rooms: Rooms, largest: Amount) {
   first = @done - draws.first
-  (largest, least) = (rooms.at(first), rooms.at(first + size - 1))
-  var excess = [u16(0); size], all_excess: u32 = 0
+  least = rooms.at(first + size - 1)
+  var excess = [u16(0); size], room = least * size
   if largest != least {
     rooms.excess_over(first, least, edit excess)
-    for more in excess { all_excess = all_excess +% more }
+    room += excess.sum(more => u32(more))
   }
 
-  rest = @whole - least * size - all_excess
-  if not @gauge.lasts_until(@done + size, rest, largest) {
-    @reset_gauge()
-    if not @gauge.lasts_until(@done + size, rest, largest) { return false }
-  }
+  for step in 0..size { @stretch.excess[step] = excess[step] }
+  (@stretch.first, @stretch.whole, @stretch.least) = (first, @whole, least)
+  (@done, @whole, @is_in_stretch) = (@done + size, @whole - room, true)
 
-  // A lane with less left than a site's room is wrong there as often as one with just enough.
+  Terms { rise, fine_bits, lowest_ceiling, .. } = @gauge.terms
+  to_level = @level_per_cent()
   var ceilings = [u16(0); lanes.width]
-  (to_ceiling, to_floor) = (top_range / F32(rest), top_range / F32(@whole))
-  for lane in 0..lanes.width {
-    left = max(@gauge.left[lane] - F32(@gauge.spent[lane]), F32(largest))
-    ceilings[lane] = to_top(left.mul_add(to_ceiling, 1.0 + rounding_margin))
+  for lane, level in @gauge.levels {
+    // This can't wrap, since a level is below 7/8 of its range, and rises by at most a 15th.
+    highest = level +% share(level, rise) +% 2
+    ceilings[lane] = max((highest >> fine_bits) +% 1, lowest_ceiling)
+    @stretch.ceilings[lane] = ceilings[lane]
   }
 
-  tops = draws.tops[first..][..size]
-  guess = guess_errors<size>(tops, ceilings, excess, largest - least)
+  guess = guess_errors<size>(
+    draws.tops[first..][..size],
+    ceilings,
+    @stretch.excess[..size],
+    largest - least,
+  )
 
-  var floors = [u16(0); lanes.width]
+  var levels = [u16(0); lanes.width]
   base = i32(least)
   for lane in 0..lanes.width {
     // This only wraps if the guess overflowed, and then the lane is planted again.
     before = @gauge.spent[lane]
     spent = before +% i32(guess.counts[lane]) *% base +% i32(guess.excess[lane])
     (@stretch.spent_before[lane], @gauge.spent[lane]) = (before, spent)
-
-    // A top can be up to 2 below its draw: one for the carry, and one for the lower bits.
-    floors[lane] =
-      to_top((@gauge.left[lane] - F32(spent)).mul_add(to_floor, -1.0 - rounding_margin))
+    levels[lane] = level_of(@gauge.left[lane], spent, to_level)
   }
 
-  var doubtful = Mask.of(lane => {
-    (guess.counts[lane] > guess.max_count)
-      | ((guess.counts[lane] > 0) & (guess.highest[lane] >= floors[lane]))
-  })
-
-  for lane in 0..lanes.width {
-    @stretch.ceilings[lane] = ceilings[lane]
+  var floors = [u16(0); lanes.width]
+  for lane, level in levels {
+    // A draw's top bits can be 1 more than its top.
+    floor = (level.saturating_sub(share(level, rise) +% 1) >> fine_bits).saturating_sub(1)
+    floors[lane] = if guess.counts[lane] > guess.max_count { 0 } else { floor }
+    (@stretch.floors[lane], @gauge.levels[lane]) = (floors[lane], level)
     @gauge.error_counts[lane] = @gauge.error_counts[lane] +% guess.counts[lane]
   }
 
-  (@stretch.first, @stretch.whole, @stretch.replanted) = (first, @whole, doubtful)
-  (@done, @whole, @is_in_stretch) = (@done + size, rest, true)
-  if not doubtful.is_empty() { @replant(draws, rooms, guess.counts) }
-  true
+  @stretch.replanted =
+    Mask.of(lane => (guess.counts[lane] > 0) & (guess.highest[lane] >= floors[lane]))
+  if not @stretch.replanted.is_empty() { @replant(draws, guess.counts, to_level) }
 }
 
-inline fn to_top(level: F32) -> u16 { u16(level.to_int_clamped(0, 0xffff)) }
+inline fn to_short(number: F32) -> u16 { u16(number.to_int_clamped(0, 0xffff)) }
+
+// Returns so many 65,536ths of a level, rounded down.
+inline fn share(level: u16, parts: u16) -> u16 { u16((u32(level) * u32(parts)) >> 16) }
+
+// What's taken off is over twice the most that the floats' rounding can add.
+inline fn level_of(left: F32, spent: i32, to_level: F32) -> u16 {
+  to_short((left - F32(spent)).mul_add(to_level, -0.0625))
+}
 
 // For each lane, the draws that were below its ceiling: how many, the highest, and the excess of
 // their rooms. The sums can be trusted up to a count of `max_count`.
@@ -132,10 +193,10 @@ data Guess { counts: Shorts, highest: Shorts, excess: Shorts, max_count: u16 }
 inline fn guess_errors<size>(
   tops: [Shorts],
   ceilings: Shorts,
-  excess: [u16; size],
+  excess: [u16],
   spread: Int,
 ) -> Guess {
-  require tops.size == size
+  require tops.size == size, excess.size == size
 
   var counts = [u16(0); lanes.width], highest = [u16(0); lanes.width], sums = [u16(0); lanes.width]
   unit = 0x8000 / size
@@ -176,31 +237,52 @@ inline fn guess_errors<size>(
 }
 
 // Puts right the lanes of the last stretch whose guesses are in doubt.
-fn Planter.replant(edit self, draws: Draws, rooms: Rooms, guessed_counts: Shorts) {
+simd fn Planter.replant(edit self, draws: Draws, guessed_counts: Shorts, to_level: F32) {
+  simd512.enable()
+  hint.no_inline()
   var doubtful = copy @stretch.replanted
   while doubtful.pop() is some(lane) {
-    exact = @replay(draws, rooms, lane, @done - draws.first)
+    exact = @replay(draws, lane, @done - draws.first)
     @gauge.spent[lane] = i32(@left[lane] - exact.left)
-    @gauge.error_counts[lane] =
-      @gauge.error_counts[lane] -% guessed_counts[lane] +% u16(exact.count)
+    @gauge.levels[lane] = level_of(@gauge.left[lane], @gauge.spent[lane], to_level)
+    edit count = @gauge.error_counts[lane]
+    count = count -% guessed_counts[lane] +% u16(exact.count)
   }
 }
 
-data Replay { left: Int, count: Int, last_error: Int }
+data Replay { left: Int, count: Int }
 
-// Plants one lane's sites, from the start of the last stretch up to a step of the block.
-fn Planter.replay(self, draws: Draws, rooms: Rooms, lane: Int, end: Int) -> Replay {
-  var seed = draws.seed_at(@stretch.first, lane), whole = @stretch.whole
-  var left = Cents(@left[lane] - @stretch.spent_before[lane]), count = 0, error = Cents(0)
-  for step in @stretch.first..end {
-    room = rooms.at(step)
-    rest = Cents(whole - room)
-    error = choose_error(left, room, rest, scale(seed.next(), whole))
-    (left, whole) = (left - error, rest)
-    count += Int(error > 0)
+// Plants one lane's sites, from the start of the last stretch up to a step of the block. Only a
+// draw that's between the floor and the ceiling has to be worked out in full.
+inline fn Planter.replay(self, draws: Draws, lane: Int, end: Int) -> Replay {
+  require 0 <= lane < lanes.width
+
+  (first, ceiling, floor) = (@stretch.first, @stretch.ceilings[lane], @stretch.floors[lane])
+  tops = draws.tops[first..end]
+  var guessed: u64 = 0
+  for row in reverse tops { guessed = guessed +% guessed +% u64(row[lane] < ceiling) }
+
+  var left = @left[lane] - @stretch.spent_before[lane], count = 0
+  while guessed != 0 {
+    step = masks.first_set_bit(guessed)
+    guessed = masks.clear_first_set_bit(guessed)
+    room = @stretch.least + @stretch.excess[step]
+    if tops[step][lane] < floor {
+      (left, count) = (left - room, count + 1)
+      continue
+    }
+
+    var passed: u32 = 0
+    for k, more in @stretch.excess {
+      passed = passed +% u32(if u16(k) < u16(step) { more } else { 0 })
+    }
+
+    whole = @stretch.whole - @stretch.least * step - passed
+    error = choose_error(left, room, whole - room, scale(draws.bits_at(first + step, lane), whole))
+    (left, count) = (left - error, count + Int(error > 0))
   }
 
-  Replay { left, count, last_error: error }
+  Replay { left, count }
 }
 
 // Calls `found` with each of these lanes that has an error at a step of the last stretch.
@@ -214,11 +296,10 @@ inline fn Planter.each_stretch_error(
   tops = draws.tops[step]
   var wrong = Mask.of(lane => tops[lane] < @stretch.ceilings[lane]).in_both(among)
   while wrong.pop() is some(lane) {
-    rooms = @sites.block(draws.first)
-    error = if @stretch.replanted.has(lane) {
-      @replay(draws, rooms, lane, step + 1).last_error
+    error = if tops[lane] < @stretch.floors[lane] {
+      @stretch.least + @stretch.excess[step - @stretch.first]
     } else {
-      rooms.at(step)
+      @replay(draws, lane, step).left - @replay(draws, lane, step + 1).left
     }
 
     if error > 0 { found(lane, error) }
@@ -228,7 +309,7 @@ inline fn Planter.each_stretch_error(
 // Brings the exact figures up to date.
 simd fn Planter.empty_gauge(edit self) {
   simd512.enable()
-  if @gauge.whole < 0 { return }
+  if not @gauge.is_set { return }
 
   for lane in 0..lanes.width {
     @left[lane] -= @gauge.spent[lane]
@@ -236,17 +317,5 @@ simd fn Planter.empty_gauge(edit self) {
     (@gauge.spent[lane], @gauge.error_counts[lane]) = (0, 0)
   }
 
-  @gauge.whole = -1
-}
-
-simd fn Planter.reset_gauge(edit self) {
-  simd512.enable()
-  @empty_gauge()
-  var most_left = 0
-  for lane, left in @left {
-    @gauge.left[lane] = F32(left)
-    most_left = max(most_left, left)
-  }
-
-  (@gauge.whole, @gauge.done, @gauge.most_left) = (@whole, @done, most_left)
+  @gauge.is_set = false
 }
