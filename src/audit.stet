@@ -1,7 +1,9 @@
 // Checks the invoices that each lane selects under each plan, and says which lanes accept.
+import cpu/simd512
 import sorted/numbers
 import ./draws { Draws }
 import ./lanes { Mask, Row }
+import ./money { Cents }
 import ./patterns { Order }
 import ./plans { Plan }
 import ./planter { Planter }
@@ -34,11 +36,16 @@ pub fn Samples.new(
     var tally = Tally.new()
     walk.each_stop(route, (invoice, run) => {
       tally.add(run, 1)
-      turn_and_plan = (order.turn_of.get(invoice) << plan_bits) | plan
-      visits.push((turn_and_plan << 16) | (Int(run.first) << 8) | run.count)
+      visits.push((((invoice << plan_bits) | plan) << 16) | (Int(run.first) << 8) | run.count)
     })
 
     sizes.push(tally.totals(walk))
+  }
+
+  // The turns replace the invoices in a loop of their own, where many can be loaded at once.
+  low_bits = plan_bits + 16
+  for edit visit in visits {
+    visit = (order.turn_of.get(visit >> low_bits) << low_bits) | (visit & ((1 << low_bits) - 1))
   }
 
   numbers.sort_ints(edit visits)
@@ -74,23 +81,22 @@ pub fn Audit.new(samples: Samples, used: Int) -> Audit {
 }
 
 // Plants the block that has been drawn, and checks the invoices in it that were selected.
-pub fn Audit.check_block(edit self, edit errors: Planter, edit draws: Draws) {
-  samples = @samples
-  last_turn = errors.last_turn(draws)
+pub simd fn Audit.check_block(edit self, edit errors: Planter, edit draws: Draws) {
+  simd512.enable()
+  errors.start_block(draws)
+  (samples, last_turn) = (@samples, errors.last_turn(draws))
   while not @is_done() {
     visit = samples.visit(@visited)
     if visit.turn > last_turn { break }
 
     @visited += 1
+    samples.order.amount_at.prefetch(visit.turn + 128)
+    site = errors.site_at(visit.turn) else continue
     selected = samples.walks[visit.plan].lanes_in(visit.run).in_both(@accepting[visit.plan])
-    if selected.is_empty() { continue }
-
-    errors.each_error(
-      edit draws,
-      visit.turn,
-      selected,
-      (lane, error) => @add_error(visit, lane, error),
-    )
+    suspects = errors.suspects(edit draws, site, selected)
+    if not suspects.is_empty() {
+      @project(visit, suspects, lane => errors.error(draws, site, lane))
+    }
   }
 
   errors.finish_block(edit draws)
@@ -99,14 +105,27 @@ pub fn Audit.check_block(edit self, edit errors: Planter, edit draws: Draws) {
 // Whether the rest of the errors can make no difference to any lane's answer.
 pub fn Audit.is_done(self) -> Bool { @visited == @samples.visits.size }
 
-fn Audit.add_error(edit self, visit: Visit, lane: Int, error: Int) {
-  plan = @samples.candidates[visit.plan]
-  edit projected = @projected[visit.plan][lane]
-  projected += plan.project(@samples.order.amount_at.get(visit.turn), error)
-  if plan.accepts(projected) { return }
+// Adds what these lanes find in an invoice to their projections.
+inline fn Audit.project(edit self, visit: Visit, suspects: Mask, error_in: fn(Int) -> Cents) {
+  (plan, amount) = (@samples.candidates[visit.plan], @samples.order.amount_at.get(visit.turn))
 
-  @accepting[visit.plan].flip(lane)
-  if @accepting.all(mask => mask.is_empty()) { @visited = @samples.visits.size }
+  // Nearly all the lanes that have an error here have the same one.
+  var last_error = 0, share = 0, rest = suspects
+  while rest.pop() is some(lane) {
+    error = error_in(lane)
+    if error == 0 { continue }
+    if error != last_error { (last_error, share) = (error, plan.project(amount, error)) }
+    edit projected = @projected[visit.plan][lane]
+    projected += share
+    if not plan.accepts(projected) { @reject(visit.plan, lane) }
+  }
+}
+
+fn Audit.reject(edit self, plan: Int, lane: Int) {
+  @accepting[plan].flip(lane)
+  if @accepting[plan].is_empty() and @accepting.all(mask => mask.is_empty()) {
+    @visited = @samples.visits.size
+  }
 }
 
 // Returns how many lanes accept the ledger under this plan.

@@ -24,6 +24,8 @@ pub inline fn Packed.get(self, at: Int) -> Int {
   load(@bytes, at * @width, @width)
 }
 
+pub inline fn Packed.prefetch(self, at: Int) { @bytes.prefetch(at * @width) }
+
 pub inline fn Packed.set(edit self, at: Int, number: Int) {
   require 0 <= at < @size, 0 <= number, u64(number) <= mask(@width)
 

@@ -12,6 +12,7 @@ import ./sites { Rooms, Sites }
 
 pub type Planter {
   sites: read Sites,
+  cursor: Int = 0,
   done: Int = 0,  // how many of them have been planted
   whole: Cents,   // the room in the others
   left: Row,      // the cents that are still to be planted
@@ -153,39 +154,52 @@ fn Planter.block_end(self, draws: Draws) -> Int { min(draws.first + block_size, 
 // Returns the turn of the last site in the block that has been drawn.
 pub fn Planter.last_turn(self, draws: Draws) -> Int { @sites.turn(@block_end(draws) - 1) }
 
-// Calls `found` with each of these lanes that has an error in the invoice at this turn, and the
-// error. Turns have to be asked for in order, and each while its block is the one that's drawn.
-pub simd fn Planter.each_error(
-  edit self,
-  edit draws: Draws,
-  turn: Int,
-  among: Mask,
-  found: fn(Int, Int),
-) {
-  simd512.enable()
-  site = @sites.find(turn, draws.first, @block_end(draws)) else return
-  if @done < site { @plant_until(edit draws, site) }
+// Returns the site that has this turn, if any. Turns have to be asked for in order.
+pub inline fn Planter.site_at(edit self, turn: Int) -> Int? { @sites.find(turn, edit @cursor) }
+
+// Returns those of the lanes that may have an error at this site. Sites have to be asked for in
+// order, and each while its block is the one that's drawn.
+pub inline fn Planter.suspects(edit self, edit draws: Draws, site: Int, among: Mask) -> Mask {
+  if site >= @done or not @is_in_stretch {
+    if among.is_empty() { return among }
+    @plant_through(edit draws, site)
+    if not @is_in_stretch { return among }
+  }
+
+  tops = draws.tops[site - draws.first]
+  Mask.of(lane => tops[lane] < @stretch.ceilings[lane]).in_both(among)
+}
+
+fn Planter.plant_through(edit self, edit draws: Draws, site: Int) {
+  @plant_until(edit draws, site)
   if @done == site and not @try_stretch(draws, @sites.block(draws.first)) {
     @empty_gauge()
     @left_before = @left
     @plant_until(edit draws, site + 1)
   }
+}
 
-  if @is_in_stretch {
-    return @each_stretch_error(draws, site - draws.first, among, found)
+// Returns the error in a lane that `suspects` has just returned for this site.
+pub inline fn Planter.error(self, draws: Draws, site: Int, lane: Int) -> Cents {
+  if not @is_in_stretch { return @left_before[lane] - @left[lane] }
+
+  step = site - draws.first
+  if draws.tops[step][lane] < @stretch.floors[lane] {
+    return @stretch.least + @stretch.excess[step - @stretch.first]
   }
 
-  var asked = among
-  while asked.pop() is some(lane) {
-    error = @left_before[lane] - @left[lane]
-    if error > 0 { found(lane, error) }
-  }
+  @replayed_error(draws, lane, step)
+}
+
+// Begins on the block that has just been drawn.
+pub fn Planter.start_block(edit self, draws: Draws) {
+  @sites.prefetch_after(draws.first)
+  _ = @try_stretch(draws, @sites.block(draws.first))
 }
 
 // Plants what remains of the block that has been drawn.
 pub fn Planter.finish_block(edit self, edit draws: Draws) {
-  @sites.prefetch_after(draws.first)
-  @plant_until(edit draws, @block_end(draws))
+  if @done < @block_end(draws) { @plant_until(edit draws, @block_end(draws)) }
 }
 
 // Returns how many invoices are wrong in each lane, once every site has been planted.

@@ -4,6 +4,14 @@ import ./ledger { Ledger }
 import ./patterns { Pattern }
 import ./plain { Small }
 
+fn errors_at(edit planter: Planter, edit draws: Draws, turn: Int) -> Row {
+  var found = [0; lanes.width]
+  site = planter.site_at(turn) else return found
+  var suspects = planter.suspects(edit draws, site, Mask.of(_ => true))
+  while suspects.pop() is some(lane) { found[lane] = planter.error(draws, site, lane) }
+  found
+}
+
 // Asks some number of times for the errors at every `step`th turn, and returns the error counts.
 fn plant(
   take planter: Planter,
@@ -15,16 +23,9 @@ fn plant(
   var draws = Draws(seeds), turn = 0
   while not planter.is_done() {
     draws.advance()
+    planter.start_block(draws)
     while turn <= planter.last_turn(draws) {
-      for _ in 0..times {
-        var found = [0; lanes.width]
-        planter.each_error(edit draws, turn, Mask.of(_ => true), (lane, error) => {
-          found[lane] += error
-        })
-
-        check(turn, found)
-      }
-
+      for _ in 0..times { check(turn, errors_at(edit planter, edit draws, turn)) }
       turn += step
     }
 
@@ -102,8 +103,7 @@ test "a first draw that's within a hair of the line falls on the right side" (n:
 
   var planter = Planter(sites, misstatement), draws = Draws(seeds)
   draws.advance()
-  var found = [0; lanes.width]
-  planter.each_error(edit draws, 0, Mask.of(_ => true), (lane, error) => { found[lane] = error })
+  found = errors_at(edit planter, edit draws, 0)
   expect planter.is_in_stretch
 
   first = [plain.Site { turn: 0, room, rest: sites.total - room }]

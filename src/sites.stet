@@ -53,14 +53,16 @@ pub inline fn Sites.turn(self, site: Int) -> Int {
   }
 }
 
-// Returns the site that has this turn, if it's one of those from `first` up to `end`.
-pub inline fn Sites.find(self, turn: Int, first: Int, end: Int) -> Int? {
-  site = match @turns {
-    :from(first_turn) => turn - first_turn
-    :only(turns) => first + try turns[first..end].find(turn)
+// Returns the site that has this turn, if any. The search starts from `cursor`, which begins as 0,
+// so turns have to be asked for in order.
+pub inline fn Sites.find(self, turn: Int, edit cursor: Int) -> Int? {
+  match @turns {
+    :from(first) => if first <= turn < first + @size { turn - first } else { none }
+    :only(turns) => {
+      while cursor < turns.size and turns[cursor] < turn { cursor += 1 }
+      if turns.get(cursor) == turn { cursor } else { none }
+    }
   }
-
-  if first <= site < end { site } else { none }
 }
 
 // The rooms of one block's sites.

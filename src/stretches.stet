@@ -43,7 +43,6 @@ data Stretch {
   ceilings: Shorts = [0; lanes.width],
   floors: Shorts = [0; lanes.width],
   spent_before: [i32; lanes.width] = [0; lanes.width],
-  replanted: Mask = Mask {},
 }
 
 // Plants the next stretch if there can be one, and returns whether it did.
@@ -170,9 +169,8 @@ inline fn Planter.plant_stretch<size>(edit self, draws: Draws, rooms: Rooms, lar
     @gauge.error_counts[lane] = @gauge.error_counts[lane] +% guess.counts[lane]
   }
 
-  @stretch.replanted =
-    Mask.of(lane => (guess.counts[lane] > 0) & (guess.highest[lane] >= floors[lane]))
-  if not @stretch.replanted.is_empty() { @replant(draws, guess.counts, to_level) }
+  doubtful = Mask.of(lane => (guess.counts[lane] > 0) & (guess.highest[lane] >= floors[lane]))
+  if not doubtful.is_empty() { @replant(draws, doubtful, guess.counts, to_level) }
 }
 
 inline fn to_short(number: F32) -> u16 { u16(number.to_int_clamped(0, 0xffff)) }
@@ -237,11 +235,17 @@ inline fn guess_errors<size>(
 }
 
 // Puts right the lanes of the last stretch whose guesses are in doubt.
-simd fn Planter.replant(edit self, draws: Draws, guessed_counts: Shorts, to_level: F32) {
+simd fn Planter.replant(
+  edit self,
+  draws: Draws,
+  doubtful: Mask,
+  guessed_counts: Shorts,
+  to_level: F32,
+) {
   simd512.enable()
   hint.no_inline()
-  var doubtful = copy @stretch.replanted
-  while doubtful.pop() is some(lane) {
+  var rest = doubtful
+  while rest.pop() is some(lane) {
     exact = @replay(draws, lane, @done - draws.first)
     @gauge.spent[lane] = i32(@left[lane] - exact.left)
     @gauge.levels[lane] = level_of(@gauge.left[lane], @gauge.spent[lane], to_level)
@@ -285,25 +289,8 @@ inline fn Planter.replay(self, draws: Draws, lane: Int, end: Int) -> Replay {
   Replay { left, count }
 }
 
-// Calls `found` with each of these lanes that has an error at a step of the last stretch.
-inline fn Planter.each_stretch_error(
-  self,
-  draws: Draws,
-  step: Int,
-  among: Mask,
-  found: fn(Int, Int),
-) {
-  tops = draws.tops[step]
-  var wrong = Mask.of(lane => tops[lane] < @stretch.ceilings[lane]).in_both(among)
-  while wrong.pop() is some(lane) {
-    error = if tops[lane] < @stretch.floors[lane] {
-      @stretch.least + @stretch.excess[step - @stretch.first]
-    } else {
-      @replay(draws, lane, step).left - @replay(draws, lane, step + 1).left
-    }
-
-    if error > 0 { found(lane, error) }
-  }
+fn Planter.replayed_error(self, draws: Draws, lane: Int, step: Int) -> Cents {
+  @replay(draws, lane, step).left - @replay(draws, lane, step + 1).left
 }
 
 // Brings the exact figures up to date.

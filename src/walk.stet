@@ -6,19 +6,34 @@ import cpu/simd512
 import ./lanes { Mask, Row }
 import ./money { Amount }
 
-const milestone_gap = 16
+// An invoice, and the running total before it.
+data Milestone { invoice: Int, total: Int }
 
-// The ledger's amounts, and the running total before every 16th, so that a walk can skip ahead.
-pub type Route { amounts: [Amount], milestones: List<Int>, total: Int }
+// The ledger's amounts, with a milestone for the invoice that holds every so-many-thousandth cent.
+// A walk uses those to skip ahead.
+pub type Route { amounts: [Amount], total: Int, milestones: List<Milestone>, gap_bits: Int }
 
 pub fn Route.new(amounts: [Amount]) -> Route {
-  var milestones = List<Int>(), total = 0
-  for group in amounts.chunks(milestone_gap) {
-    milestones.push(total)
-    total += group.sum()
+  // On average, there are 16 to 32 invoices from one milestone to the next.
+  total: Int = amounts.sum()
+  gap_bits = u64(total / (amounts.size / 16 + 1)).bit_width()
+  var milestones = List<Milestone>(), before = 0
+  for invoice, amount in amounts {
+    while milestones.size << gap_bits < before + amount {
+      milestones.push(Milestone { invoice, total: before })
+    }
+
+    before += amount
   }
 
-  Route { amounts, milestones, total }
+  Route { amounts, total, milestones, gap_bits }
+}
+
+// Starts to load what a walk will need for its next two laps.
+inline fn Route.prefetch(self, landing: Int, interval: Amount) {
+  @milestones.prefetch((landing + 2 * interval) >> @gap_bits)
+  next = @milestones.get((landing + interval) >> @gap_bits) else return
+  for line in 0..6 { @amounts.prefetch(next.invoice + 8 * line) }
 }
 
 // Some lanes that are next to each other in a walk's queue.
@@ -78,12 +93,8 @@ pub simd fn Walk.each_stop(self, route: Route, stop: fn(Int, Run)) {
   var invoice = 0, total = 0, lap = 0, first = 0
   while lap + @landings[first] < route.total {
     landing = lap + @landings[first]
-    next = invoice / milestone_gap + 1
-    if next < route.milestones.size and route.milestones[next] <= landing {
-      passed = route.milestones.partition_point(milestone => milestone <= landing) - 1
-      (invoice, total) = (passed * milestone_gap, route.milestones[passed])
-    }
-
+    milestone = route.milestones[landing >> route.gap_bits]
+    if milestone.invoice > invoice { (invoice, total) = (milestone.invoice, milestone.total) }
     while total <= landing {
       total += route.amounts[invoice]
       invoice += 1
@@ -99,7 +110,10 @@ pub simd fn Walk.each_stop(self, route: Route, stop: fn(Int, Run)) {
     }
 
     first += count
-    if first >= lanes.width { (first, lap) = (first - lanes.width, lap + @interval) }
+    if first >= lanes.width {
+      (first, lap) = (first - lanes.width, lap + @interval)
+      route.prefetch(lap + @landings[0], @interval)
+    }
   }
 }
 
