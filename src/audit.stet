@@ -69,6 +69,8 @@ pub type Audit {
   // can't change the mind of a lane that rejects.
   accepting: List<Mask>,
   projected: List<Row>,
+  // `look_ahead` waits until this little room is still to be planted.
+  look_again_at: Int = Int.max_value(),
 }
 
 // Only the first `used` lanes count.
@@ -100,6 +102,48 @@ pub simd fn Audit.check_block(edit self, edit errors: Planter, edit draws: Draws
   }
 
   errors.finish_block(edit draws)
+}
+
+// Ends the audit if every lane that would accept so far still would, even if each invoice that it
+// has yet to check were as wrong as it can be. Call it between blocks.
+pub fn Audit.look_ahead(edit self, errors: Planter) {
+  whole = errors.whole
+  if whole > @look_again_at { return }
+
+  // On average the worst case projects the room that's to come, so that's a quick first test.
+  @look_again_at = whole - whole / 4 - 1
+  likely = [whole + whole / 4; lanes.width]
+  for plan in 0..@accepting.size {
+    if not @could_add(plan, likely) { return }
+  }
+
+  samples = @samples
+  var worst = List.filled(@accepting.size, Tally.new()), cursor = 0
+  for at in @visited..samples.visits.size {
+    visit = samples.visit(at)
+    site = errors.sites.find(visit.turn, edit cursor) else continue
+    (amount, room) = (samples.order.amount_at.get(visit.turn), errors.sites.room(site))
+    worst[visit.plan].add(visit.run, samples.candidates[visit.plan].project(amount, room))
+  }
+
+  @look_again_at = whole / 2
+  for plan, tally in worst {
+    if not @could_add(plan, tally.totals(samples.walks[plan])) { return }
+  }
+
+  @visited = samples.visits.size
+}
+
+// Whether each lane that accepts under this plan could project so much more, and still accept.
+fn Audit.could_add(self, plan: Int, more: Row) -> Bool {
+  for lane, projected in @projected[plan] {
+    if @accepting[plan].has(lane)
+        and not @samples.candidates[plan].accepts(projected + more[lane]) {
+      return false
+    }
+  }
+
+  true
 }
 
 // Whether the rest of the errors can make no difference to any lane's answer.

@@ -1,10 +1,9 @@
-import ./draws { block_size }
 import ./plain { Site, Small }
 
 fn listed(found: Sites) -> List<Site> {
   var list = List<Site>(), rest: Int = found.total
   for site in 0..found.size {
-    room = found.block(site - site % block_size).at(site % block_size)
+    room = found.room(site)
     rest -= room
     list.push(Site { turn: found.turn(site), room, rest })
   }

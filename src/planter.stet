@@ -11,11 +11,11 @@ import ./money { Amount, Cents }
 import ./sites { Rooms, Sites }
 
 pub type Planter {
-  sites: read Sites,
+  pub readonly sites: read Sites,
   cursor: Int = 0,
-  done: Int = 0,  // how many of them have been planted
-  whole: Cents,   // the room in the others
-  left: Row,      // the cents that are still to be planted
+  done: Int = 0,              // how many of them have been planted
+  pub readonly whole: Cents,  // the room in the others
+  left: Row,                  // the cents that are still to be planted
   // What was left before the last site that an audit asked about.
   left_before: Row = [0; lanes.width],
   error_counts: Row = [0; lanes.width],

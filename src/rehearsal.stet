@@ -151,7 +151,9 @@ fn play(edit misstated: [Act], edit sound: [Act], seeds: [Seed; lanes.width]) {
     }
 
     for edit act in sound {
-      if act.is_undecided() { act.audit.check_block(edit act.errors, edit draws) }
+      if not act.is_undecided() { continue }
+      act.audit.check_block(edit act.errors, edit draws)
+      act.audit.look_ahead(act.errors)
     }
   }
 }

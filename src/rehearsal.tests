@@ -64,6 +64,24 @@ test "it also matches on a longer ledger, where most invoices are passed over" {
   expect run(book, candidates, setup) == plain_run(book, candidates, setup)
 }
 
+// Some of these limits are out of the errors' reach early on, some late, and some never.
+test "it matches whenever a sound ledger's audit can be cut short" {
+  set_time_limit(120s)
+  book = plain.ledger_of(plain.skewed_amounts(400, 100_000, 9))
+  harmless = book.total / 20
+  limit = harmless * each(90, 104, 115, 160, 300) / 100
+  candidates = [plan_of(book.total / 150, limit), plan_of(book.total / 40, 2 * limit)]
+  setup = Setup { tolerable: 2 * harmless, harmless, trials: each(2, 20), seed: 10 }
+  expect run(book, candidates, setup) == plain_run(book, candidates, setup)
+}
+
+test "it matches over several batches of trials" {
+  book = plain.ledger_of(plain.skewed_amounts(30, 1000, 11))
+  candidates = [plan_of(book.total / 5, 0), plan_of(book.total / 9, book.total / 9)]
+  setup = Setup { tolerable: book.total / 4, harmless: book.total / 20, trials: 300, seed: 12 }
+  expect run(book, candidates, setup) == plain_run(book, candidates, setup)
+}
+
 test "a plan that checks every invoice is never wrong" {
   book = plain.ledger_of(plain.skewed_amounts(20, 5000, 5))
   setup = Setup { tolerable: 900, harmless: 899, trials: 20, seed: 6 }

@@ -78,6 +78,10 @@ pub inline fn Sites.block(self, first: Int) -> Rooms {
   }
 }
 
+pub inline fn Sites.room(self, site: Int) -> Amount {
+  @block(site - site % block_size).at(site % block_size)
+}
+
 // Starts to load the blocks that follow this one.
 pub inline fn Sites.prefetch_after(self, first: Int) {
   @headings.prefetch(first / block_size + 16)
