@@ -1,14 +1,12 @@
 // The invoices to be sampled, in the order of the ledger's file.
+import ./labels { Labels }
 import ./money { Amount, Cents }
 import ./sheet { Invalid }
-
-// Where the auditor can find an invoice.
-pub data Label { id: Text, line: Int }
 
 // The amounts have a list to themselves, since a rehearsal reads nothing else.
 pub type Ledger {
   pub readonly amounts: List<Amount> = [],
-  pub readonly labels: List<Label> = [],
+  pub readonly labels: Labels = Labels.new(),
   pub readonly total: Cents = 0,
   // Credits and zero amounts hold no dollar that a walk could land on.
   pub readonly left_out: Int = 0,
@@ -17,14 +15,15 @@ pub type Ledger {
   claim @total == @amounts.sum()
   claim @labels.size == @amounts.size
 
-fn Ledger.add(edit self, take label: Label, cents: Int) {
-  too_large = Invalid { line: label.line, message: "the ledger's total is too large" }
+fn too_large(line: Int) -> Invalid { Invalid { line, message: "the ledger's total is too large" } }
+
+fn Ledger.add(edit self, id: [u8], line: Int, cents: Int) {
   if Amount.of(cents) is some(amount) {
-    @total = Cents.of(@total + amount) else fail too_large
+    @total = Cents.of(@total + amount) else fail too_large(line)
     @amounts.push(amount)
-    @labels.push(label)
+    @labels.push(id, line)
   } else {
-    @credits = Cents.of(@credits - cents) else fail too_large
+    @credits = Cents.of(@credits - cents) else fail too_large(line)
     @left_out += 1
   }
 }
@@ -45,7 +44,7 @@ pub fn parse(text: Str) -> Ledger {
       }
     }
 
-    ledger.add(Label { id, line }, cents)
+    ledger.add(id, line, cents)
   })
 
   ledger

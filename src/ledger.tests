@@ -1,8 +1,11 @@
+import ./labels { Label }
+
 test "columns are found by name, as a spreadsheet writes them" {
   ledger =
     parse("\u{feff}Date, Amount ,INVOICE\r\nMay 1,10.5,A-1\r\n\r\n,,\r\nMay 2, 3 ,\"B,2\"\r\n")
   expect ledger.amounts == [1050, 300]
-  expect ledger.labels == [Label { id: "A-1", line: 2 }, Label { id: "B,2", line: 5 }]
+  expect List.filled_by(ledger.labels.size, at => ledger.labels.get(at))
+    == [Label { id: "A-1", line: 2 }, Label { id: "B,2", line: 5 }]
   expect ledger.total == 1350
 }
 

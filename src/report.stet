@@ -83,7 +83,7 @@ pub fn sample_csv(book: Ledger, plan: Plan, selected: [Int]) -> Text {
 fn sample_rows(book: Ledger, plan: Plan, selected: [Int]) -> List<List<Text>> {
   var rows: List<List<Text>> = [["invoice", "amount", "line", "selected"]]
   for invoice in selected {
-    label = book.labels[invoice]
+    label = book.labels.get(invoice)
     amount = book.amounts[invoice]
     reason = if amount >= plan.interval { "always" } else { "by chance" }
     rows.push([label.id, money.plain(amount), "{label.line}", reason])
