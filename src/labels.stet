@@ -1,6 +1,8 @@
 // Where the auditor can find each invoice. Neighbors' numbers mostly differ in their last digit or
 // two, so a label only holds what differs from the one before.
 import leb128
+import parallel
+import sorted/numbers
 
 pub data Label { id: Text, line: Int }
 
@@ -18,6 +20,8 @@ pub type Labels {
   next_mark: Int = 0,
   last_id: List<u8> = [],
   last_line: Int = 0,
+  // Whether each id is longer than the one before, or as long and later in the alphabet.
+  is_ascending: Bool = true,
 }
 
 pub fn Labels.new() -> Labels {
@@ -31,6 +35,7 @@ pub fn Labels.push(edit self, id: [u8], line: Int) {
   claim @size == old @size + 1
 
   var kept = id.common_prefix(@last_id).size
+  @is_ascending = @is_ascending and follows(id, @last_id, kept)
   if @size == @next_mark {
     @marks.push(Mark { invoice: @size, at: @bytes.size, line })
     (kept, @last_line, @next_mark) = (0, line, @size + mark_gap)
@@ -41,6 +46,43 @@ pub fn Labels.push(edit self, id: [u8], line: Int) {
   @last_id.truncate(kept)
   @last_id.extend(id[kept..])
   (@last_line, @size) = (line, @size + 1)
+}
+
+// `shared` is the size of the start that the two have in common.
+inline fn follows(id: [u8], last: [u8], shared: Int) -> Bool {
+  id.size > last.size or (id.size == last.size and shared < id.size and id[shared] > last[shared])
+}
+
+// Returns false only if every id is different. It's very seldom true if they are.
+pub fn Labels.may_repeat(self) -> Bool {
+  if @is_ascending { return false }
+
+  var hashes = List.filled(@size, u64(0))
+  parallel.parts(edit hashes, @marks.map(mark => mark.invoice) + [@size], (mark, edit part) => {
+    var cursor = Cursor(@marks[mark])
+    for edit hash in part {
+      cursor.advance(@bytes)
+      hash = hash_of(cursor.id)
+    }
+  })
+
+  numbers.sort_u64s(edit hashes)
+  for at in 1..hashes.size {
+    if hashes[at - 1] == hashes[at] { return true }
+  }
+
+  false
+}
+
+fn hash_of(id: [u8]) -> u64 {
+  var hash = u64(id.size) *% 0x9e37_79b9_7f4a_7c15
+  for word in id.chunks(8) {
+    hash = (hash ^ word.load_le64_padded()) *% 0xbf58_476d_1ce4_e5b9
+    hash = (hash ^ (hash >> 32)) *% 0x94d0_49bb_1331_11eb
+    hash ^= hash >> 29
+  }
+
+  hash
 }
 
 pub fn Labels.get(self, invoice: Int) -> Label {

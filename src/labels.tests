@@ -21,3 +21,15 @@ test "so do many that share a start, even one that ends inside a character" {
     List.filled_by(300, at => Label { id: "INV-{at / 7}{["é", "è", ""][at % 3]}", line: at * at })
   expect listed(labels_of(list)) == list
 }
+
+test "a repeated id is noticed" (numbers: List<u8>, is_sorted: Bool) {
+  ids = (if is_sorted { numbers.sorted() } else { numbers }).map(number => "invoice {number}")
+  labels = labels_of(ids.map(id => Label { id, line: 1 }))
+  expect labels.may_repeat() == (Set.of(ids).size < ids.size)
+}
+
+test "it also is far from its twin" {
+  list = List.filled_by(300, at => Label { id: "{at}", line: 1 })
+  expect not labels_of(list.reversed()).may_repeat()
+  expect labels_of(list + [Label { id: each("0", "128", "299"), line: 300 }]).may_repeat()
+}

@@ -1,7 +1,9 @@
 // The invoices to be sampled, in the order of the ledger's file.
+import cpu/simd512
+import ./cells { Cell, Scanner }
 import ./labels { Labels }
 import ./money { Amount, Cents }
-import ./sheet { Invalid }
+import ./sheet { Columns, Invalid }
 
 // The amounts have a list to themselves, since a rehearsal reads nothing else.
 pub type Ledger {
@@ -28,9 +30,61 @@ fn Ledger.add(edit self, id: [u8], line: Int, cents: Int) {
   }
 }
 
-pub fn parse(text: Str) -> Ledger {
+const headings: [Str; 2] = ["invoice", "amount"]
+
+pub fn parse(text: Str) -> Ledger { quick_parse(text) else plain_parse(text) }
+
+// Returns none if there may be a mistake, and leaves it to `plain_parse` to say what and where.
+fn quick_parse(text: Str) -> Ledger? {
+  columns = try columns_of(text)
+  ledger = (try scan(text, columns, is_first: true)).ledger
+  if ledger.labels.may_repeat() { none } else { ledger }
+}
+
+fn columns_of(text: Str) -> Columns? {
+  sheet.find_columns(text, headings) catch _ { none }
+}
+
+// Some whole rows of a ledger, which haven't been checked for repeated invoices.
+data Piece { ledger: Ledger }
+
+simd fn scan(text: Str, columns: Columns, is_first: Bool) -> Piece? {
+  simd512.enable()
+  bytes = if is_first { text.trim_prefix("\u{feff}").bytes } else { text.bytes }
+  (id_column, amount_column) = (columns.positions[0], columns.positions[1])
+  var scanner = Scanner(bytes), ledger = Ledger {}, is_heading = is_first
+  while scanner.has_row() {
+    (start, line) = (scanner.at, scanner.lines + 1)
+    var id_cell = Cell {}, amount_cell = Cell {}
+    for column in 0..columns.count {
+      cell = try scanner.cell(column == columns.count - 1)
+      if column == id_column { id_cell = cell }
+      if column == amount_column { amount_cell = cell }
+    }
+
+    if replace(edit is_heading, false) { continue }
+
+    id = bytes[id_cell.start..id_cell.end].trim()
+    cents = money.parse_bytes(bytes[amount_cell.start..amount_cell.end])
+    if cents is some(amount) and not id.is_empty() {
+      (if id_cell.has_quote {
+        ledger.add(id.replace("\"\"", "\""), line, amount)
+      } else {
+        ledger.add(id, line, amount)
+      }) catch _ {
+        return none
+      }
+    } else if not cells.is_blank(bytes[start..scanner.at]) {
+      return none
+    }
+  }
+
+  Piece { ledger }
+}
+
+fn plain_parse(text: Str) -> Ledger {
   var ledger = Ledger {}, first_lines = Map<Text, Int>()
-  sheet.each_row(text, ["invoice", "amount"], (line, cells) => {
+  sheet.each_row(text, headings, (line, cells) => {
     id = cells[0]
     if id.is_empty() { fail Invalid { line, message: "the invoice has no number" } }
     cents = money.parse(cells[1])

@@ -1,4 +1,5 @@
 import ./labels { Label }
+import ./plain
 
 test "columns are found by name, as a spreadsheet writes them" {
   ledger =
@@ -39,4 +40,18 @@ test "a damaged file is read or refused, without a panic" (position: u16, byte: 
   var bytes = copy "invoice,amount\r\n\"a\",1.50\nb,-2\nc,30\n".bytes
   bytes[Int(position) % bytes.size] = byte
   _ = refusal(bytes.utf8_lossy())
+  check_quick(bytes.utf8_lossy())
+}
+
+fn check_quick(text: Str) {
+  expected = plain.contents(plain_parse(text)) catch _ {
+    expect quick_parse(text) is none
+    return
+  }
+
+  expect quick_parse(text).map(book => plain.contents(book)) == expected
+}
+
+test "the quick reader accepts just what the plain one does, and reads the same" (seed: u32) {
+  check_quick(plain.any_ledger_text(seed))
 }

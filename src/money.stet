@@ -15,6 +15,19 @@ pub fn parse(text: Str) -> Int? {
   if -max_cents <= dollars.units <= max_cents { dollars.units } else { none }
 }
 
+// Does the same for bytes, and is quick for the usual spelling.
+pub inline fn parse_bytes(bytes: [u8]) -> Int? {
+  point = bytes.size - 3
+  if 0 < point <= 15 and bytes[point] == '.' {
+    (tens, ones) = (bytes[point + 1] -% '0', bytes[point + 2] -% '0')
+    if tens < 10 and ones < 10 and bytes[..point].parse_digits(10) is some(dollars) {
+      return dollars * 100 + tens * 10 + ones
+    }
+  }
+
+  parse(try bytes.utf8())
+}
+
 pub fn parse_cents(text: Str) -> Cents? { Cents.of(try parse(text)) }
 
 pub fn parse_amount(text: Str) -> Amount? { Amount.of(try parse(text)) }
@@ -28,3 +41,12 @@ expect parse("-7") == -700
 expect parse("10000000000000000") == max_cents
 expect parse(each("", "1.005", "1,000", "$5", "ten", "10000000000000000.01")) is none
 expect with_commas(123_456_700) == "1,234,567.00"
+
+test "bytes are read as text is" (picks: List<u8>, cents: u8) {
+  text = picks
+    .map(pick => ["0", "7", "99", "12345", ".", "-", " ", "+", "e", "_", "/", ":"][pick % 12])
+    .join("")
+  for ending in ["", ".{Int(cents).zero_pad(2)}", ".5:"] {
+    expect parse_bytes(text + ending) == parse(text + ending)
+  }
+}

@@ -132,6 +132,61 @@ pub fn xorshift(edit state: Seed) -> u64 {
   older +% newer
 }
 
+// A ledger's text in any of the forms that CSV allows, which now and then has a mistake.
+pub fn any_ledger_text(seed: Int) -> Text {
+  var rng = random.new(seed), text = pick(edit rng, ["", "", "\u{feff}", "\n", "\u{feff}\r\n"])
+  var columns =
+    ["invoice", "amount", "customer", "date"].first_items(2 + rng.below(3)).map(name => Text(name))
+  rng.shuffle(edit columns)
+  (ending, has_mistakes) = (pick(edit rng, ["\n", "\r\n"]), rng.below(3) == 0)
+  text.add(columns.map(name => pick(edit rng, [name, " {name}", "\"{name}\""])).join(","))
+  for row in 0..rng.below(30) {
+    text.add(ending.repeat(1 + rng.below(9) / 7))
+    is_blank = rng.below(9) == 0
+    text.add(
+      columns
+        .map(name => {
+          if has_mistakes and rng.below(40) == 0 {
+            pick(edit rng, [
+              "", "1", ",", "\"", "a\"", "\"a\"b", "\r", "\n", "1.005", "9999999999999999",
+            ])
+          } else if is_blank {
+            pick(edit rng, ["", " ", "\"\"", "\u{a0}", "\"\n\"", "\u{feff}"])
+          } else {
+            any_cell(edit rng, name, row)
+          }
+        })
+        .join(",")
+    )
+  }
+
+  text + pick(edit rng, ["", ending, ending])
+}
+
+fn any_cell(edit rng: random.Rng, column: Str, row: Int) -> Text {
+  n = rng.below(1 << rng.below(40))
+  match column {
+    "invoice" =>
+      pick(edit rng, ["{row}", " A{row}\t", "\" {row},\"\"é\"", "\u{feff}{row}", "\"{row}\r\nx\""])
+    "amount" =>
+      pick(edit rng, [money.plain(n), money.plain(-n), "{n}", " {n}.5 ", "\"{n}.25\"", "1e2"])
+    else =>
+      pick(edit rng, ["", "x".repeat(n % 150), "\"a,b\"", "\"\"\"\"", "\"\r\"", "\"a\n\nb\"", "é"])
+  }
+}
+
+fn pick(edit rng: random.Rng, choices: [Str]) -> Text { choices[rng.below(choices.size)] }
+
+// All that a ledger holds, in a form that can be compared.
+pub fn contents(book: Ledger) -> (List<(Text, Int, Int)>, Int, Int, Int) {
+  rows = List.filled_by(book.labels.size, at => {
+    label = book.labels.get(at)
+    (label.id, label.line, Int(book.amounts[at]))
+  })
+
+  (rows, book.total, book.left_out, book.credits)
+}
+
 // Amounts from a cent up to `largest`, most of them far below it, as in a real ledger.
 pub fn skewed_amounts(count: Size, largest: Int, seed: Int) -> List<Amount> {
   var rng = random.new(seed)
