@@ -48,6 +48,28 @@ pub fn Labels.push(edit self, id: [u8], line: Int) {
   (@last_line, @size) = (line, @size + 1)
 }
 
+// Adds labels whose lines are counted from after this many.
+pub fn Labels.append(edit self, later: Labels, lines: Int) {
+  claim @size == old @size + later.size
+
+  if later.size == 0 { return }
+
+  first = later.get(0).id.bytes
+  is_in_order = follows(first, @last_id, first.common_prefix(@last_id).size)
+  @is_ascending = @is_ascending and is_in_order and later.is_ascending
+  for mark in later.marks {
+    @marks.push(Mark {
+      invoice: @size + mark.invoice,
+      at: @bytes.size + mark.at,
+      line: lines + mark.line,
+    })
+  }
+
+  @bytes.extend(later.bytes)
+  (@last_id, @last_line) = (later.last_id, lines + later.last_line)
+  (@size, @next_mark) = (@size + later.size, @size + later.next_mark)
+}
+
 // `shared` is the size of the start that the two have in common.
 inline fn follows(id: [u8], last: [u8], shared: Int) -> Bool {
   id.size > last.size or (id.size == last.size and shared < id.size and id[shared] > last[shared])

@@ -30,6 +30,15 @@ fn Ledger.add(edit self, id: [u8], line: Int, cents: Int) {
   }
 }
 
+// Adds the rows of a ledger that starts after this many lines.
+fn Ledger.append(edit self, later: Ledger, lines: Int) {
+  total = Cents.of(@total + later.total) else fail too_large(lines)
+  @credits = Cents.of(@credits + later.credits) else fail too_large(lines)
+  (@total, @left_out) = (total, @left_out + later.left_out)
+  @amounts.extend(later.amounts)
+  @labels.append(later.labels, lines)
+}
+
 const headings: [Str; 2] = ["invoice", "amount"]
 
 pub fn parse(text: Str) -> Ledger { quick_parse(text) else plain_parse(text) }
@@ -37,18 +46,27 @@ pub fn parse(text: Str) -> Ledger { quick_parse(text) else plain_parse(text) }
 // Returns none if there may be a mistake, and leaves it to `plain_parse` to say what and where.
 fn quick_parse(text: Str) -> Ledger? {
   columns = try columns_of(text)
-  ledger = (try scan(text, columns, is_first: true)).ledger
-  if ledger.labels.may_repeat() { none } else { ledger }
+  (try scan(text, columns, is_first: true)).into_ledger()
 }
 
-fn columns_of(text: Str) -> Columns? {
+pub fn columns_of(text: Str) -> Columns? {
   sheet.find_columns(text, headings) catch _ { none }
 }
 
 // Some whole rows of a ledger, which haven't been checked for repeated invoices.
-data Piece { ledger: Ledger }
+pub type Piece { ledger: Ledger, lines: Int }
 
-simd fn scan(text: Str, columns: Columns, is_first: Bool) -> Piece? {
+pub fn Piece.append(edit self, later: Piece) {
+  @ledger.append(later.ledger, @lines)
+  @lines += later.lines
+}
+
+pub fn Piece.into_ledger(take self) -> Ledger? {
+  if @ledger.labels.may_repeat() { none } else { @ledger }
+}
+
+// The first piece of a ledger starts with its headings.
+pub simd fn scan(text: Str, columns: Columns, is_first: Bool) -> Piece? {
   simd512.enable()
   bytes = if is_first { text.trim_prefix("\u{feff}").bytes } else { text.bytes }
   (id_column, amount_column) = (columns.positions[0], columns.positions[1])
@@ -79,7 +97,7 @@ simd fn scan(text: Str, columns: Columns, is_first: Bool) -> Piece? {
     }
   }
 
-  Piece { ledger }
+  Piece { ledger, lines: scanner.lines }
 }
 
 fn plain_parse(text: Str) -> Ledger {

@@ -4,6 +4,7 @@ import io
 import system
 import ./ledger { Ledger }
 import ./money { Dollars }
+import ./pieces
 import ./plans { Plan }
 import ./rehearsal { Setup }
 import ./report
@@ -93,7 +94,7 @@ fn run(options: Options) -> u8 {
   claim never uses files except [files.read, io.save_new]
 
   if options.out is some(out) { check_is_new(out) }
-  book = load(options.ledger, ledger.parse)
+  book = pieces.read_ledger(options.ledger.path()) else load(options.ledger, ledger.parse)
   candidates = load(options.plans, plans.parse)
   setup = setup_for(options, book)
   limits = verdict.Limits {

@@ -26,6 +26,12 @@ cp "$demo/plans.csv" plans
 expect_exit 0 "$PROGRAM" ledger plans --tolerable 75000 --max-false-alarms 20 --seed 2027
 diff "$demo/report.txt" out
 
+# A pipe can only be read once.
+mkfifo pipe
+cat ledger > pipe &
+expect_exit 0 "$PROGRAM" pipe plans --tolerable 75000 --max-false-alarms 20 --seed 2027
+diff "$demo/report.txt" out
+
 expect_exit 0 "$PROGRAM" ledger plans --tolerable 75000 --out sample
 cp sample drawn
 expect_exit 2 "$PROGRAM" ledger plans --tolerable 75000 --out sample

@@ -1,0 +1,36 @@
+import system { FakeDisk }
+import ./plain
+
+with Fs, Disk, FileInfo, FileControl = FakeDisk.new()
+
+fn read_in_pieces(bytes: [u8], piece_size: Size) -> Ledger? {
+  Fs.files["ledger"] = bytes
+  read_ledger("ledger", piece_size)
+}
+
+test "a ledger is the same wherever it's cut" (seed: u32, size: u8) {
+  text = plain.any_ledger_text(seed)
+
+  // The headings have to be in the first piece, which a blank line could otherwise fill.
+  found = read_in_pieces(text, 50 + size).map(book => plain.contents(book))
+  expected = plain.contents(ledger.parse(text)) catch _ {
+    expect found is none
+    return
+  }
+
+  expect found == expected
+}
+
+test "a mistake is noticed even if no one piece has it" {
+  rows = List.filled_by(300, row => "{1000 + row},1.00\n").join("")
+  start = "invoice,amount\n5,9999999999999000\n6,-9999999999999000\n{rows}"
+  size = each(20..30)
+  expect read_in_pieces(start, size)?.amounts.size == 301
+  expect read_in_pieces(start + each("1299,1", "1000,1", "x,701", "x,-1001"), size) is none
+  expect read_in_pieces(concat([start, [0xff], ",1"]), size) is none
+}
+
+test "what isn't a file is left alone" {
+  Fs.files["folder/ledger"] = []
+  expect read_ledger(each("missing", "folder", "folder/ledger")) is none
+}
