@@ -9,9 +9,6 @@ import ./lanes { Mask, Shorts }
 
 pub const block_size = 64
 
-// The generators are saved this often, so that a lane's draws can be repeated from there.
-pub const save_gap = 16
-
 // How many lanes' generators are kept in registers at once.
 pub const group_size = 32
 
@@ -71,7 +68,6 @@ inline fn Group.store(edit self, older: Limbs, newer: Limbs) {
 }
 
 const group_count = lanes.width / group_size
-const save_count = block_size / save_gap
 
 pub type Draws {
   // The site that takes the first draw of this block.
@@ -81,8 +77,9 @@ pub type Draws {
   // All 32 bits of each draw, after a call of `need_bits`.
   pub readonly bits: List<[u32; lanes.width]>,
   has_bits: Bool = false,
-  // The last of these is where the next block starts.
-  saved: List<[Group; group_count]>,
+  // The generators before this block, so that its draws can be repeated, and after it.
+  before: [Group; group_count],
+  after: [Group; group_count],
 }
 
 pub fn Draws.new(seeds: [Seed; lanes.width]) -> Draws {
@@ -99,7 +96,8 @@ pub fn Draws.new(seeds: [Seed; lanes.width]) -> Draws {
   Draws {
     tops: List.filled(block_size, [u16(0); lanes.width]),
     bits: List.filled(block_size, [u32(0); lanes.width]),
-    saved: List.filled(save_count + 1, groups),
+    before: groups,
+    after: groups,
   }
 }
 
@@ -109,13 +107,15 @@ pub simd fn Draws.advance(edit self) {
   (@first, @has_bits) = (@first + block_size, false)
   for group in 0..group_count {
     var older = [[u16(0); group_size]; 4], newer = [[u16(0); group_size]; 4]
-    copy_limbs(edit older, @saved[save_count][group].older)
-    copy_limbs(edit newer, @saved[save_count][group].newer)
+    copy_limbs(edit older, @after[group].older)
+    copy_limbs(edit newer, @after[group].newer)
     var highest = [u16(0); group_size]
-    for save in 0..@saved.size - 1 {
-      @saved[save][group].store(older, newer)
-      edit rows = @tops[save * save_gap..][..save_gap]
-      for step in 0..save_gap {
+    @before[group].store(older, newer)
+
+    // With 8 steps unrolled, the limbs change places without being moved.
+    for first in 0..@tops.size by 8 {
+      edit rows = @tops[first..][..8]
+      for step in 0..8 {
         tops = next_tops(edit older, edit newer)
         for k in 0..group_size {
           rows[step][group * group_size + k] = tops[k]
@@ -124,7 +124,7 @@ pub simd fn Draws.advance(edit self) {
       }
     }
 
-    @saved[save_count][group].store(older, newer)
+    @after[group].store(older, newer)
 
     // A carry would take the highest sum around to 0.
     var wrapping = u64(masks.bitmask_x32(k => highest[k] == 0xffff))
@@ -136,15 +136,15 @@ pub simd fn Draws.advance(edit self) {
 }
 
 fn Draws.add_carries(edit self, lane: Int) {
-  var seed = @seed_at(0, lane)
+  var seed = @seed_of(lane)
   for edit tops in @tops { tops[lane] = u16(seed.next() >> 16) }
 }
 
-// Returns a lane's generator as it was before this step of the block.
-inline fn Draws.seed_at(self, step: Int, lane: Int) -> Seed {
-  require step % save_gap == 0, 0 <= lane < lanes.width
+// Returns a lane's generator as it was before this block.
+inline fn Draws.seed_of(self, lane: Int) -> Seed {
+  require 0 <= lane < lanes.width
 
-  group = @saved[step / save_gap][lane / group_size]
+  group = @before[lane / group_size]
   Seed {
     older: joined(group.older, lane % group_size),
     newer: joined(group.newer, lane % group_size),
@@ -152,9 +152,9 @@ inline fn Draws.seed_at(self, step: Int, lane: Int) -> Seed {
 }
 
 // Returns all 32 bits of one draw.
-pub inline fn Draws.bits_at(self, step: Int, lane: Int) -> u32 {
-  var seed = @seed_at(step - step % save_gap, lane)
-  for _ in 0..step % save_gap { _ = seed.next() }
+pub fn Draws.bits_at(self, step: Int, lane: Int) -> u32 {
+  var seed = @seed_of(lane)
+  for _ in 0..step { _ = seed.next() }
   seed.next()
 }
 
@@ -163,7 +163,7 @@ pub simd fn Draws.need_bits(edit self) {
   if @has_bits { return }
 
   @has_bits = true
-  for group, limbs in @saved[0] {
+  for group, limbs in @before {
     var older = [u64(0); group_size], newer = [u64(0); group_size]
     for k in 0..group_size {
       (older[k], newer[k]) = (joined(limbs.older, k), joined(limbs.newer, k))

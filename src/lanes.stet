@@ -41,10 +41,6 @@ pub inline fn Mask.in_both(self, other: Mask) -> Mask {
   Mask { low: @low & other.low, high: @high & other.high }
 }
 
-pub inline fn Mask.in_just_one(self, other: Mask) -> Mask {
-  Mask { low: @low ^ other.low, high: @high ^ other.high }
-}
-
 // Removes the lowest lane, and returns it.
 pub inline fn Mask.pop(edit self) -> Int? {
   if @is_empty() { return none }

@@ -57,13 +57,14 @@ fn Source.next(edit self) -> List<u8>? {
 }
 
 // A line break ends a row unless an odd number of quotes come before it.
-simd fn last_row_end(bytes: [u8]) -> Int? {
-  var quotes: u8 = 0
-  for byte in bytes { quotes ^= u8(byte == '"') }
+fn last_row_end(bytes: [u8]) -> Int? {
+  var quotes = count_quotes(bytes)
   for at, byte in reverse bytes {
-    if byte == '\n' and quotes == 0 { return at + 1 }
-    quotes ^= u8(byte == '"')
+    if byte == '\n' and quotes % 2 == 0 { return at + 1 }
+    quotes -= Int(byte == '"')
   }
 
   none
 }
+
+simd fn count_quotes(bytes: [u8]) -> Int { bytes.count(byte => byte == '"') }

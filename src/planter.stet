@@ -5,7 +5,7 @@ part stretches
 
 import masks
 import cpu/simd512
-import ./draws { Draws, block_size, group_size, save_gap }
+import ./draws { Draws, block_size, group_size }
 import ./lanes { Mask, Row, Shorts }
 import ./money { Amount, Cents }
 import ./sites { Rooms, Sites }
@@ -67,7 +67,7 @@ fn Planter.plant_until(edit self, edit draws: Draws, end: Int) {
     draws.need_bits()
     @empty_gauge()
     @is_in_stretch = false
-    next_try = min((@done + 1).round_up(save_gap), end)
+    next_try = min((@done + 1).round_up(shortest_stretch), end)
     while @done < next_try {
       rest = @whole - rooms.at(@done - draws.first)
       if rest < @open_down_to { @open_down_to = open_down_to(@left, @whole) }

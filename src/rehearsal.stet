@@ -46,7 +46,7 @@ data Stage {
 }
 
 // A batch's ledgers for one pattern and misstatement.
-data Act { errors: Planter, audit: Audit }
+data Act { errors: Planter, audit: Audit, is_sound: Bool }
 
 // How many trials are sorted into batches at a time.
 const wave_size = 256 * lanes.width
@@ -126,11 +126,18 @@ fn Results.add_batch(edit self, stage: Stage, trials: [Int]) {
 
   for at, sizes in samples.sizes { @scores[at].add_samples(sizes[..used]) }
 
-  var misstated = List<Act>(), sound = List<Act>()
-  for sites in stage.tolerable { misstated.push(Act(sites, setup.tolerable, samples, used)) }
-  for sites in stage.harmless { sound.push(Act(sites, setup.harmless, samples, used)) }
-  play(edit misstated, edit sound, seeds)
+  var acts = List<Act>()
+  for sites in stage.tolerable {
+    acts.push(Act(sites, setup.tolerable, samples, used, is_sound: false))
+  }
 
+  for sites in stage.harmless {
+    acts.push(Act(sites, setup.harmless, samples, used, is_sound: true))
+  }
+
+  play(edit acts, seeds)
+
+  (misstated, sound) = (acts[..Pattern.all.size], acts[Pattern.all.size..])
   for pattern in 0..Pattern.all.size {
     @wrong_invoices[pattern] += misstated[pattern].errors.wrong_invoices()[..used].sum()
     for at, edit score in @scores {
@@ -140,29 +147,30 @@ fn Results.add_batch(edit self, stage: Stage, trials: [Int]) {
   }
 }
 
-// Plants and audits every pattern in step. The misstated ledgers are planted to the end, since the
-// report counts their errors. A sound one is dropped as soon as its audit is done.
-fn play(edit misstated: [Act], edit sound: [Act], seeds: [Seed; lanes.width]) {
-  var draws = Draws(seeds)
-  while misstated.any(act => not act.errors.is_done()) or sound.any(act => act.is_undecided()) {
-    draws.advance()
-    for edit act in misstated {
-      if not act.errors.is_done() { act.audit.check_block(edit act.errors, edit draws) }
-    }
+// Plants and audits every pattern in step.
+fn play(edit acts: [Act], seeds: [Seed; lanes.width]) {
+  var draws = Draws(seeds), playing = List<Int>()
+  for at, act in acts {
+    if not act.is_over() { playing.push(at) }
+  }
 
-    for edit act in sound {
-      if not act.is_undecided() { continue }
+  while not playing.is_empty() {
+    draws.advance()
+    playing.retain(at => {
+      edit act = acts[at]
       act.audit.check_block(edit act.errors, edit draws)
-      act.audit.look_ahead(act.errors)
-    }
+      if act.is_sound { act.audit.look_ahead(act.errors) }
+      not act.is_over()
+    })
   }
 }
 
-fn Act.new(sites: Sites, misstatement: Cents, samples: Samples, used: Int) -> Act {
-  Act { errors: Planter(sites, misstatement), audit: Audit(samples, used) }
+fn Act.new(sites: Sites, misstatement: Cents, samples: Samples, used: Int, is_sound: Bool) -> Act {
+  Act { errors: Planter(sites, misstatement), audit: Audit(samples, used), is_sound }
 }
 
-fn Act.is_undecided(self) -> Bool { not @errors.is_done() and not @audit.is_done() }
+// A misstated ledger is planted to the end, since the report counts its errors.
+fn Act.is_over(self) -> Bool { @errors.is_done() or (@is_sound and @audit.is_done()) }
 
 fn Score.add_samples(edit self, sizes: [Int]) {
   for size in sizes {

@@ -20,13 +20,15 @@ data Gauge {
   terms: Terms = Terms {},
 }
 
+const shortest_stretch = 16
+
 const level_slack: F32 = 1.125
 
 // What holds for every stretch that ends by `last_site`, and leaves `least_rest` of room to come.
 data Terms {
   last_site: Int = 0,
   least_rest: Int = 0,
-  size: Int = save_gap,
+  size: Int = shortest_stretch,
   fine_bits: Int where 0 <= it <= 8 = 0,
   // If a lane plants nothing, its level rises by at most this many 65,536ths of itself.
   rise: u16 = 0,
@@ -49,7 +51,7 @@ data Stretch {
 simd fn Planter.try_stretch(edit self, draws: Draws, rooms: Rooms) -> Bool {
   simd512.enable()
   first = @done - draws.first
-  if first % save_gap != 0 or rooms.width > 2 or @sites.size < draws.first + block_size {
+  if first % shortest_stretch != 0 or rooms.width > 2 or @sites.size < draws.first + block_size {
     return false
   }
 
@@ -254,10 +256,14 @@ simd fn Planter.replant(
   }
 }
 
+inline fn error_for(bits: u32, left: Cents, room: Amount, whole: Cents) -> Cents {
+  choose_error(left, room, whole - room, scale(bits, whole))
+}
+
 data Replay { left: Int, count: Int }
 
 // Plants one lane's sites, from the start of the last stretch up to a step of the block. Only a
-// draw that's between the floor and the ceiling has to be worked out in full.
+// draw that's between the floor and the ceiling needs a closer look.
 inline fn Planter.replay(self, draws: Draws, lane: Int, end: Int) -> Replay {
   require 0 <= lane < lanes.width
 
@@ -282,7 +288,14 @@ inline fn Planter.replay(self, draws: Draws, lane: Int, end: Int) -> Replay {
     }
 
     whole = @stretch.whole - @stretch.least * step - passed
-    error = choose_error(left, room, whole - room, scale(draws.bits_at(first + step, lane), whole))
+
+    // The error can only fall as the draw rises, so the top decides it if its two extremes agree.
+    lowest = u32(tops[step][lane]) << 16
+    var error = error_for(lowest, left, room, whole)
+    if error != error_for(lowest.saturating_add(0x1_ffff), left, room, whole) {
+      error = error_for(draws.bits_at(first + step, lane), left, room, whole)
+    }
+
     (left, count) = (left - error, count + Int(error > 0))
   }
 

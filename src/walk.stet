@@ -43,7 +43,6 @@ pub data Run { first: u8, count: u8 }
 pub type Walk {
   interval: Amount,
   landings: [Int; 2 * lanes.width],  // on the first two laps
-  ahead: [Mask; 2 * lanes.width],    // the lanes that have landed an odd number of times before
   places: [u8; lanes.width],         // where each lane is in the queue
 }
 
@@ -53,21 +52,19 @@ pub fn Walk.new(interval: Amount, starts: Row) -> Walk {
   var queue = List.filled_by(lanes.width, lane => lane)
   queue.sort_by(lane => starts[lane])
 
-  var landings = [0; 2 * lanes.width], ahead = [Mask {}; 2 * lanes.width], landed = Mask {}
+  var landings = [0; 2 * lanes.width]
   for place in 0..2 * lanes.width {
     lane = queue[place % lanes.width]
     landings[place] = starts[lane] + place / lanes.width * interval
-    ahead[place] = landed
-    landed.flip(lane)
   }
 
   var places = [u8(0); lanes.width]
   for place, lane in queue { places[lane] = u8(place) }
-  Walk { interval, landings, ahead, places }
+  Walk { interval, landings, places }
 }
 
 pub inline fn Walk.lanes_in(self, run: Run) -> Mask {
-  @ahead[Int(run.first)].in_just_one(@ahead[Int(run.first) + run.count])
+  Mask.of(lane => (@places[lane] -% run.first) % lanes.width < run.count)
 }
 
 // Counts the lanes that land before `end`, from this place in the queue on.
