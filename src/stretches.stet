@@ -29,6 +29,7 @@ data Terms {
   last_site: Int = 0,
   least_rest: Int = 0,
   size: Int = shortest_stretch,
+  likely_count: Int = 1,  // a lane seldom has more errors than this in a stretch
   fine_bits: Int where 0 <= it <= 8 = 0,
   // If a lane plants nothing, its level rises by at most this many 65,536ths of itself.
   rise: u16 = 0,
@@ -61,15 +62,10 @@ simd fn Planter.try_stretch(edit self, draws: Draws, rooms: Rooms) -> Bool {
     if not @gauge.lasts(@done, @whole, largest) { return false }
   }
 
-  if @gauge.terms.size == 64 and first == 0 {
-    @plant_stretch<64>(draws, rooms, largest)
-  } else if @gauge.terms.size >= 32 and first % 32 == 0 {
-    @plant_stretch<32>(draws, rooms, largest)
-  } else {
-    @plant_stretch<16>(draws, rooms, largest)
-  }
-
-  true
+  size = @gauge.terms.size
+  (size == 64 and first == 0 and @plant_stretch<64>(draws, rooms, largest))
+    or (size >= 32 and first % 32 == 0 and @plant_stretch<32>(draws, rooms, largest))
+    or @plant_stretch<16>(draws, rooms, largest)
 }
 
 // Whether the terms cover a stretch from here, with no room above `largest`.
@@ -99,6 +95,7 @@ fn Planter.terms(self, largest: Amount) -> Terms? {
     last_site: @done + u16.max_value(),
     least_rest,
     size,
+    likely_count: 5 + to_short(3.0 * F32(size) * F32(most_left) / F32(@whole)),
     fine_bits: (u64(least_rest).bit_width() - u64(most_left).bit_width() - 2).clamp(0, 8),
     rise: to_short(F32(largest * size) * per_cent + level_slack),
     lowest_ceiling: to_short(F32(largest) * per_cent + level_slack),
@@ -122,9 +119,18 @@ inline fn Planter.level_per_cent(self) -> F32 {
   F32(65_536 << @gauge.terms.fine_bits) / F32(@whole)
 }
 
-inline fn Planter.plant_stretch<size>(edit self, draws: Draws, rooms: Rooms, largest: Amount) {
+// Returns false if the rooms are so far apart that their sums would often overflow.
+inline fn Planter.plant_stretch<size>(
+  edit self,
+  draws: Draws,
+  rooms: Rooms,
+  largest: Amount,
+) -> Bool {
   first = @done - draws.first
   least = rooms.at(first + size - 1)
+  likely_excess = (largest - least) * min(@gauge.terms.likely_count, size)
+  if likely_excess > u16.max_value() { return false }
+
   var excess = [u16(0); size], room = least * size
   if largest != least {
     rooms.excess_over(first, least, edit excess)
@@ -150,6 +156,7 @@ inline fn Planter.plant_stretch<size>(edit self, draws: Draws, rooms: Rooms, lar
     ceilings,
     @stretch.excess[..size],
     largest - least,
+    likely_excess,
   )
 
   var levels = [u16(0); lanes.width]
@@ -173,6 +180,7 @@ inline fn Planter.plant_stretch<size>(edit self, draws: Draws, rooms: Rooms, lar
 
   doubtful = Mask.of(lane => (guess.counts[lane] > 0) & (guess.highest[lane] >= floors[lane]))
   if not doubtful.is_empty() { @replant(draws, doubtful, guess.counts, to_level) }
+  true
 }
 
 inline fn to_short(number: F32) -> u16 { u16(number.to_int_clamped(0, 0xffff)) }
@@ -189,18 +197,19 @@ inline fn level_of(left: F32, spent: i32, to_level: F32) -> u16 {
 // their rooms. The sums can be trusted up to a count of `max_count`.
 data Guess { counts: Shorts, highest: Shorts, excess: Shorts, max_count: u16 }
 
-// `spread` is the largest excess.
+// `spread` is the largest excess, and a lane's sum is seldom above `likely_excess`.
 inline fn guess_errors<size>(
   tops: [Shorts],
   ceilings: Shorts,
   excess: [u16],
   spread: Int,
+  likely_excess: Int,
 ) -> Guess {
   require tops.size == size, excess.size == size
 
   var counts = [u16(0); lanes.width], highest = [u16(0); lanes.width], sums = [u16(0); lanes.width]
   unit = 0x8000 / size
-  if spread * 12 < unit {
+  if likely_excess < unit {
     // The count and the sum share a number, in which the count goes up by `unit`.
     for step, row in tops {
       more = excess[step] +% u16(unit)
