@@ -1,5 +1,6 @@
 // The ways that a misstatement can be spread over a ledger. A pattern says which invoices can be
 // wrong, and by how much. Each trial then picks among those at random.
+import parallel
 import sorted/numbers
 import ./ledger { Ledger }
 import ./money { Amount, Cents }
@@ -20,33 +21,59 @@ pub data Order { turn_of: Packed, amount_at: Packed }
 
 // The largest invoices go first, because the last sites have to take whatever makes the total
 // exact. A large one there would nearly always be slightly wrong, which would flatter every plan.
+// Equal amounts keep the ledger's order.
 pub fn planting_order(book: Ledger) -> Order {
-  (size, largest) = (book.amounts.size, book.amounts.max() else 0)
-  var order = Order { turn_of: Packed.zeros(size, size), amount_at: Packed.zeros(size, largest) }
-  each_from_largest(book.amounts, largest, (turn, invoice, amount) => {
-    order.turn_of.set(invoice, turn)
-    order.amount_at.set(turn, amount)
-  })
-
-  order
-}
-
-// Passes on each invoice's turn, position and amount. Equal amounts keep the ledger's order.
-fn each_from_largest(amounts: [Amount], largest: Int, visit: fn(Int, Int, Int)) {
+  (amounts, largest) = (book.amounts[..], book.amounts.max() else 0)
   position_bits = u64(amounts.size).bit_width()
   if u64(largest).bit_width() + position_bits > 63 {
     var invoices = List.filled_by(amounts.size, invoice => invoice)
     invoices.sort_by_int(invoice => -amounts[invoice])
-    for turn, invoice in invoices { visit(turn, invoice, amounts[invoice]) }
-    return
+    return order_from(invoices, largest, invoice => invoice, invoice => amounts[invoice])
   }
 
   // An amount and its position usually fit in one number, and those can be sorted in vectors.
-  var keys = List.filled_by(amounts.size, at => ((largest - amounts[at]) << position_bits) | at)
-  numbers.sort_ints(edit keys)
-  for turn, key in keys {
-    visit(turn, key & ((1 << position_bits) - 1), largest - (key >> position_bits))
+  var keys = parallel.filled_by(amounts.size, at => ((largest - amounts[at]) << position_bits) | at)
+  sort_in_halves(edit keys)
+  position_mask = (1 << position_bits) - 1
+  order_from(keys, largest, key => key & position_mask, key => largest - (key >> position_bits))
+}
+
+// There's a key for each turn, which gives the invoice and its amount.
+inline fn order_from(
+  keys: [Int],
+  largest: Int,
+  invoice_of: pure fn(Int) -> Int,
+  amount_of: pure fn(Int) -> Int,
+) -> Order {
+  (turn_of, amount_at) = parallel.both_complete(
+    () => {
+      var turns = Packed.zeros(keys.size, keys.size)
+      for turn, key in keys {
+        if keys.get(turn + 32) is some(later) { turns.prefetch(invoice_of(later)) }
+        turns.set(invoice_of(key), turn)
+      }
+
+      turns
+    },
+    () => Packed.filled_by(keys.size, largest, turn => amount_of(keys[turn])),
+  )
+
+  Order { turn_of, amount_at }
+}
+
+// Splits a long list around the middle of a sample, so that two cores can sort it.
+fn sort_in_halves(edit keys: [Int], shortest: Int = 100_000) {
+  if keys.size < shortest { return numbers.sort_ints(edit keys) }
+
+  middle = List.filled_by(255, at => keys[at * keys.size / 255]).sorted()[127]
+  var below = 0
+  for at in 0..keys.size {
+    key = keys[at]
+    (keys[at], keys[below]) = (keys[below], key)
+    below += Int(key < middle)
   }
+
+  parallel.parts(edit keys, [0, below, keys.size], (_, edit half) => numbers.sort_ints(edit half))
 }
 
 // The most that each invoice can be wrong by, at its turn. That's never more than the whole

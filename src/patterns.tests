@@ -77,3 +77,9 @@ test "every pattern has room for any misstatement" (small: List<Small>, pattern:
     expect site.rest == found[at + 1..].sum(later => later.room)
   }
 }
+
+test "sorting in halves is sorting" (given: List<Int>) {
+  var keys = copy given
+  sort_in_halves(edit keys, shortest: 1)
+  expect keys == given.sorted()
+}

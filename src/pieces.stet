@@ -5,7 +5,7 @@ import ./ledger { Ledger, Piece }
 
 // Returns none if the file isn't an ordinary one, can't be read, changes meanwhile, or may have a
 // mistake. Reading it whole then gives the ledger or the reason.
-pub fn read_ledger(path: Path, piece_size: Size = 1 << 18) -> Ledger? {
+pub fn read_ledger(path: Path, piece_size: Size = 1 << 16) -> Ledger? {
   read_pieces(path, piece_size) catch _ { none }
 }
 

@@ -10,7 +10,7 @@ import ./patterns { Order, Pattern }
 import ./plans { Plan }
 import ./planter { Planter }
 import ./sites { Sites }
-import ./walk { Route }
+import ./walk { Milestones, Route }
 
 pub type Trials = Int where 1 <= it <= 1_000_000_000_000
 
@@ -72,14 +72,17 @@ fn start_from(seed: u64, stream: Int, interval: Amount) -> Cents {
 pub fn run(book: Ledger, candidates: [Plan], setup: Setup) -> Results {
   require setup.harmless < setup.tolerable <= book.total
 
-  order = patterns.planting_order(book)
+  (order, milestones) =
+    parallel.both_complete(() => patterns.planting_order(book), () => Milestones(book.amounts))
+
   var tolerable = parallel.filled_by(2 * Pattern.all.size, at => {
     misstatement = if at < Pattern.all.size { setup.tolerable } else { setup.harmless }
     patterns.sites(Pattern.all[at % Pattern.all.size], book, order, misstatement)
   })
 
   harmless = tolerable.split_off(Pattern.all.size)
-  stage = Stage { route: Route(book.amounts), order, tolerable, harmless, candidates, setup }
+  route = Route { amounts: book.amounts, milestones }
+  stage = Stage { route, order, tolerable, harmless, candidates, setup }
   nothing = Results { scores: candidates.map(plan => Score { plan }) }
   var results = nothing
   for first in 0..setup.trials by wave_size {

@@ -9,30 +9,31 @@ import ./money { Amount }
 // An invoice, and the running total before it.
 data Milestone { invoice: Int, total: Int }
 
-// The ledger's amounts, with a milestone for the invoice that holds every so-many-thousandth cent.
-// A walk uses those to skip ahead.
-pub type Route { amounts: [Amount], total: Int, milestones: List<Milestone>, gap_bits: Int }
+// One for the invoice that holds every so-many-thousandth cent, so that a walk can skip ahead.
+pub type Milestones { total: Int, list: List<Milestone>, gap_bits: Int }
 
-pub fn Route.new(amounts: [Amount]) -> Route {
+pub data Route { amounts: [Amount], milestones: Milestones }
+
+pub fn Milestones.new(amounts: [Amount]) -> Milestones {
   // On average, there are 16 to 32 invoices from one milestone to the next.
   total: Int = amounts.sum()
   gap_bits = u64(total / (amounts.size / 16 + 1)).bit_width()
-  var milestones = List<Milestone>(), before = 0
+  var list = List<Milestone>(), before = 0
   for invoice, amount in amounts {
-    while milestones.size << gap_bits < before + amount {
-      milestones.push(Milestone { invoice, total: before })
+    while list.size << gap_bits < before + amount {
+      list.push(Milestone { invoice, total: before })
     }
 
     before += amount
   }
 
-  Route { amounts, total, milestones, gap_bits }
+  Milestones { total, list, gap_bits }
 }
 
 // Starts to load what a walk will need for its next two laps.
 inline fn Route.prefetch(self, landing: Int, interval: Amount) {
-  @milestones.prefetch((landing + 2 * interval) >> @gap_bits)
-  next = @milestones.get((landing + interval) >> @gap_bits) else return
+  @milestones.list.prefetch((landing + 2 * interval) >> @milestones.gap_bits)
+  next = @milestones.list.get((landing + interval) >> @milestones.gap_bits) else return
   for line in 0..6 { @amounts.prefetch(next.invoice + 8 * line) }
 }
 
@@ -88,9 +89,9 @@ inline fn Walk.count_before(self, first: Int, end: Int) -> Int {
 pub simd fn Walk.each_stop(self, route: Route, stop: fn(Int, Run)) {
   simd512.enable()
   var invoice = 0, total = 0, lap = 0, first = 0
-  while lap + @landings[first] < route.total {
+  while lap + @landings[first] < route.milestones.total {
     landing = lap + @landings[first]
-    milestone = route.milestones[landing >> route.gap_bits]
+    milestone = route.milestones.list[landing >> route.milestones.gap_bits]
     if milestone.invoice > invoice { (invoice, total) = (milestone.invoice, milestone.total) }
     while total <= landing {
       total += route.amounts[invoice]

@@ -7,7 +7,7 @@ import ./sample
 fn selections(amounts: [Amount], interval: Amount, starts: Row) -> List<List<Int>> {
   var selected = List.filled(lanes.width, List<Int>()), sizes = Tally.new()
   walk = Walk(interval, starts)
-  walk.each_stop(Route(amounts), (invoice, run) => {
+  walk.each_stop(Route { amounts, milestones: Milestones(amounts) }, (invoice, run) => {
     sizes.add(run, 1)
     var landed = walk.lanes_in(run)
     while landed.pop() is some(lane) { selected[lane].push(invoice) }
