@@ -92,7 +92,6 @@ pub simd fn Audit.check_block(edit self, edit errors: Planter, edit draws: Draws
     if visit.turn > last_turn { break }
 
     @visited += 1
-    samples.order.amount_at.prefetch(visit.turn + 128)
     site = errors.site_at(visit.turn) else continue
     selected = samples.walks[visit.plan].lanes_in(visit.run).in_both(@accepting[visit.plan])
     suspects = errors.suspects(edit draws, site, selected)
@@ -122,7 +121,7 @@ pub fn Audit.look_ahead(edit self, errors: Planter) {
   for at in @visited..samples.visits.size {
     visit = samples.visit(at)
     site = errors.sites.find(visit.turn, edit cursor) else continue
-    (amount, room) = (samples.order.amount_at.get(visit.turn), errors.sites.room(site))
+    (amount, room) = (samples.order.amounts.room(visit.turn), errors.sites.room(site))
     worst[visit.plan].add(visit.run, samples.candidates[visit.plan].project(amount, room))
   }
 
@@ -151,7 +150,7 @@ pub fn Audit.is_done(self) -> Bool { @visited == @samples.visits.size }
 
 // Adds what these lanes find in an invoice to their projections.
 inline fn Audit.project(edit self, visit: Visit, suspects: Mask, error_in: fn(Int) -> Cents) {
-  (plan, amount) = (@samples.candidates[visit.plan], @samples.order.amount_at.get(visit.turn))
+  (plan, amount) = (@samples.candidates[visit.plan], @samples.order.amounts.room(visit.turn))
 
   // Nearly all the lanes that have an error here have the same one.
   var last_error = 0, share = 0, rest = suspects

@@ -11,10 +11,37 @@ data Mark { invoice: Int, at: Int, line: Int }
 
 const mark_gap = 128
 
+// How much of the last id a label keeps, how many bytes it adds, and how many lines later it is.
+data Change { kept: Int, added: Int, lines: Int }
+
+// A small change that keeps the id's size takes one byte. Any other is a 0 and its three numbers.
+inline fn Change.write(self, last_size: Int, edit bytes: List<u8>) {
+  if @kept + @added == last_size and 0 < @added < 32 and 0 <= @lines < 8 {
+    return bytes.push(u8(@added * 8 + @lines))
+  }
+
+  bytes.push(0)
+  for number in [@kept, @added, @lines] { leb128.put(edit bytes, u64(number)) }
+}
+
+inline fn Change.read(bytes: [u8], edit at: Int, last_size: Int) -> Change {
+  short = Int(bytes[at])
+  at += 1
+  if short > 0 {
+    return Change { kept: last_size - short / 8, added: short / 8, lines: short % 8 }
+  }
+
+  var values = [0; 3]
+  for edit value in values {
+    value = Int(leb128.read(bytes, edit at) else panic("a label is whole"))
+  }
+
+  Change { kept: values[0], added: values[1], lines: values[2] }
+}
+
 pub type Labels {
   pub readonly size: Int = 0,
-  // Each label is three numbers and some bytes: how much of the last id it keeps, how many bytes it
-  // adds, how many lines further on it is, and those bytes.
+  // Each label is a `Change`, and then the bytes that it adds.
   bytes: List<u8> = [],
   marks: List<Mark> = [],
   next_mark: Int = 0,
@@ -38,10 +65,12 @@ pub fn Labels.push(edit self, id: [u8], line: Int) {
   @is_ascending = @is_ascending and follows(id, @last_id, kept)
   if @size == @next_mark {
     @marks.push(Mark { invoice: @size, at: @bytes.size, line })
+    @last_id.clear()
     (kept, @last_line, @next_mark) = (0, line, @size + mark_gap)
   }
 
-  for number in [kept, id.size - kept, line - @last_line] { leb128.put(edit @bytes, u64(number)) }
+  change = Change { kept, added: id.size - kept, lines: line - @last_line }
+  change.write(@last_id.size, edit @bytes)
   @bytes.extend(id[kept..])
   @last_id.truncate(kept)
   @last_id.extend(id[kept..])
@@ -121,13 +150,8 @@ data Cursor { next: Int, at: Int, id: List<u8> = [], line: Int }
 fn Cursor.new(mark: Mark) -> Cursor { Cursor { next: mark.invoice, at: mark.at, line: mark.line } }
 
 inline fn Cursor.advance(edit self, bytes: [u8]) {
-  @id.truncate(@read_number(bytes))
-  added = @read_number(bytes)
-  @line += @read_number(bytes)
-  @id.extend(bytes[@at..@at + added])
-  (@at, @next) = (@at + added, @next + 1)
-}
-
-inline fn Cursor.read_number(edit self, bytes: [u8]) -> Int {
-  Int(leb128.read(bytes, edit @at) else panic("a label is whole"))
+  change = Change.read(bytes, edit @at, @id.size)
+  @id.truncate(change.kept)
+  @id.extend(bytes[@at..@at + change.added])
+  (@at, @next, @line) = (@at + change.added, @next + 1, @line + change.lines)
 }

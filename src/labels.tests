@@ -33,3 +33,9 @@ test "it also is far from its twin" {
   expect not labels_of(list.reversed()).may_repeat()
   expect labels_of(list + [Label { id: each("0", "128", "299"), line: 300 }]).may_repeat()
 }
+
+test "a change comes back on either side of what fits in a byte" {
+  (size, gap) = (each(1, 31, 32), each(0, 7, 8))
+  list = [Label { id: "a".repeat(size), line: 1 }, Label { id: "b".repeat(size), line: 1 + gap }]
+  expect listed(labels_of(list)) == list
+}

@@ -18,18 +18,6 @@ pub fn Packed.zeros(size: Size, largest: Int) -> Packed {
   Packed { size, width, bytes: List.filled(size * width + 8, u8(0)) }
 }
 
-// Filling in order is quicker than `set`, which has to keep the bytes that follow.
-pub inline fn Packed.filled_by(size: Size, largest: Int, number_at: fn(Int) -> Int) -> Packed {
-  var list = Packed.zeros(size, largest)
-  for at in 0..size {
-    number = u64(number_at(at))
-    if number > mask(list.width) { panic("no number is above the largest") }
-    list.bytes.store_le64(at * list.width, number)
-  }
-
-  list
-}
-
 pub inline fn Packed.get(self, at: Int) -> Int {
   require 0 <= at < @size
 
@@ -50,5 +38,4 @@ test "numbers of any width come back, in whatever order they were set" (wide: Li
   var list = Packed.zeros(numbers.size, numbers.max() else 0)
   for at, number in reverse numbers { list.set(at, number) }
   for at, number in numbers { expect list.get(at) == number }
-  expect Packed.filled_by(numbers.size, numbers.max() else 0, at => numbers[at]) == list
 }

@@ -16,8 +16,9 @@ pub table Pattern | title: Str    | description: Str {
   many_small      | "many-small"  | "about half of all invoices are slightly false"
 }
 
-// The order in which errors are planted: each invoice's turn, and the amount at each turn.
-pub data Order { turn_of: Packed, amount_at: Packed }
+// The order in which errors are planted: each invoice's turn, and the amounts in their turns,
+// as sites whose rooms are the whole invoices.
+pub data Order { turn_of: Packed, amounts: Sites }
 
 // The largest invoices go first, because the last sites have to take whatever makes the total
 // exact. A large one there would nearly always be slightly wrong, which would flatter every plan.
@@ -28,24 +29,23 @@ pub fn planting_order(book: Ledger) -> Order {
   if u64(largest).bit_width() + position_bits > 63 {
     var invoices = List.filled_by(amounts.size, invoice => invoice)
     invoices.sort_by_int(invoice => -amounts[invoice])
-    return order_from(invoices, largest, invoice => invoice, invoice => amounts[invoice])
+    return order_from(invoices, invoice => invoice, invoice => amounts[invoice])
   }
 
   // An amount and its position usually fit in one number, and those can be sorted in vectors.
   var keys = parallel.filled_by(amounts.size, at => ((largest - amounts[at]) << position_bits) | at)
   sort_in_halves(edit keys)
   position_mask = (1 << position_bits) - 1
-  order_from(keys, largest, key => key & position_mask, key => largest - (key >> position_bits))
+  order_from(keys, key => key & position_mask, key => largest - (key >> position_bits))
 }
 
 // There's a key for each turn, which gives the invoice and its amount.
 inline fn order_from(
   keys: [Int],
-  largest: Int,
   invoice_of: pure fn(Int) -> Int,
   amount_of: pure fn(Int) -> Int,
 ) -> Order {
-  (turn_of, amount_at) = parallel.both_complete(
+  (turn_of, amounts) = parallel.both_complete(
     () => {
       var turns = Packed.zeros(keys.size, keys.size)
       for turn, key in keys {
@@ -55,10 +55,10 @@ inline fn order_from(
 
       turns
     },
-    () => Packed.filled_by(keys.size, largest, turn => amount_of(keys[turn])),
+    () => Sites(keys.size, :from(0), turn => amount_of(keys[turn])),
   )
 
-  Order { turn_of, amount_at }
+  Order { turn_of, amounts }
 }
 
 // Splits a long list around the middle of a sample, so that two cores can sort it.
@@ -79,9 +79,9 @@ fn sort_in_halves(edit keys: [Int], shortest: Int = 100_000) {
 // The most that each invoice can be wrong by, at its turn. That's never more than the whole
 // misstatement. With more room than that, a huge invoice would draw most of the errors to itself,
 // where every plan finds them.
-data Limits { amounts: read Packed, misstatement: Amount }
+data Limits { amounts: read Sites, misstatement: Amount }
 
-inline fn Limits.at(self, turn: Int) -> Amount { min(@amounts.get(turn), @misstatement) }
+inline fn Limits.at(self, turn: Int) -> Amount { min(@amounts.room(turn), @misstatement) }
 
 // Returns the pattern's sites in their turns. They have room for twice the misstatement, if the
 // ledger has, so that trials differ in which of them are wrong.
@@ -90,12 +90,12 @@ pub fn sites(pattern: Pattern, book: Ledger, order: Order, misstatement: Cents) 
 
   if misstatement == 0 { return Sites(0, :from(0), _ => 1) }
 
-  limits = Limits { amounts: order.amount_at, misstatement }
+  limits = Limits { amounts: order.amounts, misstatement }
   size = book.amounts.size
   var total: Int = book.total
   for turn in 0..size {
     if limits.at(turn) < misstatement { break }
-    total -= order.amount_at.get(turn) - misstatement
+    total -= order.amounts.room(turn) - misstatement
   }
 
   wanted = min(2 * misstatement, total)
@@ -114,7 +114,7 @@ pub fn sites(pattern: Pattern, book: Ledger, order: Order, misstatement: Cents) 
 fn Limits.count_for(self, wanted: Int, turn_at: fn(Int) -> Int) -> Int {
   var total = 0, last_amount = 0
   for rank in 0..@amounts.size {
-    amount = @amounts.get(turn_at(rank))
+    amount = @amounts.room(turn_at(rank))
     if total >= wanted and amount != last_amount { return rank }
     total += @at(turn_at(rank))
     last_amount = amount

@@ -15,7 +15,7 @@ fn check_against_plain(book: Ledger, pattern: Pattern, misstatement: Cents) {
   (order, plain_order) = (planting_order(book), plain.planting_order(book))
   for turn, invoice in plain_order.invoice_at {
     expect order.turn_of.get(invoice) == turn
-    expect order.amount_at.get(turn) == book.amounts[invoice]
+    expect order.amounts.room(turn) == book.amounts[invoice]
   }
 
   expect listed(sites(pattern, book, order, misstatement))

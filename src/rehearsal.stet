@@ -138,7 +138,7 @@ fn Results.add_batch(edit self, stage: Stage, trials: [Int]) {
     acts.push(Act(sites, setup.harmless, samples, used, is_sound: true))
   }
 
-  play(edit acts, seeds)
+  play(edit acts, seeds, stage.order)
 
   (misstated, sound) = (acts[..Pattern.all.size], acts[Pattern.all.size..])
   for pattern in 0..Pattern.all.size {
@@ -151,7 +151,7 @@ fn Results.add_batch(edit self, stage: Stage, trials: [Int]) {
 }
 
 // Plants and audits every pattern in step.
-fn play(edit acts: [Act], seeds: [Seed; lanes.width]) {
+fn play(edit acts: [Act], seeds: [Seed; lanes.width], order: Order) {
   var draws = Draws(seeds), playing = List<Int>()
   for at, act in acts {
     if not act.is_over() { playing.push(at) }
@@ -159,6 +159,7 @@ fn play(edit acts: [Act], seeds: [Seed; lanes.width]) {
 
   while not playing.is_empty() {
     draws.advance()
+    order.amounts.prefetch_after(draws.first)
     playing.retain(at => {
       edit act = acts[at]
       act.audit.check_block(edit act.errors, edit draws)
