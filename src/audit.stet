@@ -153,20 +153,17 @@ inline fn Audit.project(edit self, visit: Visit, suspects: Mask, error_in: fn(In
   (plan, amount) = (@samples.candidates[visit.plan], @samples.order.amounts.room(visit.turn))
 
   // Nearly all the lanes that have an error here have the same one.
-  var last_error = 0, share = 0, rest = suspects
+  var last_error = 0, share = 0, rest = suspects, accepting = @accepting[visit.plan]
+  edit projected = @projected[visit.plan]
   while rest.pop() is some(lane) {
     error = error_in(lane)
-    if error == 0 { continue }
     if error != last_error { (last_error, share) = (error, plan.project(amount, error)) }
-    edit projected = @projected[visit.plan][lane]
-    projected += share
-    if not plan.accepts(projected) { @reject(visit.plan, lane) }
+    projected[lane] += share
+    accepting.remove_if(lane, not plan.accepts(projected[lane]))
   }
-}
 
-fn Audit.reject(edit self, plan: Int, lane: Int) {
-  @accepting[plan].flip(lane)
-  if @accepting[plan].is_empty() and @accepting.all(mask => mask.is_empty()) {
+  @accepting[visit.plan] = accepting
+  if accepting.is_empty() and @accepting.all(mask => mask.is_empty()) {
     @visited = @samples.visits.size
   }
 }

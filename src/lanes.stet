@@ -31,10 +31,10 @@ pub inline fn Mask.has(self, lane: Int) -> Bool {
   ((if lane < 64 { @low } else { @high }) >> (lane & 63)) & 1 == 1
 }
 
-// Adds the lane, or removes it if it's there already.
-pub inline fn Mask.flip(edit self, lane: Int) {
-  bit = u64(1) << (lane & 63)
-  if lane < 64 { @low ^= bit } else { @high ^= bit }
+// This takes no branch, for a condition that's hard to predict.
+pub inline fn Mask.remove_if(edit self, lane: Int, condition: Bool) {
+  @low &= ~(u64(condition & (lane < 64)) << (lane & 63))
+  @high &= ~(u64(condition & (lane >= 64)) << (lane & 63))
 }
 
 pub inline fn Mask.in_both(self, other: Mask) -> Mask {

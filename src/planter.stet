@@ -163,11 +163,16 @@ pub inline fn Planter.suspects(edit self, edit draws: Draws, site: Int, among: M
   if site >= @done or not @is_in_stretch {
     if among.is_empty() { return among }
     @plant_through(edit draws, site)
-    if not @is_in_stretch { return among }
+    if not @is_in_stretch { return @lanes_just_planted().in_both(among) }
   }
 
   tops = draws.tops[site - draws.first]
   Mask.of(lane => tops[lane] < @stretch.ceilings[lane]).in_both(among)
+}
+
+simd fn Planter.lanes_just_planted(self) -> Mask {
+  simd512.enable()
+  Mask.of(lane => @left[lane] != @left_before[lane])
 }
 
 fn Planter.plant_through(edit self, edit draws: Draws, site: Int) {
