@@ -89,6 +89,64 @@ test "so do stretches in generated ledgers" (seed: u32, pattern: Pattern, sizes:
   check_lanes(book, pattern, misstatement, seed, 7, [F32(0), 0.0001, 0.003][sizes[3] % 3])
 }
 
+// Compares each lane's count and remainder with the plain ones, after the first half of the sites.
+fn check_half_way(rooms: [Amount], misstatement: Cents, before_block: fn(edit Planter)) {
+  var plain_sites = List<plain.Site>(), rest: Int = rooms.sum()
+  for turn, room in rooms[..rooms.size / 2] {
+    rest -= room
+    plain_sites.push(plain.Site { turn, room, rest })
+  }
+
+  (sites, seeds) = (Sites(rooms.size, :from(0), site => rooms[site]), plain.seeds_from(3))
+  var planter = Planter(sites, misstatement), draws = Draws(seeds)
+  planter.drift = 0.0
+  while planter.done < plain_sites.size {
+    draws.advance()
+    before_block(edit planter)
+    planter.finish_block(edit draws)
+  }
+
+  expect planter.is_in_stretch
+  planter.empty_gauge()
+  order = plain.Order { invoice_at: plain_sites.map(site => Int(site.turn)) }
+  for lane, seed in seeds {
+    errors = plain.plant(order, plain_sites, misstatement, seed)
+    expect planter.left[lane] == misstatement - errors.sum()
+    expect planter.error_counts[lane] == errors.count(error => error > 0)
+  }
+}
+
+test "a lane that has less left than a site's room is still planted fairly" {
+  check_half_way(List.filled(4096, Amount(1000)), each(1, 300, 1500), (edit _) => {})
+}
+
+test "so is one that plants more than 32 bits can hold" {
+  check_half_way(List.filled(4096, Amount(30_000_000)), 80_000_000_000, (edit _) => {})
+}
+
+test "so is one whose sums overflow, because it has more errors than was likely" {
+  gap = each(4, 500)
+  rooms = List.filled_by(4096, site => Amount(10_000_000 - gap * site))
+  check_half_way(rooms, rooms.sum() / 2, (edit planter) => {
+    planter.set_gauge(rooms[planter.done])
+    planter.gauge.terms.likely_count = 1
+  })
+}
+
+test "a lane can count more errors than 16 bits can hold" {
+  set_time_limit(120s)
+  sites = Sites(1 << 21, :from(0), _ => 1)
+  misstatement = sites.total * 3 / 4
+  var planter = Planter(sites, misstatement), draws = Draws(plain.seeds_from(4))
+  while planter.done < 100_000 {
+    draws.advance()
+    planter.finish_block(edit draws)
+  }
+
+  planter.empty_gauge()
+  for lane, count in planter.error_counts { expect count == misstatement - planter.left[lane] }
+}
+
 // In a long ledger the floor and the ceiling are as close as they get.
 test "a first draw that's within a hair of the line falls on the right side" (n: u32, lows: u16) {
   (size, room) = (1 << 20, 1 + Int(n) % 5000)

@@ -82,6 +82,13 @@ test "it matches over several batches of trials" {
   expect run(book, candidates, setup) == plain_run(book, candidates, setup)
 }
 
+test "it matches over more trials than are sorted at once" {
+  set_time_limit(120s)
+  book = plain.ledger_of([30, 7, 19])
+  setup = Setup { tolerable: 20, harmless: 5, trials: wave_size + 200, seed: 13 }
+  expect run(book, [plan_of(25, 10)], setup) == plain_run(book, [plan_of(25, 10)], setup)
+}
+
 test "a plan that checks every invoice is never wrong" {
   book = plain.ledger_of(plain.skewed_amounts(20, 5000, 5))
   setup = Setup { tolerable: 900, harmless: 899, trials: 20, seed: 6 }
