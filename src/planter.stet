@@ -1,6 +1,8 @@
 // Plants a different set of errors in each lane, in one pass and with nothing stored. The errors of
 // a lane add up to exactly the misstatement, and each cent of room is as likely as any other to be
 // wrong. This is the pivotal method of Deville and Tillé.
+//
+// Most of a long ledger is planted in stretches. This part plants the rest, with 64 bits in a lane.
 part stretches
 
 import masks
@@ -12,10 +14,10 @@ import ./sites { Rooms, Sites }
 
 pub type Planter {
   pub readonly sites: read Sites,
-  cursor: Int = 0,
   done: Int = 0,              // how many of them have been planted
   pub readonly whole: Cents,  // the room in the others
-  left: Row,                  // the cents that are still to be planted
+  left: Row,                  // the cents still to be planted, before the gauge's are taken off
+  cursor: Int = 0,            // where `site_at` has got to
   // What was left before the last site that an audit asked about.
   left_before: Row = [0; lanes.width],
   error_counts: Row = [0; lanes.width],

@@ -98,6 +98,7 @@ pub inline fn Rooms.at(self, step: Int) -> Amount {
 pub inline fn Rooms.excess_over<size>(self, first: Int, least: Amount, edit excess: [u16; size]) {
   require 1 <= @width <= 2
 
+  // Nothing wraps, since `least` is the last of these rooms, and they never grow.
   less = u16(least - @least)
   if @width == 1 {
     bytes = @excess[first..][..size]

@@ -6,8 +6,6 @@
 // below the floor too, the guess was right. Otherwise that lane is planted again, exactly.
 part of planter
 
-import hint
-
 // What the stretches have planted since the exact figures were last brought up to date.
 data Gauge {
   is_set: Bool = false,
@@ -84,12 +82,14 @@ fn Planter.terms(self, largest: Amount) -> Terms? {
   if drift > 1.0e-4 { return none }
   size = if drift < 2.5e-7 { 64 } else if drift < 2.5e-6 { 32 } else { 16 }
 
+  // The gauge is emptied before `spent` or `error_counts` can overflow.
   least_rest = @whole - min(@whole / 16, i32.max_value())
   most_left = lanes.most(@left)
   if most_left >= least_rest - least_rest / 8 or largest > (@whole - least_rest) / size {
     return none
   }
 
+  // The levels get as many fine bits as leave them in the lower half of their range.
   per_cent = 65_536.0 / F32(least_rest)
   Terms {
     last_site: @done + u16.max_value(),
@@ -104,7 +104,6 @@ fn Planter.terms(self, largest: Amount) -> Terms? {
 
 simd fn Planter.set_gauge(edit self, largest: Amount) {
   simd512.enable()
-  hint.no_inline()
   @empty_gauge()
   @gauge.terms = @terms(largest) else return
   @gauge.is_set = true
@@ -210,7 +209,8 @@ inline fn guess_errors<size>(
   var counts = [u16(0); lanes.width], highest = [u16(0); lanes.width], sums = [u16(0); lanes.width]
   unit = 0x8000 / size
   if likely_excess < unit {
-    // The count and the sum share a number, in which the count goes up by `unit`.
+    // The count and the sum share a number, in which the count goes up by `unit`. That can't wrap,
+    // and a sum that runs into the count takes it above `max_count`.
     for step, row in tops {
       more = excess[step] +% u16(unit)
       for lane in 0..lanes.width {
@@ -232,6 +232,7 @@ inline fn guess_errors<size>(
     }
   }
 
+  // A sum can only wrap if its count is above `max_count`.
   for step, row in tops {
     more = excess[step]
     for lane in 0..lanes.width {
@@ -254,12 +255,13 @@ simd fn Planter.replant(
   to_level: F32,
 ) {
   simd512.enable()
-  hint.no_inline()
   var rest = doubtful
   while rest.pop() is some(lane) {
     exact = @replay(draws, lane, @done - draws.first)
     @gauge.spent[lane] = i32(@left[lane] - exact.left)
     @gauge.levels[lane] = level_of(@gauge.left[lane], @gauge.spent[lane], to_level)
+
+    // The guess is taken back just as it was added, which is right even if that wrapped.
     edit count = @gauge.error_counts[lane]
     count = count -% guessed_counts[lane] +% u16(exact.count)
   }
@@ -293,7 +295,7 @@ inline fn Planter.replay(self, draws: Draws, lane: Int, end: Int) -> Replay {
 
     var passed: u32 = 0
     for k, more in @stretch.excess {
-      passed = passed +% u32(if u16(k) < u16(step) { more } else { 0 })
+      passed += u32(if u16(k) < u16(step) { more } else { 0 })
     }
 
     whole = @stretch.whole - @stretch.least * step - passed
