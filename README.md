@@ -51,9 +51,16 @@ The exit code is 0 if a sample was drawn, 1 if no plan qualified, 2 for wrong in
 report or the sample couldn't be written.
 
 ## Speed
-Sixteen trials run side by side in SIMD lanes, each with its own start and errors, on every core. On
-four cores with AVX-512, five plans and 10,000 trials take about 2 seconds for 100,000 invoices, and
-12 seconds and 330 MB for a million. Plans that select much of the ledger take more of both.
+128 trials run side by side in SIMD lanes, each with its own start and errors, on every core. On four
+cores with AVX-512, eight plans and 10,000 trials take about 0.3 seconds for 100,000 invoices, and
+1.2 seconds and 32 MB for a million. test/year.sh makes such a ledger.
+
+Most errors are decided by 16 bits of a random number, and the doubtful ones are then worked out in
+full, so the figures are exactly those of planting one invoice at a time (src/stretches.stet).
+
+It's a few times slower without AVX-512, if the plans select much of the ledger, or if the amounts
+run to many millions. Such plans also take more memory, as do long invoice numbers in no order. A
+ledger that comes through a pipe, or has a mistake, is read into memory whole.
 
 ## What's proved, and what's tested
 **Proved**
@@ -68,7 +75,10 @@ four cores with AVX-512, five plans and 10,000 trials take about 2 seconds for 1
 **Only tested**
 - The lanes' selections, planted errors and counts. They're compared exactly with plain versions that
   run one trial at a time (src/plain.tests, src/rehearsal.tests), and with rates worked out on paper.
+  That covers the 16-bit shortcut, and stopping a trial once its answer can't change. test/year.sh
+  checks that the figures for a million invoices stay the same.
 - That the planted errors add up to the stated amount, and fit in their invoices. The total for the
   tolerable amount is also checked in every trial, as the program runs.
 - Reading the files, laying out the patterns, passing the recommended plan to the draw, printing and
   saving the sample, and repeating a run from its seed. test/large.sh repeats a sample's walk in awk.
+  The quick ledger reader and the patterns' layouts are compared with plain versions too.
