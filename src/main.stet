@@ -89,8 +89,42 @@ fn draw_sample(book: Ledger, plan: Plan, seed: u64, out: cli.File?) {
 }
 
 fn run(options: Options) -> u8 {
-  // A sample is only drawn once a plan has been recommended, and no file is ever replaced.
-  claim before sample.draw(_, _, _) { verdict.recommend returned some(_) }
+  // A plan is recommended from the rehearsal's own counts, and by the limits that were asked for.
+  claim before verdict.recommend(scores, trials, limits) {
+    any rehearsal.run(_, _, setup) returned results {
+      scores == results.scores
+        and trials == setup.trials
+        and setup.tolerable == options.tolerable.units
+        and limits.misses == options.max_miss.units
+        and limits.false_alarms == options.max_false_alarms.units
+    }
+  }
+
+  // The report names that plan, and the sample is drawn with it, from the ledger that was
+  // rehearsed.
+  claim before report.recommendation(score, _) {
+    any verdict.recommend(scores, _, _) returned some(best) { scores.get(best) == score }
+  }
+
+  claim before sample.draw(amounts, interval, _) {
+    (any verdict.recommend(scores, _, _) returned some(best) {
+      scores.get(best) is some(score) and score.plan.interval == interval
+    }) and any rehearsal.run(book, _, _) returned _ { book.amounts == amounts }
+  }
+
+  // What's listed is that draw, and there's never a second try.
+  claim before report.sample_rows(book, plan, selected) {
+    any sample.draw(amounts, interval, _) returned drawn {
+      drawn == selected and amounts == book.amounts and interval == plan.interval
+    }
+  }
+
+  claim rehearsal.run.calls.size <= 1
+  claim verdict.recommend.calls.size <= 1
+  claim sample.draw.calls.size <= 1
+  claim if succeeds { (result == 0) == (sample.draw called) }
+
+  // No file is ever replaced.
   claim never uses files except [files.read, io.save_new]
 
   if options.out is some(out) { check_is_new(out) }
