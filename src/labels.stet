@@ -1,10 +1,19 @@
 // Where the auditor can find each invoice. Neighbors' numbers mostly differ in their last digit or
 // two, so a label only holds what differs from the one before.
+part proofs/labels
+
 import leb128
 import parallel
 import sorted/numbers
 
 pub data Label { id: Text, line: Int }
+
+// A label as it was given.
+pub spec data Entry { id: List<u8>, line: Int }
+
+pub spec fn moved_down(entries: [Entry], lines: Int) -> [Entry] {
+  entries.map(entry => Entry { id: entry.id, line: lines + entry.line })
+}
 
 // A label that doesn't depend on the one before, where reading can start.
 data Mark { invoice: Int, at: Int, line: Int }
@@ -16,27 +25,47 @@ data Change { kept: Int, added: Int, lines: Int }
 
 // A small change that keeps the id's size takes one byte. Any other is a 0 and its three numbers.
 inline fn Change.write(self, last_size: Int, edit bytes: List<u8>) {
+  claim @is_valid() and bytes == old bytes + @code(last_size)
+  proved require @kept >= 0
+
   if @kept + @added == last_size and 0 < @added < 32 and 0 <= @lines < 8 {
     return bytes.push(u8(@added * 8 + @lines))
   }
 
   bytes.push(0)
-  for number in [@kept, @added, @lines] { leb128.put(edit bytes, u64(number)) }
+  leb128.put(edit bytes, u64(@kept))
+  leb128.put(edit bytes, u64(@added))
+  leb128.put(edit bytes, u64(@lines))
 }
 
-inline fn Change.read(bytes: [u8], edit at: Int, last_size: Int) -> Change {
+inline fn Change.read(
+  bytes: [u8],
+  edit at: Int,
+  last_size: Int,
+  written: ProofOnly<Change>,
+) -> Change {
+  proved require written.is_valid(), appears_at(bytes, written.code(last_size), at)
+  claim result == written and at == old at + written.code(last_size).size
+
   short = Int(bytes[at])
   at += 1
   if short > 0 {
     return Change { kept: last_size - short / 8, added: short / 8, lines: short % 8 }
   }
 
-  var values = [0; 3]
-  for edit value in values {
-    value = Int(leb128.read(bytes, edit at) else panic("a label is whole"))
-  }
+  proof long_code_splits(bytes, written, last_size, at - 1)
+  kept = read_number(bytes, edit at, proof_only(written.kept))
+  added = read_number(bytes, edit at, proof_only(written.added))
+  lines = read_number(bytes, edit at, proof_only(written.lines))
+  Change { kept, added, lines }
+}
 
-  Change { kept: values[0], added: values[1], lines: values[2] }
+inline fn read_number(bytes: [u8], edit at: Int, written: ProofOnly<Int>) -> Int {
+  proved require written >= 0, appears_at(bytes, leb128.encoding(written), at)
+  claim result == written and at == old at + leb128.encoding(written).size
+
+  proof leb128.reads_back(bytes[at..], u64(written))
+  Int(leb128.read(bytes, edit at) else panic("a label is whole"))
 }
 
 pub type Labels {
@@ -49,10 +78,22 @@ pub type Labels {
   last_line: Int = 0,
   // Whether each id is longer than the one before, or as long and later in the alphabet.
   is_ascending: Bool = true,
+  pub readonly entries: ProofOnly<List<Entry>> = proof_only([]),
+  places: ProofOnly<List<Place>> = proof_only([]),
 }
+  claim @entries.size == @size and @places.size == @size
+  claim are_held(@bytes, @entries, @places)
+  claim are_marked(@marks, @entries, @places)
+  claim if @size == 0 {
+    @next_mark == 0
+  } else {
+    @last_id == @entries[@size - 1].id
+      and @last_line == @entries[@size - 1].line
+      and @bytes.size == @places[@size - 1].end
+  }
 
 pub fn Labels.new() -> Labels {
-  claim result.size == 0
+  claim result.size == 0 and result.entries == []
 
   Labels {}
 }
@@ -60,7 +101,9 @@ pub fn Labels.new() -> Labels {
 // The lines have to be in order.
 pub fn Labels.push(edit self, id: [u8], line: Int) {
   claim @size == old @size + 1
+  claim @entries == old @entries + [Entry { id, line }]
 
+  spec (bytes, marks, entries, places) = (@bytes, @marks, @entries, @places)
   var kept = id.common_prefix(@last_id).size
   @is_ascending = @is_ascending and follows(id, @last_id, kept)
   if @size == @next_mark {
@@ -72,6 +115,12 @@ pub fn Labels.push(edit self, id: [u8], line: Int) {
   change = Change { kept, added: id.size - kept, lines: line - @last_line }
   change.write(@last_id.size, edit @bytes)
   @bytes.extend(id[kept..])
+  spec entry = Entry { id, line }
+  spec place = Place { at: bytes.size, end: @bytes.size, change, last_size: @last_id.size }
+  prove comes_after(entry, place, @last_id, @last_line, bytes.size)
+  proof one_more_is_held(bytes, @bytes, entries, places, entry, place)
+  proof one_more_is_marked(marks, @marks, entries, places, entry, place)
+  (@entries, @places) = (proof_only(entries + [entry]), proof_only(places + [place]))
   @last_id.truncate(kept)
   @last_id.extend(id[kept..])
   (@last_line, @size) = (line, @size + 1)
@@ -80,13 +129,17 @@ pub fn Labels.push(edit self, id: [u8], line: Int) {
 // Adds labels whose lines are counted from after this many.
 pub fn Labels.append(edit self, later: Labels, lines: Int) {
   claim @size == old @size + later.size
+  claim @entries == old @entries + moved_down(later.entries, lines)
 
   if later.size == 0 { return }
 
   first = later.get(0).id.bytes
   is_in_order = follows(first, @last_id, first.common_prefix(@last_id).size)
   @is_ascending = @is_ascending and is_in_order and later.is_ascending
-  for mark in later.marks {
+  spec (bytes, marks, entries, places) = (@bytes, @marks, @entries, @places)
+  for at, mark in later.marks {
+    invariant are_moved(@marks, marks, later.marks[..at], @size, bytes.size, lines)
+
     @marks.push(Mark {
       invoice: @size + mark.invoice,
       at: @bytes.size + mark.at,
@@ -95,6 +148,12 @@ pub fn Labels.append(edit self, later: Labels, lines: Int) {
   }
 
   @bytes.extend(later.bytes)
+  proof both_are_held(bytes, entries, places, later.bytes, later.entries, later.places, lines)
+  proof both_are_marked(
+    @marks, marks, entries, places, later.marks, later.entries, later.places, bytes.size, lines,
+  )
+  @entries = proof_only(entries + moved_down(later.entries, lines))
+  @places = proof_only(places + moved_along(later.places, bytes.size))
   (@last_id, @last_line) = (later.last_id, lines + later.last_line)
   (@size, @next_mark) = (@size + later.size, @size + later.next_mark)
 }
@@ -110,9 +169,13 @@ pub fn Labels.may_repeat(self) -> Bool {
 
   var hashes = List.filled(@size, u64(0))
   parallel.parts(edit hashes, @marks.map(mark => mark.invoice) + [@size], (mark, edit part) => {
-    var cursor = Cursor(@marks[mark])
-    for edit hash in part {
-      cursor.advance(@bytes)
+    var cursor = Cursor(self, mark)
+    for at, edit hash in part {
+      invariant cursor.next == @marks[mark].invoice + at
+        and cursor.mark == mark
+        and @is_ready(cursor)
+
+      cursor.advance(self)
       hash = hash_of(cursor.id)
     }
   })
@@ -139,19 +202,38 @@ fn hash_of(id: [u8]) -> u64 {
 pub fn Labels.get(self, invoice: Int) -> Label {
   require 0 <= invoice < @size
 
-  var cursor = Cursor(@marks[@marks.partition_point(mark => mark.invoice <= invoice) - 1])
-  while cursor.next <= invoice { cursor.advance(@bytes) }
+  // A label comes back as it was given.
+  claim result.id.bytes == @entries[invoice].id and result.line == @entries[invoice].line
+
+  mark = @marks.partition_point(each => each.invoice <= invoice) - 1
+  var cursor = Cursor(self, mark)
+  while cursor.next <= invoice {
+    invariant cursor.next <= invoice + 1 and cursor.mark == mark and @is_ready(cursor)
+
+    cursor.advance(self)
+  }
+
   Label { id: cursor.id.utf8() else panic("an id is text"), line: cursor.line }
 }
 
 // Reads labels in order, from one mark up to the next.
-data Cursor { next: Int, at: Int, id: List<u8> = [], line: Int }
+data Cursor { mark: ProofOnly<Int>, next: Int, at: Int, id: List<u8> = [], line: Int }
 
-fn Cursor.new(mark: Mark) -> Cursor { Cursor { next: mark.invoice, at: mark.at, line: mark.line } }
+fn Cursor.new(labels: Labels, mark: Int) -> Cursor {
+  Mark { invoice, at, line } = labels.marks[mark]
+  Cursor { mark: proof_only(mark), next: invoice, at, line }
+}
 
-inline fn Cursor.advance(edit self, bytes: [u8]) {
-  change = Change.read(bytes, edit @at, @id.size)
+inline fn Cursor.advance(edit self, labels: Labels) {
+  proved require labels.is_ready(self), @next < end_of(labels.marks, @mark, labels.size)
+  claim labels.is_ready(self) and @next == old @next + 1 and @mark == old @mark
+  claim @id == labels.entries[old @next].id and @line == labels.entries[old @next].line
+
+  prove 0 <= @next < labels.size
+  spec (entry, place) = (labels.entries[@next], labels.places[@next])
+  prove is_held(labels.bytes, entry, place) and comes_after(entry, place, @id, @line, @at)
+  change = Change.read(labels.bytes, edit @at, @id.size, proof_only(place.change))
   @id.truncate(change.kept)
-  @id.extend(bytes[@at..@at + change.added])
+  @id.extend(labels.bytes[@at..@at + change.added])
   (@at, @next, @line) = (@at + change.added, @next + 1, @line + change.lines)
 }
