@@ -11,6 +11,12 @@ pub data Label { id: Text, line: Int }
 // A label as it was given.
 pub spec data Entry { id: List<u8>, line: Int }
 
+pub spec fn all_differ(entries: [Entry]) -> Bool {
+  every later in 0..entries.size {
+    every earlier in 0..later { entries[earlier].id != entries[later].id }
+  }
+}
+
 pub spec fn moved_down(entries: [Entry], lines: Int) -> [Entry] {
   entries.map(entry => Entry { id: entry.id, line: lines + entry.line })
 }
@@ -84,6 +90,7 @@ pub type Labels {
   claim @entries.size == @size and @places.size == @size
   claim are_held(@bytes, @entries, @places)
   claim are_marked(@marks, @entries, @places)
+  claim if @is_ascending { ascend(@entries) }
   claim if @size == 0 {
     @next_mark == 0
   } else {
@@ -160,31 +167,54 @@ pub fn Labels.append(edit self, later: Labels, lines: Int) {
 
 // `shared` is the size of the start that the two have in common.
 inline fn follows(id: [u8], last: [u8], shared: Int) -> Bool {
+  claim if result
+      and 0 <= shared <= id.size
+      and shared <= last.size
+      and id[..shared] == last[..shared] {
+    precedes(last, id)
+  }
+
   id.size > last.size or (id.size == last.size and shared < id.size and id[shared] > last[shared])
 }
 
 // Returns false only if every id is different. It's very seldom true if they are.
 pub fn Labels.may_repeat(self) -> Bool {
-  if @is_ascending { return false }
+  claim if not result { all_differ(@entries) }
+
+  if @is_ascending {
+    proof ascending_ids_differ(@entries)
+    return false
+  }
 
   var hashes = List.filled(@size, u64(0))
   parallel.parts(edit hashes, @marks.map(mark => mark.invoice) + [@size], (mark, edit part) => {
+    invariant every i in 0..end_of(@marks, mark - 1, @size) { hashes[i] == hash_of(@entries[i].id) }
+
     var cursor = Cursor(self, mark)
     for at, edit hash in part {
       invariant cursor.next == @marks[mark].invoice + at
         and cursor.mark == mark
         and @is_ready(cursor)
+      invariant every k in 0..at { part[k] == hash_of(@entries[@marks[mark].invoice + k].id) }
 
       cursor.advance(self)
       hash = hash_of(cursor.id)
     }
   })
 
+  has_repeat(hashes)
+}
+
+fn has_repeat(take hashes: List<u64>) -> Bool {
+  claim if not result { are_distinct(old hashes) }
+
+  spec given = hashes
   numbers.sort_u64s(edit hashes)
   for at in 1..hashes.size {
     if hashes[at - 1] == hashes[at] { return true }
   }
 
+  proof rising_has_no_twins(hashes, given)
   false
 }
 

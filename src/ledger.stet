@@ -1,7 +1,7 @@
 // The invoices to be sampled, in the order of the ledger's file.
 import cpu/simd512
 import ./cells { Cell, Scanner }
-import ./labels { Labels }
+import ./labels { Entry, Labels }
 import ./money { Amount, Cents }
 import ./sheet { Columns, Invalid }
 
@@ -17,9 +17,21 @@ pub type Ledger {
   claim @total == @amounts.sum()
   claim @labels.size == @amounts.size
 
+pub spec fn Ledger.has_no_repeats(self) -> Bool { labels.all_differ(@labels.entries) }
+
 fn too_large(line: Int) -> Invalid { Invalid { line, message: "the ledger's total is too large" } }
 
 fn Ledger.add(edit self, id: [u8], line: Int, cents: Int) {
+  // An invoice's label and its amount go in at the same position.
+  claim if succeeds and cents > 0 {
+    @labels.entries == old @labels.entries + [Entry { id, line }]
+      and @amounts.size == old @amounts.size + 1
+      and @amounts[..old @amounts.size] == old @amounts
+      and @amounts[old @amounts.size] == cents
+  } else {
+    @labels.entries == old @labels.entries and @amounts == old @amounts
+  }
+
   if Amount.of(cents) is some(amount) {
     @total = Cents.of(@total + amount) else fail too_large(line)
     @amounts.push(amount)
@@ -32,6 +44,11 @@ fn Ledger.add(edit self, id: [u8], line: Int, cents: Int) {
 
 // Adds the rows of a ledger that starts after this many lines.
 fn Ledger.append(edit self, later: Ledger, lines: Int) {
+  claim if succeeds {
+    @labels.entries == old @labels.entries + labels.moved_down(later.labels.entries, lines)
+      and @amounts == old @amounts + later.amounts
+  }
+
   total = Cents.of(@total + later.total) else fail too_large(lines)
   @credits = Cents.of(@credits + later.credits) else fail too_large(lines)
   (@total, @left_out) = (total, @left_out + later.left_out)
@@ -41,10 +58,16 @@ fn Ledger.append(edit self, later: Ledger, lines: Int) {
 
 const headings: [Str; 2] = ["invoice", "amount"]
 
-pub fn parse(text: Str) -> Ledger { quick_parse(text) else plain_parse(text) }
+pub fn parse(text: Str) -> Ledger {
+  claim if succeeds { result.has_no_repeats() }
+
+  quick_parse(text) else plain_parse(text)
+}
 
 // Returns none if there may be a mistake, and leaves it to `plain_parse` to say what and where.
 fn quick_parse(text: Str) -> Ledger? {
+  claim if result is some(book) { book.has_no_repeats() }
+
   columns = try columns_of(text)
   (try scan(text, columns, is_first: true)).into_ledger()
 }
@@ -62,6 +85,8 @@ pub fn Piece.append(edit self, later: Piece) {
 }
 
 pub fn Piece.into_ledger(take self) -> Ledger? {
+  claim if result is some(book) { book.has_no_repeats() }
+
   if @ledger.labels.may_repeat() { none } else { @ledger }
 }
 
@@ -101,19 +126,23 @@ pub simd fn scan(text: Str, columns: Columns, is_first: Bool) -> Piece? {
 }
 
 fn plain_parse(text: Str) -> Ledger {
+  claim if succeeds { result.has_no_repeats() }
+
   var ledger = Ledger {}, first_lines = Map<Text, Int>()
   sheet.each_row(text, headings, (line, cells) => {
+    invariant ledger.has_no_repeats()
+    invariant every entry in ledger.labels.entries {
+      any known, _ in first_lines { known.bytes == entry.id }
+    }
+
     id = cells[0]
     if id.is_empty() { fail Invalid { line, message: "the invoice has no number" } }
     cents = money.parse(cells[1])
       else fail Invalid { line, message: "expected an amount like 1234.50, not \"{cells[1]}\"" }
 
     // A credit note may carry the number of its invoice, and is never in a sample.
-    if cents > 0 {
-      first = first_lines.get_or_insert(id, line)
-      if first != line {
-        fail Invalid { line, message: "invoice {id} is also on line {first}" }
-      }
+    if cents > 0 and first_lines.put(id, line) is some(first) {
+      fail Invalid { line, message: "invoice {id} is also on line {first}" }
     }
 
     ledger.add(id, line, cents)

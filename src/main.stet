@@ -78,6 +78,8 @@ fn check_is_new(out: cli.File) {
 }
 
 fn draw_sample(book: Ledger, plan: Plan, seed: u64, out: cli.File?) {
+  proved require book.has_no_repeats()
+
   start = rehearsal.real_start(seed, plan.interval)
   selected = sample.draw(book.amounts, plan.interval, start)
   print(report.sample_heading(book, plan, start, selected))

@@ -180,3 +180,13 @@ test "wrong input is refused with the reason" with scenarios {
       == refused("--tolerable is more than the ledger's total of 0.00")
   })
 }
+
+test "a ledger that repeats an invoice's number gives no sample" with scenarios {
+  with_tool(() => {
+    // The numbers ascend up to the repeat, or they never do.
+    write_file("ledger", "invoice,amount\nb,700\n{each("c", "a")},700\nb,700\n")
+    expect run_command("{certain} --out sample")
+      == refused("ledger: line 4: invoice b is also on line 2")
+    expect read_file("sample") is none
+  })
+}

@@ -6,12 +6,16 @@ import ./ledger { Ledger, Piece }
 // Returns none if the file isn't an ordinary one, can't be read, changes meanwhile, or may have a
 // mistake. Reading it whole then gives the ledger or the reason.
 pub fn read_ledger(path: Path, piece_size: Size = 1 << 16) -> Ledger? {
+  claim if result is some(book) { book.has_no_repeats() }
+
   read_pieces(path, piece_size) catch _ { none }
 }
 
 type Refused {}
 
 fn read_pieces(path: Path, piece_size: Size) -> Ledger? {
+  claim if succeeds and result is some(book) { book.has_no_repeats() }
+
   // A pipe mustn't even be opened, since that could lose what's written to it.
   before = try io.stat(path)
   if before.kind != :file { return none }

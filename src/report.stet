@@ -70,19 +70,47 @@ pub fn sample_heading(book: Ledger, plan: Plan, start: Int, selected: [Int]) -> 
   "\nSample: {invoices} worth {value}, at {first} in the running total and then every {step}\n"
 }
 
+spec fn is_sample(book: Ledger, selected: [Int]) -> Bool {
+  book.has_no_repeats() and every later in 0..selected.size {
+    every earlier in 0..later { selected[earlier] < selected[later] }
+  }
+}
+
+spec fn starts_row(row: [Text], book: Ledger, invoice: Int) -> Bool {
+  row.size > 0 and book.labels.entries.get(invoice) is some(entry) and row[0].bytes == entry.id
+}
+
 pub fn sample_table(book: Ledger, plan: Plan, selected: [Int]) -> Text {
+  proved require is_sample(book, selected)
+
   unicode.format_table(sample_rows(book, plan, selected), [:left, :right, :right])
 }
 
 pub fn sample_csv(book: Ledger, plan: Plan, selected: [Int]) -> Text {
+  proved require is_sample(book, selected)
+
   var writer = csv.Writer.for_people(',', line_ending: :lf)
   for row in sample_rows(book, plan, selected) { writer.write_row(row) }
   writer.take_text()
 }
 
 fn sample_rows(book: Ledger, plan: Plan, selected: [Int]) -> List<List<Text>> {
+  proved require is_sample(book, selected)
+
+  // Below the headings, each selected invoice has a row that starts with its own number.
+  claim result.size == selected.size + 1
+  claim every at, invoice in selected { starts_row(result[at + 1], book, invoice) }
+
+  // No number is listed twice.
+  claim every later in 1..result.size {
+    every earlier in 1..later { result[earlier][0] != result[later][0] }
+  }
+
   var rows: List<List<Text>> = [["invoice", "amount", "line", "selected"]]
-  for invoice in selected {
+  for at, invoice in selected {
+    invariant rows.size == at + 1
+    invariant every done in 0..at { starts_row(rows[done + 1], book, selected[done]) }
+
     label = book.labels.get(invoice)
     amount = book.amounts[invoice]
     reason = if amount >= plan.interval { "always" } else { "by chance" }

@@ -243,3 +243,33 @@ proof fn both_are_marked(
     }
   }
 }
+
+spec fn precedes(a: [u8], b: [u8]) -> Bool { a.size < b.size or (a.size == b.size and a < b) }
+
+spec fn ascend(entries: [Entry]) -> Bool {
+  every i in 1..entries.size { precedes(entries[i - 1].id, entries[i].id) }
+}
+
+proof fn ascending_ids_differ(entries: [Entry]) {
+  require ascend(entries)
+  claim all_differ(entries)
+
+  prove every later in 0..entries.size {
+    every earlier in 0..later { precedes(entries[earlier].id, entries[later].id) }
+  }
+}
+
+spec fn are_distinct(hashes: [u64]) -> Bool {
+  every later in 0..hashes.size {
+    every earlier in 0..later { hashes[earlier] != hashes[later] }
+  }
+}
+
+proof fn rising_has_no_twins(sorted: [u64], given: [u64]) {
+  require is_permutation(sorted, given), every i in 1..sorted.size { sorted[i - 1] < sorted[i] }
+  claim are_distinct(given)
+
+  prove every later in 0..sorted.size {
+    every earlier in 0..later { sorted[earlier] < sorted[later] }
+  }
+}
