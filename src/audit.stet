@@ -7,7 +7,7 @@ import ./money { Cents }
 import ./patterns { Order }
 import ./plans { Plan }
 import ./planter { Planter }
-import ./walk { Route, Run, Tally, Walk }
+import ./walk { Position, Route, Run, Tally, Walk }
 
 // An invoice that some lanes selected under one plan.
 data Visit { turn: Int, plan: Int, run: Run }
@@ -33,13 +33,7 @@ pub fn Samples.new(
   walks = candidates.map(plan => Walk(plan.interval, starts(plan)))
   var visits = List<Int>(), sizes = List<Row>()
   for plan, walk in walks {
-    var tally = Tally.new()
-    walk.each_stop(route, (invoice, run) => {
-      tally.add(run, 1)
-      visits.push((((invoice << plan_bits) | plan) << 16) | (Int(run.first) << 8) | run.count)
-    })
-
-    sizes.push(tally.totals(walk))
+    sizes.push(add_visits(edit visits, route, walk, plan, plan_bits))
   }
 
   // The turns replace the invoices in a loop of their own, where many can be loaded at once.
@@ -50,6 +44,27 @@ pub fn Samples.new(
 
   numbers.sort_ints(edit visits)
   Samples { order, candidates, walks, sizes, visits, plan_bits }
+}
+
+// Adds one plan's visits, with invoices in place of their turns. Returns each lane's sample size.
+simd fn add_visits(
+  edit visits: List<Int>,
+  route: Route,
+  walk: Walk,
+  plan: Int,
+  plan_bits: Int,
+) -> Row {
+  simd512.enable()
+  var tally = Tally.new(), position = Position.start(walk, route)
+  while position.advance(walk, route) is some(stop) {
+    invariant position.is_on(walk, route.amounts)
+
+    (invoice, run) = (stop.invoice, stop.run)
+    tally.add(run, 1)
+    visits.push((((invoice << plan_bits) | plan) << 16) | (Int(run.first) << 8) | run.count)
+  }
+
+  tally.totals(walk)
 }
 
 inline fn Samples.visit(self, at: Int) -> Visit {

@@ -81,7 +81,7 @@ pub fn run(book: Ledger, candidates: [Plan], setup: Setup) -> Results {
   })
 
   harmless = tolerable.split_off(Pattern.all.size)
-  route = Route { amounts: book.amounts, milestones }
+  route = Route(book.amounts, milestones)
   stage = Stage { route, order, tolerable, harmless, candidates, setup }
   nothing = Results { scores: candidates.map(plan => Score { plan }) }
   var results = nothing

@@ -7,11 +7,13 @@ import ./sample
 fn selections(amounts: [Amount], interval: Amount, starts: Row) -> List<List<Int>> {
   var selected = List.filled(lanes.width, List<Int>()), sizes = Tally.new()
   walk = Walk(interval, starts)
-  walk.each_stop(Route { amounts, milestones: Milestones(amounts) }, (invoice, run) => {
-    sizes.add(run, 1)
-    var landed = walk.lanes_in(run)
-    while landed.pop() is some(lane) { selected[lane].push(invoice) }
-  })
+  route = Route(amounts, Milestones(amounts))
+  var position = Position.start(walk, route)
+  while position.advance(walk, route) is some(stop) {
+    sizes.add(stop.run, 1)
+    var landed = walk.lanes_in(stop.run)
+    while landed.pop() is some(lane) { selected[lane].push(stop.invoice) }
+  }
 
   for lane, size in sizes.totals(walk) { expect size == selected[lane].size }
   selected
