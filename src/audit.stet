@@ -1,80 +1,11 @@
 // Checks the invoices that each lane selects under each plan, and says which lanes accept.
 import cpu/simd512
-import sorted/numbers
 import ./draws { Draws }
 import ./lanes { Mask, Row }
 import ./money { Cents }
-import ./patterns { Order }
-import ./plans { Plan }
 import ./planter { Planter }
-import ./walk { Position, Route, Run, Tally, Walk }
-
-// An invoice that some lanes selected under one plan.
-data Visit { turn: Int, plan: Int, run: Run }
-
-// Every lane's sample under every plan.
-pub type Samples {
-  order: read Order,
-  candidates: [Plan],
-  walks: List<Walk>,
-  pub readonly sizes: List<Row>,
-  // In the order of their turns. Each is packed into one number, which is quick to sort.
-  visits: List<Int>,
-  plan_bits: Int where 0 <= it < 47,
-}
-
-pub fn Samples.new(
-  route: Route,
-  order: Order,
-  candidates: [Plan],
-  starts: fn(Plan) -> Row,
-) -> Samples {
-  plan_bits = u64(candidates.size).bit_width()
-  walks = candidates.map(plan => Walk(plan.interval, starts(plan)))
-  var visits = List<Int>(), sizes = List<Row>()
-  for plan, walk in walks {
-    sizes.push(add_visits(edit visits, route, walk, plan, plan_bits))
-  }
-
-  // The turns replace the invoices in a loop of their own, where many can be loaded at once.
-  low_bits = plan_bits + 16
-  for edit visit in visits {
-    visit = (order.turn_of.get(visit >> low_bits) << low_bits) | (visit & ((1 << low_bits) - 1))
-  }
-
-  numbers.sort_ints(edit visits)
-  Samples { order, candidates, walks, sizes, visits, plan_bits }
-}
-
-// Adds one plan's visits, with invoices in place of their turns. Returns each lane's sample size.
-simd fn add_visits(
-  edit visits: List<Int>,
-  route: Route,
-  walk: Walk,
-  plan: Int,
-  plan_bits: Int,
-) -> Row {
-  simd512.enable()
-  var tally = Tally.new(), position = Position.start(walk, route)
-  while position.advance(walk, route) is some(stop) {
-    invariant position.is_on(walk, route.amounts)
-
-    (invoice, run) = (stop.invoice, stop.run)
-    tally.add(run, 1)
-    visits.push((((invoice << plan_bits) | plan) << 16) | (Int(run.first) << 8) | run.count)
-  }
-
-  tally.totals(walk)
-}
-
-inline fn Samples.visit(self, at: Int) -> Visit {
-  packed = @visits[at]
-  Visit {
-    turn: packed >> (16 + @plan_bits),
-    plan: (packed >> 16) & ((1 << @plan_bits) - 1),
-    run: Run { first: u8.wrap(packed >> 8), count: u8.wrap(packed) },
-  }
-}
+import ./samples { Samples, Visit }
+import ./walk { Tally }
 
 // How the samples judge one set of planted errors.
 pub type Audit {
@@ -133,7 +64,7 @@ pub fn Audit.look_ahead(edit self, errors: Planter) {
 
   samples = @samples
   var worst = List.filled(@accepting.size, Tally.new()), cursor = 0
-  for at in @visited..samples.visits.size {
+  for at in @visited..samples.visit_count() {
     visit = samples.visit(at)
     site = errors.sites.find(visit.turn, edit cursor) else continue
     (amount, room) = (samples.order.amounts.room(visit.turn), errors.sites.room(site))
@@ -145,7 +76,7 @@ pub fn Audit.look_ahead(edit self, errors: Planter) {
     if not @could_add(plan, tally.totals(samples.walks[plan])) { return }
   }
 
-  @visited = samples.visits.size
+  @visited = samples.visit_count()
 }
 
 // Whether each lane that accepts under this plan could project so much more, and still accept.
@@ -161,7 +92,7 @@ fn Audit.could_add(self, plan: Int, more: Row) -> Bool {
 }
 
 // Whether the rest of the errors can make no difference to any lane's answer.
-pub fn Audit.is_done(self) -> Bool { @visited == @samples.visits.size }
+pub fn Audit.is_done(self) -> Bool { @visited == @samples.visit_count() }
 
 // Adds what these lanes find in an invoice to their projections.
 inline fn Audit.project(edit self, visit: Visit, suspects: Mask, error_in: fn(Int) -> Cents) {
@@ -179,7 +110,7 @@ inline fn Audit.project(edit self, visit: Visit, suspects: Mask, error_in: fn(In
 
   @accepting[visit.plan] = accepting
   if accepting.is_empty() and @accepting.all(mask => mask.is_empty()) {
-    @visited = @samples.visits.size
+    @visited = @samples.visit_count()
   }
 }
 

@@ -4,8 +4,16 @@ pub type Width = Int where 0 <= it <= 8
 
 pub fn width_for(largest: Int) -> Width { u64(largest).bit_width().ceil_div(8) }
 
+pub spec fn number_at(bytes: [u8], at: Int, width: Width) -> Int {
+  claim result >= 0
+
+  if 0 <= at <= bytes.size - width { little_endian(bytes[at..at + width]) } else { 0 }
+}
+
 // A number is read as 8 bytes, so there have to be that many from its start.
 pub inline fn load(bytes: [u8], at: Int, width: Width) -> Int {
+  claim result == number_at(bytes, at, width) by { cases width }
+
   Int(bytes.load_le64(at) & mask(width))
 }
 
@@ -18,8 +26,11 @@ pub fn Packed.zeros(size: Size, largest: Int) -> Packed {
   Packed { size, width, bytes: List.filled(size * width + 8, u8(0)) }
 }
 
+pub spec fn Packed.number(self, at: Int) -> Int { number_at(@bytes, at * @width, @width) }
+
 pub inline fn Packed.get(self, at: Int) -> Int {
   require 0 <= at < @size
+  claim result == @number(at)
 
   load(@bytes, at * @width, @width)
 }

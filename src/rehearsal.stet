@@ -1,7 +1,7 @@
 // Tries every plan on many ledgers with planted errors, and counts how often each is wrong.
 import parallel
 import random
-import ./audit { Audit, Samples }
+import ./audit { Audit }
 import ./draws { Draws, Seed }
 import ./lanes { Row }
 import ./ledger { Ledger }
@@ -9,8 +9,9 @@ import ./money { Amount, Cents }
 import ./patterns { Order, Pattern }
 import ./plans { Plan }
 import ./planter { Planter }
+import ./samples { Samples }
 import ./sites { Sites }
-import ./walk { Milestones, Route }
+import ./walk { Milestones, Route, Walk }
 
 pub type Trials = Int where 1 <= it <= 1_000_000_000_000
 
@@ -118,15 +119,16 @@ fn Results.add_batch(edit self, stage: Stage, trials: [Int]) {
   for lane, edit seed in seeds { seed = trial_seed(setup.seed, trials[min(lane, used - 1)]) }
 
   // What a plan selects doesn't depend on the errors, so its walk serves for every pattern.
-  samples = Samples(stage.route, stage.order, stage.candidates, plan => {
+  walks = stage.candidates.map(plan => {
     var starts = [0; lanes.width]
     for lane, edit start in starts {
       start = trial_start(setup.seed, trials[min(lane, used - 1)], plan.interval)
     }
 
-    starts
+    Walk(plan.interval, starts)
   })
 
+  samples = Samples(stage.route, stage.order, stage.candidates, walks)
   for at, sizes in samples.sizes { @scores[at].add_samples(sizes[..used]) }
 
   var acts = List<Act>()

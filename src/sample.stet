@@ -12,9 +12,15 @@ pub spec fn is_landed_on(amounts: [Amount], interval: Int, start: Int, invoice: 
     and (start - amounts[..invoice].sum()).floor_mod(interval) < amounts[invoice]
 }
 
+// The invoices before `end` that the walk lands in, in order.
+pub spec fn selection(amounts: [Amount], interval: Int, start: Int, end: Int) -> [Int] {
+  range_list(0, end).filter(invoice => is_landed_on(amounts, interval, start, invoice))
+}
+
 // Returns the positions of the selected invoices.
 pub fn draw(amounts: [Amount], interval: Amount, start: Cents) -> List<Int> {
   require start < interval
+  claim result == selection(amounts, interval, start, amounts.size)
   claim every invoice: Int {
     result.has(invoice) == is_landed_on(amounts, interval, start, invoice)
   }
@@ -32,6 +38,7 @@ pub fn draw(amounts: [Amount], interval: Amount, start: Cents) -> List<Int> {
   var selected = List<Int>(), gap: Int = start
   for invoice, amount in amounts {
     invariant gap == (start - amounts[..invoice].sum()).floor_mod(interval)
+    invariant selected == selection(amounts, interval, start, invoice)
 
     if gap < amount { selected.push(invoice) }
     gap = (gap - amount).floor_mod(interval)

@@ -89,6 +89,10 @@ pub spec fn Walk.selects(self, amounts: [Amount], lane: Int, invoice: Int) -> Bo
   sample.is_landed_on(amounts, @interval, @start(lane), invoice)
 }
 
+pub spec fn Walk.selection(self, amounts: [Amount], lane: Int, end: Int) -> [Int] {
+  sample.selection(amounts, @interval, @start(lane), end)
+}
+
 pub fn Walk.new(interval: Amount, starts: Row) -> Walk {
   require every start in starts { 0 <= start < interval }
   claim result.interval == interval
@@ -256,17 +260,61 @@ inline fn Route.invoice_at(self, cent: Int, from: Int, before: Int) -> (Int, Int
 // Adds numbers to runs of lanes, in a time that doesn't depend on their length.
 pub type Tally { changes: [Int; 2 * lanes.width] }
 
-pub fn Tally.new() -> Tally { Tally { changes: [0; 2 * lanes.width] } }
+// What has been added for the lane at this place in the queue.
+spec fn Tally.at(self, place: Int) -> Int {
+  require 0 <= place < lanes.width
+
+  @changes[..place + 1].sum() + @changes[..place + lanes.width + 1].sum()
+}
+
+pub spec fn Tally.total(self, walk: Walk, lane: Int) -> Int {
+  if 0 <= lane < lanes.width { @at(Int(walk.places[lane])) } else { 0 }
+}
+
+pub fn Tally.new() -> Tally {
+  claim every walk: Walk {
+    every lane in 0..lanes.width { result.total(walk, lane) == 0 }
+  }
+
+  Tally { changes: [0; 2 * lanes.width] }
+}
 
 pub inline fn Tally.add(edit self, run: Run, number: Int) {
+  claim if run.is_valid() {
+    every walk: Walk {
+      every lane in 0..lanes.width {
+        @total(walk, lane)
+          == (old self).total(walk, lane) + if walk.is_in(lane, run) { number } else { 0 }
+      }
+    }
+  }
+
+  spec before = @changes
   @changes[Int(run.first)] += number
+  spec between = @changes
   @changes[Int(run.first) + run.count] -= number
+  proof sums_move(before, between, Int(run.first), number)
+  proof sums_move(between, @changes, run.first + run.count, -number)
 }
 
 // Returns each lane's total, for runs that came from this walk.
 pub fn Tally.totals(self, walk: Walk) -> Row {
+  claim every lane, total in result { total == @total(walk, lane) }
+
   var by_place = [0; lanes.width], sum = 0
   for place, change in @changes {
+    invariant sum == @changes[..place].sum()
+    invariant every each in 0..lanes.width {
+      by_place[each]
+        == if place <= each {
+          0
+        } else if place <= each + lanes.width {
+          @changes[..each + 1].sum()
+        } else {
+          @at(each)
+        }
+    }
+
     sum += change
     by_place[place % lanes.width] += sum
   }

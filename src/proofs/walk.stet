@@ -117,3 +117,10 @@ proof fn next_after_run(walk: Walk, lap: Int, first: Int, count: Int, end: Int) 
 
   one_more_lap(lap, walk.interval)
 }
+
+proof fn sums_move(before: [Int], after: [Int], at: Int, number: Int) {
+  require 0 <= at < before.size, after == before.with_item_at(at, before[at] + number)
+  claim every end in 0..=before.size {
+    after[..end].sum() == before[..end].sum() + if at < end { number } else { 0 }
+  }
+}
