@@ -2,7 +2,11 @@
 
 pub type Width = Int where 0 <= it <= 8
 
-pub fn width_for(largest: Int) -> Width { u64(largest).bit_width().ceil_div(8) }
+pub fn width_for(largest: Int) -> Width {
+  claim 0 <= largest < 1 << (8 * result)
+
+  u64(largest).bit_width().ceil_div(8)
+}
 
 pub spec fn number_at(bytes: [u8], at: Int, width: Width) -> Int {
   claim result >= 0
@@ -15,6 +19,23 @@ pub inline fn load(bytes: [u8], at: Int, width: Width) -> Int {
   claim result == number_at(bytes, at, width) by { cases width }
 
   Int(bytes.load_le64(at) & mask(width))
+}
+
+// Writes a number, and zeros over what follows it, up to 8 bytes from its start.
+pub inline fn store_last(edit bytes: [u8], at: Int, width: Width, number: Int) {
+  proved require 0 <= number < 1 << (8 * width)
+  claim number_at(bytes, at, width) == number by { cases width }
+  claim 0 <= at <= bytes.size - 8 and bytes[..at] == (old bytes)[..at]
+
+  bytes.store_le64(at, u64(number))
+}
+
+pub proof fn same_number(a: [u8], a_at: Int, b: [u8], b_at: Int, width: Width) {
+  require 0 <= a_at <= a.size - width, 0 <= b_at <= b.size - width
+  require every k in 0..width { a[a_at + k] == b[b_at + k] }
+  claim number_at(a, a_at, width) == number_at(b, b_at, width)
+
+  prove a[a_at..a_at + width] == b[b_at..b_at + width]
 }
 
 inline fn mask(width: Width) -> u64 { ((u64(1) << (4 * width)) <<% (4 * width)) -% 1 }

@@ -2,6 +2,8 @@
 //
 // The rooms never grow, and those in a block are close together. So a block holds its least room,
 // and a byte or so for each site's excess over that.
+part proofs/sites
+
 import ./draws { block_size }
 import ./money { Amount, Cents }
 import ./packed { Width }
@@ -17,49 +19,147 @@ pub type Sites {
   turns: Turns,
   headings: List<Heading>,  // for each block, and one more to end the last
   excess: List<u8>,
+  pub readonly rooms: ProofOnly<List<Amount>>,
+}
+  claim @rooms.size == @size and @total == @rooms.sum() and never_grow(@rooms)
+  claim are_packed(@headings, @excess, @rooms)
+  claim are_in_order(@turns, @size)
+
+pub spec fn never_grow(rooms: [Amount]) -> Bool {
+  every later in 0..rooms.size {
+    every earlier in 0..later { rooms[earlier] >= rooms[later] }
+  }
 }
 
 // `room` gives each site's room, which can't be more than that of the site before.
-pub fn Sites.new(size: Size, take turns: Turns, room: fn(Int) -> Amount) -> Sites {
-  var headings = List<Heading>(), excess = List<u8>(), total = 0
-  headings.reserve(size / block_size + 2)
-  for first in 0..size by block_size {
-    count = min(block_size, size - first)
-    least = room(first + count - 1)
-    width = packed.width_for(room(first) - least)
-    headings.push(Heading { least, excess_at: excess.size })
-    total += least * count
-    if width == 0 { continue }
+pub fn Sites.new(size: Size, take turns: Turns, room: pure fn(Int) -> Amount) -> Sites {
+  require if turns is :only(list) {
+    list.size == size and every site in 1..size { list[site - 1] < list[site] }
+  }
 
-    var bytes = [u8(0); 8 * block_size]
+  claim result.size == size
+  claim every site in 0..size {
+    result.rooms[site] == room(site) and result.turn_at(site) == turn_in(old turns, site)
+  }
+
+  var headings = List<Heading>(), excess = List<u8>(), total = 0, last: Amount = money.max_cents
+  spec var rooms = List<Amount>()
+  headings.reserve(size / block_size + 2)
+  for block in 0..size.ceil_div(block_size) {
+    invariant headings.size == block and rooms.size == min(block * block_size, size)
+    invariant every site, each in rooms { each == room(site) and each >= last }
+    invariant total == rooms.sum() and never_grow(rooms)
+    invariant are_packed(headings + [Heading { least: 0, excess_at: excess.size }], excess, rooms)
+
+    first = block * block_size
+    var next = [Amount(1); block_size]
+    count = min(block_size, size - first)
+    spec before = rooms
     for step in 0..count {
-      more = room(first + step) - least
-      bytes.store_le64(step * width, u64(more))
-      total += more
+      invariant rooms == before + next[..step] and total == rooms.sum() and never_grow(rooms)
+      invariant every site, each in rooms { each == room(site) and each >= last }
+
+      next[step] = room(first + step)
+      if next[step] > last { panic("the rooms never grow") }
+      (last, total) = (next[step], total + next[step])
+      spec rooms = rooms + [last]
     }
 
-    excess.extend(bytes[..block_size * width])
+    spec (earlier, bytes) = (headings, excess)
+    headings.push(Heading { least: last, excess_at: excess.size })
+    width = pack_block(edit excess, next[..count], last)
+    proof one_more_block(earlier, bytes, before, excess, next[..count], last, width)
   }
 
   headings.push(Heading { least: 0, excess_at: excess.size })
+  spec bytes = excess
   excess.grow_by(8, 0)
-  Sites { size, total, turns, headings, excess }
+  proof still_packed(headings, bytes, excess, rooms)
+  proof turns_are_in_order(turns, size)
+  Sites { size, total, turns, headings, excess, rooms: proof_only(rooms) }
 }
 
+// Adds a whole block of excesses, even if there are fewer rooms, and returns their width.
+inline fn pack_block(edit excess: List<u8>, rooms: [Amount], least: Amount) -> Width {
+  proved require 0 < rooms.size <= block_size, every room in rooms { least <= room <= rooms[0] }
+  claim (old excess).is_prefix_of(excess) and excess.size == old excess.size + block_size * result
+  claim every step, room in rooms {
+    room == least + packed.number_at(excess, old excess.size + step * result, result)
+  }
+
+  width = packed.width_for(rooms[0] - least)
+  var bytes = [u8(0); 8 * block_size]
+  for step, room in rooms {
+    invariant every done in 0..step {
+      rooms[done] == least + packed.number_at(bytes, done * width, width)
+    }
+
+    spec before = bytes
+    packed.store_last(edit bytes, step * width, width, room - least)
+    prove every done in 0..step {
+      packed.number_at(bytes, done * width, width) == packed.number_at(before, done * width, width)
+    } by {
+      prove done * width + width <= step * width
+      packed.same_number(bytes, done * width, before, done * width, width)
+    }
+  }
+
+  spec start = excess.size
+  excess.extend(bytes[..block_size * width])
+  prove every step in 0..rooms.size {
+    packed.number_at(excess, start + step * width, width)
+      == packed.number_at(bytes, step * width, width)
+  } by {
+    prove step * width + width <= block_size * width
+    packed.same_number(excess, start + step * width, bytes, step * width, width)
+  }
+
+  width
+}
+
+pub spec fn turn_in(turns: Turns, site: Int) -> Int {
+  match turns {
+    :from(first) => first + site
+    :only(list) => list.get(site) else 0
+  }
+}
+
+pub spec fn Sites.turn_at(self, site: Int) -> Int { turn_in(@turns, site) }
+
 pub inline fn Sites.turn(self, site: Int) -> Int {
+  claim result == @turn_at(site)
+
   match @turns {
     :from(first) => first + site
     :only(turns) => turns[site]
   }
 }
 
+// Whether no site before this one has this turn, or a later one.
+pub spec fn Sites.starts_by(self, site: Int, turn: Int) -> Bool {
+  0 <= site <= @size and (site == 0 or @turn_at(site - 1) < turn)
+}
+
 // Returns the site that has this turn, if any. The search starts from `cursor`, which begins as 0,
 // so turns have to be asked for in order.
 pub inline fn Sites.find(self, turn: Int, edit cursor: Int) -> Int? {
+  spec is_in_order = @starts_by(old cursor, turn)
+  claim if is_in_order { @starts_by(cursor, turn) }
+  claim if result is some(site) {
+    0 <= site < @size and @turn_at(site) == turn
+  } else if is_in_order {
+    every site in 0..@size { @turn_at(site) != turn }
+  }
+
   match @turns {
     :from(first) => if first <= turn < first + @size { turn - first } else { none }
     :only(turns) => {
-      while cursor < turns.size and turns[cursor] < turn { cursor += 1 }
+      while cursor < turns.size and turns[cursor] < turn {
+        invariant if is_in_order { @starts_by(cursor, turn) }
+
+        cursor += 1
+      }
+
       if turns.get(cursor) == turn { cursor } else { none }
     }
   }
@@ -68,17 +168,34 @@ pub inline fn Sites.find(self, turn: Int, edit cursor: Int) -> Int? {
 // The rooms of one block's sites.
 pub data Rooms { least: Amount, width: Width, excess: [u8] }
 
+pub spec fn Rooms.room(self, step: Int) -> Int {
+  @least + packed.number_at(@excess, step * @width, @width)
+}
+
+pub spec fn Rooms.are_of(self, sites: Sites, first: Int) -> Bool {
+  first >= 0 and every site in first..min(first + block_size, sites.size) {
+    @room(site - first) == sites.rooms[site]
+  }
+}
+
 // Returns the rooms in the block that starts at this site.
 pub inline fn Sites.block(self, first: Int) -> Rooms {
+  claim if first >= 0 and first % block_size == 0 { result.are_of(self, first) }
+
   (heading, next) = (@headings[first / block_size], @headings[first / block_size + 1])
-  Rooms {
+  rooms = Rooms {
     least: heading.least,
     width: (next.excess_at - heading.excess_at) / block_size,
     excess: @excess[heading.excess_at..next.excess_at + 8],
   }
+
+  proof if first >= 0 and first % block_size == 0 { block_is_read(self, first, rooms) }
+  rooms
 }
 
 pub inline fn Sites.room(self, site: Int) -> Amount {
+  claim if 0 <= site < @size { result == @rooms[site] }
+
   @block(site - site % block_size).at(site % block_size)
 }
 
@@ -91,20 +208,36 @@ pub inline fn Sites.prefetch_after(self, first: Int) {
 }
 
 pub inline fn Rooms.at(self, step: Int) -> Amount {
+  claim result == @room(step)
+
   @least + packed.load(@excess, step * @width, @width)
+}
+
+pub spec fn Rooms.exceeds(self, step: Int, least: Int, more: u16) -> Bool {
+  if @room(step) >= least { @room(step) == least + more }
 }
 
 // Gives how far the rooms from this step on are above `least`, in a block that's 1 or 2 bytes wide.
 pub inline fn Rooms.excess_over<size>(self, first: Int, least: Amount, edit excess: [u16; size]) {
   require 1 <= @width <= 2
+  claim every step in 0..size { @exceeds(first + step, least, excess[step]) }
 
-  // Nothing wraps, since `least` is the last of these rooms, and they never grow.
   less = u16(least - @least)
   if @width == 1 {
     bytes = @excess[first..][..size]
-    for step in 0..size { excess[step] = u16(bytes[step]) -% less }
+    for step in 0..size {
+      invariant every done in 0..step { @exceeds(first + done, least, excess[done]) }
+
+      prove @room(first + step) == @least + bytes[step]
+      excess[step] = u16(bytes[step]) -% less
+    }
   } else {
     bytes = @excess[2 * first..][..2 * size]
-    for step in 0..size { excess[step] = bytes.load_le16(2 * step) -% less }
+    for step in 0..size {
+      invariant every done in 0..step { @exceeds(first + done, least, excess[done]) }
+
+      prove @room(first + step) == @least + bytes.load_le16(2 * step)
+      excess[step] = bytes.load_le16(2 * step) -% less
+    }
   }
 }
