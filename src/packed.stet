@@ -43,6 +43,8 @@ inline fn mask(width: Width) -> u64 { ((u64(1) << (4 * width)) <<% (4 * width)) 
 pub type Packed { pub readonly size: Size, width: Width, bytes: List<u8> }
 
 pub fn Packed.zeros(size: Size, largest: Int) -> Packed {
+  claim result.size == size
+
   width = width_for(largest)
   Packed { size, width, bytes: List.filled(size * width + 8, u8(0)) }
 }
@@ -60,9 +62,31 @@ pub inline fn Packed.prefetch(self, at: Int) { @bytes.prefetch(at * @width) }
 
 pub inline fn Packed.set(edit self, at: Int, number: Int) {
   require 0 <= at < @size, 0 <= number, u64(number) <= mask(@width)
+  claim @size == old @size and @number(at) == number
+  claim every other in 0..@size { other == at or @number(other) == (old self).number(other) }
 
-  others = @bytes.load_le64(at * @width) & ~mask(@width)
-  @bytes.store_le64(at * @width, others | u64(number))
+  spec before = @bytes
+  store(edit @bytes, at * @width, @width, u64(number))
+  prove every other in 0..@size {
+    other == at
+      or number_at(@bytes, other * @width, @width) == number_at(before, other * @width, @width)
+  } by {
+    prove other * @width + @width <= at * @width or at * @width + @width <= other * @width
+    if other * @width + @width <= before.size {
+      same_number(@bytes, other * @width, before, other * @width, @width)
+    }
+  }
+}
+
+inline fn store(edit bytes: [u8], at: Int, width: Width, number: u64) {
+  proved require number <= mask(width)
+  claim number_at(bytes, at, width) == number by { cases width }
+  claim every k in 0..bytes.size { at <= k < at + width or bytes[k] == (old bytes)[k] } by {
+    cases width
+  }
+
+  others = bytes.load_le64(at) & ~mask(width)
+  bytes.store_le64(at, others | number)
 }
 
 test "numbers of any width come back, in whatever order they were set" (wide: List<u64>, cut: u8) {

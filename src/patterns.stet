@@ -20,60 +20,136 @@ pub table Pattern | title: Str    | description: Str {
 // as sites whose rooms are the whole invoices.
 pub data Order { turn_of: Packed, amounts: Sites }
 
+// Whether each invoice has a turn to itself, and its amount is at that turn.
+pub spec fn Order.is_of(self, amounts: [Amount]) -> Bool {
+  @amounts.size == amounts.size
+    and (every invoice, amount in amounts {
+      @amounts.rooms.get(@turn_of.number(invoice)) == amount
+    })
+    and every later in 0..amounts.size {
+      every earlier in 0..later { @turn_of.number(earlier) != @turn_of.number(later) }
+    }
+}
+
+// Whether each site is at some invoice's turn, and has no more room than that invoice's amount.
+pub spec fn Order.has_room_for(self, sites: Sites) -> Bool { fit(sites, @amounts) }
+
+spec fn fit(sites: Sites, amounts: Sites) -> Bool {
+  every site, room in sites.rooms {
+    amounts.rooms.get(sites.turn_at(site)) is some(amount) and room <= amount
+  }
+}
+
 // The largest invoices go first, because the last sites have to take whatever makes the total
 // exact. A large one there would nearly always be slightly wrong, which would flatter every plan.
 // Equal amounts keep the ledger's order.
 pub fn planting_order(book: Ledger) -> Order {
+  claim result.is_of(book.amounts)
+
   (amounts, largest) = (book.amounts[..], book.amounts.max() else 0)
   position_bits = u64(amounts.size).bit_width()
   if u64(largest).bit_width() + position_bits > 63 {
     var invoices = List.filled_by(amounts.size, invoice => invoice)
+    spec unsorted = invoices
     invoices.sort_by_int(invoice => -amounts[invoice])
-    return order_from(invoices, invoice => invoice, invoice => amounts[invoice])
+    proof keys_stay_apart(invoices, unsorted, -1)
+    return order_from(invoices, -1, invoice => amounts[invoice], proof_only(amounts))
   }
 
   // An amount and its position usually fit in one number, and those can be sorted in vectors.
-  var keys = parallel.filled_by(amounts.size, at => ((largest - amounts[at]) << position_bits) | at)
+  var keys =
+    parallel.filled_by(amounts.size, at => key_of(largest - amounts[at], at, position_bits))
+  spec unsorted = keys
   sort_in_halves(edit keys)
   position_mask = (1 << position_bits) - 1
-  order_from(keys, key => key & position_mask, key => largest - (key >> position_bits))
+  proof keys_stay_apart(keys, unsorted, position_mask)
+  order_from(keys, position_mask, key => largest - (key >> position_bits), proof_only(amounts))
 }
 
-// There's a key for each turn, which gives the invoice and its amount.
+inline fn key_of(rank: Int, position: Int, bits: Int) -> Int {
+  claim if 0 <= bits < 63 and 0 <= position < 1 << bits {
+    result & ((1 << bits) - 1) == position and result >> bits == rank
+  } by {
+    cases bits
+  }
+
+  (rank << bits) | position
+}
+
+// Whether the masked bits of the keys are the positions of the invoices, each once.
+spec fn are_positions(keys: [Int], mask: Int) -> Bool {
+  keys.all_distinct(key => key & mask) and every invoice in 0..keys.size {
+    any key in keys { key & mask == invoice }
+  }
+}
+
+proof fn keys_stay_apart(keys: [Int], unsorted: [Int], mask: Int) {
+  require is_permutation(keys, unsorted), every at, key in unsorted { key & mask == at }
+  claim are_positions(keys, mask)
+
+  permutation_distinct(keys, unsorted, key => key & mask)
+  prove every invoice in 0..keys.size { keys.has(unsorted[invoice]) }
+}
+
+// There's a key for each turn, which gives the amount, and has the invoice in its masked bits.
 inline fn order_from(
   keys: [Int],
-  invoice_of: pure fn(Int) -> Int,
+  mask: Int,
   amount_of: pure fn(Int) -> Int,
+  given: ProofOnly<List<Amount>>,
 ) -> Order {
-  (turn_of, amounts) = parallel.both_complete(
-    () => {
-      var turns = Packed.zeros(keys.size, keys.size)
-      for turn, key in keys {
-        if keys.get(turn + 32) is some(later) { turns.prefetch(invoice_of(later)) }
-        turns.set(invoice_of(key), turn)
-      }
+  proved require are_positions(keys, mask), given.size == keys.size
+  claim if every key in keys { given.get(key & mask) == amount_of(key) } { result.is_of(given) }
 
-      turns
-    },
+  (turn_of, amounts) = parallel.both_complete(
+    () => turns_by_invoice(keys, mask),
     () => Sites(keys.size, :from(0), turn => amount_of(keys[turn])),
   )
 
   Order { turn_of, amounts }
 }
 
+fn turns_by_invoice(keys: [Int], mask: Int) -> Packed {
+  proved require are_positions(keys, mask)
+  claim every invoice in 0..keys.size {
+    keys.get(result.number(invoice)) is some(key) and key & mask == invoice
+  }
+
+  var turns = Packed.zeros(keys.size, keys.size)
+  for turn, key in keys {
+    invariant turns.size == keys.size
+    invariant every done in 0..turn {
+      0 <= keys[done] & mask < keys.size and turns.number(keys[done] & mask) == done
+    }
+
+    if keys.get(turn + 32) is some(later) { turns.prefetch(later & mask) }
+    turns.set(key & mask, turn)
+  }
+
+  turns
+}
+
 // Splits a long list around the middle of a sample, so that two cores can sort it.
 fn sort_in_halves(edit keys: [Int], shortest: Int = 100_000) {
+  claim is_permutation(keys, old keys)
+
   if keys.size < shortest { return numbers.sort_ints(edit keys) }
 
   middle = List.filled_by(255, at => keys[at * keys.size / 255]).sorted()[127]
   var below = 0
   for at in 0..keys.size {
+    invariant is_permutation(keys, old keys)
+
     key = keys[at]
     (keys[at], keys[below]) = (keys[below], key)
     below += Int(key < middle)
   }
 
-  parallel.parts(edit keys, [0, below, keys.size], (_, edit half) => numbers.sort_ints(edit half))
+  parallel.parts(edit keys, [0, below, keys.size], (_, edit half) => {
+    invariant is_permutation(keys, old keys)
+
+    numbers.sort_ints(edit half)
+  })
 }
 
 // The most that each invoice can be wrong by, at its turn. That's never more than the whole
@@ -87,6 +163,8 @@ inline fn Limits.at(self, turn: Int) -> Amount { min(@amounts.room(turn), @misst
 // ledger has, so that trials differ in which of them are wrong.
 pub fn sites(pattern: Pattern, book: Ledger, order: Order, misstatement: Cents) -> Sites {
   require misstatement <= book.total
+  proved require order.is_of(book.amounts)
+  claim order.has_room_for(result)
 
   if misstatement == 0 { return Sites(0, :from(0), _ => 1) }
 
@@ -125,13 +203,21 @@ fn Limits.count_for(self, wanted: Int, turn_at: fn(Int) -> Int) -> Int {
 
 // Keeps all the room of the invoices in a range of turns.
 fn Limits.whole(self, first: Int, end: Int) -> Sites {
+  require 0 <= first, end <= @amounts.size
+  claim fit(result, @amounts)
+
   Sites(end - first, :from(first), site => @at(first + site))
 }
 
 // Keeps the room of invoices from the ledger's end back, until there's as much as is wanted.
 fn Limits.last_in_ledger(self, book: Ledger, order: Order, wanted: Int) -> Sites {
+  proved require order.is_of(book.amounts), order.amounts.size == @amounts.size
+  claim fit(result, @amounts)
+
   var turns = List<Int>(), total = 0
   for invoice, amount in reverse book.amounts {
+    invariant every turn in turns { 0 <= turn < @amounts.size }
+
     if total >= wanted { break }
     turns.push(order.turn_of.get(invoice))
     total += min(amount, @misstatement)
@@ -143,6 +229,9 @@ fn Limits.last_in_ledger(self, book: Ledger, order: Order, wanted: Int) -> Sites
 
 // Keeps the same share of every invoice's room, rounded up to a cent.
 fn Limits.shares(self, wanted: Int, total: Int) -> Sites {
+  require 0 <= wanted <= total
+  claim fit(result, @amounts)
+
   Sites(@amounts.size, :from(0), turn => {
     @at(turn).mul_div(wanted, total, :ceiling) else panic("a share fits")
   })
