@@ -3,13 +3,14 @@
 // wrong. This is the pivotal method of Deville and Tillé.
 //
 // Most of a long ledger is planted in stretches. This part plants the rest, with 64 bits in a lane.
-part stretches
+part stretches, proofs/planter
 
 import masks
 import cpu/simd512
 import ./draws { Draws, block_size, group_size }
 import ./lanes { Mask, Row, Shorts }
 import ./money { Amount, Cents }
+import ./planting { fair_error, scaled }
 import ./sites { Rooms, Sites }
 
 pub type Planter {
@@ -55,9 +56,18 @@ inline fn choose_error(left: Cents, room: Amount, rest: Cents, draw: Int) -> Cen
 // since vectors are quick to multiply those.
 inline fn scale(bits: u32, limit: Int) -> Int {
   require 0 <= limit <= 2 * money.max_cents
+  claim result == scaled(bits, limit)
 
   dropped = max(u64(limit).bit_width() - 32, 0)
+  proof scale_is_exact(bits, limit, dropped)
   Int.wrap((u64(bits) *% u64(u32.wrap(limit >> dropped))) >> (32 - dropped))
+}
+
+inline fn error_for(bits: u32, left: Cents, room: Amount, rest: Cents) -> Cents {
+  claim if left <= room + rest { result == fair_error(left, room, room + rest, bits) }
+
+  proof if left <= room + rest { planting.by_odds(left, room, room + rest, bits) }
+  choose_error(left, room, rest, scale(bits, room + rest))
 }
 
 // Plants at least the sites before `end`, which are in the block that has been drawn.
@@ -103,8 +113,7 @@ simd fn Planter.plant_next(edit self, draws: Draws, rooms: Rooms) {
   (room, bits) = (rooms.at(@done - draws.first), draws.bits[@done - draws.first])
   rest = Cents(@whole - room)
   for lane in 0..lanes.width {
-    draw = scale(bits[lane], room + rest)
-    error = choose_error(@left[lane], room, rest, draw)
+    error = error_for(bits[lane], @left[lane], room, rest)
     @left[lane] -= error
     @error_counts[lane] += Int(error > 0)
   }

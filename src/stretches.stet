@@ -267,10 +267,6 @@ simd fn Planter.replant(
   }
 }
 
-inline fn error_for(bits: u32, left: Cents, room: Amount, whole: Cents) -> Cents {
-  choose_error(left, room, whole - room, scale(bits, whole))
-}
-
 data Replay { left: Int, count: Int }
 
 // Plants one lane's sites, from the start of the last stretch up to a step of the block. Only a
@@ -298,13 +294,13 @@ inline fn Planter.replay(self, draws: Draws, lane: Int, end: Int) -> Replay {
       passed += u32(if u16(k) < u16(step) { more } else { 0 })
     }
 
-    whole = @stretch.whole - @stretch.least * step - passed
+    rest = Cents(@stretch.whole - @stretch.least * step - passed - room)
 
     // The error can only fall as the draw rises, so the top decides it if its two extremes agree.
     lowest = u32(tops[step][lane]) << 16
-    var error = error_for(lowest, left, room, whole)
-    if error != error_for(lowest.saturating_add(0x1_ffff), left, room, whole) {
-      error = error_for(draws.bits_at(first + step, lane), left, room, whole)
+    var error = error_for(lowest, left, room, rest)
+    if error != error_for(lowest.saturating_add(0x1_ffff), left, room, rest) {
+      error = error_for(draws.bits_at(first + step, lane), left, room, rest)
     }
 
     (left, count) = (left - error, count + Int(error > 0))
