@@ -8,8 +8,15 @@ pub type Row = [Int; width]
 pub type Shorts = [u16; width]
 
 pub inline fn most(row: Row) -> Int {
+  claim every number in row { number <= result }
+
   var high = Int.min_value()
-  for lane in 0..width { high = max(high, row[lane]) }
+  for lane in 0..width {
+    invariant every done in 0..lane { row[done] <= high }
+
+    high = max(high, row[lane])
+  }
+
   high
 }
 

@@ -3,11 +3,11 @@
 // wrong. This is the pivotal method of Deville and Tillé.
 //
 // Most of a long ledger is planted in stretches. This part plants the rest, with 64 bits in a lane.
-part stretches, proofs/planter
+part stretches, proofs/planter, proofs/levels
 
 import masks
 import cpu/simd512
-import ./draws { Draws, block_size, group_size }
+import ./draws { Draws, block_size, group_size, is_top_of }
 import ./lanes { Mask, Row, Shorts }
 import ./money { Amount, Cents }
 import ./planting { fair_error, scaled }

@@ -22,13 +22,15 @@ const shortest_stretch = 16
 
 const level_slack: F32 = 1.125
 
+type FineBits = Int where 0 <= it <= 8
+
 // What holds for every stretch that ends by `last_site`, and leaves `least_rest` of room to come.
 data Terms {
   last_site: Int = 0,
   least_rest: Int = 0,
   size: Int = shortest_stretch,
   likely_count: Int = 1,  // a lane seldom has more errors than this in a stretch
-  fine_bits: Int where 0 <= it <= 8 = 0,
+  fine_bits: FineBits = 0,
   // If a lane plants nothing, its level rises by at most this many 65,536ths of itself.
   rise: u16 = 0,
   // A lane with less left than a site's room is wrong there as often as one with just enough.
@@ -77,6 +79,13 @@ inline fn Gauge.lasts(self, done: Int, whole: Cents, largest: Amount) -> Bool {
 // Returns none if too many lanes would have to be planted again, or if some lane may come near to
 // needing all the room that's to come.
 fn Planter.terms(self, largest: Amount) -> Terms? {
+  claim if result is some(terms) {
+    terms.cover(largest)
+      and (every left in @left { left < 0 or terms.allow(left) })
+      and 0 <= @whole - terms.least_rest <= i32.max_value()
+      and terms.last_site == @done + u16.max_value()
+  }
+
   // A longer stretch is cheaper to set up, but its floor and ceiling are further apart.
   drift = @drift * F32(largest) / F32(@whole)
   if drift > 1.0e-4 { return none }
@@ -89,17 +98,35 @@ fn Planter.terms(self, largest: Amount) -> Terms? {
     return none
   }
 
-  // The levels get as many fine bits as leave them in the lower half of their range.
-  per_cent = 65_536.0 / F32(least_rest)
+  prove 15 * (largest * size) <= least_rest by { cases size == 16, size == 32 }
   Terms {
     last_site: @done + u16.max_value(),
     least_rest,
     size,
     likely_count: 5 + to_short(3.0 * F32(size) * F32(most_left) / F32(@whole)),
-    fine_bits: (u64(least_rest).bit_width() - u64(most_left).bit_width() - 2).clamp(0, 8),
-    rise: to_short(F32(largest * size) * per_cent + level_slack),
-    lowest_ceiling: to_short(F32(largest) * per_cent + level_slack),
+    fine_bits: fine_bits_for(most_left, least_rest),
+    rise: parts_above(largest * size, least_rest),
+    lowest_ceiling: parts_above(largest, least_rest),
   }
+}
+
+// The levels get as many fine bits as leave them in the lower half of their range.
+inline fn fine_bits_for(most_left: Int, least_rest: Int) -> FineBits {
+  claim result == 0 or 2 * (most_left << result) <= least_rest
+
+  (rest_bits, left_bits) = (u64(least_rest).bit_width(), u64(most_left).bit_width())
+  fine_bits: FineBits = (rest_bits - left_bits - 2).clamp(0, 8)
+  prove most_left < 1 << left_bits and (rest_bits == 0 or least_rest >= 1 << (rest_bits - 1))
+  prove if fine_bits > 0 { 1 << (left_bits + fine_bits + 1) <= 1 << (rest_bits - 1) }
+  fine_bits
+}
+
+// Returns how many 65,536ths of `whole` these cents are, and a little more.
+inline fn parts_above(cents: Int, whole: Int) -> u16 {
+  proved require 1 <= cents, 15 * cents <= whole <= money.max_cents
+  claim result <= 4400 and cents * 65_536 * 16 <= (16 * result - 1) * whole
+
+  to_short(F32(cents) * (65_536.0 / F32(whole)) + level_slack)
 }
 
 simd fn Planter.set_gauge(edit self, largest: Amount) {
@@ -107,15 +134,15 @@ simd fn Planter.set_gauge(edit self, largest: Amount) {
   @empty_gauge()
   @gauge.terms = @terms(largest) else return
   @gauge.is_set = true
-  to_level = @level_per_cent()
+  to_level = level_per_cent(@gauge.terms.fine_bits, @whole)
   for lane, left in @left {
     @gauge.left[lane] = F32(left)
     @gauge.levels[lane] = level_of(F32(left), 0, to_level)
   }
 }
 
-inline fn Planter.level_per_cent(self) -> F32 {
-  F32(65_536 << @gauge.terms.fine_bits) / F32(@whole)
+inline fn level_per_cent(fine_bits: FineBits, whole: Cents) -> F32 {
+  F32(65_536 << fine_bits) / F32(whole)
 }
 
 // Returns false if the rooms are so far apart that their sums would often overflow.
@@ -141,12 +168,10 @@ inline fn Planter.plant_stretch<size>(
   (@done, @whole, @is_in_stretch) = (@done + size, @whole - room, true)
 
   Terms { rise, fine_bits, lowest_ceiling, .. } = @gauge.terms
-  to_level = @level_per_cent()
+  to_level = level_per_cent(fine_bits, @whole)
   var ceilings = [u16(0); lanes.width]
   for lane, level in @gauge.levels {
-    // This can't wrap, since a level is below 7/8 of its range, and rises by at most a 15th.
-    highest = level +% share(level, rise) +% 2
-    ceilings[lane] = max((highest >> fine_bits) +% 1, lowest_ceiling)
+    ceilings[lane] = ceiling_of(level, rise, fine_bits, lowest_ceiling)
     @stretch.ceilings[lane] = ceilings[lane]
   }
 
@@ -170,8 +195,7 @@ inline fn Planter.plant_stretch<size>(
 
   var floors = [u16(0); lanes.width]
   for lane, level in levels {
-    // A draw's top bits can be 1 more than its top.
-    floor = (level.saturating_sub(share(level, rise) +% 1) >> fine_bits).saturating_sub(1)
+    floor = floor_of(level, rise, fine_bits)
     floors[lane] = if guess.counts[lane] > guess.max_count { 0 } else { floor }
     (@stretch.floors[lane], @gauge.levels[lane]) = (floors[lane], level)
     @gauge.error_counts[lane] = @gauge.error_counts[lane] +% guess.counts[lane]
@@ -180,6 +204,17 @@ inline fn Planter.plant_stretch<size>(
   doubtful = Mask.of(lane => (guess.counts[lane] > 0) & (guess.highest[lane] >= floors[lane]))
   if not doubtful.is_empty() { @replant(draws, doubtful, guess.counts, to_level) }
   true
+}
+
+// This can't wrap, since a level is below 7/8 of its range, and rises by at most a 15th.
+inline fn ceiling_of(level: u16, rise: u16, fine_bits: FineBits, lowest: u16) -> u16 {
+  highest = level +% share(level, rise) +% 2
+  max((highest >> fine_bits) +% 1, lowest)
+}
+
+// A draw's top bits can be 1 more than its top.
+inline fn floor_of(level: u16, rise: u16, fine_bits: FineBits) -> u16 {
+  (level.saturating_sub(share(level, rise) +% 1) >> fine_bits).saturating_sub(1)
 }
 
 inline fn to_short(number: F32) -> u16 { u16(number.to_int_clamped(0, 0xffff)) }
