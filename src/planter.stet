@@ -3,7 +3,7 @@
 // wrong. This is the pivotal method of Deville and Tillé.
 //
 // Most of a long ledger is planted in stretches. This part plants the rest, with 64 bits in a lane.
-part stretches, proofs/planter, proofs/levels
+part stretches, proofs/planter, proofs/levels, proofs/guesses
 
 import masks
 import cpu/simd512

@@ -240,6 +240,9 @@ inline fn guess_errors<size>(
   likely_excess: Int,
 ) -> Guess {
   require tops.size == size, excess.size == size
+  proved require size == 16 or size == 32 or size == 64
+  proved require 0 <= spread <= likely_excess, every more in excess { more <= spread }
+  claim every lane in 0..lanes.width { result.is_true(lane, tops, excess, ceilings[lane]) }
 
   var counts = [u16(0); lanes.width], highest = [u16(0); lanes.width], sums = [u16(0); lanes.width]
   unit = 0x8000 / size
@@ -247,38 +250,83 @@ inline fn guess_errors<size>(
     // The count and the sum share a number, in which the count goes up by `unit`. That can't wrap,
     // and a sum that runs into the count takes it above `max_count`.
     for step, row in tops {
-      more = excess[step] +% u16(unit)
-      for lane in 0..lanes.width {
-        is_wrong = row[lane] < ceilings[lane]
-        sums[lane] = if is_wrong { sums[lane] +% more } else { sums[lane] }
-        highest[lane] = if is_wrong { max(highest[lane], row[lane]) } else { highest[lane] }
+      invariant every lane in 0..lanes.width {
+        sums[lane]
+            == count_below(tops, lane, ceilings[lane], step) * unit
+              + excess_below(tops, excess, lane, ceilings[lane], step)
+          and sums[lane] <= step * (2 * unit - 1)
+          and is_highest(highest[lane], tops, lane, ceilings[lane], step)
       }
+
+      add_below(row, ceilings, excess[step] +% u16(unit), edit sums, edit highest)
     }
 
+    spec shared_sums = sums
     for lane in 0..lanes.width {
       (counts[lane], sums[lane]) = (sums[lane] / u16(unit), sums[lane] % u16(unit))
     }
 
-    return Guess {
-      counts,
-      highest,
-      excess: sums,
-      max_count: u16(u32(unit - 1) / u32(max(spread, 1))),
+    max_count = u16(u32(unit - 1) / u32(max(spread, 1)))
+    guess = Guess { counts, highest, excess: sums, max_count }
+    prove every lane in 0..lanes.width { guess.is_true(lane, tops, excess, ceilings[lane]) } by {
+      count = count_below(tops, lane, ceilings[lane], size)
+      prove counts[lane] == shared_sums[lane] / unit and sums[lane] == shared_sums[lane] % unit
+      prove counts[lane] >= count
+      if count <= max_count {
+        sum_fits(tops, excess, lane, ceilings[lane], spread, unit - 1)
+      }
     }
+
+    return guess
   }
 
   // A sum can only wrap if its count is above `max_count`.
   for step, row in tops {
-    more = excess[step]
+    invariant every lane in 0..lanes.width {
+      counts[lane] == count_below(tops, lane, ceilings[lane], step)
+        and sums[lane] == excess_below(tops, excess, lane, ceilings[lane], step) % 0x1_0000
+        and is_highest(highest[lane], tops, lane, ceilings[lane], step)
+    }
+
     for lane in 0..lanes.width {
-      is_wrong = row[lane] < ceilings[lane]
-      counts[lane] = if is_wrong { counts[lane] +% 1 } else { counts[lane] }
-      sums[lane] = if is_wrong { sums[lane] +% more } else { sums[lane] }
-      highest[lane] = if is_wrong { max(highest[lane], row[lane]) } else { highest[lane] }
+      counts[lane] = if row[lane] < ceilings[lane] { counts[lane] +% 1 } else { counts[lane] }
+    }
+
+    add_below(row, ceilings, excess[step], edit sums, edit highest)
+  }
+
+  guess = Guess { counts, highest, excess: sums, max_count: u16(u32(0xffff) / u32(spread)) }
+  prove every lane in 0..lanes.width { guess.is_true(lane, tops, excess, ceilings[lane]) } by {
+    if counts[lane] <= guess.max_count {
+      sum_fits(tops, excess, lane, ceilings[lane], spread, 0xffff)
     }
   }
 
-  Guess { counts, highest, excess: sums, max_count: u16(u32(0xffff) / u32(spread)) }
+  guess
+}
+
+// Adds to the sums of the lanes whose tops are below their ceilings.
+inline fn add_below(
+  tops: Shorts,
+  ceilings: Shorts,
+  more: u16,
+  edit sums: Shorts,
+  edit highest: Shorts,
+) {
+  claim every lane in 0..lanes.width {
+    if tops[lane] < ceilings[lane] {
+      sums[lane] == (old sums)[lane] +% more
+        and highest[lane] == max((old highest)[lane], tops[lane])
+    } else {
+      sums[lane] == (old sums)[lane] and highest[lane] == (old highest)[lane]
+    }
+  }
+
+  for lane in 0..lanes.width {
+    is_wrong = tops[lane] < ceilings[lane]
+    sums[lane] = if is_wrong { sums[lane] +% more } else { sums[lane] }
+    highest[lane] = if is_wrong { max(highest[lane], tops[lane]) } else { highest[lane] }
+  }
 }
 
 // Puts right the lanes of the last stretch whose guesses are in doubt.
@@ -311,9 +359,7 @@ inline fn Planter.replay(self, draws: Draws, lane: Int, end: Int) -> Replay {
 
   (first, ceiling, floor) = (@stretch.first, @stretch.ceilings[lane], @stretch.floors[lane])
   tops = draws.tops[first..end]
-  var guessed: u64 = 0
-  for row in reverse tops { guessed = guessed +% guessed +% u64(row[lane] < ceiling) }
-
+  var guessed = steps_below(tops, lane, ceiling)
   var left = @left[lane] - @stretch.spent_before[lane], count = 0
   while guessed != 0 {
     step = masks.first_set_bit(guessed)
@@ -342,6 +388,22 @@ inline fn Planter.replay(self, draws: Draws, lane: Int, end: Int) -> Replay {
   }
 
   Replay { left, count }
+}
+
+// Returns a bit for each step at which this lane's top is below the ceiling.
+inline fn steps_below(tops: [Shorts], lane: Int, ceiling: u16) -> u64 {
+  require 0 <= lane < lanes.width
+  claim every step in 0..64 { has_bit(result, step) == is_below(tops, lane, ceiling, step) }
+
+  var steps: u64 = 0
+  for at, row in reverse tops {
+    invariant every k in 0..64 { has_bit(steps, k) == is_below(tops, lane, ceiling, at + k) }
+
+    proof one_more_bit(steps, row[lane] < ceiling)
+    steps = steps +% steps +% u64(row[lane] < ceiling)
+  }
+
+  steps
 }
 
 fn Planter.replayed_error(self, draws: Draws, lane: Int, step: Int) -> Cents {
