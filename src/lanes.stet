@@ -24,13 +24,21 @@ pub inline fn most(row: Row) -> Int {
 pub data Mask { low: u64 = 0, high: u64 = 0 }
 
 pub inline fn Mask.of(has: fn(Int) -> Bool) -> Mask {
+  claim every lane in 0..width { result.has(lane) == has(lane) }
+
   Mask {
     low: masks.bitmask_x64(lane => has(lane)),
     high: masks.bitmask_x64(lane => has(64 + lane)),
   }
 }
 
-pub inline fn Mask.is_empty(self) -> Bool { @low | @high == 0 }
+pub inline fn Mask.is_empty(self) -> Bool {
+  claim if result {
+    every lane in 0..width { not @has(lane) }
+  }
+
+  @low | @high == 0
+}
 
 pub fn Mask.count(self) -> Int { @low.count_ones() + @high.count_ones() }
 
@@ -40,16 +48,30 @@ pub inline fn Mask.has(self, lane: Int) -> Bool {
 
 // This takes no branch, for a condition that's hard to predict.
 pub inline fn Mask.remove_if(edit self, lane: Int, condition: Bool) {
+  claim if 0 <= lane < width {
+    every each in 0..width {
+      @has(each) == ((old self).has(each) and not (each == lane and condition))
+    }
+  }
+
   @low &= ~(u64(condition & (lane < 64)) << (lane & 63))
   @high &= ~(u64(condition & (lane >= 64)) << (lane & 63))
 }
 
 pub inline fn Mask.in_both(self, other: Mask) -> Mask {
+  claim every lane in 0..width { result.has(lane) == (@has(lane) and other.has(lane)) }
+
   Mask { low: @low & other.low, high: @high & other.high }
 }
 
 // Removes the lowest lane, and returns it.
 pub inline fn Mask.pop(edit self) -> Int? {
+  claim if result is some(lane) { 0 <= lane < width and (old self).has(lane) }
+  claim every lane in 0..width {
+    @has(lane) == ((old self).has(lane) and result != lane)
+      and (result is not none or not @has(lane))
+  }
+
   if @is_empty() { return none }
 
   is_high = @low == 0

@@ -5,8 +5,8 @@ import ./patterns { Pattern }
 import ./plain { Small }
 
 fn errors_at(edit planter: Planter, edit draws: Draws, turn: Int) -> Row {
-  var found = [0; lanes.width]
-  site = planter.site_at(turn) else return found
+  var found = [0; lanes.width], cursor = 0
+  site = planter.sites.find(turn, edit cursor) else return found
   var suspects = planter.suspects(edit draws, site, Mask.of(_ => true))
   while suspects.pop() is some(lane) { found[lane] = planter.error(draws, site, lane) }
   found
@@ -89,6 +89,8 @@ test "so do stretches in generated ledgers" (seed: u32, pattern: Pattern, sizes:
   check_lanes(book, pattern, misstatement, seed, 7, [F32(0), 0.0001, 0.003][sizes[3] % 3])
 }
 
+fn any_seeds() -> ProofOnly<Seeds> { proof_only([Seed { older: 0, newer: 0 }; lanes.width]) }
+
 // Compares each lane's count and remainder with the plain ones, after the first half of the sites.
 fn check_half_way(rooms: [Amount], misstatement: Cents, before_block: fn(edit Planter)) {
   var plain_sites = List<plain.Site>(), rest: Int = rooms.sum()
@@ -107,7 +109,7 @@ fn check_half_way(rooms: [Amount], misstatement: Cents, before_block: fn(edit Pl
   }
 
   expect planter.is_in_stretch
-  planter.empty_gauge()
+  planter.empty_gauge(proof_only(draws.seeds))
   order = plain.Order { invoice_at: plain_sites.map(site => Int(site.turn)) }
   for lane, seed in seeds {
     errors = plain.plant(order, plain_sites, misstatement, seed)
@@ -128,7 +130,7 @@ test "so is one whose sums overflow, because it has more errors than was likely"
   gap = each(4, 500)
   rooms = List.filled_by(4096, site => Amount(10_000_000 - gap * site))
   check_half_way(rooms, rooms.sum() / 2, (edit planter) => {
-    planter.set_gauge(rooms[planter.done])
+    planter.set_gauge(rooms[planter.done], any_seeds())
     planter.gauge.terms.likely_count = 1
   })
 }
@@ -143,7 +145,7 @@ test "a lane can count more errors than 16 bits can hold" {
     planter.finish_block(edit draws)
   }
 
-  planter.empty_gauge()
+  planter.empty_gauge(proof_only(draws.seeds))
   for lane, count in planter.error_counts { expect count == misstatement - planter.left[lane] }
 }
 

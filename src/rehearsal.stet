@@ -2,13 +2,13 @@
 import parallel
 import random
 import ./audit { Audit }
-import ./draws { Draws, Seed }
+import ./draws { Draws, Seed, block_size }
 import ./lanes { Row }
 import ./ledger { Ledger }
 import ./money { Amount, Cents }
 import ./patterns { Order, Pattern }
 import ./plans { Plan }
-import ./planter { Planter }
+import ./planter { Planter, Seeds }
 import ./samples { Samples }
 import ./sites { Sites }
 import ./walk { Milestones, Route, Walk }
@@ -153,26 +153,50 @@ fn Results.add_batch(edit self, stage: Stage, trials: [Int]) {
 }
 
 // Plants and audits every pattern in step.
-fn play(edit acts: [Act], seeds: [Seed; lanes.width], order: Order) {
-  var draws = Draws(seeds), playing = List<Int>()
-  for at, act in acts {
-    if not act.is_over() { playing.push(at) }
-  }
+fn play(edit acts: [Act], seeds: Seeds, order: Order) {
+  proved require every act in acts { act.is_at(seeds, 0) }
 
-  while not playing.is_empty() {
+  var draws = Draws(seeds)
+  while not acts.all(act => act.is_over()) {
+    invariant draws.seeds == seeds
+      and every act in acts { act.is_at(seeds, draws.first + block_size) }
+
     draws.advance()
     order.amounts.prefetch_after(draws.first)
-    playing.retain(at => {
-      edit act = acts[at]
-      act.audit.check_block(edit act.errors, edit draws)
-      if act.is_sound { act.audit.look_ahead(act.errors) }
-      not act.is_over()
-    })
+    spec first = draws.first
+    for at, edit act in acts {
+      invariant draws.seeds == seeds and draws.first == first
+      invariant every each in 0..acts.size {
+        acts[each].is_at(seeds, if each < at { first + block_size } else { first })
+      }
+
+      act.play_block(edit draws)
+    }
   }
 }
 
+// Whether it has been planted and audited up to this site, or is over.
+spec fn Act.is_at(self, seeds: Seeds, site: Int) -> Bool {
+  @errors.follows(seeds)
+    and @audit.is_at(@errors.sites, @errors.done)
+    and (@is_over() or @errors.done == site)
+}
+
 fn Act.new(sites: Sites, misstatement: Cents, samples: Samples, used: Int, is_sound: Bool) -> Act {
+  claim every seeds: Seeds { result.is_at(seeds, 0) }
+
   Act { errors: Planter(sites, misstatement), audit: Audit(samples, used), is_sound }
+}
+
+inline fn Act.play_block(edit self, edit draws: Draws) {
+  proved require draws.first >= 0, @is_at(draws.seeds, draws.first)
+  claim draws.first == old draws.first and draws.seeds == old draws.seeds
+  claim @is_at(draws.seeds, draws.first + block_size)
+
+  if @is_over() { return }
+
+  @audit.check_block(edit @errors, edit draws)
+  if @is_sound { @audit.look_ahead(@errors) }
 }
 
 // A misstated ledger is planted to the end, since the report counts its errors.

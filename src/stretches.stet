@@ -50,6 +50,10 @@ data Stretch {
 
 // Plants the next stretch if there can be one, and returns whether it did.
 simd fn Planter.try_stretch(edit self, draws: Draws, rooms: Rooms) -> Bool {
+  proved require @is_in(draws), @done < draws.first + block_size, rooms.are_of(@sites, draws.first)
+  claim @is_in(draws)
+  claim if result { @has_stretch(draws, old @done) } else { @done == old @done }
+
   simd512.enable()
   first = @done - draws.first
   if first % shortest_stretch != 0 or rooms.width > 2 or @sites.size < draws.first + block_size {
@@ -57,8 +61,9 @@ simd fn Planter.try_stretch(edit self, draws: Draws, rooms: Rooms) -> Bool {
   }
 
   largest = rooms.at(first)
+  prove largest == @sites.rooms[@done]
   if not @gauge.lasts(@done, @whole, largest) {
-    @set_gauge(largest)
+    @set_gauge(largest, proof_only(draws.seeds))
     if not @gauge.lasts(@done, @whole, largest) { return false }
   }
 
@@ -129,13 +134,28 @@ inline fn parts_above(cents: Int, whole: Int) -> u16 {
   to_short(F32(cents) * (65_536.0 / F32(whole)) + level_slack)
 }
 
-simd fn Planter.set_gauge(edit self, largest: Amount) {
+simd fn Planter.set_gauge(edit self, largest: Amount, seeds: ProofOnly<Seeds>) {
+  proved require @follows(seeds), @sites.rooms.get(@done) == largest
+  claim @follows(seeds)
+
   simd512.enable()
-  @empty_gauge()
+  @empty_gauge(seeds)
   @gauge.terms = @terms(largest) else return
   @gauge.is_set = true
   to_level = level_per_cent(@gauge.terms.fine_bits, @whole)
+  prove every site in @done..@sites.size { @gauge.terms.cover(@sites.rooms[site]) } by {
+    covers_less(@gauge.terms, largest, @sites.rooms[site])
+  }
+
   for lane, left in @left {
+    invariant every done in 0..lane {
+      identical(@gauge.left[done], F32(@left[done]))
+        and @gauge.terms.allow(@left[done])
+        and @gauge.terms.is_level(@gauge.levels[done], @left[done], @whole)
+    }
+
+    proof planting.left_fits(@planting(seeds, lane), @done)
+    proof level_is_near(@gauge.terms, left, 0, @whole)
     @gauge.left[lane] = F32(left)
     @gauge.levels[lane] = level_of(F32(left), 0, to_level)
   }
@@ -152,10 +172,89 @@ inline fn Planter.plant_stretch<size>(
   rooms: Rooms,
   largest: Amount,
 ) -> Bool {
+  proved require @is_in(draws),
+    rooms.are_of(@sites, draws.first),
+    @gauge.lasts(@done, @whole, largest)
+  proved require size == 16 or size == 32 or size == 64, size <= @gauge.terms.size
+  proved require @done + size <= draws.first + block_size <= @sites.size
+  proved require largest == @sites.rooms[@done]
+  claim @is_in(draws)
+  claim if result { @has_stretch(draws, old @done) } else { identical(self, old self) }
+
   first = @done - draws.first
   least = rooms.at(first + size - 1)
   likely_excess = (largest - least) * min(@gauge.terms.likely_count, size)
   if likely_excess > u16.max_value() { return false }
+
+  spec (start, before) = (@done, @gauge)
+  prove least == @sites.rooms[start + size - 1] and before.terms.cover(largest)
+  prove 0 <= largest - least <= likely_excess
+  room = @stretch.take_rooms<size>(
+    rooms,
+    first,
+    least,
+    largest,
+    proof_only(@sites.rooms[start..start + size]),
+  )
+  (@stretch.first, @stretch.whole) = (first, @whole)
+  (@done, @whole, @is_in_stretch) = (@done + size, @whole - room, true)
+  proof stretch_has_room(@sites.rooms, start, size, before.terms.size)
+
+  ceilings = @gauge.ceilings(edit @stretch.ceilings)
+  (tops, excess) = (draws.tops[first..][..size], @stretch.excess[..size])
+  guess = guess_errors<size>(tops, ceilings, excess, largest - least, likely_excess)
+  to_level = level_per_cent(@gauge.terms.fine_bits, @whole)
+  doubtful =
+    @gauge.spend(guess, i32(least), to_level, edit @stretch.spent_before, edit @stretch.floors)
+
+  prove every lane in 0..lanes.width {
+    @lane_is_true(draws.seeds, draws.first, lane)
+      and @is_guessed(draws.seeds, draws.first, lane, guess.counts[lane])
+      and (doubtful.has(lane) or @is_gauged(draws.seeds, lane))
+  } by {
+    span = Span {
+      planting: @planting(draws.seeds, lane),
+      start,
+      size,
+      least,
+      excess: @stretch.excess[..size],
+      tops,
+      lane,
+    }
+
+    prove every step in 0..size {
+      is_top_of(tops[step][lane], span.planting.seed.draw(start + step))
+    } by {
+      prove is_top_of(
+        draws.tops[first + step][lane],
+        draws.seeds[lane].draw(draws.first + (first + step)),
+      )
+    }
+
+    prove before.lane_is_true(lane, @left[lane], start, @stretch.whole)
+    guess_is_safe(span, before, @gauge, @left[lane], guess, @stretch.floors[lane], @whole)
+  }
+
+  if not doubtful.is_empty() { @replant(draws, doubtful, guess.counts, to_level) }
+  true
+}
+
+// Keeps the rooms from this step on, and returns their total.
+inline fn Stretch.take_rooms<size>(
+  edit self,
+  rooms: Rooms,
+  first: Int,
+  least: Amount,
+  largest: Amount,
+  given: ProofOnly<List<Amount>>,
+) -> Int {
+  proved require given.size == size, size <= block_size
+  proved require every step, room in given {
+    room == rooms.room(first + step) and least <= room <= largest
+  }
+
+  claim result == given.sum() and @least == least
+  claim every step, room in given { room == least + @excess[step] }
 
   var excess = [u16(0); size], room = least * size
   if largest != least {
@@ -163,47 +262,80 @@ inline fn Planter.plant_stretch<size>(
     room += excess.sum(more => u32(more))
   }
 
-  for step in 0..size { @stretch.excess[step] = excess[step] }
-  (@stretch.first, @stretch.whole, @stretch.least) = (first, @whole, least)
-  (@done, @whole, @is_in_stretch) = (@done + size, @whole - room, true)
+  proof rooms_add_up(given, least, excess)
+  for step in 0..size { @excess[step] = excess[step] }
+  @least = least
+  room
+}
 
-  Terms { rise, fine_bits, lowest_ceiling, .. } = @gauge.terms
-  to_level = level_per_cent(fine_bits, @whole)
-  var ceilings = [u16(0); lanes.width]
-  for lane, level in @gauge.levels {
-    ceilings[lane] = ceiling_of(level, rise, fine_bits, lowest_ceiling)
-    @stretch.ceilings[lane] = ceilings[lane]
+// Returns the next stretch's ceilings, and keeps a copy.
+inline fn Gauge.ceilings(self, edit kept: Shorts) -> Shorts {
+  claim every lane, level in @levels {
+    result[lane] == @terms.ceiling(level) and kept[lane] == result[lane]
   }
 
-  guess = guess_errors<size>(
-    draws.tops[first..][..size],
-    ceilings,
-    @stretch.excess[..size],
-    largest - least,
-    likely_excess,
-  )
+  Terms { rise, fine_bits, lowest_ceiling, .. } = @terms
+  var ceilings = [u16(0); lanes.width]
+  for lane, level in @levels {
+    ceilings[lane] = ceiling_of(level, rise, fine_bits, lowest_ceiling)
+    kept[lane] = ceilings[lane]
+  }
+
+  ceilings
+}
+
+// Takes the guess to be right, and gives the floors that follow. Returns the lanes that are in
+// doubt.
+inline fn Gauge.spend(
+  edit self,
+  guess: Guess,
+  least: i32,
+  to_level: F32,
+  edit spent_before: [i32; lanes.width],
+  edit kept_floors: Shorts,
+) -> Mask {
+  claim every lane in 0..lanes.width {
+    spent_before[lane] == (old @spent)[lane]
+      and has_spent(old self, self, lane, guess, least, to_level, kept_floors[lane])
+      and result.has(lane) == guess.is_in_doubt(lane, kept_floors[lane])
+  }
 
   var levels = [u16(0); lanes.width]
-  base = i32(least)
   for lane in 0..lanes.width {
+    invariant every later in lane..lanes.width { @spent[later] == (old @spent)[later] }
+    invariant every done in 0..lane {
+      spent_before[done] == (old @spent)[done]
+        and @spent[done]
+          == spent_before[done] +% i32(guess.counts[done]) *% least +% i32(guess.excess[done])
+        and levels[done] == level_of(@left[done], @spent[done], to_level)
+    }
+
     // This only wraps if the guess overflowed, and then the lane is planted again.
-    before = @gauge.spent[lane]
-    spent = before +% i32(guess.counts[lane]) *% base +% i32(guess.excess[lane])
-    (@stretch.spent_before[lane], @gauge.spent[lane]) = (before, spent)
-    levels[lane] = level_of(@gauge.left[lane], spent, to_level)
+    before = @spent[lane]
+    spent = before +% i32(guess.counts[lane]) *% least +% i32(guess.excess[lane])
+    (spent_before[lane], @spent[lane]) = (before, spent)
+    levels[lane] = level_of(@left[lane], spent, to_level)
   }
 
+  Terms { rise, fine_bits, .. } = @terms
   var floors = [u16(0); lanes.width]
   for lane, level in levels {
+    invariant every later in lane..lanes.width {
+      @error_counts[later] == (old @error_counts)[later]
+    }
+
+    invariant every done in 0..lane {
+      has_spent(old self, self, done, guess, least, to_level, floors[done])
+        and kept_floors[done] == floors[done]
+    }
+
     floor = floor_of(level, rise, fine_bits)
     floors[lane] = if guess.counts[lane] > guess.max_count { 0 } else { floor }
-    (@stretch.floors[lane], @gauge.levels[lane]) = (floors[lane], level)
-    @gauge.error_counts[lane] = @gauge.error_counts[lane] +% guess.counts[lane]
+    (kept_floors[lane], @levels[lane]) = (floors[lane], level)
+    @error_counts[lane] = @error_counts[lane] +% guess.counts[lane]
   }
 
-  doubtful = Mask.of(lane => (guess.counts[lane] > 0) & (guess.highest[lane] >= floors[lane]))
-  if not doubtful.is_empty() { @replant(draws, doubtful, guess.counts, to_level) }
-  true
+  Mask.of(lane => (guess.counts[lane] > 0) & (guess.highest[lane] >= floors[lane]))
 }
 
 // This can't wrap, since a level is below 7/8 of its range, and rises by at most a 15th.
@@ -337,16 +469,38 @@ simd fn Planter.replant(
   guessed_counts: Shorts,
   to_level: F32,
 ) {
+  spec seeds = draws.seeds
+  spec first = draws.first
+  proved require first >= 0, @stretch_is_true(seeds, first)
+  proved require identical(to_level, level_per_cent(@gauge.terms.fine_bits, @whole))
+  proved require every lane in 0..lanes.width {
+    @is_guessed(seeds, first, lane, guessed_counts[lane])
+      and (doubtful.has(lane) or @is_gauged(seeds, lane))
+  }
+
+  claim every lane in 0..lanes.width { @is_gauged(seeds, lane) }
+
   simd512.enable()
   var rest = doubtful
-  while rest.pop() is some(lane) {
+  loop {
+    invariant every lane in 0..lanes.width {
+      if rest.has(lane) {
+        @is_guessed(seeds, first, lane, guessed_counts[lane])
+      } else {
+        @is_gauged(seeds, lane)
+      }
+    }
+
+    lane = rest.pop() else return
     exact = @replay(draws, lane, @done - draws.first)
     @gauge.spent[lane] = i32(@left[lane] - exact.left)
     @gauge.levels[lane] = level_of(@gauge.left[lane], @gauge.spent[lane], to_level)
+    proof level_is_near(@gauge.terms, @left[lane], @gauge.spent[lane], @whole)
 
     // The guess is taken back just as it was added, which is right even if that wrapped.
     edit count = @gauge.error_counts[lane]
     count = count -% guessed_counts[lane] +% u16(exact.count)
+    prove @is_gauged(seeds, lane)
   }
 }
 
@@ -356,29 +510,65 @@ data Replay { left: Int, count: Int }
 // draw that's between the floor and the ceiling needs a closer look.
 inline fn Planter.replay(self, draws: Draws, lane: Int, end: Int) -> Replay {
   require 0 <= lane < lanes.width
+  spec model = @planting(draws.seeds, lane)
+  spec start = draws.first + @stretch.first
+  proved require draws.first >= 0, @stretch_is_true(draws.seeds, draws.first)
+  proved require start <= draws.first + end <= @done
+  claim has_reached(model, draws.first + end, result.left, model.wrong_before(start) + result.count)
 
   (first, ceiling, floor) = (@stretch.first, @stretch.ceilings[lane], @stretch.floors[lane])
   tops = draws.tops[first..end]
   var guessed = steps_below(tops, lane, ceiling)
   var left = @left[lane] - @stretch.spent_before[lane], count = 0
+  spec var from = 0
+  prove every step in 0..tops.size {
+    is_top_of(tops[step][lane], model.seed.draw(start + step))
+  } by {
+    prove is_top_of(
+      draws.tops[first + step][lane],
+      draws.seeds[lane].draw(draws.first + (first + step)),
+    )
+  }
+
+  prove every step in 0..tops.size {
+    is_below(tops, lane, ceiling, step) or model.error(start + step) == 0
+  }
+
   while guessed != 0 {
+    invariant 0 <= from <= tops.size
+    invariant every k in 0..64 {
+      has_bit(guessed, k) == (k >= from and is_below(tops, lane, ceiling, k))
+    }
+
+    invariant has_reached(model, start + from, left, model.wrong_before(start) + count)
+
     step = masks.first_set_bit(guessed)
     guessed = masks.clear_first_set_bit(guessed)
+    prove from <= step < tops.size
+    proof none_wrong(model, start, from, step)
+    proof planting.plant_site(model, start + step)
+    spec from = step + 1
     room = @stretch.least + @stretch.excess[step]
+    prove room == model.rooms[start + step]
     if tops[step][lane] < floor {
       (left, count) = (left - room, count + 1)
       continue
     }
 
-    var passed: u32 = 0
-    for k, more in @stretch.excess {
-      passed += u32(if u16(k) < u16(step) { more } else { 0 })
-    }
-
-    rest = Cents(@stretch.whole - @stretch.least * step - passed - room)
+    rest = Cents(@stretch.whole - @stretch.room_before(step) - room)
+    proof room_between(model.rooms, start, step, @stretch.least, @stretch.excess[..step])
+    prove room + rest == room_from(model.rooms, start + step)
 
     // The error can only fall as the draw rises, so the top decides it if its two extremes agree.
     lowest = u32(tops[step][lane]) << 16
+    proof error_falls(left, room, room + rest, lowest, model.seed.draw(start + step))
+    proof error_falls(
+      left,
+      room,
+      room + rest,
+      model.seed.draw(start + step),
+      lowest.saturating_add(0x1_ffff),
+    )
     var error = error_for(lowest, left, room, rest)
     if error != error_for(lowest.saturating_add(0x1_ffff), left, room, rest) {
       error = error_for(draws.bits_at(first + step, lane), left, room, rest)
@@ -387,7 +577,22 @@ inline fn Planter.replay(self, draws: Draws, lane: Int, end: Int) -> Replay {
     (left, count) = (left - error, count + Int(error > 0))
   }
 
+  prove every k in from..tops.size { not has_bit(guessed, k) }
+  proof none_wrong(model, start, from, tops.size)
   Replay { left, count }
+}
+
+inline fn Stretch.room_before(self, step: Int) -> Int {
+  claim if 0 <= step <= block_size { result == @least * step + @excess[..step].sum() }
+
+  var passed: u32 = 0
+  for k, more in @excess {
+    invariant if step >= 0 { passed == @excess[..min(k, step)].sum() }
+
+    passed += u32(if u16(k) < u16(step) { more } else { 0 })
+  }
+
+  @least * step + passed
 }
 
 // Returns a bit for each step at which this lane's top is below the ceiling.
@@ -407,11 +612,18 @@ inline fn steps_below(tops: [Shorts], lane: Int, ceiling: u16) -> u64 {
 }
 
 fn Planter.replayed_error(self, draws: Draws, lane: Int, step: Int) -> Cents {
+  proved require draws.first >= 0, @stretch_is_true(draws.seeds, draws.first)
+  proved require @stretch.first <= step < @done - draws.first
+  claim result == @planting(draws.seeds, lane).error(draws.first + step)
+
   @replay(draws, lane, step).left - @replay(draws, lane, step + 1).left
 }
 
 // Brings the exact figures up to date.
-simd fn Planter.empty_gauge(edit self) {
+simd fn Planter.empty_gauge(edit self, seeds: ProofOnly<Seeds>) {
+  proved require @follows(seeds)
+  claim @follows(seeds) and not @gauge.is_set
+
   simd512.enable()
   if not @gauge.is_set { return }
 

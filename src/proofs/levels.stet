@@ -31,7 +31,7 @@ spec fn Terms.is_level(self, level: u16, left: Int, whole: Int) -> Bool {
 }
 
 // `level_of` is within its slack, and never too high.
-pub proof fn level_is_near(terms: Terms, left: Int, spent: i32, whole: Cents) {
+proof fn level_is_near(terms: Terms, left: Int, spent: i32, whole: Cents) {
   require terms.allow(left), 1 <= terms.least_rest <= whole, spent >= 0
 
   spec level = level_of(F32(left), spent, level_per_cent(terms.fine_bits, whole))
@@ -75,7 +75,7 @@ proof fn scaled_is_near(bits: u32, limit: Int) {
 }
 
 // The error can only fall as the draw rises.
-pub proof fn error_falls(left: Int, room: Int, whole: Int, low: u32, high: u32) {
+proof fn error_falls(left: Int, room: Int, whole: Int, low: u32, high: u32) {
   require 0 <= left <= whole <= money.max_cents, 0 < room <= whole, low <= high
   claim fair_error(left, room, whole, low) >= fair_error(left, room, whole, high)
 
@@ -92,7 +92,7 @@ pub proof fn error_falls(left: Int, room: Int, whole: Int, low: u32, high: u32) 
 
 // A stretch starts with `most` left and `before` of room to come. Later on, one of its sites has
 // `left` and `whole`.
-pub proof fn is_right_from_ceiling(
+proof fn is_right_from_ceiling(
   terms: Terms,
   level: u16,
   most: Int,
@@ -156,7 +156,7 @@ proof fn chain_up(cents: Int, level: Int, before: Int, growth: Int, whole: Int, 
 }
 
 // A stretch ends with at least `least` left, and with `after` of room to come.
-pub proof fn is_wrong_below_floor(
+proof fn is_wrong_below_floor(
   terms: Terms,
   level: u16,
   least: Int,
