@@ -2,6 +2,7 @@
 import cpu/simd512
 import ./draws { Draws, block_size }
 import ./lanes { Mask, Row }
+import ./misstated
 import ./planter { Planter }
 import ./samples { Samples, Visit }
 import ./sites { Sites }

@@ -23,12 +23,17 @@ pub data Order { turn_of: Packed, amounts: Sites }
 // Whether each invoice has a turn to itself, and its amount is at that turn.
 pub spec fn Order.is_of(self, amounts: [Amount]) -> Bool {
   @amounts.size == amounts.size
+    and (every turn in 0..amounts.size { @is_taken(turn, amounts.size) })
     and (every invoice, amount in amounts {
       @amounts.rooms.get(@turn_of.number(invoice)) == amount
     })
     and every later in 0..amounts.size {
       every earlier in 0..later { @turn_of.number(earlier) != @turn_of.number(later) }
     }
+}
+
+spec fn Order.is_taken(self, turn: Int, count: Int) -> Bool {
+  any invoice in 0..count { @turn_of.number(invoice) == turn }
 }
 
 // Whether each site is at some invoice's turn, and has no more room than that invoice's amount.
@@ -106,11 +111,20 @@ inline fn order_from(
     () => Sites(keys.size, :from(0), turn => amount_of(keys[turn])),
   )
 
-  Order { turn_of, amounts }
+  order = Order { turn_of, amounts }
+  prove every turn, key in keys { order.is_taken(turn, keys.size) } by {
+    prove order.turn_of.number(key & mask) == turn
+  }
+
+  order
 }
 
 fn turns_by_invoice(keys: [Int], mask: Int) -> Packed {
   proved require are_positions(keys, mask)
+  claim every turn, key in keys {
+    0 <= key & mask < keys.size and result.number(key & mask) == turn
+  }
+
   claim every invoice in 0..keys.size {
     keys.get(result.number(invoice)) is some(key) and key & mask == invoice
   }

@@ -4,11 +4,23 @@ import ./sheet { Invalid }
 
 pub data Plan { name: Text, interval: Amount, accept_up_to: Cents }
 
+pub spec fn Plan.share(self, amount: Amount, error: Int) -> Int {
+  (error * max(@interval, amount)).ceil_div(amount)
+}
+
+// A larger error never counts for less.
+pub proof fn shares_grow(plan: Plan, amount: Amount, error: Int, larger: Int) {
+  require 0 <= error <= larger
+  claim plan.share(amount, 0) == 0
+  claim 0 <= plan.share(amount, error) <= plan.share(amount, larger)
+}
+
 // Returns how much misstatement an error in a selected invoice stands for. A large invoice is
 // always selected, so it stands only for itself. A smaller one stands for a whole interval, which
 // is taken to be wrong in the same proportion.
 pub fn Plan.project(self, amount: Amount, error: Cents) -> Cents {
   require error <= amount
+  claim result == @share(amount, error)
   claim if amount >= @interval { result == error }
   claim if amount < @interval { (result - 1) * amount < error * @interval <= result * amount }
 
