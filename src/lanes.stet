@@ -40,7 +40,38 @@ pub inline fn Mask.is_empty(self) -> Bool {
   @low | @high == 0
 }
 
-pub fn Mask.count(self) -> Int { @low.count_ones() + @high.count_ones() }
+pub fn Mask.count(self) -> Int {
+  claim result == range_list(0, width).count(lane => @has(lane))
+
+  proof ones_are_lanes(self, width)
+  @low.count_ones() + @high.count_ones()
+}
+
+spec fn ones_below(word: u64, end: Int) -> Int {
+  if end <= 0 {
+    0
+  } else if end >= 64 {
+    word.count_ones()
+  } else {
+    (word <<% (64 - end)).count_ones()
+  }
+}
+
+proof fn one_more_one(word: u64, at: Int) {
+  require 0 <= at < 64
+  claim ones_below(word, at + 1) == ones_below(word, at) + Int(has_bit(word, at)) by { cases at }
+}
+
+proof fn ones_are_lanes(mask: Mask, end: Int) {
+  require 0 <= end <= width
+  claim ones_below(mask.low, end) + ones_below(mask.high, end - 64)
+    == range_list(0, end).count(lane => mask.has(lane))
+
+  if end > 0 {
+    ones_are_lanes(mask, end - 1)
+    if end <= 64 { one_more_one(mask.low, end - 1) } else { one_more_one(mask.high, end - 65) }
+  }
+}
 
 pub inline fn Mask.has(self, lane: Int) -> Bool {
   ((if lane < 64 { @low } else { @high }) >> (lane & 63)) & 1 == 1

@@ -114,6 +114,8 @@ fn in_order_of_start(seed: u64, first: Int, count: Size) -> List<Int> {
 
 // Runs one trial in each lane. Any spare lanes repeat the last trial, and aren't counted.
 fn Results.add_batch(edit self, stage: Stage, trials: [Int]) {
+  proved require every sites in stage.tolerable + stage.harmless { stage.order.has_room_for(sites) }
+
   (setup, used) = (stage.setup, trials.size)
   var seeds = [Seed { older: 0, newer: 0 }; lanes.width]
   for lane, edit seed in seeds { seed = trial_seed(setup.seed, trials[min(lane, used - 1)]) }
@@ -133,11 +135,11 @@ fn Results.add_batch(edit self, stage: Stage, trials: [Int]) {
 
   var acts = List<Act>()
   for sites in stage.tolerable {
-    acts.push(Act(sites, setup.tolerable, samples, used, is_sound: false))
+    acts.push(Act(sites, setup.tolerable, samples, used, false, proof_only(seeds)))
   }
 
   for sites in stage.harmless {
-    acts.push(Act(sites, setup.harmless, samples, used, is_sound: true))
+    acts.push(Act(sites, setup.harmless, samples, used, true, proof_only(seeds)))
   }
 
   play(edit acts, seeds, stage.order)
@@ -177,15 +179,26 @@ fn play(edit acts: [Act], seeds: Seeds, order: Order) {
 
 // Whether it has been planted and audited up to this site, or is over.
 spec fn Act.is_at(self, seeds: Seeds, site: Int) -> Bool {
-  @errors.follows(seeds)
-    and @audit.is_at(@errors.sites, @errors.done)
+  @audit.planted.seeds == seeds
+    and @audit.follows(@errors)
+    and @audit.is_at(@errors.done)
     and (@is_over() or @errors.done == site)
 }
 
-fn Act.new(sites: Sites, misstatement: Cents, samples: Samples, used: Int, is_sound: Bool) -> Act {
-  claim every seeds: Seeds { result.is_at(seeds, 0) }
+fn Act.new(
+  sites: Sites,
+  misstatement: Cents,
+  samples: Samples,
+  used: Int,
+  is_sound: Bool,
+  seeds: ProofOnly<Seeds>,
+) -> Act {
+  proved require samples.order.has_room_for(sites)
+  claim result.is_at(seeds, 0)
 
-  Act { errors: Planter(sites, misstatement), audit: Audit(samples, used), is_sound }
+  errors = Planter(sites, misstatement)
+  audit = Audit(samples, errors, used, seeds)
+  Act { errors, audit, is_sound }
 }
 
 inline fn Act.play_block(edit self, edit draws: Draws) {
