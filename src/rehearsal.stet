@@ -1,14 +1,18 @@
 // Tries every plan on many ledgers with planted errors, and counts how often each is wrong.
+part figures, proofs/rehearsal
+
 import parallel
 import random
-import ./audit { Audit }
+import ./audit { Audit, Planted }
 import ./draws { Draws, Seed, block_size }
 import ./lanes { Row }
 import ./ledger { Ledger }
+import ./misstated { Errors, Misstated }
 import ./money { Amount, Cents }
 import ./patterns { Order, Pattern }
 import ./plans { Plan }
 import ./planter { Planter, Seeds }
+import ./sample
 import ./samples { Samples }
 import ./sites { Sites }
 import ./walk { Milestones, Route, Walk }
@@ -72,6 +76,25 @@ fn start_from(seed: u64, stream: Int, interval: Amount) -> Cents {
 
 pub fn run(book: Ledger, candidates: [Plan], setup: Setup) -> Results {
   require setup.harmless < setup.tolerable <= book.total
+  spec all_trials = range_list(0, setup.trials)
+  claim result.scores.map(score => score.plan) == candidates
+
+  // Every figure is what running each trial once, by itself and to its end, would give.
+  claim every score in result.scores { score.counts_work(book.amounts, setup.seed, all_trials) }
+  spec turns = patterns.planting_order(book)
+  claim every at, pattern in Pattern.all {
+    result.count_answers(
+      at,
+      Scene {
+        amounts: book.amounts,
+        order: turns,
+        tolerable: patterns.sites(pattern, book, turns, setup.tolerable),
+        harmless: patterns.sites(pattern, book, turns, setup.harmless),
+        setup,
+      },
+      all_trials,
+    )
+  }
 
   (order, milestones) =
     parallel.both_complete(() => patterns.planting_order(book), () => Milestones(book.amounts))
@@ -84,84 +107,181 @@ pub fn run(book: Ledger, candidates: [Plan], setup: Setup) -> Results {
   harmless = tolerable.split_off(Pattern.all.size)
   route = Route(book.amounts, milestones)
   stage = Stage { route, order, tolerable, harmless, candidates, setup }
-  nothing = Results { scores: candidates.map(plan => Score { plan }) }
-  var results = nothing
-  for first in 0..setup.trials by wave_size {
-    trials = in_order_of_start(setup.seed, first, min(wave_size, setup.trials - first))
-    batches = trials.chunks(lanes.width).list()
-    results.merge(
-      parallel.fold(
-        batches.size,
-        batches.size,
-        nothing,
-        (edit part, batch) => part.add_batch(stage, batches[batch]),
-        (edit part, take later) => part.merge(later),
-      )
-    )
+  results = stage.play_all()
+  prove every at, pattern in Pattern.all {
+    identical(stage.tolerable[at], patterns.sites(pattern, book, turns, setup.tolerable))
+      and identical(stage.harmless[at], patterns.sites(pattern, book, turns, setup.harmless))
+      and results.count_answers(at, stage.scene(at), all_trials)
   }
 
   results
 }
 
+fn Stage.play_all(self) -> Results {
+  proved require @is_ready()
+  claim result.count(self, range_list(0, @setup.trials))
+
+  var results = Results(@candidates), first = 0
+  while first < @setup.trials {
+    invariant 0 <= first <= @setup.trials and results.count(self, range_list(0, first))
+
+    end = min(first + wave_size, @setup.trials)
+    trials = in_order_of_start(@setup.seed, first, end - first)
+    wave = @play_wave(trials)
+    proof any_order_counts(wave, self, trials, range_list(first, end))
+    spec before = results
+    results.merge(wave)
+    proof counts_join(before, wave, results, self, range_list(0, first), range_list(first, end))
+    prove range_list(0, first) + range_list(first, end) == range_list(0, end)
+    first = end
+  }
+
+  results
+}
+
+// Shares the batches among the cores.
+fn Stage.play_wave(self, trials: [Int]) -> Results {
+  proved require @is_ready(), are_numbers(trials)
+  claim result.count(self, trials)
+
+  parts =
+    parallel.filled_by(trials.size.ceil_div(lanes.width), at => @play_batch(batch_of(trials, at)))
+  var results = Results(@candidates)
+  for at, part in parts {
+    invariant results.count(self, trials[..min(at * lanes.width, trials.size)])
+
+    spec (before, done) = (results, trials[..at * lanes.width])
+    results.merge(part)
+    proof counts_join(before, part, results, self, done, batch_of(trials, at))
+    prove done + batch_of(trials, at) == trials[..min((at + 1) * lanes.width, trials.size)]
+  }
+
+  results
+}
+
+inline fn batch_of(trials: [Int], at: Int) -> [Int] {
+  trials[at * lanes.width..min((at + 1) * lanes.width, trials.size)]
+}
+
 // A trial starts at about the same fraction of any interval. Trials that start close together
 // select many of the same invoices, so a batch of them has far fewer to check.
 fn in_order_of_start(seed: u64, first: Int, count: Size) -> List<Int> {
+  claim is_permutation(result, range_list(first, first + count))
+
   fractions = List.filled_by(count, at => trial_start(seed, first + at, 1 << 20))
   var trials = List.filled_by(count, at => first + at)
+  prove trials == range_list(first, first + count)
   trials.sort_by_int(trial => fractions[trial - first])
   trials
 }
 
 // Runs one trial in each lane. Any spare lanes repeat the last trial, and aren't counted.
-fn Results.add_batch(edit self, stage: Stage, trials: [Int]) {
-  proved require every sites in stage.tolerable + stage.harmless { stage.order.has_room_for(sites) }
-
-  (setup, used) = (stage.setup, trials.size)
-  var seeds = [Seed { older: 0, newer: 0 }; lanes.width]
-  for lane, edit seed in seeds { seed = trial_seed(setup.seed, trials[min(lane, used - 1)]) }
+fn Stage.play_batch(self, trials: [Int]) -> Results {
+  proved require @is_ready(), are_numbers(trials), 0 < trials.size <= lanes.width
+  claim result.count(self, trials)
 
   // What a plan selects doesn't depend on the errors, so its walk serves for every pattern.
-  walks = stage.candidates.map(plan => {
-    var starts = [0; lanes.width]
-    for lane, edit start in starts {
-      start = trial_start(setup.seed, trials[min(lane, used - 1)], plan.interval)
-    }
-
-    Walk(plan.interval, starts)
-  })
-
-  samples = Samples(stage.route, stage.order, stage.candidates, walks)
-  for at, sizes in samples.sizes { @scores[at].add_samples(sizes[..used]) }
+  (seeds, used) = (seeds_for(@setup.seed, trials), trials.size)
+  walks = @candidates.map(plan => walk_for(plan.interval, @setup.seed, trials))
+  samples = Samples(@route, @order, @candidates, walks)
+  prove @are_sampled(samples, trials)
 
   var acts = List<Act>()
-  for sites in stage.tolerable {
-    acts.push(Act(sites, setup.tolerable, samples, used, false, proof_only(seeds)))
-  }
-
-  for sites in stage.harmless {
-    acts.push(Act(sites, setup.harmless, samples, used, true, proof_only(seeds)))
-  }
-
-  play(edit acts, seeds, stage.order)
-
-  (misstated, sound) = (acts[..Pattern.all.size], acts[Pattern.all.size..])
-  for pattern in 0..Pattern.all.size {
-    @wrong_invoices[pattern] += misstated[pattern].errors.wrong_invoices()[..used].sum()
-    for at, edit score in @scores {
-      score.misses[pattern] += misstated[pattern].audit.accepted(at)
-      score.false_alarms[pattern] += used - sound[pattern].audit.accepted(at)
+  for at in 0..2 * Pattern.all.size {
+    invariant acts.size == at
+    invariant every done, act in acts {
+      act.is_at(seeds, 0) and @casts(act, done, samples, seeds, used)
     }
+
+    is_sound = at >= Pattern.all.size
+    sites = if is_sound { @harmless[at - Pattern.all.size] } else { @tolerable[at] }
+    misstatement = if is_sound { @setup.harmless } else { @setup.tolerable }
+    acts.push(Act(sites, misstatement, samples, used, is_sound, proof_only(seeds)))
   }
+
+  play(edit acts, seeds, @order)
+
+  var results = Results {
+    scores: List.filled_by(@candidates.size, plan => score_of(plan, samples, acts, used)),
+  }
+
+  for pattern in 0..Pattern.all.size {
+    invariant every done in 0..pattern {
+      results.wrong_invoices[done] == trials.sum(trial => @scene(done).wrong_invoices(trial))
+    }
+
+    counts = acts[pattern].errors.wrong_invoices()
+    proof lanes_count_errors(self, trials, samples, seeds, acts[pattern], pattern, counts)
+    results.wrong_invoices[pattern] = counts[..used].sum()
+  }
+
+  proof batch_is_counted(self, trials, samples, seeds, acts, results)
+  results
+}
+
+fn seeds_for(seed: u64, trials: [Int]) -> Seeds {
+  proved require are_numbers(trials), trials.size <= lanes.width
+  claim every lane, trial in trials { result[lane] == seed_of(seed, trial) }
+
+  var seeds = [Seed { older: 0, newer: 0 }; lanes.width]
+  for lane in 0..lanes.width {
+    invariant every done in 0..min(lane, trials.size) { seeds[done] == seed_of(seed, trials[done]) }
+
+    seeds[lane] = trial_seed(seed, trials[min(lane, trials.size - 1)])
+  }
+
+  seeds
+}
+
+fn walk_for(interval: Amount, seed: u64, trials: [Int]) -> Walk {
+  proved require are_numbers(trials), trials.size <= lanes.width
+  claim result.interval == interval
+  claim every lane, trial in trials { result.start(lane) == start_of(seed, trial, interval) }
+
+  var starts = [0; lanes.width]
+  for lane in 0..lanes.width {
+    invariant every done in 0..min(lane, trials.size) {
+      starts[done] == start_of(seed, trials[done], interval)
+    }
+
+    starts[lane] = trial_start(seed, trials[min(lane, trials.size - 1)], interval)
+  }
+
+  Walk(interval, starts)
+}
+
+// Each pattern's misstated ledgers are in the first acts, and its sound ones in the rest.
+fn score_of(plan: Int, samples: Samples, acts: [Act], used: Int) -> Score {
+  proved require 0 <= used <= lanes.width, every act in acts { act.audit.is_final() }
+  claim result.adds_lanes(plan, samples, acts, used)
+
+  sizes = samples.sizes[plan][..used]
+  var score = Score {
+    plan: samples.candidates[plan],
+    invoices_checked: sizes.sum(),
+    largest_sample: max(sizes.max() else 0, 0),
+  }
+
+  for pattern in 0..Pattern.all.size {
+    invariant every done in 0..pattern { score.adds_answers(plan, done, acts, used) }
+
+    score.misses[pattern] = acts[pattern].audit.accepted(plan)
+    score.false_alarms[pattern] = used - acts[Pattern.all.size + pattern].audit.accepted(plan)
+  }
+
+  score
 }
 
 // Plants and audits every pattern in step.
 fn play(edit acts: [Act], seeds: Seeds, order: Order) {
   proved require every act in acts { act.is_at(seeds, 0) }
+  claim every at, act in acts { act.has_ended(seeds) and act.is_same((old acts)[at]) }
 
   var draws = Draws(seeds)
   while not acts.all(act => act.is_over()) {
     invariant draws.seeds == seeds
       and every act in acts { act.is_at(seeds, draws.first + block_size) }
+    invariant every at, act in acts { act.is_same((old acts)[at]) }
 
     draws.advance()
     order.amounts.prefetch_after(draws.first)
@@ -171,6 +291,8 @@ fn play(edit acts: [Act], seeds: Seeds, order: Order) {
       invariant every each in 0..acts.size {
         acts[each].is_at(seeds, if each < at { first + block_size } else { first })
       }
+
+      invariant every each in 0..acts.size { acts[each].is_same((old acts)[each]) }
 
       act.play_block(edit draws)
     }
@@ -194,7 +316,9 @@ fn Act.new(
   seeds: ProofOnly<Seeds>,
 ) -> Act {
   proved require samples.order.has_room_for(sites)
-  claim result.is_at(seeds, 0)
+  claim result.is_at(seeds, 0) and result.is_sound == is_sound
+  claim identical(result.audit.samples, samples)
+  claim identical(result.audit.planted, Planted { sites, misstatement, seeds, used })
 
   errors = Planter(sites, misstatement)
   audit = Audit(samples, errors, used, seeds)
@@ -204,7 +328,7 @@ fn Act.new(
 inline fn Act.play_block(edit self, edit draws: Draws) {
   proved require draws.first >= 0, @is_at(draws.seeds, draws.first)
   claim draws.first == old draws.first and draws.seeds == old draws.seeds
-  claim @is_at(draws.seeds, draws.first + block_size)
+  claim @is_at(draws.seeds, draws.first + block_size) and @is_same(old self)
 
   if @is_over() { return }
 
@@ -215,16 +339,27 @@ inline fn Act.play_block(edit self, edit draws: Draws) {
 // A misstated ledger is planted to the end, since the report counts its errors.
 fn Act.is_over(self) -> Bool { @errors.is_done() or (@is_sound and @audit.is_done()) }
 
-fn Score.add_samples(edit self, sizes: [Int]) {
-  for size in sizes {
-    @invoices_checked += size
-    @largest_sample = max(@largest_sample, size)
+fn Results.new(candidates: [Plan]) -> Results {
+  claim every stage: Stage {
+    if stage.candidates == candidates { result.count(stage, []) }
   }
+
+  Results { scores: candidates.map(plan => Score { plan }) }
 }
 
 fn Results.merge(edit self, other: Results) {
+  require other.scores.size == @scores.size
+  claim @is_sum(old self, other)
+
   add_counts(edit @wrong_invoices, other.wrong_invoices)
   for at, theirs in other.scores {
+    invariant @scores.size == other.scores.size
+    invariant every done in 0..at {
+      @scores[done].is_sum((old @scores)[done], other.scores[done])
+    }
+
+    invariant every later in at..@scores.size { @scores[later] == (old @scores)[later] }
+
     edit score = @scores[at]
     add_counts(edit score.misses, theirs.misses)
     add_counts(edit score.false_alarms, theirs.false_alarms)
@@ -234,5 +369,7 @@ fn Results.merge(edit self, other: Results) {
 }
 
 fn add_counts(edit counts: ByPattern, more: ByPattern) {
+  claim are_sums(counts, old counts, more)
+
   for pattern, count in more { counts[pattern] += count }
 }
