@@ -20,6 +20,12 @@ spec fn Scene.ledger(self, trial: Int, is_sound: Bool) -> Misstated {
   Misstated { amounts: @amounts, order: @order, errors }
 }
 
+spec fn Scene.is_exact(self) -> Bool {
+  every trial in 0..@setup.trials {
+    @ledger(trial, false).is_exact() and @ledger(trial, true).is_exact()
+  }
+}
+
 spec fn Scene.is_accepted(self, plan: Plan, trial: Int, is_sound: Bool) -> Bool {
   @ledger(trial, is_sound).is_accepted(plan, start_of(@setup.seed, trial, plan.interval))
 }

@@ -44,12 +44,17 @@ pub spec fn Misstated.is_accepted(self, plan: Plan, start: Int) -> Bool {
     <= plan.accept_up_to
 }
 
-// A rehearsed ledger is misstated by exactly the amount, and no invoice by more than its own.
-pub proof fn is_exact(ledger: Misstated) {
+// Whether it's misstated by exactly the amount, and no invoice by more than its own.
+pub spec fn Misstated.is_exact(self) -> Bool {
+  range_list(0, @amounts.size).sum(invoice => @error_in(invoice)) == @errors.misstatement
+    and every invoice, amount in @amounts { 0 <= @error_in(invoice) <= amount }
+}
+
+pub proof fn always_exact(ledger: Misstated) {
   require ledger.is_possible()
-  claim range_list(0, ledger.amounts.size).sum(invoice => ledger.error_in(invoice))
-    == ledger.errors.misstatement
-  claim every invoice, amount in ledger.amounts { 0 <= ledger.error_in(invoice) <= amount } by {
+  claim ledger.is_exact()
+
+  prove every invoice, amount in ledger.amounts { 0 <= ledger.error_in(invoice) <= amount } by {
     error_fits(ledger.errors, ledger.order, ledger.order.turn_of.number(invoice))
   }
 

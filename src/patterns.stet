@@ -178,7 +178,7 @@ inline fn Limits.at(self, turn: Int) -> Amount { min(@amounts.room(turn), @misst
 pub fn sites(pattern: Pattern, book: Ledger, order: Order, misstatement: Cents) -> Sites {
   require misstatement <= book.total
   proved require order.is_of(book.amounts)
-  claim order.has_room_for(result)
+  claim order.has_room_for(result) and misstatement <= result.total
 
   if misstatement == 0 { return Sites(0, :from(0), _ => 1) }
 
@@ -191,7 +191,7 @@ pub fn sites(pattern: Pattern, book: Ledger, order: Order, misstatement: Cents) 
   }
 
   wanted = min(2 * misstatement, total)
-  match pattern {
+  found = match pattern {
     :few_large => limits.whole(0, limits.count_for(wanted, rank => rank))
     :scattered => limits.whole(0, size)
     :cut_off => limits.last_in_ledger(book, order, wanted)
@@ -199,6 +199,9 @@ pub fn sites(pattern: Pattern, book: Ledger, order: Order, misstatement: Cents) 
     :under_radar => limits.whole(size - limits.count_for(wanted, rank => size - 1 - rank), size)
     :many_small => limits.shares(wanted, total)
   }
+
+  if found.total < misstatement { panic("the sites have room for the whole misstatement") }
+  found
 }
 
 // Counts invoices from the lowest rank up, until they have as much room as is wanted. Invoices of

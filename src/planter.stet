@@ -419,6 +419,24 @@ pub fn Planter.finish_block(edit self, edit draws: Draws) {
   if @done < @block_end(draws) { @plant_until(edit draws, @block_end(draws)) }
 }
 
+// Whether what each lane has left fits in the sites to come. After the last site that means that
+// its total was exact, and before then that it would be.
+pub fn Planter.is_on_course(self) -> Bool {
+  claim every seeds: Seeds {
+    if @follows(seeds) { result }
+  } by {
+    prove every lane in 0..lanes.width { 0 <= @left[lane] - @gauge.spent[lane] <= @whole } by {
+      planting.left_fits(@planting(seeds, lane), @done)
+    }
+  }
+
+  for lane, left in @left {
+    if not 0 <= left - @gauge.spent[lane] <= @whole { return false }
+  }
+
+  true
+}
+
 // Returns how many invoices are wrong in each lane, once every site has been planted.
 pub fn Planter.wrong_invoices(self) -> Row {
   claim every seeds: Seeds {
@@ -427,6 +445,5 @@ pub fn Planter.wrong_invoices(self) -> Row {
     }
   }
 
-  if @left.any(cents => cents != 0) { panic("the sites have room for the whole misstatement") }
   @error_counts
 }

@@ -30,6 +30,7 @@ fn plant(
     }
 
     planter.finish_block(edit draws)
+    expect planter.is_on_course()
   }
 
   planter.wrong_invoices()
@@ -194,4 +195,18 @@ test "an invoice's average error is its fair share, wherever it is in the ledger
     share = F64(amount * misstatement) / 1000.0
     expect (average - share).abs() < 2.0 * F64(min(amount, misstatement)) / trials.sqrt()
   }
+}
+
+test "a lane that's a cent off course is noticed, however far it has got" {
+  sites = Sites(4096, :from(0), _ => 1000)
+  var planter = Planter(sites, 300_000), draws = Draws(plain.seeds_from(5))
+  planter.drift = 0.0
+  for _ in 0..each(0, 3, 64) {
+    draws.advance()
+    planter.finish_block(edit draws)
+  }
+
+  (lane, left) = (each(0, 127), each(-1, planter.whole + 1))
+  planter.left[lane] = planter.gauge.spent[lane] + left
+  expect not planter.is_on_course()
 }

@@ -79,21 +79,20 @@ pub fn run(book: Ledger, candidates: [Plan], setup: Setup) -> Results {
   spec all_trials = range_list(0, setup.trials)
   claim result.scores.map(score => score.plan) == candidates
 
-  // Every figure is what running each trial once, by itself and to its end, would give.
+  // Every figure is what running each trial once, by itself and to its end, would give. And
+  // each trial's ledger is misstated by just the amount that's asked for.
   claim every score in result.scores { score.counts_work(book.amounts, setup.seed, all_trials) }
   spec turns = patterns.planting_order(book)
   claim every at, pattern in Pattern.all {
-    result.count_answers(
-      at,
-      Scene {
-        amounts: book.amounts,
-        order: turns,
-        tolerable: patterns.sites(pattern, book, turns, setup.tolerable),
-        harmless: patterns.sites(pattern, book, turns, setup.harmless),
-        setup,
-      },
-      all_trials,
-    )
+    scene = Scene {
+      amounts: book.amounts,
+      order: turns,
+      tolerable: patterns.sites(pattern, book, turns, setup.tolerable),
+      harmless: patterns.sites(pattern, book, turns, setup.harmless),
+      setup,
+    }
+
+    result.count_answers(at, scene, all_trials) and scene.is_exact()
   }
 
   (order, milestones) =
@@ -112,6 +111,9 @@ pub fn run(book: Ledger, candidates: [Plan], setup: Setup) -> Results {
     identical(stage.tolerable[at], patterns.sites(pattern, book, turns, setup.tolerable))
       and identical(stage.harmless[at], patterns.sites(pattern, book, turns, setup.harmless))
       and results.count_answers(at, stage.scene(at), all_trials)
+      and stage.scene(at).is_exact()
+  } by {
+    scene_is_exact(stage.scene(at))
   }
 
   results
@@ -200,6 +202,7 @@ fn Stage.play_batch(self, trials: [Int]) -> Results {
   }
 
   play(edit acts, seeds, @order)
+  if not acts.all(act => act.errors.is_on_course()) { panic("every trial's total is exact") }
 
   var results = Results {
     scores: List.filled_by(@candidates.size, plan => score_of(plan, samples, acts, used)),

@@ -335,3 +335,13 @@ proof fn batch_is_counted(
     )
   }
 }
+
+proof fn scene_is_exact(scene: Scene) {
+  require scene.ledger(0, false).is_possible(), scene.ledger(0, true).is_possible()
+  claim every trial in 0..scene.setup.trials {
+    scene.ledger(trial, false).is_exact() and scene.ledger(trial, true).is_exact()
+  } by {
+    misstated.always_exact(scene.ledger(trial, false))
+    misstated.always_exact(scene.ledger(trial, true))
+  }
+}
