@@ -91,6 +91,11 @@ fn draw_sample(book: Ledger, plan: Plan, seed: u64, out: cli.File?) {
 }
 
 fn run(options: Options) -> u8 {
+  // The report gives the amounts that were rehearsed, and the figures that came of them.
+  claim before report.findings(shown, stated, _) {
+    any rehearsal.run(_, _, setup) returned results { shown == results and stated == setup }
+  }
+
   // A plan is recommended from the rehearsal's own counts, and by the limits that were asked for.
   claim before verdict.recommend(scores, trials, limits) {
     any rehearsal.run(_, _, setup) returned results {
@@ -112,6 +117,19 @@ fn run(options: Options) -> u8 {
     (any verdict.recommend(scores, _, _) returned some(best) {
       scores.get(best) is some(score) and score.plan.interval == interval
     }) and any rehearsal.run(book, _, _) returned _ { book.amounts == amounts }
+  }
+
+  // The start comes from the seed in the report, and the report gives that start.
+  claim before sample.draw(_, interval, start) {
+    any report.heading(_, setup) returned _ {
+      any rehearsal.real_start(seed, step) returned drawn {
+        seed == setup.seed and step == interval and drawn == start
+      }
+    }
+  }
+
+  claim before report.sample_heading(_, plan, shown, _) {
+    any sample.draw(_, interval, start) returned _ { plan.interval == interval and shown == start }
   }
 
   // What's listed is that draw, and there's never a second try.

@@ -190,3 +190,13 @@ test "a ledger that repeats an invoice's number gives no sample" with scenarios 
     expect read_file("sample") is none
   })
 }
+
+test "the recommended plan draws the same sample, whatever other plans there are" with scenarios {
+  with_tool(() => {
+    (all, half, blind) = ("all,100,20\n", "half,200,0\n", "blind,1400,1400\n")
+    rows = each(half, half + all + blind, blind + all + half)
+    write_file("plans", "plan,interval,accept_up_to\n{rows}")
+    expect run_command("{certain} --out sample").stdout.contains("Recommended: half,")
+    expect read_file("sample") == certain_csv
+  })
+}

@@ -131,3 +131,25 @@ test "a large invoice at the end doesn't make a plan look safer than it is" {
   all_missed = F64(15 * 14 * 13 * 12) / F64(20 * 19 * 18 * 17)
   expect is_near(misses, 1600, all_missed * 5.0 / 6.0)
 }
+
+// The proofs and `plain_run` both take a trial's random numbers as they come.
+test "no two trials share their random numbers, with each other or with the real draw" (seed: u64) {
+  seeds = List.filled_by(50, trial => trial_seed(seed, trial))
+  starts =
+    List.filled_by(50, trial => trial_start(seed, trial, 1 << 59)) + [real_start(seed, 1 << 59)]
+  numbers =
+    starts.map(start => u64(start)) + seeds.flat_map(one => [one.older >> 5, one.newer >> 5])
+  expect Set.of(numbers).size == numbers.size
+}
+
+test "a walk is as likely to start at one cent of its interval as at any other" {
+  var real = [0; 5], rehearsed = [0; 5]
+  for n in 0..5000 {
+    real[real_start(u64(n), 5)] += 1
+    rehearsed[trial_start(1, n, 5)] += 1
+  }
+
+  for cent in 0..5 {
+    expect is_near(real[cent], 5000, 0.2) and is_near(rehearsed[cent], 5000, 0.2)
+  }
+}

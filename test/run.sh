@@ -26,6 +26,11 @@ cp "$demo/plans.csv" plans
 expect_exit 0 "$PROGRAM" ledger plans --tolerable 75000 --max-false-alarms 20 --seed 2027
 diff "$demo/report.txt" out
 
+if taskset -c 0 true 2> /dev/null; then
+  expect_exit 0 taskset -c 0 "$PROGRAM" ledger plans --tolerable 75000 --max-false-alarms 20 --seed 2027
+  diff "$demo/report.txt" out
+fi
+
 # A pipe can only be read once.
 mkfifo pipe
 cat ledger > pipe &
