@@ -139,9 +139,7 @@ inline fn Audit.pass_over(edit self, visit: ProofOnly<Visit>) {
   proved require every lane in 0..lanes.width { not @finds_error(visit, lane) }
   claim @is_right() and @visited == old @visited + 1
 
-  spec before = self
   @visited += 1
-  proof one_more_visit(before, self, visit)
 }
 
 // Adds what these lanes find in an invoice to their projections.
@@ -171,7 +169,6 @@ inline fn Audit.project(
   // Nearly all the lanes that have an error here have the same one.
   var last_error = 0, share = 0, rest = suspects, accepting = @accepting[visit.plan]
   edit projected = @projected[visit.plan]
-  proof plans.shares_grow(plan, amount, 0, 0)
   loop {
     invariant share == plan.share(amount, last_error)
     invariant @projected == before.projected.with_item_at(visit.plan, projected)
@@ -229,6 +226,7 @@ pub fn Audit.look_ahead(edit self, errors: Planter) {
 
   @look_again_at = whole / 2
   for plan, tally in @worst_to_come(errors.sites) {
+    // Under the plans so far, a lane that accepts now would accept at the end.
     invariant every done in 0..plan {
       every lane in 0..lanes.width {
         if @accepting[done].has(lane) { accepts(@samples, @planted, done, lane) }

@@ -69,11 +69,6 @@ inline fn next_tops(edit older: Limbs, edit newer: Limbs) -> [u16; group_size] {
 
   var tops = [u16(0); group_size], next = [[u16(0); group_size]; 4]
   for k in 0..group_size {
-    invariant every done in 0..k {
-      seed_in(newer, next, done) == seed_in(older, newer, done).stepped()
-        and tops[done] == seed_in(older, newer, done).rough_top()
-    }
-
     (o0, o1, o2, o3) = (older[0][k], older[1][k], older[2][k], older[3][k])
     (n0, n1, n2, n3) = (newer[0][k], newer[1][k], newer[2][k], newer[3][k])
     tops[k] = o3 +% n3
@@ -147,13 +142,9 @@ pub fn Draws.new(seeds: [Seed; lanes.width]) -> Draws {
   blank = [[u16(0); group_size]; 4]
   var groups = [Group { older: blank, newer: blank }; group_count]
   for lane, seed in seeds {
-    invariant every done in 0..lane { seed_of(groups, done) == seeds[done] }
-
-    spec earlier = groups
     edit group = groups[lane / group_size]
     split(seed.older, edit group.older, lane % group_size)
     split(seed.newer, edit group.newer, lane % group_size)
-    prove every done in 0..lane { seed_of(groups, done) == seed_of(earlier, done) }
   }
 
   Draws {
@@ -173,7 +164,6 @@ inline fn split(number: u64, edit limbs: Limbs, k: Int) {
 
   (limbs[0][k], limbs[1][k]) = (u16.wrap(number), u16.wrap(number >> 16))
   (limbs[2][k], limbs[3][k]) = (u16.wrap(number >> 32), u16.wrap(number >> 48))
-  prove joined(limbs, k) == number by bits
 }
 
 // Draws the next block.
@@ -249,10 +239,6 @@ inline fn draw_group(
   // With 8 steps unrolled, the limbs change places without being moved. If the number of tops were
   // a constant here, all the steps would be unrolled, which is slower.
   for eighth in 0..tops.size / 8 {
-    invariant every k, seed in seeds { seed_in(older, newer, k) == seed.after(first + 8 * eighth) }
-    invariant are_rough(tops, group, seeds, first, 8 * eighth, highest)
-    invariant keeps_earlier(old tops, tops, group)
-
     for offset in 0..8 {
       spec step = 8 * eighth + offset
 
@@ -303,14 +289,8 @@ inline fn add_carries(
   claim keeps_earlier(old tops, tops, group)
 
   var wrapping = u64(masks.bitmask_x32(k => highest[k] == 0xffff))
-  prove every k, seed in seeds {
-    has_bit(wrapping, k) or has_tops(tops, group * group_size + k, seed, first)
-  } by {
-    if highest[k] != 0xffff { rough_tops_do(tops, group, seeds, first, highest, k) }
-  }
 
   while wrapping != 0 {
-    invariant keeps_earlier(old tops, tops, group)
     invariant every k, seed in seeds {
       has_bit(wrapping, k) or has_tops(tops, group * group_size + k, seed, first)
     }
@@ -341,12 +321,6 @@ fn exact_tops(
   var state = start
   for step in 0..tops.size {
     invariant state == seed.after(first + step)
-    invariant every done in 0..step { is_top_of(tops[done][lane], seed.draw(first + done)) }
-    invariant every each in 0..tops.size {
-      every other in 0..lanes.width {
-        other == lane or tops[each][other] == (old tops)[each][other]
-      }
-    }
 
     tops[step][lane] = u16(state.next() >> 16)
   }
@@ -384,20 +358,12 @@ pub simd fn Draws.need_bits(edit self) {
   if replace(edit @has_bits, true) or @first < 0 { return }
 
   for group, limbs in @before {
-    invariant @bits.size == block_size
-    invariant every lane in 0..group * group_size { has_bits(@bits, lane, @seeds[lane], @first) }
-
     var older = [u64(0); group_size], newer = [u64(0); group_size]
     for k in 0..group_size {
-      invariant every done in 0..k {
-        Seed { older: older[done], newer: newer[done] } == limbs.seed(done)
-      }
-
       (older[k], newer[k]) = (joined(limbs.older, k), joined(limbs.newer, k))
     }
 
     spec base = group * group_size
-    prove every k in 0..group_size { limbs.seed(k) == seed_of(@before, base + k) }
     for step in 0..@bits.size {
       invariant @bits.size == block_size
       invariant every k in 0..group_size {
@@ -405,11 +371,6 @@ pub simd fn Draws.need_bits(edit self) {
       }
 
       invariant every lane in 0..base { has_bits(@bits, lane, @seeds[lane], @first) }
-      invariant every done in 0..step {
-        every lane in base..base + group_size {
-          @bits[done][lane] == @seeds[lane].draw(@first + done)
-        }
-      }
 
       next_row(edit @bits[step], group, edit older, edit newer)
     }
@@ -429,21 +390,6 @@ inline fn next_row(
   }
 
   for k in 0..group_size {
-    invariant every lane in 0..group * group_size { bits[lane] == (old bits)[lane] }
-    invariant every later in k..group_size {
-      older[later] == (old older)[later] and newer[later] == (old newer)[later]
-    }
-
-    invariant every done in 0..k {
-      is_step(
-        (old older)[done],
-        (old newer)[done],
-        bits[group * group_size + done],
-        older[done],
-        newer[done],
-      )
-    }
-
     bits[group * group_size + k] = next_bits(edit older[k], edit newer[k])
   }
 }

@@ -59,7 +59,6 @@ inline fn Change.read(
     return Change { kept: last_size - short / 8, added: short / 8, lines: short % 8 }
   }
 
-  proof long_code_splits(bytes, written, last_size, at - 1)
   kept = read_number(bytes, edit at, proof_only(written.kept))
   added = read_number(bytes, edit at, proof_only(written.added))
   lines = read_number(bytes, edit at, proof_only(written.lines))
@@ -70,7 +69,6 @@ inline fn read_number(bytes: [u8], edit at: Int, written: ProofOnly<Int>) -> Int
   proved require written >= 0, appears_at(bytes, leb128.encoding(written), at)
   claim result == written and at == old at + leb128.encoding(written).size
 
-  proof leb128.reads_back(bytes[at..], u64(written))
   Int(leb128.read(bytes, edit at) else panic("a label is whole"))
 }
 
@@ -124,9 +122,6 @@ pub fn Labels.push(edit self, id: [u8], line: Int) {
   @bytes.extend(id[kept..])
   spec entry = Entry { id, line }
   spec place = Place { at: bytes.size, end: @bytes.size, change, last_size: @last_id.size }
-  prove comes_after(entry, place, @last_id, @last_line, bytes.size)
-  proof one_more_is_held(bytes, @bytes, entries, places, entry, place)
-  proof one_more_is_marked(marks, @marks, entries, places, entry, place)
   (@entries, @places) = (proof_only(entries + [entry]), proof_only(places + [place]))
   @last_id.truncate(kept)
   @last_id.extend(id[kept..])
@@ -155,7 +150,6 @@ pub fn Labels.append(edit self, later: Labels, lines: Int) {
   }
 
   @bytes.extend(later.bytes)
-  proof both_are_held(bytes, entries, places, later.bytes, later.entries, later.places, lines)
   proof both_are_marked(
     @marks, marks, entries, places, later.marks, later.entries, later.places, bytes.size, lines,
   )
@@ -237,11 +231,7 @@ pub fn Labels.get(self, invoice: Int) -> Label {
 
   mark = @marks.partition_point(each => each.invoice <= invoice) - 1
   var cursor = Cursor(self, mark)
-  while cursor.next <= invoice {
-    invariant cursor.next <= invoice + 1 and cursor.mark == mark and @is_ready(cursor)
-
-    cursor.advance(self)
-  }
+  while cursor.next <= invoice { cursor.advance(self) }
 
   Label { id: cursor.id.utf8() else panic("an id is text"), line: cursor.line }
 }
@@ -259,9 +249,7 @@ inline fn Cursor.advance(edit self, labels: Labels) {
   claim labels.is_ready(self) and @next == old @next + 1 and @mark == old @mark
   claim @id == labels.entries[old @next].id and @line == labels.entries[old @next].line
 
-  prove 0 <= @next < labels.size
   spec (entry, place) = (labels.entries[@next], labels.places[@next])
-  prove is_held(labels.bytes, entry, place) and comes_after(entry, place, @id, @line, @at)
   change = Change.read(labels.bytes, edit @at, @id.size, proof_only(place.change))
   @id.truncate(change.kept)
   @id.extend(labels.bytes[@at..@at + change.added])

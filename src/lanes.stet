@@ -11,11 +11,7 @@ pub inline fn most(row: Row) -> Int {
   claim every number in row { number <= result }
 
   var high = Int.min_value()
-  for lane in 0..width {
-    invariant every done in 0..lane { row[done] <= high }
-
-    high = max(high, row[lane])
-  }
+  for lane in 0..width { high = max(high, row[lane]) }
 
   high
 }
@@ -59,7 +55,7 @@ spec fn ones_below(word: u64, end: Int) -> Int {
 
 proof fn one_more_one(word: u64, at: Int) {
   require 0 <= at < 64
-  claim ones_below(word, at + 1) == ones_below(word, at) + Int(has_bit(word, at)) by { cases at }
+  claim ones_below(word, at + 1) == ones_below(word, at) + Int(has_bit(word, at))
 }
 
 proof fn ones_are_lanes(mask: Mask, end: Int) {

@@ -16,7 +16,7 @@ pub spec fn number_at(bytes: [u8], at: Int, width: Width) -> Int {
 
 // A number is read as 8 bytes, so there have to be that many from its start.
 pub inline fn load(bytes: [u8], at: Int, width: Width) -> Int {
-  claim result == number_at(bytes, at, width) by { cases width }
+  claim result == number_at(bytes, at, width)
 
   Int(bytes.load_le64(at) & mask(width))
 }
@@ -24,7 +24,7 @@ pub inline fn load(bytes: [u8], at: Int, width: Width) -> Int {
 // Writes a number, and zeros over what follows it, up to 8 bytes from its start.
 pub inline fn store_last(edit bytes: [u8], at: Int, width: Width, number: Int) {
   proved require 0 <= number < 1 << (8 * width)
-  claim number_at(bytes, at, width) == number by { cases width }
+  claim number_at(bytes, at, width) == number
   claim 0 <= at <= bytes.size - 8 and bytes[..at] == (old bytes)[..at]
 
   bytes.store_le64(at, u64(number))
@@ -34,8 +34,6 @@ pub proof fn same_number(a: [u8], a_at: Int, b: [u8], b_at: Int, width: Width) {
   require 0 <= a_at <= a.size - width, 0 <= b_at <= b.size - width
   require every k in 0..width { a[a_at + k] == b[b_at + k] }
   claim number_at(a, a_at, width) == number_at(b, b_at, width)
-
-  prove a[a_at..a_at + width] == b[b_at..b_at + width]
 }
 
 inline fn mask(width: Width) -> u64 { ((u64(1) << (4 * width)) <<% (4 * width)) -% 1 }
@@ -65,25 +63,13 @@ pub inline fn Packed.set(edit self, at: Int, number: Int) {
   claim @size == old @size and @number(at) == number
   claim every other in 0..@size { other == at or @number(other) == (old self).number(other) }
 
-  spec before = @bytes
   store(edit @bytes, at * @width, @width, u64(number))
-  prove every other in 0..@size {
-    other == at
-      or number_at(@bytes, other * @width, @width) == number_at(before, other * @width, @width)
-  } by {
-    prove other * @width + @width <= at * @width or at * @width + @width <= other * @width
-    if other * @width + @width <= before.size {
-      same_number(@bytes, other * @width, before, other * @width, @width)
-    }
-  }
 }
 
 inline fn store(edit bytes: [u8], at: Int, width: Width, number: u64) {
   proved require number <= mask(width)
-  claim number_at(bytes, at, width) == number by { cases width }
-  claim every k in 0..bytes.size { at <= k < at + width or bytes[k] == (old bytes)[k] } by {
-    cases width
-  }
+  claim number_at(bytes, at, width) == number
+  claim every k in 0..bytes.size { at <= k < at + width or bytes[k] == (old bytes)[k] }
 
   others = bytes.load_le64(at) & ~mask(width)
   bytes.store_le64(at, others | number)

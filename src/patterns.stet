@@ -55,9 +55,7 @@ pub fn planting_order(book: Ledger) -> Order {
   position_bits = u64(amounts.size).bit_width()
   if u64(largest).bit_width() + position_bits > 63 {
     var invoices = List.filled_by(amounts.size, invoice => invoice)
-    spec unsorted = invoices
     invoices.sort_by_int(invoice => -amounts[invoice])
-    proof keys_stay_apart(invoices, unsorted, -1)
     return order_from(invoices, -1, invoice => amounts[invoice], proof_only(amounts))
   }
 
@@ -91,9 +89,6 @@ spec fn are_positions(keys: [Int], mask: Int) -> Bool {
 proof fn keys_stay_apart(keys: [Int], unsorted: [Int], mask: Int) {
   require is_permutation(keys, unsorted), every at, key in unsorted { key & mask == at }
   claim are_positions(keys, mask)
-
-  permutation_distinct(keys, unsorted, key => key & mask)
-  prove every invoice in 0..keys.size { keys.has(unsorted[invoice]) }
 }
 
 // There's a key for each turn, which gives the amount, and has the invoice in its masked bits.
@@ -131,11 +126,6 @@ fn turns_by_invoice(keys: [Int], mask: Int) -> Packed {
 
   var turns = Packed.zeros(keys.size, keys.size)
   for turn, key in keys {
-    invariant turns.size == keys.size
-    invariant every done in 0..turn {
-      0 <= keys[done] & mask < keys.size and turns.number(keys[done] & mask) == done
-    }
-
     if keys.get(turn + 32) is some(later) { turns.prefetch(later & mask) }
     turns.set(key & mask, turn)
   }
@@ -152,8 +142,6 @@ fn sort_in_halves(edit keys: [Int], shortest: Int = 100_000) {
   middle = List.filled_by(255, at => keys[at * keys.size / 255]).sorted()[127]
   var below = 0
   for at in 0..keys.size {
-    invariant is_permutation(keys, old keys)
-
     key = keys[at]
     (keys[at], keys[below]) = (keys[below], key)
     below += Int(key < middle)

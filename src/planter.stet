@@ -80,7 +80,6 @@ pub fn Planter.new(sites: Sites, misstatement: Cents) -> Planter {
       result.planting(seeds, lane).left(0) == misstatement
         and stays_open(result.planting(seeds, lane), 0, Int.max_value())
     } by {
-      planting.left_fits(result.planting(seeds, lane), 0)
       starts_open(result.planting(seeds, lane), 0, Int.max_value())
     }
   }
@@ -143,7 +142,6 @@ fn Planter.plant_until(edit self, edit draws: Draws, end: Int) {
 
   rooms = @sites.block(draws.first)
   loop {
-    invariant draws.first == old draws.first and draws.seeds == old draws.seeds
     invariant @is_in(draws) and @done < end
 
     if not @try_stretch(draws, rooms) {
@@ -188,9 +186,7 @@ simd fn open_down_to(left: Row, whole: Int) -> Int {
 
   simd512.enable()
   var needed = 0
-  for lane, cents in left {
-    invariant needed >= 0 and every done in 0..lane { is_open(left[done], whole, needed) }
-
+  for cents in left {
     needed = max(needed, if cents == 0 { 0 } else { max(cents, whole - cents) })
   }
 
@@ -355,11 +351,6 @@ pub inline fn Planter.suspects(edit self, edit draws: Draws, site: Int, among: M
   }
 
   tops = draws.tops[site - draws.first]
-  prove every lane in 0..lanes.width {
-    tops[lane] < @stretch.ceilings[lane] or @planting(draws.seeds, lane).error(site) == 0
-  } by {
-    prove is_top_of(tops[lane], draws.seeds[lane].draw(site))
-  }
 
   Mask.of(lane => tops[lane] < @stretch.ceilings[lane]).in_both(among)
 }
@@ -394,7 +385,6 @@ pub inline fn Planter.error(self, draws: Draws, site: Int, lane: Int) -> Cents {
 
   step = site - draws.first
   if draws.tops[step][lane] < @stretch.floors[lane] {
-    prove is_top_of(draws.tops[step][lane], draws.seeds[lane].draw(site))
     return @stretch.least + @stretch.excess[step - @stretch.first]
   }
 

@@ -70,7 +70,7 @@ proof fn errors_add_up(planting: Planting, end: Int) {
   claim range_list(0, end).sum(site => planting.error(site))
     == planting.misstatement - planting.left(end)
 
-  if end > 0 { errors_add_up(planting, end - 1) } else { unfold planting.left(0) }
+  if end > 0 { errors_add_up(planting, end - 1) }
 }
 
 pub proof fn left_fits(planting: Planting, site: Int) {
@@ -78,13 +78,7 @@ pub proof fn left_fits(planting: Planting, site: Int) {
   claim 0 <= planting.left(site) <= room_from(planting.rooms, site) <= money.max_cents
   claim site > 0 or planting.left(site) == planting.misstatement
 
-  unfold planting.left(site)
-  if site > 0 {
-    left_fits(planting, site - 1)
-    (room, whole) = (planting.rooms[site - 1], room_from(planting.rooms, site - 1))
-    prove whole == room + room_from(planting.rooms, site)
-    unfold fair_error(planting.left(site - 1), room, whole, planting.seed.draw(site - 1))
-  }
+  if site > 0 { left_fits(planting, site - 1) }
 }
 
 // All that a proof needs to know about one site.
@@ -98,11 +92,6 @@ pub proof fn plant_site(planting: Planting, site: Int) {
   claim whole == room + room_from(planting.rooms, site + 1)
   claim planting.wrong_before(site + 1)
     == planting.wrong_before(site) + Int(planting.error(site) > 0)
-
-  left_fits(planting, site)
-  unfold planting.left(site + 1)
-  prove whole == room + room_from(planting.rooms, site + 1)
-  unfold fair_error(left, room, whole, planting.seed.draw(site))
 }
 
 // The choice needs no multiplication.
@@ -115,6 +104,5 @@ pub proof fn by_odds(left: Int, room: Int, whole: Int, bits: u32) {
     == if scaled(bits, whole) < odds { min(room, left) } else { max(left - rest, 0) }
 
   (most, least) = (min(room, left), max(left - rest, 0))
-  prove left * room - least * whole == odds * (most - least) by { cases left <= room, left <= rest }
-  unfold fair_error(left, room, whole, bits)
+  prove left * room - least * whole == odds * (most - least)
 }

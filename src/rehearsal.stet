@@ -125,8 +125,6 @@ fn Stage.play_all(self) -> Results {
 
   var results = Results(@candidates), first = 0
   while first < @setup.trials {
-    invariant 0 <= first <= @setup.trials and results.count(self, range_list(0, first))
-
     end = min(first + wave_size, @setup.trials)
     trials = in_order_of_start(@setup.seed, first, end - first)
     wave = @play_wave(trials)
@@ -134,7 +132,6 @@ fn Stage.play_all(self) -> Results {
     spec before = results
     results.merge(wave)
     proof counts_join(before, wave, results, self, range_list(0, first), range_list(first, end))
-    prove range_list(0, first) + range_list(first, end) == range_list(0, end)
     first = end
   }
 
@@ -155,7 +152,6 @@ fn Stage.play_wave(self, trials: [Int]) -> Results {
     spec (before, done) = (results, trials[..at * lanes.width])
     results.merge(part)
     proof counts_join(before, part, results, self, done, batch_of(trials, at))
-    prove done + batch_of(trials, at) == trials[..min((at + 1) * lanes.width, trials.size)]
   }
 
   results
@@ -172,7 +168,6 @@ fn in_order_of_start(seed: u64, first: Int, count: Size) -> List<Int> {
 
   fractions = List.filled_by(count, at => trial_start(seed, first + at, 1 << 20))
   var trials = List.filled_by(count, at => first + at)
-  prove trials == range_list(first, first + count)
   trials.sort_by_int(trial => fractions[trial - first])
   trials
 }
@@ -228,8 +223,6 @@ fn seeds_for(seed: u64, trials: [Int]) -> Seeds {
 
   var seeds = [Seed { older: 0, newer: 0 }; lanes.width]
   for lane in 0..lanes.width {
-    invariant every done in 0..min(lane, trials.size) { seeds[done] == seed_of(seed, trials[done]) }
-
     seeds[lane] = trial_seed(seed, trials[min(lane, trials.size - 1)])
   }
 
@@ -282,20 +275,13 @@ fn play(edit acts: [Act], seeds: Seeds, order: Order) {
 
   var draws = Draws(seeds)
   while not acts.all(act => act.is_over()) {
-    invariant draws.seeds == seeds
-      and every act in acts { act.is_at(seeds, draws.first + block_size) }
-    invariant every at, act in acts { act.is_same((old acts)[at]) }
-
     draws.advance()
     order.amounts.prefetch_after(draws.first)
     spec first = draws.first
     for at, edit act in acts {
-      invariant draws.seeds == seeds and draws.first == first
       invariant every each in 0..acts.size {
         acts[each].is_at(seeds, if each < at { first + block_size } else { first })
       }
-
-      invariant every each in 0..acts.size { acts[each].is_same((old acts)[each]) }
 
       act.play_block(edit draws)
     }
@@ -356,13 +342,6 @@ fn Results.merge(edit self, other: Results) {
 
   add_counts(edit @wrong_invoices, other.wrong_invoices)
   for at, theirs in other.scores {
-    invariant @scores.size == other.scores.size
-    invariant every done in 0..at {
-      @scores[done].is_sum((old @scores)[done], other.scores[done])
-    }
-
-    invariant every later in at..@scores.size { @scores[later] == (old @scores)[later] }
-
     edit score = @scores[at]
     add_counts(edit score.misses, theirs.misses)
     add_counts(edit score.false_alarms, theirs.false_alarms)

@@ -109,7 +109,6 @@ fn sample_rows(book: Ledger, plan: Plan, selected: [Int]) -> List<List<Text>> {
   var rows: List<List<Text>> = [["invoice", "amount", "line", "selected"]]
   for at, invoice in selected {
     invariant rows.size == at + 1
-    invariant every done in 0..at { starts_row(rows[done + 1], book, selected[done]) }
 
     label = book.labels.get(invoice)
     amount = book.amounts[invoice]

@@ -33,9 +33,7 @@ inline fn unpack(packed: Int, plan_bits: PlanBits) -> Visit {
 }
 
 inline fn with_turn(packed: Int, turn: Int, plan_bits: PlanBits) -> Int {
-  claim unpack(result, plan_bits) == Visit { ..unpack(packed, plan_bits), turn } by {
-    cases plan_bits
-  }
+  claim unpack(result, plan_bits) == Visit { ..unpack(packed, plan_bits), turn }
 
   low_bits = plan_bits + 16
   (turn << low_bits) | (packed & ((1 << low_bits) - 1))
@@ -115,19 +113,14 @@ pub fn Samples.new(
       }
     }
   } by {
-    prove result.match_draw(route.amounts, plan, lane)
     large_is_drawn(route.amounts, order, walk, lane, invoice)
   }
 
   plan_bits: PlanBits = u64(candidates.size).bit_width()
-  prove candidates.size <= 1 << plan_bits
   var packed = List<Int>(), sizes = List<Row>()
   for plan, walk in walks {
     invariant sizes.size == plan
     invariant every visit in unpacked(packed, plan_bits) { visit.fits(plan) }
-    invariant every done in 0..plan {
-      is_walked(unpacked(packed, plan_bits), sizes[done], route.amounts, done, walks[done])
-    }
 
     spec before = unpacked(packed, plan_bits)
     sizes.push(add_visits(edit packed, route, walk, plan, plan_bits))
@@ -147,10 +140,7 @@ pub fn Samples.new(
 
   // The turns replace the invoices in a loop of their own, where many can be loaded at once.
   spec walked = unpacked(packed, plan_bits)
-  spec given = packed
   for at, edit visit in packed {
-    invariant packed.size == given.size
-      and every later in at..packed.size { packed[later] == given[later] }
     invariant every done in 0..at {
       is_renamed(walked[done], unpack(packed[done], plan_bits), order)
     }
@@ -193,10 +183,8 @@ simd fn add_visits(
 
   simd512.enable()
   spec (amounts, before) = (route.amounts, unpacked(packed, plan_bits))
-  proof none_by(before, plan, walk)
   var tally = Tally.new(), position = Position.start(walk, route)
   loop {
-    invariant position.is_on(walk, amounts) and adds_to(before, unpacked(packed, plan_bits), plan)
     invariant every lane in 0..lanes.width {
       turns_in(unpacked(packed, plan_bits), plan, walk, lane)
           == walk.selection(amounts, lane, position.passed)

@@ -90,29 +90,10 @@ inline fn pack_block(edit excess: List<u8>, rooms: [Amount], least: Amount) -> W
   width = packed.width_for(rooms[0] - least)
   var bytes = [u8(0); 8 * block_size]
   for step, room in rooms {
-    invariant every done in 0..step {
-      rooms[done] == least + packed.number_at(bytes, done * width, width)
-    }
-
-    spec before = bytes
     packed.store_last(edit bytes, step * width, width, room - least)
-    prove every done in 0..step {
-      packed.number_at(bytes, done * width, width) == packed.number_at(before, done * width, width)
-    } by {
-      prove done * width + width <= step * width
-      packed.same_number(bytes, done * width, before, done * width, width)
-    }
   }
 
-  spec start = excess.size
   excess.extend(bytes[..block_size * width])
-  prove every step in 0..rooms.size {
-    packed.number_at(excess, start + step * width, width)
-      == packed.number_at(bytes, step * width, width)
-  } by {
-    prove step * width + width <= block_size * width
-    packed.same_number(excess, start + step * width, bytes, step * width, width)
-  }
 
   width
 }
@@ -154,11 +135,7 @@ pub inline fn Sites.find(self, turn: Int, edit cursor: Int) -> Int? {
   match @turns {
     :from(first) => if first <= turn < first + @size { turn - first } else { none }
     :only(turns) => {
-      while cursor < turns.size and turns[cursor] < turn {
-        invariant if is_in_order { @starts_by(cursor, turn) }
-
-        cursor += 1
-      }
+      while cursor < turns.size and turns[cursor] < turn { cursor += 1 }
 
       if turns.get(cursor) == turn { cursor } else { none }
     }
@@ -189,7 +166,6 @@ pub inline fn Sites.block(self, first: Int) -> Rooms {
     excess: @excess[heading.excess_at..next.excess_at + 8],
   }
 
-  proof if first >= 0 and first % block_size == 0 { block_is_read(self, first, rooms) }
   rooms
 }
 
@@ -225,19 +201,9 @@ pub inline fn Rooms.excess_over<size>(self, first: Int, least: Amount, edit exce
   less = u16(least - @least)
   if @width == 1 {
     bytes = @excess[first..][..size]
-    for step in 0..size {
-      invariant every done in 0..step { @exceeds(first + done, least, excess[done]) }
-
-      prove @room(first + step) == @least + bytes[step]
-      excess[step] = u16(bytes[step]) -% less
-    }
+    for step in 0..size { excess[step] = u16(bytes[step]) -% less }
   } else {
     bytes = @excess[2 * first..][..2 * size]
-    for step in 0..size {
-      invariant every done in 0..step { @exceeds(first + done, least, excess[done]) }
-
-      prove @room(first + step) == @least + bytes.load_le16(2 * step)
-      excess[step] = bytes.load_le16(2 * step) -% less
-    }
+    for step in 0..size { excess[step] = bytes.load_le16(2 * step) -% less }
   }
 }

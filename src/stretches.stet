@@ -61,7 +61,6 @@ simd fn Planter.try_stretch(edit self, draws: Draws, rooms: Rooms) -> Bool {
   }
 
   largest = rooms.at(first)
-  prove largest == @sites.rooms[@done]
   if not @gauge.lasts(@done, @whole, largest) {
     @set_gauge(largest, proof_only(draws.seeds))
     if not @gauge.lasts(@done, @whole, largest) { return false }
@@ -103,7 +102,6 @@ fn Planter.terms(self, largest: Amount) -> Terms? {
     return none
   }
 
-  prove 15 * (largest * size) <= least_rest by { cases size == 16, size == 32 }
   Terms {
     last_site: @done + u16.max_value(),
     least_rest,
@@ -143,9 +141,6 @@ simd fn Planter.set_gauge(edit self, largest: Amount, seeds: ProofOnly<Seeds>) {
   @gauge.terms = @terms(largest) else return
   @gauge.is_set = true
   to_level = level_per_cent(@gauge.terms.fine_bits, @whole)
-  prove every site in @done..@sites.size { @gauge.terms.cover(@sites.rooms[site]) } by {
-    covers_less(@gauge.terms, largest, @sites.rooms[site])
-  }
 
   for lane, left in @left {
     invariant every done in 0..lane {
@@ -302,7 +297,6 @@ inline fn Gauge.spend(
 
   var levels = [u16(0); lanes.width]
   for lane in 0..lanes.width {
-    invariant every later in lane..lanes.width { @spent[later] == (old @spent)[later] }
     invariant every done in 0..lane {
       spent_before[done] == (old @spent)[done]
         and @spent[done]
@@ -320,15 +314,6 @@ inline fn Gauge.spend(
   Terms { rise, fine_bits, .. } = @terms
   var floors = [u16(0); lanes.width]
   for lane, level in levels {
-    invariant every later in lane..lanes.width {
-      @error_counts[later] == (old @error_counts)[later]
-    }
-
-    invariant every done in 0..lane {
-      has_spent(old self, self, done, guess, least, to_level, floors[done])
-        and kept_floors[done] == floors[done]
-    }
-
     floor = floor_of(level, rise, fine_bits)
     floors[lane] = if guess.counts[lane] > guess.max_count { 0 } else { floor }
     (kept_floors[lane], @levels[lane]) = (floors[lane], level)
@@ -403,7 +388,6 @@ inline fn guess_errors<size>(
     prove every lane in 0..lanes.width { guess.is_true(lane, tops, excess, ceilings[lane]) } by {
       count = count_below(tops, lane, ceilings[lane], size)
       prove counts[lane] == shared_sums[lane] / unit and sums[lane] == shared_sums[lane] % unit
-      prove counts[lane] >= count
       if count <= max_count {
         sum_fits(tops, excess, lane, ceilings[lane], spread, unit - 1)
       }
@@ -500,7 +484,6 @@ simd fn Planter.replant(
     // The guess is taken back just as it was added, which is right even if that wrapped.
     edit count = @gauge.error_counts[lane]
     count = count -% guessed_counts[lane] +% u16(exact.count)
-    prove @is_gauged(seeds, lane)
   }
 }
 
@@ -604,7 +587,6 @@ inline fn steps_below(tops: [Shorts], lane: Int, ceiling: u16) -> u64 {
   for at, row in reverse tops {
     invariant every k in 0..64 { has_bit(steps, k) == is_below(tops, lane, ceiling, at + k) }
 
-    proof one_more_bit(steps, row[lane] < ceiling)
     steps = steps +% steps +% u64(row[lane] < ceiling)
   }
 

@@ -40,8 +40,6 @@ pub fn Milestones.new(amounts: [Amount]) -> Milestones {
     invariant are_true(list, gap_bits, amounts)
 
     while list.size << gap_bits < before + amount {
-      invariant before <= list.size << gap_bits and are_true(list, gap_bits, amounts)
-
       list.push(Milestone { invoice, total: before })
     }
 
@@ -103,28 +101,17 @@ pub fn Walk.new(interval: Amount, starts: Row) -> Walk {
 
   var landings = [0; 2 * lanes.width]
   for place in 0..2 * lanes.width {
-    invariant every done in 0..place {
-      landings[done]
-        == if done < lanes.width {
-          starts[queue[done]]
-        } else {
-          starts[queue[done - lanes.width]] + interval
-        }
-    }
-
     lane = queue[place % lanes.width]
     landings[place] = starts[lane] + place / lanes.width * interval
   }
 
   var places = [u8(0); lanes.width]
   for place, lane in queue {
-    invariant every each in places { each < lanes.width }
     invariant every done in 0..place { queue[Int(places[queue[done]])] == queue[done] }
 
     places[lane] = u8(place)
   }
 
-  prove every lane in 0..lanes.width { queue.has(lane) }
   Walk { interval, landings, places }
 }
 
@@ -146,7 +133,6 @@ inline fn Walk.count_before(self, first: Int, end: Int) -> Int {
   var count = 0
   while count < lanes.width {
     invariant count % 8 == 0 and 0 <= count <= lanes.width
-    invariant count == 0 or @landings[first + count - 1] < end
 
     next = @landings[first + count..first + count + 8]
     var more = 0
@@ -222,7 +208,6 @@ pub inline fn Position.advance(edit self, walk: Walk, route: Route) -> Stop? {
   // Every lane lands in an invoice once for each whole interval in it, and some land once more.
   if count == lanes.width {
     @lap += (total - landing - 1) / walk.interval * walk.interval
-    proof whole_laps(lap, total - landing - 1, walk.interval)
     count = walk.count_before(@first, total - @lap)
   }
 
@@ -289,12 +274,8 @@ pub inline fn Tally.add(edit self, run: Run, number: Int) {
     }
   }
 
-  spec before = @changes
   @changes[Int(run.first)] += number
-  spec between = @changes
   @changes[Int(run.first) + run.count] -= number
-  proof sums_move(before, between, Int(run.first), number)
-  proof sums_move(between, @changes, run.first + run.count, -number)
 }
 
 // Returns each lane's total, for runs that came from this walk.

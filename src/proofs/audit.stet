@@ -102,9 +102,7 @@ spec fn Audit.has_projected(
 
 proof fn no_site_no_error(planted: Planted, turn: Int) {
   require every site in 0..planted.sites.size { planted.sites.turn_at(site) != turn }
-  claim every lane in 0..lanes.width { planted.errors(lane).at(turn) == 0 } by {
-    misstated.error_at_turn(planted.errors(lane), turn)
-  }
+  claim every lane in 0..lanes.width { planted.errors(lane).at(turn) == 0 }
 }
 
 proof fn errors_at_site(planted: Planted, errors: Planter, site: Int) {
@@ -148,7 +146,6 @@ proof fn found_is_bounded(
   claim samples.candidates[plan].share(amount, 0) == 0
 
   misstated.error_fits(planted.errors(lane), samples.order, turn)
-  plans.shares_grow(samples.candidates[plan], amount, planted.errors(lane).at(turn), most)
 }
 
 proof fn projection_grows(
@@ -215,17 +212,7 @@ proof fn one_more_visit(before: Audit, after: Audit, visit: Visit) {
       )
     }
   } by {
-    prove answer_is_right(
-      samples,
-      planted,
-      plan,
-      lane,
-      before.visited,
-      before.projected[plan][lane],
-      before.accepting[plan].has(lane),
-    )
     projection_grows(samples, planted, plan, lane, after.visited, samples.visits().size)
-    found_is_bounded(samples, planted, plan, lane, visit.turn, planted.errors(lane).at(visit.turn))
   }
 }
 
@@ -301,9 +288,7 @@ proof fn nothing_more(audit: Audit, plan: Int, lane: Int, to: Int) {
   if to > audit.visited {
     nothing_more(audit, plan, lane, to - 1)
     turn = samples.visits()[to - 1].turn
-    prove turn >= samples.visits()[audit.visited].turn
     no_site_no_error(planted, turn)
-    found_is_bounded(samples, planted, plan, lane, turn, 0)
   }
 }
 
@@ -325,10 +310,7 @@ proof fn projects_turns(samples: Samples, planted: Planted, plan: Int, lane: Int
     == turns_in(visits[..end], plan, samples.walks[plan], lane)
       .sum(turn => found(samples, planted, plan, lane, turn))
 
-  if end > 0 {
-    projects_turns(samples, planted, plan, lane, end - 1)
-    prove visits[..end] == visits[..end - 1] + [visits[end - 1]]
-  }
+  if end > 0 { projects_turns(samples, planted, plan, lane, end - 1) }
 }
 
 proof fn projects_selection(
@@ -347,11 +329,6 @@ proof fn projects_selection(
   )
 
   projects_turns(samples, planted, plan, lane, samples.visits().size)
-  permutation_sum(
-    turns_in(samples.visits(), plan, samples.walks[plan], lane),
-    turns_of(drawn, samples.order),
-    turn => found(samples, planted, plan, lane, turn),
-  )
 
   prove every invoice in drawn { 0 <= invoice < amounts.size }
   sum_same(

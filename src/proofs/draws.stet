@@ -20,11 +20,6 @@ spec fn is_step(older: u64, newer: u64, bits: u32, next_older: u64, next_newer: 
 // The next draw's top 16 bits, without the carry into them.
 spec fn Seed.rough_top(self) -> u16 { u16(@older >> 48) +% u16(@newer >> 48) }
 
-proof fn rough_top_does(seed: Seed) {
-  require seed.rough_top() != 0xffff
-  claim is_top_of(seed.rough_top(), seed.bits())
-}
-
 // Whether a group's lanes have their rough tops in the first `count` rows, and none above
 // `highest`.
 spec fn are_rough(
@@ -44,25 +39,6 @@ spec fn are_rough(
           and tops[step][group * group_size + k] <= highest[k]
       }
     }
-}
-
-proof fn rough_tops_do(
-  tops: [Shorts],
-  group: Int,
-  seeds: [Seed],
-  first: Int,
-  highest: [u16; group_size],
-  k: Int,
-) {
-  require are_rough(tops, group, seeds, first, tops.size, highest)
-  require 0 <= k < group_size, highest[k] != 0xffff
-  claim has_tops(tops, group * group_size + k, seeds[k], first)
-
-  prove every step in 0..tops.size {
-    is_top_of(tops[step][group * group_size + k], seeds[k].draw(first + step))
-  } by {
-    rough_top_does(seeds[k].after(first + step))
-  }
 }
 
 // Whether the lanes before this group's are as they were.

@@ -64,11 +64,4 @@ proof fn sum_fits(tops: [Shorts], excess: [u16], lane: Int, ceiling: u16, spread
   claim excess_below(tops, excess, lane, ceiling, tops.size) <= limit
 
   excess_is_bounded(tops, excess, lane, ceiling, spread, tops.size)
-  prove count * spread <= limit / max(spread, 1) * spread
-}
-
-proof fn one_more_bit(bits: u64, is_set: Bool) {
-  spec more = bits +% bits +% u64(is_set)
-  claim has_bit(more, 0) == is_set
-  claim every k in 1..64 { has_bit(more, k) == has_bit(bits, k - 1) }
 }

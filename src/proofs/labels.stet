@@ -13,16 +13,6 @@ spec fn Change.code(self, last_size: Int) -> [u8] {
   [u8(0)] + leb128.encoding(@kept) + leb128.encoding(@added) + leb128.encoding(@lines)
 }
 
-proof fn long_code_splits(bytes: [u8], change: Change, last_size: Int, at: Int) {
-  require change.is_valid(), not change.is_short(last_size)
-  require appears_at(bytes, change.code(last_size), at)
-
-  spec (kept, added) = (leb128.encoding(change.kept), leb128.encoding(change.added))
-  claim appears_at(bytes, kept, at + 1)
-  claim appears_at(bytes, added, at + 1 + kept.size)
-  claim appears_at(bytes, leb128.encoding(change.lines), at + 1 + kept.size + added.size)
-}
-
 // Where a label's bytes are, and the change that they start with.
 spec data Place { at: Int, end: Int, change: Change, last_size: Int }
 
@@ -104,85 +94,6 @@ spec fn moved_along(places: [Place], offset: Int) -> [Place] {
   places.map(place => place.moved(offset))
 }
 
-proof fn is_held_before(bytes: [u8], more: [u8], entry: Entry, place: Place) {
-  require is_held(bytes, entry, place)
-  claim is_held(bytes + more, entry, place)
-}
-
-proof fn is_held_after(earlier: [u8], bytes: [u8], entry: Entry, place: Place, line: Int) {
-  require is_held(bytes, entry, place)
-  claim is_held(earlier + bytes, Entry { id: entry.id, line }, place.moved(earlier.size))
-}
-
-proof fn one_more_is_held(
-  bytes: [u8],
-  longer: [u8],
-  entries: [Entry],
-  places: [Place],
-  entry: Entry,
-  place: Place,
-) {
-  require are_held(bytes, entries, places), is_held(longer, entry, place)
-  require bytes.is_prefix_of(longer)
-  claim are_held(longer, entries + [entry], places + [place])
-
-  prove longer == bytes + longer[bytes.size..]
-  prove every i in 0..entries.size { is_held(longer, entries[i], places[i]) } by {
-    is_held_before(bytes, longer[bytes.size..], entries[i], places[i])
-  }
-}
-
-proof fn one_more_is_marked(
-  marks: [Mark],
-  now: [Mark],
-  entries: [Entry],
-  places: [Place],
-  entry: Entry,
-  place: Place,
-) {
-  require are_marked(marks, entries, places), places.size == entries.size
-  require if now.size == marks.size + 1 {
-    now[..marks.size] == marks
-      and now[marks.size].invoice == entries.size
-      and is_start(now[marks.size], entries + [entry], places + [place])
-  } else {
-    now == marks and is_linked(entries + [entry], places + [place], entries.size)
-  }
-
-  claim are_marked(now, entries + [entry], places + [place])
-
-  prove every i in 0..entries.size {
-    if is_linked(entries, places, i) { is_linked(entries + [entry], places + [place], i) }
-  }
-}
-
-proof fn both_are_held(
-  bytes: [u8],
-  entries: [Entry],
-  places: [Place],
-  later_bytes: [u8],
-  later_entries: [Entry],
-  later_places: [Place],
-  lines: Int,
-) {
-  require are_held(bytes, entries, places), are_held(later_bytes, later_entries, later_places)
-
-  spec all_entries = entries + moved_down(later_entries, lines)
-  spec all_places = places + moved_along(later_places, bytes.size)
-  claim are_held(bytes + later_bytes, all_entries, all_places)
-
-  prove every i in 0..all_entries.size {
-    is_held(bytes + later_bytes, all_entries[i], all_places[i])
-  } by {
-    if i < entries.size {
-      is_held_before(bytes, later_bytes, entries[i], places[i])
-    } else {
-      k = i - entries.size
-      is_held_after(bytes, later_bytes, later_entries[k], later_places[k], all_entries[i].line)
-    }
-  }
-}
-
 // Whether `all` is `marks` and then `later`, moved past so many labels, bytes and lines.
 spec fn are_moved(
   all: [Mark],
@@ -220,28 +131,7 @@ proof fn both_are_marked(
   spec all_places = places + moved_along(later_places, offset)
   claim are_marked(all, all_entries, all_places)
 
-  prove every m in 0..all.size { is_start(all[m], all_entries, all_places) } by {
-    if m < marks.size {
-      prove is_start(marks[m], entries, places)
-    } else {
-      prove is_start(later[m - marks.size], later_entries, later_places)
-    }
-  }
-
-  prove every m in 0..all.size {
-    every i in all[m].invoice + 1..end_of(all, m, all_entries.size) {
-      is_linked(all_entries, all_places, i)
-    }
-  } by {
-    if m < marks.size {
-      prove end_of(all, m, all_entries.size) == end_of(marks, m, entries.size)
-      prove is_linked(entries, places, i)
-    } else {
-      k = m - marks.size
-      prove end_of(all, m, all_entries.size) == entries.size + end_of(later, k, later_entries.size)
-      prove is_linked(later_entries, later_places, i - entries.size)
-    }
-  }
+  prove every m in 0..all.size { is_start(all[m], all_entries, all_places) }
 }
 
 spec fn precedes(a: [u8], b: [u8]) -> Bool { a.size < b.size or (a.size == b.size and a < b) }
@@ -253,10 +143,6 @@ spec fn ascend(entries: [Entry]) -> Bool {
 proof fn ascending_ids_differ(entries: [Entry]) {
   require ascend(entries)
   claim all_differ(entries)
-
-  prove every later in 0..entries.size {
-    every earlier in 0..later { precedes(entries[earlier].id, entries[later].id) }
-  }
 }
 
 spec fn are_distinct(hashes: [u64]) -> Bool {

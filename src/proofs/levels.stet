@@ -38,10 +38,8 @@ proof fn level_is_near(terms: Terms, left: Int, spent: i32, whole: Cents) {
   claim terms.is_level(level, left - spent, whole)
 
   unit = 65_536 << terms.fine_bits
-  prove left <= whole and left * unit <= 57_344 * whole by { cases terms.fine_bits }
   level_is_high_enough(left, spent, unit, whole)
   if level > 0 { level_is_low_enough(left, spent, unit, whole, Int(level)) }
-  unfold terms.is_level(level, left - spent, whole)
 }
 
 proof fn level_is_high_enough(left: Int, spent: i32, unit: Int, whole: Int) {
@@ -57,8 +55,6 @@ proof fn level_is_low_enough(left: Int, spent: i32, unit: Int, whole: Int, level
   require 65_536 <= unit <= 16_777_216, left * unit <= 57_344 * whole, 1 <= level <= 65_535
   require F32(level) <= (F32(left) - F32(spent)).mul_add(F32(unit) / F32(whole), -0.0625)
   claim 64 * level * whole + whole < 64 * (left - spent) * unit
-
-  prove F32(left) - F32(spent) > 0.0 and spent < left
 }
 
 proof fn scaled_is_near(bits: u32, limit: Int) {
@@ -68,10 +64,7 @@ proof fn scaled_is_near(bits: u32, limit: Int) {
 
   dropped = max(u64(limit).bit_width() - 32, 0)
   cut = limit / (1 << dropped) * (1 << dropped)
-  prove 0 <= dropped < 30
-  prove 0 <= cut <= limit and (limit - cut) * (1 << 31) <= limit by { cases dropped }
-  prove bits * (limit - cut) <= (1 << 32) * (limit - cut)
-  unfold scaled(bits, limit)
+  prove 0 <= cut <= limit and (limit - cut) * (1 << 31) <= limit
 }
 
 // The error can only fall as the draw rises.
@@ -79,15 +72,7 @@ proof fn error_falls(left: Int, room: Int, whole: Int, low: u32, high: u32) {
   require 0 <= left <= whole <= money.max_cents, 0 < room <= whole, low <= high
   claim fair_error(left, room, whole, low) >= fair_error(left, room, whole, high)
 
-  prove scaled(low, whole) <= scaled(high, whole) by {
-    unit = 1 << max(u64(whole).bit_width() - 32, 0)
-    prove low * (whole / unit * unit) <= high * (whole / unit * unit)
-    unfold scaled(low, whole)
-    unfold scaled(high, whole)
-  }
-
-  planting.by_odds(left, room, whole, low)
-  planting.by_odds(left, room, whole, high)
+  prove scaled(low, whole) <= scaled(high, whole)
 }
 
 // A stretch starts with `most` left and `before` of room to come. Later on, one of its sites has
@@ -117,28 +102,22 @@ proof fn is_right_from_ceiling(
   }
 
   unfold terms.is_level(level, most, before)
-  prove (level == 0 or level * before <= most * fine * 65_536)
-      and 8 * most * fine * 65_536 < (8 * level + 9) * before by {
-    cases terms.fine_bits
-  }
 
+  // The level is at most 7/8 of its range, so the ceiling's sums don't wrap.
   prove level * before <= 57_344 * before
   prove level <= 57_344
-  prove level * rise <= 57_344 * 4400
-  prove ceiling * fine >= level + level * rise / 65_536 + 3 by { cases terms.fine_bits }
+  prove ceiling * fine >= level + level * rise / 65_536 + 3
 
-  // In 2^35ths, the line that the draw is above is higher than the level can rise to.
   line = (bits - 2) * fine
   prove line >= ceiling * fine * 65_536 - 512
-  prove 8 * line >= (8 * level + 9) * (65_536 + rise)
-  prove rise * terms.least_rest <= rise * whole
-  chain_up(8 * most * fine * 65_536, 8 * level + 9, before, 65_536 + rise, whole, 8 * line)
-  prove most * (1 << 32) <= (bits - 2) * whole by { cases terms.fine_bits }
 
-  prove terms.lowest_ceiling * 65_536 - 2 >= 0
+  // The draw is above all that the level, with its slack, can rise to in the stretch.
+  prove 8 * line >= (8 * level + 9) * (65_536 + rise)
+  chain_up(8 * most * fine * 65_536, 8 * level + 9, before, 65_536 + rise, whole, 8 * line)
+  prove most * (1 << 32) <= (bits - 2) * whole
+
   product_grows(terms.lowest_ceiling * 65_536 - 2, terms.least_rest, bits - 2, whole)
   scaled_is_near(bits, whole)
-  planting.by_odds(left, room, whole, bits)
 }
 
 proof fn product_grows(a: Int, b: Int, c: Int, d: Int) {
@@ -150,9 +129,6 @@ proof fn chain_up(cents: Int, level: Int, before: Int, growth: Int, whole: Int, 
   require cents <= level * before, before * 65_536 <= growth * whole, level * growth <= line
   require level >= 0, whole >= 0
   claim cents * 65_536 <= line * whole
-
-  prove level * (before * 65_536) <= level * (growth * whole)
-  prove level * growth * whole <= line * whole
 }
 
 // A stretch ends with at least `least` left, and with `after` of room to come.
@@ -175,20 +151,12 @@ proof fn is_wrong_below_floor(
 
   (fine, rise, floor) = (1 << terms.fine_bits, Int(terms.rise), Int(terms.floor(level)))
   planting.by_odds(left, room, whole, bits)
-  prove level * rise <= 65_535 * 4400
-  prove (floor + 1) * fine <= level - level * rise / 65_536 - 1 by { cases terms.fine_bits }
-  prove level > 0 and fine >= 1
-  unfold terms.is_level(level, least, after)
-  prove level * after <= least * fine * 65_536 by { cases terms.fine_bits }
-  prove least > 0
+  prove (floor + 1) * fine <= level - level * rise / 65_536 - 1
 
+  // The draw is below the least that the level can have been in the stretch.
   line = (bits + 1) * fine
-  prove line <= (floor + 1) * fine * 65_536
   prove line <= level * (65_536 - rise)
-  prove rise * terms.least_rest <= rise * whole
   prove (65_536 - rise) * whole <= 65_536 * after
   prove line * whole <= level * (65_536 - rise) * whole
-  prove level * ((65_536 - rise) * whole) <= level * (65_536 * after)
-  prove (bits + 1) * whole <= least * (1 << 32) by { cases terms.fine_bits }
-  scaled_is_near(bits, whole)
+  prove (bits + 1) * whole <= least * (1 << 32)
 }

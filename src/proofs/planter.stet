@@ -5,11 +5,6 @@ proof fn scale_is_exact(bits: u32, limit: Int, dropped: Int) {
   require 0 <= limit <= 2 * money.max_cents, dropped == max(u64(limit).bit_width() - 32, 0)
   claim 0 <= dropped < 30 and limit >> dropped < 1 << 32
   claim (bits * (limit >> dropped)) >> (32 - dropped) == scaled(bits, limit) by { cases dropped }
-
-  prove 0 <= dropped < 30
-  prove limit >> dropped < 1 << 32 by { cases dropped }
-
-  unfold scaled(bits, limit)
 }
 
 // Whether these are a lane's figures just before this site.
@@ -52,9 +47,6 @@ proof fn starts_open(model: Planting, from: Int, limit: Int) {
   require is_open(model.left(from), room_from(model.rooms, from), limit)
   claim every site in from..model.rooms.size {
     is_open(model.left(site), room_from(model.rooms, site), limit)
-  } by {
-    between(model, from, site)
-    planting.left_fits(model, site)
   }
 }
 
@@ -72,8 +64,6 @@ proof fn at_open_site(model: Planting, from: Int, site: Int, limit: Int) {
 
   claim room > 0 and 0 <= model.wrong_before(site) <= site
 
-  prove is_open(left, whole, limit)
   planting.plant_site(model, site)
   planting.by_odds(left, room, whole, model.seed.draw(site))
-  scaled_is_near(model.seed.draw(site), whole)
 }

@@ -96,15 +96,6 @@ proof fn answers_join(
   require a.count_answers(pattern, scene, first), b.count_answers(pattern, scene, later)
   require both.is_sum(a, b), every at, score in a.scores { score.plan == b.scores[at].plan }
   claim both.count_answers(pattern, scene, first + later)
-
-  prove every at, score in both.scores {
-    score.misses[pattern]
-        == (first + later).count(trial => scene.is_accepted(score.plan, trial, false))
-      and score.false_alarms[pattern]
-        == (first + later).count(trial => not scene.is_accepted(score.plan, trial, true))
-  } by {
-    prove a.scores[at].plan == score.plan and b.scores[at].plan == score.plan
-  }
 }
 
 proof fn any_order_counts(results: Results, stage: Stage, trials: [Int], sorted: [Int]) {
@@ -123,8 +114,6 @@ proof fn any_order_counts(results: Results, stage: Stage, trials: [Int], sorted:
 
   prove every pattern in 0..Pattern.all.size {
     results.count_answers(pattern, stage.scene(pattern), sorted)
-  } by {
-    prove results.count_answers(pattern, stage.scene(pattern), trials)
   }
 }
 
@@ -274,7 +263,6 @@ proof fn lanes_count_answers(
     audit.accepts(samples, planted, plan, lane) == scene.is_accepted(candidate, trial, is_sound)
   } by {
     audit.accepts_plainly(samples, planted, stage.route.amounts, plan, lane)
-    prove identical(planted.errors(lane), scene.ledger(trial, is_sound).errors)
   }
 
   lanes_are_trials(act, plan, scene, candidate, trials, lanes.width)

@@ -38,12 +38,7 @@ proof fn still_walked(
   claim is_walked(after, sizes, amounts, plan, walk)
 
   added = after[before.size..]
-  prove after == before + added
   none_by(added, plan, walk)
-  prove every lane in 0..lanes.width {
-    turns_in(before + added, plan, walk, lane)
-      == turns_in(before, plan, walk, lane) + turns_in(added, plan, walk, lane)
-  }
 }
 
 proof fn none_selected(walk: Walk, amounts: [Amount], from: Int, to: Int) {
@@ -78,10 +73,6 @@ proof fn one_more_visit(visits: [Visit], visit: Visit, walk: Walk, amounts: [Amo
 proof fn sorted_by_turn(packed: [Int], plan_bits: PlanBits) {
   require every at in 1..packed.size { packed[at - 1] <= packed[at] }
   claim are_in_turn(unpacked(packed, plan_bits))
-
-  prove every later in 0..packed.size {
-    every earlier in 0..later { packed[earlier] <= packed[later] }
-  }
 }
 
 proof fn renamed_turns(
@@ -120,12 +111,6 @@ proof fn same_turns(
   )
 
   renamed_turns(walked, renamed, order, plan, walk, lane)
-  permutation_filter(sorted, renamed, visit => visit.is_by(plan, walk, lane))
-  permutation_map(
-    sorted.filter(visit => visit.is_by(plan, walk, lane)),
-    renamed.filter(visit => visit.is_by(plan, walk, lane)),
-    visit => visit.turn,
-  )
 }
 
 proof fn large_is_drawn(amounts: [Amount], order: Order, walk: Walk, lane: Int, invoice: Int) {

@@ -36,32 +36,9 @@ spec fn are_packed(headings: [Heading], excess: [u8], rooms: [Amount]) -> Bool {
   every site, room in rooms { has_room(headings, excess, site, room) }
 }
 
-proof fn room_stays(heading: Heading, end: Int, excess: [u8], longer: [u8], step: Int, room: Int) {
-  require is_packed(heading, end, excess, step, room), excess.is_prefix_of(longer)
-  claim is_packed(heading, end, longer, step, room)
-
-  width = (end - heading.excess_at) / block_size
-  at = heading.excess_at + step * width
-  prove 0 <= step * width and step * width + width <= block_size * width
-  packed.same_number(excess, at, longer, at, width)
-}
-
 proof fn still_packed(headings: [Heading], excess: [u8], longer: [u8], rooms: [Amount]) {
   require are_packed(headings, excess, rooms), excess.is_prefix_of(longer)
   claim are_packed(headings, longer, rooms)
-
-  prove every site, room in rooms { has_room(headings, longer, site, room) } by {
-    block = site / block_size
-    prove has_room(headings, excess, site, room)
-    room_stays(
-      headings[block],
-      headings[block + 1].excess_at,
-      excess,
-      longer,
-      site % block_size,
-      room,
-    )
-  }
 }
 
 proof fn one_more_block(
@@ -88,44 +65,4 @@ proof fn one_more_block(
   }
 
   claim are_packed(all, longer, rooms + next)
-
-  still_packed(ended, excess, longer, rooms)
-  prove every site, room in rooms + next { has_room(all, longer, site, room) } by {
-    if site < rooms.size {
-      prove has_room(ended, longer, site, rooms[site])
-    } else {
-      prove site / block_size == headings.size and site % block_size == site - rooms.size
-      prove room == next[site % block_size]
-    }
-  }
-}
-
-proof fn block_is_read(sites: Sites, first: Int, rooms: Rooms) {
-  require first >= 0, first % block_size == 0, first / block_size + 1 < sites.headings.size
-
-  spec (heading, next) =
-    (sites.headings[first / block_size], sites.headings[first / block_size + 1])
-
-  require rooms.least == heading.least,
-    rooms.width == (next.excess_at - heading.excess_at) / block_size
-  require heading.excess_at <= next.excess_at + 8 <= sites.excess.size
-  require rooms.excess == sites.excess[heading.excess_at..next.excess_at + 8]
-
-  claim rooms.are_of(sites, first)
-
-  prove every site in first..min(first + block_size, sites.size) {
-    rooms.room(site - first) == sites.rooms[site]
-  } by {
-    (step, width) = (site - first, rooms.width)
-    prove site / block_size == first / block_size and site % block_size == step
-    prove is_packed(heading, next.excess_at, sites.excess, step, sites.rooms[site])
-    prove 0 <= step * width and step * width + width <= block_size * width
-    packed.same_number(
-      rooms.excess,
-      step * width,
-      sites.excess,
-      heading.excess_at + step * width,
-      width,
-    )
-  }
 }

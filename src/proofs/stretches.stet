@@ -37,11 +37,6 @@ spec fn Gauge.has_room(
     and 0 <= count <= u16.max_value() - (@terms.last_site - done)
 }
 
-proof fn covers_less(terms: Terms, room: Int, less: Int) {
-  require terms.cover(room), less <= room
-  claim terms.cover(less)
-}
-
 // Whether the last stretch has just been planted, and began at this site.
 spec fn Planter.has_stretch(self, draws: Draws, start: Int) -> Bool {
   @is_in_stretch
@@ -147,9 +142,6 @@ proof fn room_between(rooms: [Amount], start: Int, size: Int, least: Int, excess
   require 0 <= start, start + size <= rooms.size, excess.size == size
   require every site in start..start + size { rooms[site] == least + excess[site - start] }
   claim room_from(rooms, start) - room_from(rooms, start + size) == least * size + excess.sum()
-
-  rooms_add_up(rooms[start..start + size], least, excess)
-  prove rooms[start..] == rooms[start..start + size] + rooms[start + size..]
 }
 
 proof fn stretch_has_room(rooms: [Amount], start: Int, size: Int, longest: Int) {
@@ -157,10 +149,7 @@ proof fn stretch_has_room(rooms: [Amount], start: Int, size: Int, longest: Int) 
   claim room_from(rooms, start) - room_from(rooms, start + size) == rooms[start..start + size].sum()
   claim rooms[start..start + size].sum() <= rooms[start] * longest
 
-  prove rooms[start..] == rooms[start..start + size] + rooms[start + size..]
-
   sum_bounds(rooms[start..start + size], room => room, 0, rooms[start])
-  prove rooms[start] * size <= rooms[start] * longest
 }
 
 proof fn none_wrong(model: Planting, start: Int, from: Int, to: Int) {
@@ -254,8 +243,6 @@ proof fn floor_holds(span: Span, terms: Terms, level: u16, least: Int) {
     planting.plant_site(model, site)
     between(model, start, site)
     between(model, site + 1, end)
-    prove terms.cover(model.rooms[site])
-    allows_less(terms, span.left(0), model.left(site))
     is_wrong_below_floor(
       terms,
       level,
@@ -267,11 +254,6 @@ proof fn floor_holds(span: Span, terms: Terms, level: u16, least: Int) {
       model.seed.draw(site),
     )
   }
-}
-
-proof fn allows_less(terms: Terms, left: Int, less: Int) {
-  require terms.allow(left), 0 <= less <= left
-  claim terms.allow(less) and less <= terms.least_rest by { cases terms.fine_bits }
 }
 
 // A guess is never too low, and is exact if all its draws are below the floor.
@@ -299,14 +281,6 @@ proof fn guess_bounds(span: Span, ceiling: u16, floor: u16, end: Int) {
     step = end - 1
     guess_bounds(span, ceiling, floor, step)
     planting.plant_site(model, span.start + step)
-    prove is_top_of(span.tops[step][span.lane], model.seed.draw(span.start + step))
-    prove span.guess(ceiling, end)
-      == span.guess(ceiling, step)
-        + if is_below(span.tops, span.lane, ceiling, step) {
-          model.rooms[span.start + step]
-        } else {
-          0
-        }
   }
 }
 
@@ -367,14 +341,10 @@ proof fn guess_is_safe(
 
   planting.left_fits(model, start)
   between(model, start, end)
-  allows_less(terms, left, model.left(start))
-  prove terms.cover(model.rooms[start])
-  prove span.is_within(terms)
   ceiling_holds(span, terms, before.levels[lane])
   guess_bounds(span, ceiling, floor, span.size)
   if guess.counts[lane] <= guess.max_count {
     sum_does_not_wrap(before.spent[lane], guess.counts[lane], i32(span.least), guess.excess[lane])
-    prove after.spent[lane] == before.spent[lane] + span.guess(ceiling, span.size)
     level_is_near(terms, left, after.spent[lane], whole)
     floor_holds(span, terms, after.levels[lane], left - after.spent[lane])
     if guess.counts[lane] == 0 { none_below(span.tops, lane, ceiling, span.size) }

@@ -40,22 +40,6 @@ proof fn gap_to_landing(start: Int, lap: Int, cent: Int, interval: Int) {
   claim (start - cent).floor_mod(interval) == lap + start - cent
 }
 
-proof fn whole_laps(lap: Int, cents: Int, interval: Int) {
-  require interval > 0, lap.floor_mod(interval) == 0, cents >= 0
-  claim (lap + cents / interval * interval).floor_mod(interval) == 0
-  claim cents - interval < cents / interval * interval <= cents
-}
-
-proof fn one_more_lap(lap: Int, interval: Int) {
-  require interval > 0, lap.floor_mod(interval) == 0
-  claim (lap + interval).floor_mod(interval) == 0
-}
-
-proof fn totals_grow(amounts: [Amount], from: Int, to: Int) {
-  require 0 <= from <= to <= amounts.size
-  claim amounts[..from].sum() <= amounts[..to].sum()
-}
-
 // A lane selects an invoice if its next landing is before that invoice's end.
 proof fn lane_lands(walk: Walk, amounts: [Amount], lap: Int, first: Int, invoice: Int, lane: Int) {
   require 0 <= invoice < amounts.size, 0 <= lane < lanes.width
@@ -65,8 +49,6 @@ proof fn lane_lands(walk: Walk, amounts: [Amount], lap: Int, first: Int, invoice
   claim walk.selects(amounts, lane, invoice) == (landing < amounts[..invoice + 1].sum())
 
   before = amounts[..invoice].sum()
-  prove before <= landing < before + walk.interval
-  one_more_lap(lap, walk.interval)
   gap_to_landing(walk.start(lane), landing - walk.start(lane), before, walk.interval)
 }
 
@@ -76,9 +58,6 @@ proof fn none_land_before(walk: Walk, amounts: [Amount], lap: Int, first: Int, f
   claim every invoice in from..to {
     every lane in 0..lanes.width { not walk.selects(amounts, lane, invoice) }
   } by {
-    totals_grow(amounts, from, invoice)
-    totals_grow(amounts, invoice, to)
-    totals_grow(amounts, invoice + 1, to)
     lane_lands(walk, amounts, lap, first, invoice, lane)
   }
 }
@@ -99,9 +78,7 @@ proof fn a_run_lands(walk: Walk, amounts: [Amount], lap: Int, from: Int, invoice
   claim every lane in 0..lanes.width {
     walk.is_in(lane, run) == walk.selects(amounts, lane, invoice)
   } by {
-    totals_grow(amounts, from, invoice)
     lane_lands(walk, amounts, lap, Int(run.first), invoice, lane)
-    prove walk.is_in(lane, run) == (walk.place_from(Int(run.first), lane) < run.first + run.count)
   }
 }
 
@@ -113,14 +90,5 @@ proof fn next_after_run(walk: Walk, lap: Int, first: Int, count: Int, end: Int) 
     walk.is_next(lap, first + count, end)
   } else {
     walk.is_next(lap + walk.interval, first + count - lanes.width, end)
-  }
-
-  one_more_lap(lap, walk.interval)
-}
-
-proof fn sums_move(before: [Int], after: [Int], at: Int, number: Int) {
-  require 0 <= at < before.size, after == before.with_item_at(at, before[at] + number)
-  claim every end in 0..=before.size {
-    after[..end].sum() == before[..end].sum() + if at < end { number } else { 0 }
   }
 }
