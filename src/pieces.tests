@@ -34,3 +34,12 @@ test "what isn't a file is left alone" {
   Fs.files["folder/ledger"] = []
   expect read_ledger(each("missing", "folder", "folder/ledger")) is none
 }
+
+test "a file that changes while it's read is left to be read whole" {
+  expect read_in_pieces("invoice,amount\na,1\n", 100) is not none
+
+  // The next read first sees the file as it was before this row was added.
+  FileInfo.stat.answer_next(FileInfo.stat.calls[0].result else panic("it was answered"))
+  expect read_in_pieces("invoice,amount\na,1\nb,2\n", 100) is none
+  expect read_ledger("ledger", 100)?.amounts.size == 2
+}
