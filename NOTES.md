@@ -9,6 +9,8 @@
 - **Should false alarms rule a plan out?** The spec only limits misses, so by default they just break
   ties, and the recommended plan can be one that rejects most sound ledgers. `--max-false-alarms`
   sets a limit. Should it have a default?
+- **When are two invoice numbers the same?** Here, only if they match exactly once they're trimmed. So
+  `A-1` and `a-1` are two invoices, and both can be in a sample. Should such a ledger be refused?
 
 ## Rules that must always hold
 1. An invoice that's at least as large as the sampling interval is always selected.

@@ -63,22 +63,50 @@ run to many millions. Such plans also take more memory, as do long invoice numbe
 ledger that comes through a pipe, or has a mistake, is read into memory whole.
 
 ## What's proved, and what's tested
+The proofs are about runs that finish, and take Stet's own libraries as correct.
+
 **Proved**
-- The real draw selects exactly the invoices that its walk lands in, includes every invoice that's at
-  least as large as the interval, and selects none twice.
-- Going by the rehearsal's counts, a recommended plan is within the miss-rate limit under every
-  pattern, with the margin above. If any plan qualifies, one is recommended, and none that qualifies
-  checks fewer invoices. No sample is drawn unless a plan was recommended.
-- An error in a selected invoice is projected as described above, and never as less than itself.
-- The only way that the command writes a file is by a save that refuses a name that's in use.
+- **The real draw** selects exactly the invoices that its walk lands in, includes every invoice that's
+  at least as large as the interval, and selects none twice (src/sample.stet).
+- **Each lane** selects just what the real draw would from the same start, so it also selects every
+  large invoice (src/samples.stet).
+- **Each rehearsed ledger** is misstated by exactly the tolerable or the harmless amount, and no
+  invoice by more than its own amount (src/misstated.stet). The stretches and the open sites plant
+  the same errors as going one invoice at a time, in spite of their wrapping sums and rounding.
+- **Each figure of a rehearsal** is what you'd get by running every trial once, by itself and to its
+  end (`run` in src/rehearsal.stet). That covers misses, false alarms, workload and the number of
+  errors. So stopping a trial early changes no figure, and nor does the sharing of lanes and cores.
+  This starts from each trial's random start and seed, and from each pattern's layout.
+- **An error** in a selected invoice is projected as described above, and never as less than itself.
+- **A recommended plan** is within the miss-rate limit that you gave under every pattern, by the
+  rehearsal's counts and with the margin above. If any plan qualifies, one is recommended, and none
+  that qualifies checks fewer invoices.
+- **The sample** is drawn at most once, with the recommended plan, from the ledger that was
+  rehearsed. None is drawn unless a plan was recommended.
+- **Invoice numbers.** No two invoices in a ledger that's accepted have the same number. A number
+  and its line come back from storage as they went in. Each row of the sample starts with its own
+  invoice's number, and no two rows start with the same one. This begins after the CSV has been
+  split into cells, and ends before the rows are written as CSV or as a table.
+- **The only way that the command writes a file** is by a save that refuses a name that's in use.
+
+**Checked as the program runs,** which stops if one is false. The proofs above rely on the first.
+- Each pattern has room for the whole misstatement, and its invoices are in their order, with the
+  most room first. That this check always passes is only tested.
+- In every trial, at both amounts, what's left to plant fits in the invoices that are left. So the
+  total is exact, or would have been if the trial hadn't stopped early.
 
 **Only tested**
-- The lanes' selections, planted errors and counts. They're compared exactly with plain versions that
-  run one trial at a time (src/plain.tests, src/rehearsal.tests), and with rates worked out on paper.
-  That covers the 16-bit shortcut, and stopping a trial once its answer can't change. test/year.sh
-  checks that the figures for a million invoices stay the same.
-- That the planted errors add up to the stated amount, and fit in their invoices. The total for the
-  tolerable amount is also checked in every trial, as the program runs.
-- Reading the files, laying out the patterns, passing the recommended plan to the draw, printing and
-  saving the sample, and repeating a run from its seed. test/large.sh repeats a sample's walk in awk.
-  The quick ledger reader and the patterns' layouts are compared with plain versions too.
+- Reading the files and the options, and that a ledger is refused just when it has a mistake. The
+  quick ledger reader is compared with a plain one.
+- That each pattern picks the invoices that it describes. The layouts are compared with plain
+  versions (src/plain.tests).
+- That starts and seeds are evenly spread or differ as they should, and that the rates are those
+  that can be worked out on paper.
+- How ties between plans are broken, printing the report, and saving the sample. test/large.sh
+  repeats a sample's walk in awk.
+- Repeating a run from its seed, on one core and on all. test/year.sh checks that the figures for a
+  million invoices stay the same.
+
+The tests also compare the lanes with plain versions that run one trial at a time. The lemmas are
+mostly in src/proofs/. src/planting.stet, src/misstated.stet and src/figures.stet say what the
+rehearsal is proved to work out, and are the place to start reading.
