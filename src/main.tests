@@ -129,6 +129,19 @@ test "a plan that only catches errors in a huge invoice isn't recommended" with 
   })
 }
 
+test "a plan that misses invoices padded by a quarter isn't recommended" with scenarios {
+  with_tool(() => {
+    // Two invoices are padded by 250.00, and the plan accepts unless it checks both. It checks 10
+    // of the 11, so it misses 2 times in 11. It misses a single error only once in 11.
+    write_file("ledger", "invoice,amount\n" + List.filled_by(11, at => "{at},1000\n").join(""))
+    write_file("plans", "plan,interval,accept_up_to\nloose,1100,400\n")
+    run = run_command("ledger plans --tolerable 500 --max-miss 14 --trials 1000 --seed 1")
+    expect run.exit_code == 1
+    expect run.stdout.contains("padded          2.0  invoices of any size are false by a quarter")
+    expect run.stdout.contains("misses too often\n")
+  })
+}
+
 test "a limit on false alarms is optional, and is shown when it's set" with scenarios {
   with_tool(() => {
     write_file("plans", "plan,interval,accept_up_to\njumpy,100,0\n")
