@@ -16,6 +16,17 @@ pub table Pattern | title: Str    | description: Str {
   many_small      | "many-small"  | "about half of all invoices are slightly false"
 }
 
+// Whether an error is as large as the description says, or else is the whole misstatement.
+spec fn Pattern.describes(self, amount: Int, error: Int, misstatement: Int) -> Bool {
+  is_large_enough = match self {
+    :few_large | :scattered | :cut_off | :under_radar => error == amount
+    :padded => 4 * error >= amount
+    :many_small => true
+  }
+
+  error == misstatement or (error < misstatement and is_large_enough)
+}
+
 // The order in which errors are planted: each invoice's turn, and the amounts in their turns,
 // as sites whose rooms are the whole invoices.
 pub data Order { turn_of: Packed, amounts: Sites }
@@ -161,12 +172,23 @@ data Limits { amounts: read Sites, misstatement: Amount }
 
 inline fn Limits.at(self, turn: Int) -> Amount { min(@amounts.room(turn), @misstatement) }
 
+// Whether each site has all the room that its invoice's limit allows.
+spec fn Limits.are_whole(self, sites: Sites) -> Bool {
+  every site, room in sites.rooms {
+    @amounts.rooms.get(sites.turn_at(site)) is some(amount) and room == min(amount, @misstatement)
+  }
+}
+
 // Returns the pattern's sites in their turns. They have room for twice the misstatement, if the
 // ledger has, so that trials differ in which of them are wrong.
 pub fn sites(pattern: Pattern, book: Ledger, order: Order, misstatement: Cents) -> Sites {
   require misstatement <= book.total
   proved require order.is_of(book.amounts)
   claim order.has_room_for(result) and misstatement <= result.total
+  claim every site, room in result.rooms {
+    order.amounts.rooms.get(result.turn_at(site)) is some(amount)
+      and pattern.describes(amount, room, misstatement)
+  }
 
   if misstatement == 0 { return Sites(0, :from(0), _ => 1) }
 
@@ -209,7 +231,7 @@ fn Limits.count_for(self, wanted: Int, turn_at: fn(Int) -> Int) -> Int {
 // Keeps all the room of the invoices in a range of turns.
 fn Limits.whole(self, first: Int, end: Int) -> Sites {
   require 0 <= first, end <= @amounts.size
-  claim fit(result, @amounts)
+  claim @are_whole(result)
 
   Sites(end - first, :from(first), site => @at(first + site))
 }
@@ -217,7 +239,7 @@ fn Limits.whole(self, first: Int, end: Int) -> Sites {
 // Keeps the room of invoices from the ledger's end back, until there's as much as is wanted.
 fn Limits.last_in_ledger(self, book: Ledger, order: Order, wanted: Int) -> Sites {
   proved require order.is_of(book.amounts), order.amounts.size == @amounts.size
-  claim fit(result, @amounts)
+  claim @are_whole(result)
 
   var turns = List<Int>(), total = 0
   for invoice, amount in reverse book.amounts {
@@ -235,7 +257,7 @@ fn Limits.last_in_ledger(self, book: Ledger, order: Order, wanted: Int) -> Sites
 // Keeps the same share of every invoice's room, rounded up to a cent.
 fn Limits.shares(self, wanted: Int, total: Int) -> Sites {
   require 0 <= wanted <= total
-  claim fit(result, @amounts)
+  claim fit(result, @amounts) and every room in result.rooms { room <= @misstatement }
 
   Sites(@amounts.size, :from(0), turn => {
     @at(turn).mul_div(wanted, total, :ceiling) else panic("a share fits")
