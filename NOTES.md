@@ -30,7 +30,7 @@
 - An amount, and the total of the invoices or of the credits, can be up to 10,000,000,000,000,000.00.
 - `--tolerable` can't exceed the ledger's total, and `--harmless` has to be below it.
 - An invoice's error is never more than the misstatement. Errors are planted from the largest invoice
-  down. A "wholly false" invoice is only partly false if it's larger than what's left to plant, or if
+  down. An error is only smaller than its pattern describes if that's all that's left to plant, or if
   it's needed to make the total exact.
 - The patterns that use the largest, smallest or last invoices choose among as many of those as hold
   twice the misstatement. Invoices of equal amounts go in together.

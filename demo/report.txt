@@ -7,7 +7,7 @@ pattern      errors  where they're planted
 few-large       1.6  some of the largest invoices are wholly false
 scattered      28.9  invoices of any size are wholly false
 cut-off        23.5  some of the last invoices are wholly false
-padded        113.4  invoices of any size are false by a quarter or more
+padded        113.0  invoices of any size are false by a quarter or more
 under-radar   150.8  some of the smallest invoices are wholly false
 many-small    300.1  about half of all invoices are slightly false
 
@@ -21,10 +21,10 @@ thorough        0.00%      0.06%    0.00%   0.00%        0.58%       0.00%
 
 False alarms: a ledger overstated by only 7,500.00 was rejected
 plan        few-large  scattered  cut-off  padded  under-radar  many-small
-quick         100.00%     24.05%   25.51%  66.53%       17.59%     100.00%
-zero-error    100.00%     38.22%   41.27%  84.64%       25.99%     100.00%
-lenient         0.00%      4.08%    0.00%   3.23%        6.62%       0.00%
-balanced        0.00%      5.54%    2.16%   5.77%        8.83%       0.00%
+quick         100.00%     24.05%   25.51%  61.08%       17.59%     100.00%
+zero-error    100.00%     38.22%   41.27%  81.15%       25.99%     100.00%
+lenient         0.00%      4.08%    0.00%   3.73%        6.62%       0.00%
+balanced        0.00%      5.54%    2.16%   6.74%        8.83%       0.00%
 thorough        0.00%      0.20%    0.00%   0.00%        1.22%       0.00%
 
 Workload in invoices, and standing against a miss-rate limit of 5%, and 20% for false alarms

@@ -205,7 +205,7 @@ pub fn sites(pattern: Pattern, book: Ledger, order: Order, misstatement: Cents) 
     :few_large => limits.whole(0, limits.count_for(wanted, rank => rank))
     :scattered => limits.whole(0, size)
     :cut_off => limits.last_in_ledger(book, order, wanted)
-    :padded => limits.shares(max(wanted, total / 4), total)
+    :padded => limits.quarters(wanted, total)
     :under_radar => limits.whole(size - limits.count_for(wanted, rank => size - 1 - rank), size)
     :many_small => limits.shares(wanted, total)
   }
@@ -259,7 +259,26 @@ fn Limits.shares(self, wanted: Int, total: Int) -> Sites {
   require 0 <= wanted <= total
   claim fit(result, @amounts) and every room in result.rooms { room <= @misstatement }
 
+  Sites(@amounts.size, :from(0), turn => share_of(@at(turn), wanted, total))
+}
+
+// Keeps a quarter of each invoice as far as its limit allows, or its share if that's more.
+fn Limits.quarters(self, wanted: Int, total: Int) -> Sites {
+  require 0 <= wanted <= total
+  claim every site, room in result.rooms {
+    @amounts.rooms.get(result.turn_at(site)) is some(amount)
+      and room <= amount
+      and Pattern.padded.describes(amount, room, @misstatement)
+  }
+
   Sites(@amounts.size, :from(0), turn => {
-    @at(turn).mul_div(wanted, total, :ceiling) else panic("a share fits")
+    quarter = min(@amounts.room(turn).ceil_div(4), @misstatement)
+    max(quarter, share_of(@at(turn), wanted, total))
   })
+}
+
+inline fn share_of(room: Amount, wanted: Int, total: Int) -> Int {
+  claim if 0 <= wanted <= total { result <= room }
+
+  room.mul_div(wanted, total, :ceiling) else panic("a share fits")
 }

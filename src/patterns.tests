@@ -62,6 +62,7 @@ test "invoices of the same size are treated alike" {
 test "a huge invoice doesn't crowd out the others" {
   expect rooms(each(:under_radar, :scattered), [100, 100, 100, 29_700], 200) == [100, 100, 100, 200]
   expect rooms(:few_large, [100, 500, 300, 29_700], 200) == [0, 200, 0, 200]
+  expect rooms(:padded, [400, 600, 401, 29_700], 200) == [100, 150, 101, 200]
 }
 
 test "every pattern has room for any misstatement" (small: List<Small>, pattern: Pattern, n: u16) {

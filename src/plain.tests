@@ -57,7 +57,14 @@ pub fn sites(pattern: Pattern, book: Ledger, order: Order, misstatement: Cents) 
     :few_large => first_by_rank(whole, wanted, invoice => -book.amounts[invoice])
     :scattered => whole
     :cut_off => first_by_rank(whole, wanted, invoice => -invoice)
-    :padded => shares(whole, max(wanted, whole.sum() / 4))
+    :padded => {
+      var padding = shares(whole, wanted)
+      for invoice, amount in book.amounts {
+        padding[invoice] = max(padding[invoice], min(amount.ceil_div(4), misstatement))
+      }
+
+      padding
+    }
     :under_radar => first_by_rank(whole, wanted, invoice => book.amounts[invoice])
     :many_small => shares(whole, wanted)
   }

@@ -1,6 +1,6 @@
 #!/bin/sh
 # Rehearses a year's sales of a million rows, with eight plans and the default number of trials.
-# Every figure has to stay as it was when each lane planted its errors one invoice at a time.
+# Every figure has to stay the same, unless a pattern is meant to change.
 set -eu
 
 # Only whole numbers are used, so that any awk writes the same ledger.

@@ -24,10 +24,10 @@ p2000      0.00%      0.14%    0.00%   0.00%        0.21%       0.00%
 
 False alarms: a ledger overstated by only 867,660.58 was rejected
 plan   few-large  scattered  cut-off  padded  under-radar  many-small
-p200      33.43%     18.59%   19.53%  54.48%       17.92%     100.00%
-p300      44.33%     26.72%   30.01%  70.64%       25.85%     100.00%
-p450       0.00%      7.54%    0.00%  10.46%        7.31%       0.00%
-p600      23.36%     12.13%    4.85%  22.44%       12.32%       0.00%
+p200      33.43%     18.59%   19.53%  54.46%       17.92%     100.00%
+p300      44.33%     26.72%   30.01%  70.62%       25.85%     100.00%
+p450       0.00%      7.54%    0.00%  10.47%        7.31%       0.00%
+p600      23.36%     12.13%    4.85%  22.46%       12.32%       0.00%
 p800       0.00%      4.87%    0.00%   1.61%        4.54%       0.00%
 p1100      0.00%      0.46%    0.00%   0.00%        0.57%       0.00%
 p1500      0.00%      0.07%    0.00%   0.00%        0.08%       0.00%
