@@ -204,6 +204,14 @@ test "a ledger that repeats an invoice's number gives no sample" with scenarios 
   })
 }
 
+test "nor does one whose repeat only differs in what can't be seen" with scenarios {
+  with_tool(() => {
+    twin = each("é-1\u{a0}", "\u{200e}é-1", "\u{feff}é-1", "e\u{301}-1")
+    write_file("ledger", "invoice,amount\né-1,700\n{twin},700\n")
+    expect run_command(certain) == refused("ledger: line 3: invoice é-1 is also on line 2")
+  })
+}
+
 test "the recommended plan draws the same sample, whatever other plans there are" with scenarios {
   with_tool(() => {
     (all, half, blind) = ("all,100,20\n", "half,200,0\n", "blind,1400,1400\n")
