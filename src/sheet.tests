@@ -1,0 +1,108 @@
+import unicode
+import ./ledger
+import ./plans
+import ./report
+
+// Ways to write a cell differently, and leave it looking the same.
+type Disguise =
+  | unseen(at: u8, which: u8)
+  | before(u8)
+  | after(u8)
+  | other_spaces(u8)
+  | loose_accents
+
+const unseen: [Str; 12] = [
+  "\u{ad}",
+  "\u{61c}",
+  "\u{200b}",
+  "\u{200c}",
+  "\u{200d}",
+  "\u{200e}",
+  "\u{200f}",
+  "\u{202a}",
+  "\u{2060}",
+  "\u{2069}",
+  "\u{fe0f}",
+  "\u{feff}",
+]
+
+const spaces: [Str; 7] = [" ", "\t", "\n", "\u{a0}", "\u{2007}", "\u{202f}", "\u{3000}"]
+
+fn disguised(cell: Str, disguises: [Disguise]) -> Text {
+  var text = Text(cell)
+  for disguise in disguises {
+    text = match disguise {
+      :unseen(at, which) => {
+        start = text.first_bytes(Int(at) % (text.size + 1))
+        "{start}{unseen[which % 12]}{text[start.size..]}"
+      }
+      :before(which) => spaces[which % 7] + text
+      :after(which) => text + spaces[which % 7]
+      :other_spaces(which) => text.replace(" ", spaces[which % 7])
+      :loose_accents => unicode.nfd(text)
+    }
+  }
+
+  text
+}
+
+// A name in which every character can be seen, and has just one look.
+fn name_of(picks: [u8]) -> Text {
+  parts = ["A", "a", "7", "07", "-", "x y", "é", "e", "ệ", "請", "한", ",", "\""]
+  "n" + picks.map(pick => parts[pick % 13]).join("")
+}
+
+fn sheet_of(rows: [List<Text>]) -> Text {
+  var writer = csv.Writer.for_programs(',', line_ending: :lf)
+  for row in rows { writer.write_row(row) }
+  writer.take_text()
+}
+
+fn ledger_with(numbers: [Text]) -> ledger.Ledger {
+  ledger.parse(sheet_of([["invoice", "amount"]] + numbers.map(number => [number, "1"])))
+}
+
+test "invoice numbers are the same just when they look the same" (
+  picks: [List<u8>; 2],
+  disguises: [List<Disguise>; 2],
+) {
+  (first, second) = (name_of(picks[0]), name_of(picks[each(0, 1)]))
+  numbers = [disguised(first, disguises[0]), disguised(second, disguises[1])]
+  book = ledger_with(numbers) catch e {
+    expect first == second and e.message == "invoice {first} is also on line 2"
+    return
+  }
+
+  expect first != second
+  expect (book.labels.get(0).id, book.labels.get(1).id) == (first, second)
+}
+
+test "so are the names of plans" (picks: List<u8>, disguises: List<Disguise>) {
+  name = name_of(picks)
+  text = sheet_of([
+    ["plan", "interval", "accept_up_to"],
+    [name, "1", "0"],
+    [disguised(name, disguises), "2", "0"],
+  ])
+  expect plans.parse(text) fails Invalid { line: 3, message: "another plan is named {name}" }
+}
+
+test "a number that can't be seen is no number" (disguises: List<Disguise>) {
+  expect ledger_with([disguised("", disguises)]) fails Invalid {
+    line: 2,
+    message: "the invoice has no number",
+  }
+}
+
+test "headings and amounts are read as they look" (disguises: List<Disguise>) {
+  rows: List<List<Text>> = [["invoice", "amount"], ["a", "12.50"], ["", ""], ["b", "-3"]]
+  book = ledger.parse(sheet_of(rows.map(row => row.map(cell => disguised(cell, disguises)))))
+  expect (book.total, book.credits) == (1250, 300)
+}
+
+// The rows are proved to start with different numbers, so this makes them print differently too.
+test "any number is printed just as it's stored" (number: Text) {
+  book = ledger_with(["n{number}"])
+  table = report.sample_table(book, plans.Plan { name: "a", interval: 1, accept_up_to: 0 }, [0])
+  expect table.lines()[1].starts_with("{book.labels.get(0).id}  ")
+}
