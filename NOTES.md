@@ -9,8 +9,9 @@
 - **Should false alarms rule a plan out?** The spec only limits misses, so by default they just break
   ties, and the recommended plan can be one that rejects most sound ledgers. `--max-false-alarms`
   sets a limit. Should it have a default?
-- **When are two invoice numbers the same?** Here, only if they match exactly once they're trimmed. So
-  `A-1` and `a-1` are two invoices, and both can be in a sample. Should such a ledger be refused?
+- **When are two invoice numbers the same?** Here, only if they match once they're read as they look
+  (see below). So `A-1` and `a-1` are two invoices, and both can be in a sample. Should such a ledger
+  be refused?
 
 ## Rules that must always hold
 1. An invoice that's at least as large as the sampling interval is always selected.
@@ -24,7 +25,10 @@
 7. A sample that I've already drawn is never overwritten.
 
 ## Other rules
-- Headings match in any case, cells are trimmed, and blank rows and other columns are ignored.
+- Headings match in any case, and blank rows and other columns are ignored.
+- A cell is read as it looks. It's trimmed, invisible characters are dropped, any kind of space or
+  line break is a plain space, an accent is joined to its letter, and a control character becomes `�`.
+  The report and the sample give names and numbers in that form.
 - An invoice with no number, or with the number of an earlier one, stops the run. A credit may repeat
   its invoice's number. Plans need different names too.
 - An amount, and the total of the invoices or of the credits, can be up to 10,000,000,000,000,000.00.

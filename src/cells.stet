@@ -2,9 +2,16 @@
 // accepts what `sheet.each_row` does, but doesn't say what's wrong with the rest.
 import csv
 import masks
+import ./sheet
 
 // Where a cell is, without any quotes around it.
 pub data Cell { start: Int = 0, end: Int = 0, has_quote: Bool = false }
+
+// Returns the cell as `sheet.each_row` would give it.
+pub fn Cell.as_seen(self, text: Str) -> Text {
+  written = text[@start..@end]
+  if @has_quote { sheet.as_seen(written.replace("\"\"", "\"")) } else { sheet.as_seen(written) }
+}
 
 pub type Scanner {
   bytes: [u8],
@@ -83,8 +90,8 @@ pub inline fn Scanner.cell(edit self, is_last: Bool) -> Cell? {
   cell
 }
 
-// Whether a well-formed row has nothing but whitespace in its cells.
-pub fn is_blank(row: [u8]) -> Bool {
-  rows = csv.rows(row.utf8() else return false, ',') catch _ { return false }
-  rows.all(cells => cells.all(cell => cell.is_blank()))
+// Whether a well-formed row has nothing to be seen in its cells.
+pub fn is_blank(row: Str) -> Bool {
+  rows = csv.rows(row, ',') catch _ { return false }
+  rows.all(cells => sheet.is_blank(cells))
 }

@@ -93,7 +93,8 @@ pub fn Piece.into_ledger(take self) -> Ledger? {
 // The first piece of a ledger starts with its headings.
 pub simd fn scan(text: Str, columns: Columns, is_first: Bool) -> Piece? {
   simd512.enable()
-  bytes = if is_first { text.trim_prefix("\u{feff}").bytes } else { text.bytes }
+  rows = if is_first { text.trim_prefix("\u{feff}") } else { text }
+  bytes = rows.bytes
   (id_column, amount_column) = (columns.positions[0], columns.positions[1])
   var scanner = Scanner(bytes), ledger = Ledger {}, is_heading = is_first
   while scanner.has_row() {
@@ -107,17 +108,18 @@ pub simd fn scan(text: Str, columns: Columns, is_first: Bool) -> Piece? {
 
     if replace(edit is_heading, false) { continue }
 
+    // Most rows can be taken just as they're written.
     id = bytes[id_cell.start..id_cell.end].trim()
-    cents = money.parse_bytes(bytes[amount_cell.start..amount_cell.end])
-    if cents is some(amount) and not id.is_empty() {
-      (if id_cell.has_quote {
-        ledger.add(id.replace("\"\"", "\""), line, amount)
-      } else {
-        ledger.add(id, line, amount)
-      }) catch _ {
-        return none
-      }
-    } else if not cells.is_blank(bytes[start..scanner.at]) {
+    is_usual = not id.is_empty() and not id_cell.has_quote and sheet.is_printable_ascii(id)
+    if is_usual and money.parse_bytes(bytes[amount_cell.start..amount_cell.end]) is some(cents) {
+      ledger.add(id, line, cents) catch _ { return none }
+      continue
+    }
+
+    seen_id = id_cell.as_seen(rows)
+    if not seen_id.is_empty() and money.parse(amount_cell.as_seen(rows)) is some(cents) {
+      ledger.add(seen_id, line, cents) catch _ { return none }
+    } else if not cells.is_blank(rows[start..scanner.at]) {
       return none
     }
   }
