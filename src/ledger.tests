@@ -21,6 +21,15 @@ fn refusal(text: Str) -> Text {
   "accepted"
 }
 
+test "a blank row is ignored, whatever its width, and even above the headings" {
+  text = each("invoice,amount\na,1\n \n", "invoice,amount\n,,\na,1\n", ",\ninvoice,amount\na,1\n")
+  expect refusal(text) == "accepted"
+}
+
+test "other columns are ignored, even if they share a heading" {
+  expect refusal("invoice,{each("Name,Name", "Name,name", " , ")},amount\na,x,y,1\n") == "accepted"
+}
+
 test "a mistake is reported with its line" {
   expect refusal("") == "1: there's no column named invoice"
   expect refusal("invoice,total\n") == "1: there's no column named amount"
