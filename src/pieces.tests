@@ -12,7 +12,9 @@ test "a ledger is the same wherever it's cut" (seed: u32, size: u8) {
   text = plain.any_ledger_text(seed)
 
   // The headings have to be in the first piece, which a blank line could otherwise fill.
-  found = read_in_pieces(text, 50 + size).map(book => plain.contents(book))
+  headings = text.find_bytes("invoice") else panic("it has headings")
+  least = headings + text[headings..].find_or_end('\n') + 1
+  found = read_in_pieces(text, least + size).map(book => plain.contents(book))
   expected = plain.contents(ledger.parse(text)) catch _ {
     expect found is none
     return

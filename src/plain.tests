@@ -142,16 +142,23 @@ pub fn xorshift(edit state: Seed) -> u64 {
 // A ledger's text in any of the forms that CSV allows, which now and then has a mistake.
 pub fn any_ledger_text(seed: Int) -> Text {
   var rng = random.new(seed), text = pick(edit rng, ["", "", "\u{feff}", "\n", "\u{feff}\r\n"])
-  var columns =
-    ["invoice", "amount", "customer", "date"].first_items(2 + rng.below(3)).map(name => Text(name))
+  text.add(pick(edit rng, ["", "", "", " \n", ",,\r\n"]))
+  var columns = ["invoice", "amount", "customer", "date", "date"].first_items(2 + rng.below(4))
+    .map(name => Text(name))
   rng.shuffle(edit columns)
   (ending, has_mistakes) = (pick(edit rng, ["\n", "\r\n"]), rng.below(3) == 0)
   text.add(columns.map(name => pick(edit rng, [name, " {name}", "\"{name}\""])).join(","))
   for row in 0..rng.below(30) {
     text.add(ending.repeat(1 + rng.below(9) / 7))
     is_blank = rng.below(9) == 0
-    text.add(
+    cells = if is_blank and rng.below(2) == 0 {
+      List.filled(1 + rng.below(6), Text(""))
+    } else {
       columns
+    }
+
+    text.add(
+      cells
         .map(name => {
           if has_mistakes and rng.below(40) == 0 {
             pick(edit rng, [

@@ -106,3 +106,51 @@ test "any number is printed just as it's stored" (number: Text) {
   table = report.sample_table(book, plans.Plan { name: "a", interval: 1, accept_up_to: 0 }, [0])
   expect table.lines()[1].starts_with("{book.labels.get(0).id}  ")
 }
+
+type Clutter = blank_row(at: u8, width: u8, filling: u8) | column(at: u8, heading: u8, cell: Text)
+
+// Returns the rows with other columns and blank rows among them.
+fn cluttered(rows: [List<Text>], clutter: [Clutter]) -> List<List<Text>> {
+  var all = copy rows
+  for item in clutter {
+    :column(at, heading, cell) = item else continue
+    position = Int(at) % (all[0].size + 1)
+    all[0].insert(position, ["Name", "name", "", " ", "amounts"][heading % 5])
+    for edit row in all[1..] { row.insert(position, cell) }
+  }
+
+  for item in clutter {
+    :blank_row(at, width, filling) = item else continue
+    blank = Text(["", " ", "\t", "\u{a0}"][filling % 4])
+    all.insert(Int(at) % (all.size + 1), List.filled(1 + width % 5, blank))
+  }
+
+  all
+}
+
+fn wanted_cells(rows: [List<Text>]) -> List<List<Text>> {
+  var found = List<List<Text>>()
+  each_row(sheet_of(rows), ["invoice", "amount"], (_, cells) => found.push(copy cells))
+  found
+}
+
+test "no blank rows or other columns change what's read" (clutter: List<Clutter>) {
+  rows: List<List<Text>> = [["invoice", "amount"], ["a", "1"], ["b", "2"]]
+  expect wanted_cells(cluttered(rows, clutter)) == rows[1..]
+  expect ledger.parse(sheet_of(cluttered(rows, clutter))).amounts == [100, 200]
+}
+
+test "nor do they excuse a wanted column that's there twice" (clutter: List<Clutter>) {
+  rows = cluttered([["invoice", "amount", each("Amount", " invoice")], ["a", "1", "2"]], clutter)
+  expect wanted_cells(rows) fails Invalid { message: "two columns have the same name", .. }
+}
+
+test "or a row with a cell too many or too few" (clutter: List<Clutter>) {
+  var rows = cluttered([["invoice", "amount"], ["a", "1"], ["b", "2"]], clutter)
+  edit row = rows.last_where(cells => cells.has("b")) else panic("it's there")
+  if each(true, false) { row.push("000") } else { _ = row.pop() }
+  expect ledger.parse(sheet_of(rows)) fails Invalid {
+    message: "a row has a different number of cells than the header",
+    ..,
+  }
+}
