@@ -25,7 +25,8 @@
 7. A sample that I've already drawn is never overwritten.
 
 ## Other rules
-- Headings match in any case, and blank rows and other columns are ignored.
+- Headings match in any case. Blank rows are ignored, even above the headings, and so are other
+  columns, even if they share a heading. Every other row needs a cell for each heading.
 - A cell is read as it looks. It's trimmed, invisible characters are dropped, any kind of space or
   line break is a plain space, an accent is joined to its letter, and a control character becomes `�`.
   The report and the sample give names and numbers in that form.

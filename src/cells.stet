@@ -5,7 +5,7 @@ import masks
 import ./sheet
 
 // Where a cell is, without any quotes around it.
-pub data Cell { start: Int = 0, end: Int = 0, has_quote: Bool = false }
+pub data Cell { start: Int = 0, end: Int = 0, has_quote: Bool = false, is_last: Bool = false }
 
 // Returns the cell as `sheet.each_row` would give it.
 pub fn Cell.as_seen(self, text: Str) -> Text {
@@ -59,8 +59,8 @@ pub inline fn Scanner.has_row(edit self) -> Bool {
   @at < @bytes.size
 }
 
-// Reads a cell and what ends it, which has to be a comma unless it's the last of its row.
-pub inline fn Scanner.cell(edit self, is_last: Bool) -> Cell? {
+// Reads a cell and what ends it, which is a comma unless it's the last of its row.
+pub inline fn Scanner.cell(edit self) -> Cell? {
   var cell = Cell { start: @at, end: @next_mark() }
   var after = cell.end
   if after == @at and @bytes.get(after) == '"' {
@@ -78,9 +78,8 @@ pub inline fn Scanner.cell(edit self, is_last: Bool) -> Cell? {
     }
   }
 
-  if not is_last {
-    if @bytes.get(after) != ',' { return none }
-  } else if after < @bytes.size {
+  cell.is_last = @bytes.get(after) != ','
+  if cell.is_last and after < @bytes.size {
     if @bytes[after] == '\r' and @next_mark() == after + 1 { after += 1 }
     if @bytes.get(after) != '\n' { return none }
     @lines += 1

@@ -90,7 +90,7 @@ pub fn Piece.into_ledger(take self) -> Ledger? {
   if @ledger.labels.may_repeat() { none } else { @ledger }
 }
 
-// The first piece of a ledger starts with its headings.
+// The first piece of a ledger has its headings.
 pub simd fn scan(text: Str, columns: Columns, is_first: Bool) -> Piece? {
   simd512.enable()
   rows = if is_first { text.trim_prefix("\u{feff}") } else { text }
@@ -99,14 +99,19 @@ pub simd fn scan(text: Str, columns: Columns, is_first: Bool) -> Piece? {
   var scanner = Scanner(bytes), ledger = Ledger {}, is_heading = is_first
   while scanner.has_row() {
     (start, line) = (scanner.at, scanner.lines + 1)
-    var id_cell = Cell {}, amount_cell = Cell {}
-    for column in 0..columns.count {
-      cell = try scanner.cell(column == columns.count - 1)
-      if column == id_column { id_cell = cell }
-      if column == amount_column { amount_cell = cell }
+    var id_cell = Cell {}, amount_cell = Cell {}, count = 0
+    loop {
+      cell = try scanner.cell()
+      if count == id_column { id_cell = cell }
+      if count == amount_column { amount_cell = cell }
+      count += 1
+      if cell.is_last { break }
     }
 
-    if replace(edit is_heading, false) { continue }
+    if is_heading or count != columns.count {
+      if cells.is_blank(rows[start..scanner.at]) or replace(edit is_heading, false) { continue }
+      return none
+    }
 
     // Most rows can be taken just as they're written.
     id = bytes[id_cell.start..id_cell.end].trim()

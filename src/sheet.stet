@@ -7,33 +7,45 @@ pub data Invalid { line: Int, message: Text }
 // How many columns a sheet has, and where the wanted ones are.
 pub data Columns { count: Int, positions: List<Int> }
 
-pub fn find_columns(text: Str, columns: [Str]) -> Columns {
-  reader = open(text)
-  Columns { count: reader.names.size, positions: positions_in(reader, columns) }
+pub fn find_columns(text: Str, wanted: [Str]) -> Columns {
+  var reader = csv.reader(text, ',')
+  read_headings(edit reader, wanted)
 }
 
-fn open(text: Str) -> csv.Reader {
-  var reader = csv.named_reader(text, ',') catch e { fail malformed(e) }
-  reader.rename_columns(name => as_seen(name).lower_ascii()) catch e { fail malformed(e) }
-  reader
-}
+// The headings are the first row that isn't blank. They match in any case.
+fn read_headings(edit reader: csv.Reader, wanted: [Str]) -> Columns {
+  row = if next_row(edit reader) { reader.row[..] } else { [] }
+  headings = row.map(cell => as_seen(cell).lower_ascii())
+  positions = wanted.map(name => {
+    if headings.count(heading => heading == name) > 1 {
+      fail malformed(reader.line, :duplicate_column)
+    }
 
-fn positions_in(reader: csv.Reader, columns: [Str]) -> List<Int> {
-  columns.map(column => {
-    reader.names.find_where(name => name == column)
-      else fail Invalid { line: reader.line, message: "there's no column named {column}" }
+    headings.find_where(heading => heading == name)
+      else fail Invalid { line: reader.line, message: "there's no column named {name}" }
   })
+
+  Columns { count: headings.size, positions }
 }
 
-// Calls `visit` with each row's line number and its cells in the named columns, as they're seen.
-// Headings match in any case, and other columns are ignored. So are blank rows.
-pub fn each_row(text: Str, columns: [Str], visit: fn(Int, [Text]) fails Invalid) {
-  var reader = open(text)
-  positions = positions_in(reader, columns)
-  while (reader.next() catch e { fail malformed(e) }) {
-    if is_blank(reader.row) { continue }
-    visit(reader.line, positions.map(position => as_seen(reader.row[position])))
+// Calls `visit` with each row's line number and its cells in the wanted columns, as they're seen.
+// Other columns are ignored, and so are blank rows.
+pub fn each_row(text: Str, wanted: [Str], visit: fn(Int, [Text]) fails Invalid) {
+  var reader = csv.reader(text, ',')
+  columns = read_headings(edit reader, wanted)
+  while next_row(edit reader) {
+    if reader.row.size != columns.count { fail malformed(reader.line, :wrong_cell_count) }
+    visit(reader.line, columns.positions.map(position => as_seen(reader.row[position])))
   }
+}
+
+// Goes on to the next row that isn't blank, and returns whether there is one.
+fn next_row(edit reader: csv.Reader) -> Bool {
+  while (reader.next() catch e { fail malformed(e.line, e.kind) }) {
+    if not is_blank(reader.row) { return true }
+  }
+
+  false
 }
 
 pub fn is_blank(row: [Text]) -> Bool { row.all(cell => as_seen(cell).is_empty()) }
@@ -57,6 +69,6 @@ pub fn as_seen(cell: Str) -> Text {
 // Such a cell only needs to be trimmed.
 pub inline fn is_printable_ascii(cell: [u8]) -> Bool { cell.all(byte => byte is ' '..='~') }
 
-fn malformed(error: csv.ParseError) -> Invalid {
-  Invalid { line: error.line, message: "{error.kind.message()}" }
+fn malformed(line: Int, kind: csv.ErrorKind) -> Invalid {
+  Invalid { line, message: "{kind.message()}" }
 }
