@@ -7,11 +7,22 @@
 - **Are understatements wanted?** Only overstatements are planted, since sampling by dollar can't be
   relied on to find an amount that's missing from the ledger.
 - **Should false alarms rule a plan out?** The spec only limits misses, so by default they just break
-  ties, and the recommended plan can be one that rejects most sound ledgers. `--max-false-alarms`
-  sets a limit. Should it have a default?
+  ties, and the recommended plan can be one that rejects most sound ledgers. For the demo it's one
+  that rejects all of them under two patterns. `--max-false-alarms` sets a limit. Should it have a
+  default?
 - **When are two invoice numbers the same?** Here, only if they match once they're read as they look
   (see below). So `A-1` and `a-1` are two invoices, and both can be in a sample. Should such a ledger
-  be refused?
+  be refused? It would stop a ledger whose system tells numbers apart by case.
+- **Should a row of totals be refused?** A row such as `Total,1596305.95` is taken for an invoice. It
+  doubles the ledger's total and is listed in the sample, and since errors planted in it are always
+  found, it lowers the miss rates. Refusing a row that equals the sum of those above would catch it,
+  but now and then a real invoice too.
+- **Should a saved sample suit a spreadsheet or a program?** Numbers such as `007`, or ones of 12 digits
+  or more, are saved as they are. A spreadsheet that opens the file will shorten them, so two can
+  look alike, and Excel needs a byte-order mark to show accents. A leading `'` and that mark would
+  prevent both, but other programs would read them as part of the text.
+- **Should odd spellings of an amount be refused?** `1.23457E+11` is accepted, though a spreadsheet
+  that wrote it has dropped digits. `1.500` is read as 1.50, though it may have meant 1,500.
 
 ## Rules that must always hold
 1. An invoice that's at least as large as the sampling interval is always selected.
@@ -38,7 +49,7 @@
   down. An error is only smaller than its pattern describes if that's all that's left to plant, or if
   it's needed to make the total exact.
 - The patterns that use the largest, smallest or last invoices choose among as many of those as hold
-  twice the misstatement. Invoices of equal amounts go in together.
+  twice the misstatement. Among the largest or smallest, invoices of equal amounts go in together.
 - Each projected error is rounded up to a cent, and each printed rate up to 0.01%.
 - Of plans with equal workloads, the one with the lower worst false-alarm rate is recommended, and
   then the earlier one. The limit on false alarms has no margin for chance.

@@ -27,7 +27,7 @@ seed that it used, for your working papers.
 ## Input
 Both files are CSV in UTF-8, with amounts written like `1234.50`.
 - **The ledger** has the columns `invoice` and `amount`. Credits and zero amounts are reported and
-  left out, to be tested separately.
+  left out, to be tested separately. Remove any row of totals, which would count as an invoice.
 - **The plans** have `plan`, `interval` and `accept_up_to`. A plan starts at a random cent of the
   first interval, and selects the invoice that holds that cent and each one an interval later. An
   error in an invoice that's smaller than the interval is projected over the whole interval, and one
@@ -73,6 +73,8 @@ The proofs are about runs that finish, and take Stet's own libraries as correct.
 - **Each rehearsed ledger** is misstated by exactly the tolerable or the harmless amount, and no
   invoice by more than its own amount (src/misstated.stet). The stretches and the open sites plant
   the same errors as going one invoice at a time, in spite of their wrapping sums and rounding.
+- **Each pattern's layout** gives an invoice room for the error that the report describes: all of it
+  if it's to be wholly false, and at least a quarter if it's to be padded, up to the misstatement.
 - **Each figure of a rehearsal** is what you'd get by running every trial once, by itself and to its
   end (`run` in src/rehearsal.stet). That covers misses, false alarms, workload and the number of
   errors. So stopping a trial early changes no figure, and nor does the sharing of lanes and cores.
@@ -85,8 +87,8 @@ The proofs are about runs that finish, and take Stet's own libraries as correct.
   rehearsed. None is drawn unless a plan was recommended.
 - **Invoice numbers.** No two invoices in a ledger that's accepted have the same number. A number
   and its line come back from storage as they went in. Each row of the sample starts with its own
-  invoice's number, and no two rows start with the same one. This begins after the CSV has been
-  split into cells, and ends before the rows are written as CSV or as a table.
+  invoice's number, and no two rows start with the same one. This begins after each number has been
+  read from its cell, and ends before the rows are written as CSV or as a table.
 - **The only way that the command writes a file** is by a save that refuses a name that's in use.
 
 **Checked as the program runs,** which stops if one is false. The proofs above rely on the first.
@@ -98,8 +100,10 @@ The proofs are about runs that finish, and take Stet's own libraries as correct.
 **Only tested**
 - Reading the files and the options, and that a ledger is refused just when it has a mistake. The
   quick ledger reader is compared with a plain one.
-- That each pattern picks the invoices that it describes. The layouts are compared with plain
-  versions (src/plain.tests).
+- That numbers which differ only in invisible characters, kinds of space or how an accent was typed
+  are read as the same number (src/sheet.tests).
+- That each pattern picks the invoices that it describes, and how slight the many small errors are.
+  The layouts are compared with plain versions (src/plain.tests).
 - That starts and seeds are evenly spread or differ as they should, and that the rates are those
   that can be worked out on paper.
 - How ties between plans are broken, printing the report, and saving the sample. test/large.sh
