@@ -212,6 +212,33 @@ test "nor does one whose repeat only differs in what can't be seen" with scenari
   })
 }
 
+test "a ledger with a row of totals gives no report and no sample" with scenarios {
+  with_tool(() => {
+    invoices = "invoice,amount\nA-1,400\nA-2,200\nA-3,300\nA-4,500\n"
+    command = "ledger plans --tolerable 600 --seed 1 --out sample"
+    write_file("plans", "plan,interval,accept_up_to\nloose,500,0\n")
+    write_file("ledger", "{invoices}Total,1400\n")
+    expect run_command(command)
+      == refused(`ledger: line 6: "Total" looks like a row of totals, so remove it`)
+
+    write_file(
+      "ledger",
+      "invoice,amount\nA-1,400\nA-2,200\nC-1,-700\nAcme\u{a0}SUBTOTAL:,-100\nA-3,300\nA-4,500\n",
+    )
+    expect run_command(command)
+      == refused(`ledger: line 5: "Acme SUBTOTAL:" looks like a row of totals, so remove it`)
+
+    write_file("ledger", invoices)
+    run = run_command(command)
+    expect run.exit_code == 1
+    expect run.stdout.starts_with("Ledger: 4 invoices, 1,400.00 in all\n")
+    expect run.stdout.contains(
+      "loose     10.92%      3.97%    3.97%   2.48%        3.97%       2.48%\n"
+    )
+    expect read_file("sample") is none
+  })
+}
+
 test "the recommended plan draws the same sample, whatever other plans there are" with scenarios {
   with_tool(() => {
     (all, half, blind) = ("all,100,20\n", "half,200,0\n", "blind,1400,1400\n")
