@@ -16,8 +16,19 @@ pub type Ledger {
 }
   claim @total == @amounts.sum()
   claim @labels.size == @amounts.size
+  claim every entry in @labels.entries { not is_total(entry.id) }
 
 pub spec fn Ledger.has_no_repeats(self) -> Bool { labels.all_differ(@labels.entries) }
+
+// Whether an invoice number, as it's seen, names a row of totals.
+fn is_total(id: [u8]) -> Bool {
+  name = (id.strip_suffix(":") else id).trim_end()
+  is_word_for_total(name.cut(' ').0) or is_word_for_total(name.cut_last(' ').1 else name)
+}
+
+fn is_word_for_total(word: [u8]) -> Bool {
+  ["total", "totals", "subtotal", "sub-total"].any(known => word.equals_no_case_ascii(known))
+}
 
 fn too_large(line: Int) -> Invalid { Invalid { line, message: "the ledger's total is too large" } }
 

@@ -39,6 +39,14 @@ test "a mistake is reported with its line" {
   expect refusal("invoice,amount\na,1,000\n").starts_with("2: ")
 }
 
+test "a row of totals is reported whatever its amount, unless another mistake comes first" {
+  number = each("Total:", "GRAND TOTAL", "Total for March", "Acme Subtotal")
+  row = "{number},{each("1", "", "\"1,400\"", "10000000000000000")}\n"
+  expect refusal("invoice,amount\na,1\n{row}{row}a,1\n")
+    == "3: \"{number}\" looks like a row of totals, so remove it"
+  expect refusal("invoice,amount\na,1\na,1\n{row}") == "3: invoice a is also on line 2"
+}
+
 test "a total that's out of range is refused" {
   sign = each("", "-")
   expect refusal("invoice,amount\na,{sign}10000000000000000\nb,{sign}0.01\n")

@@ -32,6 +32,12 @@ test "a mistake is noticed even if no one piece has it" {
   expect read_in_pieces(concat([start, [0xff], ",1"]), size) is none
 }
 
+test "a row of totals is noticed in any piece" (place: u8) {
+  var rows = List.filled_by(256, row => "{1000 + row},1.00\n")
+  rows.insert(place, each("Total,1.00\n", "Acme\u{a0}subtotal:,-1\n"))
+  expect read_in_pieces("invoice,amount\n" + rows.join(""), 100) is none
+}
+
 test "what isn't a file is left alone" {
   Fs.files["folder/ledger"] = []
   expect read_ledger(each("missing", "folder", "folder/ledger")) is none

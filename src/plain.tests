@@ -162,7 +162,8 @@ pub fn any_ledger_text(seed: Int) -> Text {
         .map(name => {
           if has_mistakes and rng.below(40) == 0 {
             pick(edit rng, [
-              "", "1", ",", "\"", "a\"", "\"a\"b", "\r", "\n", "1.005", "9999999999999999",
+              "", "1", ",", "\"", "a\"", "\"a\"b", "\r", "\n", "1.005", "9999999999999999", "Total",
+              "\"a\nsubtotal:\"",
             ])
           } else if is_blank {
             pick(edit rng, ["", " ", "\"\"", "\u{a0}", "\"\n\"", "\u{feff}"])

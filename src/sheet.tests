@@ -100,6 +100,68 @@ test "headings and amounts are read as they look" (disguises: List<Disguise>) {
   expect (book.total, book.credits) == (1250, 300)
 }
 
+// Words for a total, and others that come close.
+table Word    | text: Str   | means_total: Bool = false {
+  total       | "total"     | true
+  totals      | "totals"    | true
+  subtotal    | "subtotal"  | true
+  hyphenated  | "sub-total" | true
+  subtotals   | "subtotals"
+  numbered    | "total-7"
+  prefix      | "totalgas"
+  suffix      | "teetotal"
+  short       | "tota"
+  accented    | "totál"
+  inner_colon | "total:7"
+  sum         | "sum"
+}
+
+type Words = List<Word> where 1 <= it.size <= 4
+
+// Each bit says whether one letter is a capital.
+fn in_any_case(text: Str, capitals: u64) -> Text {
+  var mixed = ""
+  for at, char in text.char_list() {
+    mixed.add(if (capitals >> (at % 64)) & 1 == 1 { "{char}".upper_ascii() } else { "{char}" })
+  }
+
+  mixed
+}
+
+test "a row is refused just when its first or last word is one for a total" (
+  words: Words,
+  capitals: u64,
+  disguises: List<Disguise>,
+  place: u8,
+) {
+  (gap, ending) = (each(" ", "  "), each("", ":", " :", "::"))
+  number = in_any_case(words.map(word => word.text).join(gap), capitals) + ending
+
+  // Only one colon is dropped, so the other stays in the last word.
+  ends = if ending == "::" {
+    words[..words.size - 1].first_items(1)
+  } else {
+    [words[0], words[words.size - 1]]
+  }
+
+  at = 1 + place % 3
+  for written in [number, disguised(number, disguises)] {
+    for amount in ["3.00", "3", "0", "-3.00"] {
+      var rows: List<List<Text>> = [["invoice", "amount"], ["a", "1"], ["b", "2"]]
+      rows.insert(at, [written, amount])
+      if ends.any(word => word.means_total) {
+        expect ledger.parse(sheet_of(rows)) fails Invalid {
+          line: at + 1,
+          message: "\"{number}\" looks like a row of totals, so remove it",
+        }
+      } else {
+        book = ledger.parse(sheet_of(rows))
+        expect book.amounts.size + book.left_out == 3
+      }
+    }
+  }
+}
+
 // The rows are proved to start with different numbers, so this makes them print differently too.
 test "any number is printed just as it's stored" (number: Text) {
   book = ledger_with(["n{number}"])

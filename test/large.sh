@@ -29,3 +29,12 @@ awk -F, -v landing="$first" 'NR > 1 {
 }' ledger > expected
 tail -n +2 sample | cut -d, -f1 | diff expected -
 test "$(grep -c ',always$' sample)" = 6
+
+# One row of totals is found among them, far from the first piece that's read.
+awk 'NR == 700000 { print "Total for March,1400.00" } { print }' ledger > totaled
+code=0
+"$PROGRAM" totaled plans --tolerable 10000000 --out unsaved > report 2> error || code=$?
+test "$code" = 2
+grep -qF 'totaled: line 700000: "Total for March" looks like a row of totals' error
+test ! -s report
+test ! -e unsaved

@@ -37,6 +37,12 @@ cat ledger > pipe &
 expect_exit 0 "$PROGRAM" pipe plans --tolerable 75000 --max-false-alarms 20 --seed 2027
 diff "$demo/report.txt" out
 
+{ cat ledger; echo 'Total,1596305.95'; } > pipe &
+expect_exit 2 "$PROGRAM" pipe plans --tolerable 75000 --out sample
+expect_text err 'pipe: line 606: "Total" looks like a row of totals'
+test ! -s out
+test ! -e sample
+
 expect_exit 0 "$PROGRAM" ledger plans --tolerable 75000 --out sample
 cp sample drawn
 expect_exit 2 "$PROGRAM" ledger plans --tolerable 75000 --out sample
