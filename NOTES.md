@@ -1,10 +1,6 @@
 # Notes
 
 ## Open questions about the spec
-- **Should a row of totals be refused?** A row such as `Total,1596305.95` is taken for an invoice. It
-  doubles the ledger's total and is listed in the sample, and since errors planted in it are always
-  found, it lowers the miss rates. Refusing a row that equals the sum of those above would catch it,
-  but now and then a real invoice too.
 - **Should odd spellings of an amount be refused?** `1.23457E+11` is accepted, though a spreadsheet
   that wrote it has dropped digits. `1.500` is read as 1.50, though it may have meant 1,500.
 
@@ -18,6 +14,8 @@
    overstated by more than its own amount.
 6. The same files, options and seed give me the same report and sample, on any machine.
 7. A sample that I've already drawn is never overwritten.
+8. A row that's named as a total never counts as an invoice, whether the ledger is small, large or
+   comes through a pipe.
 
 ## Other rules
 - Headings match in any case. Blank rows are ignored, even above the headings, and so are other
@@ -28,6 +26,9 @@
 - An invoice with no number, or with the number of an earlier one, stops the run. A credit may repeat
   its invoice's number. Case matters, so `A-1` and `a-1` are two invoices. Plans need different
   names too.
+- A row of totals is known by its number alone, as that looks, and stops the run whatever its amount.
+  An invoice that equals the sum of those above is still an invoice, and a plan may have any name.
+- If a file has several mistakes, the first is reported.
 - An amount, and the total of the invoices or of the credits, can be up to 10,000,000,000,000,000.00.
 - `--tolerable` can't exceed the ledger's total, and `--harmless` has to be below it.
 - An invoice's error is never more than the misstatement. Errors are planted from the largest invoice

@@ -27,7 +27,10 @@ seed that it used, for your working papers.
 ## Input
 Both files are CSV in UTF-8, with amounts written like `1234.50`.
 - **The ledger** has the columns `invoice` and `amount`. Credits and zero amounts are reported and
-  left out, to be tested separately. Remove any row of totals, which would count as an invoice.
+  left out, to be tested separately. A ledger with a row of totals is refused. That's a row whose
+  number, without one final colon, has `total`, `totals`, `subtotal` or `sub-total` as its first or
+  last word, in any case. Totals under another name, such as `Sum` or `Total: March`, still count as
+  an invoice, so remove them yourself.
 - **The plans** have `plan`, `interval` and `accept_up_to`. A plan starts at a random cent of the
   first interval, and selects the invoice that holds that cent and each one an interval later. An
   error in an invoice that's smaller than the interval is projected over the whole interval, and one
@@ -89,6 +92,8 @@ The proofs are about runs that finish, and take Stet's own libraries as correct.
   and its line come back from storage as they went in. Each row of the sample starts with its own
   invoice's number, and no two rows start with the same one. This begins after each number has been
   read from its cell, and ends before the rows are written as CSV or as a table.
+- **Rows of totals.** However a ledger is read, no row that's recognized as totals becomes one of its
+  invoices or credits. Recognizing them is only tested.
 - **The only way that the command writes a file** is by a save that refuses a name that's in use.
 
 **Checked as the program runs,** which stops if one is false. The proofs above rely on the first.
@@ -102,6 +107,7 @@ The proofs are about runs that finish, and take Stet's own libraries as correct.
   quick ledger reader is compared with a plain one.
 - That numbers which differ only in invisible characters, kinds of space or how an accent was typed
   are read as the same number (src/sheet.tests).
+- Which numbers name a row of totals (src/sheet.tests).
 - That each pattern picks the invoices that it describes, and how slight the many small errors are.
   The layouts are compared with plain versions (src/plain.tests).
 - That starts and seeds are evenly spread or differ as they should, and that the rates are those

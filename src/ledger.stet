@@ -16,7 +16,9 @@ pub type Ledger {
 }
   claim @total == @amounts.sum()
   claim @labels.size == @amounts.size
-  claim every entry in @labels.entries { not is_total(entry.id) }
+  claim every entry in @labels.entries {
+    entry.id.size <= Size.max_items() and not is_total(entry.id)
+  }
 
 pub spec fn Ledger.has_no_repeats(self) -> Bool { labels.all_differ(@labels.entries) }
 
@@ -33,6 +35,8 @@ fn is_word_for_total(word: [u8]) -> Bool {
 fn too_large(line: Int) -> Invalid { Invalid { line, message: "the ledger's total is too large" } }
 
 fn Ledger.add(edit self, id: [u8], line: Int, cents: Int) {
+  proved require not is_total(id)
+
   // An invoice's label and its amount go in at the same position.
   claim if succeeds and cents > 0 {
     @labels.entries == old @labels.entries + [Entry { id, line }]
@@ -128,12 +132,14 @@ pub simd fn scan(text: Str, columns: Columns, is_first: Bool) -> Piece? {
     id = bytes[id_cell.start..id_cell.end].trim()
     is_usual = not id.is_empty() and not id_cell.has_quote and sheet.is_printable_ascii(id)
     if is_usual and money.parse_bytes(bytes[amount_cell.start..amount_cell.end]) is some(cents) {
+      if is_total(id) { return none }
       ledger.add(id, line, cents) catch _ { return none }
       continue
     }
 
     seen_id = id_cell.as_seen(rows)
     if not seen_id.is_empty() and money.parse(amount_cell.as_seen(rows)) is some(cents) {
+      if is_total(seen_id) { return none }
       ledger.add(seen_id, line, cents) catch _ { return none }
     } else if not cells.is_blank(rows[start..scanner.at]) {
       return none
@@ -155,6 +161,10 @@ fn plain_parse(text: Str) -> Ledger {
 
     id = cells[0]
     if id.is_empty() { fail Invalid { line, message: "the invoice has no number" } }
+    if is_total(id) {
+      fail Invalid { line, message: "\"{id}\" looks like a row of totals, so remove it" }
+    }
+
     cents = money.parse(cells[1])
       else fail Invalid { line, message: "expected an amount like 1234.50, not \"{cells[1]}\"" }
 
