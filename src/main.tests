@@ -239,6 +239,54 @@ test "a ledger with a row of totals gives no report and no sample" with scenario
   })
 }
 
+test "an amount that can be misread gives no report and no sample" with scenarios {
+  with_tool(() => {
+    command = "{certain} --out sample"
+    expect run_command("ledger plans --tolerable 75.000 --out sample")
+      == refused("--tolerable has to be a number with at most 2 decimal places (see --help)")
+
+    write_file("plans", "plan,interval,accept_up_to\nloose,500,0\ntight,15.000,0\n")
+    expect run_command(command)
+      == refused(`plans: line 3: expected an interval above 0, not "15.000"`)
+
+    for amount in ["1.23457E+11", "-1.500"] {
+      write_file("ledger", "{ledger_text}A-6,{amount}\n")
+      expect run_command(command)
+        == refused("ledger: line 8: expected an amount like 1234.50, not \"{amount}\"")
+    }
+
+    expect read_file("sample") is none
+  })
+}
+
+test "what only resembles a row of totals or such an amount is accepted" with scenarios {
+  with_tool(() => {
+    write_file(
+      "ledger",
+      "invoice,amount\nA-1,100\na-1,200.0\nTOTAL-7,300.00\nTotalgas 12,1234.5000\n007,65.5\n",
+    )
+    write_file("plans", "plan,interval,accept_up_to\nTotal,65.5000,0\n")
+    run = run_command(
+      "ledger plans --tolerable 600.0000 --max-miss 5.000 --max-false-alarms 1e2 --seed 1"
+    )
+    expect run.exit_code == 0
+    expect run.stdout.contains("a ledger overstated by 600.00 was accepted\n")
+    expect run.stdout.contains("standing against a miss-rate limit of 5%\n")
+    expect run.stdout.ends_with("""
+      Recommended: Total, with at worst 0.00% misses and 100.00% false alarms
+
+      Sample: 5 invoices worth 1,900.00, at 46.05 in the running total and then every 65.50
+      invoice       amount  line  selected
+      A-1           100.00     2  always
+      a-1           200.00     3  always
+      TOTAL-7       300.00     4  always
+      Totalgas 12  1234.50     5  always
+      007            65.50     6  always
+
+      """)
+  })
+}
+
 test "the recommended plan draws the same sample, whatever other plans there are" with scenarios {
   with_tool(() => {
     (all, half, blind) = ("all,100,20\n", "half,200,0\n", "blind,1400,1400\n")
