@@ -259,6 +259,49 @@ test "an amount that can be misread gives no report and no sample" with scenario
   })
 }
 
+// Everywhere that an amount is written.
+type Place = invoice | credit | interval | accept_up_to | tolerable | harmless
+
+fn run_with_amount(place: Place, amount: Str) -> CommandResult {
+  var ledger_rows = Text(ledger_text), plan_rows = Text(plans_text), options = "--tolerable 1400"
+  match place {
+    :invoice => ledger_rows.add("A-6,{amount}\n")
+    :credit => ledger_rows.add("C-2,-{amount}\n")
+    :interval => plan_rows.add("other,{amount},0\n")
+    :accept_up_to => plan_rows.add("other,100,{amount}\n")
+    :tolerable => options = "--tolerable {amount}"
+    :harmless => options.add(" --harmless {amount}")
+  }
+
+  write_file("ledger", ledger_rows)
+  write_file("plans", plan_rows)
+  run_command("ledger plans {options} --trials 1 --seed 1")
+}
+
+fn bad_amount(place: Place, amount: Str) -> CommandResult {
+  refused(match place {
+    :invoice => "ledger: line 8: expected an amount like 1234.50, not \"{amount}\""
+    :credit => "ledger: line 8: expected an amount like 1234.50, not \"-{amount}\""
+    :interval => "plans: line 5: expected an interval above 0, not \"{amount}\""
+    :accept_up_to => "plans: line 5: expected to accept 0 or more, not \"{amount}\""
+    :tolerable | :harmless =>
+      "--{place.name} has to be a number with at most 2 decimal places (see --help)"
+  })
+}
+
+test "every column and option that takes an amount goes by the same rule" with scenarios {
+  with_tool(() => {
+    place = each(Place.all)
+    for amount in ["120.000", "1.2e2", "12E+1"] {
+      expect run_with_amount(place, amount) == bad_amount(place, amount)
+    }
+
+    usual = run_with_amount(place, "120.00")
+    expect usual.stderr == ""
+    for amount in ["120", "120.0", "120.0000"] { expect run_with_amount(place, amount) == usual }
+  })
+}
+
 test "what only resembles a row of totals or such an amount is accepted" with scenarios {
   with_tool(() => {
     write_file(

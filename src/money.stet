@@ -50,3 +50,25 @@ test "bytes are read as text is" (picks: List<u8>, cents: u8) {
     expect parse_bytes(text + ending) == parse(text + ending)
   }
 }
+
+test "an amount is read exactly, unless it has an exponent or three decimals" (
+  dollars: u32,
+  cents: u8,
+) {
+  (sign, whole) = (each("", "+", "-"), each("{dollars}", "00{dollars}", ""))
+  for decimals in 0..=6 {
+    fraction = "{Int(cents % 100).zero_pad(2)}0000".first_bytes(decimals)
+    units = (whole + "{fraction}00".first_bytes(2)).to_int() else panic("it's digits")
+    for text in ["{sign}{whole}.{fraction}", " {sign}{whole}.{fraction} "] {
+      is_refused = decimals == 3 or (whole + fraction).is_empty()
+      expected = if is_refused { none } else if sign == "-" { -units } else { units }
+      expect parse(text) == expected and parse_bytes(text) == expected
+    }
+
+    for exponent in ["e0", "E0", "e2", "E+01", "e-0", "E+11"] {
+      for text in ["{sign}{whole}.{fraction}{exponent}", "{sign}{whole}{fraction}{exponent}"] {
+        expect parse(text) is none and parse_bytes(text) is none
+      }
+    }
+  }
+}

@@ -163,7 +163,7 @@ pub fn any_ledger_text(seed: Int) -> Text {
           if has_mistakes and rng.below(40) == 0 {
             pick(edit rng, [
               "", "1", ",", "\"", "a\"", "\"a\"b", "\r", "\n", "1.005", "9999999999999999", "Total",
-              "\"a\nsubtotal:\"",
+              "\"a\nsubtotal:\"", "1e2", "1.500",
             ])
           } else if is_blank {
             pick(edit rng, ["", " ", "\"\"", "\u{a0}", "\"\n\"", "\u{feff}"])
@@ -184,7 +184,7 @@ fn any_cell(edit rng: random.Rng, column: Str, row: Int) -> Text {
     "invoice" =>
       pick(edit rng, ["{row}", " A{row}\t", "\" {row},\"\"é\"", "\u{feff}{row}", "\"{row}\r\nx\""])
     "amount" =>
-      pick(edit rng, [money.plain(n), money.plain(-n), "{n}", " {n}.5 ", "\"{n}.25\"", "1e2"])
+      pick(edit rng, [money.plain(n), money.plain(-n), "{n}", " {n}.5 ", "\"{n}.25\"", "{n}.5000"])
     else =>
       pick(edit rng, ["", "x".repeat(n % 150), "\"a,b\"", "\"\"\"\"", "\"\r\"", "\"a\n\nb\"", "é"])
   }
