@@ -1,8 +1,7 @@
 # Notes
 
 ## Open questions about the spec
-- **Should odd spellings of an amount be refused?** `1.23457E+11` is accepted, though a spreadsheet
-  that wrote it has dropped digits. `1.500` is read as 1.50, though it may have meant 1,500.
+None.
 
 ## Rules that must always hold
 1. An invoice that's at least as large as the sampling interval is always selected.
@@ -16,6 +15,7 @@
 7. A sample that I've already drawn is never overwritten.
 8. A row that's named as a total never counts as an invoice, whether the ledger is small, large or
    comes through a pipe.
+9. An amount with an exponent, or with exactly three digits after its point, is never accepted.
 
 ## Other rules
 - Headings match in any case. Blank rows are ignored, even above the headings, and so are other

@@ -25,7 +25,9 @@ seed that it used, for your working papers.
     tmp/rehearse demo/ledger.csv demo/plans.csv --tolerable 75000 --out tmp/sample.csv
 
 ## Input
-Both files are CSV in UTF-8, with amounts written like `1234.50`.
+Both files are CSV in UTF-8, with amounts written like `1234.50`, `1234` or `1234.5000`. An amount
+that could be misread is refused, there and in `--tolerable` and `--harmless`. That's one with an
+exponent, like `1.23457E+11`, or with exactly three digits after its point, like `1.500`.
 - **The ledger** has the columns `invoice` and `amount`. Credits and zero amounts are reported and
   left out, to be tested separately. A ledger with a row of totals is refused. That's a row whose
   number, without one final colon, has `total`, `totals`, `subtotal` or `sub-total` as its first or
@@ -107,7 +109,8 @@ The proofs are about runs that finish, and take Stet's own libraries as correct.
   quick ledger reader is compared with a plain one.
 - That numbers which differ only in invisible characters, kinds of space or how an accent was typed
   are read as the same number (src/sheet.tests).
-- Which numbers name a row of totals (src/sheet.tests).
+- Which numbers name a row of totals (src/sheet.tests), and which spellings of an amount are refused
+  (src/money.stet).
 - That each pattern picks the invoices that it describes, and how slight the many small errors are.
   The layouts are compared with plain versions (src/plain.tests).
 - That starts and seeds are evenly spread or differ as they should, and that the rates are those

@@ -3,7 +3,7 @@ import cli
 import io
 import system
 import ./ledger { Ledger }
-import ./money { Dollars }
+import ./money
 import ./pieces
 import ./plans { Plan }
 import ./rehearsal { Setup }
@@ -12,8 +12,8 @@ import ./sample
 import ./sheet
 import ./verdict
 
-type Tolerable = Dollars where 0 < it, "has to be above 0"
-type Harmless = Dollars where 0 <= it, "can't be negative"
+type Tolerable = money.Written where 0 < it.cents, "has to be above 0"
+type Harmless = money.Written where 0 <= it.cents, "can't be negative"
 type MaxMiss = report.Percent where 0 < it < 100, "has to be above 0 and below 100"
 type MaxFalseAlarms = report.Percent where 0 <= it <= 100, "has to be from 0 to 100"
 
@@ -53,13 +53,13 @@ fn print(text: Str) {
 }
 
 fn setup_for(options: Options, book: Ledger) -> Setup {
-  tolerable = options.tolerable.units
+  tolerable = options.tolerable.cents
   if tolerable > book.total {
     total = money.with_commas(book.total)
     fail Failure.bad_input("--tolerable is more than the ledger's total of {total}")
   }
 
-  harmless = options.harmless?.units else (tolerable / 10)
+  harmless = options.harmless?.cents else (tolerable / 10)
   if harmless >= tolerable {
     fail Failure.bad_input("--harmless has to be below --tolerable")
   }
@@ -101,7 +101,7 @@ fn run(options: Options) -> u8 {
     any rehearsal.run(_, _, setup) returned results {
       scores == results.scores
         and trials == setup.trials
-        and setup.tolerable == options.tolerable.units
+        and setup.tolerable == options.tolerable.cents
         and limits.misses == options.max_miss.units
         and limits.false_alarms == options.max_false_alarms.units
     }

@@ -5,14 +5,35 @@ pub const max_cents = 1_000_000_000_000_000_000
 
 pub type Cents = Int where 0 <= it <= max_cents
 pub type Amount = Int where 1 <= it <= max_cents
-pub type Dollars = Decimal(2)
+type Dollars = Decimal(2)
+
+// An amount as the auditor wrote it, in a file or an option.
+pub type Written { pub readonly cents: Int }
+
+pub Written is Shown {
+  fn text(self) -> Text { plain(@cents) }
+}
+
+pub Written is FromText {
+  misfit = "has to be a number with at most 2 decimal places"
+
+  fn read(text: Str) -> Written? {
+    if can_be_misread(text) { return none }
+    Written { cents: (try Dollars.read(text)).units }
+  }
+}
+
+// A spreadsheet that writes 1.23457E+11 has dropped digits, and 1.500 may mean 1,500.
+fn can_be_misread(number: [u8]) -> Bool {
+  number.any(byte => byte is 'e' | 'E') or number.get(number.size - 4) == '.'
+}
 
 // Returns the cents in a text such as "-1234.5", or none if it isn't an amount that's in range.
 pub fn parse(text: Str) -> Int? {
   claim if result is some(cents) { -max_cents <= cents <= max_cents }
 
-  dollars = try Dollars.read(text.trim())
-  if -max_cents <= dollars.units <= max_cents { dollars.units } else { none }
+  written = try Written.read(text.trim())
+  if -max_cents <= written.cents <= max_cents { written.cents } else { none }
 }
 
 // Does the same for bytes, and is quick for the usual spelling.
