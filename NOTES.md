@@ -16,6 +16,8 @@ None.
 8. A row that's named as a total never counts as an invoice, whether the ledger is small, large or
    comes through a pipe.
 9. An amount with an exponent, or with exactly three digits after its point, is never accepted.
+10. Unless I give a seed, whoever keeps the ledger can't foresee my sample: the seed is 64 fresh
+    random bits.
 
 ## Other rules
 - Headings match in any case. Blank rows are ignored, even above the headings, and so are other

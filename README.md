@@ -90,6 +90,8 @@ The proofs are about runs that finish, and take Stet's own libraries as correct.
   that qualifies checks fewer invoices.
 - **The sample** is drawn at most once, with the recommended plan, from the ledger that was
   rehearsed. None is drawn unless a plan was recommended.
+- **The seed** is the one that you gave, or else 64 of the system's random bits, unchanged. The
+  sample's start is worked out from it. That every bit of it affects the start is only tested.
 - **Invoice numbers.** No two invoices in a ledger that's accepted have the same number. A number
   and its line come back from storage as they went in. Each row of the sample starts with its own
   invoice's number, and no two rows start with the same one. This begins after each number has been
@@ -115,6 +117,8 @@ The proofs are about runs that finish, and take Stet's own libraries as correct.
   The layouts are compared with plain versions (src/plain.tests).
 - That starts and seeds are evenly spread or differ as they should, and that the rates are those
   that can be worked out on paper.
+- That 200 runs with no `--seed` print 200 different seeds, with each bit set in some and clear in
+  others. The test's machine is simulated, and so are its random numbers.
 - How ties between plans are broken, printing the report, and saving the sample. test/large.sh
   repeats a sample's walk in awk.
 - Repeating a run from its seed, on one core and on all. test/year.sh checks that the figures for a

@@ -119,6 +119,15 @@ fn run(options: Options) -> u8 {
     }) and any rehearsal.run(book, _, _) returned _ { book.amounts == amounts }
   }
 
+  // The seed in the report is the one that was given, or else 64 random bits, just as they came.
+  claim before report.heading(_, setup) {
+    if options.seed is some(given) {
+      setup.seed == given
+    } else {
+      any Random.bytes(_) returned fresh { fresh.le64(0) == setup.seed }
+    }
+  }
+
   // The start comes from the seed in the report, and the report gives that start.
   claim before sample.draw(_, interval, start) {
     any report.heading(_, setup) returned _ {

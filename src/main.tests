@@ -175,6 +175,18 @@ test "a run can be repeated from the fresh seed that it prints" with scenarios {
   })
 }
 
+test "fresh seeds all differ, and use all of their 64 bits" with scenarios {
+  with_tool(() => {
+    seeds = List.filled_by(200, _ => {
+      heading = run_command("ledger plans --tolerable 150 --trials 1").stdout.lines()[2]
+      heading.words().last()?.to_u64() else panic("the seed ends its line")
+    })
+
+    expect Set.of(seeds).size == 200
+    for bit in 0..64 { expect 0 < seeds.count(seed => (seed >> bit) & 1 == 1) < 200 }
+  })
+}
+
 test "wrong input is refused with the reason" with scenarios {
   with_tool(() => {
     expect run_command("x plans --tolerable 1") == refused("x: no such file or folder")

@@ -142,6 +142,12 @@ test "no two trials share their random numbers, with each other or with the real
   expect Set.of(numbers).size == numbers.size
 }
 
+test "the real start depends on every bit of the seed" (seed: u64) {
+  for bit in 0..64 {
+    expect real_start(seed ^ (u64(1) << bit), 1 << 59) != real_start(seed, 1 << 59)
+  }
+}
+
 test "a walk is as likely to start at one cent of its interval as at any other" {
   var real = [0; 5], rehearsed = [0; 5]
   for n in 0..5000 {
