@@ -40,7 +40,7 @@ test "a mistake is reported with its line" {
 }
 
 test "a row of totals is reported whatever its amount, unless another mistake comes first" {
-  number = each("Total:", "GRAND TOTAL", "Total for March", "Acme Subtotal")
+  number = each("Total:", "GRAND TOTAL", "Total for March", "Acme Subtotal", "n subtotal")
   row = "{number},{each("1", "", "\"1,400\"", "10000000000000000")}\n"
   expect refusal("invoice,amount\na,1\n{row}{row}a,1\n")
     == "3: \"{number}\" looks like a row of totals, so remove it"

@@ -164,7 +164,15 @@ test "a row is refused just when its first or last word is one for a total" (
 
 // The rows are proved to start with different numbers, so this makes them print differently too.
 test "any number is printed just as it's stored" (number: Text) {
-  book = ledger_with(["n{number}"])
+  written = "n{number}{each("", " Total")}"
+  book = ledger_with([written]) catch e {
+    seen = as_seen(written)
+    last = seen.lower_ascii().trim_suffix(":").words().last() else panic("it starts with n")
+    expect Word.all.any(word => word.means_total and word.text == last)
+    expect e.message == "\"{seen}\" looks like a row of totals, so remove it"
+    return
+  }
+
   table = report.sample_table(book, plans.Plan { name: "a", interval: 1, accept_up_to: 0 }, [0])
   expect table.lines()[1].starts_with("{book.labels.get(0).id}  ")
 }
