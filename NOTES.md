@@ -18,6 +18,11 @@ None.
 9. An amount with an exponent, or with exactly three digits after its point, is never accepted.
 10. Unless I give a seed, whoever keeps the ledger can't foresee my sample: the seed is 64 fresh
     random bits.
+11. My findings get the verdict that the rehearsal would give a ledger with those overstatements,
+    from the same plan and start. No understatement can change it.
+12. There's no verdict unless every invoice in the drawn sample has exactly one finding, and no other
+    invoice has any.
+13. A run that's refused prints nothing on standard output, and judging writes no file.
 
 ## Other rules
 - Headings match in any case. Blank rows are ignored, even above the headings, and so are other
@@ -45,3 +50,10 @@ None.
 - Adding or removing a plan doesn't change another plan's figures or sample.
 - In a saved sample, an invoice number that a spreadsheet would run as a formula gets a leading `'`.
   Any other, such as `007`, is saved as it is, though a spreadsheet may shorten it.
+- A finding's `line` is written in digits alone, so `07` is line 7, and `7.0`, `+7` and `-7` are
+  refused. So is a number that's too large for any file to have such a line (2^63 or more).
+- Findings are refused in three rounds. First come mistakes in the file itself, even if no plan
+  qualifies: a bad or repeated `line`, a bad `amount` or `audited`, or audited amounts that add up to
+  more than a ledger can. Then comes the first row that isn't in the sample, or whose `amount` isn't
+  the ledger's. Last comes the first sampled invoice that has no row.
+- A sample of no invoices is judged by a file with only its headings, and is accepted.
