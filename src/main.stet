@@ -92,7 +92,7 @@ fn draw_sample(book: Ledger, plan: Plan, seed: u64, out: cli.File?) {
 
 fn run(options: Options) -> u8 {
   // The report gives the amounts that were rehearsed, and the figures that came of them.
-  claim before report.findings(shown, stated, _) {
+  claim before report.figures(shown, stated, _) {
     any rehearsal.run(_, _, setup) returned results { shown == results and stated == setup }
   }
 
@@ -168,7 +168,7 @@ fn run(options: Options) -> u8 {
   print(report.heading(book, setup))
 
   results = rehearsal.run(book, candidates, setup)
-  print(report.findings(results, setup, limits))
+  print(report.figures(results, setup, limits))
   best = verdict.recommend(results.scores, setup.trials, limits) else {
     print(report.no_recommendation(results.scores, setup.trials, limits))
     return 1

@@ -26,7 +26,7 @@ pub fn heading(book: Ledger, setup: Setup) -> Text {
   text
 }
 
-pub fn findings(results: Results, setup: Setup, limits: Limits) -> Text {
+pub fn figures(results: Results, setup: Setup, limits: Limits) -> Text {
   (tolerable, harmless) = (money.with_commas(setup.tolerable), money.with_commas(setup.harmless))
   [
     "\nError patterns",

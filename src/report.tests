@@ -17,7 +17,7 @@ fn cells_after(text: Str, heading: Str, rows: Size) -> List<Text> {
 test "each figure is printed under its own heading" {
   results = Results { scores: [score], wrong_invoices: [100, 200, 300, 400, 500, 600] }
   setup = Setup { tolerable: 900, harmless: 90, trials: 1000, seed: 1 }
-  text = findings(results, setup, Limits { misses: 500 })
+  text = figures(results, setup, Limits { misses: 500 })
   expect cells_after(text, "Error patterns", 6).map(row => row.words().list()[..2].join(" ")) == [
     "few-large 0.1", "scattered 0.2", "cut-off 0.3", "padded 0.4", "under-radar 0.5",
     "many-small 0.6",
