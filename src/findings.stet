@@ -1,5 +1,7 @@
 // What the auditor found each sampled invoice to be worth.
-import ./money { Cents }
+import ./labels { Label }
+import ./ledger { Ledger }
+import ./money { Amount, Cents }
 import ./sheet { Invalid }
 
 // A row of the findings' file. `line` is its invoice's line in the ledger.
@@ -31,5 +33,46 @@ fn parse_cents(cell: Str, what: Str, line: Int) -> Cents {
   money.parse_cents(cell) else fail Invalid {
     line,
     message: "expected {what} of 0 or more, like 1234.50, not \"{cell}\"",
+  }
+}
+
+// A sampled invoice, with its number and amount from the ledger.
+pub data Audited { id: Text, amount: Amount, audited: Cents }
+
+// A sampled invoice that has no finding.
+pub data Missing { invoice: Label }
+
+// Gives each selected invoice its finding, or fails if these aren't the findings of that sample.
+pub fn match_sample(found: [Finding], book: Ledger, selected: [Int]) -> List<Audited> {
+  sampled = selected.map(invoice => book.labels.get(invoice))
+  var amounts = Map<Int, Amount>()
+  for at, label in sampled {
+    if amounts.put(label.line, book.amounts[selected[at]]) is not none {
+      panic("each invoice has a line of its own")
+    }
+  }
+
+  for finding in found {
+    amount = amounts.get(finding.line) else fail other_sample(finding, "isn't in the sample")
+    if finding.amount != amount {
+      fail other_sample(finding, "has {money.plain(amount)}, not {money.plain(finding.amount)}")
+    }
+  }
+
+  by_line = Map.of(found, finding => (finding.line, finding.audited))
+  var invoices = List<Audited>()
+  for at, label in sampled {
+    audited = by_line.get(label.line) else fail Missing { invoice: label }
+    invoices.push(Audited { id: label.id, amount: book.amounts[selected[at]], audited })
+  }
+
+  invoices
+}
+
+fn other_sample(finding: Finding, problem: Str) -> Invalid {
+  advice = "The files, options and seed have to be those that drew the sample"
+  Invalid {
+    line: finding.own_line,
+    message: "the ledger's line {finding.line} {problem}. {advice}",
   }
 }

@@ -1,3 +1,5 @@
+import ./plain
+
 const headings = "line,amount,audited\n"
 
 test "findings are read as a spreadsheet writes them, and any invoice column is ignored" {
@@ -50,4 +52,58 @@ test "a damaged file is read or refused, without a panic" (position: u16, byte: 
   var bytes = copy "line,amount,audited\r\n\"2\",1.50,0\n3,2,2\n13,30,45\n".bytes
   bytes[Int(position) % bytes.size] = byte
   _ = refusal(bytes.utf8_lossy())
+}
+
+// The invoices are on lines 2, 5, 6 and 8, and all but the one on line 6 are sampled.
+fn matched(rows: Str) -> List<Audited> {
+  book = ledger.parse("invoice,amount\n007,3\nC,-1\n\nb,4\n\"c\nd\",5\ne,6\n")
+  match_sample(parse(headings + rows), book, [0, 1, 3])
+}
+
+test "findings in any order are matched by line, and take the ledger's order and numbers" {
+  expect matched("8,6,0\n2,3,3\n5,4,9\n") == [
+    Audited { id: "007", amount: 300, audited: 300 },
+    Audited { id: "b", amount: 400, audited: 900 },
+    Audited { id: "e", amount: 600, audited: 0 },
+  ]
+}
+
+fn mismatch(rows: Str) -> Text {
+  _ = matched(rows) catch e {
+    return match e {
+      Invalid(row) => "{row.line}: {row.message}"
+      Missing(missing) => "no {missing.invoice.id}"
+    }
+  }
+
+  "matched"
+}
+
+const advice = "The files, options and seed have to be those that drew the sample"
+
+test "a row for any other line is refused, even if the whole sample is there too" {
+  line = each(0, 1, 3, 4, 6, 7, 9, Int.max_value())
+  expect mismatch("2,3,3\n5,4,4\n8,6,6\n{line},5,5\n")
+    == "5: the ledger's line {line} isn't in the sample. {advice}"
+}
+
+test "the file's first wrong row is refused, and only then the ledger's first missing invoice" {
+  expect mismatch("8,6.01,6\n6,5,5\n2,0,3\n")
+    == "2: the ledger's line 8 has 6.00, not 6.01. {advice}"
+  expect mismatch("6,5,5\n2,0,3\n") == "2: the ledger's line 6 isn't in the sample. {advice}"
+  expect mismatch("5,4,4\n2,0,3\n") == "3: the ledger's line 2 has 3.00, not 0.00. {advice}"
+  expect mismatch("") == "no 007"
+  expect mismatch("2,3,3\n") == "no b"
+  expect mismatch("5,4,4\n2,3,3\n") == "no e"
+}
+
+test "the invoices of any ledger can be told apart by their lines" (seed: u32) {
+  book = ledger.parse(plain.any_ledger_text(seed)) catch _ { return }
+  selected = List.filled_by(book.amounts.size, invoice => invoice)
+  rows = selected.map(invoice => {
+    "{book.labels.get(invoice).line},{money.plain(book.amounts[invoice])},{invoice}\n"
+  })
+
+  invoices = match_sample(parse(headings + rows.reversed().join("")), book, selected)
+  expect invoices.map(invoice => Int(invoice.audited)) == selected.map(invoice => 100 * invoice)
 }
