@@ -1,3 +1,6 @@
+import ./findings
+import ./judgment
+import ./money
 import ./plain { Small }
 import ./sample
 
@@ -95,6 +98,45 @@ test "a plan that checks every invoice is never wrong" {
   plan = plan_of(1, 899)
   expect run(book, [plan], setup).scores
     == [Score { plan, invoices_checked: 20 * 20, largest_sample: 20 }]
+}
+
+// Audits a sample as the auditor would, and finds each invoice that isn't overstated to be worth
+// `extra` more than its amount.
+fn findings_accept(book: Ledger, plan: Plan, start: Cents, errors: [Int], extra: Int) -> Bool {
+  selected = sample.draw(book.amounts, plan.interval, start)
+  var text = "line,amount,audited\n"
+  for invoice in reverse selected {
+    amount = book.amounts[invoice]
+    audited = if errors[invoice] > 0 { amount - errors[invoice] } else { amount + extra }
+    text.add("{invoice + 2},{money.plain(amount)},{money.plain(audited)}\n")
+  }
+
+  judgment.judge(plan, findings.match_sample(findings.parse(text), book, selected)).is_accepted
+}
+
+test "judging each trial's findings gives the rehearsal's misses, whatever is understated" (
+  first: Small,
+  others: List<Small>,
+  rule: (Small, Small),
+  size: u16,
+  extra: u8,
+  seed: u64,
+) {
+  book = plain.ledger_of(plain.amounts_of([first] + others))
+  plan = plan_of(rule.0, rule.1 - 1)
+  setup = Setup { tolerable: 1 + Int(size) % min(book.total, 50), harmless: 0, trials: 3, seed }
+  (order, misses) = (plain.planting_order(book), run(book, [plan], setup).scores[0].misses)
+  for at, pattern in Pattern.all {
+    sites = plain.sites(pattern, book, order, setup.tolerable)
+    var accepted = 0
+    for trial in 0..setup.trials {
+      errors = plain.plant(order, sites, setup.tolerable, trial_seed(seed, trial))
+      start = trial_start(seed, trial, plan.interval)
+      accepted += Int(findings_accept(book, plan, start, errors, extra))
+    }
+
+    expect accepted == misses[at]
+  }
 }
 
 fn is_near(count: Int, trials: Int, chance: F64) -> Bool {

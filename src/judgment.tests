@@ -1,0 +1,51 @@
+import ./money { Amount, max_cents }
+import ./plain { Small }
+import ./sample
+
+fn audited(amount: Amount, audited: Cents) -> Audited { Audited { id: "a", amount, audited } }
+
+fn plan_of(interval: Amount, accept_up_to: Cents) -> Plan {
+  Plan { name: "a", interval, accept_up_to }
+}
+
+test "each overstatement is rounded up by itself, and an understatement offsets nothing" {
+  invoices = [audited(300, 299), audited(2500, 2300), audited(700, 1000), audited(450, 449)]
+  expect judge(plan_of(500, 204), invoices)
+    == Judgment { overstated: 202, understated: 300, projected: 204, is_accepted: true }
+  expect not judge(plan_of(500, 203), invoices).is_accepted
+}
+
+test "a sample of no invoices is accepted" {
+  expect judge(plan_of(500, 0), [])
+    == Judgment { overstated: 0, understated: 0, projected: 0, is_accepted: true }
+}
+
+test "the projections can add up to more than any ledger holds" {
+  invoices = [audited(1, 0), audited(1, 0), audited(max_cents - 2, max_cents)]
+  expect judge(plan_of(max_cents - 1, max_cents), invoices)
+    == Judgment { overstated: 2, understated: 2, projected: 2 * max_cents - 2, is_accepted: false }
+}
+
+test "the projection is what counting up by hand gives" (
+  rows: List<(Small, Small)>,
+  interval: Small,
+  limit: Small,
+) {
+  plan = plan_of(interval, limit - 1)
+  selected = sample.draw(rows.map(row => Amount(row.0)), interval, 0)
+  invoices = selected.map(invoice => audited(rows[invoice].0, rows[invoice].1 - 1))
+  by_hand = invoices.sum(invoice => {
+    var share = 0
+    while share * invoice.amount
+        < (invoice.amount - invoice.audited) * max(interval, invoice.amount) {
+      share += 1
+    }
+
+    share
+  })
+
+  judgment = judge(plan, invoices)
+  expect (judgment.projected, judgment.is_accepted) == (by_hand, by_hand < limit)
+  expect judgment.overstated - judgment.understated
+    == invoices.sum(invoice => Int(invoice.amount)) - invoices.sum(invoice => Int(invoice.audited))
+}
