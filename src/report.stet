@@ -2,6 +2,8 @@
 import csv
 import printf
 import unicode
+import ./findings { Audited }
+import ./judgment { Judgment, error_in }
 import ./ledger { Ledger }
 import ./money
 import ./patterns { Pattern }
@@ -117,6 +119,39 @@ fn sample_rows(book: Ledger, plan: Plan, selected: [Int]) -> List<List<Text>> {
   }
 
   rows
+}
+
+pub fn errors_found(plan: Plan, invoices: [Audited]) -> Text {
+  overstated = invoices.count(invoice => error_in(invoice) > 0).with_commas()
+  understated = invoices.count(invoice => error_in(invoice) < 0).with_commas()
+  right = invoices.count(invoice => error_in(invoice) == 0).with_commas()
+  counts = "\nFindings: {overstated} overstated, {understated} understated, {right} right\n"
+
+  var rows: List<List<Text>> = [["invoice", "amount", "audited", "error", "projected"]]
+  for invoice in invoices {
+    if error_in(invoice) == 0 { continue }
+    rows.push([
+      invoice.id,
+      money.plain(invoice.amount),
+      money.plain(invoice.audited),
+      money.plain(error_in(invoice)),
+      money.plain(judgment.projection(plan, invoice)),
+    ])
+  }
+
+  if rows.size == 1 { return counts }
+  counts + unicode.format_table(rows, [:left, :right, :right, :right, :right])
+}
+
+pub fn conclusion(plan: Plan, judged: Judgment) -> Text {
+  (projected, limit) = (money.with_commas(judged.projected), money.with_commas(plan.accept_up_to))
+  (answer, place) = if judged.is_accepted { ("Accepted", "within") } else { ("Rejected", "above") }
+  name = printf.replace_control_chars(plan.name)
+  [
+    "\nOverstated by {money.with_commas(judged.overstated)}, which projects to {projected}",
+    "Understated by {money.with_commas(judged.understated)}, which isn't offset",
+    "{answer}: {projected} is {place} the {limit} that {name} accepts\n",
+  ].join("\n")
 }
 
 fn pattern_table(results: Results, trials: Trials) -> Text {

@@ -35,3 +35,45 @@ test "an invoice that's just as large as the interval is listed as always select
   expect sample_csv(plain.ledger_of([4999, 5000]), score.plan, [0, 1])
     == "invoice,amount,line,selected\nn0,49.99,2,by chance\nn1,50.00,3,always\n"
 }
+
+test "only the invoices with an error are listed, and only the counts have commas" {
+  right = List.filled(1000, Audited { id: "right", amount: 100, audited: 100 })
+  wrong: List<Audited> = [
+    Audited { id: "z", amount: 100, audited: 123_556 },
+    Audited { id: "007", amount: 300, audited: 200 },
+    Audited { id: "a", amount: 200_000, audited: 0 },
+  ]
+
+  expect errors_found(score.plan, right) == "\nFindings: 0 overstated, 0 understated, 1,000 right\n"
+  expect errors_found(score.plan, right + wrong) == """
+
+    Findings: 2 overstated, 1 understated, 1,000 right
+    invoice   amount  audited     error  projected
+    z           1.00  1235.56  -1234.56       0.00
+    007         3.00     2.00      1.00      16.67
+    a        2000.00     0.00   2000.00    2000.00
+
+    """
+  expect errors_found(score.plan, List.filled_by(3000, at => wrong[at % 3]))
+    .starts_with("\nFindings: 2,000 overstated, 1,000 understated, 0 right\n")
+}
+
+test "the conclusion gives each total, and the plan's limit" {
+  plan = Plan { ..score.plan, accept_up_to: 400_000 }
+  judged = Judgment {
+    overstated: 100_000,
+    understated: 200_000,
+    projected: 300_000,
+    is_accepted: true,
+  }
+
+  expect conclusion(plan, judged) == """
+
+    Overstated by 1,000.00, which projects to 3,000.00
+    Understated by 2,000.00, which isn't offset
+    Accepted: 3,000.00 is within the 4,000.00 that a accepts
+
+    """
+  expect conclusion(plan, Judgment { ..judged, projected: 2 * money.max_cents, is_accepted: false })
+    .ends_with("\nRejected: 20,000,000,000,000,000.00 is above the 4,000.00 that a accepts\n")
+}
