@@ -2,6 +2,8 @@
 import cli
 import io
 import system
+import ./findings { Audited, Finding }
+import ./judgment
 import ./ledger { Ledger }
 import ./money
 import ./pieces
@@ -28,7 +30,11 @@ data Options {
   trials: rehearsal.Trials = 10_000,  // how many ledgers to try for each pattern
   seed: u64?,  // repeat an earlier run (default: a fresh seed)
   out: cli.File?,  // save the sample in this new CSV file, instead of printing it
+  // judge the sample by this CSV file, with the columns line, amount and audited
+  findings: cli.File?,
 }
+  where findings is none or out is none, "--findings can't be used with --out",
+    findings is none or seed is not none, "--findings needs the --seed that drew the sample"
 
 Options is cli.Cli {
   ledger as "LEDGER",
@@ -36,16 +42,19 @@ Options is cli.Cli {
   tolerable as "--tolerable AMOUNT",
   harmless as "--harmless AMOUNT",
   max_miss as "--max-miss PERCENT",
-  max_false_alarms as "--max-false-alarms PERCENT"
+  max_false_alarms as "--max-false-alarms PERCENT",
+  findings as "--findings FILE"
 }
 
 type Failure = bad_input(Text) | write_failed(Text)
 
 fn load<T: Owned>(file: cli.File, parse: fn(Str) -> T fails sheet.Invalid) -> T {
   text = io.read_text(file.path()) catch e { fail Failure.bad_input(e.unquoted()) }
-  parse(text) catch e {
-    fail Failure.bad_input("{file.text()}: line {e.line}: {e.message}")
-  }
+  parse(text) catch e { fail bad_line(file, e) }
+}
+
+fn bad_line(file: cli.File, mistake: sheet.Invalid) -> Failure {
+  :bad_input("{file.text()}: line {mistake.line}: {mistake.message}")
 }
 
 fn print(text: Str) {
@@ -77,16 +86,29 @@ fn check_is_new(out: cli.File) {
   }
 }
 
-fn draw_sample(book: Ledger, plan: Plan, seed: u64, out: cli.File?) {
-  proved require book.has_no_repeats()
+fn list_sample(book: Ledger, plan: Plan, selected: [Int], out: cli.File?) {
+  proved require report.is_sample(book, selected)
 
-  start = rehearsal.real_start(seed, plan.interval)
-  selected = sample.draw(book.amounts, plan.interval, start)
-  print(report.sample_heading(book, plan, start, selected))
   file = out else return print(report.sample_table(book, plan, selected))
 
   io.save_new(file.path(), report.sample_csv(book, plan, selected)) catch e {
     fail Failure.write_failed("the sample wasn't saved: {e.unquoted()}")
+  }
+}
+
+fn match_findings(
+  file: cli.File,
+  found: [Finding],
+  book: Ledger,
+  selected: [Int],
+) -> List<Audited> {
+  findings.match_sample(found, book, selected) catch e {
+    fail match e {
+      sheet.Invalid(mistake) => bad_line(file, mistake)
+      findings.Missing(missing) => Failure.bad_input(
+        "{file.text()}: there's no row for invoice {missing.invoice.id}, which is in the sample"
+      )
+    }
   }
 }
 
@@ -151,7 +173,7 @@ fn run(options: Options) -> u8 {
   claim rehearsal.run.calls.size <= 1
   claim verdict.recommend.calls.size <= 1
   claim sample.draw.calls.size <= 1
-  claim if succeeds { (result == 0) == (sample.draw called) }
+  claim if succeeds { (result == 0 or result == 4) == (sample.draw called) }
 
   // No file is ever replaced.
   claim never uses files except [files.read, io.save_new]
@@ -160,23 +182,38 @@ fn run(options: Options) -> u8 {
   book = pieces.read_ledger(options.ledger.path()) else load(options.ledger, ledger.parse)
   candidates = load(options.plans, plans.parse)
   setup = setup_for(options, book)
+  found = if options.findings is some(file) { load(file, findings.parse) } else { [] }
   limits = verdict.Limits {
     misses: options.max_miss.units,
     false_alarms: options.max_false_alarms.units,
   }
 
-  print(report.heading(book, setup))
+  // Findings can still be refused once the sample is drawn, so their report has to wait until then.
+  var unprinted = report.heading(book, setup)
+  if options.findings is none { print(replace(edit unprinted, "")) }
 
   results = rehearsal.run(book, candidates, setup)
-  print(report.figures(results, setup, limits))
+  unprinted.add(report.figures(results, setup, limits))
   best = verdict.recommend(results.scores, setup.trials, limits) else {
-    print(report.no_recommendation(results.scores, setup.trials, limits))
+    print(unprinted + report.no_recommendation(results.scores, setup.trials, limits))
     return 1
   }
 
-  print(report.recommendation(results.scores[best], setup.trials))
-  draw_sample(book, results.scores[best].plan, setup.seed, options.out)
-  0
+  plan = results.scores[best].plan
+  start = rehearsal.real_start(setup.seed, plan.interval)
+  selected = sample.draw(book.amounts, plan.interval, start)
+  unprinted.add(report.recommendation(results.scores[best], setup.trials))
+  unprinted.add(report.sample_heading(book, plan, start, selected))
+  file = options.findings else {
+    print(unprinted)
+    list_sample(book, plan, selected, options.out)
+    return 0
+  }
+
+  invoices = match_findings(file, found, book, selected)
+  judged = judgment.judge(plan, invoices)
+  print(unprinted + report.errors_found(plan, invoices) + report.conclusion(plan, judged))
+  if judged.is_accepted { 0 } else { 4 }
 }
 
 fn report_error(exit_code: u8, message: Str) -> u8 {

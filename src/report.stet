@@ -72,7 +72,7 @@ pub fn sample_heading(book: Ledger, plan: Plan, start: Int, selected: [Int]) -> 
   "\nSample: {invoices} worth {value}, at {first} in the running total and then every {step}\n"
 }
 
-spec fn is_sample(book: Ledger, selected: [Int]) -> Bool {
+pub spec fn is_sample(book: Ledger, selected: [Int]) -> Bool {
   book.has_no_repeats() and every later in 0..selected.size {
     every earlier in 0..later { selected[earlier] < selected[later] }
   }
