@@ -102,6 +102,8 @@ fn match_findings(
   book: Ledger,
   selected: [Int],
 ) -> List<Audited> {
+  proved require findings.lines_differ(found)
+
   findings.match_sample(found, book, selected) catch e {
     fail match e {
       sheet.Invalid(mistake) => bad_line(file, mistake)
