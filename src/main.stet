@@ -172,13 +172,46 @@ fn run(options: Options) -> u8 {
     }
   }
 
+  // Findings are matched, just as they were read, to that draw from that ledger.
+  claim before findings.match_sample(found, book, selected) {
+    (any findings.parse(_) returned read { read == found })
+      and (any sample.draw(_, _, _) returned drawn { drawn == selected })
+      and any rehearsal.run(rehearsed, _, _) returned _ { identical(rehearsed, book) }
+  }
+
+  // There's no verdict unless they match, and it's reached with the recommended plan.
+  claim before judgment.judge(plan, invoices) {
+    (any findings.match_sample(_, _, _) returned matched { matched == invoices })
+      and any verdict.recommend(scores, _, _) returned some(best) {
+        scores.get(best) is some(score) and score.plan == plan
+      }
+  }
+
+  // The report and the exit code give that verdict.
+  claim before report.errors_found(plan, invoices) { judgment.judge(plan, invoices) returned _ }
+  claim before report.conclusion(plan, shown) {
+    any judgment.judge(used, _) returned judged { used == plan and judged == shown }
+  }
+
+  claim if succeeds {
+    (result == 4) == any judgment.judge(_, _) returned judged { not judged.is_accepted }
+  }
+
+  claim if succeeds {
+    (judgment.judge called) == (options.findings is not none and sample.draw called)
+  }
+
+  // A refusal prints no part of a report.
+  claim if fails Failure.bad_input(_) { io.write_stdout never called }
+
   claim rehearsal.run.calls.size <= 1
   claim verdict.recommend.calls.size <= 1
   claim sample.draw.calls.size <= 1
   claim if succeeds { (result == 0 or result == 4) == (sample.draw called) }
 
-  // No file is ever replaced.
+  // No file is ever replaced, and judging writes none.
   claim never uses files except [files.read, io.save_new]
+  claim if options.findings is not none { io.save_new never called }
 
   if options.out is some(out) { check_is_new(out) }
   book = pieces.read_ledger(options.ledger.path()) else load(options.ledger, ledger.parse)
