@@ -1,5 +1,5 @@
 #!/bin/sh
-# Rehearses a ledger of a million invoices, and repeats the real sample's walk in awk.
+# Rehearses a ledger of a million invoices, and repeats the real sample's walk and its verdict in awk.
 set -eu
 
 awk 'BEGIN {
@@ -38,3 +38,41 @@ test "$code" = 2
 grep -qF 'totaled: line 700000: "Total for March" looks like a row of totals' error
 test ! -s report
 test ! -e unsaved
+
+# A sample of over 100,000 invoices is judged. A third are right, a third overstated and the rest
+# understated, and the findings are in another order than the ledger's.
+printf 'plan,interval,accept_up_to\ndense,9000,100000\n' > plans
+dense_run() { "$PROGRAM" ledger plans --tolerable 1000000 --trials 100 --seed 1 "$@"; }
+dense_run --out dense > report
+test "$(wc -l < dense)" -gt 100000
+echo 'amount,line,audited' > findings
+awk -F, 'NR > 1 {
+  audited = NR % 3 == 0 ? $2 : NR % 3 == 1 ? int($2 / 2) : int($2) + 1
+  print $2 "," $3 "," audited
+}' dense | sort >> findings
+
+code=0
+dense_run --findings findings > verdict || code=$?
+test "$code" = 4
+awk -F, 'function cents(amount) { return int(amount * 100 + 0.5) }
+NR > 1 {
+  amount = cents($1)
+  error = amount - cents($3)
+  if (error == 0) right++
+  if (error < 0) { under++; understated -= error }
+  if (error > 0) {
+    over++
+    overstated += error
+    projected += amount >= 900000 ? error : int((error * 900000 + amount - 1) / amount)
+  }
+}
+END {
+  printf "Findings: %d overstated %d understated %d right\n", over, under, right
+  printf "Overstated by %.2f which projects to %.2f\n", overstated / 100, projected / 100
+  printf "Understated by %.2f which isn\047t offset\n", understated / 100
+  printf "Rejected: %.2f is above the 100000.00 that dense accepts\n", projected / 100
+}' findings > expected
+{ grep '^Findings:' verdict; tail -n 3 verdict; } | tr -d , | diff expected -
+
+awk -F, 'NR > 1 && NR % 3 != 0 { print $1 }' dense > expected
+awk '/^N[0-9]/ { print $1 }' verdict | diff expected -

@@ -49,6 +49,20 @@ expect_exit 2 "$PROGRAM" ledger plans --tolerable 75000 --out sample
 expect_text err 'already exists'
 diff drawn sample
 
+# The demo's findings are its saved sample with one more column, and get the README's verdict.
+demo_run() { "$PROGRAM" ledger plans --tolerable 75000 --max-false-alarms 20 --seed 2027 "$@"; }
+expect_exit 0 demo_run --out demo-sample
+cut -d, -f1-4 "$demo/findings.csv" | diff demo-sample -
+cp "$demo/findings.csv" findings
+ls > files
+expect_exit 0 demo_run --findings findings
+diff "$demo/verdict.txt" out
+ls | diff files -
+
+sed '2s/[^,]*$/0/' findings > pipe &
+expect_exit 4 demo_run --findings pipe
+expect_text out 'Rejected: 18,425.39 is above the 15,000.00 that balanced accepts'
+
 expect_exit 1 "$PROGRAM" ledger plans --tolerable 5000
 expect_text out 'no sample was drawn'
 
