@@ -2,7 +2,8 @@
 
 `rehearse` shows how often each invoice sampling plan would wrongly accept a misstated ledger. It
 plants errors in your own ledger thousands of times, reports each plan's misses, false alarms and
-workload, and then draws the real sample with the plan that it recommends.
+workload, and then draws the real sample with the plan that it recommends. Once you've audited that
+sample, it projects your findings and accepts or rejects the ledger.
 
     stet build -o tmp/rehearse
     tmp/rehearse demo/ledger.csv demo/plans.csv --tolerable 75000 --max-false-alarms 20 --seed 2027
@@ -19,13 +20,43 @@ That prints [demo/report.txt](demo/report.txt), which includes:
 
     Recommended: balanced, with at worst 2.89% misses and 8.83% false alarms
 
-For a real audit, leave out `--seed`, so that nobody can foresee the sample. The report gives the
-seed that it used, for your working papers.
+## From the draw to the verdict
+1. **Draw the sample,** and save it. For a real audit, leave out `--seed` here, so that nobody can
+   foresee the sample. The report gives the seed that it used, which you'll need in step 3.
 
-    tmp/rehearse demo/ledger.csv demo/plans.csv --tolerable 75000 --out tmp/sample.csv
+       tmp/rehearse demo/ledger.csv demo/plans.csv --tolerable 75000 --max-false-alarms 20 \
+         --seed 2027 --out tmp/sample.csv
+
+2. **Audit it.** Add a column `audited` with each invoice's true amount, or 0 if nothing supports it.
+   That's been done in [demo/findings.csv](demo/findings.csv):
+
+       invoice,amount,line,selected,audited
+       INV-1009,3219.28,10,by chance,3219.28
+       INV-1019,8884.24,20,by chance,8484.24
+
+3. **Judge it.** Repeat the run with the same files, options and seed, and `--findings` for `--out`.
+
+       tmp/rehearse demo/ledger.csv demo/plans.csv --tolerable 75000 --max-false-alarms 20 \
+         --seed 2027 --findings demo/findings.csv
+
+That prints [demo/verdict.txt](demo/verdict.txt), which has this in place of the sample's table:
+
+    Findings: 3 overstated, 1 understated, 90 right
+    invoice     amount   audited    error  projected
+    INV-1019   8884.24   8484.24   400.00     675.36
+    INV-1076   5609.13   5690.13   -81.00       0.00
+    INV-1089  50995.25  49745.25  1250.00    1250.00
+    INV-1104   1629.67   1466.70   162.97    1500.03
+
+    Overstated by 1,812.97, which projects to 3,425.39
+    Understated by 81.00, which isn't offset
+    Accepted: 3,425.39 is within the 15,000.00 that balanced accepts
+
+An invoice's error is its amount less its audited amount. An overstatement is projected just as in the
+rehearsal. An understatement is listed, but projects to 0 and offsets nothing.
 
 ## Input
-Both files are CSV in UTF-8, with amounts written like `1234.50`, `1234` or `1234.5000`. An amount
+The files are CSV in UTF-8, with amounts written like `1234.50`, `1234` or `1234.5000`. An amount
 that could be misread is refused, there and in `--tolerable` and `--harmless`. That's one with an
 exponent, like `1.23457E+11`, or with exactly three digits after its point, like `1.500`.
 - **The ledger** has the columns `invoice` and `amount`. Credits and zero amounts are reported and
@@ -37,6 +68,10 @@ exponent, like `1.23457E+11`, or with exactly three digits after its point, like
   first interval, and selects the invoice that holds that cent and each one an interval later. An
   error in an invoice that's smaller than the interval is projected over the whole interval, and one
   in any other counts as it is. The plan accepts the ledger if these add up to `accept_up_to` or less.
+- **The findings** have `line`, `amount` and `audited`, in one row for each sampled invoice, in any
+  order. A row is matched by `line`, the invoice's line in the ledger, and its `amount` has to be the
+  ledger's. Any `invoice` column is ignored, since spreadsheets change numbers such as `007`. Neither
+  amount can be blank or negative. If the findings are refused, no report is printed.
 
 | Option | Meaning | Default |
 |-|-|-|
@@ -47,18 +82,21 @@ exponent, like `1.23457E+11`, or with exactly three digits after its point, like
 | `--trials N` | How many ledgers to try for each pattern and amount | 10000 |
 | `--seed N` | Repeat an earlier run | fresh |
 | `--out FILE` | Save the sample in a new CSV file, instead of printing it | |
+| `--findings FILE` | Judge the audited sample. It needs `--seed`, and can't go with `--out` | |
 
 The recommended plan checks the fewest invoices of those that meet the limits under all six patterns.
 Since trials only estimate a rate, its misses have to be two standard errors below the limit. A plan
 that's within the limit by less than that is "too close to call". Only overstatements are planted.
 
 The exit code is 0 if a sample was drawn, 1 if no plan qualified, 2 for wrong input, and 3 if the
-report or the sample couldn't be written.
+report or the sample couldn't be written. With `--findings`, it's 0 if the ledger is accepted, and 4
+if it's rejected.
 
 ## Speed
 128 trials run side by side in SIMD lanes, each with its own start and errors, on every core. On four
 cores with AVX-512, eight plans and 10,000 trials take about 0.3 seconds for 100,000 invoices, and
-1.2 seconds and 32 MB for a million. test/year.sh makes such a ledger.
+1.2 seconds and 32 MB for a million. test/year.sh makes such a ledger. Judging a sample of 100,000
+invoices takes about as long as printing it.
 
 Most errors are decided by 16 bits of a random number, and the doubtful ones are then worked out in
 full, so the figures are exactly those of planting one invoice at a time (src/stretches.stet).
@@ -99,16 +137,28 @@ The proofs are about runs that finish, and take Stet's own libraries as correct.
 - **Rows of totals.** However a ledger is read, no row that's recognized as totals becomes one of its
   invoices or credits. Recognizing them is only tested.
 - **The only way that the command writes a file** is by a save that refuses a name that's in use.
+  With `--findings`, it writes none.
+- **Findings** that have been read get a verdict just when each invoice of the drawn sample has
+  exactly one, with the ledger's amount, and no other invoice has any (src/findings.stet). Reading
+  them from the file is only tested.
+- **The verdict** is the one that a rehearsal gives a ledger with those overstatements, from the
+  recommended plan and the same start, and no understatement changes it (src/judgment.stet). A ledger
+  is never accepted if the overstatements that were found add up to more than the plan accepts. Once
+  the report is written, the exit code is 4 just when the ledger was rejected.
+- **A run that's refused** for its files or amounts prints nothing on standard output.
 
-**Checked as the program runs,** which stops if one is false. The proofs above rely on the first.
+**Checked as the program runs,** which stops if one is false. The proofs above rely on the first two.
 - Each pattern has room for the whole misstatement, and its invoices are in their order, with the
   most room first. That this check always passes is only tested.
+- No two invoices in a sample that's judged are on the same line of the ledger.
 - In every trial, at both amounts, what's left to plant fits in the invoices that are left. So the
   total is exact, or would have been if the trial hadn't stopped early.
 
 **Only tested**
 - Reading the files and the options, and that a ledger is refused just when it has a mistake. The
   quick ledger reader is compared with a plain one.
+- Which mistake in the findings is reported, and how. The counts, the table and the understated total
+  in a verdict's report, and its wording. test/large.sh repeats a verdict on 100,000 invoices in awk.
 - That numbers which differ only in invisible characters, kinds of space or how an accent was typed
   are read as the same number (src/sheet.tests).
 - Which numbers name a row of totals (src/sheet.tests), and which spellings of an amount are refused
