@@ -90,7 +90,6 @@ pub fn match_sample(found: [Finding], book: Ledger, selected: [Int]) -> List<Aud
 
   var sampled = List<Label>(), amounts = Map<Int, Amount>()
   for at, invoice in selected {
-    invariant sampled.size == at
     invariant every done in 0..at {
       book.labels.entries.get(selected[done]) is some(entry)
         and sampled[done].id.bytes == entry.id
