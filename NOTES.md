@@ -1,7 +1,14 @@
 # Notes
 
 ## Open questions about the spec
-None.
+- **Should `--trivial` be able to turn a rejection into an acceptance?** Its ticket says that a trivial
+  difference adds nothing to the figures below the table. But the rehearsal counts every
+  overstatement, however small, and rule 11 promises its verdict. If they were dropped, a ledger that's
+  overstated by the whole tolerable amount in small errors could always be accepted, under a report
+  that gives a miss rate of 0.00%. So rule 11 is kept: where the trivial overstatements are what takes
+  the projection over the plan's limit, the ledger is still rejected, and the report says why. To
+  really drop them, the rehearsal would have to drop them too, which could change the plan and the
+  sample. The amount would then have to be given before the draw.
 
 ## Rules that must always hold
 1. An invoice that's at least as large as the sampling interval is always selected.
@@ -19,10 +26,13 @@ None.
 10. Unless I give a seed, whoever keeps the ledger can't foresee my sample: the seed is 64 fresh
     random bits.
 11. My findings get the verdict that the rehearsal would give a ledger with those overstatements,
-    from the same plan and start. No understatement can change it.
+    from the same plan and start. No understatement can change it, and nor can `--trivial`.
 12. There's no verdict unless every invoice in the drawn sample has exactly one finding, and no other
     invoice has any.
 13. A run that's refused prints nothing on standard output, and judging writes no file.
+14. A difference that's larger than the trivial amount is always listed, and counted in full.
+15. Each sampled invoice is in exactly one of the counts: overstated, understated, trivial or right.
+16. `--trivial` changes nothing down to the line that starts `Sample:`.
 
 ## Other rules
 - Headings match in any case. Blank rows are ignored, even above the headings, and so are other
@@ -36,8 +46,10 @@ None.
 - A row of totals is known by its number alone, as that looks, and stops the run whatever its amount.
   An invoice that equals the sum of those above is still an invoice, and a plan may have any name.
 - If a file has several mistakes, the first is reported.
-- An amount, and the total of the invoices or of the credits, can be up to 10,000,000,000,000,000.00.
-- `--tolerable` can't exceed the ledger's total, and `--harmless` has to be below it.
+- An amount in a file, and the total of the invoices or of the credits, can be up to
+  10,000,000,000,000,000.00.
+- `--tolerable` can't exceed the ledger's total, and `--harmless` has to be below it. `--trivial` can
+  be above either.
 - An invoice's error is never more than the misstatement. Errors are planted from the largest invoice
   down. An error is only smaller than its pattern describes if that's all that's left to plant, or if
   it's needed to make the total exact.
