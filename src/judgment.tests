@@ -10,20 +10,36 @@ fn plan_of(interval: Amount, accept_up_to: Cents) -> Plan {
 
 test "each overstatement is rounded up by itself, and an understatement offsets nothing" {
   invoices = [audited(300, 299), audited(2500, 2300), audited(700, 1000), audited(450, 449)]
-  expect judge(plan_of(500, 204), invoices)
-    == Judgment { overstated: 202, understated: 300, projected: 204, is_accepted: true }
-  expect not judge(plan_of(500, 203), invoices).is_accepted
+  expect judge(plan_of(500, 204), invoices, 0) == Judgment {
+    overstated: 202,
+    understated: 300,
+    projected: 204,
+    projected_with_trivial: 204,
+    is_accepted: true,
+  }
+
+  expect not judge(plan_of(500, 203), invoices, 0).is_accepted
 }
 
 test "a sample of no invoices is accepted" {
-  expect judge(plan_of(500, 0), [])
-    == Judgment { overstated: 0, understated: 0, projected: 0, is_accepted: true }
+  expect judge(plan_of(500, 0), [], 0) == Judgment {
+    overstated: 0,
+    understated: 0,
+    projected: 0,
+    projected_with_trivial: 0,
+    is_accepted: true,
+  }
 }
 
 test "the projections can add up to more than any ledger holds" {
   invoices = [audited(1, 0), audited(1, 0), audited(max_cents - 2, max_cents)]
-  expect judge(plan_of(max_cents - 1, max_cents), invoices)
-    == Judgment { overstated: 2, understated: 2, projected: 2 * max_cents - 2, is_accepted: false }
+  expect judge(plan_of(max_cents - 1, max_cents), invoices, 0) == Judgment {
+    overstated: 2,
+    understated: 2,
+    projected: 2 * max_cents - 2,
+    projected_with_trivial: 2 * max_cents - 2,
+    is_accepted: false,
+  }
 }
 
 test "the projection is what counting up by hand gives" (
@@ -44,8 +60,42 @@ test "the projection is what counting up by hand gives" (
     share
   })
 
-  judgment = judge(plan, invoices)
+  judgment = judge(plan, invoices, 0)
   expect (judgment.projected, judgment.is_accepted) == (by_hand, by_hand < limit)
   expect judgment.overstated - judgment.understated
     == invoices.sum(invoice => Int(invoice.amount)) - invoices.sum(invoice => Int(invoice.audited))
+}
+
+test "a difference is trivial by its own size, either way, and a larger one counts in full" {
+  invoices = [audited(20, 10), audited(700, 710), audited(450, 439), audited(700, 711)]
+  expect judge(plan_of(500, 263), invoices, 10) == Judgment {
+    overstated: 11,
+    understated: 11,
+    projected: 13,
+    projected_with_trivial: 263,
+    is_accepted: true,
+  }
+
+  expect not judge(plan_of(500, 262), invoices, 10).is_accepted
+}
+
+test "trivial differences are totaled as if they were right, and never change the verdict" (
+  rows: List<(Small, Small)>,
+  interval: Small,
+  limit: Small,
+  trivial: Small,
+) {
+  plan = plan_of(interval, limit - 1)
+  invoices = rows.map(row => audited(row.0, row.1 - 1))
+  corrected = invoices.map(invoice => {
+    is_close = invoice.amount - trivial <= invoice.audited <= invoice.amount + trivial
+    if is_close { audited(invoice.amount, invoice.amount) } else { invoice }
+  })
+
+  in_full = judge(plan, invoices, 0)
+  expect judge(plan, invoices, trivial) == Judgment {
+    ..judge(plan, corrected, 0),
+    projected_with_trivial: in_full.projected,
+    is_accepted: in_full.is_accepted,
+  }
 }

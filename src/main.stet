@@ -180,7 +180,7 @@ fn run(options: Options) -> u8 {
   }
 
   // There's no verdict unless they match, and it's reached with the recommended plan.
-  claim before judgment.judge(plan, invoices) {
+  claim before judgment.judge(plan, invoices, _) {
     (any findings.match_sample(_, _, _) returned matched { matched == invoices })
       and any verdict.recommend(scores, _, _) returned some(best) {
         scores.get(best) is some(score) and score.plan == plan
@@ -188,13 +188,13 @@ fn run(options: Options) -> u8 {
   }
 
   // The report and the exit code give that verdict.
-  claim before report.errors_found(plan, invoices) { judgment.judge(plan, invoices) returned _ }
+  claim before report.errors_found(plan, invoices) { judgment.judge(plan, invoices, _) returned _ }
   claim before report.conclusion(plan, shown) {
-    any judgment.judge(used, _) returned judged { used == plan and judged == shown }
+    any judgment.judge(used, _, _) returned judged { used == plan and judged == shown }
   }
 
   claim if succeeds {
-    (result == 4) == any judgment.judge(_, _) returned judged { not judged.is_accepted }
+    (result == 4) == any judgment.judge(_, _, _) returned judged { not judged.is_accepted }
   }
 
   claim if succeeds {
@@ -246,7 +246,7 @@ fn run(options: Options) -> u8 {
   }
 
   invoices = match_findings(file, found, book, selected)
-  judged = judgment.judge(plan, invoices)
+  judged = judgment.judge(plan, invoices, 0)
   print(unprinted + report.errors_found(plan, invoices) + report.conclusion(plan, judged))
   if judged.is_accepted { 0 } else { 4 }
 }

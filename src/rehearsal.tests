@@ -102,7 +102,14 @@ test "a plan that checks every invoice is never wrong" {
 
 // Audits a sample as the auditor would, and finds each invoice that isn't overstated to be worth
 // `extra` more than its amount.
-fn findings_accept(book: Ledger, plan: Plan, start: Cents, errors: [Int], extra: Int) -> Bool {
+fn findings_accept(
+  book: Ledger,
+  plan: Plan,
+  start: Cents,
+  errors: [Int],
+  extra: Int,
+  trivial: Int,
+) -> Bool {
   selected = sample.draw(book.amounts, plan.interval, start)
   var text = "line,amount,audited\n"
   for invoice in reverse selected {
@@ -111,7 +118,8 @@ fn findings_accept(book: Ledger, plan: Plan, start: Cents, errors: [Int], extra:
     text.add("{invoice + 2},{money.plain(amount)},{money.plain(audited)}\n")
   }
 
-  judgment.judge(plan, findings.match_sample(findings.parse(text), book, selected)).is_accepted
+  invoices = findings.match_sample(findings.parse(text), book, selected)
+  judgment.judge(plan, invoices, trivial).is_accepted
 }
 
 test "judging each trial's findings gives the rehearsal's misses, whatever is understated" (
@@ -120,6 +128,7 @@ test "judging each trial's findings gives the rehearsal's misses, whatever is un
   rule: (Small, Small),
   size: u16,
   extra: u8,
+  trivial: Small,
   seed: u64,
 ) {
   book = plain.ledger_of(plain.amounts_of([first] + others))
@@ -132,7 +141,7 @@ test "judging each trial's findings gives the rehearsal's misses, whatever is un
     for trial in 0..setup.trials {
       errors = plain.plant(order, sites, setup.tolerable, trial_seed(seed, trial))
       start = trial_start(seed, trial, plan.interval)
-      accepted += Int(findings_accept(book, plan, start, errors, extra))
+      accepted += Int(findings_accept(book, plan, start, errors, extra, trivial - 1))
     }
 
     expect accepted == misses[at]

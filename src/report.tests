@@ -64,6 +64,7 @@ test "the conclusion gives each total, and the plan's limit" {
     overstated: 100_000,
     understated: 200_000,
     projected: 300_000,
+    projected_with_trivial: 300_000,
     is_accepted: true,
   }
 
@@ -74,6 +75,14 @@ test "the conclusion gives each total, and the plan's limit" {
     Accepted: 3,000.00 is within the 4,000.00 that a accepts
 
     """
-  expect conclusion(plan, Judgment { ..judged, projected: 2 * money.max_cents, is_accepted: false })
+  most = 2 * money.max_cents
+  rejected = Judgment {
+    ..judged,
+    projected: most,
+    projected_with_trivial: most,
+    is_accepted: false,
+  }
+
+  expect conclusion(plan, rejected)
     .ends_with("\nRejected: 20,000,000,000,000,000.00 is above the 4,000.00 that a accepts\n")
 }
