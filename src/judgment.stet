@@ -23,6 +23,32 @@ pub fn is_carried_forward(invoice: Audited, trivial: Trivial) -> Bool {
   error_in(invoice).abs() > trivial
 }
 
+pub data Counts { overstated: Int, understated: Int, trivial: Int, right: Int }
+
+pub fn count(invoices: [Audited], trivial: Trivial) -> Counts {
+  claim result.overstated == invoices.count(invoice => invoice.audited < invoice.amount - trivial)
+  claim result.understated == invoices.count(invoice => invoice.audited > invoice.amount + trivial)
+  claim result.right == invoices.count(invoice => invoice.audited == invoice.amount)
+
+  // No invoice is left out, or counted twice.
+  claim result.overstated + result.understated + result.trivial + result.right == invoices.size
+
+  var counts = Counts { overstated: 0, understated: 0, trivial: 0, right: 0 }
+  for invoice in invoices {
+    if error_in(invoice) == 0 {
+      counts.right += 1
+    } else if not is_carried_forward(invoice, trivial) {
+      counts.trivial += 1
+    } else if error_in(invoice) > 0 {
+      counts.overstated += 1
+    } else {
+      counts.understated += 1
+    }
+  }
+
+  counts
+}
+
 // The first three totals leave out trivial differences. `projected` isn't in Cents, since it can be
 // more than a ledger's limit.
 pub data Judgment {

@@ -188,7 +188,10 @@ fn run(options: Options) -> u8 {
   }
 
   // The report and the exit code give that verdict.
-  claim before report.errors_found(plan, invoices) { judgment.judge(plan, invoices, _) returned _ }
+  claim before report.errors_found(plan, invoices, _) {
+    judgment.judge(plan, invoices, _) returned _
+  }
+
   claim before report.conclusion(plan, shown) {
     any judgment.judge(used, _, _) returned judged { used == plan and judged == shown }
   }
@@ -247,7 +250,7 @@ fn run(options: Options) -> u8 {
 
   invoices = match_findings(file, found, book, selected)
   judged = judgment.judge(plan, invoices, 0)
-  print(unprinted + report.errors_found(plan, invoices) + report.conclusion(plan, judged))
+  print(unprinted + report.errors_found(plan, invoices, none) + report.conclusion(plan, judged))
   if judged.is_accepted { 0 } else { 4 }
 }
 

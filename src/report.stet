@@ -3,7 +3,7 @@ import csv
 import printf
 import unicode
 import ./findings { Audited }
-import ./judgment { Judgment, error_in }
+import ./judgment { Judgment, Trivial, error_in }
 import ./ledger { Ledger }
 import ./money
 import ./patterns { Pattern }
@@ -121,15 +121,32 @@ fn sample_rows(book: Ledger, plan: Plan, selected: [Int]) -> List<List<Text>> {
   rows
 }
 
-pub fn errors_found(plan: Plan, invoices: [Audited]) -> Text {
-  overstated = invoices.count(invoice => error_in(invoice) > 0).with_commas()
-  understated = invoices.count(invoice => error_in(invoice) < 0).with_commas()
-  right = invoices.count(invoice => error_in(invoice) == 0).with_commas()
-  counts = "\nFindings: {overstated} overstated, {understated} understated, {right} right\n"
+pub fn errors_found(plan: Plan, invoices: [Audited], trivial: Trivial?) -> Text {
+  counts = judgment.count(invoices, trivial else 0)
+  var text = "\nFindings: {counts.overstated.with_commas()} overstated, "
+  text.add("{counts.understated.with_commas()} understated, ")
+  if trivial is some(amount) {
+    text.add("{counts.trivial.with_commas()} trivial ({money.with_commas(amount)} or less), ")
+  }
+
+  text.add("{counts.right.with_commas()} right\n")
+  rows = error_rows(plan, invoices, trivial else 0)
+  if rows.size == 1 { return text }
+  text + unicode.format_table(rows, [:left, :right, :right, :right, :right])
+}
+
+fn error_rows(plan: Plan, invoices: [Audited], trivial: Trivial) -> List<List<Text>> {
+  // Below the headings, each difference that's larger than the trivial amount has a row that starts
+  // with its invoice's number, and nothing else has one.
+  spec larger = invoices.filter(
+    invoice => not (invoice.amount - trivial <= invoice.audited <= invoice.amount + trivial)
+  )
+  claim result.size == larger.size + 1
+  claim every at, invoice in larger { result[at + 1].first() == invoice.id }
 
   var rows: List<List<Text>> = [["invoice", "amount", "audited", "error", "projected"]]
   for invoice in invoices {
-    if error_in(invoice) == 0 { continue }
+    if not judgment.is_carried_forward(invoice, trivial) { continue }
     rows.push([
       invoice.id,
       money.plain(invoice.amount),
@@ -139,8 +156,7 @@ pub fn errors_found(plan: Plan, invoices: [Audited]) -> Text {
     ])
   }
 
-  if rows.size == 1 { return counts }
-  counts + unicode.format_table(rows, [:left, :right, :right, :right, :right])
+  rows
 }
 
 pub fn conclusion(plan: Plan, judged: Judgment) -> Text {

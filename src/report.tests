@@ -44,8 +44,9 @@ test "only the invoices with an error are listed, and only the counts have comma
     Audited { id: "a", amount: 200_000, audited: 0 },
   ]
 
-  expect errors_found(score.plan, right) == "\nFindings: 0 overstated, 0 understated, 1,000 right\n"
-  expect errors_found(score.plan, right + wrong) == """
+  expect errors_found(score.plan, right, none)
+    == "\nFindings: 0 overstated, 0 understated, 1,000 right\n"
+  expect errors_found(score.plan, right + wrong, none) == """
 
     Findings: 2 overstated, 1 understated, 1,000 right
     invoice   amount  audited     error  projected
@@ -54,8 +55,25 @@ test "only the invoices with an error are listed, and only the counts have comma
     a        2000.00     0.00   2000.00    2000.00
 
     """
-  expect errors_found(score.plan, List.filled_by(3000, at => wrong[at % 3]))
+  expect errors_found(score.plan, List.filled_by(3000, at => wrong[at % 3]), none)
     .starts_with("\nFindings: 2,000 overstated, 1,000 understated, 0 right\n")
+}
+
+test "trivial differences are counted apart, and take no room in the table" {
+  slight =
+    List.filled(1000, Audited { id: "a long number", amount: 900_000_000, audited: 900_100_000 })
+  large = Audited { id: "a", amount: 100_001, audited: 0 }
+  expect errors_found(score.plan, slight, 100_000)
+    == "\nFindings: 0 overstated, 0 understated, 1,000 trivial (1,000.00 or less), 0 right\n"
+  expect errors_found(score.plan, slight + [large], 100_000) == """
+
+    Findings: 1 overstated, 0 understated, 1,000 trivial (1,000.00 or less), 0 right
+    invoice   amount  audited    error  projected
+    a        1000.01     0.00  1000.01    1000.01
+
+    """
+  expect errors_found(score.plan, [], 0)
+    == "\nFindings: 0 overstated, 0 understated, 0 trivial (0.00 or less), 0 right\n"
 }
 
 test "the conclusion gives each total, and the plan's limit" {
