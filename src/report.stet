@@ -160,14 +160,25 @@ fn error_rows(plan: Plan, invoices: [Audited], trivial: Trivial) -> List<List<Te
 }
 
 pub fn conclusion(plan: Plan, judged: Judgment) -> Text {
-  (projected, limit) = (money.with_commas(judged.projected), money.with_commas(plan.accept_up_to))
-  (answer, place) = if judged.is_accepted { ("Accepted", "within") } else { ("Rejected", "above") }
-  name = printf.replace_control_chars(plan.name)
-  [
+  var projected = money.with_commas(judged.projected)
+  var lines: List<Text> = [
     "\nOverstated by {money.with_commas(judged.overstated)}, which projects to {projected}",
     "Understated by {money.with_commas(judged.understated)}, which isn't offset",
-    "{answer}: {projected} is {place} the {limit} that {name} accepts\n",
-  ].join("\n")
+  ]
+
+  // Trivial overstatements are only shown if the ledger would be accepted without them, and isn't.
+  if not judged.is_accepted and plan.accepts(judged.projected) {
+    more = money.with_commas(judged.projected_with_trivial - judged.projected)
+    lines.push(
+      "Trivial overstatements project to {more} more, which counts because it decides the verdict"
+    )
+    projected = money.with_commas(judged.projected_with_trivial)
+  }
+
+  (answer, place) = if judged.is_accepted { ("Accepted", "within") } else { ("Rejected", "above") }
+  (limit, name) = (money.with_commas(plan.accept_up_to), printf.replace_control_chars(plan.name))
+  lines.push("{answer}: {projected} is {place} the {limit} that {name} accepts\n")
+  lines.join("\n")
 }
 
 fn pattern_table(results: Results, trials: Trials) -> Text {

@@ -104,3 +104,29 @@ test "the conclusion gives each total, and the plan's limit" {
   expect conclusion(plan, rejected)
     .ends_with("\nRejected: 20,000,000,000,000,000.00 is above the 4,000.00 that a accepts\n")
 }
+
+test "the conclusion only shows trivial overstatements if they decide the verdict" {
+  plan = Plan { ..score.plan, accept_up_to: 400_000 }
+  judged = Judgment {
+    overstated: 100_000,
+    understated: 0,
+    projected: 400_000,
+    projected_with_trivial: 550_000,
+    is_accepted: false,
+  }
+
+  expect conclusion(plan, judged) == """
+
+    Overstated by 1,000.00, which projects to 4,000.00
+    Understated by 0.00, which isn't offset
+    Trivial overstatements project to 1,500.00 more, which counts because it decides the verdict
+    Rejected: 5,500.00 is above the 4,000.00 that a accepts
+
+    """
+  expect conclusion(plan, Judgment { ..judged, projected: 400_001 })
+    .ends_with("offset\nRejected: 4,000.01 is above the 4,000.00 that a accepts\n")
+  expect conclusion(
+    Plan { ..plan, accept_up_to: 550_000 },
+    Judgment { ..judged, is_accepted: true },
+  ).ends_with("offset\nAccepted: 4,000.00 is within the 5,500.00 that a accepts\n")
+}
