@@ -15,7 +15,7 @@ import ./sheet
 import ./verdict
 
 type Tolerable = money.Written where 0 < it.cents, "has to be above 0"
-type Harmless = money.Written where 0 <= it.cents, "can't be negative"
+type NotNegative = money.Written where 0 <= it.cents, "can't be negative"
 type MaxMiss = report.Percent where 0 < it < 100, "has to be above 0 and below 100"
 type MaxFalseAlarms = report.Percent where 0 <= it <= 100, "has to be from 0 to 100"
 
@@ -24,7 +24,7 @@ data Options {
   ledger: cli.File,  // a CSV file with the columns invoice and amount
   plans: cli.File,  // a CSV file with the columns plan, interval and accept_up_to
   tolerable: Tolerable,  // an overstatement that a plan must not accept
-  harmless: Harmless?,  // one that it should accept (default: a tenth of --tolerable)
+  harmless: NotNegative?,  // one that it should accept (default: a tenth of --tolerable)
   max_miss: MaxMiss = 5,  // the miss-rate limit
   max_false_alarms: MaxFalseAlarms = 100,  // pass over a plan that has more false alarms
   trials: rehearsal.Trials = 10_000,  // how many ledgers to try for each pattern
@@ -32,9 +32,12 @@ data Options {
   out: cli.File?,  // save the sample in this new CSV file, instead of printing it
   // judge the sample by this CSV file, with the columns line, amount and audited
   findings: cli.File?,
+  // count the findings' differences of this much or less apart, and don't list them
+  trivial: NotNegative?,
 }
   where findings is none or out is none, "--findings can't be used with --out",
-    findings is none or seed is not none, "--findings needs the --seed that drew the sample"
+    findings is none or seed is not none, "--findings needs the --seed that drew the sample",
+    trivial is none or findings is not none, "--trivial needs --findings"
 
 Options is cli.Cli {
   ledger as "LEDGER",
@@ -43,7 +46,8 @@ Options is cli.Cli {
   harmless as "--harmless AMOUNT",
   max_miss as "--max-miss PERCENT",
   max_false_alarms as "--max-false-alarms PERCENT",
-  findings as "--findings FILE"
+  findings as "--findings FILE",
+  trivial as "--trivial AMOUNT"
 }
 
 type Failure = bad_input(Text) | write_failed(Text)
@@ -196,6 +200,10 @@ fn run(options: Options) -> u8 {
     any judgment.judge(used, _, _) returned judged { used == plan and judged == shown }
   }
 
+  // The totals, the counts and the table all go by the trivial amount that was given, if one was.
+  claim before judgment.judge(_, _, trivial) { trivial == (options.trivial?.cents else 0) }
+  claim before report.errors_found(_, _, trivial) { trivial == options.trivial?.cents }
+
   claim if succeeds {
     (result == 4) == any judgment.judge(_, _, _) returned judged { not judged.is_accepted }
   }
@@ -249,8 +257,9 @@ fn run(options: Options) -> u8 {
   }
 
   invoices = match_findings(file, found, book, selected)
-  judged = judgment.judge(plan, invoices, 0)
-  print(unprinted + report.errors_found(plan, invoices, none) + report.conclusion(plan, judged))
+  trivial = options.trivial?.cents
+  judged = judgment.judge(plan, invoices, trivial else 0)
+  print(unprinted + report.errors_found(plan, invoices, trivial) + report.conclusion(plan, judged))
   if judged.is_accepted { 0 } else { 4 }
 }
 
