@@ -51,28 +51,40 @@ awk -F, 'NR > 1 {
   print $2 "," $3 "," audited
 }' dense | sort >> findings
 
-code=0
-dense_run --findings findings > verdict || code=$?
-test "$code" = 4
-awk -F, 'function cents(amount) { return int(amount * 100 + 0.5) }
-NR > 1 {
-  amount = cents($1)
-  error = amount - cents($3)
-  if (error == 0) right++
-  if (error < 0) { under++; understated -= error }
-  if (error > 0) {
-    over++
-    overstated += error
-    projected += amount >= 900000 ? error : int((error * 900000 + amount - 1) / amount)
+# Its first argument is the trivial amount in cents, and the rest are options.
+check_verdict() {
+  trivial=$1
+  shift
+  code=0
+  dense_run --findings findings "$@" > verdict || code=$?
+  test "$code" = 4
+  awk -F, -v trivial="$trivial" 'function cents(amount) { return int(amount * 100 + 0.5) }
+  NR > 1 {
+    amount = cents($1)
+    error = amount - cents($3)
+    if (error == 0) right++
+    if (error != 0 && -trivial <= error && error <= trivial) slight++
+    if (error < -trivial) { under++; understated -= error }
+    if (error > trivial) {
+      over++
+      overstated += error
+      projected += amount >= 900000 ? error : int((error * 900000 + amount - 1) / amount)
+    }
+    if (error < -trivial || error > trivial) print $2 - 1 > "listed"
   }
-}
-END {
-  printf "Findings: %d overstated %d understated %d right\n", over, under, right
-  printf "Overstated by %.2f which projects to %.2f\n", overstated / 100, projected / 100
-  printf "Understated by %.2f which isn\047t offset\n", understated / 100
-  printf "Rejected: %.2f is above the 100000.00 that dense accepts\n", projected / 100
-}' findings > expected
-{ grep '^Findings:' verdict; tail -n 3 verdict; } | tr -d , | diff expected -
+  END {
+    printf "Findings: %d overstated %d understated ", over, under
+    if (trivial > 0) printf "%d trivial (%.2f or less) ", slight, trivial / 100
+    printf "%d right\n", right
+    printf "Overstated by %.2f which projects to %.2f\n", overstated / 100, projected / 100
+    printf "Understated by %.2f which isn\047t offset\n", understated / 100
+    printf "Rejected: %.2f is above the 100000.00 that dense accepts\n", projected / 100
+  }' findings > expected
+  { grep '^Findings:' verdict; tail -n 3 verdict; } | tr -d , | diff expected -
 
-awk -F, 'NR > 1 && NR % 3 != 0 { print $1 }' dense > expected
-awk '/^N[0-9]/ { print $1 }' verdict | diff expected -
+  sort -n listed | sed 's/^/N/' > expected
+  awk '/^N[0-9]/ { print $1 }' verdict | diff expected -
+}
+
+check_verdict 0
+check_verdict 75 --trivial 0.75

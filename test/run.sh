@@ -59,6 +59,10 @@ expect_exit 0 demo_run --findings findings
 diff "$demo/verdict.txt" out
 ls | diff files -
 
+expect_exit 0 demo_run --findings findings --trivial 200
+expect_text out 'Findings: 2 overstated, 0 understated, 2 trivial (200.00 or less), 90 right'
+expect_text out 'Accepted: 1,925.36 is within the 15,000.00 that balanced accepts'
+
 sed '2s/[^,]*$/0/' findings > pipe &
 expect_exit 4 demo_run --findings pipe
 expect_text out 'Rejected: 18,425.39 is above the 15,000.00 that balanced accepts'
@@ -71,3 +75,4 @@ expect_text err 'no such file or folder'
 
 expect_exit 0 "$PROGRAM" --help
 expect_text out usage
+expect_text out '--trivial AMOUNT'
