@@ -55,10 +55,36 @@ That prints [demo/verdict.txt](demo/verdict.txt), which has this in place of the
 An invoice's error is its amount less its audited amount. An overstatement is projected just as in the
 rehearsal. An understatement is listed, but projects to 0 and offsets nothing.
 
+### Trivial differences
+To pass over differences that are clearly trivial, add `--trivial AMOUNT` in step 3. It changes
+nothing down to the line that starts `Sample:`. With `--trivial 200`, the demo's report ends:
+
+    Findings: 2 overstated, 0 understated, 2 trivial (200.00 or less), 90 right
+    invoice     amount   audited    error  projected
+    INV-1019   8884.24   8484.24   400.00     675.36
+    INV-1089  50995.25  49745.25  1250.00    1250.00
+
+    Overstated by 1,650.00, which projects to 1,925.36
+    Understated by 0.00, which isn't offset
+    Accepted: 1,925.36 is within the 15,000.00 that balanced accepts
+
+A difference is trivial if an invoice's audited amount is above or below its amount by that much or
+less, whatever it projects to. It's counted apart, and left out of the table and the figures below it.
+A larger one counts in full.
+
+**The option never changes the verdict.** The rehearsal's miss rates count every overstatement,
+however small. So if the trivial ones are what takes the projection over the plan's limit, the ledger
+is still rejected. Only then do they appear below the table:
+
+    Overstated by 230.00, which projects to 233.34
+    Understated by 300.00, which isn't offset
+    Trivial overstatements project to 16.67 more, which counts because it decides the verdict
+    Rejected: 250.01 is above the 250.00 that balanced accepts
+
 ## Input
 The files are CSV in UTF-8, with amounts written like `1234.50`, `1234` or `1234.5000`. An amount
-that could be misread is refused, there and in `--tolerable` and `--harmless`. That's one with an
-exponent, like `1.23457E+11`, or with exactly three digits after its point, like `1.500`.
+that could be misread is refused, there and in `--tolerable`, `--harmless` and `--trivial`. That's
+one with an exponent, like `1.23457E+11`, or with exactly three digits after its point, like `1.500`.
 - **The ledger** has the columns `invoice` and `amount`. Credits and zero amounts are reported and
   left out, to be tested separately. A ledger with a row of totals is refused. That's a row whose
   number, without one final colon, has `total`, `totals`, `subtotal` or `sub-total` as its first or
@@ -83,6 +109,7 @@ exponent, like `1.23457E+11`, or with exactly three digits after its point, like
 | `--seed N` | Repeat an earlier run | fresh |
 | `--out FILE` | Save the sample in a new CSV file, instead of printing it | |
 | `--findings FILE` | Judge the audited sample. It needs `--seed`, and can't go with `--out` | |
+| `--trivial AMOUNT` | Pass over differences of this much or less. It needs `--findings`, and can be 0 but not negative | |
 
 The recommended plan checks the fewest invoices of those that meet the limits under all six patterns.
 Since trials only estimate a rate, its misses have to be two standard errors below the limit. A plan
@@ -142,9 +169,14 @@ The proofs are about runs that finish, and take Stet's own libraries as correct.
   exactly one, with the ledger's amount, and no other invoice has any (src/findings.stet). Reading
   them from the file is only tested.
 - **The verdict** is the one that a rehearsal gives a ledger with those overstatements, from the
-  recommended plan and the same start, and no understatement changes it (src/judgment.stet). A ledger
-  is never accepted if the overstatements that were found add up to more than the plan accepts. Once
-  the report is written, the exit code is 4 just when the ledger was rejected.
+  recommended plan and the same start. No understatement changes it, and nor does `--trivial`
+  (src/judgment.stet). A ledger is never accepted if the overstatements that were found, trivial or
+  not, add up to more than the plan accepts. Once the report is written, the exit code is 4 just when
+  the ledger was rejected.
+- **A difference that's larger than the trivial amount** counts in full in the overstated, understated
+  and projected totals, and no other adds to them. Each such difference has a row that starts with its
+  invoice's number, and there are no other rows. Each sampled invoice is in exactly one of the four
+  counts. This ends before the counts, rows and totals are written as text, which is only tested.
 - **A run that's refused** for its files or amounts prints nothing on standard output.
 
 **Checked as the program runs,** which stops if one is false. The proofs above rely on the first two.
@@ -157,8 +189,10 @@ The proofs are about runs that finish, and take Stet's own libraries as correct.
 **Only tested**
 - Reading the files and the options, and that a ledger is refused just when it has a mistake. The
   quick ledger reader is compared with a plain one.
-- Which mistake in the findings is reported, and how. The counts, the table and the understated total
-  in a verdict's report, and its wording. test/large.sh repeats a verdict on 100,000 invoices in awk.
+- Which mistake in the findings is reported, and how. How a verdict's counts, table and totals are
+  written, and when the line on trivial overstatements appears. test/large.sh repeats a verdict on
+  100,000 invoices in awk, with `--trivial` and without.
+- That `--trivial` changes nothing down to the line that starts `Sample:`.
 - That numbers which differ only in invisible characters, kinds of space or how an accent was typed
   are read as the same number (src/sheet.tests).
 - Which numbers name a row of totals (src/sheet.tests), and which spellings of an amount are refused

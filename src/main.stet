@@ -32,7 +32,7 @@ data Options {
   out: cli.File?,  // save the sample in this new CSV file, instead of printing it
   // judge the sample by this CSV file, with the columns line, amount and audited
   findings: cli.File?,
-  // count the findings' differences of this much or less apart, and don't list them
+  // with --findings, leave out differences of this much or less (the verdict still counts them)
   trivial: NotNegative?,
 }
   where findings is none or out is none, "--findings can't be used with --out",
