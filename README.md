@@ -133,55 +133,64 @@ run to many millions. Such plans also take more memory, as do long invoice numbe
 ledger that comes through a pipe, or has a mistake, is read into memory whole.
 
 ## What's proved, and what's tested
-The proofs are about runs that finish, and take Stet's own libraries as correct.
+The proofs are about runs that finish, and take Stet's own libraries as correct. They begin once the
+files and options have been read, and end before the report or the sample is written as text. Reading
+and writing are only tested, down to the words `Accepted` and `Rejected`.
 
-**Proved**
-- **The real draw** selects exactly the invoices that its walk lands in, includes every invoice that's
-  at least as large as the interval, and selects none twice (src/sample.stet).
-- **Each lane** selects just what the real draw would from the same start, so it also selects every
-  large invoice (src/samples.stet).
-- **Each rehearsed ledger** is misstated by exactly the tolerable or the harmless amount, and no
-  invoice by more than its own amount (src/misstated.stet). The stretches and the open sites plant
-  the same errors as going one invoice at a time, in spite of their wrapping sums and rounding.
-- **Each pattern's layout** gives an invoice room for the error that the report describes: all of it
-  if it's to be wholly false, and at least a quarter if it's to be padded, up to the misstatement.
-- **Each figure of a rehearsal** is what you'd get by running every trial once, by itself and to its
-  end (`run` in src/rehearsal.stet). That covers misses, false alarms, workload and the number of
-  errors. So stopping a trial early changes no figure, and nor does the sharing of lanes and cores.
-  This starts from each trial's random start and seed, and from each pattern's layout.
-- **An error** in a selected invoice is projected as described above, and never as less than itself.
-- **A recommended plan** is within the miss-rate limit that you gave under every pattern, by the
-  rehearsal's counts and with the margin above. If any plan qualifies, one is recommended, and none
-  that qualifies checks fewer invoices.
-- **The sample** is drawn at most once, with the recommended plan, from the ledger that was
-  rehearsed. None is drawn unless a plan was recommended.
-- **The seed** is the one that you gave, or else 64 of the system's random bits, unchanged. The
-  sample's start is worked out from it. That every bit of it affects the start is only tested.
-- **Invoice numbers.** No two invoices in a ledger that's accepted have the same number. A number
-  and its line come back from storage as they went in. Each row of the sample starts with its own
-  invoice's number, and no two rows start with the same one. This begins after each number has been
-  read from its cell, and ends before the rows are written as CSV or as a table.
-- **Rows of totals.** However a ledger is read, no row that's recognized as totals becomes one of its
-  invoices or credits. Recognizing them is only tested.
-- **The only way that the command writes a file** is by a save that refuses a name that's in use.
-  With `--findings`, it writes none.
-- **Findings** that have been read get a verdict just when each invoice of the drawn sample has
-  exactly one, with the ledger's amount, and no other invoice has any (src/findings.stet). Reading
-  them from the file is only tested.
-- **The verdict** is the one that a rehearsal gives a ledger with those overstatements, from the
+**Proved of the sample**
+- It has exactly the invoices that you'd pick by walking down the running total, and so every invoice
+  that's at least as large as the interval (src/sample.stet).
+- No invoice number is in it twice, and each row starts with its own invoice's number. A ledger with
+  two invoices of the same number is never used.
+- It's drawn at most once in a run, with the recommended plan, from the ledger that was rehearsed.
+  None is drawn unless a plan was recommended.
+- The seed is the one that you gave, or else 64 of the system's random bits. That the sample's start
+  depends on all of the seed, and is evenly spread, is only tested.
+- A row that's recognized as totals never counts as an invoice or a credit. Recognizing it is only
+  tested.
+
+**Proved of the rehearsal**
+- Each trial selects just what the real draw would from the same start (src/samples.stet).
+- Each trial's ledger is overstated by exactly the tolerable or the harmless amount, and no invoice by
+  more than its own amount (src/misstated.stet).
+- A pattern lets each of its invoices be as wrong as the report describes: wholly, or by a quarter or
+  more if it's padded, up to the whole misstatement. An error can be smaller, to make the total exact.
+- An error in a selected invoice is projected as described above, and never as less than itself.
+- The misses, false alarms, workload and number of errors are what you'd get by running each trial by
+  itself, one invoice at a time. No shortcut for speed changes them (`run` in src/rehearsal.stet).
+- A recommended plan met your limits under every pattern in those trials, with the margin for misses
+  that's described above. If any plan qualifies, one is recommended, and none that qualifies checks
+  fewer invoices on average.
+
+It isn't proved that a pattern picks the invoices that it describes, or that the trials' rates are
+close to the true ones. **`under-radar` can give far too low a miss rate** if the small invoices add up
+to less than twice the tolerable amount. It then plants errors in large invoices too, and nearly all of
+the misstatement if many of those have the same amount ([REVIEWS.md](REVIEWS.md)).
+
+**Proved of the verdict**
+- Once a sample is drawn, your findings get a verdict if, and only if, each sampled invoice has exactly
+  one, with the ledger's amount, and no other invoice has any (src/findings.stet). This goes by lines
+  and amounts alone, so keep the files and options as they were: an edit since the draw can go
+  unnoticed.
+- The verdict is the one that a rehearsal gives a ledger with those overstatements, from the
   recommended plan and the same start. No understatement changes it, and nor does `--trivial`
-  (src/judgment.stet). A ledger is never accepted if the overstatements that were found, trivial or
-  not, add up to more than the plan accepts. Once the report is written, the exit code is 4 just when
-  the ledger was rejected.
-- **A difference that's larger than the trivial amount** counts in full in the overstated, understated
-  and projected totals, and no other adds to them. Each such difference has a row that starts with its
-  invoice's number, and there are no other rows. Each sampled invoice is in exactly one of the four
-  counts. This ends before the counts, rows and totals are written as text, which is only tested.
-- **A run that's refused** for its files or amounts prints nothing on standard output.
+  (src/judgment.stet).
+- A ledger is never accepted if the overstatements that you found, trivial or not, add up to more than
+  the plan accepts.
+- A difference that's larger than the trivial amount has a row in the table, and counts in full in the
+  overstated, understated and projected totals. A trivial one has no row, and adds nothing to those
+  three totals.
+- Each sampled invoice is in exactly one of the four counts.
+- Once the report is written, the exit code is 4 if the ledger was rejected, and not otherwise.
+
+**Proved of the command**
+- It writes a file only by a save that refuses a name that's in use. With `--findings`, it writes none.
+- A run that's refused for its files, or because `--tolerable` or `--harmless` is too large, prints no
+  part of the report. For any other wrong option, that's only tested.
 
 **Checked as the program runs,** which stops if one is false. The proofs above rely on the first two.
-- Each pattern has room for the whole misstatement, and its invoices are in their order, with the
-  most room first. That this check always passes is only tested.
+- Each pattern's invoices can hold the whole misstatement, and are taken from the largest down. That
+  this check always passes is only tested.
 - No two invoices in a sample that's judged are on the same line of the ledger.
 - In every trial, at both amounts, what's left to plant fits in the invoices that are left. So the
   total is exact, or would have been if the trial hadn't stopped early.
@@ -197,8 +206,8 @@ The proofs are about runs that finish, and take Stet's own libraries as correct.
   are read as the same number (src/sheet.tests).
 - Which numbers name a row of totals (src/sheet.tests), and which spellings of an amount are refused
   (src/money.stet).
-- That each pattern picks the invoices that it describes, and how slight the many small errors are.
-  The layouts are compared with plain versions (src/plain.tests).
+- Which invoices each pattern picks, and how slight the many small errors are. The patterns are
+  compared with plain versions (src/plain.tests).
 - That starts and seeds are evenly spread or differ as they should, and that the rates are those
   that can be worked out on paper.
 - That 200 runs with no `--seed` print 200 different seeds, with each bit set in some and clear in
