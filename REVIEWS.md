@@ -1,5 +1,71 @@
 # Reviews
 
+## 2027-01-07, second review, at 97cca52
+Two small bugs were found. Neither changed a recommendation or a verdict. The first review's bug,
+below, is still open, and is worse than these.
+
+### Bug: `many-small` makes invoices wholly false if one invoice dwarfs the rest
+The ledger has one contract of 10,000,000.00, and 200 invoices that add up to 100,100.00.
+
+    awk 'BEGIN { print "invoice,amount"; print "BIG,10000000"
+      for (i = 1; i <= 200; i++) print "S" i "," 400 + i }' > tmp/ledger.csv
+    printf 'plan,interval,accept_up_to\np,60000,60000\nprobe,400000,390000\n' > tmp/plans.csv
+    tmp/main tmp/ledger.csv tmp/plans.csv --tolerable 100000 --seed 1
+
+**The right answer** for `p` under `many-small` is 0.00% misses. The report describes that pattern as
+"about half of all invoices are slightly false", and the misstatement is only 1% of the ledger. `p`
+always selects `BIG`, so it can only miss if the small invoices are false by 40% or more on average.
+
+**The program** gives 16.68%. `probe` rejects only if it finds an invoice that's over 97.5% false, and
+its rate under `many-small` (87.23%) is that under `scattered` (87.20%). So the small invoices are
+wholly false, or nearly. All six patterns give about the same miss rate here, and many small errors are
+never rehearsed, though the report says that they were. The wrong figure errs on the cautious side.
+
+### Bug: a saved sample changes some invoice numbers that aren't formulas
+    printf "invoice,amount\n'007,100\n1001;-R,200\n" > tmp/ledger.csv
+    printf 'plan,interval,accept_up_to\nall,1,0\n' > tmp/plans.csv
+    tmp/main tmp/ledger.csv tmp/plans.csv --tolerable 100 --seed 1 --out tmp/sample.csv
+
+**The right answer** is `'007` and `1001;-R`, as the printed sample has them. NOTES.md says that a
+formula gets a leading `'`, and that any other number "is saved as it is".
+
+**The program** saves `''007` and `1001;'-R`, so a search of the ledger finds neither. `A,-B` becomes
+`A,'-B` too. The first case fits any export that puts a `'` before its numbers to keep their zeros.
+Judging still works, since it goes by lines. If the owner wants these marks, NOTES.md is what's wrong.
+
+### For the owner to decide
+1. **The first review's question 1 can decide the recommendation, with no equal amounts.** Take 300
+   invoices of 301, 302 and so on up to 600, the plan `loose,67500,0` and `--tolerable 100000 --seed 1`.
+   `under-radar` gives 6.35% misses, and no plan qualifies. Add one invoice of 100,000 at the end, and
+   `loose` is recommended at 3.97%, though it misses false small invoices just as often as before.
+   README.md warns of this, but the report doesn't.
+2. **Should a ledger get a warning if its typing slips happen to be valid CSV?** Under the headings
+   `invoice,amount,customer`, ditto marks in the rows `A2,200,"` and `A3,90000,"` make them one row.
+   A3 is then in neither the total nor the sample. A row `A,1,500.00` with no customer is read as 1.00.
+3. **Should the margin for chance grow with the number of plans?** I gave the demo's ledger 120 plans
+   near the 5% limit, and took their true rates from a million trials. With 10,000 trials, 2 seeds in
+   200 recommended a plan that's over 5.05%, at worst 5.20%. With 1,000 trials it was 8 in 200, at
+   worst 5.90%. With 200 trials it was 8 of the 93 that recommended any, at worst 6.35%.
+4. **Should a saved sample start with a byte-order mark?** It has none, and `stet doc
+   csv.Writer.for_people` says that Excel then garbles a number such as `Nº 1`. I had no Excel to try.
+
+### What else was tried, with no fault found
+- The miss rates of 400 ledgers, against a separate simulation of the patterns' descriptions. They were
+  skewed, sorted either way, periodic, nearly equal, or had one huge invoice. In 385, all six rates
+  were within 1.5 points. The other 15 had many equal amounts or a huge invoice, and differed by up to
+  5.4. None was clearly within 5% by the program and clearly over it by the simulation.
+- 1,500 consecutive seeds. The rates vary as independent trials should, neighboring seeds are
+  unrelated, and the sample's start is evenly spread.
+- 13 runs under valgrind, which has no AVX-512, gave the same reports and samples. So did 400 runs of
+  the program as it was before `--trivial`.
+- Percentages and trial counts in odd spellings and at their limits, and a save to a missing folder,
+  under a 250-letter name, or cut off by a limit on file size, which leaves no file behind.
+- Exports with CR line endings, semicolons, Windows-1252, trailing or bracketed minus signs, trailing
+  NULs, or a second row of headings. Each is refused.
+- Ten million invoices (14 seconds, 1.1 GB), ten million trials, a million shuffled findings, a million
+  blank rows, 16,384 columns, amounts in the billions, and `--tolerable` from 0.001% to all of a
+  million invoices' total. The slowest run took 28 seconds.
+
 ## 2027-01-07, at 837c53d
 One bug was found.
 
