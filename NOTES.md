@@ -1,14 +1,7 @@
 # Notes
 
 ## Open questions about the spec
-- **Should `--trivial` be able to turn a rejection into an acceptance?** Its ticket says that a trivial
-  difference adds nothing to the figures below the table. But the rehearsal counts every
-  overstatement, however small, and rule 11 promises its verdict. If they were dropped, a ledger that's
-  overstated by the whole tolerable amount in small errors could always be accepted, under a report
-  that gives a miss rate of 0.00%. So rule 11 is kept: where the trivial overstatements are what takes
-  the projection over the plan's limit, the ledger is still rejected, and the report says why. To
-  really drop them, the rehearsal would have to drop them too, which could change the plan and the
-  sample. The amount would then have to be given before the draw.
+None.
 
 ## Rules that must always hold
 1. An invoice that's at least as large as the sampling interval is always selected.
