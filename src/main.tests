@@ -693,3 +693,71 @@ test "a trivial amount needs findings, isn't negative, and excuses no missing ro
       == refused("found: there's no row for invoice A-8, which is in the sample")
   })
 }
+
+// Rows whose numbers count up from 1 after the prefix.
+fn numbered(prefix: Str, amounts: [Int]) -> Text {
+  List.filled_by(amounts.size, at => "{prefix}{at + 1},{amounts[at]}\n").join("")
+}
+
+fn rehearse(invoices: Str, candidates: Str, options: Str) -> CommandResult {
+  write_file("ledger", "invoice,amount\n{invoices}")
+  write_file("plans", "plan,interval,accept_up_to\n{candidates}")
+  run_command("ledger plans {options} --seed 1")
+}
+
+test "a plan that misses false fees isn't recommended for catching large invoices" with scenarios {
+  with_tool(() => {
+    invoices = numbered("F", List.filled(175, 100)) + numbered("T", List.filled(25, 2500))
+    run = rehearse(invoices, "mid,2500,5000\nsafe,1000,2000\n", "--tolerable 10000")
+    expect run.exit_code == 0
+    expect run.stdout.contains("""
+      under-radar   100.0  some of the smallest invoices are wholly false
+      many-small     99.7  about half of all invoices are slightly false
+
+      Missed misstatements: a ledger overstated by 10,000.00 was accepted
+      plan  few-large  scattered  cut-off  padded  under-radar  many-small
+      mid       0.00%      2.01%    0.00%   0.00%       12.27%       0.00%
+      safe      0.00%      0.00%    0.00%   0.00%        0.01%       0.00%
+
+      False alarms: a ledger overstated by only 1,000.00 was rejected
+      plan  few-large  scattered  cut-off  padded  under-radar  many-small
+      mid       0.00%      0.17%    0.00%   0.00%        0.43%       0.00%
+      safe      0.00%      2.82%    0.00%   0.07%        6.87%       0.00%
+
+      Workload in invoices, and standing against a miss-rate limit of 5%
+      plan  interval  accept up to  average  most  standing
+      mid   2,500.00      5,000.00     32.0    32  misses too often
+      safe  1,000.00      2,000.00     42.5    43  meets the limit
+
+      Recommended: safe, with at worst 0.01% misses and 6.87% false alarms
+
+      Sample: 42 invoices worth 64,200.00, at 702.93 in the running total and then every 1,000.00
+
+      """)
+  })
+}
+
+test "adding a large invoice doesn't get a weak plan recommended" with scenarios {
+  with_tool(() => {
+    invoices = numbered("S", List.filled_by(300, at => 301 + at)) + "BIG,100000\n"
+    run = rehearse(invoices, "loose,67500,0\n", "--tolerable 100000")
+    expect run.exit_code == 1
+    expect run.stdout.contains("under-radar   222.5  some of the smallest invoices")
+    expect run.stdout.contains(
+      "loose      0.00%      3.97%    0.00%   0.85%        6.35%       0.85%\n"
+    )
+  })
+}
+
+test "under-radar uses an invoice of twice what it needs, but not a cent more" with scenarios {
+  with_tool(() => {
+    fees = List.filled(5, 100)
+    invoices = "E1,200.01\n{numbered("F", fees)}E2,200\n{numbered("G", fees)}E3,200\n"
+    run = rehearse(invoices, "wide,600,0\nclose,250,0\n", "--tolerable 1000")
+    expect run.exit_code == 0
+    expect run.stdout.contains("under-radar     8.6  some of the smallest invoices")
+    expect run.stdout.contains(
+      "wide       5.35%      5.35%    5.35%   5.35%        4.86%       5.35%\n"
+    )
+  })
+}
