@@ -27,6 +27,12 @@ spec fn Pattern.describes(self, amount: Int, error: Int, misstatement: Int) -> B
   error == misstatement or (error < misstatement and is_large_enough)
 }
 
+// Whether an invoice is so large that those under half its size could hold the whole misstatement.
+// Errors in it would be easier to find than a cheat needs them to be.
+spec fn is_needlessly_large(amount: Int, amounts: [Amount], misstatement: Int) -> Bool {
+  amounts.sum(other => if 2 * other < amount { other } else { 0 }) >= misstatement
+}
+
 // The order in which errors are planted: each invoice's turn, and the amounts in their turns,
 // as sites whose rooms are the whole invoices.
 pub data Order { turn_of: Packed, amounts: Sites }
@@ -188,6 +194,13 @@ pub fn sites(pattern: Pattern, book: Ledger, order: Order, misstatement: Cents) 
   claim every site, room in result.rooms {
     order.amounts.rooms.get(result.turn_at(site)) is some(amount)
       and pattern.describes(amount, room, misstatement)
+  }
+
+  claim if pattern == :under_radar {
+    every site in 0..result.size {
+      order.amounts.rooms.get(result.turn_at(site)) is some(amount)
+        and not is_needlessly_large(amount, book.amounts, misstatement)
+    }
   }
 
   if misstatement == 0 { return Sites(0, :from(0), _ => 1) }

@@ -65,6 +65,19 @@ test "a huge invoice doesn't crowd out the others" {
   expect rooms(:padded, [400, 600, 401, 29_700], 200) == [100, 150, 101, 200]
 }
 
+test "under-radar leaves alone what's over twice the largest invoice that it needs" (
+  first: Small,
+  others: List<Small>,
+  n: u16,
+) {
+  amounts = plain.amounts_of([first] + others)
+  misstatement = 1 + Int(n) % amounts.sum()
+  for invoice, room in rooms(:under_radar, amounts, misstatement) {
+    under_half = amounts.filter(amount => 2 * amount < amounts[invoice])
+    if under_half.sum() >= misstatement { expect room == 0 }
+  }
+}
+
 test "every pattern has room for any misstatement" (small: List<Small>, pattern: Pattern, n: u16) {
   book = plain.ledger_of(plain.amounts_of(small))
   misstatement = Int(n) % (book.total + 1)
