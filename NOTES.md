@@ -26,6 +26,8 @@ None.
 14. A difference that's larger than the trivial amount is always listed, and counted in full.
 15. Each sampled invoice is in exactly one of the counts: overstated, understated, trivial or right.
 16. `--trivial` changes nothing down to the line that starts `Sample:`.
+17. `under-radar` never makes an invoice false that's more than twice the size of the largest that it
+    needs, at the tolerable amount or the harmless one.
 
 ## Other rules
 - Headings match in any case. Blank rows are ignored, even above the headings, and so are other
@@ -48,6 +50,7 @@ None.
   it's needed to make the total exact.
 - The patterns that use the largest, smallest or last invoices choose among as many of those as hold
   twice the misstatement. Among the largest or smallest, invoices of equal amounts go in together.
+  `under-radar` stops short of that where rule 17 calls for it, so its trials may all be alike.
 - Each projected error is rounded up to a cent, and each printed rate up to 0.01%.
 - False alarms rule a plan out only if `--max-false-alarms` is given, and that limit has no margin
   for chance. Of plans with equal workloads, the one with the lower worst false-alarm rate is

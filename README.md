@@ -115,6 +115,10 @@ The recommended plan checks the fewest invoices of those that meet the limits un
 Since trials only estimate a rate, its misses have to be two standard errors below the limit. A plan
 that's within the limit by less than that is "too close to call". Only overstatements are planted.
 
+`under-radar` counts up from the smallest invoice until they hold the misstatement, and leaves out
+every invoice that's more than twice the last one counted. **If the small invoices can't hold the
+misstatement, large ones are used, and its miss rate can be too low.**
+
 The exit code is 0 if a sample was drawn, 1 if no plan qualified, 2 for wrong input, and 3 if the
 report or the sample couldn't be written. With `--findings`, it's 0 if the ledger is accepted, and 4
 if it's rejected.
@@ -155,6 +159,7 @@ and writing are only tested, down to the words `Accepted` and `Rejected`.
   more than its own amount (src/misstated.stet).
 - A pattern lets each of its invoices be as wrong as the report describes: wholly, or by a quarter or
   more if it's padded, up to the whole misstatement. An error can be smaller, to make the total exact.
+- `under-radar` never uses an invoice if those under half its size could hold the misstatement.
 - An error in a selected invoice is projected as described above, and never as less than itself.
 - The misses, false alarms, workload and number of errors are what you'd get by running each trial by
   itself, one invoice at a time. No shortcut for speed changes them (`run` in src/rehearsal.stet).
@@ -162,10 +167,8 @@ and writing are only tested, down to the words `Accepted` and `Rejected`.
   that's described above. If any plan qualifies, one is recommended, and none that qualifies checks
   fewer invoices on average.
 
-It isn't proved that a pattern picks the invoices that it describes, or that the trials' rates are
-close to the true ones. **`under-radar` can give far too low a miss rate** if the small invoices add up
-to less than twice the tolerable amount. It then plants errors in large invoices too, and nearly all of
-the misstatement if many of those have the same amount ([REVIEWS.md](REVIEWS.md)).
+Beyond that, it isn't proved that a pattern picks the invoices that it describes, or that the trials'
+rates are close to the true ones.
 
 **Proved of the verdict**
 - Once a sample is drawn, your findings get a verdict if, and only if, each sampled invoice has exactly

@@ -1,5 +1,7 @@
 // The ways that a misstatement can be spread over a ledger. A pattern says which invoices can be
 // wrong, and by how much. Each trial then picks among those at random.
+part proofs/patterns
+
 import parallel
 import sorted/numbers
 import ./ledger { Ledger }
@@ -186,7 +188,7 @@ spec fn Limits.are_whole(self, sites: Sites) -> Bool {
 }
 
 // Returns the pattern's sites in their turns. They have room for twice the misstatement, if the
-// ledger has, so that trials differ in which of them are wrong.
+// invoices that it may use have, so that trials differ in which of them are wrong.
 pub fn sites(pattern: Pattern, book: Ledger, order: Order, misstatement: Cents) -> Sites {
   require misstatement <= book.total
   proved require order.is_of(book.amounts)
@@ -219,8 +221,15 @@ pub fn sites(pattern: Pattern, book: Ledger, order: Order, misstatement: Cents) 
     :scattered => limits.whole(0, size)
     :cut_off => limits.last_in_ledger(book, order, wanted)
     :padded => limits.quarters(wanted, total)
-    :under_radar => limits.whole(size - limits.count_for(wanted, rank => size - 1 - rank), size)
+    :under_radar => limits.smallest(wanted)
     :many_small => limits.shares(wanted, total)
+  }
+
+  prove every amount in order.amounts.rooms {
+    is_needlessly_large(amount, order.amounts.rooms, misstatement)
+      == is_needlessly_large(amount, book.amounts, misstatement)
+  } by {
+    sums_agree(order, book.amounts, other => if 2 * other < amount { other } else { 0 })
   }
 
   if found.total < misstatement { panic("the sites have room for the whole misstatement") }
@@ -247,6 +256,43 @@ fn Limits.whole(self, first: Int, end: Int) -> Sites {
   claim @are_whole(result)
 
   Sites(end - first, :from(first), site => @at(first + site))
+}
+
+// Keeps the room of the smallest invoices, until there's as much as is wanted or the next is more
+// than twice the largest that's needed.
+fn Limits.smallest(self, wanted: Int) -> Sites {
+  claim @are_whole(result)
+  claim every site in 0..result.size {
+    @amounts.rooms.get(result.turn_at(site)) is some(amount)
+      and not is_needlessly_large(amount, @amounts.rooms, @misstatement)
+  }
+
+  (size, ceiling) = (@amounts.size, 2 * @largest_needed())
+  var first = size - @count_for(wanted, rank => size - 1 - rank)
+  while @amounts.room(first) > ceiling { first += 1 }
+
+  @whole(first, size)
+}
+
+// Counts up from the smallest invoice until they hold the misstatement, and returns the last
+// amount.
+fn Limits.largest_needed(self) -> Amount {
+  claim every amount in @amounts.rooms {
+    if amount <= 2 * result {
+      not is_needlessly_large(amount, @amounts.rooms, @misstatement)
+    }
+  }
+
+  var held = 0
+  for turn in reverse 0..@amounts.size {
+    invariant held == @amounts.rooms[turn..].sum() and held < @misstatement
+
+    amount = @amounts.room(turn)
+    held += amount
+    if held >= @misstatement { return amount }
+  }
+
+  panic("the ledger holds the misstatement")
 }
 
 // Keeps the room of invoices from the ledger's end back, until there's as much as is wanted.

@@ -60,9 +60,16 @@ test "invoices of the same size are treated alike" {
 }
 
 test "a huge invoice doesn't crowd out the others" {
-  expect rooms(each(:under_radar, :scattered), [100, 100, 100, 29_700], 200) == [100, 100, 100, 200]
+  expect rooms(:scattered, [100, 100, 100, 29_700], 200) == [100, 100, 100, 200]
+  expect rooms(:under_radar, [100, 100, 100, 29_700], 200) == [100, 100, 100, 0]
   expect rooms(:few_large, [100, 500, 300, 29_700], 200) == [0, 200, 0, 200]
   expect rooms(:padded, [400, 600, 401, 29_700], 200) == [100, 150, 101, 200]
+}
+
+test "under-radar goes up to twice what it needs, and uses a huge invoice only if it has to" {
+  expect rooms(:under_radar, [201, 100, 200, 100, 200, 100], 300) == [0, 100, 200, 100, 200, 100]
+  expect rooms(:under_radar, [201, 100, 100, 100], 300) == [0, 100, 100, 100]
+  expect rooms(:under_radar, [29_700, 100, 100, 100], 301) == [301, 100, 100, 100]
 }
 
 test "under-radar leaves alone what's over twice the largest invoice that it needs" (
@@ -85,7 +92,9 @@ test "every pattern has room for any misstatement" (small: List<Small>, pattern:
   found = listed(sites(pattern, book, planting_order(book), misstatement))
   room = found.sum(site => site.room)
   expect room >= misstatement
-  expect room >= min(2 * misstatement, book.amounts.sum(amount => min(amount, misstatement)))
+  needed = plain.largest_needed(book.amounts, misstatement)
+  usable = book.amounts.filter(amount => pattern != :under_radar or amount <= 2 * needed)
+  expect room >= min(2 * misstatement, usable.sum(amount => min(amount, misstatement)))
   for at, site in found {
     expect site.room <= book.amounts[order.invoice_at[site.turn]]
     expect site.rest == found[at + 1..].sum(later => later.room)

@@ -47,7 +47,7 @@ pub fn planting_order(book: Ledger) -> Order {
 }
 
 // Returns the pattern's sites in their turns. They have room for twice the misstatement, if the
-// ledger has, so that trials differ in which of them are wrong.
+// invoices that it may use have, so that trials differ in which of them are wrong.
 pub fn sites(pattern: Pattern, book: Ledger, order: Order, misstatement: Cents) -> List<Site> {
   require misstatement <= book.total
 
@@ -65,7 +65,15 @@ pub fn sites(pattern: Pattern, book: Ledger, order: Order, misstatement: Cents) 
 
       padding
     }
-    :under_radar => first_by_rank(whole, wanted, invoice => book.amounts[invoice])
+    :under_radar => {
+      var smallest = first_by_rank(whole, wanted, invoice => book.amounts[invoice])
+      needed = largest_needed(book.amounts, misstatement)
+      for invoice, amount in book.amounts {
+        if amount > 2 * needed { smallest[invoice] = 0 }
+      }
+
+      smallest
+    }
     :many_small => shares(whole, wanted)
   }
 
@@ -77,6 +85,17 @@ pub fn sites(pattern: Pattern, book: Ledger, order: Order, misstatement: Cents) 
   }
 
   found
+}
+
+// Counts up from the smallest invoice until they hold the misstatement.
+pub fn largest_needed(amounts: [Amount], misstatement: Cents) -> Int {
+  var held = 0, last = 0
+  for amount in amounts.sorted() {
+    if held >= misstatement { break }
+    (held, last) = (held + amount, amount)
+  }
+
+  last
 }
 
 // Keeps the room of invoices from the lowest rank up, until there's as much as is wanted. Invoices
