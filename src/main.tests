@@ -761,3 +761,21 @@ test "under-radar uses an invoice of twice what it needs, but not a cent more" w
     )
   })
 }
+
+const ditto_advice =
+  "a cell runs over several lines and looks like ditto marks (\"), so write them out"
+
+test "a ledger whose ditto marks would swallow an invoice gives no sample" with scenarios {
+  with_tool(() => {
+    write_file(
+      "ledger",
+      each(
+        "invoice,amount,customer\nA1,100,Acme\nA2,200,\"\nA3,90000,\"\nA4,300,Bo\n",
+        "invoice,customer,amount\r\nA1,Acme,100\r\nA2,\",200\r\nA3,\",90000\r\nA4,Bo,300\r\n",
+      ),
+    )
+    expect run_command("ledger plans --tolerable 100 --seed 1 --out sample")
+      == refused("ledger: line 3: {ditto_advice}")
+    expect read_file("sample") is none
+  })
+}
