@@ -1,5 +1,6 @@
 // These tests run the real main on a simulated machine.
 import server/scenarios { CommandResult, check_concurrent, read_file, run_command, write_file }
+import ./plain
 
 const ledger_text = "invoice,amount\nA-1,100\nA-2,100\nC-1,-30\nA-3,1000\nA-4,100\nA-5,100\n"
 const plans_text = "plan,interval,accept_up_to\nall,100,20\nhalf,200,0\nblind,1400,1400\n"
@@ -762,9 +763,6 @@ test "under-radar uses an invoice of twice what it needs, but not a cent more" w
   })
 }
 
-const ditto_advice =
-  "a cell runs over several lines and looks like ditto marks (\"), so write them out"
-
 test "a ledger whose ditto marks would swallow an invoice gives no sample" with scenarios {
   with_tool(() => {
     write_file(
@@ -775,7 +773,7 @@ test "a ledger whose ditto marks would swallow an invoice gives no sample" with 
       ),
     )
     expect run_command("ledger plans --tolerable 100 --seed 1 --out sample")
-      == refused("ledger: line 3: {ditto_advice}")
+      == refused("ledger: line 3: {plain.ditto_advice}")
     expect read_file("sample") is none
   })
 }

@@ -38,6 +38,20 @@ test "a row of totals is noticed in any piece" (place: u8) {
   expect read_in_pieces("invoice,amount\n" + rows.join(""), 100) is none
 }
 
+test "so are ditto marks, however many pieces lie between them" (place: u8, gap: u8) {
+  var rows = List.filled_by(513, row => "x,{1000 + row},x,1.00,x\n")
+  expect read_in_pieces("a,invoice,b,amount,c\n" + rows.join(""), 100)?.amounts.size == 513
+
+  column = each(0, 2, 4)
+  for row in [Int(place), Int(place) + 1 + gap] {
+    var cells = rows[row].trim().split(',').map(cell => Text(cell))
+    cells[column] = "\""
+    rows[row] = cells.join(",") + "\n"
+  }
+
+  expect read_in_pieces("a,invoice,b,amount,c\n" + rows.join(""), 100) is none
+}
+
 test "what isn't a file is left alone" {
   Fs.files["folder/ledger"] = []
   expect read_ledger(each("missing", "folder", "folder/ledger")) is none

@@ -158,6 +158,19 @@ pub fn xorshift(edit state: Seed) -> u64 {
   older +% newer
 }
 
+pub const ditto_advice =
+  "a cell runs over several lines and looks like ditto marks (\"), so write them out"
+
+// Whether a cell runs over several lines, with a comma at one end and a comma or a line break at
+// the other.
+pub fn looks_like_ditto(cell: Str) -> Bool {
+  text = cell.replace("\r\n", "\n")
+  text.contains("\n")
+    and [(",", ","), (",", "\n"), ("\n", ",")].any(
+      ((start, end)) => text.starts_with(start) and text.ends_with(end)
+    )
+}
+
 // A ledger's text in any of the forms that CSV allows, which now and then has a mistake.
 pub fn any_ledger_text(seed: Int) -> Text {
   var rng = random.new(seed), text = pick(edit rng, ["", "", "\u{feff}", "\n", "\u{feff}\r\n"])
@@ -182,7 +195,7 @@ pub fn any_ledger_text(seed: Int) -> Text {
           if has_mistakes and rng.below(40) == 0 {
             pick(edit rng, [
               "", "1", ",", "\"", "a\"", "\"a\"b", "\r", "\n", "1.005", "9999999999999999", "Total",
-              "\"a\nsubtotal:\"", "1e2", "1.500",
+              "\"a\nsubtotal:\"", "1e2", "1.500", "\",a\nb,\"", "\"\r\n7,\"", "\",7\n\"",
             ])
           } else if is_blank {
             pick(edit rng, ["", " ", "\"\"", "\u{a0}", "\"\n\"", "\u{feff}"])

@@ -1,5 +1,7 @@
 import unicode
+import ./findings
 import ./ledger
+import ./plain
 import ./plans
 import ./report
 
@@ -222,5 +224,70 @@ test "or a row with a cell too many or too few" (clutter: List<Clutter>) {
   expect ledger.parse(sheet_of(rows)) fails Invalid {
     message: "a row has a different number of cells than the header",
     ..,
+  }
+}
+
+table File   | headings: Str {
+  invoices   | "invoice,amount"
+  candidates | "plan,interval,accept_up_to"
+  audited    | "line,amount,audited"
+}
+
+// Returns how many rows were read.
+fn File.read(self, text: Str) -> Int {
+  match self {
+    :invoices => ledger.parse(text).amounts.size
+    :candidates => plans.parse(text).size
+    :audited => findings.parse(text).size
+  }
+}
+
+// The headings and five sound rows, with a column of notes at this position.
+fn File.rows(self, notes_at: u8) -> List<List<Text>> {
+  var headings = @headings.split(',').map(name => Text(name))
+  headings.insert(Int(notes_at) % (headings.size + 1), "note")
+  [copy headings] + List.filled_by(5, row => List.filled(headings.size, "{row + 1}"))
+}
+
+test "ditto marks are refused in any two rows, in any column of any file" (
+  file: File,
+  notes_at: u8,
+  column: u8,
+  places: (u8, u8),
+) {
+  var rows = file.rows(notes_at)
+  ending = each("\n", "\r\n")
+  expect file.read(rows.map(row => row.join(",")).join(ending)) == 5
+
+  first = Int(places.0) % 5
+  for row in [first, first + 1 + Int(places.1) % (5 - first)] {
+    rows[row][Int(column) % rows[0].size] = "\""
+  }
+
+  expect file.read(rows.map(row => row.join(",")).join(ending) + each("", ending)) fails Invalid {
+    line: first + 1,
+    message: plain.ditto_advice,
+  }
+}
+
+test "a cell is refused just when it looks like what lies between ditto marks" (
+  file: File,
+  notes_at: u8,
+  row: u8,
+  picks: List<u8>,
+) {
+  parts = [",", "\n", "\r\n", "\r", " ", "\u{a0}", "\"", "a"]
+  inside = picks.map(pick => parts[pick % 8]).join("")
+  var rows = file.rows(notes_at)
+  (at, column) = (Int(row) % 6, rows[0].find("note") else panic("it has notes"))
+  for start in parts {
+    for end in parts {
+      rows[at][column] = start + inside + end
+      if plain.looks_like_ditto(rows[at][column]) {
+        expect file.read(sheet_of(rows)) fails Invalid { line: at + 1, message: plain.ditto_advice }
+      } else {
+        expect file.read(sheet_of(rows)) == 5
+      }
+    }
   }
 }

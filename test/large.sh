@@ -39,6 +39,15 @@ grep -qF 'totaled: line 700000: "Total for March" looks like a row of totals' er
 test ! -s report
 test ! -e unsaved
 
+# So are two ditto marks, with many pieces between them.
+awk '{ print $0 "," (NR == 700000 || NR == 750000 ? "\"" : "customer") }' ledger > dittoed
+code=0
+"$PROGRAM" dittoed plans --tolerable 10000000 --out unsaved > report 2> error || code=$?
+test "$code" = 2
+grep -q 'dittoed: line 700000: .* ditto marks' error
+test ! -s report
+test ! -e unsaved
+
 # A sample of over 100,000 invoices is judged. A third are right, a third overstated and the rest
 # understated, and the findings are in another order than the ledger's.
 printf 'plan,interval,accept_up_to\ndense,9000,100000\n' > plans

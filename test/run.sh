@@ -43,6 +43,12 @@ expect_text err 'pipe: line 606: "Total" looks like a row of totals'
 test ! -s out
 test ! -e sample
 
+printf 'invoice,amount,customer\nA1,100,Acme\nA2,200,"\nA3,90000,"\nA4,300,Bo\n' > pipe &
+expect_exit 2 "$PROGRAM" pipe plans --tolerable 100 --out sample
+expect_text err 'pipe: line 3: a cell runs over several lines and looks like ditto marks'
+test ! -s out
+test ! -e sample
+
 expect_exit 0 "$PROGRAM" ledger plans --tolerable 75000 --out sample
 cp sample drawn
 expect_exit 2 "$PROGRAM" ledger plans --tolerable 75000 --out sample
