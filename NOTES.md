@@ -28,6 +28,8 @@ None.
 16. `--trivial` changes nothing down to the line that starts `Sample:`.
 17. `under-radar` never makes an invoice false that's more than twice the size of the largest that it
     needs, at the tolerable amount or the harmless one.
+18. A file with ditto marks, as README.md describes them, is never used, whether it's small, large or
+    comes through a pipe.
 
 ## Other rules
 - Headings match in any case. Blank rows are ignored, even above the headings, and so are other
@@ -40,6 +42,8 @@ None.
   names too.
 - A row of totals is known by its number alone, as that looks, and stops the run whatever its amount.
   An invoice that equals the sum of those above is still an invoice, and a plan may have any name.
+- Ditto marks are refused in the headings and in ignored columns too. For that rule, as for line
+  numbers, a line ends with LF or CR LF, and not with a CR alone.
 - If a file has several mistakes, the first is reported.
 - An amount in a file, and the total of the invoices or of the credits, can be up to
   10,000,000,000,000,000.00.

@@ -99,6 +99,12 @@ one with an exponent, like `1.23457E+11`, or with exactly three digits after its
   ledger's. Any `invoice` column is ignored, since spreadsheets change numbers such as `007`. Neither
   amount can be blank or negative. If the findings are refused, no report is printed.
 
+Don't type ditto marks (`"`). CSV takes two of them as the quotes around one cell, which hides the rows
+between. So a file is refused if a cell in any column runs over several lines and, before it's trimmed,
+has a comma at one end and a comma or a line break at the other. **Other slips that are valid CSV go
+unnoticed.** For example, `A,1,500.00` under three headings is an invoice of 1.00, so check the report's
+count and total against your books.
+
 | Option | Meaning | Default |
 |-|-|-|
 | `--tolerable AMOUNT` | Accepting a ledger that's overstated by this much is a miss | required |
@@ -207,6 +213,8 @@ rates are close to the true ones.
 - That `--trivial` changes nothing down to the line that starts `Sample:`.
 - That numbers which differ only in invisible characters, kinds of space or how an accent was typed
   are read as the same number (src/sheet.tests).
+- That ditto marks are refused in any column of any file (src/sheet.tests), and in a ledger that's
+  large or comes through a pipe.
 - Which numbers name a row of totals (src/sheet.tests), and which spellings of an amount are refused
   (src/money.stet).
 - Which invoices each pattern picks, and how slight the many small errors are. The patterns are

@@ -76,6 +76,8 @@ pub inline fn Scanner.cell(edit self) -> Cell? {
       if @bytes.get(after) != '"' { break }
       cell.has_quote = true
     }
+
+    if sheet.is_between_ditto_marks(@bytes[cell.start..cell.end]) { return none }
   }
 
   cell.is_last = @bytes.get(after) != ','

@@ -42,10 +42,27 @@ pub fn each_row(text: Str, wanted: [Str], visit: fn(Int, [Text]) fails Invalid) 
 // Goes on to the next row that isn't blank, and returns whether there is one.
 fn next_row(edit reader: csv.Reader) -> Bool {
   while (reader.next() catch e { fail malformed(e.line, e.kind) }) {
+    if reader.row.any(cell => is_between_ditto_marks(cell)) {
+      message = "a cell runs over several lines and looks like ditto marks (\"), so write them out"
+      fail Invalid { line: reader.line, message }
+    }
+
     if not is_blank(reader.row) { return true }
   }
 
   false
+}
+
+// To CSV, the ditto marks in two rows are the quotes around one cell. That cell has all that
+// was typed between them, so it starts and ends with a separator.
+pub fn is_between_ditto_marks(cell: [u8]) -> Bool {
+  has_both_ends = if cell.starts_with(",") {
+    cell.ends_with(",") or cell.ends_with("\n")
+  } else {
+    cell.ends_with(",") and (cell.starts_with("\n") or cell.starts_with("\r\n"))
+  }
+
+  has_both_ends and cell.has('\n')
 }
 
 pub fn is_blank(row: [Text]) -> Bool { row.all(cell => as_seen(cell).is_empty()) }

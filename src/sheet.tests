@@ -70,6 +70,11 @@ test "invoice numbers are the same just when they look the same" (
 ) {
   (first, second) = (name_of(picks[0]), name_of(picks[each(0, 1)]))
   numbers = [disguised(first, disguises[0]), disguised(second, disguises[1])]
+  if numbers.any(number => plain.looks_like_ditto(number)) {
+    expect ledger_with(numbers) fails Invalid { message: plain.ditto_advice, .. }
+    return
+  }
+
   book = ledger_with(numbers) catch e {
     expect first == second and e.message == "invoice {first} is also on line 2"
     return
@@ -80,13 +85,14 @@ test "invoice numbers are the same just when they look the same" (
 }
 
 test "so are the names of plans" (picks: List<u8>, disguises: List<Disguise>) {
-  name = name_of(picks)
-  text = sheet_of([
-    ["plan", "interval", "accept_up_to"],
-    [name, "1", "0"],
-    [disguised(name, disguises), "2", "0"],
-  ])
-  expect plans.parse(text) fails Invalid { line: 3, message: "another plan is named {name}" }
+  name = name_of(picks) + each("", ",")
+  twin = each("", "\n") + disguised(name, disguises)
+  text = sheet_of([["plan", "interval", "accept_up_to"], [name, "1", "0"], [twin, "2", "0"]])
+  if plain.looks_like_ditto(twin) {
+    expect plans.parse(text) fails Invalid { line: 3, message: plain.ditto_advice }
+  } else {
+    expect plans.parse(text) fails Invalid { line: 3, message: "another plan is named {name}" }
+  }
 }
 
 test "a number that can't be seen is no number" (disguises: List<Disguise>) {
@@ -186,6 +192,7 @@ fn cluttered(rows: [List<Text>], clutter: [Clutter]) -> List<List<Text>> {
   var all = copy rows
   for item in clutter {
     :column(at, heading, cell) = item else continue
+    if plain.looks_like_ditto(cell) { continue }  // That's refused in any column.
     position = Int(at) % (all[0].size + 1)
     all[0].insert(position, ["Name", "name", "", " ", "amounts"][heading % 5])
     for edit row in all[1..] { row.insert(position, cell) }
