@@ -777,3 +777,18 @@ test "a ledger whose ditto marks would swallow an invoice gives no sample" with 
     expect read_file("sample") is none
   })
 }
+
+test "many-small isn't called slight if a huge invoice makes the rest almost wholly false"
+    with scenarios {
+  with_tool(() => {
+    invoices = "BIG,10000000\n" + numbered("S", List.filled_by(200, at => 401 + at))
+    run = rehearse(invoices, "p,60000,60000\n", "--tolerable 100000")
+    expect run.exit_code == 1
+    expect run.stdout.contains(
+      "many-small    102.7  not slight here: an invoice can be false by over a quarter\n"
+    )
+    expect run.stdout.contains(
+      "p        16.70%     16.70%   16.70%  16.68%       32.73%      16.68%\n"
+    )
+  })
+}
