@@ -119,9 +119,12 @@ fn match_findings(
 }
 
 fn run(options: Options) -> u8 {
-  // The report gives the amounts that were rehearsed, and the figures that came of them.
-  claim before report.figures(shown, stated, _) {
-    any rehearsal.run(_, _, setup) returned results { shown == results and stated == setup }
+  // The report describes the ledger and amounts that were rehearsed, and the figures that came of
+  // them.
+  claim before report.figures(described, shown, stated, _) {
+    any rehearsal.run(book, _, setup) returned results {
+      identical(described, book) and shown == results and stated == setup
+    }
   }
 
   // A plan is recommended from the rehearsal's own counts, and by the limits that were asked for.
@@ -239,7 +242,7 @@ fn run(options: Options) -> u8 {
   if options.findings is none { print(replace(edit unprinted, "")) }
 
   results = rehearsal.run(book, candidates, setup)
-  unprinted.add(report.figures(results, setup, limits))
+  unprinted.add(report.figures(book, results, setup, limits))
   best = verdict.recommend(results.scores, setup.trials, limits) else {
     print(unprinted + report.no_recommendation(results.scores, setup.trials, limits))
     return 1

@@ -9,7 +9,7 @@ import ./money { Amount, Cents }
 import ./packed { Packed }
 import ./sites { Sites }
 
-pub table Pattern | title: Str    | description: Str {
+pub table Pattern | title: Str    | usual_description: Str {
   few_large       | "few-large"   | "some of the largest invoices are wholly false"
   scattered       | "scattered"   | "invoices of any size are wholly false"
   cut_off         | "cut-off"     | "some of the last invoices are wholly false"
@@ -17,6 +17,9 @@ pub table Pattern | title: Str    | description: Str {
   under_radar     | "under-radar" | "some of the smallest invoices are wholly false"
   many_small      | "many-small"  | "about half of all invoices are slightly false"
 }
+
+// What the report says of a pattern's errors, if this ledger is overstated by this much.
+pub fn Pattern.description(self, _book: Ledger, _misstatement: Cents) -> Str { @usual_description }
 
 // Whether an error is as large as the description says, or else is the whole misstatement.
 spec fn Pattern.describes(self, amount: Int, error: Int, misstatement: Int) -> Bool {
@@ -196,6 +199,20 @@ pub fn sites(pattern: Pattern, book: Ledger, order: Order, misstatement: Cents) 
   claim every site, room in result.rooms {
     order.amounts.rooms.get(result.turn_at(site)) is some(amount)
       and pattern.describes(amount, room, misstatement)
+  }
+
+  // Errors are called slight just when none can be over a quarter of its invoice, though a room
+  // may have been rounded up to a cent.
+  claim if pattern == :many_small {
+    if pattern.description(book, misstatement) == pattern.usual_description {
+      every site, room in result.rooms {
+        order.amounts.rooms.get(result.turn_at(site)) is some(amount) and 4 * (room - 1) < amount
+      }
+    } else {
+      any site, room in result.rooms {
+        order.amounts.rooms.get(result.turn_at(site)) is some(amount) and 4 * room > amount
+      }
+    }
   }
 
   claim if pattern == :under_radar {

@@ -28,11 +28,11 @@ pub fn heading(book: Ledger, setup: Setup) -> Text {
   text
 }
 
-pub fn figures(results: Results, setup: Setup, limits: Limits) -> Text {
+pub fn figures(book: Ledger, results: Results, setup: Setup, limits: Limits) -> Text {
   (tolerable, harmless) = (money.with_commas(setup.tolerable), money.with_commas(setup.harmless))
   [
     "\nError patterns",
-    pattern_table(results, setup.trials),
+    pattern_table(book, results, setup),
     "Missed misstatements: a ledger overstated by {tolerable} was accepted",
     rate_table(results.scores, setup.trials, score => score.misses),
     "False alarms: a ledger overstated by only {harmless} was rejected",
@@ -181,10 +181,11 @@ pub fn conclusion(plan: Plan, judged: Judgment) -> Text {
   lines.join("\n")
 }
 
-fn pattern_table(results: Results, trials: Trials) -> Text {
+fn pattern_table(book: Ledger, results: Results, setup: Setup) -> Text {
   var rows: List<List<Text>> = [["pattern", "errors", "where they're planted"]]
   for at, pattern in Pattern.all {
-    rows.push([pattern.title, average(results.wrong_invoices[at], trials), pattern.description])
+    errors = average(results.wrong_invoices[at], setup.trials)
+    rows.push([pattern.title, errors, pattern.description(book, setup.tolerable)])
   }
 
   unicode.format_table(rows, [:left, :right])

@@ -1,4 +1,5 @@
-import ./plain
+import ./money { Amount }
+import ./plain { Small }
 
 // No two figures are alike, so that each has to come from its own count.
 const score = Score {
@@ -17,7 +18,7 @@ fn cells_after(text: Str, heading: Str, rows: Size) -> List<Text> {
 test "each figure is printed under its own heading" {
   results = Results { scores: [score], wrong_invoices: [100, 200, 300, 400, 500, 600] }
   setup = Setup { tolerable: 900, harmless: 90, trials: 1000, seed: 1 }
-  text = figures(results, setup, Limits { misses: 500 })
+  text = figures(plain.ledger_of([900]), results, setup, Limits { misses: 500 })
   expect cells_after(text, "Error patterns", 6).map(row => row.words().list()[..2].join(" ")) == [
     "few-large 0.1", "scattered 0.2", "cut-off 0.3", "padded 0.4", "under-radar 0.5",
     "many-small 0.6",
@@ -29,6 +30,33 @@ test "each figure is printed under its own heading" {
   expect cells_after(text, "Workload", 1) == ["a 50.00 7.00 4.5 9 meets the limit"]
   expect recommendation(score, 1000)
     == "Recommended: a, with at worst 0.60% misses and 1.60% false alarms\n"
+}
+
+const slightly_false = "about half of all invoices are slightly false"
+const not_slight = "not slight here: an invoice can be false by over a quarter"
+
+fn many_small_description(amounts: [Amount], tolerable: Amount) -> Text {
+  setup = Setup { tolerable, harmless: 0, trials: 1, seed: 1 }
+  text = figures(plain.ledger_of(amounts), Results { scores: [] }, setup, Limits { misses: 500 })
+  cells_after(text, "Error patterns", 6)[Int(Pattern.many_small)].trim_prefix("many-small 0.0 ")
+}
+
+test "errors are called slight just when none can be over a quarter of its invoice" (
+  first: Small,
+  others: List<Small>,
+  size: u16,
+) {
+  amounts = plain.amounts_of([first] + others)
+  tolerable = 1 + Int(size) % amounts.sum() / each(1, 8, 20)
+
+  // With every amount this many times as large, no error has to be rounded.
+  scale = amounts.sum(amount => min(amount, tolerable))
+  book = plain.ledger_of(amounts.map(amount => Amount(scale * amount)))
+  order = plain.planting_order(book)
+  is_slight = plain.sites(:many_small, book, order, scale * tolerable)
+    .all(site => 4 * site.room <= book.amounts[order.invoice_at[site.turn]])
+  expect many_small_description(amounts, tolerable)
+    == if is_slight { slightly_false } else { not_slight }
 }
 
 test "an invoice that's just as large as the interval is listed as always selected" {
