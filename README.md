@@ -125,6 +125,11 @@ that's within the limit by less than that is "too close to call". Only overstate
 every invoice that's more than twice the last one counted. **If the small invoices can't hold the
 misstatement, large ones are used, and its miss rate can be too low.**
 
+`many-small` spreads the misstatement over all the invoices, which isn't slight if it's much of the
+ledger, or if one invoice dwarfs the rest. Where an invoice can be false by more than a quarter, at the
+tolerable amount and before rounding to a cent, the report says `not slight here`. The figures are then
+those of the larger errors.
+
 The exit code is 0 if a sample was drawn, 1 if no plan qualified, 2 for wrong input, and 3 if the
 report or the sample couldn't be written. With `--findings`, it's 0 if the ledger is accepted, and 4
 if it's rejected.
@@ -166,6 +171,9 @@ and writing are only tested, down to the words `Accepted` and `Rejected`.
 - A pattern lets each of its invoices be as wrong as the report describes: wholly, or by a quarter or
   more if it's padded, up to the whole misstatement. An error can be smaller, to make the total exact.
 - `under-radar` never uses an invoice if those under half its size could hold the misstatement.
+- If `many-small` is described as slight, no error at the tolerable amount is over a quarter of its
+  invoice, rounded up to a cent. If it's described as not slight, it lets some invoice be false by more
+  than a quarter. Which is said when only that rounding decides is tested (src/report.tests).
 - An error in a selected invoice is projected as described above, and never as less than itself.
 - The misses, false alarms, workload and number of errors are what you'd get by running each trial by
   itself, one invoice at a time. No shortcut for speed changes them (`run` in src/rehearsal.stet).
@@ -217,8 +225,7 @@ rates are close to the true ones.
   large or comes through a pipe.
 - Which numbers name a row of totals (src/sheet.tests), and which spellings of an amount are refused
   (src/money.stet).
-- Which invoices each pattern picks, and how slight the many small errors are. The patterns are
-  compared with plain versions (src/plain.tests).
+- Which invoices each pattern picks. The patterns are compared with plain versions (src/plain.tests).
 - That starts and seeds are evenly spread or differ as they should, and that the rates are those
   that can be worked out on paper.
 - That 200 runs with no `--seed` print 200 different seeds, with each bit set in some and clear in

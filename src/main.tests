@@ -30,7 +30,7 @@ const certain_report = """
   cut-off         5.0  some of the last invoices are wholly false
   padded          5.0  invoices of any size are false by a quarter or more
   under-radar     5.0  some of the smallest invoices are wholly false
-  many-small      5.0  about half of all invoices are slightly false
+  many-small      5.0  not slight here: an invoice can be false by over a quarter
 
   Missed misstatements: a ledger overstated by 1,400.00 was accepted
   plan   few-large  scattered  cut-off   padded  under-radar  many-small

@@ -19,7 +19,13 @@ pub table Pattern | title: Str    | usual_description: Str {
 }
 
 // What the report says of a pattern's errors, if this ledger is overstated by this much.
-pub fn Pattern.description(self, _book: Ledger, _misstatement: Cents) -> Str { @usual_description }
+pub fn Pattern.description(self, book: Ledger, misstatement: Cents) -> Str {
+  if self == :many_small and not shares_are_slight(book, misstatement) {
+    return "not slight here: an invoice can be false by over a quarter"
+  }
+
+  @usual_description
+}
 
 // Whether an error is as large as the description says, or else is the whole misstatement.
 spec fn Pattern.describes(self, amount: Int, error: Int, misstatement: Int) -> Bool {
@@ -190,6 +196,20 @@ spec fn Limits.are_whole(self, sites: Sites) -> Bool {
   }
 }
 
+// Whether every invoice has a site with the same share of its limit, rounded up to a cent.
+spec fn Limits.are_shares(self, sites: Sites, wanted: Int, total: Int) -> Bool {
+  sites.size == @amounts.size and every site, room in sites.rooms {
+    sites.turn_at(site) == site
+      and (room - 1) * total < min(@amounts.rooms[site], @misstatement) * wanted <= room * total
+  }
+}
+
+// Returns how much room a pattern wants, and how much the invoices' limits allow in all.
+fn room_for(book: Ledger, misstatement: Cents) -> (Int, Int) {
+  total = book.amounts.sum(amount => min(amount, misstatement))
+  (min(2 * misstatement, total), total)
+}
+
 // Returns the pattern's sites in their turns. They have room for twice the misstatement, if the
 // invoices that it may use have, so that trials differ in which of them are wrong.
 pub fn sites(pattern: Pattern, book: Ledger, order: Order, misstatement: Cents) -> Sites {
@@ -226,13 +246,7 @@ pub fn sites(pattern: Pattern, book: Ledger, order: Order, misstatement: Cents) 
 
   limits = Limits { amounts: order.amounts, misstatement }
   size = book.amounts.size
-  var total: Int = book.total
-  for turn in 0..size {
-    if limits.at(turn) < misstatement { break }
-    total -= order.amounts.room(turn) - misstatement
-  }
-
-  wanted = min(2 * misstatement, total)
+  (wanted, total) = room_for(book, misstatement)
   found = match pattern {
     :few_large => limits.whole(0, limits.count_for(wanted, rank => rank))
     :scattered => limits.whole(0, size)
@@ -247,6 +261,10 @@ pub fn sites(pattern: Pattern, book: Ledger, order: Order, misstatement: Cents) 
       == is_needlessly_large(amount, book.amounts, misstatement)
   } by {
     sums_agree(order, book.amounts, other => if 2 * other < amount { other } else { 0 })
+  }
+
+  proof if pattern == :many_small {
+    shares_round_up(order, book.amounts, found, misstatement, wanted, total)
   }
 
   if found.total < misstatement { panic("the sites have room for the whole misstatement") }
@@ -334,8 +352,15 @@ fn Limits.last_in_ledger(self, book: Ledger, order: Order, wanted: Int) -> Sites
 fn Limits.shares(self, wanted: Int, total: Int) -> Sites {
   require 0 <= wanted <= total
   claim fit(result, @amounts) and every room in result.rooms { room <= @misstatement }
+  claim @are_shares(result, wanted, total)
 
   Sites(@amounts.size, :from(0), turn => share_of(@at(turn), wanted, total))
+}
+
+// Whether no such share is over a quarter of its invoice, before it's rounded.
+fn shares_are_slight(book: Ledger, misstatement: Cents) -> Bool {
+  (wanted, total) = room_for(book, misstatement)
+  book.amounts.all(amount => 4 * i128(min(amount, misstatement)) * wanted <= i128(amount) * total)
 }
 
 // Keeps a quarter of each invoice as far as its limit allows, or its share if that's more.
@@ -355,6 +380,7 @@ fn Limits.quarters(self, wanted: Int, total: Int) -> Sites {
 
 inline fn share_of(room: Amount, wanted: Int, total: Int) -> Int {
   claim if 0 <= wanted <= total { result <= room }
+  claim if total > 0 { (result - 1) * total < room * wanted <= result * total }
 
   room.mul_div(wanted, total, :ceiling) else panic("a share fits")
 }

@@ -41,6 +41,17 @@ fn many_small_description(amounts: [Amount], tolerable: Amount) -> Text {
   cells_after(text, "Error patterns", 6)[Int(Pattern.many_small)].trim_prefix("many-small 0.0 ")
 }
 
+test "a quarter is still slight, and so is an error that's only rounded up to more" {
+  amount = each(100, money.max_cents / 8)
+  expect many_small_description(List.filled(8, Amount(amount)), amount) == slightly_false
+  expect many_small_description(List.filled(8, Amount(amount)), amount + 1) == not_slight
+  expect many_small_description(List.filled(8, Amount(100)) + [1], 100) == slightly_false
+
+  // No error is more than the misstatement, however few invoices there are.
+  expect many_small_description([400], 100) == slightly_false
+  expect many_small_description([399], 100) == not_slight
+}
+
 test "errors are called slight just when none can be over a quarter of its invoice" (
   first: Small,
   others: List<Small>,
