@@ -792,3 +792,16 @@ test "many-small isn't called slight if a huge invoice makes the rest almost who
     )
   })
 }
+
+test "a number that starts with a mark is saved with no second one" with scenarios {
+  with_tool(() => {
+    run = rehearse("'007,100\n1001;-R,200\n", "all,1,0\n", "--tolerable 100 --out sample")
+    expect run.exit_code == 0
+    expect read_file("sample") == """
+      invoice,amount,line,selected
+      "'007","100.00","2","always"
+      "1001;'-R","200.00","3","always"
+
+      """
+  })
+}
