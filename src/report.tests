@@ -75,6 +75,54 @@ test "an invoice that's just as large as the interval is listed as always select
     == "invoice,amount,line,selected\nn0,49.99,2,by chance\nn1,50.00,3,always\n"
 }
 
+const marks_and_quotes = ascii_set("'\"")
+
+// Returns the saved sample of a ledger with these numbers.
+fn saved_sample(numbers: [Text]) -> Text {
+  var text = "invoice,amount\n"
+  for number in numbers { csv.add_exact_row(edit text, [number, "1"], ',') }
+  sample_csv(ledger.parse(text), score.plan, List.filled_by(numbers.size, invoice => invoice))
+}
+
+// Whether this starts with a sign that can start a formula.
+fn has_sign(text: Str) -> Bool {
+  ["=", "@", "+", "-", "＝"].any(sign => text.starts_with(sign))
+}
+
+test "a saved number is the printed one, with marks only where a formula could start" (
+  picks: List<u8>,
+) {
+  parts = ["'", "''", "=", "@", "+", "-", "＝", ";", ",", "\"", "007", "R", "a b", "é"]
+  for start in parts {
+    number = start + picks.map(pick => parts[pick % 14]).join("")
+    saved = csv.rows(saved_sample([number]), ',')[1][0]
+
+    // Each added mark is at the start of a cell, for some separator, and a sign is still to come.
+    var rest = number[..], before = ""
+    for char in saved.chars {
+      if rest.strip_prefix("{char}") is some(later) {
+        rest = later
+      } else {
+        cell = before.cut_last(';').1 else before
+        expect char == '\'' and has_sign(rest)
+        expect (cell.cut_last(',').1 else cell).trim_chars(marks_and_quotes).is_empty()
+      }
+
+      before.push_char(char)
+    }
+
+    expect rest.is_empty()
+    if number.starts_with("'") { expect saved.skip(0, "'") == number.skip(0, "'") }
+
+    // No cell is left to run as a formula.
+    for cell in saved.replace(",", ";").split(';') {
+      expect not ["=", "@", "＝", "-R", "+R"].any(
+        formula => cell.trim_chars("\"").starts_with(formula)
+      )
+    }
+  }
+}
+
 test "only the invoices with an error are listed, and only the counts have commas" {
   right = List.filled(1000, Audited { id: "right", amount: 100, audited: 100 })
   wrong: List<Audited> = [
