@@ -1,7 +1,9 @@
 # Notes
 
 ## Open questions about the spec
-None.
+- **Should a number like `a;'=b` be saved unchanged?** It's saved as `a;''=b`, though its own `'`
+  already stops the formula. The owner asked to keep every mark but a second one at the very front,
+  so this one is kept. It's the one exception to rule 19.
 
 ## Rules that must always hold
 1. An invoice that's at least as large as the sampling interval is always selected.
@@ -30,6 +32,7 @@ None.
     needs, at the tolerable amount or the harmless one.
 18. A file with ditto marks, as README.md describes them, is never used, whether it's small, large or
     comes through a pipe.
+19. A saved invoice number is the printed one, except for marks that stop a formula.
 
 ## Other rules
 - Headings match in any case. Blank rows are ignored, even above the headings, and so are other
@@ -60,8 +63,14 @@ None.
   for chance. Of plans with equal workloads, the one with the lower worst false-alarm rate is
   recommended, and then the earlier one.
 - Adding or removing a plan doesn't change another plan's figures or sample.
-- In a saved sample, an invoice number that a spreadsheet would run as a formula gets a leading `'`.
-  Any other, such as `007`, is saved as it is, though a spreadsheet may shorten it.
+- In a saved sample, a `'` goes before an `=`, `@`, `+` or `-`, or its full-width form, wherever a
+  spreadsheet could start a cell with it. That's at the front of an invoice number, or after a comma or
+  semicolon in it, even if `"` or `'` come between. So `=1` is saved as `'=1`, and `1001;-R` as
+  `1001;'-R`. A `+` or `-` gets none if the rest is written like a number, as in `-5`, and nor does a
+  phone number's `+`.
+- A number that starts with `'` gets no second one in front, so `'=1` and `=1` are saved alike, and
+  only their lines tell them apart. Any other, such as `007`, is saved as it is, though a spreadsheet
+  may shorten it.
 - A finding's `line` is written in digits alone, so `07` is line 7, and `7.0`, `+7` and `-7` are
   refused. So is a number that's too large for any file to have such a line (2^63 or more).
 - Findings are refused in three rounds. First come mistakes in the file itself, even if no plan

@@ -230,6 +230,8 @@ rates are close to the true ones.
   that can be worked out on paper.
 - That 200 runs with no `--seed` print 200 different seeds, with each bit set in some and clear in
   others. The test's machine is simulated, and so are its random numbers.
+- That a saved number is the printed one, but for the `'` marks that NOTES.md describes
+  (src/report.tests).
 - How ties between plans are broken, printing the report, and saving the sample. test/large.sh
   repeats a sample's walk in awk.
 - Repeating a run from its seed, on one core and on all. test/year.sh checks that the figures for a

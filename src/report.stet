@@ -91,9 +91,22 @@ pub fn sample_table(book: Ledger, plan: Plan, selected: [Int]) -> Text {
 pub fn sample_csv(book: Ledger, plan: Plan, selected: [Int]) -> Text {
   proved require is_sample(book, selected)
 
-  var writer = csv.Writer.for_people(',', line_ending: :lf)
-  for row in sample_rows(book, plan, selected) { writer.write_row(row) }
-  writer.take_text()
+  var writer = csv.Writer.for_people(',', line_ending: :lf), text = ""
+  for row in sample_rows(book, plan, selected) {
+    writer.write_row(row)
+    text.add(without_second_mark(writer.take_text(), row[0]))
+  }
+
+  text
+}
+
+// The writer puts a ' before what could run as a formula. It also adds one to some cells that start
+// with their own, which stops no formula. It always quotes such a cell.
+fn without_second_mark(take line: Text, number: Str) -> Text {
+  if not number.starts_with("'") { return line }
+
+  own_marks = number[..number.skip(0, "'")]
+  if line.strip_prefix("\"'{own_marks}") is some(rest) { "\"{own_marks}{rest}" } else { line }
 }
 
 fn sample_rows(book: Ledger, plan: Plan, selected: [Int]) -> List<List<Text>> {

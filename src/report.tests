@@ -89,6 +89,25 @@ fn has_sign(text: Str) -> Bool {
   ["=", "@", "+", "-", "＝"].any(sign => text.starts_with(sign))
 }
 
+test "the marks go where NOTES.md says" {
+  (number, saved) = each(
+    ("'007", "'007"),
+    ("'=1", "'=1"),
+    ("''-R", "''-R"),
+    ("'a;=b", "'a;'=b"),
+    ("=1", "'=1"),
+    ("A,-B", "A,'-B"),
+    ("\"@a", "\"'@a"),
+    ("a;'=b", "a;''=b"),
+    ("-5", "-5"),
+    ("+44 20 7946", "+44 20 7946"),
+    ("007", "007"),
+  )
+
+  expect csv.rows(saved_sample(["first", number, "last"]), ',').map(row => row[0])
+    == ["invoice", "first", saved, "last"]
+}
+
 test "a saved number is the printed one, with marks only where a formula could start" (
   picks: List<u8>,
 ) {
