@@ -1,5 +1,7 @@
 // These tests run the real main on a simulated machine.
-import server/scenarios { CommandResult, check_concurrent, read_file, run_command, write_file }
+import server/scenarios {
+  CommandResult, check_concurrent, read_file, read_file_bytes, run_command, write_file,
+}
 import ./plain
 
 const ledger_text = "invoice,amount\nA-1,100\nA-2,100\nC-1,-30\nA-3,1000\nA-4,100\nA-5,100\n"
@@ -803,5 +805,37 @@ test "a number that starts with a mark is saved with no second one" with scenari
       "1001;'-R","200.00","3","always"
 
       """
+  })
+}
+
+// No note here is taken for ditto marks, though each comes close.
+const noted_ledger = """
+  invoice,amount,note
+  '007,100,"
+  Acme, Inc
+  "
+  1001;-R,200,"Main St,
+  Leeds,"
+  Nº 1,300,",ok,"
+
+  """
+
+test "a saved sample tells Excel that it's UTF-8, and can be read back" with scenarios {
+  with_tool(() => {
+    write_file("ledger", noted_ledger)
+    write_file("plans", "plan,interval,accept_up_to\nall,1,0\n")
+    run = run_command("ledger plans --tolerable 100 --seed 1 --out sample")
+    expect run.exit_code == 0 and run.stdout.starts_with("Ledger: 3 invoices, 600.00 in all\n")
+    expect (read_file_bytes("sample") else []).starts_with("\u{feff}invoice,amount,line,selected\n")
+
+    expect run_command("sample plans --tolerable 100 --seed 1") == CommandResult {
+      stdout: run.stdout + """
+        invoice   amount  line  selected
+        '007      100.00     2  always
+        1001;'-R  200.00     3  always
+        Nº 1      300.00     4  always
+
+        """,
+    }
   })
 }
