@@ -839,3 +839,25 @@ test "a saved sample tells Excel that it's UTF-8, and can be read back" with sce
     }
   })
 }
+
+test "a sample has the mark just when it isn't all ASCII, and serves for findings either way"
+    with scenarios {
+  with_tool(() => {
+    // The sample has A-2 and the last invoice. The plan's name is only in the report.
+    (skipped, sampled) = (each("A-1", "É-1"), each("A-5", "Nº 5", "請5", "😀", "A\u{a0}5"))
+    write_file("ledger", ledger_text.replace("A-1", skipped).replace("A-5", sampled))
+    write_file("plans", "plan,interval,accept_up_to\nmoitié,200,0\n")
+    expect run_command("{certain} --out sample").stdout.starts_with("Ledger: ")
+
+    shown = sampled.replace("\u{a0}", " ")
+    mark = if shown.is_ascii() { "" } else { "\u{feff}" }
+    saved = mark + certain_csv.replace("A-5", shown)
+    expect read_file_bytes("sample") == saved.into_bytes()
+
+    audited = ["audited", "100", "1000", "100"]
+    write_file("found", List.filled_by(4, at => "{saved.lines()[at]},{audited[at]}\n").join(""))
+    run = run_command("{certain} --findings found")
+    expect run.exit_code == 0 and run.stdout.contains("0 overstated, 0 understated, 3 right\n")
+    expect not run.stdout.contains("\u{feff}")
+  })
+}

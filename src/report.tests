@@ -142,6 +142,14 @@ test "a saved number is the printed one, with marks only where a formula could s
   }
 }
 
+test "a saved sample starts with a byte-order mark just when a number isn't ASCII" (
+  endings: List<Text>,
+) {
+  text = saved_sample(List.filled_by(endings.size, at => "n{at}-{endings[at]}x"))
+  rows = text.trim_prefix("\u{feff}")
+  expect rows.starts_with("invoice,") and (rows == text) == rows.is_ascii()
+}
+
 test "only the invoices with an error are listed, and only the counts have commas" {
   right = List.filled(1000, Audited { id: "right", amount: 100, audited: 100 })
   wrong: List<Audited> = [
