@@ -27,6 +27,9 @@ That prints [demo/report.txt](demo/report.txt), which includes:
        tmp/rehearse demo/ledger.csv demo/plans.csv --tolerable 75000 --max-false-alarms 20 \
          --seed 2027 --out tmp/sample.csv
 
+   If the saved sample has any character outside ASCII, it starts with a byte-order mark, which tells
+   Excel that it's UTF-8. It serves for findings either way.
+
 2. **Audit it.** Add a column `audited` with each invoice's true amount, or 0 if nothing supports it.
    That's been done in [demo/findings.csv](demo/findings.csv):
 
@@ -230,8 +233,8 @@ rates are close to the true ones.
   that can be worked out on paper.
 - That 200 runs with no `--seed` print 200 different seeds, with each bit set in some and clear in
   others. The test's machine is simulated, and so are its random numbers.
-- That a saved number is the printed one, but for the `'` marks that NOTES.md describes
-  (src/report.tests).
+- That a saved number is the printed one, but for the `'` marks that NOTES.md describes, and
+  when the file has a byte-order mark (src/report.tests).
 - How ties between plans are broken, printing the report, and saving the sample. test/large.sh
   repeats a sample's walk in awk.
 - Repeating a run from its seed, on one core and on all. test/year.sh checks that the figures for a

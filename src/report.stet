@@ -97,7 +97,8 @@ pub fn sample_csv(book: Ledger, plan: Plan, selected: [Int]) -> Text {
     text.add(without_second_mark(writer.take_text(), row[0]))
   }
 
-  text
+  // Excel needs a byte-order mark to take a file for UTF-8.
+  if text.is_ascii() { text } else { "\u{feff}{text}" }
 }
 
 // The writer puts a ' before what could run as a formula. It also adds one to some cells that start
