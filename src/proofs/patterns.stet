@@ -31,7 +31,6 @@ proof fn first_turns_add_up(order: Order, terms: [Int], turn_terms: [Int], count
 
   if count > 0 {
     first_turns_add_up(order, terms, turn_terms, count - 1)
-    prove order.is_taken(count - 1, terms.size)
     prove invoices.any(invoice => order.turn_of.number(invoice) == count - 1)
     if invoices.find_where(invoice => order.turn_of.number(invoice) == count - 1) is some(at) {
       sum_differs_at(
