@@ -146,9 +146,10 @@ invoices takes about as long as printing it.
 Most errors are decided by 16 bits of a random number, and the doubtful ones are then worked out in
 full, so the figures are exactly those of planting one invoice at a time (src/stretches.stet).
 
-It's a few times slower without AVX-512, if the plans select much of the ledger, or if the amounts
-run to many millions. Such plans also take more memory, as do long invoice numbers in no order. A
-ledger that comes through a pipe, or has a mistake, is read into memory whole.
+It's a few times slower without AVX-512, if the plans select much of the ledger, if the amounts run to
+many millions, or if `under-radar` has to make nearly every invoice false. Such plans also take more
+memory, as do long invoice numbers in no order. A ledger that comes through a pipe, or has a mistake,
+is read into memory whole.
 
 ## What's proved, and what's tested
 The proofs are about runs that finish, and take Stet's own libraries as correct. They begin once the

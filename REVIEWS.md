@@ -1,4 +1,6 @@
 # Reviews
+Each review is left as it was written. The owner has since settled all their bugs and questions, and
+README.md and NOTES.md say what holds today.
 
 ## 2027-01-07, second review, at 97cca52
 Two small bugs were found. Neither changed a recommendation or a verdict. The first review's bug,
