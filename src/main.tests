@@ -4,12 +4,25 @@ import server/scenarios {
 }
 import ./plain
 
-const ledger_text = "invoice,amount\nA-1,100\nA-2,100\nC-1,-30\nA-3,1000\nA-4,100\nA-5,100\n"
-const plans_text = "plan,interval,accept_up_to\nall,100,20\nhalf,200,0\nblind,1400,1400\n"
+const usual_invoices = "A-1,100\nA-2,100\nC-1,-30\nA-3,1000\nA-4,100\nA-5,100\n"
+const usual_plans = "all,100,20\nhalf,200,0\nblind,1400,1400\n"
+const ledger_text = "invoice,amount\n{usual_invoices}"
+const plans_text = "plan,interval,accept_up_to\n{usual_plans}"
+
+// Each of these writes a file with the usual headings above the rows.
+fn write_ledger(rows: Str) { write_file("ledger", "invoice,amount\n{rows}") }
+fn write_plans(rows: Str) { write_file("plans", "plan,interval,accept_up_to\n{rows}") }
+fn write_findings(rows: Str) { write_file("found", "line,amount,audited\n{rows}") }
 
 fn with_tool(scene: fn()) {
   files = [("ledger", ledger_text.bytes), ("plans", plans_text.bytes)]
   scenarios.run(main, autostart: false, files: files, scene)
+}
+
+fn rehearse(invoices: Str, candidates: Str, options: Str, seed: Int = 1) -> CommandResult {
+  write_ledger(invoices)
+  write_plans(candidates)
+  run_command("ledger plans {options} --seed {seed}")
 }
 
 fn refused(message: Str) -> CommandResult {
@@ -110,7 +123,7 @@ test "a sample that can't be saved is reported" with scenarios {
 
 test "an invoice number can't run as a formula or control the terminal" with scenarios {
   with_tool(() => {
-    write_file("ledger", "invoice,amount\n=1+1,1400\n\u{1b}[2J,1400\n")
+    write_ledger("=1+1,1400\n\u{1b}[2J,1400\n")
     expect run_command("{certain} --out sample").exit_code == 0
     expect (read_file("sample") else "").contains("'=1+1")
     expect not run_command(certain).stdout.contains("\u{1b}")
@@ -120,15 +133,13 @@ test "an invoice number can't run as a formula or control the terminal" with sce
 test "a plan that only catches errors in a huge invoice isn't recommended" with scenarios {
   with_tool(() => {
     // The errors can hide in the three invoices of 1.00, of which only one is checked.
-    write_file("ledger", "invoice,amount\na,1\nb,1\nc,1\nd,297\n")
-    write_file("plans", "plan,interval,accept_up_to\nthird,3,0\n")
-    run = run_command("ledger plans --tolerable 2 --trials 200 --seed 1 --out sample")
+    (invoices, plan) = ("a,1\nb,1\nc,1\nd,297\n", "third,3,0\n")
+    run = rehearse(invoices, plan, "--tolerable 2 --trials 200 --out sample")
     expect run.exit_code == 1
     expect read_file("sample") is none
     expect run.stdout.contains("misses too often\n\nNo plan is shown to meet the limit")
     expect run.stdout.ends_with("Try a shorter interval, or a lower accept_up_to.\n")
-    expect run_command("ledger plans --tolerable 2 --trials 200 --seed 1 --max-miss 50").exit_code
-      == 0
+    expect rehearse(invoices, plan, "--tolerable 2 --trials 200 --max-miss 50").exit_code == 0
   })
 }
 
@@ -136,9 +147,8 @@ test "a plan that misses invoices padded by a quarter isn't recommended" with sc
   with_tool(() => {
     // Two invoices are padded by 250.00, and the plan accepts unless it checks both. It checks 10
     // of the 11, so it misses 2 times in 11. It misses a single error only once in 11.
-    write_file("ledger", "invoice,amount\n" + List.filled_by(11, at => "{at},1000\n").join(""))
-    write_file("plans", "plan,interval,accept_up_to\nloose,1100,400\n")
-    run = run_command("ledger plans --tolerable 500 --max-miss 14 --trials 1000 --seed 1")
+    invoices = List.filled_by(11, at => "{at},1000\n").join("")
+    run = rehearse(invoices, "loose,1100,400\n", "--tolerable 500 --max-miss 14 --trials 1000")
     expect run.exit_code == 1
     expect run.stdout.contains("padded          2.0  invoices of any size are false by a quarter")
     expect run.stdout.contains("misses too often\n")
@@ -147,7 +157,7 @@ test "a plan that misses invoices padded by a quarter isn't recommended" with sc
 
 test "a limit on false alarms is optional, and is shown when it's set" with scenarios {
   with_tool(() => {
-    write_file("plans", "plan,interval,accept_up_to\njumpy,100,0\n")
+    write_plans("jumpy,100,0\n")
     command = "ledger plans --tolerable 150 --trials 80"
     expect run_command(command).stdout.contains("0.00% misses and 100.00% false alarms")
 
@@ -212,7 +222,7 @@ test "wrong input is refused with the reason" with scenarios {
 test "a ledger that repeats an invoice's number gives no sample" with scenarios {
   with_tool(() => {
     // The numbers ascend up to the repeat, or they never do.
-    write_file("ledger", "invoice,amount\nb,700\n{each("c", "a")},700\nb,700\n")
+    write_ledger("b,700\n{each("c", "a")},700\nb,700\n")
     expect run_command("{certain} --out sample")
       == refused("ledger: line 4: invoice b is also on line 2")
     expect read_file("sample") is none
@@ -222,28 +232,25 @@ test "a ledger that repeats an invoice's number gives no sample" with scenarios 
 test "nor does one whose repeat only differs in what can't be seen" with scenarios {
   with_tool(() => {
     twin = each("é-1\u{a0}", "\u{200e}é-1", "\u{feff}é-1", "e\u{301}-1")
-    write_file("ledger", "invoice,amount\né-1,700\n{twin},700\n")
+    write_ledger("é-1,700\n{twin},700\n")
     expect run_command(certain) == refused("ledger: line 3: invoice é-1 is also on line 2")
   })
 }
 
 test "a ledger with a row of totals gives no report and no sample" with scenarios {
   with_tool(() => {
-    invoices = "invoice,amount\nA-1,400\nA-2,200\nA-3,300\nA-4,500\n"
+    invoices = "A-1,400\nA-2,200\nA-3,300\nA-4,500\n"
     command = "ledger plans --tolerable 600 --seed 1 --out sample"
-    write_file("plans", "plan,interval,accept_up_to\nloose,500,0\n")
-    write_file("ledger", "{invoices}Total,1400\n")
+    write_plans("loose,500,0\n")
+    write_ledger("{invoices}Total,1400\n")
     expect run_command(command)
       == refused(`ledger: line 6: "Total" looks like a row of totals, so remove it`)
 
-    write_file(
-      "ledger",
-      "invoice,amount\nA-1,400\nA-2,200\nC-1,-700\nAcme\u{a0}SUBTOTAL:,-100\nA-3,300\nA-4,500\n",
-    )
+    write_ledger("A-1,400\nA-2,200\nC-1,-700\nAcme\u{a0}SUBTOTAL:,-100\nA-3,300\nA-4,500\n")
     expect run_command(command)
       == refused(`ledger: line 5: "Acme SUBTOTAL:" looks like a row of totals, so remove it`)
 
-    write_file("ledger", invoices)
+    write_ledger(invoices)
     run = run_command(command)
     expect run.exit_code == 1
     expect run.stdout.starts_with("Ledger: 4 invoices, 1,400.00 in all\n")
@@ -260,12 +267,12 @@ test "an amount that can be misread gives no report and no sample" with scenario
     expect run_command("ledger plans --tolerable 75.000 --out sample")
       == refused("--tolerable has to be a number with at most 2 decimal places (see --help)")
 
-    write_file("plans", "plan,interval,accept_up_to\nloose,500,0\ntight,15.000,0\n")
+    write_plans("loose,500,0\ntight,15.000,0\n")
     expect run_command(command)
       == refused(`plans: line 3: expected an interval above 0, not "15.000"`)
 
     for amount in ["1.23457E+11", "-1.500"] {
-      write_file("ledger", "{ledger_text}A-6,{amount}\n")
+      write_ledger("{usual_invoices}A-6,{amount}\n")
       expect run_command(command)
         == refused("ledger: line 8: expected an amount like 1234.50, not \"{amount}\"")
     }
@@ -278,7 +285,8 @@ test "an amount that can be misread gives no report and no sample" with scenario
 type Place = invoice | credit | interval | accept_up_to | tolerable | harmless | trivial
 
 fn run_with_amount(place: Place, amount: Str) -> CommandResult {
-  var ledger_rows = Text(ledger_text), plan_rows = Text(plans_text), options = "--tolerable 1400"
+  var ledger_rows = Text(usual_invoices), plan_rows = Text(usual_plans)
+  var options = "--tolerable 1400"
   match place {
     :invoice => ledger_rows.add("A-6,{amount}\n")
     :credit => ledger_rows.add("C-2,-{amount}\n")
@@ -289,9 +297,9 @@ fn run_with_amount(place: Place, amount: Str) -> CommandResult {
     :trivial => options.add(" --findings found --trivial {amount}")
   }
 
-  write_file("found", "line,amount,audited\n")
-  write_file("ledger", ledger_rows)
-  write_file("plans", plan_rows)
+  write_findings("")
+  write_ledger(ledger_rows)
+  write_plans(plan_rows)
   run_command("ledger plans {options} --trials 1 --seed 1")
 }
 
@@ -321,13 +329,10 @@ test "every column and option that takes an amount goes by the same rule" with s
 
 test "what only resembles a row of totals or such an amount is accepted" with scenarios {
   with_tool(() => {
-    write_file(
-      "ledger",
-      "invoice,amount\nA-1,100\na-1,200.0\nTOTAL-7,300.00\nTotalgas 12,1234.5000\n007,65.5\n",
-    )
-    write_file("plans", "plan,interval,accept_up_to\nTotal,65.5000,0\n")
-    run = run_command(
-      "ledger plans --tolerable 600.0000 --max-miss 5.000 --max-false-alarms 1e2 --seed 1"
+    run = rehearse(
+      "A-1,100\na-1,200.0\nTOTAL-7,300.00\nTotalgas 12,1234.5000\n007,65.5\n",
+      "Total,65.5000,0\n",
+      "--tolerable 600.0000 --max-miss 5.000 --max-false-alarms 1e2",
     )
     expect run.exit_code == 0
     expect run.stdout.contains("a ledger overstated by 600.00 was accepted\n")
@@ -351,7 +356,7 @@ test "the recommended plan draws the same sample, whatever other plans there are
   with_tool(() => {
     (all, half, blind) = ("all,100,20\n", "half,200,0\n", "blind,1400,1400\n")
     rows = each(half, half + all + blind, blind + all + half)
-    write_file("plans", "plan,interval,accept_up_to\n{rows}")
+    write_plans("{rows}")
     expect run_command("{certain} --out sample").stdout.contains("Recommended: half,")
     expect read_file("sample") == certain_csv
   })
@@ -360,23 +365,26 @@ test "the recommended plan draws the same sample, whatever other plans there are
 // With seed 2, `balanced` samples the invoices on lines 2, 4, 6, 8, 10 and 12 of this ledger.
 fn with_audit(scene: fn()) {
   with_tool(() => {
-    write_file(
-      "ledger",
-      "invoice,amount\nA-1,400\nA-2,90\n007,300\nC-1,-50\nA-4,2500\nA-5,120\nA-6,700\nA-7,60.50\n"
-        + "A-8,450\nA-9,210\nA-10,1000\nA-11,169.50\n",
+    write_ledger(
+      "A-1,400\nA-2,90\n007,300\nC-1,-50\nA-4,2500\nA-5,120\nA-6,700\nA-7,60.50\n"
+        + "A-8,450\nA-9,210\nA-10,1000\nA-11,169.50\n"
     )
-    write_file(
-      "plans",
-      "plan,interval,accept_up_to\nquick,2000,0\nbalanced,500,250\nthorough,200,600\n",
-    )
+    write_plans("quick,2000,0\nbalanced,500,250\nthorough,200,600\n")
     scene()
   })
 }
 
 const audit = "ledger plans --tolerable 2000"
 
-fn judge(rows: Str, options: Str = "--seed 2") -> CommandResult {
-  write_file("found", rows)
+// Judges findings whose rows have a line, an amount and an audited amount.
+fn judge(rows: Str, options: Str) -> CommandResult {
+  write_findings(rows)
+  run_command("{audit} {options} --findings found")
+}
+
+// Judges findings that have their own headings.
+fn judge_sheet(text: Str, options: Str = "--seed 2") -> CommandResult {
+  write_file("found", text)
   run_command("{audit} {options} --findings found")
 }
 
@@ -417,7 +425,7 @@ test "a sample with no errors is accepted, with no table" with scenarios {
       Sample: 6 invoices worth 5,350.00, at 51.09 in the running total and then every 500.00
 
       """)
-    expect judge(all_right) == CommandResult {
+    expect judge_sheet(all_right) == CommandResult {
       stdout: above + """
 
         Findings: 0 overstated, 0 understated, 6 right
@@ -434,7 +442,7 @@ test "a sample with no errors is accepted, with no table" with scenarios {
 test "a ledger is accepted at the plan's limit, and rejected a cent above it" with scenarios {
   with_audit(() => {
     above = report_above_table(2)
-    expect judge(some_wrong) == CommandResult {
+    expect judge_sheet(some_wrong) == CommandResult {
       stdout: above + """
 
         Findings: 3 overstated, 1 understated, 2 right
@@ -451,7 +459,7 @@ test "a ledger is accepted at the plan's limit, and rejected a cent above it" wi
         """,
     }
 
-    expect judge(some_wrong.replace("2300.01", "2300")) == CommandResult {
+    expect judge_sheet(some_wrong.replace("2300.01", "2300")) == CommandResult {
       exit_code: 4,
       stdout: above + """
 
@@ -474,7 +482,7 @@ test "a ledger is accepted at the plan's limit, and rejected a cent above it" wi
 test "a large invoice counts once, and an unsupported small one for an interval" with scenarios {
   with_audit(() => {
     rows = "2,400,400\n4,300,300\n6,2500,1000\n8,700,700\n9,60.5,0\n11,210,210\n12,1000,1000\n"
-    expect judge("line,amount,audited\n{rows}", "--seed 4") == CommandResult {
+    expect judge(rows, "--seed 4") == CommandResult {
       exit_code: 4,
       stdout: report_above_table(4) + """
 
@@ -495,11 +503,11 @@ test "a large invoice counts once, and an unsupported small one for an interval"
 test "findings that aren't those of the sample give no report" with scenarios {
   with_audit(() => {
     advice = "The files, options and seed have to be those that drew the sample"
-    expect judge(all_right.replace("\"A-8\",\"450.00\",\"10\",\"by chance\",450.00\n", ""))
+    expect judge_sheet(all_right.replace("\"A-8\",\"450.00\",\"10\",\"by chance\",450.00\n", ""))
       == refused("found: there's no row for invoice A-8, which is in the sample")
-    expect judge(all_right.replace("700.00", "650.00"))
+    expect judge_sheet(all_right.replace("700.00", "650.00"))
       == refused("found: line 5: the ledger's line 8 has 700.00, not 650.00. {advice}")
-    expect judge(all_right, "--seed 4")
+    expect judge_sheet(all_right, "--seed 4")
       == refused("found: line 6: the ledger's line 10 isn't in the sample. {advice}")
   })
 }
@@ -508,26 +516,25 @@ test "a mistake in the findings comes first, even if no plan qualifies" with sce
   with_audit(() => {
     options = each("--seed 2", "--seed 2 --trials 1")
     blank = `expected an audited amount of 0 or more, like 1234.50, not ""`
-    expect judge(all_right.replace(",300.00\n", ",\n"), options)
+    expect judge_sheet(all_right.replace(",300.00\n", ",\n"), options)
       == refused("found: line 3: {blank}")
-    expect judge("line,amount,audited\n3,90,90\n2,400,\n", options)
-      == refused("found: line 3: {blank}")
+    expect judge("3,90,90\n2,400,\n", options) == refused("found: line 3: {blank}")
     expect run_command("{audit} {options} --findings x") == refused("x: no such file or folder")
   })
 }
 
 test "if no plan qualifies, a run with findings ends as one without them does" with scenarios {
   with_audit(() => {
-    run = judge(each(all_right, "line,amount,audited\n99,1,1\n"), "--seed 2 --trials 1")
+    run = judge_sheet(each(all_right, "line,amount,audited\n99,1,1\n"), "--seed 2 --trials 1")
     expect run.exit_code == 1 and run == run_command("{audit} --seed 2 --trials 1")
   })
 }
 
 test "findings need the seed, and save no sample" with scenarios {
   with_audit(() => {
-    expect judge(all_right, "--trials 100")
+    expect judge_sheet(all_right, "--trials 100")
       == refused("--findings needs the --seed that drew the sample (see --help)")
-    expect judge(all_right, "--seed 2 --out {each("sample", "found")}")
+    expect judge_sheet(all_right, "--seed 2 --out {each("sample", "found")}")
       == refused("--findings can't be used with --out (see --help)")
     expect read_file("sample") is none and read_file("found") == all_right
   })
@@ -536,8 +543,8 @@ test "findings need the seed, and save no sample" with scenarios {
 test "a sample that missed the whole ledger is judged by headings alone" with scenarios {
   with_audit(() => {
     // This plan seldom selects anything, but is within so loose a limit.
-    write_file("plans", "plan,interval,accept_up_to\nsparse,60000,0\n")
-    run = judge("line,amount,audited\n", "--seed 2 --max-miss 99")
+    write_plans("sparse,60000,0\n")
+    run = judge("", "--seed 2 --max-miss 99")
     expect run.exit_code == 0 and run.stdout.contains("\nSample: 0 invoices worth 0.00,")
     expect run.stdout.contains("\nFindings: 0 overstated, 0 understated, 0 right\n\nOverstated")
   })
@@ -547,7 +554,7 @@ test "a difference up to the trivial amount is counted apart, and a cent more is
     with scenarios {
   with_audit(() => {
     rows = "2,400,400\n4,300,290\n6,2500,2400\n8,700,710.01\n10,450,439.99\n12,1000,1000\n"
-    expect judge("line,amount,audited\n{rows}", "--seed 2 --trivial 10") == CommandResult {
+    expect judge(rows, "--seed 2 --trivial 10") == CommandResult {
       stdout: report_above_table(2) + """
 
         Findings: 2 overstated, 1 understated, 1 trivial (10.00 or less), 2 right
@@ -568,7 +575,7 @@ test "a difference up to the trivial amount is counted apart, and a cent more is
 test "if every difference is trivial, there's no table" with scenarios {
   with_audit(() => {
     rows = "2,400,400.05\n4,300,299.98\n6,2500,2499.95\n8,700,700\n10,450,450\n12,1000,999.99\n"
-    expect judge("line,amount,audited\n{rows}", "--seed 2 --trivial 0.05") == CommandResult {
+    expect judge(rows, "--seed 2 --trivial 0.05") == CommandResult {
       stdout: report_above_table(2) + """
 
         Findings: 0 overstated, 0 understated, 4 trivial (0.05 or less), 2 right
@@ -586,7 +593,7 @@ test "a difference is trivial even if its projection isn't, and the rest can sti
     with scenarios {
   with_audit(() => {
     rows = "2,400,400\n4,300,300\n6,2500,1000\n8,700,700\n9,60.50,60\n11,210,189\n12,1000,1001\n"
-    expect judge("line,amount,audited\n{rows}", "--seed 4 --trivial 1") == CommandResult {
+    expect judge(rows, "--seed 4 --trivial 1") == CommandResult {
       exit_code: 4,
       stdout: report_above_table(4) + """
 
@@ -607,7 +614,7 @@ test "a difference is trivial even if its projection isn't, and the rest can sti
 test "with a trivial amount of 0, every difference is listed" with scenarios {
   with_audit(() => {
     rows = "2,400,400\n4,300,299.99\n6,2500,2500\n8,700,700.01\n10,450,450\n12,1000,1000\n"
-    expect judge("line,amount,audited\n{rows}", "--seed 2 --trivial 0") == CommandResult {
+    expect judge(rows, "--seed 2 --trivial 0") == CommandResult {
       stdout: report_above_table(2) + """
 
         Findings: 1 overstated, 1 understated, 0 trivial (0.00 or less), 4 right
@@ -628,7 +635,7 @@ test "a large trivial amount has commas, and isn't taken off a larger difference
   with_audit(() => {
     rows =
       "2,400,1400\n4,300,300\n6,2500,1499.99\n8,700,700\n9,60.50,60.50\n11,210,210\n12,1000,1000\n"
-    expect judge("line,amount,audited\n{rows}", "--seed 4 --trivial 1000") == CommandResult {
+    expect judge(rows, "--seed 4 --trivial 1000") == CommandResult {
       exit_code: 4,
       stdout: report_above_table(4) + """
 
@@ -648,28 +655,29 @@ test "a large trivial amount has commas, and isn't taken off a larger difference
 test "a ledger that only trivial overstatements take over the limit is still rejected"
     with scenarios {
   with_audit(() => {
-    at_limit = judge(some_wrong, "--seed 2 --trivial 10")
+    at_limit = judge_sheet(some_wrong, "--seed 2 --trivial 10")
     expect at_limit.exit_code == 0
     expect at_limit.stdout.ends_with(
       "offset\nAccepted: 233.33 is within the 250.00 that balanced accepts\n"
     )
-    expect judge(some_wrong.replace("2300.01", "2300"), "--seed 2 --trivial 10") == CommandResult {
-      exit_code: 4,
-      stdout: report_above_table(2) + """
+    expect judge_sheet(some_wrong.replace("2300.01", "2300"), "--seed 2 --trivial 10")
+      == CommandResult {
+        exit_code: 4,
+        stdout: report_above_table(2) + """
 
-        Findings: 2 overstated, 1 understated, 1 trivial (10.00 or less), 2 right
-        invoice   amount  audited    error  projected
-        A-4      2500.00  2300.00   200.00     200.00
-        A-6       700.00  1000.00  -300.00       0.00
-        A-8       450.00   420.00    30.00      33.34
+          Findings: 2 overstated, 1 understated, 1 trivial (10.00 or less), 2 right
+          invoice   amount  audited    error  projected
+          A-4      2500.00  2300.00   200.00     200.00
+          A-6       700.00  1000.00  -300.00       0.00
+          A-8       450.00   420.00    30.00      33.34
 
-        Overstated by 230.00, which projects to 233.34
-        Understated by 300.00, which isn't offset
-        Trivial overstatements project to 16.67 more, which counts because it decides the verdict
-        Rejected: 250.01 is above the 250.00 that balanced accepts
+          Overstated by 230.00, which projects to 233.34
+          Understated by 300.00, which isn't offset
+          Trivial overstatements project to 16.67 more, which counts because it decides the verdict
+          Rejected: 250.01 is above the 250.00 that balanced accepts
 
-        """,
-    }
+          """,
+      }
   })
 }
 
@@ -677,7 +685,7 @@ test "no trivial amount gets a wholly false sample accepted" with scenarios {
   with_audit(() => {
     rows = "2,400,0\n4,300,0\n6,2500,0\n8,700,0\n10,450,0\n12,1000,0\n"
     amount = each("2500", "92233720368547758.07")
-    run = judge("line,amount,audited\n{rows}", "--seed 2 --trivial {amount}")
+    run = judge(rows, "--seed 2 --trivial {amount}")
     expect run.exit_code == 4 and run.stdout.contains("0 overstated, 0 understated, 6 trivial (")
     expect run.stdout.ends_with("Rejected: 5,700.00 is above the 250.00 that balanced accepts\n")
   })
@@ -688,11 +696,11 @@ test "a trivial amount needs findings, isn't negative, and excuses no missing ro
     expect run_command("{audit} --seed 2 --trivial {each("10", "0", "10 --out sample")}")
       == refused("--trivial needs --findings (see --help)")
     expect read_file("sample") is none
-    expect judge(all_right, "--seed 2 --trivial -0.01")
+    expect judge_sheet(all_right, "--seed 2 --trivial -0.01")
       == refused("--trivial: can't be negative (see --help)")
 
     rows = "2,400,400\n4,300,300\n6,2500,2500\n8,700,700\n12,1000,1000\n"
-    expect judge("line,amount,audited\n{rows}", "--seed 2 --trivial 500")
+    expect judge(rows, "--seed 2 --trivial 500")
       == refused("found: there's no row for invoice A-8, which is in the sample")
   })
 }
@@ -700,12 +708,6 @@ test "a trivial amount needs findings, isn't negative, and excuses no missing ro
 // Rows whose numbers count up from 1 after the prefix.
 fn numbered(prefix: Str, amounts: [Int]) -> Text {
   List.filled_by(amounts.size, at => "{prefix}{at + 1},{amounts[at]}\n").join("")
-}
-
-fn rehearse(invoices: Str, candidates: Str, options: Str) -> CommandResult {
-  write_file("ledger", "invoice,amount\n{invoices}")
-  write_file("plans", "plan,interval,accept_up_to\n{candidates}")
-  run_command("ledger plans {options} --seed 1")
 }
 
 test "a plan that misses false fees isn't recommended for catching large invoices" with scenarios {
@@ -823,7 +825,7 @@ const noted_ledger = """
 test "a saved sample tells Excel that it's UTF-8, and can be read back" with scenarios {
   with_tool(() => {
     write_file("ledger", noted_ledger)
-    write_file("plans", "plan,interval,accept_up_to\nall,1,0\n")
+    write_plans("all,1,0\n")
     run = run_command("ledger plans --tolerable 100 --seed 1 --out sample")
     expect run.exit_code == 0 and run.stdout.starts_with("Ledger: 3 invoices, 600.00 in all\n")
     expect (read_file_bytes("sample") else []).starts_with("\u{feff}invoice,amount,line,selected\n")
@@ -845,8 +847,8 @@ test "a sample has the mark just when it isn't all ASCII, and serves for finding
   with_tool(() => {
     // The sample has A-2 and the last invoice. The plan's name is only in the report.
     (skipped, sampled) = (each("A-1", "É-1"), each("A-5", "Nº 5", "請5", "😀", "A\u{a0}5"))
-    write_file("ledger", ledger_text.replace("A-1", skipped).replace("A-5", sampled))
-    write_file("plans", "plan,interval,accept_up_to\nmoitié,200,0\n")
+    write_ledger(usual_invoices.replace("A-1", skipped).replace("A-5", sampled))
+    write_plans("moitié,200,0\n")
     expect run_command("{certain} --out sample").stdout.starts_with("Ledger: ")
 
     shown = sampled.replace("\u{a0}", " ")
