@@ -7,6 +7,12 @@ pub const usual_plans = "all,100,20\nhalf,200,0\nblind,1400,1400\n"
 pub const ledger_text = "invoice,amount\n{usual_invoices}"
 const plans_text = "plan,interval,accept_up_to\n{usual_plans}"
 
+// Invoices that all differ in size, and add up to 6,000.00.
+pub const varied_invoices = "B-1,400.00\nB-2,90.00\nB-3,300.00\nB-4,2500.00\nB-5,120.00\n"
+  + "B-6,700.00\nB-7,60.50\nB-8,450.00\nB-9,210.00\nB-10,1000.00\nB-11,169.50\n"
+
+pub const zero_error_plan = "zero-error,500.00,0.00\n"
+
 // With the whole ledger false and nothing harmless, only the real start depends on the random
 // numbers.
 pub const certain = "ledger plans --tolerable 1400 --harmless 0 --trials 80 --seed 1"

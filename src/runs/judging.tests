@@ -1,6 +1,9 @@
 // Judging an audited sample with --findings.
 import server/scenarios { CommandResult, read_file, run_command, write_file }
-import ../main { refused, with_tool, write_findings, write_ledger, write_plans }
+import ../main {
+  refused, rehearse, varied_invoices, with_tool, write_findings, write_ledger, write_plans,
+  zero_error_plan,
+}
 
 pub const audit = "ledger plans --tolerable 2000"
 
@@ -177,6 +180,15 @@ test "a mistake in the findings comes first, even if no plan qualifies" with sce
       == refused("found: line 3: {blank}")
     expect judge("3,90,90\n2,400,\n", options) == refused("found: line 3: {blank}")
     expect run_command("{audit} {options} --findings x") == refused("x: no such file or folder")
+  })
+}
+
+test "a repeated finding is reported before an earlier one that isn't in the sample"
+    with scenarios {
+  with_tool(() => {
+    write_findings("3,90,90\n2,400,400\n02,400,400\n")
+    expect rehearse(varied_invoices, zero_error_plan, "--tolerable 2000 --findings found", seed: 2)
+      == refused("found: line 4: the ledger's line 2 already has a finding, on line 3")
   })
 }
 

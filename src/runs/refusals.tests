@@ -1,8 +1,8 @@
 // The ledgers, plans and options that the command refuses. Refused findings are in judging.tests.
 import server/scenarios { CommandResult, read_file, run_command, write_file }
 import ../main {
-  certain, refused, rehearse, usual_invoices, usual_plans, with_tool, write_findings, write_ledger,
-  write_plans,
+  certain, refused, rehearse, usual_invoices, usual_plans, varied_invoices, with_tool,
+  write_findings, write_ledger, write_plans, zero_error_plan,
 }
 import ../plain
 
@@ -73,6 +73,14 @@ test "nor does one whose repeat only differs in what can't be seen" with scenari
     twin = each("é-1\u{a0}", "\u{200e}é-1", "\u{feff}é-1", "e\u{301}-1")
     write_ledger("é-1,700\n{twin},700\n")
     expect run_command(certain) == refused("ledger: line 3: invoice é-1 is also on line 2")
+  })
+}
+
+test "a credit may repeat an invoice's number, but a look-alike invoice may not" with scenarios {
+  with_tool(() => {
+    invoices = "{varied_invoices}B-2,-90\nB-\u{200b}2\u{a0},90\n"
+    expect rehearse(invoices, zero_error_plan, "--tolerable 2000", seed: 2)
+      == refused("ledger: line 14: invoice B-2 is also on line 3")
   })
 }
 

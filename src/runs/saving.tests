@@ -3,8 +3,8 @@ import server/scenarios {
   CommandResult, check_concurrent, read_file, read_file_bytes, run_command, write_file,
 }
 import ../main {
-  certain, certain_csv, certain_report, ledger_text, refused, rehearse, usual_invoices, with_tool,
-  write_ledger, write_plans,
+  certain, certain_csv, certain_report, ledger_text, refused, rehearse, usual_invoices,
+  varied_invoices, with_tool, write_ledger, write_plans, zero_error_plan,
 }
 
 // No note here is taken for ditto marks, though each comes close.
@@ -29,6 +29,16 @@ test "a sample is saved once, and replaces nothing" with scenarios {
 
     expect read_file("sample") == certain_csv
     expect read_file("ledger") == ledger_text
+  })
+}
+
+test "a file is left as it was, even if it's a sample of no invoices" with scenarios {
+  with_tool(() => {
+    headings = "invoice,amount,line,selected\n"
+    write_file("sample", headings)
+    expect rehearse(varied_invoices, zero_error_plan, "--tolerable 2000 --out sample", seed: 2)
+      == refused("sample already exists, and won't be replaced")
+    expect read_file("sample") == headings
   })
 }
 

@@ -1,6 +1,6 @@
 // Passing over small differences with --trivial.
 import server/scenarios { CommandResult, read_file, run_command }
-import ../main { refused }
+import ../main { refused, rehearse, varied_invoices, with_tool, write_findings, zero_error_plan }
 import ./judging {
   all_right, audit, judge, judge_sheet, report_above_table, some_wrong, with_audit,
 }
@@ -133,6 +133,56 @@ test "a ledger that only trivial overstatements take over the limit is still rej
 
           """,
       }
+  })
+}
+
+test "one trivial cent rejects the ledger under a plan that accepts no error" with scenarios {
+  with_tool(() => {
+    write_findings(
+      "2,400.00,400.00\n4,300.00,299.99\n5,2500.00,2500.00\n7,700.00,700.00\n9,450.00,450.00\n"
+        + "11,1000.00,1000.00\n"
+    )
+    options = "--tolerable 2000 --findings found --trivial 10"
+    expect rehearse(varied_invoices, zero_error_plan, options, seed: 2) == CommandResult {
+      exit_code: 4,
+      stdout: """
+        Ledger: 11 invoices, 6,000.00 in all
+        Rehearsal: 10,000 trials of each pattern, seed 2
+
+        Error patterns
+        pattern      errors  where they're planted
+        few-large       2.0  some of the largest invoices are wholly false
+        scattered       4.3  invoices of any size are wholly false
+        cut-off         3.6  some of the last invoices are wholly false
+        padded          6.0  invoices of any size are false by a quarter or more
+        under-radar     6.2  some of the smallest invoices are wholly false
+        many-small      6.0  not slight here: an invoice can be false by over a quarter
+
+        Missed misstatements: a ledger overstated by 2,000.00 was accepted
+        plan        few-large  scattered  cut-off  padded  under-radar  many-small
+        zero-error      0.00%      0.00%    0.00%   0.00%        0.00%       0.00%
+
+        False alarms: a ledger overstated by only 200.00 was rejected
+        plan        few-large  scattered  cut-off  padded  under-radar  many-small
+        zero-error    100.00%     71.99%   74.70%  99.47%       45.21%     100.00%
+
+        Workload in invoices, and standing against a miss-rate limit of 5%
+        plan        interval  accept up to  average  most  standing
+        zero-error    500.00          0.00      6.6     7  meets the limit
+
+        Recommended: zero-error, with at worst 0.00% misses and 100.00% false alarms
+
+        Sample: 6 invoices worth 5,350.00, at 51.09 in the running total and then every 500.00
+
+        Findings: 0 overstated, 0 understated, 1 trivial (10.00 or less), 5 right
+
+        Overstated by 0.00, which projects to 0.00
+        Understated by 0.00, which isn't offset
+        Trivial overstatements project to 0.02 more, which counts because it decides the verdict
+        Rejected: 0.02 is above the 0.00 that zero-error accepts
+
+        """,
+    }
   })
 }
 
