@@ -1,7 +1,8 @@
+import ./inputs
 import ./plain
 
 test "every form of a draw agrees with the plain generator" {
-  var seeds = plain.seeds_from(1)
+  var seeds = inputs.seeds_from(1)
 
   // The first sum of top limbs is the highest there is, with a carry into it and without.
   seeds[40] = Seed { older: 0xffff_8000_0000_0000, newer: 0x8000_0000_0000 }

@@ -1,4 +1,4 @@
-import ./plain
+import ./inputs
 
 const headings = "line,amount,audited\n"
 
@@ -98,7 +98,7 @@ test "the file's first wrong row is refused, and only then the ledger's first mi
 }
 
 test "the invoices of any ledger can be told apart by their lines" (seed: u32) {
-  book = ledger.parse(plain.any_ledger_text(seed)) catch _ { return }
+  book = ledger.parse(inputs.any_ledger_text(seed)) catch _ { return }
   selected = List.filled_by(book.amounts.size, invoice => invoice)
   rows = selected.map(invoice => {
     "{book.labels.get(invoice).line},{money.plain(book.amounts[invoice])},{invoice}\n"

@@ -1,5 +1,5 @@
+import ./inputs { Small }
 import ./money { Amount, max_cents }
-import ./plain { Small }
 import ./sample
 
 fn audited(amount: Amount, audited: Cents) -> Audited { Audited { id: "a", amount, audited } }

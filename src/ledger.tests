@@ -1,5 +1,24 @@
+import ./inputs
 import ./labels { Label }
-import ./plain
+
+// All that a ledger holds, in a form that can be compared.
+pub fn contents(book: Ledger) -> (List<(Text, Int, Int)>, Int, Int, Int) {
+  rows = List.filled_by(book.labels.size, at => {
+    label = book.labels.get(at)
+    (label.id, label.line, Int(book.amounts[at]))
+  })
+
+  (rows, book.total, book.left_out, book.credits)
+}
+
+fn check_quick(text: Str) {
+  expected = contents(plain_parse(text)) catch _ {
+    expect quick_parse(text) is none
+    return
+  }
+
+  expect quick_parse(text).map(book => contents(book)) == expected
+}
 
 test "columns are found by name, as a spreadsheet writes them" {
   ledger =
@@ -60,15 +79,6 @@ test "a damaged file is read or refused, without a panic" (position: u16, byte: 
   check_quick(bytes.utf8_lossy())
 }
 
-fn check_quick(text: Str) {
-  expected = plain.contents(plain_parse(text)) catch _ {
-    expect quick_parse(text) is none
-    return
-  }
-
-  expect quick_parse(text).map(book => plain.contents(book)) == expected
-}
-
 test "the quick reader accepts just what the plain one does, and reads the same" (seed: u32) {
-  check_quick(plain.any_ledger_text(seed))
+  check_quick(inputs.any_ledger_text(seed))
 }

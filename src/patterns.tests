@@ -1,4 +1,5 @@
-import ./plain { Site, Small }
+import ./inputs { Small }
+import ./plain { Site }
 
 fn listed(found: Sites) -> List<Site> {
   var list = List<Site>(), rest: Int = found.total
@@ -23,19 +24,19 @@ fn check_against_plain(book: Ledger, pattern: Pattern, misstatement: Cents) {
 }
 
 test "the sites are the plain ones" (small: List<Small>, pattern: Pattern, n: u16) {
-  book = plain.ledger_of(plain.amounts_of(small))
+  book = inputs.ledger_of(inputs.amounts_of(small))
   check_against_plain(book, pattern, Int(n) % (book.total + 1))
 }
 
 test "they also are in a long ledger, for amounts of any size" {
   largest = each(3, 1000, 1 << 30, money.max_cents / 300)
-  book = plain.ledger_of(plain.skewed_amounts(300, largest, 1))
+  book = inputs.ledger_of(inputs.skewed_amounts(300, largest, 1))
   check_against_plain(book, each(Pattern.all), book.total / each(1, 3, 200))
 }
 
 fn rooms(pattern: Pattern, amounts: [Amount], misstatement: Cents) -> List<Int> {
   var all = List.filled(amounts.size, 0)
-  book = plain.ledger_of(amounts)
+  book = inputs.ledger_of(amounts)
   order = plain.planting_order(book)
   for site in listed(sites(pattern, book, planting_order(book), misstatement)) {
     all[order.invoice_at[site.turn]] = site.room
@@ -77,7 +78,7 @@ test "under-radar leaves alone what's over twice the largest invoice that it nee
   others: List<Small>,
   n: u16,
 ) {
-  amounts = plain.amounts_of([first] + others)
+  amounts = inputs.amounts_of([first] + others)
   misstatement = 1 + Int(n) % amounts.sum()
   for invoice, room in rooms(:under_radar, amounts, misstatement) {
     under_half = amounts.filter(amount => 2 * amount < amounts[invoice])
@@ -86,7 +87,7 @@ test "under-radar leaves alone what's over twice the largest invoice that it nee
 }
 
 test "every pattern has room for any misstatement" (small: List<Small>, pattern: Pattern, n: u16) {
-  book = plain.ledger_of(plain.amounts_of(small))
+  book = inputs.ledger_of(inputs.amounts_of(small))
   misstatement = Int(n) % (book.total + 1)
   order = plain.planting_order(book)
   found = listed(sites(pattern, book, planting_order(book), misstatement))

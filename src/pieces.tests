@@ -1,5 +1,5 @@
 import system { FakeDisk }
-import ./plain
+import ./inputs
 
 with Fs, Disk, FileInfo, FileControl = FakeDisk.new()
 
@@ -9,13 +9,13 @@ fn read_in_pieces(bytes: [u8], piece_size: Size) -> Ledger? {
 }
 
 test "a ledger is the same wherever it's cut" (seed: u32, size: u8) {
-  text = plain.any_ledger_text(seed)
+  text = inputs.any_ledger_text(seed)
 
   // The headings have to be in the first piece, which a blank line could otherwise fill.
   headings = text.find_bytes("invoice") else panic("it has headings")
   least = headings + text[headings..].find_or_end('\n') + 1
-  found = read_in_pieces(text, least + size).map(book => plain.contents(book))
-  expected = plain.contents(ledger.parse(text)) catch _ {
+  found = read_in_pieces(text, least + size).map(book => ledger.contents(book))
+  expected = ledger.contents(ledger.parse(text)) catch _ {
     expect found is none
     return
   }

@@ -1,8 +1,9 @@
 import random
 import ./draws { Seed }
+import ./inputs { Small }
 import ./ledger { Ledger }
 import ./patterns { Pattern }
-import ./plain { Small }
+import ./plain
 
 fn errors_at(edit planter: Planter, edit draws: Draws, turn: Int) -> Row {
   var found = [0; lanes.width], cursor = 0
@@ -49,7 +50,7 @@ fn check_lanes(
   order = plain.planting_order(book)
   plain_sites = plain.sites(pattern, book, order, misstatement)
   sites = patterns.sites(pattern, book, patterns.planting_order(book), misstatement)
-  seeds = plain.seeds_from(seed)
+  seeds = inputs.seeds_from(seed)
   expected = seeds.map(one => plain.plant(order, plain_sites, misstatement, one))
 
   var planter = Planter(sites, misstatement)
@@ -66,18 +67,18 @@ fn check_lanes(
 }
 
 test "each lane plants the exact total" (small: List<Small>, pattern: Pattern, n: u16, seed: u32) {
-  book = plain.ledger_of(plain.amounts_of(small))
+  book = inputs.ledger_of(inputs.amounts_of(small))
   check_lanes(book, pattern, Int(n) % (book.total + 1), seed, 1)
 }
 
 test "each lane matches plain planting in a long ledger, for amounts of any size" {
-  book = plain.ledger_of(plain.skewed_amounts(400, each(1000, 1 << 30, money.max_cents / 400), 1))
+  book = inputs.ledger_of(inputs.skewed_amounts(400, each(1000, 1 << 30, money.max_cents / 400), 1))
   check_lanes(book, each(Pattern.all), book.total / each(1, 3, 40), 2, each(1, 37))
 }
 
 test "stretches of any size plant the same errors, however often they guess wrongly" {
   set_time_limit(120s)
-  book = plain.ledger_of(plain.skewed_amounts(330, each(3, 2000, 400_000), 1))
+  book = inputs.ledger_of(inputs.skewed_amounts(330, each(3, 2000, 400_000), 1))
   pattern = each(Pattern.scattered, :many_small)
   check_lanes(book, pattern, book.total / each(2, 30, 600), 2, 5, each(0.0, 0.0002, 0.005))
 }
@@ -85,7 +86,7 @@ test "stretches of any size plant the same errors, however often they guess wron
 test "so do stretches in generated ledgers" (seed: u32, pattern: Pattern, sizes: [u8; 4]) {
   var rng = random.new(seed)
   (least, spread) = (1 << (sizes[0] % 34), 1 << (sizes[1] % 22))
-  book = plain.ledger_of(List.filled_by(200, _ => Amount(least + rng.below(spread))))
+  book = inputs.ledger_of(List.filled_by(200, _ => Amount(least + rng.below(spread))))
   misstatement = rng.between(0, book.total >> (sizes[2] % 12))
   check_lanes(book, pattern, misstatement, seed, 7, [F32(0), 0.0001, 0.003][sizes[3] % 3])
 }
@@ -100,7 +101,7 @@ fn check_half_way(rooms: [Amount], misstatement: Cents, before_block: fn(edit Pl
     plain_sites.push(plain.Site { turn, room, rest })
   }
 
-  (sites, seeds) = (Sites(rooms.size, :from(0), site => rooms[site]), plain.seeds_from(3))
+  (sites, seeds) = (Sites(rooms.size, :from(0), site => rooms[site]), inputs.seeds_from(3))
   var planter = Planter(sites, misstatement), draws = Draws(seeds)
   planter.drift = 0.0
   while planter.done < plain_sites.size {
@@ -140,7 +141,7 @@ test "a lane can count more errors than 16 bits can hold" {
   set_time_limit(120s)
   sites = Sites(1 << 21, :from(0), _ => 1)
   misstatement = sites.total * 3 / 4
-  var planter = Planter(sites, misstatement), draws = Draws(plain.seeds_from(4))
+  var planter = Planter(sites, misstatement), draws = Draws(inputs.seeds_from(4))
   while planter.done < 100_000 {
     draws.advance()
     planter.finish_block(edit draws)
@@ -156,7 +157,7 @@ test "a first draw that's within a hair of the line falls on the right side" (n:
   sites = Sites(size, :from(0), _ => room)
   misstatement = sites.total / (2 + Int(lows) % 300) + room
   line = Int(i128(misstatement) * (1 << 32) / sites.total)
-  var seeds = plain.seeds_from(n)
+  var seeds = inputs.seeds_from(n)
   for lane, edit seed in seeds {
     bits = line + (lane % 64 - 32) * (if lane < 64 { 1 } else { 5000 })
     seed.older = (u64(bits) << 32) -% seed.newer
@@ -174,7 +175,7 @@ test "a first draw that's within a hair of the line falls on the right side" (n:
 }
 
 test "an invoice's average error is its fair share, wherever it is in the ledger" {
-  book = plain.ledger_of([400, 30, 70, 200, 50, 250])
+  book = inputs.ledger_of([400, 30, 70, 200, 50, 250])
   misstatement = each(100, 700)
   order = plain.planting_order(book)
 
@@ -184,7 +185,7 @@ test "an invoice's average error is its fair share, wherever it is in the ledger
   batches = 8000.ceil_div(lanes.width)
   trials = F64(batches * lanes.width)
   for batch in 0..batches {
-    _ = plant(Planter(sites, misstatement), plain.seeds_from(batch), 1, 1, (turn, found) => {
+    _ = plant(Planter(sites, misstatement), inputs.seeds_from(batch), 1, 1, (turn, found) => {
       totals[order.invoice_at[turn]] += found.sum()
     })
   }
@@ -199,7 +200,7 @@ test "an invoice's average error is its fair share, wherever it is in the ledger
 
 test "a lane that's a cent off course is noticed, however far it has got" {
   sites = Sites(4096, :from(0), _ => 1000)
-  var planter = Planter(sites, 300_000), draws = Draws(plain.seeds_from(5))
+  var planter = Planter(sites, 300_000), draws = Draws(inputs.seeds_from(5))
   planter.drift = 0.0
   for _ in 0..each(0, 3, 64) {
     draws.advance()

@@ -1,7 +1,8 @@
 import ./findings
+import ./inputs { Small }
 import ./judgment
 import ./money
-import ./plain { Small }
+import ./plain
 import ./sample
 
 fn plain_accepts(book: Ledger, plan: Plan, selected: [Int], errors: [Int]) -> Bool {
@@ -52,7 +53,7 @@ test "a rehearsal matches running each trial by itself" (
   trials: Small,
   seed: u64,
 ) {
-  book = plain.ledger_of(plain.amounts_of([first] + others))
+  book = inputs.ledger_of(inputs.amounts_of([first] + others))
   candidates = rules.map(((interval, limit)) => plan_of(interval, limit - 1))
   tolerable = 1 + Int(sizes.0) % book.total
   setup = Setup { tolerable, harmless: Int(sizes.1) % tolerable, trials, seed }
@@ -60,7 +61,7 @@ test "a rehearsal matches running each trial by itself" (
 }
 
 test "it also matches on a longer ledger, where most invoices are passed over" {
-  book = plain.ledger_of(plain.skewed_amounts(600, 1_000_000, 3))
+  book = inputs.ledger_of(inputs.skewed_amounts(600, 1_000_000, 3))
   tolerable = book.total / 10
   candidates = [plan_of(tolerable, 0), plan_of(tolerable / 2, tolerable / 2), plan_of(700_000, 0)]
   setup = Setup { tolerable, harmless: tolerable / 5, trials: 35, seed: 4 }
@@ -70,7 +71,7 @@ test "it also matches on a longer ledger, where most invoices are passed over" {
 // Some of these limits are out of the errors' reach early on, some late, and some never.
 test "it matches whenever a sound ledger's audit can be cut short" {
   set_time_limit(120s)
-  book = plain.ledger_of(plain.skewed_amounts(400, 100_000, 9))
+  book = inputs.ledger_of(inputs.skewed_amounts(400, 100_000, 9))
   harmless = book.total / 20
   limit = harmless * each(90, 104, 115, 160, 300) / 100
   candidates = [plan_of(book.total / 150, limit), plan_of(book.total / 40, 2 * limit)]
@@ -79,7 +80,7 @@ test "it matches whenever a sound ledger's audit can be cut short" {
 }
 
 test "it matches over several batches of trials" {
-  book = plain.ledger_of(plain.skewed_amounts(30, 1000, 11))
+  book = inputs.ledger_of(inputs.skewed_amounts(30, 1000, 11))
   candidates = [plan_of(book.total / 5, 0), plan_of(book.total / 9, book.total / 9)]
   setup = Setup { tolerable: book.total / 4, harmless: book.total / 20, trials: 300, seed: 12 }
   expect run(book, candidates, setup) == plain_run(book, candidates, setup)
@@ -87,13 +88,13 @@ test "it matches over several batches of trials" {
 
 test "it matches over more trials than are sorted at once" {
   set_time_limit(120s)
-  book = plain.ledger_of([30, 7, 19])
+  book = inputs.ledger_of([30, 7, 19])
   setup = Setup { tolerable: 20, harmless: 5, trials: wave_size + 200, seed: 13 }
   expect run(book, [plan_of(25, 10)], setup) == plain_run(book, [plan_of(25, 10)], setup)
 }
 
 test "a plan that checks every invoice is never wrong" {
-  book = plain.ledger_of(plain.skewed_amounts(20, 5000, 5))
+  book = inputs.ledger_of(inputs.skewed_amounts(20, 5000, 5))
   setup = Setup { tolerable: 900, harmless: 899, trials: 20, seed: 6 }
   plan = plan_of(1, 899)
   expect run(book, [plan], setup).scores
@@ -131,7 +132,7 @@ test "judging each trial's findings gives the rehearsal's misses, whatever is un
   trivial: Small,
   seed: u64,
 ) {
-  book = plain.ledger_of(plain.amounts_of([first] + others))
+  book = inputs.ledger_of(inputs.amounts_of([first] + others))
   plan = plan_of(rule.0, rule.1 - 1)
   setup = Setup { tolerable: 1 + Int(size) % min(book.total, 50), harmless: 0, trials: 3, seed }
   (order, misses) = (plain.planting_order(book), run(book, [plan], setup).scores[0].misses)
@@ -156,7 +157,7 @@ fn is_near(count: Int, trials: Int, chance: F64) -> Bool {
 // With equal invoices, the chances can be worked out on paper. The plan checks 10 of the 50.
 test "the rates are those that probability gives" {
   set_time_limit(120s)
-  book = plain.ledger_of(List.filled(50, Amount(100)))
+  book = inputs.ledger_of(List.filled(50, Amount(100)))
   setup = Setup { tolerable: 500, harmless: 100, trials: 4000, seed: 7 }
   results = run(book, [plan_of(500, 0)], setup)
   score = results.scores[0]
@@ -176,7 +177,7 @@ test "the rates are those that probability gives" {
 // The last invoice is always checked, and holds a sixth of the ledger. The other invoices can hide
 // the errors if it's correct, which it should be five times in six.
 test "a large invoice at the end doesn't make a plan look safer than it is" {
-  book = plain.ledger_of(List.filled(20, Amount(100)) + [400])
+  book = inputs.ledger_of(List.filled(20, Amount(100)) + [400])
   setup = Setup { tolerable: 400, harmless: 0, trials: 1600, seed: 8 }
   misses = run(book, [plan_of(400, 0)], setup).scores[0].misses[Int(Pattern.scattered)]
   all_missed = F64(15 * 14 * 13 * 12) / F64(20 * 19 * 18 * 17)

@@ -1,5 +1,6 @@
+import ./inputs { Small }
 import ./money { Amount }
-import ./plain { Small }
+import ./plain
 
 // No two figures are alike, so that each has to come from its own count.
 const score = Score {
@@ -18,7 +19,7 @@ fn cells_after(text: Str, heading: Str, rows: Size) -> List<Text> {
 test "each figure is printed under its own heading" {
   results = Results { scores: [score], wrong_invoices: [100, 200, 300, 400, 500, 600] }
   setup = Setup { tolerable: 900, harmless: 90, trials: 1000, seed: 1 }
-  text = figures(plain.ledger_of([900]), results, setup, Limits { misses: 500 })
+  text = figures(inputs.ledger_of([900]), results, setup, Limits { misses: 500 })
   expect cells_after(text, "Error patterns", 6).map(row => row.words().list()[..2].join(" ")) == [
     "few-large 0.1", "scattered 0.2", "cut-off 0.3", "padded 0.4", "under-radar 0.5",
     "many-small 0.6",
@@ -37,7 +38,7 @@ const not_slight = "not slight here: an invoice can be false by over a quarter"
 
 fn many_small_description(amounts: [Amount], tolerable: Amount) -> Text {
   setup = Setup { tolerable, harmless: 0, trials: 1, seed: 1 }
-  text = figures(plain.ledger_of(amounts), Results { scores: [] }, setup, Limits { misses: 500 })
+  text = figures(inputs.ledger_of(amounts), Results { scores: [] }, setup, Limits { misses: 500 })
   cells_after(text, "Error patterns", 6)[Int(Pattern.many_small)].trim_prefix("many-small 0.0 ")
 }
 
@@ -57,12 +58,12 @@ test "errors are called slight just when none can be over a quarter of its invoi
   others: List<Small>,
   size: u16,
 ) {
-  amounts = plain.amounts_of([first] + others)
+  amounts = inputs.amounts_of([first] + others)
   tolerable = 1 + Int(size) % amounts.sum() / each(1, 8, 20)
 
   // With every amount this many times as large, no error has to be rounded.
   scale = amounts.sum(amount => min(amount, tolerable))
-  book = plain.ledger_of(amounts.map(amount => Amount(scale * amount)))
+  book = inputs.ledger_of(amounts.map(amount => Amount(scale * amount)))
   order = plain.planting_order(book)
   is_slight = plain.sites(:many_small, book, order, scale * tolerable)
     .all(site => 4 * site.room <= book.amounts[order.invoice_at[site.turn]])
@@ -71,7 +72,7 @@ test "errors are called slight just when none can be over a quarter of its invoi
 }
 
 test "an invoice that's just as large as the interval is listed as always selected" {
-  expect sample_csv(plain.ledger_of([4999, 5000]), score.plan, [0, 1])
+  expect sample_csv(inputs.ledger_of([4999, 5000]), score.plan, [0, 1])
     == "invoice,amount,line,selected\nn0,49.99,2,by chance\nn1,50.00,3,always\n"
 }
 

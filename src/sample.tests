@@ -1,4 +1,5 @@
-import ./plain { Small }
+import ./inputs { Small }
+import ./plain
 
 test "a landing on an invoice's first or last cent selects that invoice" {
   expect draw([10, 10, 10, 10], 20, 9) == [0, 2]
@@ -15,7 +16,7 @@ test "a walk may miss a ledger that's shorter than its interval" {
 }
 
 test "a draw matches counting off every cent" (small: List<Small>, interval: Small) {
-  amounts = plain.amounts_of(small)
+  amounts = inputs.amounts_of(small)
   for start in 0..interval {
     expect draw(amounts, interval, start) == plain.walk(amounts, interval, start)
   }

@@ -5,6 +5,9 @@ import ./plain
 import ./plans
 import ./report
 
+pub const ditto_advice =
+  "a cell runs over several lines and looks like ditto marks (\"), so write them out"
+
 // Ways to write a cell differently, and leave it looking the same.
 type Disguise =
   | unseen(at: u8, which: u8)
@@ -71,7 +74,7 @@ test "invoice numbers are the same just when they look the same" (
   (first, second) = (name_of(picks[0]), name_of(picks[each(0, 1)]))
   numbers = [disguised(first, disguises[0]), disguised(second, disguises[1])]
   if numbers.any(number => plain.looks_like_ditto(number)) {
-    expect ledger_with(numbers) fails Invalid { message: plain.ditto_advice, .. }
+    expect ledger_with(numbers) fails Invalid { message: ditto_advice, .. }
     return
   }
 
@@ -89,7 +92,7 @@ test "so are the names of plans" (picks: List<u8>, disguises: List<Disguise>) {
   twin = each("", "\n") + disguised(name, disguises)
   text = sheet_of([["plan", "interval", "accept_up_to"], [name, "1", "0"], [twin, "2", "0"]])
   if plain.looks_like_ditto(twin) {
-    expect plans.parse(text) fails Invalid { line: 3, message: plain.ditto_advice }
+    expect plans.parse(text) fails Invalid { line: 3, message: ditto_advice }
   } else {
     expect plans.parse(text) fails Invalid { line: 3, message: "another plan is named {name}" }
   }
@@ -273,7 +276,7 @@ test "ditto marks are refused in any two rows, in any column of any file" (
 
   expect file.read(rows.map(row => row.join(",")).join(ending) + each("", ending)) fails Invalid {
     line: first + 1,
-    message: plain.ditto_advice,
+    message: ditto_advice,
   }
 }
 
@@ -291,7 +294,7 @@ test "a cell is refused just when it looks like what lies between ditto marks" (
     for end in parts {
       rows[at][column] = start + inside + end
       if plain.looks_like_ditto(rows[at][column]) {
-        expect file.read(sheet_of(rows)) fails Invalid { line: at + 1, message: plain.ditto_advice }
+        expect file.read(sheet_of(rows)) fails Invalid { line: at + 1, message: ditto_advice }
       } else {
         expect file.read(sheet_of(rows)) == 5
       }

@@ -1,6 +1,7 @@
 import random
+import ./inputs { Small }
 import ./money
-import ./plain { Small }
+import ./plain
 import ./sample
 
 // Returns the invoices that each lane selects, and checks that a tally counts them.
@@ -26,7 +27,7 @@ fn random_starts(edit rng: random.Rng, interval: Int) -> Row {
 }
 
 test "each lane matches counting off every cent" (small: List<Small>, interval: Small, seed: u32) {
-  amounts = plain.amounts_of(small)
+  amounts = inputs.amounts_of(small)
   var rng = random.new(seed)
   starts = random_starts(edit rng, interval)
   found = selections(amounts, interval, starts)
@@ -44,7 +45,7 @@ test "each lane matches the real draw, for amounts of any size" {
 }
 
 test "lanes that start close together skip the invoices between their landings" {
-  amounts = plain.skewed_amounts(700, 1000, 1)
+  amounts = inputs.skewed_amounts(700, 1000, 1)
   (interval, lowest) = (20_000, each(0, 9000, 19_500))
   var rng = random.new(lowest)
   var starts = random_starts(edit rng, 500)

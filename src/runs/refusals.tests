@@ -4,7 +4,7 @@ import ../main {
   certain, refused, rehearse, usual_invoices, usual_plans, varied_invoices, with_tool,
   write_findings, write_ledger, write_plans, zero_error_plan,
 }
-import ../plain
+import ../sheet
 
 // Everywhere that an amount is written.
 type Place = invoice | credit | interval | accept_up_to | tolerable | harmless | trivial
@@ -94,7 +94,7 @@ test "a ledger whose ditto marks would swallow an invoice gives no sample" with 
       ),
     )
     expect run_command("ledger plans --tolerable 100 --seed 1 --out sample")
-      == refused("ledger: line 3: {plain.ditto_advice}")
+      == refused("ledger: line 3: {sheet.ditto_advice}")
     expect read_file("sample") is none
   })
 }
