@@ -1,5 +1,6 @@
 import ./inputs
 import ./labels { Label }
+import ./sheet { refusal }
 
 // All that a ledger holds, in a form that can be compared.
 pub fn contents(book: Ledger) -> (List<(Text, Int, Int)>, Int, Int, Int) {
@@ -35,47 +36,44 @@ test "credits and zero amounts are counted and left out" {
   expect (ledger.total, ledger.left_out, ledger.credits) == (500, 2, 200)
 }
 
-fn refusal(text: Str) -> Text {
-  _ = parse(text) catch e { return "{e.line}: {e.message}" }
-  "accepted"
-}
-
 test "a blank row is ignored, whatever its width, and even above the headings" {
   text = each("invoice,amount\na,1\n \n", "invoice,amount\n,,\na,1\n", ",\ninvoice,amount\na,1\n")
-  expect refusal(text) == "accepted"
+  expect refusal(parse, text) == "accepted"
 }
 
 test "other columns are ignored, even if they share a heading" {
-  expect refusal("invoice,{each("Name,Name", "Name,name", " , ")},amount\na,x,y,1\n") == "accepted"
+  expect refusal(parse, "invoice,{each("Name,Name", "Name,name", " , ")},amount\na,x,y,1\n")
+    == "accepted"
 }
 
 test "a mistake is reported with its line" {
-  expect refusal("") == "1: there's no column named invoice"
-  expect refusal("invoice,total\n") == "1: there's no column named amount"
-  expect refusal("invoice,amount\na,1\n,1\n") == "3: the invoice has no number"
-  expect refusal("invoice,amount\na,1\nb,1\n a,2\n") == "4: invoice a is also on line 2"
-  expect refusal("invoice,amount\na,1.005\n") == "2: expected an amount like 1234.50, not \"1.005\""
-  expect refusal("invoice,amount\na,1,000\n").starts_with("2: ")
+  expect refusal(parse, "") == "1: there's no column named invoice"
+  expect refusal(parse, "invoice,total\n") == "1: there's no column named amount"
+  expect refusal(parse, "invoice,amount\na,1\n,1\n") == "3: the invoice has no number"
+  expect refusal(parse, "invoice,amount\na,1\nb,1\n a,2\n") == "4: invoice a is also on line 2"
+  expect refusal(parse, "invoice,amount\na,1.005\n")
+    == "2: expected an amount like 1234.50, not \"1.005\""
+  expect refusal(parse, "invoice,amount\na,1,000\n").starts_with("2: ")
 }
 
 test "a row of totals is reported whatever its amount, unless another mistake comes first" {
   number = each("Total:", "GRAND TOTAL", "Total for March", "Acme Subtotal", "n subtotal")
   row = "{number},{each("1", "", "\"1,400\"", "10000000000000000")}\n"
-  expect refusal("invoice,amount\na,1\n{row}{row}a,1\n")
+  expect refusal(parse, "invoice,amount\na,1\n{row}{row}a,1\n")
     == "3: \"{number}\" looks like a row of totals, so remove it"
-  expect refusal("invoice,amount\na,1\na,1\n{row}") == "3: invoice a is also on line 2"
+  expect refusal(parse, "invoice,amount\na,1\na,1\n{row}") == "3: invoice a is also on line 2"
 }
 
 test "a total that's out of range is refused" {
   sign = each("", "-")
-  expect refusal("invoice,amount\na,{sign}10000000000000000\nb,{sign}0.01\n")
+  expect refusal(parse, "invoice,amount\na,{sign}10000000000000000\nb,{sign}0.01\n")
     == "3: the ledger's total is too large"
 }
 
 test "a damaged file is read or refused, without a panic" (position: u16, byte: u8) {
   var bytes = copy "invoice,amount\r\n\"a\",1.50\nb,-2\nc,30\n".bytes
   bytes[Int(position) % bytes.size] = byte
-  _ = refusal(bytes.utf8_lossy())
+  _ = refusal(parse, bytes.utf8_lossy())
   check_quick(bytes.utf8_lossy())
 }
 

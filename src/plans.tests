@@ -1,3 +1,5 @@
+import ./sheet { refusal }
+
 const headings = "plan,interval,accept_up_to\n"
 
 test "plans are read in order" {
@@ -7,17 +9,12 @@ test "plans are read in order" {
   ]
 }
 
-fn refusal(rows: Str) -> Text {
-  _ = parse("{headings}{rows}") catch e { return "{e.line}: {e.message}" }
-  "accepted"
-}
-
 test "a mistake is reported with its line" {
-  expect refusal("") == "1: there are no plans below the headings"
-  expect refusal(",1,1") == "2: the plan has no name"
-  expect refusal("a,1,1\na,2,2") == "3: another plan is named a"
-  expect refusal("a,0,1") == "2: expected an interval above 0, not \"0\""
-  expect refusal("a,1,-1") == "2: expected to accept 0 or more, not \"-1\""
+  expect refusal(parse, headings) == "1: there are no plans below the headings"
+  expect refusal(parse, "{headings},1,1") == "2: the plan has no name"
+  expect refusal(parse, "{headings}a,1,1\na,2,2") == "3: another plan is named a"
+  expect refusal(parse, "{headings}a,0,1") == "2: expected an interval above 0, not \"0\""
+  expect refusal(parse, "{headings}a,1,-1") == "2: expected to accept 0 or more, not \"-1\""
 }
 
 test "an error is projected over the interval, unless its invoice is large" {

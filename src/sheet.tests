@@ -8,6 +8,12 @@ import ./report
 pub const ditto_advice =
   "a cell runs over several lines and looks like ditto marks (\"), so write them out"
 
+// Returns the line and the message that a reader refuses this text with, or "accepted".
+pub fn refusal<T: Owned>(parse: fn(Str) -> T fails Invalid, text: Str) -> Text {
+  _ = parse(text) catch e { return "{e.line}: {e.message}" }
+  "accepted"
+}
+
 // Ways to write a cell differently, and leave it looking the same.
 type Disguise =
   | unseen(at: u8, which: u8)
