@@ -14,24 +14,24 @@ test "findings are read as a spreadsheet writes them, and any invoice column is 
   expect parse(headings) == []
 }
 
-test "each of the three columns is needed" {
+test "findings need each of their three columns" {
   expect refusal(parse, "invoice,amount,audited\n") == "1: there's no column named line"
   expect refusal(parse, "line,audited\n") == "1: there's no column named amount"
   expect refusal(parse, "invoice,amount,line,selected\n") == "1: there's no column named audited"
 }
 
-test "a line has to be a whole number" {
+test "a finding's line has to be a whole number" {
   line = each("", "A-1", "2.5", "2.0", "-2", "+2", "2e0", "1 2", "9223372036854775808")
   expect refusal(parse, "{headings}0,1,1\n{line},1,1\n")
     == "3: expected a line like 12, not \"{line}\""
 }
 
-test "a line can't repeat, however it's written and even if the rows agree" {
+test "a finding's line can't repeat, however it's written and even if the rows agree" {
   expect refusal(parse, "{headings}7,1,1\n8,1,1\n{each("7", "007", " 7\u{200b}")},1,{each(1, 0)}\n")
     == "4: the ledger's line 7 already has a finding, on line 2"
 }
 
-test "an amount can't be blank, negative or one that the ledger would refuse" {
+test "a finding's amounts can't be blank, negative or ones that the ledger would refuse" {
   cell = each("", "-0.01", "ok", "$5", "1e2", "1.500", "1.0051", "10000000000000000.01")
   expect refusal(parse, "{headings}7,{cell},1\n")
     == "2: expected an amount of 0 or more, like 1234.50, not \"{cell}\""
@@ -45,7 +45,7 @@ test "the audited amounts can add up to the ledger's limit, and no more" {
   expect refusal(parse, "{full}4,1,0.01\nx,1,1\n") == "4: the audited total is too large"
 }
 
-test "a damaged file is read or refused, without a panic" (position: u16, byte: u8) {
+test "damaged findings are read or refused, without a panic" (position: u16, byte: u8) {
   var bytes = copy "line,amount,audited\r\n\"2\",1.50,0\n3,2,2\n13,30,45\n".bytes
   bytes[Int(position) % bytes.size] = byte
   _ = refusal(parse, bytes.utf8_lossy())
@@ -78,7 +78,7 @@ fn mismatch(rows: Str) -> Text {
 
 const advice = "The files, options and seed have to be those that drew the sample"
 
-test "a row for any other line is refused, even if the whole sample is there too" {
+test "a finding from outside the sample is refused, even if the whole sample is there too" {
   line = each(0, 1, 3, 4, 6, 7, 9, Int.max_value())
   expect mismatch("2,3,3\n5,4,4\n8,6,6\n{line},5,5\n")
     == "5: the ledger's line {line} isn't in the sample. {advice}"

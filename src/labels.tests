@@ -16,7 +16,7 @@ test "any labels come back" (entries: List<(Text, u16)>) {
   expect listed(labels_of(list)) == list
 }
 
-test "so do many that share a start, even one that ends inside a character" {
+test "many labels that share a start come back, even if it ends inside a character" {
   list =
     List.filled_by(300, at => Label { id: "INV-{at / 7}{["é", "è", ""][at % 3]}", line: at * at })
   expect listed(labels_of(list)) == list
@@ -28,13 +28,13 @@ test "a repeated id is noticed" (numbers: List<u8>, is_sorted: Bool) {
   expect labels.may_repeat() == (Set.of(ids).size < ids.size)
 }
 
-test "it also is far from its twin" {
+test "a repeated id is noticed far from its twin" {
   list = List.filled_by(300, at => Label { id: "{at}", line: 1 })
   expect not labels_of(list.reversed()).may_repeat()
   expect labels_of(list + [Label { id: each("0", "128", "299"), line: 300 }]).may_repeat()
 }
 
-test "a change comes back on either side of what fits in a byte" {
+test "a label comes back whether or not its change from the last one fits in a byte" {
   (size, gap) = (each(1, 31, 32), each(0, 7, 8))
   list = [Label { id: "a".repeat(size), line: 1 }, Label { id: "b".repeat(size), line: 1 + gap }]
   expect listed(labels_of(list)) == list

@@ -46,7 +46,7 @@ test "other columns are ignored, even if they share a heading" {
     == "accepted"
 }
 
-test "a mistake is reported with its line" {
+test "a mistake in the ledger is reported with its line" {
   expect refusal(parse, "") == "1: there's no column named invoice"
   expect refusal(parse, "invoice,total\n") == "1: there's no column named amount"
   expect refusal(parse, "invoice,amount\na,1\n,1\n") == "3: the invoice has no number"
@@ -70,7 +70,7 @@ test "a total that's out of range is refused" {
     == "3: the ledger's total is too large"
 }
 
-test "a damaged file is read or refused, without a panic" (position: u16, byte: u8) {
+test "a damaged ledger is read or refused, without a panic" (position: u16, byte: u8) {
   var bytes = copy "invoice,amount\r\n\"a\",1.50\nb,-2\nc,30\n".bytes
   bytes[Int(position) % bytes.size] = byte
   _ = refusal(parse, bytes.utf8_lossy())

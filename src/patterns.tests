@@ -23,12 +23,12 @@ fn check_against_plain(book: Ledger, pattern: Pattern, misstatement: Cents) {
     == plain.sites(pattern, book, plain_order, misstatement)
 }
 
-test "the sites are the plain ones" (small: List<Small>, pattern: Pattern, n: u16) {
+test "each pattern's sites match the plain model's" (small: List<Small>, pattern: Pattern, n: u16) {
   book = inputs.ledger_of(inputs.amounts_of(small))
   check_against_plain(book, pattern, Int(n) % (book.total + 1))
 }
 
-test "they also are in a long ledger, for amounts of any size" {
+test "the sites match the plain model's in a long ledger, for amounts of any size" {
   largest = each(3, 1000, 1 << 30, money.max_cents / 300)
   book = inputs.ledger_of(inputs.skewed_amounts(300, largest, 1))
   check_against_plain(book, each(Pattern.all), book.total / each(1, 3, 200))

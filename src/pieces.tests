@@ -38,7 +38,7 @@ test "a row of totals is noticed in any piece" (place: u8) {
   expect read_in_pieces("invoice,amount\n" + rows.join(""), 100) is none
 }
 
-test "so are ditto marks, however many pieces lie between them" (place: u8, gap: u8) {
+test "ditto marks are noticed, however many pieces lie between them" (place: u8, gap: u8) {
   var rows = List.filled_by(513, row => "x,{1000 + row},x,1.00,x\n")
   expect read_in_pieces("a,invoice,b,amount,c\n" + rows.join(""), 100)?.amounts.size == 513
 

@@ -9,7 +9,7 @@ test "plans are read in order" {
   ]
 }
 
-test "a mistake is reported with its line" {
+test "a mistake in the plans is reported with its line" {
   expect refusal(parse, headings) == "1: there are no plans below the headings"
   expect refusal(parse, "{headings},1,1") == "2: the plan has no name"
   expect refusal(parse, "{headings}a,1,1\na,2,2") == "3: another plan is named a"

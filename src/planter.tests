@@ -83,7 +83,11 @@ test "stretches of any size plant the same errors, however often they guess wron
   check_lanes(book, pattern, book.total / each(2, 30, 600), 2, 5, each(0.0, 0.0002, 0.005))
 }
 
-test "so do stretches in generated ledgers" (seed: u32, pattern: Pattern, sizes: [u8; 4]) {
+test "stretches match plain planting in generated ledgers" (
+  seed: u32,
+  pattern: Pattern,
+  sizes: [u8; 4],
+) {
   var rng = random.new(seed)
   (least, spread) = (1 << (sizes[0] % 34), 1 << (sizes[1] % 22))
   book = inputs.ledger_of(List.filled_by(200, _ => Amount(least + rng.below(spread))))
@@ -124,11 +128,11 @@ test "a lane that has less left than a site's room is still planted fairly" {
   check_half_way(List.filled(4096, Amount(1000)), each(1, 300, 1500), (edit _) => {})
 }
 
-test "so is one that plants more than 32 bits can hold" {
+test "a lane that plants more than 32 bits can hold is still planted fairly" {
   check_half_way(List.filled(4096, Amount(30_000_000)), 80_000_000_000, (edit _) => {})
 }
 
-test "so is one whose sums overflow, because it has more errors than was likely" {
+test "a lane whose sums overflow, with more errors than was likely, is still planted fairly" {
   gap = each(4, 500)
   rooms = List.filled_by(4096, site => Amount(10_000_000 - gap * site))
   check_half_way(rooms, rooms.sum() / 2, (edit planter) => {

@@ -60,7 +60,7 @@ test "a rehearsal matches running each trial by itself" (
   expect run(book, candidates, setup) == plain_run(book, candidates, setup)
 }
 
-test "it also matches on a longer ledger, where most invoices are passed over" {
+test "a rehearsal matches plain trials on a long ledger, where most invoices are passed over" {
   book = inputs.ledger_of(inputs.skewed_amounts(600, 1_000_000, 3))
   tolerable = book.total / 10
   candidates = [plan_of(tolerable, 0), plan_of(tolerable / 2, tolerable / 2), plan_of(700_000, 0)]
@@ -69,7 +69,7 @@ test "it also matches on a longer ledger, where most invoices are passed over" {
 }
 
 // Some of these limits are out of the errors' reach early on, some late, and some never.
-test "it matches whenever a sound ledger's audit can be cut short" {
+test "a rehearsal matches plain trials whenever one at the harmless amount can be cut short" {
   set_time_limit(120s)
   book = inputs.ledger_of(inputs.skewed_amounts(400, 100_000, 9))
   harmless = book.total / 20
@@ -79,14 +79,14 @@ test "it matches whenever a sound ledger's audit can be cut short" {
   expect run(book, candidates, setup) == plain_run(book, candidates, setup)
 }
 
-test "it matches over several batches of trials" {
+test "a rehearsal matches plain trials over several batches" {
   book = inputs.ledger_of(inputs.skewed_amounts(30, 1000, 11))
   candidates = [plan_of(book.total / 5, 0), plan_of(book.total / 9, book.total / 9)]
   setup = Setup { tolerable: book.total / 4, harmless: book.total / 20, trials: 300, seed: 12 }
   expect run(book, candidates, setup) == plain_run(book, candidates, setup)
 }
 
-test "it matches over more trials than are sorted at once" {
+test "a rehearsal matches plain trials when there are more than are sorted at once" {
   set_time_limit(120s)
   book = inputs.ledger_of([30, 7, 19])
   setup = Setup { tolerable: 20, harmless: 5, trials: wave_size + 200, seed: 13 }

@@ -90,7 +90,7 @@ fn has_sign(text: Str) -> Bool {
   ["=", "@", "+", "-", "＝"].any(sign => text.starts_with(sign))
 }
 
-test "the marks go where NOTES.md says" {
+test "a saved number's marks go where NOTES.md says" {
   (number, saved) = each(
     ("'007", "'007"),
     ("'=1", "'=1"),

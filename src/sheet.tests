@@ -93,7 +93,10 @@ test "invoice numbers are the same just when they look the same" (
   expect (book.labels.get(0).id, book.labels.get(1).id) == (first, second)
 }
 
-test "so are the names of plans" (picks: List<u8>, disguises: List<Disguise>) {
+test "two plans whose names look the same are refused" (
+  picks: List<u8>,
+  disguises: List<Disguise>,
+) {
   name = name_of(picks) + each("", ",")
   twin = each("", "\n") + disguised(name, disguises)
   text = sheet_of([["plan", "interval", "accept_up_to"], [name, "1", "0"], [twin, "2", "0"]])
@@ -228,12 +231,16 @@ test "no blank rows or other columns change what's read" (clutter: List<Clutter>
   expect ledger.parse(sheet_of(cluttered(rows, clutter))).amounts == [100, 200]
 }
 
-test "nor do they excuse a wanted column that's there twice" (clutter: List<Clutter>) {
+test "a wanted column that's there twice is refused, among any blank rows and other columns" (
+  clutter: List<Clutter>,
+) {
   rows = cluttered([["invoice", "amount", each("Amount", " invoice")], ["a", "1", "2"]], clutter)
   expect wanted_cells(rows) fails Invalid { message: "two columns have the same name", .. }
 }
 
-test "or a row with a cell too many or too few" (clutter: List<Clutter>) {
+test "a row with a cell too many or too few is refused, among any blank rows and other columns" (
+  clutter: List<Clutter>,
+) {
   var rows = cluttered([["invoice", "amount"], ["a", "1"], ["b", "2"]], clutter)
   edit row = rows.last_where(cells => cells.has("b")) else panic("it's there")
   if each(true, false) { row.push("000") } else { _ = row.pop() }

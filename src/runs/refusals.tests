@@ -68,7 +68,7 @@ test "a ledger that repeats an invoice's number gives no sample" with scenarios 
   })
 }
 
-test "nor does one whose repeat only differs in what can't be seen" with scenarios {
+test "a ledger whose repeated number only differs in what can't be seen is refused" with scenarios {
   with_tool(() => {
     twin = each("é-1\u{a0}", "\u{200e}é-1", "\u{feff}é-1", "e\u{301}-1")
     write_ledger("é-1,700\n{twin},700\n")

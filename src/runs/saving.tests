@@ -99,7 +99,7 @@ test "a saved sample tells Excel that it's UTF-8, and can be read back" with sce
   })
 }
 
-test "a sample has the mark just when it isn't all ASCII, and serves for findings either way"
+test "a sample has a byte-order mark just when it isn't ASCII, and serves for findings either way"
     with scenarios {
   with_tool(() => {
     // The sample has A-2 and the last invoice. The plan's name is only in the report.
