@@ -2,9 +2,9 @@
 // this is run. A rehearsal is proved to count what this describes.
 import ./draws { Seed }
 import ./money { Amount }
-import ./patterns { Order }
-import ./planting { Planting }
+import ./ordering { Order }
 import ./plans { Plan }
+import ./planting { Planting }
 import ./sample
 import ./sites { Sites }
 

@@ -1,4 +1,5 @@
 import ./inputs { Small }
+import ./ordering
 import ./plain { Site }
 
 fn listed(found: Sites) -> List<Site> {
@@ -13,7 +14,7 @@ fn listed(found: Sites) -> List<Site> {
 }
 
 fn check_against_plain(book: Ledger, pattern: Pattern, misstatement: Cents) {
-  (order, plain_order) = (planting_order(book), plain.planting_order(book))
+  (order, plain_order) = (ordering.planting_order(book), plain.planting_order(book))
   for turn, invoice in plain_order.invoice_at {
     expect order.turn_of.get(invoice) == turn
     expect order.amounts.room(turn) == book.amounts[invoice]
@@ -38,7 +39,7 @@ fn rooms(pattern: Pattern, amounts: [Amount], misstatement: Cents) -> List<Int> 
   var all = List.filled(amounts.size, 0)
   book = inputs.ledger_of(amounts)
   order = plain.planting_order(book)
-  for site in listed(sites(pattern, book, planting_order(book), misstatement)) {
+  for site in listed(sites(pattern, book, ordering.planting_order(book), misstatement)) {
     all[order.invoice_at[site.turn]] = site.room
   }
 
@@ -90,7 +91,7 @@ test "every pattern has room for any misstatement" (small: List<Small>, pattern:
   book = inputs.ledger_of(inputs.amounts_of(small))
   misstatement = Int(n) % (book.total + 1)
   order = plain.planting_order(book)
-  found = listed(sites(pattern, book, planting_order(book), misstatement))
+  found = listed(sites(pattern, book, ordering.planting_order(book), misstatement))
   room = found.sum(site => site.room)
   expect room >= misstatement
   needed = plain.largest_needed(book.amounts, misstatement)
@@ -100,10 +101,4 @@ test "every pattern has room for any misstatement" (small: List<Small>, pattern:
     expect site.room <= book.amounts[order.invoice_at[site.turn]]
     expect site.rest == found[at + 1..].sum(later => later.room)
   }
-}
-
-test "sorting in halves is sorting" (given: List<Int>) {
-  var keys = copy given
-  sort_in_halves(edit keys, shortest: 1)
-  expect keys == given.sorted()
 }

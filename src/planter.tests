@@ -2,6 +2,7 @@ import random
 import ./draws { Seed }
 import ./inputs { Small }
 import ./ledger { Ledger }
+import ./ordering
 import ./patterns { Pattern }
 import ./plain
 
@@ -49,7 +50,7 @@ fn check_lanes(
 ) {
   order = plain.planting_order(book)
   plain_sites = plain.sites(pattern, book, order, misstatement)
-  sites = patterns.sites(pattern, book, patterns.planting_order(book), misstatement)
+  sites = patterns.sites(pattern, book, ordering.planting_order(book), misstatement)
   seeds = inputs.seeds_from(seed)
   expected = seeds.map(one => plain.plant(order, plain_sites, misstatement, one))
 
@@ -184,7 +185,7 @@ test "an invoice's average error is its fair share, wherever it is in the ledger
   order = plain.planting_order(book)
 
   // Every invoice has all its room.
-  sites = patterns.sites(:scattered, book, patterns.planting_order(book), book.total)
+  sites = patterns.sites(:scattered, book, ordering.planting_order(book), book.total)
   var totals = [0; 6]
   batches = 8000.ceil_div(lanes.width)
   trials = F64(batches * lanes.width)

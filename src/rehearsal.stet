@@ -9,7 +9,8 @@ import ./lanes { Row }
 import ./ledger { Ledger }
 import ./misstated { Errors, Misstated }
 import ./money { Amount, Cents }
-import ./patterns { Order, Pattern }
+import ./ordering { Order }
+import ./patterns { Pattern }
 import ./plans { Plan }
 import ./planter { Planter, Seeds }
 import ./sample
@@ -82,7 +83,7 @@ pub fn run(book: Ledger, candidates: [Plan], setup: Setup) -> Results {
   // Every figure is what running each trial once, by itself and to its end, would give. And
   // each trial's ledger is misstated by just the amount that's asked for.
   claim every score in result.scores { score.counts_work(book.amounts, setup.seed, all_trials) }
-  spec turns = patterns.planting_order(book)
+  spec turns = ordering.planting_order(book)
   claim every at, pattern in Pattern.all {
     scene = Scene {
       amounts: book.amounts,
@@ -96,7 +97,7 @@ pub fn run(book: Ledger, candidates: [Plan], setup: Setup) -> Results {
   }
 
   (order, milestones) =
-    parallel.both_complete(() => patterns.planting_order(book), () => Milestones(book.amounts))
+    parallel.both_complete(() => ordering.planting_order(book), () => Milestones(book.amounts))
 
   var tolerable = parallel.filled_by(2 * Pattern.all.size, at => {
     misstatement = if at < Pattern.all.size { setup.tolerable } else { setup.harmless }

@@ -5,7 +5,7 @@ import cpu/simd512
 import sorted/numbers
 import ./lanes { Row }
 import ./money { Amount }
-import ./patterns { Order }
+import ./ordering { Order }
 import ./plans { Plan }
 import ./walk { Position, Route, Run, Tally, Walk }
 
