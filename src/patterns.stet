@@ -8,25 +8,16 @@ import ./money { Amount, Cents }
 import ./ordering { Order }
 import ./sites { Sites }
 
-pub table Pattern | title: Str    | usual_description: Str {
-  few_large       | "few-large"   | "some of the largest invoices are wholly false"
-  scattered       | "scattered"   | "invoices of any size are wholly false"
-  cut_off         | "cut-off"     | "some of the last invoices are wholly false"
-  padded          | "padded"      | "invoices of any size are false by a quarter or more"
-  under_radar     | "under-radar" | "some of the smallest invoices are wholly false"
-  many_small      | "many-small"  | "about half of all invoices are slightly false"
+pub table Pattern | title: Str {
+  few_large       | "few-large"
+  scattered       | "scattered"
+  cut_off         | "cut-off"
+  padded          | "padded"
+  under_radar     | "under-radar"
+  many_small      | "many-small"
 }
 
-// What the report says of a pattern's errors, if this ledger is overstated by this much.
-pub fn Pattern.description(self, book: Ledger, misstatement: Cents) -> Str {
-  if self == :many_small and not shares_are_slight(book, misstatement) {
-    return "not slight here: an invoice can be false by over a quarter"
-  }
-
-  @usual_description
-}
-
-// Whether an error is as large as the description says, or else is the whole misstatement.
+// Whether an error is as large as the report says, or else is the whole misstatement.
 spec fn Pattern.describes(self, amount: Int, error: Int, misstatement: Int) -> Bool {
   is_large_enough = match self {
     :few_large | :scattered | :cut_off | :under_radar => error == amount
@@ -85,7 +76,7 @@ pub fn sites(pattern: Pattern, book: Ledger, order: Order, misstatement: Cents) 
   // Errors are called slight just when none can be over a quarter of its invoice, though a room
   // may have been rounded up to a cent.
   claim if pattern == :many_small {
-    if pattern.description(book, misstatement) == pattern.usual_description {
+    if many_small_is_slight(book, misstatement) {
       every site, room in result.rooms {
         order.amounts.rooms.get(result.turn_at(site)) is some(amount) and 4 * (room - 1) < amount
       }
@@ -219,7 +210,7 @@ fn Limits.shares(self, wanted: Int, total: Int) -> Sites {
 }
 
 // Whether no such share is over a quarter of its invoice, before it's rounded.
-fn shares_are_slight(book: Ledger, misstatement: Cents) -> Bool {
+pub fn many_small_is_slight(book: Ledger, misstatement: Cents) -> Bool {
   (wanted, total) = room_for(book, misstatement)
   book.amounts.all(amount => 4 * i128(min(amount, misstatement)) * wanted <= i128(amount) * total)
 }

@@ -5,7 +5,7 @@ import unicode
 import ./findings { Audited }
 import ./judgment { Judgment, Trivial, error_in }
 import ./ledger { Ledger }
-import ./money
+import ./money { Cents }
 import ./patterns { Pattern }
 import ./plans { Plan }
 import ./rehearsal { ByPattern, Results, Score, Setup, Trials }
@@ -199,10 +199,31 @@ fn pattern_table(book: Ledger, results: Results, setup: Setup) -> Text {
   var rows: List<List<Text>> = [["pattern", "errors", "where they're planted"]]
   for at, pattern in Pattern.all {
     errors = average(results.wrong_invoices[at], setup.trials)
-    rows.push([pattern.title, errors, pattern.description(book, setup.tolerable)])
+    rows.push([pattern.title, errors, description(pattern, book, setup.tolerable)])
   }
 
   unicode.format_table(rows, [:left, :right])
+}
+
+// Describes a pattern's errors, if this ledger is overstated by this much.
+fn description(pattern: Pattern, book: Ledger, misstatement: Cents) -> Str {
+  claim (result == usual_description(pattern))
+    == (pattern != :many_small or patterns.many_small_is_slight(book, misstatement))
+
+  if pattern == :many_small and not patterns.many_small_is_slight(book, misstatement) {
+    return "not slight here: an invoice can be false by over a quarter"
+  }
+
+  usual_description(pattern)
+}
+
+table usual_description(pattern: Pattern) -> Str {
+  :few_large   => "some of the largest invoices are wholly false"
+  :scattered   => "invoices of any size are wholly false"
+  :cut_off     => "some of the last invoices are wholly false"
+  :padded      => "invoices of any size are false by a quarter or more"
+  :under_radar => "some of the smallest invoices are wholly false"
+  :many_small  => "about half of all invoices are slightly false"
 }
 
 fn rate_table(scores: [Score], trials: Trials, counts: fn(Score) -> ByPattern) -> Text {
