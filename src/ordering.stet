@@ -29,11 +29,9 @@ pub spec fn Order.is_taken(self, turn: Int, count: Int) -> Bool {
 }
 
 // Whether each site is at some invoice's turn, and has no more room than that invoice's amount.
-pub spec fn Order.has_room_for(self, sites: Sites) -> Bool { fit(sites, @amounts) }
-
-pub spec fn fit(sites: Sites, amounts: Sites) -> Bool {
+pub spec fn Order.has_room_for(self, sites: Sites) -> Bool {
   every site, room in sites.rooms {
-    amounts.rooms.get(sites.turn_at(site)) is some(amount) and room <= amount
+    @amounts.rooms.get(sites.turn_at(site)) is some(amount) and room <= amount
   }
 }
 

@@ -34,32 +34,53 @@ spec fn is_needlessly_large(amount: Int, amounts: [Amount], misstatement: Int) -
   amounts.sum(other => if 2 * other < amount { other } else { 0 }) >= misstatement
 }
 
-// The most that each invoice can be wrong by, at its turn. That's never more than the whole
-// misstatement. With more room than that, a huge invoice would draw most of the errors to itself,
-// where every plan finds them.
-data Limits { amounts: read Sites, misstatement: Amount }
+// The most that an invoice can be wrong by. That's never more than the whole misstatement. With
+// more room than that, a huge invoice would draw most of the errors to itself, where every plan
+// finds them.
+inline fn full_room(amount: Amount, misstatement: Cents) -> Cents { min(amount, misstatement) }
 
-inline fn Limits.at(self, turn: Int) -> Amount { min(@amounts.room(turn), @misstatement) }
+// The room that a ledger has for a misstatement.
+data Capacity {
+  misstatement: Cents,
+  total: Int,   // in all of its invoices
+  wanted: Int,  // how much of that a pattern's sites should have
+}
 
-// Whether each site has all the room that its invoice's limit allows.
-spec fn Limits.are_whole(self, sites: Sites) -> Bool {
+fn Capacity.new(book: Ledger, misstatement: Cents) -> Capacity {
+  total = book.amounts.sum(amount => full_room(amount, misstatement))
+  Capacity { misstatement, total, wanted: min(2 * misstatement, total) }
+}
+
+// Whether a pattern that takes invoices by size has enough room without the next. Invoices of one
+// amount go in together, since it has no reason to prefer the earlier ones.
+fn Capacity.is_enough(self, held: Int, last_amount: Int, next_amount: Amount) -> Bool {
+  held >= @wanted and next_amount != last_amount
+}
+
+// An invoice's room if what's wanted is spread over all of them in proportion, rounded up to a
+// cent.
+inline fn Capacity.prorated_room(self, amount: Amount) -> Int {
+  spec full = min(amount, @misstatement)
+  claim if 0 <= @wanted <= @total { result <= full }
+  claim if @total > 0 { (result - 1) * @total < full * @wanted <= result * @total }
+
+  full_room(amount, @misstatement).mul_div(@wanted, @total, :ceiling) else panic("a room fits")
+}
+
+// Whether every invoice has a site with its prorated room.
+spec fn Capacity.are_prorated(self, sites: Sites, order: Order) -> Bool {
+  sites.size == order.amounts.size and every site, room in sites.rooms {
+    full = min(order.amounts.rooms[site], @misstatement)
+    sites.turn_at(site) == site and (room - 1) * @total < full * @wanted <= room * @total
+  }
+}
+
+// Whether each site has its invoice's full room.
+spec fn Capacity.are_full(self, sites: Sites, order: Order) -> Bool {
   every site, room in sites.rooms {
-    @amounts.rooms.get(sites.turn_at(site)) is some(amount) and room == min(amount, @misstatement)
+    order.amounts.rooms.get(sites.turn_at(site)) is some(amount)
+      and room == min(amount, @misstatement)
   }
-}
-
-// Whether every invoice has a site with the same share of its limit, rounded up to a cent.
-spec fn Limits.are_shares(self, sites: Sites, wanted: Int, total: Int) -> Bool {
-  sites.size == @amounts.size and every site, room in sites.rooms {
-    sites.turn_at(site) == site
-      and (room - 1) * total < min(@amounts.rooms[site], @misstatement) * wanted <= room * total
-  }
-}
-
-// Returns how much room a pattern wants, and how much the invoices' limits allow in all.
-fn room_for(book: Ledger, misstatement: Cents) -> (Int, Int) {
-  total = book.amounts.sum(amount => min(amount, misstatement))
-  (min(2 * misstatement, total), total)
 }
 
 // Returns the pattern's sites in their turns. They have room for twice the misstatement, if the
@@ -96,16 +117,14 @@ pub fn sites(pattern: Pattern, book: Ledger, order: Order, misstatement: Cents) 
 
   if misstatement == 0 { return Sites(0, :from(0), _ => 1) }
 
-  limits = Limits { amounts: order.amounts, misstatement }
-  size = book.amounts.size
-  (wanted, total) = room_for(book, misstatement)
+  capacity = Capacity(book, misstatement)
   found = match pattern {
-    :few_large => limits.whole(0, limits.count_for(wanted, rank => rank))
-    :scattered => limits.whole(0, size)
-    :cut_off => limits.last_in_ledger(book, order, wanted)
-    :padded => limits.quarters(wanted, total)
-    :under_radar => limits.smallest(wanted)
-    :many_small => limits.shares(wanted, total)
+    :few_large => capacity.largest(order)
+    :scattered => capacity.in_full(order, 0, order.amounts.size)
+    :cut_off => capacity.last_in_ledger(book, order)
+    :padded => capacity.quarters(order)
+    :under_radar => capacity.smallest(order)
+    :many_small => capacity.prorated(order)
   }
 
   prove every amount in order.amounts.rooms {
@@ -116,123 +135,114 @@ pub fn sites(pattern: Pattern, book: Ledger, order: Order, misstatement: Cents) 
   }
 
   proof if pattern == :many_small {
-    shares_round_up(order, book.amounts, found, misstatement, wanted, total)
+    prorated_rooms_round_up(capacity, order, book.amounts, found)
   }
 
   if found.total < misstatement { panic("the sites have room for the whole misstatement") }
   found
 }
 
-// Counts invoices from the lowest rank up, until they have as much room as is wanted. Invoices of
-// one amount go in together, since the pattern has no reason to prefer the earlier ones.
-fn Limits.count_for(self, wanted: Int, turn_at: fn(Int) -> Int) -> Int {
-  var total = 0, last_amount = 0
-  for rank in 0..@amounts.size {
-    amount = @amounts.room(turn_at(rank))
-    if total >= wanted and amount != last_amount { return rank }
-    total += @at(turn_at(rank))
-    last_amount = amount
+// Whether none of `many-small`'s rooms is over a quarter of its invoice, before it's rounded.
+pub fn many_small_is_slight(book: Ledger, misstatement: Cents) -> Bool {
+  capacity = Capacity(book, misstatement)
+  book.amounts.all(amount => {
+    4 * i128(full_room(amount, misstatement)) * capacity.wanted <= i128(amount) * capacity.total
+  })
+}
+
+// Gives the invoices in a range of turns their full room.
+fn Capacity.in_full(self, order: Order, first: Int, end: Int) -> Sites {
+  require 0 <= first, end <= order.amounts.size
+  claim @are_full(result, order)
+
+  Sites(
+    end - first,
+    :from(first),
+    site => full_room(order.amounts.room(first + site), @misstatement),
+  )
+}
+
+// Takes invoices from the largest down, until they have enough room.
+fn Capacity.largest(self, order: Order) -> Sites {
+  claim @are_full(result, order)
+
+  var end = 0, held = 0, last_amount = 0
+  while end < order.amounts.size {
+    amount = order.amounts.room(end)
+    if @is_enough(held, last_amount, amount) { break }
+    held += full_room(amount, @misstatement)
+    (end, last_amount) = (end + 1, amount)
   }
 
-  @amounts.size
+  @in_full(order, 0, end)
 }
 
-// Keeps all the room of the invoices in a range of turns.
-fn Limits.whole(self, first: Int, end: Int) -> Sites {
-  require 0 <= first, end <= @amounts.size
-  claim @are_whole(result)
-
-  Sites(end - first, :from(first), site => @at(first + site))
-}
-
-// Keeps the room of the smallest invoices, until there's as much as is wanted or the next is more
-// than twice the largest that's needed.
-fn Limits.smallest(self, wanted: Int) -> Sites {
-  claim @are_whole(result)
+// Takes invoices from the smallest up. They're needed until they hold the misstatement. It stops
+// when they have enough room, or when the next is more than twice the largest that was needed.
+fn Capacity.smallest(self, order: Order) -> Sites {
+  claim @are_full(result, order)
   claim every site in 0..result.size {
-    @amounts.rooms.get(result.turn_at(site)) is some(amount)
-      and not is_needlessly_large(amount, @amounts.rooms, @misstatement)
+    order.amounts.rooms.get(result.turn_at(site)) is some(amount)
+      and not is_needlessly_large(amount, order.amounts.rooms, @misstatement)
   }
 
-  (size, ceiling) = (@amounts.size, 2 * @largest_needed())
-  var first = size - @count_for(wanted, rank => size - 1 - rank)
-  while @amounts.room(first) > ceiling { first += 1 }
-
-  @whole(first, size)
-}
-
-// Counts up from the smallest invoice until they hold the misstatement, and returns the last
-// amount.
-fn Limits.largest_needed(self) -> Amount {
-  claim every amount in @amounts.rooms {
-    if amount <= 2 * result {
-      not is_needlessly_large(amount, @amounts.rooms, @misstatement)
+  var first = order.amounts.size, held = 0, last_amount = 0, largest_needed = 0
+  while first > 0 {
+    invariant if held < @misstatement { held == order.amounts.rooms[first..].sum() }
+    invariant every turn, amount in order.amounts.rooms {
+      if turn >= first or amount <= 2 * largest_needed {
+        not is_needlessly_large(amount, order.amounts.rooms, @misstatement)
+      }
     }
+
+    amount = order.amounts.room(first - 1)
+    if held < @misstatement { largest_needed = amount }
+    if @is_enough(held, last_amount, amount) or amount > 2 * largest_needed { break }
+    held += full_room(amount, @misstatement)
+    (first, last_amount) = (first - 1, amount)
   }
 
-  var held = 0
-  for turn in reverse 0..@amounts.size {
-    invariant held == @amounts.rooms[turn..].sum() and held < @misstatement
-
-    amount = @amounts.room(turn)
-    held += amount
-    if held >= @misstatement { return amount }
-  }
-
-  panic("the ledger holds the misstatement")
+  @in_full(order, first, order.amounts.size)
 }
 
-// Keeps the room of invoices from the ledger's end back, until there's as much as is wanted.
-fn Limits.last_in_ledger(self, book: Ledger, order: Order, wanted: Int) -> Sites {
-  proved require order.is_of(book.amounts), order.amounts.size == @amounts.size
-  claim @are_whole(result)
+// Takes invoices from the ledger's end back, until they have as much room as is wanted.
+fn Capacity.last_in_ledger(self, book: Ledger, order: Order) -> Sites {
+  proved require order.is_of(book.amounts)
+  claim @are_full(result, order)
 
-  var turns = List<Int>(), total = 0
+  var turns = List<Int>(), held = 0
   for invoice, amount in reverse book.amounts {
-    invariant every turn in turns { 0 <= turn < @amounts.size }
+    invariant every turn in turns { 0 <= turn < order.amounts.size }
 
-    if total >= wanted { break }
+    if held >= @wanted { break }
     turns.push(order.turn_of.get(invoice))
-    total += min(amount, @misstatement)
+    held += full_room(amount, @misstatement)
   }
 
   numbers.sort_ints(edit turns)
-  Sites(turns.size, :only(turns), site => @at(turns[site]))
+  Sites(turns.size, :only(turns), site => full_room(order.amounts.room(turns[site]), @misstatement))
 }
 
-// Keeps the same share of every invoice's room, rounded up to a cent.
-fn Limits.shares(self, wanted: Int, total: Int) -> Sites {
-  require 0 <= wanted <= total
-  claim ordering.fit(result, @amounts) and every room in result.rooms { room <= @misstatement }
-  claim @are_shares(result, wanted, total)
+// Gives every invoice its prorated room.
+fn Capacity.prorated(self, order: Order) -> Sites {
+  require 0 <= @wanted <= @total
+  claim order.has_room_for(result) and every room in result.rooms { room <= @misstatement }
+  claim @are_prorated(result, order)
 
-  Sites(@amounts.size, :from(0), turn => share_of(@at(turn), wanted, total))
+  Sites(order.amounts.size, :from(0), turn => @prorated_room(order.amounts.room(turn)))
 }
 
-// Whether no such share is over a quarter of its invoice, before it's rounded.
-pub fn many_small_is_slight(book: Ledger, misstatement: Cents) -> Bool {
-  (wanted, total) = room_for(book, misstatement)
-  book.amounts.all(amount => 4 * i128(min(amount, misstatement)) * wanted <= i128(amount) * total)
-}
-
-// Keeps a quarter of each invoice as far as its limit allows, or its share if that's more.
-fn Limits.quarters(self, wanted: Int, total: Int) -> Sites {
-  require 0 <= wanted <= total
+// Gives every invoice room for a quarter of it, or its prorated room if that's more.
+fn Capacity.quarters(self, order: Order) -> Sites {
+  require 0 <= @wanted <= @total
   claim every site, room in result.rooms {
-    @amounts.rooms.get(result.turn_at(site)) is some(amount)
+    order.amounts.rooms.get(result.turn_at(site)) is some(amount)
       and room <= amount
       and Pattern.padded.describes(amount, room, @misstatement)
   }
 
-  Sites(@amounts.size, :from(0), turn => {
-    quarter = min(@amounts.room(turn).ceil_div(4), @misstatement)
-    max(quarter, share_of(@at(turn), wanted, total))
+  Sites(order.amounts.size, :from(0), turn => {
+    amount = order.amounts.room(turn)
+    max(full_room(amount.ceil_div(4), @misstatement), @prorated_room(amount))
   })
-}
-
-inline fn share_of(room: Amount, wanted: Int, total: Int) -> Int {
-  claim if 0 <= wanted <= total { result <= room }
-  claim if total > 0 { (result - 1) * total < room * wanted <= result * total }
-
-  room.mul_div(wanted, total, :ceiling) else panic("a share fits")
 }

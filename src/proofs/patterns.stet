@@ -3,23 +3,23 @@ part of patterns
 
 import ../ordering
 
-proof fn shares_round_up(
+proof fn prorated_rooms_round_up(
+  capacity: Capacity,
   order: Order,
   amounts: [Amount],
-  shares: Sites,
-  misstatement: Amount,
-  wanted: Int,
-  total: Int,
+  prorated: Sites,
 ) {
-  require order.is_of(amounts), total > 0
-  require Limits { amounts: order.amounts, misstatement }.are_shares(shares, wanted, total)
+  spec (misstatement, total, wanted) = (capacity.misstatement, capacity.total, capacity.wanted)
+
+  require order.is_of(amounts), total > 0, capacity.are_prorated(prorated, order)
+
   claim if amounts.all(amount => 4 * min(amount, misstatement) * wanted <= amount * total) {
-    every site, room in shares.rooms { 4 * (room - 1) < order.amounts.rooms[site] }
+    every site, room in prorated.rooms { 4 * (room - 1) < order.amounts.rooms[site] }
   } else {
-    any site, room in shares.rooms { 4 * room > order.amounts.rooms[site] }
+    any site, room in prorated.rooms { 4 * room > order.amounts.rooms[site] }
   }
 
-  prove every site, room in shares.rooms {
+  prove every site, room in prorated.rooms {
     amount = order.amounts.rooms[site]
     amounts.has(amount)
       and if 4 * min(amount, misstatement) * wanted <= amount * total {
