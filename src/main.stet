@@ -8,11 +8,11 @@ import ./ledger { Ledger }
 import ./money
 import ./pieces
 import ./plans { Plan }
+import ./recommender
 import ./rehearsal { Setup }
 import ./report
 import ./sample
 import ./sheet
-import ./verdict
 
 type Tolerable = money.Written where 0 < it.cents, "has to be above 0"
 type NotNegative = money.Written where 0 <= it.cents, "can't be negative"
@@ -128,7 +128,7 @@ fn run(options: Options) -> u8 {
   }
 
   // A plan is recommended from the rehearsal's own counts, and by the limits that were asked for.
-  claim before verdict.recommend(scores, trials, limits) {
+  claim before recommender.recommend(scores, trials, limits) {
     any rehearsal.run(_, _, setup) returned results {
       scores == results.scores
         and trials == setup.trials
@@ -141,11 +141,11 @@ fn run(options: Options) -> u8 {
   // The report names that plan, and the sample is drawn with it, from the ledger that was
   // rehearsed.
   claim before report.recommendation(score, _) {
-    any verdict.recommend(scores, _, _) returned some(best) { scores.get(best) == score }
+    any recommender.recommend(scores, _, _) returned some(best) { scores.get(best) == score }
   }
 
   claim before sample.draw(amounts, interval, _) {
-    (any verdict.recommend(scores, _, _) returned some(best) {
+    (any recommender.recommend(scores, _, _) returned some(best) {
       scores.get(best) is some(score) and score.plan.interval == interval
     }) and any rehearsal.run(book, _, _) returned _ { book.amounts == amounts }
   }
@@ -189,7 +189,7 @@ fn run(options: Options) -> u8 {
   // There's no verdict unless they match, and it's reached with the recommended plan.
   claim before judgment.judge(plan, invoices, _) {
     (any findings.match_sample(_, _, _) returned matched { matched == invoices })
-      and any verdict.recommend(scores, _, _) returned some(best) {
+      and any recommender.recommend(scores, _, _) returned some(best) {
         scores.get(best) is some(score) and score.plan == plan
       }
   }
@@ -219,7 +219,7 @@ fn run(options: Options) -> u8 {
   claim if fails Failure.bad_input(_) { io.write_stdout never called }
 
   claim rehearsal.run.calls.size <= 1
-  claim verdict.recommend.calls.size <= 1
+  claim recommender.recommend.calls.size <= 1
   claim sample.draw.calls.size <= 1
   claim if succeeds { (result == 0 or result == 4) == (sample.draw called) }
 
@@ -232,7 +232,7 @@ fn run(options: Options) -> u8 {
   candidates = load(options.plans, plans.parse)
   setup = setup_for(options, book)
   found = if options.findings is some(file) { load(file, findings.parse) } else { [] }
-  limits = verdict.Limits {
+  limits = recommender.RateLimits {
     misses: options.max_miss.units,
     false_alarms: options.max_false_alarms.units,
   }
@@ -243,7 +243,7 @@ fn run(options: Options) -> u8 {
 
   results = rehearsal.run(book, candidates, setup)
   unprinted.add(report.figures(book, results, setup, limits))
-  best = verdict.recommend(results.scores, setup.trials, limits) else {
+  best = recommender.recommend(results.scores, setup.trials, limits) else {
     print(unprinted + report.no_recommendation(results.scores, setup.trials, limits))
     return 1
   }

@@ -8,8 +8,8 @@ import ./ledger { Ledger }
 import ./money { Cents }
 import ./patterns { Pattern }
 import ./plans { Plan }
+import ./recommender { RateLimits, Rate }
 import ./rehearsal { ByPattern, Results, Score, Setup, Trials }
-import ./verdict { Limits, Rate }
 
 pub type Percent = Decimal(2)
 type Average = Decimal(1)
@@ -28,7 +28,7 @@ pub fn heading(book: Ledger, setup: Setup) -> Text {
   text
 }
 
-pub fn figures(book: Ledger, results: Results, setup: Setup, limits: Limits) -> Text {
+pub fn figures(book: Ledger, results: Results, setup: Setup, limits: RateLimits) -> Text {
   (tolerable, harmless) = (money.with_commas(setup.tolerable), money.with_commas(setup.harmless))
   [
     "\nError patterns",
@@ -50,8 +50,8 @@ pub fn recommendation(score: Score, trials: Trials) -> Text {
   "Recommended: {name}, with at worst {misses} misses and {false_alarms} false alarms\n"
 }
 
-pub fn no_recommendation(scores: [Score], trials: Trials, limits: Limits) -> Text {
-  standings = scores.map(score => verdict.standing(score, trials, limits))
+pub fn no_recommendation(scores: [Score], trials: Trials, limits: RateLimits) -> Text {
+  standings = scores.map(score => recommender.standing(score, trials, limits))
   advice = if standings.has(:unsure) {
     "More --trials may settle one that's too close to call."
   } else if standings.has(:alarming) {
@@ -238,7 +238,7 @@ fn rate_table(scores: [Score], trials: Trials, counts: fn(Score) -> ByPattern) -
   unicode.format_table(rows, alignments)
 }
 
-fn plan_table(scores: [Score], trials: Trials, limits: Limits) -> Text {
+fn plan_table(scores: [Score], trials: Trials, limits: RateLimits) -> Text {
   var rows: List<List<Text>> = [["plan", "interval", "accept up to", "average", "most", "standing"]]
   for score in scores {
     rows.push([
@@ -247,7 +247,7 @@ fn plan_table(scores: [Score], trials: Trials, limits: Limits) -> Text {
       money.with_commas(score.plan.accept_up_to),
       average(score.invoices_checked, trials),
       score.largest_sample.with_commas(),
-      verdict.standing(score, trials, limits).label,
+      recommender.standing(score, trials, limits).label,
     ])
   }
 
@@ -260,7 +260,7 @@ fn rate(count: Int, trials: Trials) -> Text {
   "{percent}%"
 }
 
-fn limits_text(limits: Limits) -> Text {
+fn limits_text(limits: RateLimits) -> Text {
   var text = "a miss-rate limit of {percent_text(limits.misses)}"
   if limits.false_alarms < 10_000 {
     text.add(", and {percent_text(limits.false_alarms)} for false alarms")

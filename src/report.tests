@@ -19,7 +19,7 @@ fn cells_after(text: Str, heading: Str, rows: Size) -> List<Text> {
 test "each figure is printed under its own heading" {
   results = Results { scores: [score], wrong_invoices: [100, 200, 300, 400, 500, 600] }
   setup = Setup { tolerable: 900, harmless: 90, trials: 1000, seed: 1 }
-  text = figures(inputs.ledger_of([900]), results, setup, Limits { misses: 500 })
+  text = figures(inputs.ledger_of([900]), results, setup, RateLimits { misses: 500 })
   expect cells_after(text, "Error patterns", 6).map(row => row.words().list()[..2].join(" ")) == [
     "few-large 0.1", "scattered 0.2", "cut-off 0.3", "padded 0.4", "under-radar 0.5",
     "many-small 0.6",
@@ -38,7 +38,8 @@ const not_slight = "not slight here: an invoice can be false by over a quarter"
 
 fn many_small_description(amounts: [Amount], tolerable: Amount) -> Text {
   setup = Setup { tolerable, harmless: 0, trials: 1, seed: 1 }
-  text = figures(inputs.ledger_of(amounts), Results { scores: [] }, setup, Limits { misses: 500 })
+  text =
+    figures(inputs.ledger_of(amounts), Results { scores: [] }, setup, RateLimits { misses: 500 })
   cells_after(text, "Error patterns", 6)[Int(Pattern.many_small)].trim_prefix("many-small 0.0 ")
 }
 

@@ -1,7 +1,7 @@
 import ./patterns { Pattern }
 import ./plans { Plan }
 
-const five_percent = Limits { misses: 500 }
+const five_percent = RateLimits { misses: 500 }
 
 // A plan that only misses under one pattern.
 fn score_of(
@@ -45,11 +45,12 @@ test "a tie goes to fewer false alarms, and then to the first" {
 }
 
 test "the most trials don't overflow" {
-  expect standing(score_of(0), 1_000_000_000_000, Limits { misses: each(1, 5000, 9999) }) == :meets
+  expect standing(score_of(0), 1_000_000_000_000, RateLimits { misses: each(1, 5000, 9999) })
+    == :meets
 }
 
 test "a limit on false alarms passes over a cheaper plan, and never excuses misses" {
-  limits = Limits { misses: 500, false_alarms: 2000 }
+  limits = RateLimits { misses: 500, false_alarms: 2000 }
   scores = [score_of(0, 10, 2001), score_of(0, 30, 2000), score_of(501, 20, 0)]
   expect scores.map(score => standing(score, 10_000, limits)) == [:alarming, :meets, :exceeds]
   expect recommend(scores, 10_000, limits) == 1

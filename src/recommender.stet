@@ -6,7 +6,7 @@ pub type Rate = Int where 0 <= it <= 10_000
 pub type MissLimit = Int where 0 < it < 10_000
 
 // The highest acceptable rates, under any one pattern.
-pub data Limits { misses: MissLimit, false_alarms: Rate = 10_000 }
+pub data RateLimits { misses: MissLimit, false_alarms: Rate = 10_000 }
 
 pub table Standing | label: Str {
   meets            | "meets the limit"
@@ -22,12 +22,12 @@ spec fn is_clearly_within(misses: Int, trials: Int, limit: Int) -> Bool {
   margin >= 0 and margin * margin >= 4 * trials * limit * (10_000 - limit)
 }
 
-spec fn passes(score: Score, trials: Int, limits: Limits) -> Bool {
+spec fn passes(score: Score, trials: Int, limits: RateLimits) -> Bool {
   (every misses in score.misses { is_clearly_within(misses, trials, limits.misses) })
     and every alarms in score.false_alarms { alarms * 10_000 <= limits.false_alarms * trials }
 }
 
-pub fn standing(score: Score, trials: Trials, limits: Limits) -> Standing {
+pub fn standing(score: Score, trials: Trials, limits: RateLimits) -> Standing {
   claim (result == :meets) == passes(score, trials, limits)
   claim (result == :exceeds)
     == any misses in score.misses { misses * 10_000 > limits.misses * trials }
@@ -47,7 +47,7 @@ pub fn standing(score: Score, trials: Trials, limits: Limits) -> Standing {
 
 // Returns the position of the plan that checks the fewest invoices, of those that meet the limits.
 // A tie goes to the one with the fewest false alarms at worst, and then to the first.
-pub fn recommend(scores: [Score], trials: Trials, limits: Limits) -> Int? {
+pub fn recommend(scores: [Score], trials: Trials, limits: RateLimits) -> Int? {
   // A recommended plan missed no more often than the limit, under any pattern.
   claim if result is some(best) {
     0 <= best < scores.size
