@@ -19,7 +19,7 @@ pub type Planter {
   pub readonly done: Int = 0,  // how many of them have been planted
   pub readonly whole: Cents,   // the room in the others
   left: Row,                   // the cents still to be planted, before the gauge's are taken off
-  // What was left before the last site that an audit asked about.
+  // What was left before the last site that a checker asked about.
   left_before: Row = [0; lanes.width],
   error_counts: Row = [0; lanes.width],
   open_down_to: Int = Int.max_value(),

@@ -3,7 +3,7 @@ part figures, proofs/rehearsal
 
 import parallel
 import random
-import ./audit { Audit, Planted }
+import ./checker { Checker, Planted }
 import ./draws { Draws, Seed, block_size }
 import ./lanes { Row }
 import ./ledger { Ledger }
@@ -52,7 +52,7 @@ data Stage {
 }
 
 // A batch's ledgers for one pattern and misstatement.
-data Act { errors: Planter, audit: Audit, is_sound: Bool }
+data Act { errors: Planter, checker: Checker, is_sound: Bool }
 
 // How many trials are sorted into batches at a time.
 const wave_size = 256 * lanes.width
@@ -249,7 +249,7 @@ fn walk_for(interval: Amount, seed: u64, trials: [Int]) -> Walk {
 
 // Each pattern's misstated ledgers are in the first acts, and its sound ones in the rest.
 fn score_of(plan: Int, samples: Samples, acts: [Act], used: Int) -> Score {
-  proved require 0 <= used <= lanes.width, every act in acts { act.audit.is_final() }
+  proved require 0 <= used <= lanes.width, every act in acts { act.checker.is_final() }
   claim result.adds_lanes(plan, samples, acts, used)
 
   sizes = samples.sizes[plan][..used]
@@ -262,14 +262,14 @@ fn score_of(plan: Int, samples: Samples, acts: [Act], used: Int) -> Score {
   for pattern in 0..Pattern.all.size {
     invariant every done in 0..pattern { score.adds_answers(plan, done, acts, used) }
 
-    score.misses[pattern] = acts[pattern].audit.accepted(plan)
-    score.false_alarms[pattern] = used - acts[Pattern.all.size + pattern].audit.accepted(plan)
+    score.misses[pattern] = acts[pattern].checker.accepted(plan)
+    score.false_alarms[pattern] = used - acts[Pattern.all.size + pattern].checker.accepted(plan)
   }
 
   score
 }
 
-// Plants and audits every pattern in step.
+// Plants and checks every pattern in step.
 fn play(edit acts: [Act], seeds: Seeds, order: Order) {
   proved require every act in acts { act.is_at(seeds, 0) }
   claim every at, act in acts { act.has_ended(seeds) and act.is_same((old acts)[at]) }
@@ -289,11 +289,11 @@ fn play(edit acts: [Act], seeds: Seeds, order: Order) {
   }
 }
 
-// Whether it has been planted and audited up to this site, or is over.
+// Whether it has been planted and checked up to this site, or is over.
 spec fn Act.is_at(self, seeds: Seeds, site: Int) -> Bool {
-  @audit.planted.seeds == seeds
-    and @audit.follows(@errors)
-    and @audit.is_at(@errors.done)
+  @checker.planted.seeds == seeds
+    and @checker.follows(@errors)
+    and @checker.is_at(@errors.done)
     and (@is_over() or @errors.done == site)
 }
 
@@ -307,12 +307,12 @@ fn Act.new(
 ) -> Act {
   proved require samples.order.has_room_for(sites)
   claim result.is_at(seeds, 0) and result.is_sound == is_sound
-  claim identical(result.audit.samples, samples)
-  claim identical(result.audit.planted, Planted { sites, misstatement, seeds, used })
+  claim identical(result.checker.samples, samples)
+  claim identical(result.checker.planted, Planted { sites, misstatement, seeds, used })
 
   errors = Planter(sites, misstatement)
-  audit = Audit(samples, errors, used, seeds)
-  Act { errors, audit, is_sound }
+  checker = Checker(samples, errors, used, seeds)
+  Act { errors, checker, is_sound }
 }
 
 inline fn Act.play_block(edit self, edit draws: Draws) {
@@ -322,12 +322,12 @@ inline fn Act.play_block(edit self, edit draws: Draws) {
 
   if @is_over() { return }
 
-  @audit.check_block(edit @errors, edit draws)
-  if @is_sound { @audit.look_ahead(@errors) }
+  @checker.check_block(edit @errors, edit draws)
+  if @is_sound { @checker.look_ahead(@errors) }
 }
 
 // A misstated ledger is planted to the end, since the report counts its errors.
-fn Act.is_over(self) -> Bool { @errors.is_done() or (@is_sound and @audit.is_done()) }
+fn Act.is_over(self) -> Bool { @errors.is_done() or (@is_sound and @checker.is_done()) }
 
 fn Results.new(candidates: [Plan]) -> Results {
   claim every stage: Stage {

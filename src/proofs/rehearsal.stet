@@ -136,8 +136,8 @@ spec fn Stage.casts(self, act: Act, at: Int, samples: Samples, seeds: Seeds, use
   is_sound = at >= Pattern.all.size
   errors = @scene(if is_sound { at - Pattern.all.size } else { at }).ledger(0, is_sound).errors
   act.is_sound == is_sound
-    and identical(act.audit.samples, samples)
-    and identical(act.audit.planted, Planted {
+    and identical(act.checker.samples, samples)
+    and identical(act.checker.planted, Planted {
       sites: errors.sites,
       misstatement: errors.misstatement,
       seeds,
@@ -147,19 +147,19 @@ spec fn Stage.casts(self, act: Act, at: Int, samples: Samples, seeds: Seeds, use
 
 spec fn Act.is_same(self, other: Act) -> Bool {
   @is_sound == other.is_sound
-    and identical(@audit.samples, other.audit.samples)
-    and identical(@audit.planted, other.audit.planted)
+    and identical(@checker.samples, other.checker.samples)
+    and identical(@checker.planted, other.checker.planted)
 }
 
 spec fn Act.has_ended(self, seeds: Seeds) -> Bool {
-  @audit.planted.seeds == seeds
-    and @audit.follows(@errors)
-    and @audit.is_final()
+  @checker.planted.seeds == seeds
+    and @checker.follows(@errors)
+    and @checker.is_final()
     and (@is_sound or @errors.done == @errors.sites.size)
 }
 
 spec fn Act.accepts(self, plan: Int, lane: Int) -> Bool {
-  lane < @audit.planted.used and audit.accepts(@audit.samples, @audit.planted, plan, lane)
+  lane < @checker.planted.used and checker.accepts(@checker.samples, @checker.planted, plan, lane)
 }
 
 spec fn Act.accepting(self, plan: Int) -> Int {
@@ -215,7 +215,7 @@ proof fn lanes_are_trials(
   trials: [Int],
   end: Int,
 ) {
-  require end >= 0, act.audit.planted.used == trials.size
+  require end >= 0, act.checker.planted.used == trials.size
   require every lane, trial in trials {
     act.accepts(plan, lane) == scene.is_accepted(candidate, trial, act.is_sound)
   }
@@ -258,11 +258,11 @@ proof fn lanes_count_answers(
   claim trials.size - act.accepting(plan)
     == trials.count(trial => not scene.is_accepted(candidate, trial, is_sound))
 
-  planted = act.audit.planted
+  planted = act.checker.planted
   prove every lane, trial in trials {
-    audit.accepts(samples, planted, plan, lane) == scene.is_accepted(candidate, trial, is_sound)
+    checker.accepts(samples, planted, plan, lane) == scene.is_accepted(candidate, trial, is_sound)
   } by {
-    audit.accepts_plainly(samples, planted, stage.route.amounts, plan, lane)
+    checker.accepts_plainly(samples, planted, stage.route.amounts, plan, lane)
   }
 
   lanes_are_trials(act, plan, scene, candidate, trials, lanes.width)

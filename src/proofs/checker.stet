@@ -1,5 +1,5 @@
-// Why an audit's answers are those of checking every selected invoice, however early it ends.
-part of audit
+// Why a checker's answers are those of checking every selected invoice, however early it ends.
+part of checker
 
 // What a lane projects from its error at this turn, if it checks that invoice.
 spec fn found(samples: Samples, planted: Planted, plan: Int, lane: Int, turn: Int) -> Int {
@@ -29,7 +29,7 @@ spec fn Planted.fits(self, samples: Samples) -> Bool {
   samples.order.has_room_for(@sites) and 0 <= @misstatement <= @sites.total
 }
 
-spec fn Audit.is_right(self) -> Bool {
+spec fn Checker.is_right(self) -> Bool {
   @planted.fits(@samples)
     and 0 <= @visited <= @samples.visits().size
     and @accepting.size == @samples.candidates.size
@@ -69,24 +69,30 @@ spec fn answer_is_right(
     and (visited == samples.visits().size or projected == so_far)
 }
 
-spec fn Audit.is_checking(self, visit: Visit, lane: Int) -> Bool {
+spec fn Checker.is_checking(self, visit: Visit, lane: Int) -> Bool {
   checks(@samples, visit, visit.plan, lane)
     and @accepting.get(visit.plan) is some(mask)
     and mask.has(lane)
 }
 
-spec fn Audit.finds_error(self, visit: Visit, lane: Int) -> Bool {
+spec fn Checker.finds_error(self, visit: Visit, lane: Int) -> Bool {
   @is_checking(visit, lane) and @planted.errors(lane).at(visit.turn) != 0
 }
 
-spec fn Audit.is_unchanged(self, plan: Int, lane: Int, projected: Int, is_accepting: Bool) -> Bool {
+spec fn Checker.is_unchanged(
+  self,
+  plan: Int,
+  lane: Int,
+  projected: Int,
+  is_accepting: Bool,
+) -> Bool {
   0 <= plan < min(@accepting.size, @projected.size)
     and 0 <= lane < lanes.width
     and projected == @projected[plan][lane]
     and is_accepting == @accepting[plan].has(lane)
 }
 
-spec fn Audit.has_projected(
+spec fn Checker.has_projected(
   self,
   visit: Visit,
   lane: Int,
@@ -170,7 +176,7 @@ proof fn projection_grows(
   }
 }
 
-proof fn one_more_visit(before: Audit, after: Audit, visit: Visit) {
+proof fn one_more_visit(before: Checker, after: Checker, visit: Visit) {
   spec samples = before.samples
   spec planted = before.planted
 
@@ -274,31 +280,31 @@ proof fn one_more_bound(
 }
 
 // The visits after the last site find nothing.
-proof fn nothing_more(audit: Audit, plan: Int, lane: Int, to: Int) {
-  spec samples = audit.samples
-  spec planted = audit.planted
+proof fn nothing_more(checker: Checker, plan: Int, lane: Int, to: Int) {
+  spec samples = checker.samples
+  spec planted = checker.planted
 
-  require audit.is_final(), audit.visited <= to <= samples.visits().size
+  require checker.is_final(), checker.visited <= to <= samples.visits().size
   require 0 <= plan < samples.candidates.size, 0 <= lane < lanes.width
-  decreases to - audit.visited
+  decreases to - checker.visited
 
   claim projection(samples, planted, plan, lane, to)
-    == projection(samples, planted, plan, lane, audit.visited)
+    == projection(samples, planted, plan, lane, checker.visited)
 
-  if to > audit.visited {
-    nothing_more(audit, plan, lane, to - 1)
+  if to > checker.visited {
+    nothing_more(checker, plan, lane, to - 1)
     turn = samples.visits()[to - 1].turn
     no_site_no_error(planted, turn)
   }
 }
 
-proof fn answers_are_final(audit: Audit, plan: Int) {
-  require audit.is_final(), 0 <= plan < audit.accepting.size
+proof fn answers_are_final(checker: Checker, plan: Int) {
+  require checker.is_final(), 0 <= plan < checker.accepting.size
   claim every lane in 0..lanes.width {
-    audit.accepting[plan].has(lane)
-      == (lane < audit.planted.used and accepts(audit.samples, audit.planted, plan, lane))
+    checker.accepting[plan].has(lane)
+      == (lane < checker.planted.used and accepts(checker.samples, checker.planted, plan, lane))
   } by {
-    nothing_more(audit, plan, lane, audit.samples.visits().size)
+    nothing_more(checker, plan, lane, checker.samples.visits().size)
   }
 }
 

@@ -1,5 +1,5 @@
 // Checks the invoices that each lane selects under each plan, and says which lanes accept.
-part proofs/audit
+part proofs/checker
 
 import cpu/simd512
 import ./draws { Draws, block_size }
@@ -21,7 +21,7 @@ pub spec fn Planted.errors(self, lane: Int) -> Errors {
 }
 
 // How the samples judge one set of planted errors.
-pub type Audit {
+pub type Checker {
   pub readonly samples: read Samples,
   visited: Int = 0,
   // For each plan, the lanes that would accept so far, and what they've projected. More errors
@@ -34,7 +34,7 @@ pub type Audit {
 }
 
 // Whether this planter is planting its errors, and every lane's answer is right so far.
-pub spec fn Audit.follows(self, errors: Planter) -> Bool {
+pub spec fn Checker.follows(self, errors: Planter) -> Bool {
   errors.follows(@planted.seeds)
     and identical(errors.sites, @planted.sites)
     and errors.misstatement == @planted.misstatement
@@ -42,7 +42,7 @@ pub spec fn Audit.follows(self, errors: Planter) -> Bool {
 }
 
 // Whether the visits that are still to be checked all come after the sites before this one.
-pub spec fn Audit.is_at(self, site: Int) -> Bool {
+pub spec fn Checker.is_at(self, site: Int) -> Bool {
   if @samples.visits().get(@visited) is some(visit) { @planted.sites.starts_by(site, visit.turn) }
 }
 
@@ -70,7 +70,12 @@ pub proof fn accepts_plainly(
   projects_selection(samples, planted, amounts, plan, lane)
 }
 
-pub fn Audit.new(samples: Samples, errors: Planter, used: Int, seeds: ProofOnly<Seeds>) -> Audit {
+pub fn Checker.new(
+  samples: Samples,
+  errors: Planter,
+  used: Int,
+  seeds: ProofOnly<Seeds>,
+) -> Checker {
   from samples
   proved require errors.follows(seeds), samples.order.has_room_for(errors.sites)
   claim result.follows(errors) and result.is_at(0) and identical(result.samples, samples)
@@ -81,7 +86,7 @@ pub fn Audit.new(samples: Samples, errors: Planter, used: Int, seeds: ProofOnly<
     used,
   })
 
-  Audit {
+  Checker {
     samples,
     accepting: List.filled(samples.candidates.size, Mask.of(lane => lane < used)),
     projected: List.filled(samples.candidates.size, [0; lanes.width]),
@@ -92,7 +97,7 @@ pub fn Audit.new(samples: Samples, errors: Planter, used: Int, seeds: ProofOnly<
 }
 
 // Plants the block that has been drawn, and checks the invoices in it that were selected.
-pub simd fn Audit.check_block(edit self, edit errors: Planter, edit draws: Draws) {
+pub simd fn Checker.check_block(edit self, edit errors: Planter, edit draws: Draws) {
   proved require @follows(errors), @is_at(errors.done), draws.seeds == @planted.seeds
   proved require errors.done == draws.first < errors.sites.size
   claim draws.first == old draws.first and draws.seeds == old draws.seeds
@@ -134,7 +139,7 @@ pub simd fn Audit.check_block(edit self, edit errors: Planter, edit draws: Draws
 }
 
 // Goes past a visit where no lane that still accepts finds an error.
-inline fn Audit.pass_over(edit self, visit: ProofOnly<Visit>) {
+inline fn Checker.pass_over(edit self, visit: ProofOnly<Visit>) {
   proved require @is_right(), @samples.visits().get(@visited) == visit
   proved require every lane in 0..lanes.width { not @finds_error(visit, lane) }
   claim @is_right() and @visited == old @visited + 1
@@ -143,7 +148,7 @@ inline fn Audit.pass_over(edit self, visit: ProofOnly<Visit>) {
 }
 
 // Adds what these lanes find in an invoice to their projections.
-inline fn Audit.project(
+inline fn Checker.project(
   edit self,
   visit: Visit,
   suspects: Mask,
@@ -195,7 +200,7 @@ inline fn Audit.project(
 }
 
 // Every early end goes through here, so none can be too soon.
-inline fn Audit.end_early(edit self) {
+inline fn Checker.end_early(edit self) {
   proved require @is_right()
   proved require every plan, mask in @accepting {
     every lane in 0..lanes.width {
@@ -208,9 +213,9 @@ inline fn Audit.end_early(edit self) {
   @visited = @samples.visit_count()
 }
 
-// Ends the audit if every lane that would accept so far still would, even if each invoice that it
-// has yet to check were as wrong as it can be. Call it between blocks.
-pub fn Audit.look_ahead(edit self, errors: Planter) {
+// Ends the checking if every lane that would accept so far still would, even if each invoice that
+// it has yet to check were as wrong as it can be. Call it between blocks.
+pub fn Checker.look_ahead(edit self, errors: Planter) {
   proved require @follows(errors)
   claim @follows(errors) and (@visited == old @visited or @is_done())
 
@@ -240,7 +245,7 @@ pub fn Audit.look_ahead(edit self, errors: Planter) {
 }
 
 // For each plan, the most that each lane could yet project.
-fn Audit.worst_to_come(self, sites: Sites) -> List<Tally> {
+fn Checker.worst_to_come(self, sites: Sites) -> List<Tally> {
   proved require @is_right(), identical(sites, @planted.sites)
   claim are_bounds(result, @samples, @planted, @visited, @samples.visits().size)
 
@@ -268,7 +273,7 @@ fn Audit.worst_to_come(self, sites: Sites) -> List<Tally> {
 }
 
 // Whether each lane that accepts under this plan could project so much more, and still accept.
-fn Audit.could_add(self, plan: Int, more: Row) -> Bool {
+fn Checker.could_add(self, plan: Int, more: Row) -> Bool {
   claim if result {
     every lane in 0..lanes.width {
       if @accepting.get(plan) is some(mask) and mask.has(lane) {
@@ -288,16 +293,16 @@ fn Audit.could_add(self, plan: Int, more: Row) -> Bool {
 }
 
 // Whether the rest of the errors can make no difference to any lane's answer.
-pub fn Audit.is_done(self) -> Bool { @visited == @samples.visit_count() }
+pub fn Checker.is_done(self) -> Bool { @visited == @samples.visit_count() }
 
 // Whether it has nothing more to find: it's done, or every site has been planted and checked.
-pub spec fn Audit.is_final(self) -> Bool {
+pub spec fn Checker.is_final(self) -> Bool {
   @is_right() and (@is_done() or @is_at(@planted.sites.size))
 }
 
 // Returns how many lanes accept the ledger under this plan.
-pub fn Audit.accepted(self, plan: Int) -> Int {
-  // However early the audit ended, the count is that of planting and checking everything.
+pub fn Checker.accepted(self, plan: Int) -> Int {
+  // However early the checking ended, the count is that of planting and checking everything.
   claim if @is_final() {
     result == range_list(0, lanes.width)
       .count(lane => lane < @planted.used and accepts(@samples, @planted, plan, lane))
