@@ -172,10 +172,10 @@ inline fn Checker.project(
   (plan, amount) = (@samples.candidates[visit.plan], @samples.order.amounts.room(visit.turn))
 
   // Nearly all the lanes that have an error here have the same one.
-  var last_error = 0, share = 0, rest = suspects, accepting = @accepting[visit.plan]
+  var last_error = 0, last_projection = 0, rest = suspects, accepting = @accepting[visit.plan]
   edit projected = @projected[visit.plan]
   loop {
-    invariant share == plan.share(amount, last_error)
+    invariant last_projection == plan.projection_of(amount, last_error)
     invariant @projected == before.projected.with_item_at(visit.plan, projected)
     invariant every lane in 0..lanes.width {
       (suspects.has(lane) or not rest.has(lane))
@@ -188,8 +188,11 @@ inline fn Checker.project(
 
     lane = rest.pop() else break
     error = errors.error(draws, site, lane)
-    if error != last_error { (last_error, share) = (error, plan.project(amount, error)) }
-    projected[lane] += share
+    if error != last_error {
+      (last_error, last_projection) = (error, plan.project(amount, error))
+    }
+
+    projected[lane] += last_projection
     accepting.remove_if(lane, not plan.accepts(projected[lane]))
   }
 

@@ -70,7 +70,7 @@ spec fn beyond(trivial: Int, difference: Int) -> Int {
 // ones too, or the miss rate wouldn't hold.
 pub fn judge(plan: Plan, invoices: [Audited], trivial: Trivial) -> Judgment {
   claim result.projected_with_trivial
-    == invoices.sum(invoice => plan.share(invoice.amount, overstatement(invoice)))
+    == invoices.sum(invoice => plan.projection_of(invoice.amount, overstatement(invoice)))
   claim result.is_accepted == (result.projected_with_trivial <= plan.accept_up_to)
 
   // A ledger is never accepted if more than the plan's limit was actually found to be overstated.
@@ -83,7 +83,7 @@ pub fn judge(plan: Plan, invoices: [Audited], trivial: Trivial) -> Judgment {
   claim result.understated
     == invoices.sum(invoice => beyond(trivial, invoice.audited - invoice.amount))
   claim result.projected == invoices.sum(
-    invoice => plan.share(invoice.amount, beyond(trivial, invoice.amount - invoice.audited))
+    invoice => plan.projection_of(invoice.amount, beyond(trivial, invoice.amount - invoice.audited))
   )
 
   carried = invoices.filter(invoice => is_carried_forward(invoice, trivial))

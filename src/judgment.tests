@@ -51,13 +51,13 @@ test "the projection is what counting up by hand gives" (
   selected = sample.draw(rows.map(row => Amount(row.0)), interval, 0)
   invoices = selected.map(invoice => audited(rows[invoice].0, rows[invoice].1 - 1))
   by_hand = invoices.sum(invoice => {
-    var share = 0
-    while share * invoice.amount
+    var cents = 0
+    while cents * invoice.amount
         < (invoice.amount - invoice.audited) * max(interval, invoice.amount) {
-      share += 1
+      cents += 1
     }
 
-    share
+    cents
   })
 
   judgment = judge(plan, invoices, 0)

@@ -40,7 +40,7 @@ pub spec fn Misstated.error_in(self, invoice: Int) -> Int {
 // Whether the plan accepts this ledger, going by the real draw's sample from this start.
 pub spec fn Misstated.is_accepted(self, plan: Plan, start: Int) -> Bool {
   selected = sample.selection(@amounts, plan.interval, start, @amounts.size)
-  selected.sum(invoice => plan.share(@amounts.get(invoice) else 1, @error_in(invoice)))
+  selected.sum(invoice => plan.projection_of(@amounts.get(invoice) else 1, @error_in(invoice)))
     <= plan.accept_up_to
 }
 

@@ -45,7 +45,7 @@ pub fn sites(pattern: Pattern, book: Ledger, order: Order, misstatement: Cents) 
     :scattered => whole
     :cut_off => first_by_rank(whole, wanted, invoice => -invoice)
     :padded => {
-      var padding = shares(whole, wanted)
+      var padding = prorated(whole, wanted)
       for invoice, amount in book.amounts {
         padding[invoice] = max(padding[invoice], min(amount.ceil_div(4), misstatement))
       }
@@ -61,7 +61,7 @@ pub fn sites(pattern: Pattern, book: Ledger, order: Order, misstatement: Cents) 
 
       smallest
     }
-    :many_small => shares(whole, wanted)
+    :many_small => prorated(whole, wanted)
   }
 
   var found = List<Site>(), rest: Int = rooms.sum()
@@ -102,8 +102,8 @@ fn first_by_rank(whole: [Cents], wanted: Int, rank: fn(Int) -> Int) -> List<Cent
   rooms
 }
 
-// Keeps the same share of every invoice's room, rounded up to a cent.
-fn shares(whole: [Cents], wanted: Int) -> List<Cents> {
+// Keeps the same proportion of every invoice's room, rounded up to a cent.
+fn prorated(whole: [Cents], wanted: Int) -> List<Cents> {
   if wanted == 0 { return List.filled(whole.size, Cents(0)) }
 
   total: Int = whole.sum()

@@ -4,15 +4,16 @@ import ./sheet { Invalid }
 
 pub data Plan { name: Text, interval: Amount, accept_up_to: Cents }
 
-pub spec fn Plan.share(self, amount: Amount, error: Int) -> Int {
+// What `project` has to return.
+pub spec fn Plan.projection_of(self, amount: Amount, error: Int) -> Int {
   (error * max(@interval, amount)).ceil_div(amount)
 }
 
 // A larger error never counts for less.
 pub proof fn shares_grow(plan: Plan, amount: Amount, error: Int, larger: Int) {
   require 0 <= error <= larger
-  claim plan.share(amount, 0) == 0
-  claim 0 <= plan.share(amount, error) <= plan.share(amount, larger)
+  claim plan.projection_of(amount, 0) == 0
+  claim 0 <= plan.projection_of(amount, error) <= plan.projection_of(amount, larger)
 }
 
 // Returns how much misstatement an error in a selected invoice stands for. A large invoice is
@@ -20,7 +21,7 @@ pub proof fn shares_grow(plan: Plan, amount: Amount, error: Int, larger: Int) {
 // is taken to be wrong in the same proportion.
 pub fn Plan.project(self, amount: Amount, error: Cents) -> Cents {
   require error <= amount
-  claim result == @share(amount, error)
+  claim result == @projection_of(amount, error)
   claim if amount >= @interval { result == error }
   claim if amount < @interval { (result - 1) * amount < error * @interval <= result * amount }
 
@@ -29,7 +30,7 @@ pub fn Plan.project(self, amount: Amount, error: Cents) -> Cents {
   claim if error == 0 { result == 0 }
 
   if amount >= @interval { return error }
-  @interval.mul_div(error, amount, :ceiling) else panic("a share of the interval fits")
+  @interval.mul_div(error, amount, :ceiling) else panic("a projection is at most the interval")
 }
 
 pub fn Plan.accepts(self, projected: Int) -> Bool { projected <= @accept_up_to }

@@ -325,19 +325,19 @@ inline fn Gauge.spend(
 
 // This can't wrap, since a level is below 7/8 of its range, and rises by at most a 15th.
 inline fn ceiling_of(level: u16, rise: u16, fine_bits: FineBits, lowest: u16) -> u16 {
-  highest = level +% share(level, rise) +% 2
+  highest = level +% parts_of(level, rise) +% 2
   max((highest >> fine_bits) +% 1, lowest)
 }
 
 // A draw's top bits can be 1 more than its top.
 inline fn floor_of(level: u16, rise: u16, fine_bits: FineBits) -> u16 {
-  (level.saturating_sub(share(level, rise) +% 1) >> fine_bits).saturating_sub(1)
+  (level.saturating_sub(parts_of(level, rise) +% 1) >> fine_bits).saturating_sub(1)
 }
 
 inline fn to_short(number: F32) -> u16 { u16(number.to_int_clamped(0, 0xffff)) }
 
 // Returns so many 65,536ths of a level, rounded down.
-inline fn share(level: u16, parts: u16) -> u16 { u16((u32(level) * u32(parts)) >> 16) }
+inline fn parts_of(level: u16, parts: u16) -> u16 { u16((u32(level) * u32(parts)) >> 16) }
 
 // What's taken off is over twice the most that the floats' rounding can add.
 inline fn level_of(left: F32, spent: i32, to_level: F32) -> u16 {

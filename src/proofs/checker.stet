@@ -4,7 +4,10 @@ part of checker
 // What a lane projects from its error at this turn, if it checks that invoice.
 spec fn found(samples: Samples, planted: Planted, plan: Int, lane: Int, turn: Int) -> Int {
   candidate = samples.candidates.get(plan) else return 0
-  candidate.share(samples.order.amounts.rooms.get(turn) else 1, planted.errors(lane).at(turn))
+  candidate.projection_of(
+    samples.order.amounts.rooms.get(turn) else 1,
+    planted.errors(lane).at(turn),
+  )
 }
 
 spec fn checks(samples: Samples, visit: Visit, plan: Int, lane: Int) -> Bool {
@@ -148,8 +151,8 @@ proof fn found_is_bounded(
   spec amount = samples.order.amounts.rooms.get(turn) else 1
   claim 0
     <= found(samples, planted, plan, lane, turn)
-    <= samples.candidates[plan].share(amount, most)
-  claim samples.candidates[plan].share(amount, 0) == 0
+    <= samples.candidates[plan].projection_of(amount, most)
+  claim samples.candidates[plan].projection_of(amount, 0) == 0
 
   misstated.error_fits(planted.errors(lane), samples.order, turn)
 }
@@ -259,7 +262,7 @@ proof fn one_more_bound(
       tally.total(samples.walks[plan], lane)
         == before[plan].total(samples.walks[plan], lane)
           + if room != 0 and checks(samples, visit, plan, lane) {
-            samples.candidates[plan].share(amount, room)
+            samples.candidates[plan].projection_of(amount, room)
           } else {
             0
           }
@@ -331,7 +334,10 @@ proof fn projects_selection(
   spec drawn = samples.walks[plan].selection(amounts, lane, amounts.size)
   spec ledger = Misstated { amounts, order: samples.order, errors: planted.errors(lane) }
   claim projection(samples, planted, plan, lane, samples.visits().size) == drawn.sum(
-    invoice => samples.candidates[plan].share(amounts.get(invoice) else 1, ledger.error_in(invoice))
+    invoice => samples.candidates[plan].projection_of(
+      amounts.get(invoice) else 1,
+      ledger.error_in(invoice),
+    )
   )
 
   projects_turns(samples, planted, plan, lane, samples.visits().size)
@@ -340,7 +346,7 @@ proof fn projects_selection(
   sum_same(
     drawn,
     invoice => found(samples, planted, plan, lane, samples.order.turn_of.number(invoice)),
-    invoice => samples.candidates[plan].share(
+    invoice => samples.candidates[plan].projection_of(
       amounts.get(invoice) else 1,
       ledger.error_in(invoice),
     ),
