@@ -10,10 +10,10 @@ spec data Scene {
   setup: Setup,
 }
 
-spec fn Scene.ledger(self, trial: Int, is_sound: Bool) -> Misstated {
+spec fn Scene.ledger(self, trial: Int, is_harmless: Bool) -> Misstated {
   errors = Errors {
-    sites: if is_sound { @harmless } else { @tolerable },
-    misstatement: if is_sound { @setup.harmless } else { @setup.tolerable },
+    sites: if is_harmless { @harmless } else { @tolerable },
+    misstatement: if is_harmless { @setup.harmless } else { @setup.tolerable },
     seed: seed_of(@setup.seed, trial),
   }
 
@@ -26,8 +26,8 @@ spec fn Scene.is_exact(self) -> Bool {
   }
 }
 
-spec fn Scene.is_accepted(self, plan: Plan, trial: Int, is_sound: Bool) -> Bool {
-  @ledger(trial, is_sound).is_accepted(plan, start_of(@setup.seed, trial, plan.interval))
+spec fn Scene.is_accepted(self, plan: Plan, trial: Int, is_harmless: Bool) -> Bool {
+  @ledger(trial, is_harmless).is_accepted(plan, start_of(@setup.seed, trial, plan.interval))
 }
 
 spec fn Scene.wrong_invoices(self, trial: Int) -> Int {

@@ -52,7 +52,7 @@ data Stage {
 }
 
 // A batch's ledgers for one pattern and misstatement.
-data Act { errors: Planter, checker: Checker, is_sound: Bool }
+data Act { errors: Planter, checker: Checker, is_harmless: Bool }
 
 // How many trials are sorted into batches at a time.
 const wave_size = 256 * lanes.width
@@ -191,10 +191,10 @@ fn Stage.play_batch(self, trials: [Int]) -> Results {
       act.is_at(seeds, 0) and @casts(act, done, samples, seeds, used)
     }
 
-    is_sound = at >= Pattern.all.size
-    sites = if is_sound { @harmless[at - Pattern.all.size] } else { @tolerable[at] }
-    misstatement = if is_sound { @setup.harmless } else { @setup.tolerable }
-    acts.push(Act(sites, misstatement, samples, used, is_sound, proof_only(seeds)))
+    is_harmless = at >= Pattern.all.size
+    sites = if is_harmless { @harmless[at - Pattern.all.size] } else { @tolerable[at] }
+    misstatement = if is_harmless { @setup.harmless } else { @setup.tolerable }
+    acts.push(Act(sites, misstatement, samples, used, is_harmless, proof_only(seeds)))
   }
 
   play(edit acts, seeds, @order)
@@ -247,7 +247,7 @@ fn walk_for(interval: Amount, seed: u64, trials: [Int]) -> Walk {
   Walk(interval, starts)
 }
 
-// Each pattern's misstated ledgers are in the first acts, and its sound ones in the rest.
+// The first acts have each pattern at the tolerable amount, and the rest at the harmless one.
 fn score_of(plan: Int, samples: Samples, acts: [Act], used: Int) -> Score {
   proved require 0 <= used <= lanes.width, every act in acts { act.checker.is_final() }
   claim result.adds_lanes(plan, samples, acts, used)
@@ -302,17 +302,17 @@ fn Act.new(
   misstatement: Cents,
   samples: Samples,
   used: Int,
-  is_sound: Bool,
+  is_harmless: Bool,
   seeds: ProofOnly<Seeds>,
 ) -> Act {
   proved require samples.order.has_room_for(sites)
-  claim result.is_at(seeds, 0) and result.is_sound == is_sound
+  claim result.is_at(seeds, 0) and result.is_harmless == is_harmless
   claim identical(result.checker.samples, samples)
   claim identical(result.checker.planted, Planted { sites, misstatement, seeds, used })
 
   errors = Planter(sites, misstatement)
   checker = Checker(samples, errors, used, seeds)
-  Act { errors, checker, is_sound }
+  Act { errors, checker, is_harmless }
 }
 
 inline fn Act.play_block(edit self, edit draws: Draws) {
@@ -323,11 +323,11 @@ inline fn Act.play_block(edit self, edit draws: Draws) {
   if @is_over() { return }
 
   @checker.check_block(edit @errors, edit draws)
-  if @is_sound { @checker.look_ahead(@errors) }
+  if @is_harmless { @checker.look_ahead(@errors) }
 }
 
-// A misstated ledger is planted to the end, since the report counts its errors.
-fn Act.is_over(self) -> Bool { @errors.is_done() or (@is_sound and @checker.is_done()) }
+// The tolerable amount is planted to the end, since the report counts its errors.
+fn Act.is_over(self) -> Bool { @errors.is_done() or (@is_harmless and @checker.is_done()) }
 
 fn Results.new(candidates: [Plan]) -> Results {
   claim every stage: Stage {

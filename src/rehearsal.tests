@@ -19,19 +19,19 @@ fn plain_run(book: Ledger, candidates: [Plan], setup: Setup) -> Results {
   var results = Results { scores: candidates.map(plan => Score { plan }) }
   order = plain.planting_order(book)
   for at, pattern in Pattern.all {
-    bad_sites = plain.sites(pattern, book, order, setup.tolerable)
-    sound_sites = plain.sites(pattern, book, order, setup.harmless)
+    tolerable_sites = plain.sites(pattern, book, order, setup.tolerable)
+    harmless_sites = plain.sites(pattern, book, order, setup.harmless)
     for trial in 0..setup.trials {
       seed = trial_seed(setup.seed, trial)
-      bad = plain.plant(order, bad_sites, setup.tolerable, seed)
-      sound = plain.plant(order, sound_sites, setup.harmless, seed)
-      results.wrong_invoices[at] += bad.count(error => error > 0)
+      tolerable = plain.plant(order, tolerable_sites, setup.tolerable, seed)
+      harmless = plain.plant(order, harmless_sites, setup.harmless, seed)
+      results.wrong_invoices[at] += tolerable.count(error => error > 0)
 
       for edit score in results.scores {
         interval = score.plan.interval
         selected = sample.draw(book.amounts, interval, trial_start(setup.seed, trial, interval))
-        if plain_accepts(book, score.plan, selected, bad) { score.misses[at] += 1 }
-        if not plain_accepts(book, score.plan, selected, sound) { score.false_alarms[at] += 1 }
+        if plain_accepts(book, score.plan, selected, tolerable) { score.misses[at] += 1 }
+        if not plain_accepts(book, score.plan, selected, harmless) { score.false_alarms[at] += 1 }
         if at == 0 { score.invoices_checked += selected.size }
         score.largest_sample = max(score.largest_sample, selected.size)
       }

@@ -133,9 +133,10 @@ spec fn Stage.are_sampled(self, samples: Samples, trials: [Int]) -> Bool {
 
 // Whether this act has the pattern and the misstatement that belong at this position.
 spec fn Stage.casts(self, act: Act, at: Int, samples: Samples, seeds: Seeds, used: Int) -> Bool {
-  is_sound = at >= Pattern.all.size
-  errors = @scene(if is_sound { at - Pattern.all.size } else { at }).ledger(0, is_sound).errors
-  act.is_sound == is_sound
+  is_harmless = at >= Pattern.all.size
+  errors =
+    @scene(if is_harmless { at - Pattern.all.size } else { at }).ledger(0, is_harmless).errors
+  act.is_harmless == is_harmless
     and identical(act.checker.samples, samples)
     and identical(act.checker.planted, Planted {
       sites: errors.sites,
@@ -146,7 +147,7 @@ spec fn Stage.casts(self, act: Act, at: Int, samples: Samples, seeds: Seeds, use
 }
 
 spec fn Act.is_same(self, other: Act) -> Bool {
-  @is_sound == other.is_sound
+  @is_harmless == other.is_harmless
     and identical(@checker.samples, other.checker.samples)
     and identical(@checker.planted, other.checker.planted)
 }
@@ -155,7 +156,7 @@ spec fn Act.has_ended(self, seeds: Seeds) -> Bool {
   @checker.planted.seeds == seeds
     and @checker.follows(@errors)
     and @checker.is_final()
-    and (@is_sound or @errors.done == @errors.sites.size)
+    and (@is_harmless or @errors.done == @errors.sites.size)
 }
 
 spec fn Act.accepts(self, plan: Int, lane: Int) -> Bool {
@@ -217,12 +218,12 @@ proof fn lanes_are_trials(
 ) {
   require end >= 0, act.checker.planted.used == trials.size
   require every lane, trial in trials {
-    act.accepts(plan, lane) == scene.is_accepted(candidate, trial, act.is_sound)
+    act.accepts(plan, lane) == scene.is_accepted(candidate, trial, act.is_harmless)
   }
 
   claim range_list(0, end).count(lane => act.accepts(plan, lane))
     == trials[..min(end, trials.size)].count(
-      trial => scene.is_accepted(candidate, trial, act.is_sound)
+      trial => scene.is_accepted(candidate, trial, act.is_harmless)
     )
 
   if end > 0 {
@@ -237,7 +238,7 @@ proof fn lanes_count_answers(
   seeds: Seeds,
   act: Act,
   pattern: Int,
-  is_sound: Bool,
+  is_harmless: Bool,
   plan: Int,
 ) {
   require stage.is_ready(),
@@ -246,7 +247,7 @@ proof fn lanes_count_answers(
   require 0 <= pattern < Pattern.all.size, 0 <= plan < stage.candidates.size
   require stage.casts(
     act,
-    if is_sound { Pattern.all.size + pattern } else { pattern },
+    if is_harmless { Pattern.all.size + pattern } else { pattern },
     samples,
     seeds,
     trials.size,
@@ -254,13 +255,15 @@ proof fn lanes_count_answers(
 
   spec scene = stage.scene(pattern)
   spec candidate = stage.candidates[plan]
-  claim act.accepting(plan) == trials.count(trial => scene.is_accepted(candidate, trial, is_sound))
+  claim act.accepting(plan)
+    == trials.count(trial => scene.is_accepted(candidate, trial, is_harmless))
   claim trials.size - act.accepting(plan)
-    == trials.count(trial => not scene.is_accepted(candidate, trial, is_sound))
+    == trials.count(trial => not scene.is_accepted(candidate, trial, is_harmless))
 
   planted = act.checker.planted
   prove every lane, trial in trials {
-    checker.accepts(samples, planted, plan, lane) == scene.is_accepted(candidate, trial, is_sound)
+    checker.accepts(samples, planted, plan, lane)
+      == scene.is_accepted(candidate, trial, is_harmless)
   } by {
     checker.accepts_plainly(samples, planted, stage.route.amounts, plan, lane)
   }
