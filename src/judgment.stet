@@ -18,46 +18,51 @@ pub fn projection(plan: Plan, invoice: Audited) -> Cents {
   if error > 0 { plan.project(invoice.amount, error) } else { 0 }
 }
 
-// Whether its difference is too large to be trivial. If `trivial` is 0, any difference is.
-pub fn is_carried_forward(invoice: Audited, trivial: Trivial) -> Bool {
-  error_in(invoice).abs() > trivial
+type Kind = overstated | understated | trivial | right
+
+// If there's no trivial amount, no difference is trivial.
+fn kind_of(invoice: Audited, trivial: Trivial?) -> Kind {
+  error = error_in(invoice)
+  if error == 0 { return :right }
+  if trivial is some(amount) and error.abs() <= amount { return :trivial }
+  if error > 0 { :overstated } else { :understated }
 }
 
-pub data Counts { overstated: Int, understated: Int, trivial: Int, right: Int }
+pub data Counts { overstated: Int = 0, understated: Int = 0, trivial: Int = 0, right: Int = 0 }
 
-pub fn count(invoices: [Audited], trivial: Trivial) -> Counts {
-  claim result.overstated == invoices.count(invoice => invoice.audited < invoice.amount - trivial)
-  claim result.understated == invoices.count(invoice => invoice.audited > invoice.amount + trivial)
-  claim result.right == invoices.count(invoice => invoice.audited == invoice.amount)
-
-  // No invoice is left out, or counted twice.
-  claim result.overstated + result.understated + result.trivial + result.right == invoices.size
-
-  var counts = Counts { overstated: 0, understated: 0, trivial: 0, right: 0 }
-  for invoice in invoices {
-    if error_in(invoice) == 0 {
-      counts.right += 1
-    } else if not is_carried_forward(invoice, trivial) {
-      counts.trivial += 1
-    } else if error_in(invoice) > 0 {
-      counts.overstated += 1
-    } else {
-      counts.understated += 1
-    }
-  }
-
-  counts
+// Whether each invoice is in the count for its kind, and none is left out or counted twice.
+spec fn Counts.are_of(self, invoices: [Audited], trivial: Int) -> Bool {
+  @overstated == invoices.count(invoice => invoice.audited < invoice.amount - trivial)
+    and @understated == invoices.count(invoice => invoice.audited > invoice.amount + trivial)
+    and @right == invoices.count(invoice => invoice.audited == invoice.amount)
+    and @overstated + @understated + @trivial + @right == invoices.size
 }
 
-// The first three totals leave out trivial differences. `projected` isn't in Cents, since it can be
+// All but the last leave out trivial differences. They aren't in Cents, since a projection can be
 // more than a ledger's limit.
-pub data Judgment {
-  overstated: Int,
-  understated: Int,
-  projected: Int,
-  projected_with_trivial: Int,
-  is_accepted: Bool,
+pub data Totals { overstated: Int, understated: Int, projected: Int, projected_with_trivial: Int }
+
+pub type Verdict =
+  | accepted
+  | rejected
+  | rejected_by_trivial  // It would be accepted without its trivial overstatements.
+
+// The rehearsal counts every overstatement, however small. So the verdict has to count the trivial
+// ones too, or the miss rate wouldn't hold.
+pub fn verdict_on(plan: Plan, totals: Totals) -> Verdict {
+  if plan.accepts(totals.projected_with_trivial) { return :accepted }
+  if plan.accepts(totals.projected) { :rejected_by_trivial } else { :rejected }
 }
+
+pub data Judgment {
+  trivial: Trivial?,
+  counts: Counts,
+  listed: List<Audited>,  // the invoices whose differences aren't trivial
+  totals: Totals,
+  verdict: Verdict,
+}
+
+pub fn Judgment.is_accepted(self) -> Bool { @verdict == :accepted }
 
 spec fn overstatement(invoice: Audited) -> Int { max(invoice.amount - invoice.audited, 0) }
 
@@ -66,35 +71,68 @@ spec fn beyond(trivial: Int, difference: Int) -> Int {
   if difference > trivial { difference } else { 0 }
 }
 
-// The rehearsal counts every overstatement, however small. So the verdict has to count the trivial
-// ones too, or the miss rate wouldn't hold.
-pub fn judge(plan: Plan, invoices: [Audited], trivial: Trivial) -> Judgment {
-  claim result.projected_with_trivial
+spec fn differs_by_more(invoice: Audited, trivial: Int) -> Bool {
+  not (invoice.amount - trivial <= invoice.audited <= invoice.amount + trivial)
+}
+
+pub fn judge(plan: Plan, invoices: [Audited], trivial: Trivial?) -> Judgment {
+  spec passed_over = trivial else 0
+  claim result.trivial == trivial
+  claim result.totals.projected_with_trivial
     == invoices.sum(invoice => plan.projection_of(invoice.amount, overstatement(invoice)))
-  claim result.is_accepted == (result.projected_with_trivial <= plan.accept_up_to)
+  claim (result.verdict == :accepted) == (result.totals.projected_with_trivial <= plan.accept_up_to)
+  claim (result.verdict == :rejected_by_trivial)
+    == (result.totals.projected <= plan.accept_up_to < result.totals.projected_with_trivial)
 
   // A ledger is never accepted if more than the plan's limit was actually found to be overstated.
-  claim if result.is_accepted {
+  claim if result.is_accepted() {
     invoices.sum(invoice => overstatement(invoice)) <= plan.accept_up_to
   }
 
-  claim result.overstated
-    == invoices.sum(invoice => beyond(trivial, invoice.amount - invoice.audited))
-  claim result.understated
-    == invoices.sum(invoice => beyond(trivial, invoice.audited - invoice.amount))
-  claim result.projected == invoices.sum(
-    invoice => plan.projection_of(invoice.amount, beyond(trivial, invoice.amount - invoice.audited))
+  claim result.listed == invoices.filter(invoice => differs_by_more(invoice, passed_over))
+  claim result.totals.overstated
+    == invoices.sum(invoice => beyond(passed_over, invoice.amount - invoice.audited))
+  claim result.totals.understated
+    == invoices.sum(invoice => beyond(passed_over, invoice.audited - invoice.amount))
+  claim result.totals.projected == invoices.sum(
+    invoice => plan.projection_of(
+      invoice.amount,
+      beyond(passed_over, invoice.amount - invoice.audited),
+    )
   )
 
-  carried = invoices.filter(invoice => is_carried_forward(invoice, trivial))
-  projected_with_trivial = invoices.sum(invoice => Int(projection(plan, invoice)))
-  Judgment {
-    overstated: carried.sum(invoice => max(error_in(invoice), 0)),
-    understated: carried.sum(invoice => max(-error_in(invoice), 0)),
-    projected: carried.sum(invoice => Int(projection(plan, invoice))),
-    projected_with_trivial,
-    is_accepted: plan.accepts(projected_with_trivial),
+  claim result.counts.are_of(invoices, passed_over)
+
+  (counts, listed) = classify(invoices, trivial)
+  totals = Totals {
+    overstated: listed.sum(invoice => max(error_in(invoice), 0)),
+    understated: listed.sum(invoice => max(-error_in(invoice), 0)),
+    projected: listed.sum(invoice => Int(projection(plan, invoice))),
+    projected_with_trivial: invoices.sum(invoice => Int(projection(plan, invoice))),
   }
+
+  Judgment { trivial, counts, listed, totals, verdict: verdict_on(plan, totals) }
+}
+
+// Counts the invoices of each kind, and lists those that are overstated or understated.
+fn classify(invoices: [Audited], trivial: Trivial?) -> (Counts, List<Audited>) {
+  claim result.0.are_of(invoices, trivial else 0)
+  claim result.1 == invoices.filter(invoice => differs_by_more(invoice, trivial else 0))
+
+  var counts = Counts {}, listed = List<Audited>()
+  for invoice in invoices {
+    kind = kind_of(invoice, trivial)
+    match kind {
+      :overstated => counts.overstated += 1
+      :understated => counts.understated += 1
+      :trivial => counts.trivial += 1
+      :right => counts.right += 1
+    }
+
+    if kind is :overstated | :understated { listed.push(invoice) }
+  }
+
+  (counts, listed)
 }
 
 // The verdict is the one that a rehearsal gives any ledger that has the same overstatements in its
@@ -103,7 +141,7 @@ pub proof fn judges_as_rehearsed(
   plan: Plan,
   start: Int,
   invoices: [Audited],
-  trivial: Trivial,
+  trivial: Trivial?,
   ledger: Misstated,
 ) {
   spec selected = sample.selection(ledger.amounts, plan.interval, start, ledger.amounts.size)
@@ -114,7 +152,7 @@ pub proof fn judges_as_rehearsed(
       and ledger.error_in(invoice) == overstatement(invoices[at])
   }
 
-  claim judge(plan, invoices, trivial).is_accepted == ledger.is_accepted(plan, start)
+  claim judge(plan, invoices, trivial).is_accepted() == ledger.is_accepted(plan, start)
 }
 
 // An invoice that isn't overstated can be found to be worth any more, and the verdict is the same.
@@ -122,7 +160,7 @@ pub proof fn understatements_change_nothing(
   plan: Plan,
   invoices: [Audited],
   others: [Audited],
-  trivial: Trivial,
+  trivial: Trivial?,
 ) {
   require invoices.size == others.size
   require every at, invoice in invoices {
@@ -130,5 +168,5 @@ pub proof fn understatements_change_nothing(
       or (invoice.audited >= invoice.amount and others[at].audited >= others[at].amount)
   }
 
-  claim judge(plan, invoices, trivial).is_accepted == judge(plan, others, trivial).is_accepted
+  claim judge(plan, invoices, trivial).is_accepted() == judge(plan, others, trivial).is_accepted()
 }

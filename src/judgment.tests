@@ -10,35 +10,30 @@ fn plan_of(interval: Amount, accept_up_to: Cents) -> Plan {
 
 test "each overstatement is rounded up by itself, and an understatement offsets nothing" {
   invoices = [audited(300, 299), audited(2500, 2300), audited(700, 1000), audited(450, 449)]
-  expect judge(plan_of(500, 204), invoices, 0) == Judgment {
-    overstated: 202,
-    understated: 300,
-    projected: 204,
-    projected_with_trivial: 204,
-    is_accepted: true,
-  }
+  judged = judge(plan_of(500, 204), invoices, 0)
+  expect judged.verdict == :accepted
+  expect judged.totals
+    == Totals { overstated: 202, understated: 300, projected: 204, projected_with_trivial: 204 }
 
-  expect not judge(plan_of(500, 203), invoices, 0).is_accepted
+  expect judge(plan_of(500, 203), invoices, 0).verdict == :rejected
 }
 
 test "a sample of no invoices is accepted" {
-  expect judge(plan_of(500, 0), [], 0) == Judgment {
-    overstated: 0,
-    understated: 0,
-    projected: 0,
-    projected_with_trivial: 0,
-    is_accepted: true,
-  }
+  judged = judge(plan_of(500, 0), [], 0)
+  expect judged.verdict == :accepted
+  expect judged.totals
+    == Totals { overstated: 0, understated: 0, projected: 0, projected_with_trivial: 0 }
 }
 
 test "the projections can add up to more than any ledger holds" {
   invoices = [audited(1, 0), audited(1, 0), audited(max_cents - 2, max_cents)]
-  expect judge(plan_of(max_cents - 1, max_cents), invoices, 0) == Judgment {
+  judged = judge(plan_of(max_cents - 1, max_cents), invoices, 0)
+  expect judged.verdict == :rejected
+  expect judged.totals == Totals {
     overstated: 2,
     understated: 2,
     projected: 2 * max_cents - 2,
     projected_with_trivial: 2 * max_cents - 2,
-    is_accepted: false,
   }
 }
 
@@ -60,23 +55,20 @@ test "the projection is what counting up by hand gives" (
     cents
   })
 
-  judgment = judge(plan, invoices, 0)
-  expect (judgment.projected, judgment.is_accepted) == (by_hand, by_hand < limit)
-  expect judgment.overstated - judgment.understated
+  judged = judge(plan, invoices, each(none, 0))
+  expect (judged.totals.projected, judged.is_accepted()) == (by_hand, by_hand < limit)
+  expect judged.totals.overstated - judged.totals.understated
     == invoices.sum(invoice => Int(invoice.amount)) - invoices.sum(invoice => Int(invoice.audited))
 }
 
 test "a difference is trivial by its own size, either way, and a larger one counts in full" {
   invoices = [audited(20, 10), audited(700, 710), audited(450, 439), audited(700, 711)]
-  expect judge(plan_of(500, 263), invoices, 10) == Judgment {
-    overstated: 11,
-    understated: 11,
-    projected: 13,
-    projected_with_trivial: 263,
-    is_accepted: true,
-  }
+  judged = judge(plan_of(500, 263), invoices, 10)
+  expect judged.verdict == :accepted
+  expect judged.totals
+    == Totals { overstated: 11, understated: 11, projected: 13, projected_with_trivial: 263 }
 
-  expect not judge(plan_of(500, 262), invoices, 10).is_accepted
+  expect judge(plan_of(500, 262), invoices, 10).verdict == :rejected_by_trivial
 }
 
 test "trivial differences are totaled as if they were right, and never change the verdict" (
@@ -92,10 +84,10 @@ test "trivial differences are totaled as if they were right, and never change th
     if is_close { audited(invoice.amount, invoice.amount) } else { invoice }
   })
 
-  in_full = judge(plan, invoices, 0)
-  expect judge(plan, invoices, trivial) == Judgment {
-    ..judge(plan, corrected, 0),
-    projected_with_trivial: in_full.projected,
-    is_accepted: in_full.is_accepted,
+  (judged, in_full) = (judge(plan, invoices, trivial), judge(plan, invoices, none))
+  expect judged.is_accepted() == in_full.is_accepted()
+  expect judged.totals == Totals {
+    ..judge(plan, corrected, none).totals,
+    projected_with_trivial: in_full.totals.projected,
   }
 }

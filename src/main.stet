@@ -195,8 +195,8 @@ fn run(options: Options) -> u8 {
   }
 
   // The report and the exit code give that verdict.
-  claim before report.errors_found(plan, invoices, _) {
-    judgment.judge(plan, invoices, _) returned _
+  claim before report.errors_found(plan, shown) {
+    any judgment.judge(used, _, _) returned judged { used == plan and judged == shown }
   }
 
   claim before report.conclusion(plan, shown) {
@@ -204,11 +204,10 @@ fn run(options: Options) -> u8 {
   }
 
   // The totals, the counts and the table all go by the trivial amount that was given, if one was.
-  claim before judgment.judge(_, _, trivial) { trivial == (options.trivial?.cents else 0) }
-  claim before report.errors_found(_, _, trivial) { trivial == options.trivial?.cents }
+  claim before judgment.judge(_, _, trivial) { trivial == options.trivial?.cents }
 
   claim if succeeds {
-    (result == 4) == any judgment.judge(_, _, _) returned judged { not judged.is_accepted }
+    (result == 4) == any judgment.judge(_, _, _) returned judged { judged.verdict != :accepted }
   }
 
   claim if succeeds {
@@ -260,10 +259,9 @@ fn run(options: Options) -> u8 {
   }
 
   invoices = match_findings(file, found, book, selected)
-  trivial = options.trivial?.cents
-  judged = judgment.judge(plan, invoices, trivial else 0)
-  print(unprinted + report.errors_found(plan, invoices, trivial) + report.conclusion(plan, judged))
-  if judged.is_accepted { 0 } else { 4 }
+  judged = judgment.judge(plan, invoices, options.trivial?.cents)
+  print(unprinted + report.errors_found(plan, judged) + report.conclusion(plan, judged))
+  if judged.is_accepted() { 0 } else { 4 }
 }
 
 fn report_error(exit_code: u8, message: Str) -> u8 {

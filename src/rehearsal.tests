@@ -120,7 +120,7 @@ fn findings_accept(
   }
 
   invoices = findings.match_sample(findings.parse(text), book, selected)
-  judgment.judge(plan, invoices, trivial).is_accepted
+  judgment.judge(plan, invoices, trivial).is_accepted()
 }
 
 test "judging each trial's findings gives the rehearsal's misses, whatever is understated" (

@@ -2,8 +2,7 @@
 import csv
 import printf
 import unicode
-import ./findings { Audited }
-import ./judgment { Judgment, Trivial, error_in }
+import ./judgment { Judgment, error_in }
 import ./ledger { Ledger }
 import ./money { Cents }
 import ./patterns { Pattern }
@@ -135,32 +134,29 @@ fn sample_rows(book: Ledger, plan: Plan, selected: [Int]) -> List<List<Text>> {
   rows
 }
 
-pub fn errors_found(plan: Plan, invoices: [Audited], trivial: Trivial?) -> Text {
-  counts = judgment.count(invoices, trivial else 0)
+pub fn errors_found(plan: Plan, judged: Judgment) -> Text {
+  counts = judged.counts
   var text = "\nFindings: {counts.overstated.with_commas()} overstated, "
   text.add("{counts.understated.with_commas()} understated, ")
-  if trivial is some(amount) {
+  if judged.trivial is some(amount) {
     text.add("{counts.trivial.with_commas()} trivial ({money.with_commas(amount)} or less), ")
   }
 
   text.add("{counts.right.with_commas()} right\n")
-  rows = error_rows(plan, invoices, trivial else 0)
-  if rows.size == 1 { return text }
+  if judged.listed.is_empty() { return text }
+
+  rows = error_rows(plan, judged)
   text + unicode.format_table(rows, [:left, :right, :right, :right, :right])
 }
 
-fn error_rows(plan: Plan, invoices: [Audited], trivial: Trivial) -> List<List<Text>> {
-  // Below the headings, each difference that's larger than the trivial amount has a row that starts
-  // with its invoice's number, and nothing else has one.
-  spec larger = invoices.filter(
-    invoice => not (invoice.amount - trivial <= invoice.audited <= invoice.amount + trivial)
-  )
-  claim result.size == larger.size + 1
-  claim every at, invoice in larger { result[at + 1].first() == invoice.id }
+fn error_rows(plan: Plan, judged: Judgment) -> List<List<Text>> {
+  // Below the headings, each listed invoice has a row that starts with its number, and nothing else
+  // has one.
+  claim result.size == judged.listed.size + 1
+  claim every at, invoice in judged.listed { result[at + 1].first() == invoice.id }
 
   var rows: List<List<Text>> = [["invoice", "amount", "audited", "error", "projected"]]
-  for invoice in invoices {
-    if not judgment.is_carried_forward(invoice, trivial) { continue }
+  for invoice in judged.listed {
     rows.push([
       invoice.id,
       money.plain(invoice.amount),
@@ -174,22 +170,27 @@ fn error_rows(plan: Plan, invoices: [Audited], trivial: Trivial) -> List<List<Te
 }
 
 pub fn conclusion(plan: Plan, judged: Judgment) -> Text {
-  var projected = money.with_commas(judged.projected)
+  totals = judged.totals
+  var projected = money.with_commas(totals.projected)
   var lines: List<Text> = [
-    "\nOverstated by {money.with_commas(judged.overstated)}, which projects to {projected}",
-    "Understated by {money.with_commas(judged.understated)}, which isn't offset",
+    "\nOverstated by {money.with_commas(totals.overstated)}, which projects to {projected}",
+    "Understated by {money.with_commas(totals.understated)}, which isn't offset",
   ]
 
-  // Trivial overstatements are only shown if the ledger would be accepted without them, and isn't.
-  if not judged.is_accepted and plan.accepts(judged.projected) {
-    more = money.with_commas(judged.projected_with_trivial - judged.projected)
+  if judged.verdict == :rejected_by_trivial {
+    more = money.with_commas(totals.projected_with_trivial - totals.projected)
     lines.push(
       "Trivial overstatements project to {more} more, which counts because it decides the verdict"
     )
-    projected = money.with_commas(judged.projected_with_trivial)
+    projected = money.with_commas(totals.projected_with_trivial)
   }
 
-  (answer, place) = if judged.is_accepted { ("Accepted", "within") } else { ("Rejected", "above") }
+  (answer, place) = if judged.is_accepted() {
+    ("Accepted", "within")
+  } else {
+    ("Rejected", "above")
+  }
+
   (limit, name) = (money.with_commas(plan.accept_up_to), printf.replace_control_chars(plan.name))
   lines.push("{answer}: {projected} is {place} the {limit} that {name} accepts\n")
   lines.join("\n")

@@ -1,4 +1,6 @@
+import ./findings { Audited }
 import ./inputs { Small }
+import ./judgment { Totals, Trivial }
 import ./money { Amount }
 import ./plain
 
@@ -152,6 +154,10 @@ test "a saved sample starts with a byte-order mark just when a number isn't ASCI
   expect rows.starts_with("invoice,") and (rows == text) == rows.is_ascii()
 }
 
+fn errors_in(invoices: [Audited], trivial: Trivial?) -> Text {
+  errors_found(score.plan, judgment.judge(score.plan, invoices, trivial))
+}
+
 test "only the invoices with an error are listed, and only the counts have commas" {
   right = List.filled(1000, Audited { id: "right", amount: 100, audited: 100 })
   wrong: List<Audited> = [
@@ -160,9 +166,8 @@ test "only the invoices with an error are listed, and only the counts have comma
     Audited { id: "a", amount: 200_000, audited: 0 },
   ]
 
-  expect errors_found(score.plan, right, none)
-    == "\nFindings: 0 overstated, 0 understated, 1,000 right\n"
-  expect errors_found(score.plan, right + wrong, none) == """
+  expect errors_in(right, none) == "\nFindings: 0 overstated, 0 understated, 1,000 right\n"
+  expect errors_in(right + wrong, none) == """
 
     Findings: 2 overstated, 1 understated, 1,000 right
     invoice   amount  audited     error  projected
@@ -171,7 +176,7 @@ test "only the invoices with an error are listed, and only the counts have comma
     a        2000.00     0.00   2000.00    2000.00
 
     """
-  expect errors_found(score.plan, List.filled_by(3000, at => wrong[at % 3]), none)
+  expect errors_in(List.filled_by(3000, at => wrong[at % 3]), none)
     .starts_with("\nFindings: 2,000 overstated, 1,000 understated, 0 right\n")
 }
 
@@ -179,30 +184,34 @@ test "trivial differences are counted apart, and take no room in the table" {
   slight =
     List.filled(1000, Audited { id: "a long number", amount: 900_000_000, audited: 900_100_000 })
   large = Audited { id: "a", amount: 100_001, audited: 0 }
-  expect errors_found(score.plan, slight, 100_000)
+  expect errors_in(slight, 100_000)
     == "\nFindings: 0 overstated, 0 understated, 1,000 trivial (1,000.00 or less), 0 right\n"
-  expect errors_found(score.plan, slight + [large], 100_000) == """
+  expect errors_in(slight + [large], 100_000) == """
 
     Findings: 1 overstated, 0 understated, 1,000 trivial (1,000.00 or less), 0 right
     invoice   amount  audited    error  projected
     a        1000.01     0.00  1000.01    1000.01
 
     """
-  expect errors_found(score.plan, [], 0)
+  expect errors_in([], 0)
     == "\nFindings: 0 overstated, 0 understated, 0 trivial (0.00 or less), 0 right\n"
 }
 
+fn conclusion_from(totals: Totals, accept_up_to: Cents = 400_000) -> Text {
+  plan = Plan { ..score.plan, accept_up_to }
+  verdict = judgment.verdict_on(plan, totals)
+  conclusion(plan, Judgment { ..judgment.judge(plan, [], none), totals, verdict })
+}
+
 test "the conclusion gives each total, and the plan's limit" {
-  plan = Plan { ..score.plan, accept_up_to: 400_000 }
-  judged = Judgment {
+  totals = Totals {
     overstated: 100_000,
     understated: 200_000,
     projected: 300_000,
     projected_with_trivial: 300_000,
-    is_accepted: true,
   }
 
-  expect conclusion(plan, judged) == """
+  expect conclusion_from(totals) == """
 
     Overstated by 1,000.00, which projects to 3,000.00
     Understated by 2,000.00, which isn't offset
@@ -210,28 +219,19 @@ test "the conclusion gives each total, and the plan's limit" {
 
     """
   most = 2 * money.max_cents
-  rejected = Judgment {
-    ..judged,
-    projected: most,
-    projected_with_trivial: most,
-    is_accepted: false,
-  }
-
-  expect conclusion(plan, rejected)
+  expect conclusion_from(Totals { ..totals, projected: most, projected_with_trivial: most })
     .ends_with("\nRejected: 20,000,000,000,000,000.00 is above the 4,000.00 that a accepts\n")
 }
 
 test "the conclusion only shows trivial overstatements if they decide the verdict" {
-  plan = Plan { ..score.plan, accept_up_to: 400_000 }
-  judged = Judgment {
+  totals = Totals {
     overstated: 100_000,
     understated: 0,
     projected: 400_000,
     projected_with_trivial: 550_000,
-    is_accepted: false,
   }
 
-  expect conclusion(plan, judged) == """
+  expect conclusion_from(totals) == """
 
     Overstated by 1,000.00, which projects to 4,000.00
     Understated by 0.00, which isn't offset
@@ -239,10 +239,8 @@ test "the conclusion only shows trivial overstatements if they decide the verdic
     Rejected: 5,500.00 is above the 4,000.00 that a accepts
 
     """
-  expect conclusion(plan, Judgment { ..judged, projected: 400_001 })
+  expect conclusion_from(Totals { ..totals, projected: 400_001 })
     .ends_with("offset\nRejected: 4,000.01 is above the 4,000.00 that a accepts\n")
-  expect conclusion(
-    Plan { ..plan, accept_up_to: 550_000 },
-    Judgment { ..judged, is_accepted: true },
-  ).ends_with("offset\nAccepted: 4,000.00 is within the 5,500.00 that a accepts\n")
+  expect conclusion_from(totals, accept_up_to: 550_000)
+    .ends_with("offset\nAccepted: 4,000.00 is within the 5,500.00 that a accepts\n")
 }
