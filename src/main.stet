@@ -3,12 +3,12 @@ import cli
 import io
 import system
 import ./findings { Audited, Finding }
-import ./judgment
+import ./judgment { Trivial }
 import ./ledger { Ledger }
 import ./money
 import ./pieces
 import ./plans { Plan }
-import ./recommender
+import ./recommender { RateLimits }
 import ./rehearsal { Setup }
 import ./report
 import ./sample
@@ -50,6 +50,14 @@ Options is cli.Cli {
   trivial as "--trivial AMOUNT"
 }
 
+table Exit     | code: u8 {
+  success      | 0  // A sample was drawn, or the ledger was accepted.
+  no_plan      | 1
+  bad_input    | 2
+  write_failed | 3
+  rejected     | 4
+}
+
 type Failure = bad_input(Text) | write_failed(Text)
 
 fn load<T: Owned>(file: cli.File, parse: fn(Str) -> T fails sheet.Invalid) -> T {
@@ -82,6 +90,56 @@ fn setup_for(options: Options, book: Ledger) -> Setup {
   Setup { tolerable, harmless, trials: options.trials, seed }
 }
 
+// All that a rehearsal needs.
+data Job { book: Ledger, candidates: List<Plan>, setup: Setup, limits: RateLimits }
+
+fn load_job(options: Options) -> Job {
+  claim if succeeds { result.book.has_no_repeats() }
+
+  book = pieces.read_ledger(options.ledger.path()) else load(options.ledger, ledger.parse)
+  candidates = load(options.plans, plans.parse)
+  setup = setup_for(options, book)
+  limits = RateLimits {
+    misses: options.max_miss.units,
+    false_alarms: options.max_false_alarms.units,
+  }
+
+  Job { book, candidates, setup, limits }
+}
+
+// The recommended plan, and the positions of the invoices that it selected.
+data Draw { plan: Plan, selected: List<Int> }
+
+// Returns the report from below its heading down to the line that starts "Sample:", and the draw.
+// If no plan qualifies, there's no draw, and the report ends by saying so.
+fn rehearse_and_draw(job: Job) -> (Text, Draw?) {
+  Job { book, candidates, setup, limits } = job
+  results = rehearsal.run(book, candidates, setup)
+  var text = report.figures(book, results, setup, limits)
+  best = recommender.recommend(results.scores, setup.trials, limits) else {
+    text.add(report.no_recommendation(results.scores, setup.trials, limits))
+    return (text, none)
+  }
+
+  plan = results.scores[best].plan
+  start = rehearsal.real_start(setup.seed, plan.interval)
+  selected = sample.draw(book.amounts, plan.interval, start)
+  text.add(report.recommendation(results.scores[best], setup.trials))
+  text.add(report.sample_heading(book, plan, start, selected))
+  (text, Draw { plan, selected })
+}
+
+fn draw_sample(job: Job, out: cli.File?) -> Exit {
+  proved require job.book.has_no_repeats()
+
+  print(report.heading(job.book, job.setup))
+  (text, draw) = rehearse_and_draw(job)
+  print(text)
+  Draw { plan, selected } = draw else return :no_plan
+  list_sample(job.book, plan, selected, out)
+  :success
+}
+
 // The save would refuse this too, but only after the whole rehearsal.
 fn check_is_new(out: cli.File) {
   is_taken = io.exists(out.path()) catch e { fail Failure.bad_input(e.unquoted()) }
@@ -98,6 +156,21 @@ fn list_sample(book: Ledger, plan: Plan, selected: [Int], out: cli.File?) {
   io.save_new(file.path(), report.sample_csv(book, plan, selected)) catch e {
     fail Failure.write_failed("the sample wasn't saved: {e.unquoted()}")
   }
+}
+
+// Findings can still be refused once the sample is drawn, so nothing is printed until the end.
+fn judge_sample(job: Job, file: cli.File, trivial: Trivial?) -> Exit {
+  found = load(file, findings.parse)
+  heading = report.heading(job.book, job.setup)
+  (text, draw) = rehearse_and_draw(job)
+  Draw { plan, selected } = draw else {
+    print(heading + text)
+    return :no_plan
+  }
+
+  judged = judgment.judge(plan, match_findings(file, found, job.book, selected), trivial)
+  print(heading + text + report.errors_found(plan, judged) + report.conclusion(plan, judged))
+  if judged.is_accepted() { :success } else { :rejected }
 }
 
 fn match_findings(
@@ -118,7 +191,8 @@ fn match_findings(
   }
 }
 
-fn run(options: Options) -> u8 {
+// These claims are about a whole run, so they cover the functions above too.
+fn run(options: Options) -> Exit {
   // The report describes the ledger and amounts that were rehearsed, and the figures that came of
   // them.
   claim before report.figures(described, shown, stated, _) {
@@ -207,7 +281,8 @@ fn run(options: Options) -> u8 {
   claim before judgment.judge(_, _, trivial) { trivial == options.trivial?.cents }
 
   claim if succeeds {
-    (result == 4) == any judgment.judge(_, _, _) returned judged { judged.verdict != :accepted }
+    (result.code == 4)
+      == any judgment.judge(_, _, _) returned judged { judged.verdict != :accepted }
   }
 
   claim if succeeds {
@@ -220,60 +295,35 @@ fn run(options: Options) -> u8 {
   claim rehearsal.run.calls.size <= 1
   claim recommender.recommend.calls.size <= 1
   claim sample.draw.calls.size <= 1
-  claim if succeeds { (result == 0 or result == 4) == (sample.draw called) }
+  claim if succeeds {
+    (result.code == 0 or result.code == 4) == (sample.draw called)
+  }
 
   // No file is ever replaced, and judging writes none.
   claim never uses files except [files.read, io.save_new]
   claim if options.findings is not none { io.save_new never called }
 
   if options.out is some(out) { check_is_new(out) }
-  book = pieces.read_ledger(options.ledger.path()) else load(options.ledger, ledger.parse)
-  candidates = load(options.plans, plans.parse)
-  setup = setup_for(options, book)
-  found = if options.findings is some(file) { load(file, findings.parse) } else { [] }
-  limits = recommender.RateLimits {
-    misses: options.max_miss.units,
-    false_alarms: options.max_false_alarms.units,
+  job = load_job(options)
+  if options.findings is some(file) {
+    judge_sample(job, file, options.trivial?.cents)
+  } else {
+    draw_sample(job, options.out)
   }
-
-  // Findings can still be refused once the sample is drawn, so their report has to wait until then.
-  var unprinted = report.heading(book, setup)
-  if options.findings is none { print(replace(edit unprinted, "")) }
-
-  results = rehearsal.run(book, candidates, setup)
-  unprinted.add(report.figures(book, results, setup, limits))
-  best = recommender.recommend(results.scores, setup.trials, limits) else {
-    print(unprinted + report.no_recommendation(results.scores, setup.trials, limits))
-    return 1
-  }
-
-  plan = results.scores[best].plan
-  start = rehearsal.real_start(setup.seed, plan.interval)
-  selected = sample.draw(book.amounts, plan.interval, start)
-  unprinted.add(report.recommendation(results.scores[best], setup.trials))
-  unprinted.add(report.sample_heading(book, plan, start, selected))
-  file = options.findings else {
-    print(unprinted)
-    list_sample(book, plan, selected, options.out)
-    return 0
-  }
-
-  invoices = match_findings(file, found, book, selected)
-  judged = judgment.judge(plan, invoices, options.trivial?.cents)
-  print(unprinted + report.errors_found(plan, judged) + report.conclusion(plan, judged))
-  if judged.is_accepted() { 0 } else { 4 }
 }
 
-fn report_error(exit_code: u8, message: Str) -> u8 {
-  io.report(exit_code, "rehearse: {system.unquoted_line(message)}")
+fn report_error(exit: Exit, message: Str) -> u8 {
+  io.report(exit.code, "rehearse: {system.unquoted_line(message)}")
 }
 
 fn main() -> u8 {
   options = cli.read<Options>("rehearse") catch e { return cli.report(e) }
-  run(options) catch failure {
-    match failure {
-      :bad_input(message) => report_error(2, message)
-      :write_failed(message) => report_error(3, message)
+  exit = run(options) catch failure {
+    return match failure {
+      :bad_input(message) => report_error(:bad_input, message)
+      :write_failed(message) => report_error(:write_failed, message)
     }
   }
+
+  exit.code
 }
