@@ -13,6 +13,12 @@ pub fn Cell.as_seen(self, text: Str) -> Text {
   if @has_quote { sheet.as_seen(written.replace("\"\"", "\"")) } else { sheet.as_seen(written) }
 }
 
+// Returns the same without copying it, if the cell only needs to be trimmed.
+pub inline fn Cell.as_written(self, text: Str) -> [u8]? {
+  written = text.bytes[@start..@end].trim()
+  if not @has_quote and sheet.is_printable_ascii(written) { written } else { none }
+}
+
 pub type Scanner {
   bytes: [u8],
   pub readonly at: Int = 0,

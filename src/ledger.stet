@@ -105,48 +105,68 @@ pub fn Piece.into_ledger(take self) -> Ledger? {
   if @ledger.labels.may_repeat() { none } else { @ledger }
 }
 
-// The first piece of a ledger has its headings.
+// The first piece of a ledger has its headings. Returns none if there may be a mistake.
 pub simd fn scan(text: Str, columns: Columns, is_first: Bool) -> Piece? {
   simd512.enable()
   rows = if is_first { text.trim_prefix("\u{feff}") } else { text }
-  bytes = rows.bytes
-  (id_column, amount_column) = (columns.positions[0], columns.positions[1])
-  var scanner = Scanner(bytes), ledger = Ledger {}, is_heading = is_first
+  var scanner = Scanner(rows.bytes), ledger = Ledger {}
+  if is_first and not pass_headings(edit scanner, rows, columns) { return none }
+
   while scanner.has_row() {
-    (start, line) = (scanner.at, scanner.lines + 1)
-    var id_cell = Cell {}, amount_cell = Cell {}, count = 0
-    loop {
-      cell = try scanner.cell()
-      if count == id_column { id_cell = cell }
-      if count == amount_column { amount_cell = cell }
-      count += 1
-      if cell.is_last { break }
-    }
-
-    if is_heading or count != columns.count {
-      if cells.is_blank(rows[start..scanner.at]) or replace(edit is_heading, false) { continue }
-      return none
-    }
-
-    // Most rows can be taken just as they're written.
-    id = bytes[id_cell.start..id_cell.end].trim()
-    is_usual = not id.is_empty() and not id_cell.has_quote and sheet.is_printable_ascii(id)
-    if is_usual and money.parse_bytes(bytes[amount_cell.start..amount_cell.end]) is some(cents) {
+    row = try next_row(edit scanner, columns)
+    id = row.id.as_written(rows) else row.id.as_seen(rows).bytes
+    if row.fits_headings and not id.is_empty() and row.cents(rows) is some(cents) {
       if is_total(id) { return none }
-      ledger.add(id, line, cents) catch _ { return none }
-      continue
-    }
-
-    seen_id = id_cell.as_seen(rows)
-    if not seen_id.is_empty() and money.parse(amount_cell.as_seen(rows)) is some(cents) {
-      if is_total(seen_id) { return none }
-      ledger.add(seen_id, line, cents) catch _ { return none }
-    } else if not cells.is_blank(rows[start..scanner.at]) {
+      ledger.add(id, row.line, cents) catch _ { return none }
+    } else if not row.is_blank(rows) {
       return none
     }
   }
 
   Piece { ledger, lines: scanner.lines }
+}
+
+// Goes past the first row that isn't blank. Returns false if the CSV is malformed.
+inline fn pass_headings(edit scanner: Scanner, rows: Str, columns: Columns) -> Bool {
+  while scanner.has_row() {
+    row = next_row(edit scanner, columns) else return false
+    if not row.is_blank(rows) { break }
+  }
+
+  true
+}
+
+// Where a row and its two wanted cells are in the text.
+data Row {
+  line: Int,
+  start: Int,
+  end: Int,
+  id: Cell,
+  amount: Cell,
+  fits_headings: Bool,  // whether it has one cell for each
+}
+
+// Returns none if the CSV is malformed.
+inline fn next_row(edit scanner: Scanner, columns: Columns) -> Row? {
+  (start, line) = (scanner.at, scanner.lines + 1)
+  (id_column, amount_column) = (columns.positions[0], columns.positions[1])
+  var id = Cell {}, amount = Cell {}, count = 0
+  loop {
+    cell = try scanner.cell()
+    if count == id_column { id = cell }
+    if count == amount_column { amount = cell }
+    count += 1
+    if cell.is_last { break }
+  }
+
+  Row { line, start, end: scanner.at, id, amount, fits_headings: count == columns.count }
+}
+
+inline fn Row.is_blank(self, rows: Str) -> Bool { cells.is_blank(rows[@start..@end]) }
+
+// Most amounts can be read just as they're written, which is quicker.
+inline fn Row.cents(self, rows: Str) -> Int? {
+  money.parse_bytes(rows.bytes[@amount.start..@amount.end]) else money.parse(@amount.as_seen(rows))
 }
 
 fn plain_parse(text: Str) -> Ledger {
