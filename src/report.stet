@@ -1,6 +1,5 @@
 // The text that the auditor reads.
 import csv
-import printf
 import unicode
 import ./judgment { Judgment, error_in }
 import ./ledger { Ledger }
@@ -45,7 +44,7 @@ pub fn figures(book: Ledger, results: Results, setup: Setup, limits: RateLimits)
 pub fn recommendation(score: Score, trials: Trials) -> Text {
   misses = rate(rehearsal.worst(score.misses), trials)
   false_alarms = rate(rehearsal.worst(score.false_alarms), trials)
-  name = printf.replace_control_chars(score.plan.name)
+  name = score.plan.name
   "Recommended: {name}, with at worst {misses} misses and {false_alarms} false alarms\n"
 }
 
@@ -191,8 +190,8 @@ pub fn conclusion(plan: Plan, judged: Judgment) -> Text {
     ("Rejected", "above")
   }
 
-  (limit, name) = (money.with_commas(plan.accept_up_to), printf.replace_control_chars(plan.name))
-  lines.push("{answer}: {projected} is {place} the {limit} that {name} accepts\n")
+  limit = money.with_commas(plan.accept_up_to)
+  lines.push("{answer}: {projected} is {place} the {limit} that {plan.name} accepts\n")
   lines.join("\n")
 }
 

@@ -1,3 +1,4 @@
+import printf
 import unicode
 import ./findings
 import ./ledger
@@ -104,6 +105,16 @@ test "two plans whose names look the same are refused" (
     expect plans.parse(text) fails Invalid { line: 3, message: ditto_advice }
   } else {
     expect plans.parse(text) fails Invalid { line: 3, message: "another plan is named {name}" }
+  }
+}
+
+// The report relies on this when it prints a plan's name.
+test "no character is unsafe to print once its cell has been read" {
+  set_time_limit(120s)
+  for code in 0..=0x10_ffff {
+    char = Char.of(u32(code)) else continue
+    seen = as_seen("a{char}b")
+    expect printf.replace_control_chars(seen) == seen
   }
 }
 
