@@ -6,7 +6,6 @@ import ./draws { Draws, block_size }
 import ./lanes { Mask, Row }
 import ./misstated { Errors, Misstated }
 import ./money { Amount }
-import ./plans
 import ./planter { Planter, Seeds }
 import ./planting
 import ./samples { Samples, Visit, turns_in, turns_of }

@@ -30,12 +30,6 @@ pub inline fn store_last(edit bytes: [u8], at: Int, width: Width, number: Int) {
   bytes.store_le64(at, u64(number))
 }
 
-pub proof fn same_number(a: [u8], a_at: Int, b: [u8], b_at: Int, width: Width) {
-  require 0 <= a_at <= a.size - width, 0 <= b_at <= b.size - width
-  require every k in 0..width { a[a_at + k] == b[b_at + k] }
-  claim number_at(a, a_at, width) == number_at(b, b_at, width)
-}
-
 inline fn mask(width: Width) -> u64 { ((u64(1) << (4 * width)) <<% (4 * width)) -% 1 }
 
 pub type Packed { pub readonly size: Size, width: Width, bytes: List<u8> }

@@ -9,13 +9,6 @@ pub spec fn Plan.projection_of(self, amount: Amount, error: Int) -> Int {
   (error * max(@interval, amount)).ceil_div(amount)
 }
 
-// A larger error never counts for less.
-pub proof fn shares_grow(plan: Plan, amount: Amount, error: Int, larger: Int) {
-  require 0 <= error <= larger
-  claim plan.projection_of(amount, 0) == 0
-  claim 0 <= plan.projection_of(amount, error) <= plan.projection_of(amount, larger)
-}
-
 // Returns how much misstatement an error in a selected invoice stands for. A large invoice is
 // always selected, so it stands only for itself. A smaller one stands for a whole interval, which
 // is taken to be wrong in the same proportion.
