@@ -198,6 +198,10 @@ fn Stage.play_batch(self, trials: [Int]) -> Results {
   }
 
   play(edit acts, seeds, @order)
+
+  // The exact total is proved, but of the source, and not of the vector and floating-point code
+  // that it's compiled to for each machine. A wrong total would bias every rate with nothing to
+  // show for it, and this check runs only once for each batch.
   if not acts.all(act => act.errors.is_on_course()) { panic("every trial's total is exact") }
 
   var results = Results {
