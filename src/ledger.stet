@@ -174,6 +174,7 @@ fn plain_parse(text: Str) -> Ledger {
 
   var ledger = Ledger {}, first_lines = Map<Text, Int>()
   sheet.each_row(text, headings, (line, cells) => {
+    // No number repeats, since each one so far is in `first_lines`.
     invariant ledger.has_no_repeats()
     invariant every entry in ledger.labels.entries {
       any known, _ in first_lines { known.bytes == entry.id }

@@ -61,10 +61,6 @@ proof fn scaled_is_near(bits: u32, limit: Int) {
   require 1 <= limit <= money.max_cents
   claim (bits - 2) * limit < (scaled(bits, limit) + 1) * (1 << 32)
   claim 0 <= scaled(bits, limit) * (1 << 32) <= bits * limit
-
-  dropped = max(u64(limit).bit_width() - 32, 0)
-  cut = limit / (1 << dropped) * (1 << dropped)
-  prove 0 <= cut <= limit and (limit - cut) * (1 << 31) <= limit
 }
 
 // The error can only fall as the draw rises.
@@ -95,21 +91,11 @@ proof fn is_right_from_ceiling(
   claim fair_error(left, room, whole, bits) == 0
 
   (fine, rise, ceiling) = (1 << terms.fine_bits, Int(terms.rise), Int(terms.ceiling(level)))
-  prove 1 <= fine <= 256
-      and 8 * most * fine <= 7 * terms.least_rest
-      and most <= terms.least_rest by {
-    cases terms.fine_bits
-  }
-
-  unfold terms.is_level(level, most, before)
 
   // The level is at most 7/8 of its range, so the ceiling's sums don't wrap.
   prove level * before <= 57_344 * before
-  prove level <= 57_344
-  prove ceiling * fine >= level + level * rise / 65_536 + 3
 
   line = (bits - 2) * fine
-  prove line >= ceiling * fine * 65_536 - 512
 
   // The draw is above all that the level, with its slack, can rise to in the stretch.
   prove 8 * line >= (8 * level + 9) * (65_536 + rise)
@@ -155,7 +141,6 @@ proof fn is_wrong_below_floor(
 
   // The draw is below the least that the level can have been in the stretch.
   line = (bits + 1) * fine
-  prove line <= level * (65_536 - rise)
   prove (65_536 - rise) * whole <= 65_536 * after
   prove line * whole <= level * (65_536 - rise) * whole
   prove (bits + 1) * whole <= least * (1 << 32)

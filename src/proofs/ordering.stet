@@ -32,13 +32,5 @@ proof fn first_turns_add_up(order: Order, terms: [Int], turn_terms: [Int], count
   if count > 0 {
     first_turns_add_up(order, terms, turn_terms, count - 1)
     prove invoices.any(invoice => order.turn_of.number(invoice) == count - 1)
-    if invoices.find_where(invoice => order.turn_of.number(invoice) == count - 1) is some(at) {
-      sum_differs_at(
-        invoices,
-        at,
-        invoice => order.term_before(count, terms, invoice),
-        invoice => order.term_before(count - 1, terms, invoice),
-      )
-    }
   }
 }

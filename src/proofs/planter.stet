@@ -65,5 +65,7 @@ proof fn at_open_site(model: Planting, from: Int, site: Int, limit: Int) {
   claim room > 0 and 0 <= model.wrong_before(site) <= site
 
   planting.plant_site(model, site)
+
+  // This is what brings the choice of an error down to one comparison.
   planting.by_odds(left, room, whole, model.seed.draw(site))
 }

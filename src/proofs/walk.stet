@@ -57,8 +57,6 @@ proof fn none_land_before(walk: Walk, amounts: [Amount], lap: Int, first: Int, f
   require amounts[..to].sum() <= lap + walk.landings[first]
   claim every invoice in from..to {
     every lane in 0..lanes.width { not walk.selects(amounts, lane, invoice) }
-  } by {
-    lane_lands(walk, amounts, lap, first, invoice, lane)
   }
 }
 
