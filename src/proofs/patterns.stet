@@ -1,8 +1,6 @@
 // Why `many-small`'s errors are slight just when they're said to be.
 part of patterns
 
-import ../ordering
-
 proof fn prorated_rooms_round_up(
   capacity: Capacity,
   order: Order,
