@@ -86,7 +86,8 @@ These commands use the files in demo/. Run them from the project's top folder.
 ## What to watch for
 - **Check the report's count and total against your books.** A slip that's valid CSV can go unnoticed.
   For example, `A,1,500.00` under three headings is an invoice of 1.00.
-- **Remove rows of totals yourself.** One named `Sum` or `Total: March` counts as an invoice.
+- **Remove rows of totals yourself.** Only some names are refused, so a row named `Sum` or
+  `Total: March` counts as an invoice.
 - **Test credits and zero amounts separately.** They're reported, and left out of the sample.
 - **Keep the files and options as they were at the draw.** Findings are matched by lines and amounts
   alone, so a later edit can go unnoticed.
@@ -162,7 +163,9 @@ files and options have been read, and end before the report or the sample is wri
 - It's drawn at most once, and only with the recommended plan, from the ledger that was rehearsed. The
   seed is the one that you gave, or else 64 of the system's random bits.
 - Each trial's ledger is overstated by exactly the tolerable or the harmless amount, and no invoice by
-  more than its own amount. The trial selects just what the real draw would from the same start.
+  more than its own amount. The total is checked as the program runs, too.
+- Each trial selects just what the real draw would from the same start, and projects its errors as
+  described above.
 - The misses, false alarms, workload and number of errors are what you'd get by running each trial by
   itself, one invoice at a time. No shortcut for speed changes them.
 - A pattern lets each of its invoices be as wrong as the report describes, up to the whole
